@@ -1,0 +1,3 @@
+# reassure
+
+A worker that places daily check-in calls to people who live alone. SPEC.md describes it.
