@@ -1,0 +1,23 @@
+// People and times that several modules' tests use. Day 1 is Monday, 1 March 2027.
+import time { Date, TimeOfDay }
+import ./requests { Contact, Enrollment, Hours, Routine }
+
+pub fn time_of_day(text: Str) -> TimeOfDay { TimeOfDay.parse(text) else panic("not a time") }
+pub fn march(day: Int) -> Date { Date.of(2027, 3, day) else panic("not a day in March") }
+pub fn at(text: Str, day: Int = 1) -> Moment { march(day).at(time_of_day(text)) }
+
+pub fn hours(from: Str, to: Str) -> Hours { Hours { from: time_of_day(from), to: time_of_day(to) } }
+
+pub fn routine(from: Str, to: Str) -> Routine {
+  Routine { from: time_of_day(from), to: time_of_day(to) }
+}
+
+pub fn ada() -> Enrollment {
+  Enrollment {
+    id: "ada",
+    name: "Ada",
+    phone: "100",
+    hours: hours("09:00", "10:00"),
+    contacts: [Contact { name: "Cy", phone: "101" }, Contact { name: "Di", phone: "102" }],
+  }
+}

@@ -1,0 +1,79 @@
+// Turns someone's hours and routines, which are on the agency's clock, into moments on one day.
+import time { Date, TimeOfDay }
+import zone { LocalTime, Zone }
+import ./requests { Enrollment, weekday_of }
+
+pub type Tries = Int where it >= 1
+
+// A day's schedule only has the routines of that day and the next, so a search can't outlast those.
+pub type SearchTime = Duration where 1s <= it <= 12h
+
+// How the agency searches for someone who doesn't answer.
+pub data Policy { tries: Tries = 3, retry_after: Duration = 10m, search_time: SearchTime = 1h }
+
+// It includes `from` and not `to`.
+pub data Span { from: Moment, to: Moment }
+
+pub data Schedule {
+  day: Date,
+  hours: Span,
+  routines: List<Span>,
+  deadline: Moment,  // when the case goes to staff, if it's still open
+}
+
+pub fn add_days(day: Date, count: Int) -> Date {
+  day.plus_days(count) else panic("the clock is within the years 0 to 9999")
+}
+
+// A time that the clocks show twice is taken the first time. One that they skip moves on with them.
+pub fn moment_on(local: Zone, day: Date, clock_time: TimeOfDay) -> Moment {
+  match local.to_moment(LocalTime { date: day, time: clock_time }) {
+    :unique(moment) | :ambiguous(moment, _) | :skipped(_, moment) => moment
+  }
+}
+
+// `known_since` is when the agency got these hours. If they were over by then, the search still
+// gets its full time.
+pub fn for_day(
+  person: Enrollment,
+  day: Date,
+  known_since: Moment,
+  local: Zone,
+  policy: Policy,
+) -> Schedule {
+  var routines = List<Span>()
+  for date in [day, add_days(day, 1)] {
+    for routine in person.routines {
+      if routine.days.has(weekday_of(date)) {
+        routines.push(span_on(local, date, routine.from, routine.to))
+      }
+    }
+  }
+
+  hours = span_on(local, day, person.hours.from, person.hours.to)
+  deadline = max(hours.from, max(hours.to, known_since)) + policy.search_time
+  Schedule { day, hours, routines, deadline }
+}
+
+fn span_on(local: Zone, day: Date, from: TimeOfDay, to: TimeOfDay) -> Span {
+  Span { from: moment_on(local, day, from), to: moment_on(local, day, to) }
+}
+
+pub spec fn is_during(moment: Moment, spans: [Span]) -> Bool {
+  any span in spans { span.from <= moment < span.to }
+}
+
+// Returns the first moment, from `earliest` on, that's in no routine.
+pub fn first_free(earliest: Moment, routines: [Span]) -> Moment {
+  claim result >= earliest and not is_during(result, routines)
+  claim every skipped: Moment {
+    if earliest <= skipped < result { is_during(skipped, routines) }
+  }
+
+  var free = earliest
+  while routines.first_where(routine => routine.from <= free < routine.to) is some(routine) {
+    free = routine.to
+  }
+
+  free
+}
