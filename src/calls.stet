@@ -1,0 +1,45 @@
+// One outgoing call, and what the dialer heard on it.
+import ./requests { Name, Phone }
+
+pub type Role = person | contact
+pub data Callee { role: Role, name: Name, phone: Phone }
+
+// `line` is what the dialer prints to report it.
+pub table Signal | line: Str   | description: Str {
+  human          | "human"     | "a person answered"
+  machine        | "machine"   | "a machine answered"
+  busy           | "busy"      | "busy"
+  no_answer      | "no-answer" | "no answer"
+  well_key       | "key 1"     | "1 was pressed"
+  help_key       | "key 9"     | "9 was pressed"
+}
+
+pub fn parse_signal(line: [u8]) -> Signal? {
+  claim (result == :human) == (line.trim() == "human")
+  claim (result == :machine) == (line.trim() == "machine")
+  claim (result == :well_key) == (line.trim() == "key 1")
+  claim (result == :help_key) == (line.trim() == "key 9")
+
+  for signal in Signal.all {
+    if line.trim() == signal.line { return signal }
+  }
+
+  none
+}
+
+pub type Ending =
+  | finished
+  | hung_up  // by the worker
+  | dialer_failed
+  | lost  // The worker crashed, so it may have missed some signals.
+
+pub data Call { line: Int, callee: Callee, started: Moment, signals: List<Signal> = [] }
+
+// A machine's beep can pass for a key, and a machine may only be recognized after its greeting. So
+// a key alone isn't enough, and a call is judged when it has ended.
+pub fn Call.confirms(self, ending: Ending) -> Bool {
+  @signals.has(:human)
+    and @signals.has(:well_key)
+    and not @signals.any(signal => signal is :machine | :help_key)
+    and ending is not :lost
+}
