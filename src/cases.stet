@@ -1,0 +1,205 @@
+// One person's case on one day: whom to call next, how it ended and what staff have to be told.
+import ./calls { Call, Callee, Ending, Role, Signal }
+import ./requests { Enrollment }
+import ./schedule { Policy, Schedule, first_free, is_during }
+
+pub type Outcome = confirmed | with_staff(Reason)
+pub type Reason = help | nobody_confirmed | out_of_time
+
+// What a page to staff is about. `found_well` follows a case that they already have.
+pub type Topic = help | unresolved | found_well
+
+pub data Entry { at: Moment, event: Event }
+pub type Event = called(Call, Ending) | closed(Outcome) | paged(Topic)
+
+pub type Case {
+  pub readonly number: Int,
+  pub readonly person: Enrollment,
+  pub readonly schedule: Schedule,
+  pub readonly outcome: Outcome? = none,
+  pub readonly call: Call? = none,  // the one that's on a line now
+  pub readonly history: List<Entry> = [],
+  pub readonly unsent: List<Topic> = [],  // the pages that staff are still owed
+}
+  // Nobody is marked well unless a person pressed 1, on a call that no machine answered.
+  claim if @outcome is some(:confirmed) {
+    any entry in @history { is_proof_of_life(entry.event) }
+  }
+
+  // Once 9 has been pressed, the case is with staff as a request for help.
+  claim if @call is some(call) and call.signals.has(:help_key) {
+    @outcome is some(:with_staff(:help))
+  }
+  claim every entry in @history {
+    if is_request_for_help(entry.event) { @outcome is some(:with_staff(:help)) }
+  }
+
+  // Staff have been paged about each case that they were handed, or are still owed the page.
+  claim if @outcome is some(:with_staff(reason)) {
+    @unsent.has(topic_of(reason))
+      or any entry in @history { entry.event is :paged(topic) and topic == topic_of(reason) }
+  }
+
+  // Only a request for help changes an outcome.
+  claim every method {
+    (old @outcome) is none or @outcome == old @outcome or @outcome is some(:with_staff(:help))
+  }
+
+// These three are only for the claims above, which also run on a case that's read from the disk.
+fn is_proof_of_life(event: Event) -> Bool {
+  event is :called(call, _)
+    and call.signals.has(:human)
+    and call.signals.has(:well_key)
+    and not call.signals.has(:machine)
+}
+
+fn is_request_for_help(event: Event) -> Bool {
+  event is :called(call, _) and call.signals.has(:help_key)
+}
+
+table topic_of(reason: Reason) -> Topic {
+  :help => :help
+  else  => :unresolved
+}
+
+pub fn Case.new(number: Int, take person: Enrollment, take day_schedule: Schedule) -> Case {
+  Case { number, person, schedule: day_schedule }
+}
+
+pub fn Case.is_open(self) -> Bool { @outcome is none }
+
+// ## The search
+
+pub data NextCall { callee: Callee, not_before: Moment }
+
+// Returns none if there's nobody left to try.
+pub fn Case.next_call(self, now: Moment, policy: Policy) -> NextCall? {
+  // The person isn't phoned before their hours or during a routine, nor again after their hours.
+  claim if result is some(next) and next.callee.role is :person {
+    next.callee.phone == @person.phone
+      and next.not_before >= max(now, @schedule.hours.from)
+      and not is_during(next.not_before, @schedule.routines)
+      and (next.not_before < @schedule.hours.to or not @has_called(:person))
+  }
+
+  // The person is tried first, and then each contact in order, once.
+  claim if result is some(next) and next.callee.role is :contact {
+    @has_called(:person) and any place, contact in @person.contacts {
+      contact.phone == next.callee.phone
+        and not @has_called_contact(contact.phone)
+        and every earlier in @person.contacts[..place] { @has_called_contact(earlier.phone) }
+    }
+  }
+
+  claim if result is none {
+    @has_called(:person)
+      and every contact in @person.contacts { @has_called_contact(contact.phone) }
+  }
+
+  if @next_try(now, policy) is some(not_before) {
+    callee = Callee { role: :person, name: @person.name, phone: @person.phone }
+    return NextCall { callee, not_before }
+  }
+
+  contact = try @person.contacts.first_where(contact => not @has_called_contact(contact.phone))
+  callee = Callee { role: :contact, name: contact.name, phone: contact.phone }
+  NextCall { callee, not_before: now }
+}
+
+// Returns when to phone the person themselves. The first call is made even if it's late, so that
+// busy lines alone don't alarm the relatives.
+fn Case.next_try(self, now: Moment, policy: Policy) -> Moment? {
+  earliest = max(now, @schedule.hours.from)
+  last = @history.last_where(entry => entry.is_call_to(:person))
+    else return first_free(earliest, @schedule.routines)
+
+  tries = @history.count(entry => entry.is_call_to(:person))
+  if tries >= policy.tries or @has_called(:contact) { return none }
+
+  retry = first_free(max(earliest, last.at + policy.retry_after), @schedule.routines)
+  if retry < @schedule.hours.to { retry } else { none }
+}
+
+fn Entry.is_call_to(self, role: Role) -> Bool {
+  @event is :called(call, _) and call.callee.role == role
+}
+
+pub fn Case.has_called(self, role: Role) -> Bool { @history.any(entry => entry.is_call_to(role)) }
+
+pub fn Case.has_called_contact(self, phone: Str) -> Bool {
+  @history.any(entry => {
+    entry.event is :called(call, _) and call.callee.role is :contact and call.callee.phone == phone
+  })
+}
+
+pub fn Case.start_call(edit self, line: Int, take callee: Callee, now: Moment) {
+  require @call is none
+
+  @call = Call { line, callee, started: now }
+}
+
+// A request for help counts at once, even if a machine answered or the case has been closed.
+pub fn Case.hear(edit self, signal: Signal, now: Moment) {
+  claim @call is some(call) and call.signals.has(signal)
+  claim if signal is :help_key and old @call is some(call) and not call.signals.has(:help_key) {
+    @unsent.has(:help)
+  }
+
+  var call = @call else panic("only a call that's on a line has signals")
+  if call.signals.has(signal) { return }
+  if signal is :help_key { @ask_for_help(now) }
+  call.signals.push(signal)
+  @call = call
+}
+
+pub fn Case.end_call(edit self, ending: Ending, now: Moment) {
+  claim @call is none
+
+  call = @call.take() else panic("only a call that's on a line can end")
+  is_well = call.confirms(ending)
+  @history.push(Entry { at: now, event: :called(call, ending) })
+  if is_well { @confirm(now) }
+}
+
+// Hands the case to staff if it has run out of time, or of people to call.
+pub fn Case.review(edit self, now: Moment, policy: Policy) {
+  claim if @is_open() { now < @schedule.deadline }
+
+  if now >= @schedule.deadline {
+    @hand_to_staff(:out_of_time, now)
+  } else if @is_open() and @call is none and @next_call(now, policy) is none {
+    @hand_to_staff(:nobody_confirmed, now)
+  }
+}
+
+// ## Outcomes
+
+fn Case.confirm(edit self, now: Moment) {
+  proved require any entry in @history { is_proof_of_life(entry.event) }
+
+  if @outcome is some(:with_staff(_)) { @unsent.push(:found_well) }
+  if not @is_open() { return }
+  @outcome = :confirmed
+  @history.push(Entry { at: now, event: :closed(:confirmed) })
+}
+
+fn Case.ask_for_help(edit self, now: Moment) {
+  @outcome = :with_staff(:help)
+  @history.push(Entry { at: now, event: :closed(:with_staff(:help)) })
+  @unsent.push(:help)
+}
+
+// A case that's already closed is left alone.
+pub fn Case.hand_to_staff(edit self, reason: Reason, now: Moment) {
+  claim not @is_open()
+
+  if not @is_open() { return }
+  @outcome = :with_staff(reason)
+  @history.push(Entry { at: now, event: :closed(:with_staff(reason)) })
+  @unsent.push(if reason is :help { :help } else { :unresolved })
+}
+
+pub fn Case.mark_paged(edit self, topic: Topic, now: Moment) {
+  _ = @unsent.remove(@unsent.find(topic) else panic("only a page that's owed is sent"))
+  @history.push(Entry { at: now, event: :paged(topic) })
+}
