@@ -1,0 +1,74 @@
+// Keeps track of the days on which each person is due, so that none goes by without a case.
+import time { Date, DayNumber }
+import zone { Zone }
+import ./requests { Enrollment }
+import ./schedule { add_days, moment_on }
+
+pub data Member {
+  person: Enrollment,
+  known_since: Moment,  // when this enrollment arrived
+  next_day: DayNumber,  // the first day that hasn't had its case
+}
+
+pub fn date_at(now: Moment, local: Zone) -> Date { local.to_local(now).date }
+
+pub fn is_away(person: Enrollment, day: Int) -> Bool {
+  person.absences.any(absence => absence.from.day_number() <= day <= absence.to.day_number())
+}
+
+// Someone who enrolls after their hours is first called the next day.
+pub fn Member.new(take person: Enrollment, now: Moment, local: Zone) -> Member {
+  today = date_at(now, local)
+  first = if now < moment_on(local, today, person.hours.to) { today } else { add_days(today, 1) }
+  Member { person, known_since: now, next_day: first.day_number() }
+}
+
+pub fn Member.next_due(self, local: Zone) -> Moment {
+  moment_on(local, Date.from_day_number(@next_day), @person.hours.from)
+}
+
+// Days that passed while no worker ran share one case, or a long outage would bury the staff.
+pub type Due = on(DayNumber) | missed(first: DayNumber, last: DayNumber)
+
+// Returns the cases to open for the hours that have begun since the last call.
+pub fn Member.take_due(edit self, now: Moment, local: Zone) -> List<Due> {
+  if now < @next_due(local) { return [] }
+  today = date_at(now, local)
+  has_begun = now >= moment_on(local, today, @person.hours.from)
+  latest = if has_begun { today } else { add_days(today, -1) }
+  @take_days_through(latest.day_number())
+}
+
+spec fn covers(due: Due, day: Int) -> Bool {
+  match due {
+    :on(only) => day == only
+    :missed(first, last) => first <= day <= last
+  }
+}
+
+fn Member.take_days_through(edit self, latest: DayNumber) -> List<Due> {
+  // No day is passed over unless the person was away, and none is given out twice.
+  claim every day in (old @next_day)..@next_day {
+    is_away(@person, day) or any due in result { covers(due, day) }
+  }
+
+  claim every due in result {
+    every day: Int {
+      if covers(due, day) { old @next_day <= day < @next_day }
+    }
+  }
+
+  claim @next_day > latest
+
+  if latest < @next_day { return [] }
+  var first = @next_day
+  while first < latest and is_away(@person, first) { first += 1 }
+  @next_day = latest + 1
+  if first < latest { [:missed(first, latest - 1), :on(latest)] } else { [:on(latest)] }
+}
+
+// After a clock that was far ahead has been corrected, nobody would be due until it caught up.
+pub fn Member.recover_from_wrong_clock(edit self, now: Moment, today: Date) {
+  if @next_day > today.day_number() + 1 { @next_day = today.day_number() }
+  @known_since = min(@known_since, now)
+}
