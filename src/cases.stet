@@ -1,10 +1,12 @@
 // One person's case on one day: whom to call next, how it ended and what staff have to be told.
+import time { Date }
 import ./calls { Call, Callee, Ending, Role, Signal }
 import ./requests { Enrollment }
 import ./schedule { Policy, Schedule, first_free, is_during }
 
-pub type Outcome = confirmed | with_staff(Reason)
-pub type Reason = help | nobody_confirmed | out_of_time
+pub type Outcome = confirmed | excused(Excuse) | with_staff(Reason)
+pub type Excuse = away | withdrawn
+pub type Reason = help | nobody_confirmed | out_of_time | missed(through: Date) | clock_went_back
 
 // What a page to staff is about. `found_well` follows a case that they already have.
 pub type Topic = help | unresolved | found_well
@@ -67,6 +69,11 @@ pub fn Case.new(number: Int, take person: Enrollment, take day_schedule: Schedul
 }
 
 pub fn Case.is_open(self) -> Bool { @outcome is none }
+
+pub fn Case.is_finished(self) -> Bool { not @is_open() and @call is none and @unsent.is_empty() }
+
+// New numbers and contacts are used at once. The case keeps the schedule that it was opened with.
+pub fn Case.update_person(edit self, take person: Enrollment) { @person = person }
 
 // ## The search
 
@@ -181,6 +188,13 @@ fn Case.confirm(edit self, now: Moment) {
   if not @is_open() { return }
   @outcome = :confirmed
   @history.push(Entry { at: now, event: :closed(:confirmed) })
+}
+
+// A case that's already closed is left alone.
+pub fn Case.excuse(edit self, excuse: Excuse, now: Moment) {
+  if not @is_open() { return }
+  @outcome = :excused(excuse)
+  @history.push(Entry { at: now, event: :closed(:excused(excuse)) })
 }
 
 fn Case.ask_for_help(edit self, now: Moment) {

@@ -1,0 +1,75 @@
+import ./cases { Outcome }
+import ./requests { Absence, Away, Withdrawal }
+import ./samples { ada, at, hours, march }
+
+fn utc() -> Agency { Agency { local: Zone.new_utc() } }
+
+fn desk_with(people: [Enrollment], now: Moment = at("09:00")) -> Desk {
+  var desk = Desk.new()
+  _ = desk.take_requests(people.map(person => Request.enroll(person)), at("00:00"), utc())
+  desk.review(now, utc())
+  desk
+}
+
+fn Desk.ask(edit self, request: Request, now: Moment) {
+  expect @take_requests([request], now, utc()).is_empty()
+  @review(now, utc())
+}
+
+fn Desk.outcomes(self) -> List<Outcome?> { @cases.map(case => case.outcome) }
+
+fn away(from: Int, to: Int) -> Request {
+  :away(Away { id: "ada", dates: Absence { from: march(from), to: march(to) } })
+}
+
+test "an absence excuses its days, even in the middle of a case" {
+  var desk = desk_with([ada()])
+  desk.ask(away(1, 2), at("09:05"))
+  desk.review(at("09:00", 2), utc())
+  expect desk.outcomes() == [:excused(:away), :excused(:away)]
+  desk.review(at("09:00", 3), utc())
+  expect desk.outcomes() == [:excused(:away), none]
+}
+
+test "withdrawing ends the open case, and there are no more" {
+  var desk = desk_with([ada()])
+  withdrawal = Request.withdraw(Withdrawal { id: "ada" })
+  desk.ask(withdrawal, at("09:05"))
+  desk.review(at("09:00", 2), utc())
+  expect desk.outcomes() == [:excused(:withdrawn)]
+  expect desk.take_requests([withdrawal, away(1, 1)], at("09:00", 2), utc()) == ["ada", "ada"]
+}
+
+test "enrolling again changes the open case's numbers, and tomorrow's hours" {
+  var desk = desk_with([ada()])
+  desk.ask(
+    :enroll(Enrollment { ..ada(), phone: "200", hours: hours("09:30", "12:00") }),
+    at("09:05"),
+  )
+  desk.review(at("09:30"), utc())
+  expect desk.cases is [today]
+    and today.person.phone == "200"
+    and today.schedule.deadline == at("11:00")
+  desk.review(at("09:30", 2), utc())
+  expect desk.cases[1].schedule.deadline == at("13:00", 2)
+}
+
+test "moving the hours to earlier in the day doesn't skip that day" {
+  var desk = desk_with([ada()], at("08:00"))
+  desk.ask(:enroll(Enrollment { ..ada(), hours: hours("05:00", "06:00") }), at("08:00"))
+  expect desk.outcomes() == [none]
+}
+
+test "days that passed with no worker go to staff, even if the person has since withdrawn" {
+  var desk = desk_with([ada()], at("08:00"))
+  _ = desk.take_requests([:withdraw(Withdrawal { id: "ada" })], at("08:00", 5), utc())
+  desk.review(at("08:00", 5), utc())
+  expect desk.outcomes() == [:with_staff(:missed(through: march(3))), :excused(:withdrawn)]
+}
+
+test "a case that was opened by a wrong clock goes to staff when the clock is corrected" {
+  var desk = desk_with([ada()], at("09:00", 20))
+  desk.review(at("09:00"), utc())
+  expect desk.outcomes()
+    == [:with_staff(:missed(through: march(19))), :with_staff(:clock_went_back), none]
+}
