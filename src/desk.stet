@@ -2,12 +2,14 @@
 // it what has happened, and asks it what to do next.
 import time { Date }
 import zone { Zone }
+import ./calls { Call, Callee, Ending, Signal }
 import ./cases { Case }
 import ./requests { Enrollment, Request }
 import ./roster { Member, date_at, is_away }
 import ./schedule { Policy, add_days }
 
-pub data Agency { local: Zone, policy: Policy = Policy {} }
+pub type Lines = Int where it >= 1
+pub data Agency { local: Zone, lines: Lines, policy: Policy = Policy {} }
 
 pub type Desk {
   members: Map<Text, Member> = Map(),
@@ -115,4 +117,157 @@ fn Desk.update_cases(edit self, person: Enrollment, at: Moment) {
     case.update_person(person)
     if is_away(person, case.schedule.day.day_number()) { case.excuse(:away, at) }
   }
+}
+
+// ## Sharing the lines
+
+// Puts the most pressing call on a free line. Returns none if there's no line or no call to make.
+pub fn Desk.start_call(edit self, now: Moment, agency: Agency) -> Call? {
+  // The line was free, and the number wasn't being rung on another.
+  claim if result is some(started) {
+    1 <= started.line <= agency.lines and every case in old @cases {
+      if case.call is some(call) {
+        call.line != started.line and call.callee.phone != started.callee.phone
+      }
+    }
+  }
+
+  // The call is an open case's next, and is due. It's noted there, and nothing else changes.
+  claim @cases.size == (old @cases).size
+  claim every place, was in old @cases {
+    identical(@cases[place], was)
+      or (was.is_open()
+        and was.call is none
+        and result is some(started)
+        and @cases[place].call == started
+        and was.next_call(now, agency.policy) is some(next)
+        and next.callee == started.callee
+        and next.not_before <= now)
+  }
+
+  claim if result is some(started) {
+    any case in @cases { case.call == started }
+  }
+
+  // No line stays idle while a case could call, and none with less time left is passed over.
+  claim every rival in old @cases {
+    if could_call(rival, old @cases, now, agency.policy) {
+      match result {
+        some(started) => every case in @cases {
+          if case.call == started { case.schedule.deadline <= rival.schedule.deadline }
+        }
+        none => every line in 1..=agency.lines {
+          any case in @cases { case.call?.line == line }
+        }
+      }
+    }
+  }
+
+  busy = @calls()
+  line = try free_line(busy, agency.lines)
+  (place, callee) = try most_pressing(@cases, busy, now, agency.policy)
+  @cases[place].start_call(line, callee, now)
+  @cases[place].call
+}
+
+spec fn could_call(case: Case, all: [Case], now: Moment, policy: Policy) -> Bool {
+  case.outcome is none
+    and case.call is none
+    and case.next_call(now, policy) is some(next)
+    and next.not_before <= now
+    and not any other in all {
+      other.call is some(call) and call.callee.phone == next.callee.phone
+    }
+}
+
+// Returns the calls that are on the lines.
+pub fn Desk.calls(self) -> List<Call> {
+  claim every case in @cases {
+    if case.call is some(call) { result.has(call) }
+  }
+
+  claim every call in result {
+    any case in @cases { case.call == call }
+  }
+
+  @cases.filter_map(case => case.call)
+}
+
+fn free_line(busy: [Call], lines: Lines) -> Int? {
+  claim if result is none {
+    every line in 1..=lines {
+      any call in busy { call.line == line }
+    }
+  }
+
+  for line in 1..=lines {
+    if not busy.any(call => call.line == line) { return line }
+  }
+
+  none
+}
+
+// Returns the place of the case that has the least time left, of those that could make a call now,
+// and whom it would call. First calls, retries and calls to contacts all compete on equal terms.
+fn most_pressing(all: [Case], busy: [Call], now: Moment, policy: Policy) -> (Size, Callee)? {
+  claim if result is some((place, callee)) {
+    place < all.size and ready_callee(all[place], busy, now, policy) == callee
+  }
+
+  claim every case in all {
+    if ready_callee(case, busy, now, policy) is not none {
+      result is some((place, _)) and all[place].schedule.deadline <= case.schedule.deadline
+    }
+  }
+
+  var best: (Size, Callee)? = none
+  for place, case in all {
+    if best is some((rival, _)) and all[rival].schedule.deadline <= case.schedule.deadline {
+      continue
+    }
+
+    if ready_callee(case, busy, now, policy) is some(callee) { best = (place, callee) }
+  }
+
+  best
+}
+
+// A relative may be the contact for several people, and can only take one call at a time.
+fn ready_callee(case: Case, busy: [Call], now: Moment, policy: Policy) -> Callee? {
+  if not case.is_open() or case.call is not none { return none }
+  next = try case.next_call(now, policy)
+  if next.not_before > now or busy.any(call => call.callee.phone == next.callee.phone) {
+    return none
+  }
+
+  next.callee
+}
+
+pub fn Desk.hear(edit self, line: Int, signal: Signal, now: Moment) {
+  @cases[@place_on(line)].hear(signal, now)
+}
+
+pub fn Desk.end_call(edit self, line: Int, ending: Ending, now: Moment) {
+  @cases[@place_on(line)].end_call(ending, now)
+}
+
+fn Desk.place_on(self, line: Int) -> Size {
+  @cases.find_where(case => case.call?.line == line) else panic("the line has a call")
+}
+
+// Returns the next time that a case opens, runs out or may make a call, or else `latest`.
+pub fn Desk.next_event(self, now: Moment, latest: Moment, agency: Agency) -> Moment {
+  var soonest = latest
+  for _, member in @members { soonest = min(soonest, member.next_due(agency.local)) }
+  for case in @cases {
+    if not case.is_open() { continue }
+    soonest = min(soonest, case.schedule.deadline)
+
+    // A call that's already due is waiting for another one to end.
+    if case.next_call(now, agency.policy) is some(next) and next.not_before > now {
+      soonest = min(soonest, next.not_before)
+    }
+  }
+
+  soonest
 }
