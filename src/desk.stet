@@ -3,7 +3,7 @@
 import time { Date }
 import zone { Zone }
 import ./calls { Call, Callee, Ending, Signal }
-import ./cases { Case }
+import ./cases { Case, Topic }
 import ./requests { Enrollment, Request }
 import ./roster { Member, date_at, is_away }
 import ./schedule { Policy, add_days }
@@ -270,4 +270,23 @@ pub fn Desk.next_event(self, now: Moment, latest: Moment, agency: Agency) -> Mom
   }
 
   soonest
+}
+
+// ## Paging staff
+
+// A message that staff are owed. `number` is its case's.
+pub data Page { number: Int, topic: Topic }
+
+pub fn Desk.pages(self) -> List<Page> {
+  claim every case in @cases {
+    every topic in case.unsent { result.has(Page { number: case.number, topic }) }
+  }
+
+  @cases.flat_map(case => case.unsent.map(topic => Page { number: case.number, topic }))
+}
+
+pub fn Desk.mark_paged(edit self, page: Page, now: Moment) {
+  edit case = @cases.first_where(case => case.number == page.number)
+    else panic("a case is kept until its pages are sent")
+  case.mark_paged(page.topic, now)
 }

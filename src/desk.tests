@@ -122,3 +122,15 @@ test "the next event is a case opening, a retry or a deadline" {
   desk.end_call(1, :finished, at("09:01"))
   expect desk.next_event(at("09:01"), at("23:00"), utc()) == at("09:11")
 }
+
+// ## Paging staff
+
+test "a case is kept until its page has been sent, however old it is" {
+  var desk = desk_with([ada()], at("11:00"))
+  desk.ask(:withdraw(Withdrawal { id: "ada" }), at("11:00"))
+  desk.review(at("09:00", 9), utc())
+  expect desk.pages() == [Page { number: 1, topic: :unresolved }]
+  desk.mark_paged(desk.pages()[0], at("09:00", 9))
+  desk.review(at("09:00", 9), utc())
+  expect desk.cases.is_empty()
+}

@@ -1,0 +1,82 @@
+// What staff read. Times are on the agency's clock.
+import zone { Zone }
+import ./calls { Call, Ending }
+import ./cases { Case, Event, Outcome, Reason, Topic }
+import ./desk { Desk, Page }
+import ./requests { Enrollment }
+
+// The first line can stand alone, as the subject of a message.
+pub fn page_text(state: Desk, page: Page, local: Zone) -> Text {
+  case = state.cases.first_where(case => case.number == page.number)
+    else panic("a case is kept until its pages are sent")
+  "{headline(page.topic)}: {case_text(case, local)}"
+}
+
+table headline(topic: Topic) -> Str {
+  :help       => "HELP NEEDED"
+  :unresolved => "UNRESOLVED"
+  :found_well => "FOUND WELL"
+}
+
+pub fn case_text(case: Case, local: Zone) -> Text {
+  // A call is recorded when it ends, but is shown where it began.
+  var lines = case.history.map(entry => {
+    (if entry.event is :called(call, _) { call.started } else { entry.at }, event_text(entry.event))
+  })
+
+  if case.call is some(call) { lines.push((call.started, call_text(call, none))) }
+  lines.sort_by(line => line.0)
+
+  var text = "{person_text(case.person)}, due {case.schedule.day}\n{contacts_text(case.person)}"
+  for (moment, line) in lines { text.add("  {time_text(moment, local)} {line}\n") }
+  text
+}
+
+fn person_text(person: Enrollment) -> Text { "{person.name} ({person.id}), {person.phone}" }
+
+fn contacts_text(person: Enrollment) -> Text {
+  listed = person.contacts.map(contact => "{contact.name} {contact.phone}")
+  "  contacts: {if listed.is_empty() { "none" } else { listed.join(", ") }}\n"
+}
+
+fn time_text(moment: Moment, local: Zone) -> Text { local.format("%b %-d %H:%M:%S", moment) }
+
+fn event_text(event: Event) -> Text {
+  match event {
+    :called(call, ending) => call_text(call, ending)
+    :closed(outcome) => outcome_text(outcome)
+    :paged(topic) => "paged staff: {headline(topic)}"
+  }
+}
+
+// `ending` is none for a call that's still on its line.
+fn call_text(call: Call, ending: Ending?) -> Text {
+  var notes: List<Str> = call.signals.map(signal => signal.description)
+  match ending {
+    none => notes.push("still on the line")
+    some(:finished) => if notes.is_empty() { notes.push("nothing was heard") }
+    some(:hung_up) => notes.push("the worker hung up")
+    some(:dialer_failed) => notes.push("the dialer failed")
+    some(:lost) => notes.push("cut off by a crash")
+  }
+
+  "called {call.callee.name} {call.callee.phone}: {notes.join(", ")}"
+}
+
+fn outcome_text(outcome: Outcome) -> Text {
+  match outcome {
+    :confirmed => "confirmed"
+    :excused(excuse) => "excused: {excuse}"
+    :with_staff(reason) => "handed to staff: {reason_text(reason)}"
+  }
+}
+
+fn reason_text(reason: Reason) -> Text {
+  match reason {
+    :help => "help was asked for"
+    :nobody_confirmed => "everyone was tried, and nobody confirmed"
+    :out_of_time => "time ran out"
+    :missed(through) => "no worker was running, and no calls were made through {through}"
+    :clock_went_back => "the clock was set back to an earlier day"
+  }
+}

@@ -1,0 +1,24 @@
+import ./calls { Signal }
+import ./desk { Agency }
+import ./samples { ada, at }
+
+test "a page has the person, their contacts and the whole history" {
+  agency = Agency { local: Zone.new_utc(), lines: 1 }
+  var state = Desk.new()
+  _ = state.take_requests([:enroll(ada())], at("08:00"), agency)
+  state.review(at("09:00"), agency)
+  _ = state.start_call(at("09:00"), agency)
+  for signal in [Signal.machine, :well_key] { state.hear(1, signal, at("09:01")) }
+  state.end_call(1, :hung_up, at("09:02"))
+  _ = state.start_call(at("09:12"), agency)
+  for signal in [Signal.human, :help_key] { state.hear(1, signal, at("09:13")) }
+
+  expect page_text(state, state.pages()[0], agency.local) == """
+    HELP NEEDED: Ada (ada), 100, due 2027-03-01
+      contacts: Cy 101, Di 102
+      Mar 1 09:00:00 called Ada 100: a machine answered, 1 was pressed, the worker hung up
+      Mar 1 09:12:00 called Ada 100: a person answered, 9 was pressed, still on the line
+      Mar 1 09:13:00 handed to staff: help was asked for
+
+    """
+}
