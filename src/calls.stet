@@ -1,4 +1,4 @@
-// One outgoing call, and what the dialer heard on it.
+// Calls in both directions, and what was heard on them.
 import ./requests { Name, Phone }
 
 pub type Role = person | contact
@@ -43,3 +43,9 @@ pub fn Call.confirms(self, ending: Ending) -> Bool {
     and not @signals.any(signal => signal is :machine | :help_key)
     and ending is not :lost
 }
+
+pub type Key = well | help
+
+// Someone rang the agency and pressed a key. `from` is the caller's number, and `person` is the id
+// that they gave. Neither is checked, since a request for help counts even if they're nonsense.
+pub data IncomingCall { key: Key, from: Text? = none, person: Text? = none }

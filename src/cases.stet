@@ -1,6 +1,6 @@
 // One person's case on one day: whom to call next, how it ended and what staff have to be told.
 import time { Date }
-import ./calls { Call, Callee, Ending, Role, Signal }
+import ./calls { Call, Callee, Ending, IncomingCall, Role, Signal }
 import ./requests { Enrollment }
 import ./schedule { Policy, Schedule, first_free, is_during }
 
@@ -12,7 +12,7 @@ pub type Reason = help | nobody_confirmed | out_of_time | missed(through: Date) 
 pub type Topic = help | unresolved | found_well
 
 pub data Entry { at: Moment, event: Event }
-pub type Event = called(Call, Ending) | closed(Outcome) | paged(Topic)
+pub type Event = called(Call, Ending) | called_in(IncomingCall) | closed(Outcome) | paged(Topic)
 
 pub type Case {
   pub readonly number: Int,
@@ -49,14 +49,20 @@ pub type Case {
 
 // These three are only for the claims above, which also run on a case that's read from the disk.
 fn is_proof_of_life(event: Event) -> Bool {
-  event is :called(call, _)
-    and call.signals.has(:human)
-    and call.signals.has(:well_key)
-    and not call.signals.has(:machine)
+  match event {
+    :called(call, _) =>
+      call.signals.has(:human) and call.signals.has(:well_key) and not call.signals.has(:machine)
+    :called_in(call) => call.key is :well
+    :closed(_) | :paged(_) => false
+  }
 }
 
 fn is_request_for_help(event: Event) -> Bool {
-  event is :called(call, _) and call.signals.has(:help_key)
+  match event {
+    :called(call, _) => call.signals.has(:help_key)
+    :called_in(call) => call.key is :help
+    :closed(_) | :paged(_) => false
+  }
 }
 
 table topic_of(reason: Reason) -> Topic {
@@ -168,6 +174,23 @@ pub fn Case.end_call(edit self, ending: Ending, now: Moment) {
   if is_well { @confirm(now) }
 }
 
+pub fn Case.take_incoming(edit self, call: IncomingCall, at: Moment) {
+  claim not @is_open()
+  claim if call.key is :help { @unsent == old @unsent + [:help] }
+
+  if call.key is :help { return @ask_for_help(at, by: call) }
+  @history.push(Entry { at, event: :called_in(call) })
+  @confirm(at)
+}
+
+// True if the search is over, and the call on the line hasn't reached anyone. Someone who has
+// answered isn't cut off, since they may be about to ask for help.
+pub fn Case.has_needless_call(self) -> Bool {
+  @outcome is some(:confirmed | :excused(_))
+    and @call is some(call)
+    and not call.signals.has(:human)
+}
+
 // Hands the case to staff if it has run out of time, or of people to call.
 pub fn Case.review(edit self, now: Moment, policy: Policy) {
   claim if @is_open() { now < @schedule.deadline }
@@ -197,7 +220,8 @@ pub fn Case.excuse(edit self, excuse: Excuse, now: Moment) {
   @history.push(Entry { at: now, event: :closed(:excused(excuse)) })
 }
 
-fn Case.ask_for_help(edit self, now: Moment) {
+fn Case.ask_for_help(edit self, now: Moment, by: IncomingCall? = none) {
+  if by is some(call) { @history.push(Entry { at: now, event: :called_in(call) }) }
   @outcome = :with_staff(:help)
   @history.push(Entry { at: now, event: :closed(:with_staff(:help)) })
   @unsent.push(:help)

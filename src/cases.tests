@@ -1,4 +1,3 @@
-import time
 import zone { Zone }
 import ./samples { ada, at, hours, march, routine }
 

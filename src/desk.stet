@@ -2,7 +2,7 @@
 // it what has happened, and asks it what to do next.
 import time { Date }
 import zone { Zone }
-import ./calls { Call, Callee, Ending, Signal }
+import ./calls { Call, Callee, Ending, IncomingCall, Signal }
 import ./cases { Case, Topic }
 import ./requests { Enrollment, Request }
 import ./roster { Member, date_at, is_away }
@@ -13,9 +13,16 @@ pub data Agency { local: Zone, lines: Lines, policy: Policy = Policy {} }
 
 pub type Desk {
   members: Map<Text, Member> = Map(),
-  pub readonly cases: List<Case> = [],  // oldest first
-  last_number: Int = 0,
+  pub readonly cases: List<Case> = [],    // oldest first
+  pub readonly alerts: List<Alert> = [],  // those that haven't been sent yet
+  last_number: Int = 0,                   // Cases and alerts are numbered together.
 }
+
+// A page that isn't about a case.
+pub data Alert { number: Int, at: Moment, subject: Subject }
+pub type Subject = help(IncomingCall, may_concern: List<Enrollment>)
+
+pub table topic_of(subject: Subject) -> Topic { :help(_, _) => :help }
 
 pub fn Desk.new() -> Desk { Desk {} }
 
@@ -272,9 +279,79 @@ pub fn Desk.next_event(self, now: Moment, latest: Moment, agency: Agency) -> Mom
   soonest
 }
 
+// ## Incoming calls
+
+// Applies a call as of `at`, when it came. Returns false if it's a confirmation that fits no case.
+pub fn Desk.take_incoming(edit self, call: IncomingCall, at: Moment, agency: Agency) -> Bool {
+  // Whoever asks for help, staff are owed a page that has this call in it.
+  claim if call.key is :help {
+    (any alert in @alerts {
+      alert.at == at and alert.subject is :help(asked, _) and asked == call
+    })
+      or any case in @cases {
+        case.unsent.has(:help) and case.history.has(cases.Entry { at, event: :called_in(call) })
+      }
+  }
+
+  @open_due_cases(at, agency)
+  if @case_for(call, at, agency.local) is some(place) {
+    @cases[place].take_incoming(call, at)
+    return true
+  }
+
+  if call.key is :well { return false }
+  people = @members.map((_, member) => member.person).filter(person => may_concern(call, person))
+  @add_alert(:help(call, may_concern: people), at)
+  true
+}
+
+// Returns the place of the case that a call is about, unless there's any doubt.
+fn Desk.case_for(self, call: IncomingCall, at: Moment, local: Zone) -> Size? {
+  [id] = @people_meant(call) else return none
+  place = try @cases.find_last_where(case => case.person.id == id)
+  case = @cases[place]
+  if at < case.schedule.hours.from { return none }
+
+  // Good news may follow yesterday's case, but a new trouble is no part of it.
+  if call.key is :help and not case.is_open() and case.schedule.day != date_at(at, local) {
+    return none
+  }
+
+  place
+}
+
+// A contact's number only stands for someone whose search has rung it, and hasn't ended well.
+fn Desk.people_meant(self, call: IncomingCall) -> List<Text> {
+  if call.person is some(id) { return [id] }
+  from = call.from else return []
+  owners =
+    @members.filter_map((id, member) => if member.person.phone == from { copy id } else { none })
+  if not owners.is_empty() { return owners }
+
+  var sought = Set<Text>()
+  for case in @cases {
+    _ = sought.swap_remove(case.person.id)  // Only someone's latest case counts.
+    was_rung = case.has_called_contact(from) or case.call?.callee.phone == from
+    if was_rung and case.outcome is none | some(:with_staff(_)) { sought.add(case.person.id) }
+  }
+
+  sought.keys()
+}
+
+fn may_concern(call: IncomingCall, person: Enrollment) -> Bool {
+  call.person == person.id
+    or call.from == person.phone
+    or person.contacts.any(contact => call.from == contact.phone)
+}
+
 // ## Paging staff
 
-// A message that staff are owed. `number` is its case's.
+pub fn Desk.add_alert(edit self, take subject: Subject, at: Moment) {
+  @last_number += 1
+  @alerts.push(Alert { number: @last_number, at, subject })
+}
+
+// A message that staff are owed. `number` is its case's or its alert's.
 pub data Page { number: Int, topic: Topic }
 
 pub fn Desk.pages(self) -> List<Page> {
@@ -282,11 +359,17 @@ pub fn Desk.pages(self) -> List<Page> {
     every topic in case.unsent { result.has(Page { number: case.number, topic }) }
   }
 
+  claim every alert in @alerts {
+    result.has(Page { number: alert.number, topic: topic_of(alert.subject) })
+  }
+
   @cases.flat_map(case => case.unsent.map(topic => Page { number: case.number, topic }))
+    + @alerts.map(alert => Page { number: alert.number, topic: topic_of(alert.subject) })
 }
 
 pub fn Desk.mark_paged(edit self, page: Page, now: Moment) {
-  edit case = @cases.first_where(case => case.number == page.number)
-    else panic("a case is kept until its pages are sent")
-  case.mark_paged(page.topic, now)
+  @alerts.retain(alert => alert.number != page.number)
+  if edit @cases.first_where(case => case.number == page.number) is some(case) {
+    case.mark_paged(page.topic, now)
+  }
 }

@@ -123,6 +123,70 @@ test "the next event is a case opening, a retry or a deadline" {
   expect desk.next_event(at("09:01"), at("23:00"), utc()) == at("09:11")
 }
 
+// ## Incoming calls
+
+fn Desk.ring_in(edit self, key: calls.Key, from: Str, now: Moment) -> Bool {
+  @take_incoming(IncomingCall { key, from }, now, utc())
+}
+
+test "calling in ends the search, and a call that's still ringing is no longer needed" {
+  var desk = desk_with([ada()])
+  expect desk.fill_lines(at("09:00")) == "1 Ada"
+  has_answered = each(false, true)
+  if has_answered { desk.hear(1, :human, at("09:00")) }
+  expect desk.ring_in(:well, "100", at("09:00"))
+  expect desk.cases[0].has_needless_call() == not has_answered
+  desk.end_call(1, :hung_up, at("09:01"))
+  expect desk.fill_lines(at("09:30")) == "" and desk.outcomes() == [:confirmed]
+}
+
+test "calling in before the hours doesn't count, even if it's read after they've begun" {
+  var desk = desk_with([ada()], at(each("08:59", "09:00")))
+  expect not desk.ring_in(:well, "100", at("08:59"))
+  expect desk.fill_lines(at("09:00")) == "1 Ada"
+}
+
+test "calling in counts if no worker was running at the time" {
+  var desk = desk_with([ada()], at("08:00"))
+  expect desk.ring_in(:well, "100", at("09:30"))
+  expect desk.fill_lines(at("15:00")) == "" and desk.outcomes() == [:confirmed]
+}
+
+test "a contact can call back about the one person that they were rung for" {
+  var desk = desk_with([ada(), neighbor("Bo", "200", "09:01")])
+  expect desk.fill_lines(at("09:00"), 1) == "1 Bo" and not desk.ring_in(:well, "101", at("09:00"))
+  desk.end_call(1, :finished, at("09:01"))
+  expect desk.fill_lines(at("09:01"), 1) == "1 Cy" and desk.ring_in(:well, "101", at("09:01"))
+  expect desk.outcomes() == [none, :confirmed]
+}
+
+test "a number that two people share confirms neither, unless the caller says who they are" {
+  var desk = desk_with([ada(), neighbor("Bo", "100", "10:00")])
+  expect not desk.ring_in(:well, "100", at("09:00"))
+  expect desk.take_incoming(
+    IncomingCall { key: :well, from: "100", person: "Bo" },
+    at("09:00"),
+    utc(),
+  )
+  expect desk.outcomes() == [none, :confirmed]
+}
+
+test "help outweighs a confirmation, and staff hear of good news that follows" {
+  var desk = desk_with([ada()])
+  for key in [calls.Key.well, :help, :well] { expect desk.ring_in(key, "100", at("09:10")) }
+  expect desk.outcomes() == [:with_staff(:help)]
+  expect desk.pages().map(page => page.topic) == [:help, :found_well]
+}
+
+test "help in the night or from a stranger is paged, and changes no case" {
+  var desk = desk_with([ada()])
+  expect desk.ring_in(:well, "100", at("09:10"))
+  expect desk.ring_in(:help, each("100", "anonymous"), at("03:00", 2))
+  expect desk.outcomes() == [:confirmed] and desk.pages() == [Page { number: 2, topic: :help }]
+  desk.mark_paged(desk.pages()[0], at("03:00", 2))
+  expect desk.pages().is_empty()
+}
+
 // ## Paging staff
 
 test "a case is kept until its page has been sent, however old it is" {

@@ -1,12 +1,17 @@
 // What staff read. Times are on the agency's clock.
+import printf
 import zone { Zone }
-import ./calls { Call, Ending }
+import ./calls { Call, Ending, IncomingCall }
 import ./cases { Case, Event, Outcome, Reason, Topic }
-import ./desk { Desk, Page }
+import ./desk { Alert, Desk, Page }
 import ./requests { Enrollment }
 
 // The first line can stand alone, as the subject of a message.
 pub fn page_text(state: Desk, page: Page, local: Zone) -> Text {
+  if state.alerts.first_where(alert => alert.number == page.number) is some(alert) {
+    return "{headline(page.topic)}: {alert_text(alert, local)}"
+  }
+
   case = state.cases.first_where(case => case.number == page.number)
     else panic("a case is kept until its pages are sent")
   "{headline(page.topic)}: {case_text(case, local)}"
@@ -16,6 +21,20 @@ table headline(topic: Topic) -> Str {
   :help       => "HELP NEEDED"
   :unresolved => "UNRESOLVED"
   :found_well => "FOUND WELL"
+}
+
+fn alert_text(alert: Alert, local: Zone) -> Text {
+  when = time_text(alert.at, local)
+  match alert.subject {
+    :help(call, people) => {
+      var text = "{incoming_text(call)}, {when}\n"
+      for person in people {
+        text.add("  may concern {person_text(person)}\n  {contacts_text(person)}")
+      }
+
+      text
+    }
+  }
 }
 
 pub fn case_text(case: Case, local: Zone) -> Text {
@@ -44,6 +63,7 @@ fn time_text(moment: Moment, local: Zone) -> Text { local.format("%b %-d %H:%M:%
 fn event_text(event: Event) -> Text {
   match event {
     :called(call, ending) => call_text(call, ending)
+    :called_in(call) => incoming_text(call)
     :closed(outcome) => outcome_text(outcome)
     :paged(topic) => "paged staff: {headline(topic)}"
   }
@@ -62,6 +82,15 @@ fn call_text(call: Call, ending: Ending?) -> Text {
 
   "called {call.callee.name} {call.callee.phone}: {notes.join(", ")}"
 }
+
+pub fn incoming_text(call: IncomingCall) -> Text {
+  about = if call.person is some(id) { " about {id}" } else { "" }
+  said = if call.key is :well { "say that all is well" } else { "ask for help" }
+  one_line("{call.from else "an unknown number"} called in{about} to {said}")
+}
+
+// A caller chooses their own caller ID, and mustn't be able to add lines to a history with it.
+fn one_line(text: Str) -> Text { printf.replace_control_chars(text.replace("\n", " ")) }
 
 fn outcome_text(outcome: Outcome) -> Text {
   match outcome {

@@ -22,3 +22,20 @@ test "a page has the person, their contacts and the whole history" {
 
     """
 }
+
+test "a request for help that fits no case lists the people that it may concern" {
+  agency = Agency { local: Zone.new_utc(), lines: 1 }
+  var state = Desk.new()
+  _ = state.take_requests([:enroll(ada())], at("02:00"), agency)
+  _ = state.take_incoming(
+    IncomingCall { key: :help, from: "101", person: "x\ny" },
+    at("03:00"),
+    agency,
+  )
+  expect page_text(state, state.pages()[0], agency.local) == """
+    HELP NEEDED: 101 called in about x y to ask for help, Mar 1 03:00:00
+      may concern Ada (ada), 100
+        contacts: Cy 101, Di 102
+
+    """
+}
