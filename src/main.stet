@@ -2,31 +2,56 @@
 import cli
 import io
 import system
+import ./calls { IncomingCall, Key }
+import ./inbox { Inbox }
 import ./requests
 
 // Places daily check-in calls to people who live alone.
 type Command =
-  | send(Send)  // check requests, one line of JSON for each
+  | send(folder: cli.File, Send)          // pass on requests, one line of JSON for each
+  | incoming(folder: cli.File, Incoming)  // pass on a call that has come in
 
 data Send { file: cli.File? }
 
+data Incoming {
+  key: Key,       // what the caller chose
+  from: Text?,    // the caller's number
+  person: Text?,  // the id of the person that it's about, if the caller gave one
+}
+
 Command is cli.Cli
 Send is cli.Cli { file as "FILE" }
+
+Incoming is cli.Cli {
+  key as "--key", from as "--from NUMBER", person as "--person ID"
+}
+
+const no_worker = "saved, but no worker is running to act on it"
 
 fn report(exit_code: u8, message: Str) -> u8 {
   io.report(exit_code, "reassure: {system.unquoted_line(message)}")
 }
 
-fn send(options: Send) -> u8 {
+fn send(top: Path, options: Send) -> u8 {
   input = io.reader_or_stdin(options.file?.path()).read_all()
-  _ = requests.parse(input) catch e { return report(2, "line {e.number}: {e.reason}") }
-  0
+  batch = requests.parse(input) catch e { return report(2, "line {e.number}: {e.reason}") }
+  box = Inbox.open(top)
+  box.post(:requests(batch))
+  if box.has_listener() { 0 } else { report(0, no_worker) }
+}
+
+// A call can't wait for a worker to start, so the phone system is told if there's none.
+fn incoming(top: Path, options: Incoming) -> u8 {
+  box = Inbox.open(top)
+  box.post(:incoming(IncomingCall { key: options.key, from: options.from, person: options.person }))
+  if box.has_listener() { 0 } else { report(3, no_worker) }
 }
 
 fn main() -> u8 {
   command = cli.read<Command>("reassure") catch e { return cli.report(e) }
   match command {
-    :send(options) => send(options)
+    :send(folder, options) => send(folder.path(), options)
+    :incoming(folder, options) => incoming(folder.path(), options)
   } catch e {
     report(1, e.unquoted())
   }
