@@ -1,4 +1,5 @@
 // One person's case on one day: whom to call next, how it ended and what staff have to be told.
+import bytes { Bytes }
 import time { Date }
 import ./calls { Call, Callee, Ending, IncomingCall, Role, Signal }
 import ./requests { Enrollment }
@@ -46,6 +47,8 @@ pub type Case {
   claim every method {
     (old @outcome) is none or @outcome == old @outcome or @outcome is some(:with_staff(:help))
   }
+
+pub Case is Bytes
 
 // These three are only for the claims above, which also run on a case that's read from the disk.
 fn is_proof_of_life(event: Event) -> Bool {

@@ -1,5 +1,6 @@
 // All that the worker knows, and every decision that it makes. It uses no ports: the worker tells
 // it what has happened, and asks it what to do next.
+import bytes { Bytes }
 import time { Date }
 import zone { Zone }
 import ./calls { Call, Callee, Ending, IncomingCall, Signal }
@@ -23,6 +24,8 @@ pub data Alert { number: Int, at: Moment, subject: Subject }
 pub type Subject = help(IncomingCall, may_concern: List<Enrollment>)
 
 pub table topic_of(subject: Subject) -> Topic { :help(_, _) => :help }
+
+pub Desk is Bytes
 
 pub fn Desk.new() -> Desk { Desk {} }
 

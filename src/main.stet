@@ -2,14 +2,30 @@
 import cli
 import io
 import system
+import zone
 import ./calls { IncomingCall, Key }
+import ./desk { Agency, Lines }
 import ./inbox { Inbox }
 import ./requests
+import ./schedule { Policy, SearchTime, Tries }
+import ./worker
 
 // Places daily check-in calls to people who live alone.
 type Command =
+  | run(folder: cli.File, Run)            // make the calls
   | send(folder: cli.File, Send)          // pass on requests, one line of JSON for each
   | incoming(folder: cli.File, Incoming)  // pass on a call that has come in
+
+data Run {
+  dialer: cli.Setting,           // the program that places one call
+  lines: Lines = 2,              // how many calls can be made at once
+  tries: Tries = 3,              // how often to phone someone before their contacts
+  retry_after: Period = 10m,     // the least time between those tries
+  search_time: SearchTime = 1h,  // how long after someone's hours their case goes to staff
+  call_time: Period = 2m,        // when to hang up a call that's still going
+}
+
+type Period = Duration where it > 0s
 
 data Send { file: cli.File? }
 
@@ -20,6 +36,7 @@ data Incoming {
 }
 
 Command is cli.Cli
+Run is cli.Cli { dialer as "--dialer PROGRAM" }
 Send is cli.Cli { file as "FILE" }
 
 Incoming is cli.Cli {
@@ -30,6 +47,19 @@ const no_worker = "saved, but no worker is running to act on it"
 
 fn report(exit_code: u8, message: Str) -> u8 {
   io.report(exit_code, "reassure: {system.unquoted_line(message)}")
+}
+
+fn run(top: Path, options: Run) -> u8 {
+  local = zone.local(system.time_zone()) catch e { return report(2, "{e}") }
+  box = Inbox.open(top)
+  _lock = io.lock("{top}/worker.lock", 0s) catch io.Error { reason: :busy, .. } {
+    return report(1, "another worker is using {top.display()}")
+  }
+
+  Run { dialer, lines, tries, retry_after, search_time, call_time } = options
+  agency = Agency { local, lines, policy: Policy { tries, retry_after, search_time } }
+  worker.run(top, box, worker.Options { agency, dialer, call_time })
+  0
 }
 
 fn send(top: Path, options: Send) -> u8 {
@@ -50,9 +80,10 @@ fn incoming(top: Path, options: Incoming) -> u8 {
 fn main() -> u8 {
   command = cli.read<Command>("reassure") catch e { return cli.report(e) }
   match command {
+    :run(folder, options) => run(folder.path(), options)
     :send(folder, options) => send(folder.path(), options)
     :incoming(folder, options) => incoming(folder.path(), options)
   } catch e {
-    report(1, e.unquoted())
+    report(1, "{e}")
   }
 }

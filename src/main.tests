@@ -1,6 +1,10 @@
 // These tests run the real main on a simulated machine. Each begins on Monday 2027-03-01, just
 // after 09:00 UTC.
-import server/scenarios { CommandResult, count_files_containing, run_command, set_disk_fault }
+import exec { Script, ScriptStep }
+import server/scenarios {
+  CommandResult, HostProcess, start_command, wait, power_loss, read_file, write_file,
+  count_files_containing, run_command, set_disk_fault,
+}
 
 with scenarios
 
@@ -30,5 +34,92 @@ test "the phone system is told if a call won't be acted on" {
     expect run_command("incoming desk --key maybe").exit_code == 2
     set_disk_fault(:full)
     expect run_command("incoming desk --key help").exit_code == 1
+  })
+}
+
+// ## Calling
+
+// Says what happens whenever this number is rung. The first script that matches is used, so
+// `start_worker` has to come afterward.
+fn when_rung(number: Str, steps: List<ScriptStep>) {
+  Exec.register("dial", Script { steps }, ["--number={number}"])
+}
+
+fn start_worker(options: Str = "") -> HostProcess {
+  Exec.register("dial", Script { steps: [:sleep(30s), :stdout("no-answer\n")] })
+  process = start_command("run desk --dialer dial {options}")
+  wait(1s)
+  process
+}
+
+fn post(lines: Str) { expect run_command("send desk", input: lines).exit_code == 0 }
+
+fn numbers_rung() -> Text {
+  Exec.calls
+    .filter(words => words[0] == "dial")
+    .map(words => words[3].trim_prefix("--number="))
+    .join(" ")
+}
+
+test "the worker tries the person, and then their contacts until one confirms" {
+  with_machine(() => {
+    when_rung("100", [:sleep(9s), :stdout("human\nkey 1\n"), :sleep(2s), :stdout("machine\n")])
+    when_rung("101", [:sleep(9s), :stdout("human\nkey 1")])
+    process = start_worker("--tries 2 --retry-after 5m")
+    post(ada)
+    wait(5m)
+    expect numbers_rung() == "100"
+    wait(5m)
+    expect numbers_rung() == "100 100 101"
+    expect Exec.calls[2] == ["dial", "--line=1", "--role=contact", "--number=101", "--about=Ada"]
+    expect process.stderr().contains("ada: confirmed")
+  })
+}
+
+test "calling in hangs up a call that's ringing, and ends the search" {
+  with_machine(() => {
+    post(ada)
+    process = start_worker()
+    expect run_command("incoming desk --key well --from 100") == CommandResult {}
+    wait(1s)
+    expect process.stderr().contains("ada: called Ada 100: the worker hung up")
+    wait(15m)
+    expect numbers_rung() == "100"
+  })
+}
+
+test "a dialer that hangs or fails doesn't hold its line" {
+  with_machine(() => {
+    Exec.register("dial", Script { steps: [:sleep(24h)], ignores_signals: true }, ["--number=100"])
+    Exec.register("dial", Script { code: 1 }, ["--number=101"])
+    post(ada)
+    process = start_worker("--tries 1 --lines 1")
+    wait(3m)
+    expect numbers_rung() == "100 101 102"
+    expect process.stderr().contains("called Cy 101: the dialer failed")
+  })
+}
+
+test "after a crash, the search goes on from where it was" {
+  with_machine(() => {
+    post(ada)
+    first = start_worker("--tries 1")
+    wait(40s)
+    first.signal(:kill)
+    second = start_worker("--tries 1")
+    expect numbers_rung() == "100 101 102"
+    expect second.stderr().contains("called Cy 101: cut off by a crash")
+  })
+}
+
+test "a worker won't start beside another, or on a state that it can't read" {
+  with_machine(() => {
+    first = start_worker()
+    expect run_command("run desk --dialer dial")
+      == CommandResult { exit_code: 1, stderr: "reassure: another worker is using desk\n" }
+    first.signal(:kill)
+    write_file("desk/state", "damaged")
+    expect run_command("run desk --dialer dial").exit_code == 1
+    expect read_file("desk/state") == "damaged"
   })
 }

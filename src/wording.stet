@@ -60,7 +60,7 @@ fn contacts_text(person: Enrollment) -> Text {
 
 fn time_text(moment: Moment, local: Zone) -> Text { local.format("%b %-d %H:%M:%S", moment) }
 
-fn event_text(event: Event) -> Text {
+pub fn event_text(event: Event) -> Text {
   match event {
     :called(call, ending) => call_text(call, ending)
     :called_in(call) => incoming_text(call)

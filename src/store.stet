@@ -1,0 +1,32 @@
+// The worker's state on disk. It's one file that's replaced whole, so a crash can't tear it.
+import bytes { Bytes }
+import io
+import ./desk { Desk }
+
+// `applied` names the messages that are in `desk` but may still be in the inbox, so that none is
+// applied twice.
+pub data State { desk: Desk, applied: Set<Text> = Set() }
+
+pub State is Bytes { is_saved = true }
+
+pub type Store { file: Path, last_saved: List<u8> = [] }
+
+pub fn Store.new(top: Path) -> Store { Store { file: "{top}/state" } }
+
+pub fn Store.load(self) -> State {
+  saved = io.read(@file) catch io.Error { reason: :missing, .. } {
+    return State { desk: Desk.new() }
+  }
+
+  bytes.try_decode<State>(saved) else fail io.error(@file, :invalid)
+}
+
+pub fn Store.save_if_changed(edit self, state: State) {
+  encoded = bytes.encode(state)
+  if encoded == @last_saved { return }
+
+  // A save that fails may still have replaced the file.
+  @last_saved.clear()
+  io.save(@file, encoded)
+  @last_saved = encoded
+}

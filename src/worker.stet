@@ -1,0 +1,161 @@
+// The event loop. It owns the desk, and waits for the inbox, the dialers and the clock all at once.
+import children { Children }
+import cli
+import file_watch { TreeWatch }
+import system
+import tasks
+import ./desk { Agency }
+import ./dialer { Listener }
+import ./inbox { Inbox, Message }
+import ./store { State, Store }
+import ./wording
+
+pub data Options { agency: Agency, dialer: cli.Setting, call_time: Duration }
+
+// A wait doesn't notice that the clock has been set, so none is longer than this.
+const longest_wait = 1m
+
+type Job = call(line: Int)
+
+type Worker {
+  options: Options,
+  inbox: Inbox,
+  store: Store,
+  state: State,
+  jobs: Children<Job>,
+  listeners: Map<Int, Listener> = Map(),  // by line
+  logged: Map<Int, Size> = Map(),         // how much of each case's history is in the log
+}
+
+// The caller holds the folder's lock.
+pub fn run(top: Path, box: Inbox, options: Options) {
+  saved = Store.new(top)
+  var worker = Worker {
+    options,
+    inbox: box,
+    store: saved,
+    state: saved.load(),
+    jobs: Children.new(0),
+  }
+
+  worker.logged = worker.history_sizes()
+  for call in worker.state.desk.calls() {
+    worker.state.desk.end_call(call.line, :lost, Clock.now())
+  }
+
+  // The watch begins before the first listing, so that no message can arrive unseen between them.
+  var watch = file_watch.watch_tree(box.folder, [])
+  _listening = box.listen()
+  loop {
+    worker.take_turn()
+    worker.wait(edit watch)
+  }
+}
+
+fn Worker.take_turn(edit self) {
+  while @jobs.next() is some(event) { @handle(event) }
+  @read_inbox()
+  @log_news()  // The review may forget a case.
+
+  now = Clock.now()
+  @state.desk.review(now, @options.agency)
+  while @state.desk.start_call(now, @options.agency) is not none {}
+  @log_news()
+
+  // A call is saved before it's dialed, so that a crash can't leave it out of the history.
+  @save()
+  @run_dialers()
+}
+
+fn Worker.wait(edit self, edit watch: TreeWatch) {
+  now = Clock.now()
+  limit = @state.desk.next_event(now, now + longest_wait, @options.agency) - now
+  tasks.limit_waits(limit, () => {
+    tasks.cancel_when_with(edit @jobs, () => { _ = watch.next() }, (edit jobs) => jobs.wait())
+  })
+}
+
+fn Worker.handle(edit self, take event: children.Event<Job>) {
+  match take event {
+    :output(:call(line), output) => @hear(line, output, has_ended: false)
+    :exited(:call(line), result) => {
+      @hear(line, [], has_ended: true)
+      _ = @listeners.swap_remove(line)
+      ending = dialer.ending(result.status)
+      if ending is :dialer_failed { log("line {line}: the dialer failed: {result.status}") }
+      @state.desk.end_call(line, ending, Clock.now())
+    }
+    :error(_, _) | :writable(_) => {}
+  }
+}
+
+// ## The lines
+
+// Dials the calls that the desk has started, and hangs up those that it no longer needs.
+fn Worker.run_dialers(edit self) {
+  for case in @state.desk.cases {
+    call = case.call else continue
+    if not @listeners.has(call.line) {
+      @listeners[call.line] = Listener.new()
+      started = dialer.start(@options.dialer, call, case.person.name)
+      if not @jobs.add(:call(call.line), started, @options.call_time, dialer.hang_up) {
+        panic("a line has one call at a time")
+      }
+    }
+
+    if case.has_needless_call() { @jobs.stop(:call(call.line)) }
+  }
+}
+
+fn Worker.hear(edit self, line: Int, take output: List<u8>, has_ended: Bool) {
+  for signal in @listeners[line].read(output, has_ended) {
+    @state.desk.hear(line, signal, Clock.now())
+  }
+}
+
+// ## The disk
+
+fn Worker.read_inbox(edit self) {
+  for name in @inbox.names() {
+    if @state.applied.has(name) { continue }
+    @apply(@inbox.read(name))
+    @state.applied.add(name)
+  }
+}
+
+fn Worker.apply(edit self, message: Message) {
+  at = min(message.at, Clock.now())  // The clock may have been set back since.
+  match message.content {
+    :requests(batch) => for id in @state.desk.take_requests(batch, at, @options.agency) {
+      log("ignored a request, since {id} isn't enrolled")
+    }
+    :incoming(call) => if not @state.desk.take_incoming(call, at, @options.agency) {
+      log("{wording.incoming_text(call)}, which fits no case")
+    }
+  }
+}
+
+fn Worker.save(edit self) {
+  @store.save_if_changed(@state)
+  if @state.applied.is_empty() { return }
+  @inbox.remove(@state.applied)
+  @state.applied.clear()
+}
+
+// ## The log
+
+fn log(message: Str) { Log.line(system.unquoted_line(message)) }
+
+fn Worker.log_news(edit self) {
+  for case in @state.desk.cases {
+    for entry in case.history[(@logged.get(case.number) else 0)..] {
+      log("{case.person.id}: {wording.event_text(entry.event)}")
+    }
+  }
+
+  @logged = @history_sizes()
+}
+
+fn Worker.history_sizes(self) -> Map<Int, Size> {
+  Map.of(@state.desk.cases, case => (case.number, case.history.size))
+}
