@@ -18,6 +18,7 @@ type Command =
 
 data Run {
   dialer: cli.Setting,           // the program that places one call
+  pager: cli.Setting,            // the program that gets a message to staff
   lines: Lines = 2,              // how many calls can be made at once
   tries: Tries = 3,              // how often to phone someone before their contacts
   retry_after: Period = 10m,     // the least time between those tries
@@ -36,7 +37,7 @@ data Incoming {
 }
 
 Command is cli.Cli
-Run is cli.Cli { dialer as "--dialer PROGRAM" }
+Run is cli.Cli { dialer as "--dialer PROGRAM", pager as "--pager PROGRAM" }
 Send is cli.Cli { file as "FILE" }
 
 Incoming is cli.Cli {
@@ -56,9 +57,9 @@ fn run(top: Path, options: Run) -> u8 {
     return report(1, "another worker is using {top.display()}")
   }
 
-  Run { dialer, lines, tries, retry_after, search_time, call_time } = options
+  Run { dialer, pager, lines, tries, retry_after, search_time, call_time } = options
   agency = Agency { local, lines, policy: Policy { tries, retry_after, search_time } }
-  worker.run(top, box, worker.Options { agency, dialer, call_time })
+  worker.run(top, box, worker.Options { agency, dialer, pager, call_time })
   0
 }
 

@@ -1,6 +1,7 @@
 // These tests run the real main on a simulated machine. Each begins on Monday 2027-03-01, just
 // after 09:00 UTC.
 import exec { Script, ScriptStep }
+import tasks
 import server/scenarios {
   CommandResult, HostProcess, start_command, wait, power_loss, read_file, write_file,
   count_files_containing, run_command, set_disk_fault,
@@ -47,7 +48,8 @@ fn when_rung(number: Str, steps: List<ScriptStep>) {
 
 fn start_worker(options: Str = "") -> HostProcess {
   Exec.register("dial", Script { steps: [:sleep(30s), :stdout("no-answer\n")] })
-  process = start_command("run desk --dialer dial {options}")
+  Exec.register("page", Script { steps: [:read_to_end, :sleep(1s)] })
+  process = start_command("run desk --dialer dial --pager page {options}")
   wait(1s)
   process
 }
@@ -115,11 +117,92 @@ test "after a crash, the search goes on from where it was" {
 test "a worker won't start beside another, or on a state that it can't read" {
   with_machine(() => {
     first = start_worker()
-    expect run_command("run desk --dialer dial")
+    expect run_command("run desk --dialer dial --pager page")
       == CommandResult { exit_code: 1, stderr: "reassure: another worker is using desk\n" }
     first.signal(:kill)
     write_file("desk/state", "damaged")
-    expect run_command("run desk --dialer dial").exit_code == 1
+    expect run_command("run desk --dialer dial --pager page").exit_code == 1
     expect read_file("desk/state") == "damaged"
+  })
+}
+
+// ## Paging
+
+// Returns the text of each page that the pager has been run with.
+fn pages() -> List<Text> {
+  var texts = List<Text>()
+  for number, words in copy Exec.calls {
+    if words[0] == "page" { texts.push(Exec.stdin_of(number)) }
+  }
+
+  texts
+}
+
+fn headlines() -> List<Text> { pages().map(text => copy text.cut(',').0) }
+
+fn neighbor(name: Str, phone: Str) -> Text {
+  ada.replace("ada", name).replace("Ada", name).replace("100", phone)
+}
+
+test "a case that nobody confirms goes to staff with its history" {
+  with_machine(() => {
+    when_rung("101", [:sleep(30s), :stdout("machine\nkey 1\n")])
+    post(ada)
+    _ = start_worker("--tries 1")
+    wait(5m)
+    expect pages() is [text] and text == """
+      UNRESOLVED: Ada (ada), 100, due 2027-03-01
+        contacts: Cy 101, Di 102
+        Mar 1 09:00:00 called Ada 100: no answer
+        Mar 1 09:00:30 called Cy 101: a machine answered, 1 was pressed
+        Mar 1 09:01:00 called Di 102: no answer
+        Mar 1 09:01:30 handed to staff: everyone was tried, and nobody confirmed
+
+      """
+  })
+}
+
+test "help reaches staff while the only line is busy" {
+  with_machine(() => {
+    when_rung("100", [:sleep(10s), :stdout("human\nkey 9\n"), :sleep(90s)])
+    post("{ada}\n{neighbor("Bo", "200")}")
+    _ = start_worker("--lines 1")
+    _ = run_command("incoming desk --key help --from 200")
+    wait(1s)
+    expect headlines() == ["HELP NEEDED: Bo (Bo)"]
+    wait(10s)
+    expect headlines() == ["HELP NEEDED: Bo (Bo)", "HELP NEEDED: Ada (ada)"]
+    wait(5m)
+    expect numbers_rung() == "100" and pages().size == 2
+  })
+}
+
+test "a page is sent until it gets through, even across a crash" {
+  with_machine(() => {
+    Exec.register_once("page", Script { steps: [:read_to_end], code: 1 })
+    for _ in 0..2 {
+      Exec.register_once("page", Script { steps: [:read_to_end, :sleep(24h)] })
+    }
+
+    first = start_worker()
+    _ = run_command("incoming desk --key help")
+    wait(55s)
+    expect pages().size == 3
+    first.signal(:kill)
+    _ = start_worker()
+    wait(5m)
+    expect pages().size == 4 and pages().all(text => text.starts_with("HELP NEEDED"))
+  })
+}
+
+test "callers who ring at the same time all reach staff, once each" {
+  with_machine(() => {
+    _ = start_worker()
+    _ = simulate(only: [], () => {
+      tasks.map_index(3, caller => run_command("incoming desk --key help --from {caller}"))
+    })
+
+    wait(5s)
+    expect pages().map(text => copy text.words().list()[2]).sorted() == ["0", "1", "2"]
   })
 }

@@ -1,21 +1,24 @@
-// The event loop. It owns the desk, and waits for the inbox, the dialers and the clock all at once.
+// The event loop. It owns the desk, and waits for the inbox, the dialers, the pagers and the clock
+// all at once.
 import children { Children }
 import cli
+import exec
 import file_watch { TreeWatch }
 import system
 import tasks
-import ./desk { Agency }
+import ./desk { Agency, Page }
 import ./dialer { Listener }
 import ./inbox { Inbox, Message }
+import ./pager { Attempts }
 import ./store { State, Store }
 import ./wording
 
-pub data Options { agency: Agency, dialer: cli.Setting, call_time: Duration }
+pub data Options { agency: Agency, dialer: cli.Setting, pager: cli.Setting, call_time: Duration }
 
 // A wait doesn't notice that the clock has been set, so none is longer than this.
 const longest_wait = 1m
 
-type Job = call(line: Int)
+type Job = call(line: Int) | page(Page)
 
 type Worker {
   options: Options,
@@ -23,6 +26,7 @@ type Worker {
   store: Store,
   state: State,
   jobs: Children<Job>,
+  paging: Attempts = Attempts.new(),
   listeners: Map<Int, Listener> = Map(),  // by line
   logged: Map<Int, Size> = Map(),         // how much of each case's history is in the log
 }
@@ -64,12 +68,14 @@ fn Worker.take_turn(edit self) {
 
   // A call is saved before it's dialed, so that a crash can't leave it out of the history.
   @save()
+  @run_pagers()
   @run_dialers()
 }
 
 fn Worker.wait(edit self, edit watch: TreeWatch) {
   now = Clock.now()
-  limit = @state.desk.next_event(now, now + longest_wait, @options.agency) - now
+  next_event = @state.desk.next_event(now, now + longest_wait, @options.agency)
+  limit = min(next_event - now, @paging.until_next_retry(Clock.monotonic()))
   tasks.limit_waits(limit, () => {
     tasks.cancel_when_with(edit @jobs, () => { _ = watch.next() }, (edit jobs) => jobs.wait())
   })
@@ -85,7 +91,8 @@ fn Worker.handle(edit self, take event: children.Event<Job>) {
       if ending is :dialer_failed { log("line {line}: the dialer failed: {result.status}") }
       @state.desk.end_call(line, ending, Clock.now())
     }
-    :error(_, _) | :writable(_) => {}
+    :exited(:page(page), result) => @end_page(page, result.status)
+    :output(:page(_), _) | :error(_, _) | :writable(_) => {}
   }
 }
 
@@ -110,6 +117,30 @@ fn Worker.run_dialers(edit self) {
 fn Worker.hear(edit self, line: Int, take output: List<u8>, has_ended: Bool) {
   for signal in @listeners[line].read(output, has_ended) {
     @state.desk.hear(line, signal, Clock.now())
+  }
+}
+
+// ## Staff
+
+fn Worker.run_pagers(edit self) {
+  for page in @paging.start_some(@state.desk.pages(), Clock.monotonic()) {
+    if not @jobs.add(:page(page), pager.start(@options.pager, page), pager.time_limit) {
+      panic("a page isn't sent twice at once")
+    }
+
+    // If the pager doesn't take its input, that shows in how it ends.
+    _ = @jobs.send(:page(page), wording.page_text(@state.desk, page, @options.agency.local))
+    @jobs.close(:page(page))
+  }
+}
+
+fn Worker.end_page(edit self, page: Page, status: exec.ExitStatus) {
+  was_sent = status is :exited(0)
+  @paging.finish(page, was_sent, Clock.monotonic())
+  if was_sent {
+    @state.desk.mark_paged(page, Clock.now())
+  } else {
+    log("the pager failed, and will be run again: {status}")
   }
 }
 

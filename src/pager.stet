@@ -1,0 +1,62 @@
+// The operator's pager, which runs once for each message to staff and doesn't use a line.
+import cli
+import exec
+import ./desk { Page }
+
+pub const time_limit = 30s
+pub const retry_after = 10s
+
+// Requests for help have places of their own, so that they never wait behind other pages.
+const help_places = 16
+const other_places = 4
+
+// It reads the page's text from its input, and exits with 0 once staff have it.
+pub fn start(program: cli.Setting, page: Page) -> exec.StartResult {
+  options = exec.Start {
+    input: :pipe,
+    input_permit: exec.any_input(),
+    output: :inherit,
+    error: :inherit,
+    group: :tree(0s),
+  }
+
+  exec.start("{program.setting()} --topic={exec.any_argument(page.topic.name)}", options)
+}
+
+// Which pages are being sent, and when those that failed may be tried again.
+pub type Attempts { running: Set<Page> = Set(), retry_at: Map<Page, MonotonicTime> = Map() }
+
+pub fn Attempts.new() -> Attempts { Attempts {} }
+
+// Returns the pages to send now, and counts them as running. One that keeps failing goes behind
+// those that haven't been tried as lately.
+pub fn Attempts.start_some(edit self, owed: [Page], now: MonotonicTime) -> List<Page> {
+  untried = owed.filter(page => not @retry_at.has(page))
+  retries = owed.filter(page => @retry_at.get(page) is some(due) and due <= now)
+
+  var started = List<Page>()
+  for page in untried + retries.sorted_by(page => @retry_at[page]) {
+    if @has_room_for(page) and @running.add(page) {
+      _ = @retry_at.swap_remove(page)
+      started.push(page)
+    }
+  }
+
+  started
+}
+
+fn Attempts.has_room_for(self, page: Page) -> Bool {
+  is_help = page.topic is :help
+  taken = @running.count(other => (other.topic is :help) == is_help)
+  taken < if is_help { help_places } else { other_places }
+}
+
+pub fn Attempts.finish(edit self, page: Page, was_sent: Bool, now: MonotonicTime) {
+  _ = @running.swap_remove(page)
+  if not was_sent { @retry_at[page] = now + retry_after }
+}
+
+// A retry that's already due is waiting for another page to end.
+pub fn Attempts.until_next_retry(self, now: MonotonicTime) -> Duration {
+  @retry_at.values().filter(due => due > now).map(due => due - now).min() else forever
+}

@@ -1,0 +1,20 @@
+fn unresolved(count: Int) -> List<Page> {
+  List.filled_by(count, number => Page { number, topic: :unresolved })
+}
+
+test "help doesn't wait behind other pages, and the same page isn't sent twice at once" {
+  var attempts = Attempts.new()
+  now = Clock.monotonic()
+  help = Page { number: 99, topic: :help }
+  expect attempts.start_some(unresolved(9), now) == unresolved(other_places)
+  expect attempts.start_some(unresolved(9) + [help, help], now) == [help]
+}
+
+test "a page that failed is tried again later, after those that haven't been tried" {
+  var attempts = Attempts.new()
+  now = Clock.monotonic()
+  for page in attempts.start_some(unresolved(2), now) { attempts.finish(page, false, now) }
+  expect attempts.start_some(unresolved(2), now + 9s).is_empty()
+  expect attempts.until_next_retry(now + 9s) == 1s
+  expect attempts.start_some(unresolved(5), now + 10s).map(page => page.number) == [2, 3, 4, 0]
+}
