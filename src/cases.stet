@@ -7,10 +7,18 @@ import ./schedule { Policy, Schedule, first_free, is_during }
 
 pub type Outcome = confirmed | excused(Excuse) | with_staff(Reason)
 pub type Excuse = away | withdrawn
-pub type Reason = help | nobody_confirmed | out_of_time | missed(through: Date) | clock_went_back
 
-// What a page to staff is about. `found_well` follows a case that they already have.
-pub type Topic = help | unresolved | found_well
+pub type Reason =
+  | help
+  | nobody_confirmed
+  | out_of_time
+  | drained
+  | missed(through: Date)
+  | clock_went_back
+
+// What a page to staff is about. `found_well` follows a case that they already have, and `worker`
+// is news of the worker itself.
+pub type Topic = help | unresolved | found_well | worker
 
 pub data Entry { at: Moment, event: Event }
 pub type Event = called(Call, Ending) | called_in(IncomingCall) | closed(Outcome) | paged(Topic)

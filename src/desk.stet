@@ -21,9 +21,15 @@ pub type Desk {
 
 // A page that isn't about a case.
 pub data Alert { number: Int, at: Moment, subject: Subject }
-pub type Subject = help(IncomingCall, may_concern: List<Enrollment>)
 
-pub table topic_of(subject: Subject) -> Topic { :help(_, _) => :help }
+pub type Subject =
+  | help(IncomingCall, may_concern: List<Enrollment>)
+  | stopping(still_due: List<Enrollment>)
+
+pub table topic_of(subject: Subject) -> Topic {
+  :help(_, _)  => :help
+  :stopping(_) => :worker
+}
 
 pub Desk is Bytes
 
@@ -345,6 +351,30 @@ fn may_concern(call: IncomingCall, person: Enrollment) -> Bool {
   call.person == person.id
     or call.from == person.phone
     or person.contacts.any(contact => call.from == contact.phone)
+}
+
+// ## Draining
+
+// Tells staff that calls are stopping, and who was still to be called today.
+pub fn Desk.announce_stop(edit self, now: Moment, local: Zone) {
+  today = date_at(now, local).day_number()
+  still_due = @members.values().filter(member => {
+    member.next_day <= today and not is_away(member.person, today)
+  })
+
+  @add_alert(:stopping(still_due: still_due.map(member => member.person)), now)
+}
+
+// Hands every open case to staff, apart from those whose call may yet settle them.
+pub fn Desk.drain(edit self, now: Moment) {
+  claim @cases.size == (old @cases).size
+  claim every case in @cases {
+    if case.is_open() { case.call is not none }
+  }
+
+  for edit case in @cases {
+    if case.call is none { case.hand_to_staff(:drained, now) }
+  }
 }
 
 // ## Paging staff

@@ -1,6 +1,7 @@
 // reassure: places daily check-in calls. README.md describes the commands.
 import cli
 import io
+import sockets
 import system
 import zone
 import ./calls { IncomingCall, Key }
@@ -24,6 +25,7 @@ data Run {
   retry_after: Period = 10m,     // the least time between those tries
   search_time: SearchTime = 1h,  // how long after someone's hours their case goes to staff
   call_time: Period = 2m,        // when to hang up a call that's still going
+  drain_time: Period = 20s,      // how long calls may go on after a signal to stop
 }
 
 type Period = Duration where it > 0s
@@ -57,10 +59,12 @@ fn run(top: Path, options: Run) -> u8 {
     return report(1, "another worker is using {top.display()}")
   }
 
-  Run { dialer, pager, lines, tries, retry_after, search_time, call_time } = options
+  Run { dialer, pager, lines, tries, retry_after, search_time, call_time, drain_time } = options
   agency = Agency { local, lines, policy: Policy { tries, retry_after, search_time } }
-  worker.run(top, box, worker.Options { agency, dialer, pager, call_time })
-  0
+  settings = worker.Options { agency, dialer, pager, call_time, drain_time }
+  sockets.receive_signals([:term, :int, :hup], signals => {
+    if worker.run(top, box, settings, signals) { 0 } else { 1 }
+  })
 }
 
 fn send(top: Path, options: Send) -> u8 {

@@ -40,8 +40,7 @@ test "the phone system is told if a call won't be acted on" {
 
 // ## Calling
 
-// Says what happens whenever this number is rung. The first script that matches is used, so
-// `start_worker` has to come afterward.
+// Says what happens whenever this number is rung. Any other number rings unanswered.
 fn when_rung(number: Str, steps: List<ScriptStep>) {
   Exec.register("dial", Script { steps }, ["--number={number}"])
 }
@@ -204,5 +203,61 @@ test "callers who ring at the same time all reach staff, once each" {
 
     wait(5s)
     expect pages().map(text => copy text.words().list()[2]).sorted() == ["0", "1", "2"]
+  })
+}
+
+// ## Draining
+
+test "a drain lets calls finish, starts no more, and hands everyone else to staff" {
+  with_machine(() => {
+    when_rung("100", [:sleep(10s), :stdout("human\nkey 1\n")])
+    late = neighbor("Flo", "400").replace("09:00", "17:00").replace("10:00", "18:00")
+    post([copy ada, neighbor("Bo", "200"), neighbor("Eve", "300"), late].join("\n"))
+    process = start_worker()
+    process.signal(each(:term, :int, :hup))
+    wait(2s)
+    expect headlines() == ["UNRESOLVED: Eve (Eve)", "WORKER: stopping"]
+    expect pages()[1].ends_with("\n  due today at 17:00: Flo (Flo), 400\n")
+
+    expect process.wait_for_exit(25s) == 0
+    expect numbers_rung() == "100 200" and process.stderr().contains("ada: confirmed")
+    expect pages() is [_, _, bo]
+      and bo.contains("called Bo 200: the worker hung up")
+      and bo.contains("handed to staff: the worker was stopped")
+
+    // The next run leaves those cases with staff.
+    _ = start_worker()
+    wait(5m)
+    expect numbers_rung() == "100 200" and pages().size == 3
+  })
+}
+
+test "help that's asked for during a drain still reaches staff" {
+  with_machine(() => {
+    when_rung("100", [:sleep(10s), :stdout("human\nkey 9\n")])
+    post(ada)
+    process = start_worker()
+    process.signal(:term)
+    wait(1s)
+    expect run_command("incoming desk --key help --from 999").exit_code == 3
+    expect process.wait_for_exit(1m) == 0
+    expect headlines()[1..]
+      == ["HELP NEEDED: 999 called in to ask for help", "HELP NEEDED: Ada (ada)"]
+  })
+}
+
+test "a drain that can't reach staff says so, and the next run sends the pages" {
+  with_machine(() => {
+    Exec.register("page", Script { code: 1 }, ["--topic=unresolved"])
+    post(ada)
+    process = start_worker()
+    process.signal(:term)
+    expect process.wait_for_exit(90s) == 1
+    expect process.stderr().contains("NOT SENT: UNRESOLVED: Ada (ada)")
+
+    Exec.scripts.clear()
+    next = start_worker()
+    wait(5s)
+    expect next.stderr().contains("ada: paged staff: UNRESOLVED")
   })
 }

@@ -21,6 +21,7 @@ table headline(topic: Topic) -> Str {
   :help       => "HELP NEEDED"
   :unresolved => "UNRESOLVED"
   :found_well => "FOUND WELL"
+  :worker     => "WORKER"
 }
 
 fn alert_text(alert: Alert, local: Zone) -> Text {
@@ -30,6 +31,15 @@ fn alert_text(alert: Alert, local: Zone) -> Text {
       var text = "{incoming_text(call)}, {when}\n"
       for person in people {
         text.add("  may concern {person_text(person)}\n  {contacts_text(person)}")
+      }
+
+      text
+    }
+    :stopping(people) => {
+      var text = "stopping, so there are no more calls until it's started again, {when}\n"
+      for person in people {
+        from = person.hours.from
+        text.add("  due today at {from.hour}:{from.minute.zero_pad(2)}: {person_text(person)}\n")
       }
 
       text
@@ -105,6 +115,7 @@ fn reason_text(reason: Reason) -> Text {
     :help => "help was asked for"
     :nobody_confirmed => "everyone was tried, and nobody confirmed"
     :out_of_time => "time ran out"
+    :drained => "the worker was stopped"
     :missed(through) => "no worker was running, and no calls were made through {through}"
     :clock_went_back => "the clock was set back to an earlier day"
   }

@@ -4,6 +4,8 @@ import children { Children }
 import cli
 import exec
 import file_watch { TreeWatch }
+import io
+import sockets { SignalQueue }
 import system
 import tasks
 import ./desk { Agency, Page }
@@ -13,10 +15,19 @@ import ./pager { Attempts }
 import ./store { State, Store }
 import ./wording
 
-pub data Options { agency: Agency, dialer: cli.Setting, pager: cli.Setting, call_time: Duration }
+pub data Options {
+  agency: Agency,
+  dialer: cli.Setting,
+  pager: cli.Setting,
+  call_time: Duration,
+  drain_time: Duration,
+}
 
 // A wait doesn't notice that the clock has been set, so none is longer than this.
 const longest_wait = 1m
+
+// A drain gives up on the pager after this long with no page getting through.
+const pager_patience = 1m
 
 type Job = call(line: Int) | page(Page)
 
@@ -25,60 +36,111 @@ type Worker {
   inbox: Inbox,
   store: Store,
   state: State,
+  watch: TreeWatch,
   jobs: Children<Job>,
+  last_progress: MonotonicTime,  // when a call last ended, or a page got through
   paging: Attempts = Attempts.new(),
   listeners: Map<Int, Listener> = Map(),  // by line
   logged: Map<Int, Size> = Map(),         // how much of each case's history is in the log
 }
 
-// The caller holds the folder's lock.
-pub fn run(top: Path, box: Inbox, options: Options) {
+// Works until a signal comes, and then drains. Returns false if staff are still owed a page. The
+// caller holds the folder's lock.
+pub fn run(top: Path, box: Inbox, options: Options, signals: SignalQueue) -> Bool {
   saved = Store.new(top)
   var worker = Worker {
     options,
     inbox: box,
     store: saved,
     state: saved.load(),
+    // The watch begins before the first listing, so that no message can arrive unseen between them.
+    watch: file_watch.watch_tree(box.folder, []),
     jobs: Children.new(0),
+    last_progress: Clock.monotonic(),
   }
 
-  worker.logged = worker.history_sizes()
-  for call in worker.state.desk.calls() {
-    worker.state.desk.end_call(call.line, :lost, Clock.now())
-  }
+  worker.serve(signals)
+  worker.drain(signals)
+  worker.report_unsent()
+}
 
-  // The watch begins before the first listing, so that no message can arrive unseen between them.
-  var watch = file_watch.watch_tree(box.folder, [])
-  _listening = box.listen()
+fn Worker.serve(edit self, signals: SignalQueue) {
+  _listening = @inbox.listen()
+  @logged = @history_sizes()
+  for call in @state.desk.calls() { @state.desk.end_call(call.line, :lost, Clock.now()) }
+
   loop {
-    worker.take_turn()
-    worker.wait(edit watch)
+    now = @catch_up()
+    while @state.desk.start_call(now, @options.agency) is not none {}
+    @act()
+    if @wait(signals, longest_wait) is :signaled { return }
   }
 }
 
-fn Worker.take_turn(edit self) {
+fn Worker.drain(edit self, signals: SignalQueue) {
+  // A drain never ends with a case still open.
+  claim if succeeds {
+    every case in @state.desk.cases { not case.is_open() }
+  }
+
+  log("draining")
+  @last_progress = Clock.monotonic()
+  for line, _ in @listeners { @jobs.set_time_limit(:call(line), @options.drain_time) }
+  signaled_at = @catch_up()
+  @state.desk.announce_stop(signaled_at, @options.agency.local)
+
+  loop {
+    now = @catch_up()
+    @state.desk.drain(now)
+    @act()
+
+    patience_left = @last_progress + pager_patience - Clock.monotonic()
+    if @state.desk.calls().is_empty() and (@state.desk.pages().is_empty() or patience_left <= 0s) {
+      return
+    }
+
+    _ = @wait(signals, if patience_left > 0s { patience_left } else { longest_wait })
+  }
+}
+
+// Tells the desk all that has happened, and returns the time that it's been brought up to.
+fn Worker.catch_up(edit self) -> Moment {
   while @jobs.next() is some(event) { @handle(event) }
   @read_inbox()
   @log_news()  // The review may forget a case.
 
   now = Clock.now()
   @state.desk.review(now, @options.agency)
-  while @state.desk.start_call(now, @options.agency) is not none {}
-  @log_news()
+  now
+}
 
-  // A call is saved before it's dialed, so that a crash can't leave it out of the history.
+// Carries out what the desk has decided. It's saved first, so that a crash can't leave a call out
+// of the history.
+fn Worker.act(edit self) {
+  claim identical(@state.desk, old @state.desk)
+
   @save()
   @run_pagers()
   @run_dialers()
+  @log_news()
 }
 
-fn Worker.wait(edit self, edit watch: TreeWatch) {
+type Waking = signaled | other
+
+fn Worker.wait(edit self, signals: SignalQueue, longest: Duration) -> Waking {
   now = Clock.now()
-  next_event = @state.desk.next_event(now, now + longest_wait, @options.agency)
+  next_event = @state.desk.next_event(now, now + longest, @options.agency)
   limit = min(next_event - now, @paging.until_next_retry(Clock.monotonic()))
-  tasks.limit_waits(limit, () => {
-    tasks.cancel_when_with(edit @jobs, () => { _ = watch.next() }, (edit jobs) => jobs.wait())
-  })
+  (_, signal) = tasks.limit_waits(
+    limit,
+    () => tasks.cancel_when_with(
+      edit @jobs,
+      () => tasks.race(() => @watch.next() catch _ { none }, () => signals.next()),
+      (edit jobs) => jobs.wait(),
+    ),
+  )
+
+  if signal is none { :other } else { :signaled }
 }
 
 fn Worker.handle(edit self, take event: children.Event<Job>) {
@@ -90,6 +152,7 @@ fn Worker.handle(edit self, take event: children.Event<Job>) {
       ending = dialer.ending(result.status)
       if ending is :dialer_failed { log("line {line}: the dialer failed: {result.status}") }
       @state.desk.end_call(line, ending, Clock.now())
+      @last_progress = Clock.monotonic()
     }
     :exited(:page(page), result) => @end_page(page, result.status)
     :output(:page(_), _) | :error(_, _) | :writable(_) => {}
@@ -139,9 +202,20 @@ fn Worker.end_page(edit self, page: Page, status: exec.ExitStatus) {
   @paging.finish(page, was_sent, Clock.monotonic())
   if was_sent {
     @state.desk.mark_paged(page, Clock.now())
+    @last_progress = Clock.monotonic()
   } else {
     log("the pager failed, and will be run again: {status}")
   }
+}
+
+// Returns true if there's nothing to report. The next run sends these pages, but there may be none.
+fn Worker.report_unsent(self) -> Bool {
+  unsent = @state.desk.pages()
+  for page in unsent {
+    io.print_error("NOT SENT: {wording.page_text(@state.desk, page, @options.agency.local)}")
+  }
+
+  unsent.is_empty()
 }
 
 // ## The disk
