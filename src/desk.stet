@@ -25,10 +25,11 @@ pub data Alert { number: Int, at: Moment, subject: Subject }
 pub type Subject =
   | help(IncomingCall, may_concern: List<Enrollment>)
   | stopping(still_due: List<Enrollment>)
+  | trouble(Text)
 
 pub table topic_of(subject: Subject) -> Topic {
-  :help(_, _)  => :help
-  :stopping(_) => :worker
+  :help(_, _)                 => :help
+  :stopping(_) or :trouble(_) => :worker
 }
 
 pub Desk is Bytes

@@ -89,6 +89,6 @@ fn main() -> u8 {
     :send(folder, options) => send(folder.path(), options)
     :incoming(folder, options) => incoming(folder.path(), options)
   } catch e {
-    report(1, "{e}")
+    report(1, e.unquoted())
   }
 }

@@ -261,3 +261,59 @@ test "a drain that can't reach staff says so, and the next run sends the pages" 
     expect next.stderr().contains("ada: paged staff: UNRESOLVED")
   })
 }
+
+// ## Failures
+
+test "with a full disk, staff are told once, and the calls and the pages go on" {
+  with_machine(() => {
+    when_rung("101", [:sleep(5s), :stdout("human\nkey 9\n")])
+    post(ada)
+    process = start_worker("--tries 1")
+    set_disk_fault(:full)
+    wait(2m)
+    expect headlines() == ["WORKER: can't save", "HELP NEEDED: Ada (ada)"]
+
+    has_room = each(false, true)
+    if has_room { set_disk_fault(:ok) }
+    process.signal(:term)
+    expect process.wait_for_exit(1m) == if has_room { 0 } else { 1 }
+  })
+}
+
+test "a message that can't be read is left for staff, and doesn't hold up the others" {
+  with_machine(() => {
+    write_file("desk/inbox/0.json", "\{")
+    post(ada)
+    _ = start_worker()
+    wait(5m)
+    expect headlines() == ["WORKER: can't read inbox/0.json"] and numbers_rung() == "100"
+    expect read_file("desk/inbox/0.json") == "\{"
+  })
+}
+
+test "whatever fails, someone who never confirms reaches staff, and so does a call for help" {
+  with_machine(() => {
+    when_rung("100", [:sleep(2s), :stdout("machine\nkey 1\n")])
+    post(ada.replace(`,{"name":"Di","phone":"102"}`, ""))
+    help = simulate(() => {
+      process = start_worker("--tries 1 --drain-time 2s")
+      code = run_command("incoming desk --key help --from 999").exit_code
+      wait(3s)
+      process.signal(:term)
+      _ = process.wait_for_exit(10m)
+      code
+    })
+
+    power_loss()
+    process = start_worker("--tries 1 --drain-time 2s")
+    process.signal(:term)
+    expect process.wait_for_exit(2m) == 0
+    expect headlines().has("UNRESOLVED: Ada (ada)")
+    if help is 0 | 3 {
+      expect headlines().has("HELP NEEDED: 999 called in to ask for help")
+    }
+
+    // Nobody was rung again for a call that the history had lost.
+    expect numbers_rung() is "" | "100" | "101" | "100 101" or headlines().has("WORKER: can't save")
+  })
+}

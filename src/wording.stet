@@ -35,6 +35,7 @@ fn alert_text(alert: Alert, local: Zone) -> Text {
 
       text
     }
+    :trouble(message) => "{one_line(message)}, {when}\n"
     :stopping(people) => {
       var text = "stopping, so there are no more calls until it's started again, {when}\n"
       for person in people {

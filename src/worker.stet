@@ -29,6 +29,10 @@ const longest_wait = 1m
 // A drain gives up on the pager after this long with no page getting through.
 const pager_patience = 1m
 
+// How often the inbox is read if it can't be watched.
+const poll_interval = 1s
+
+type Trouble = saving | listing | reading(name: Text)
 type Job = call(line: Int) | page(Page)
 
 type Worker {
@@ -36,16 +40,17 @@ type Worker {
   inbox: Inbox,
   store: Store,
   state: State,
-  watch: TreeWatch,
+  watch: TreeWatch?,  // none if the system can't watch the inbox
   jobs: Children<Job>,
-  last_progress: MonotonicTime,  // when a call last ended, or a page got through
+  last_progress: MonotonicTime,    // when a call last ended, or a page got through
+  troubles: Set<Trouble> = Set(),  // those that staff have been told of, and that haven't ended
   paging: Attempts = Attempts.new(),
   listeners: Map<Int, Listener> = Map(),  // by line
   logged: Map<Int, Size> = Map(),         // how much of each case's history is in the log
 }
 
-// Works until a signal comes, and then drains. Returns false if staff are still owed a page. The
-// caller holds the folder's lock.
+// Works until a signal comes, and then drains. Returns false if staff are still owed a page, or the
+// state couldn't be saved. The caller holds the folder's lock.
 pub fn run(top: Path, box: Inbox, options: Options, signals: SignalQueue) -> Bool {
   saved = Store.new(top)
   var worker = Worker {
@@ -54,14 +59,14 @@ pub fn run(top: Path, box: Inbox, options: Options, signals: SignalQueue) -> Boo
     store: saved,
     state: saved.load(),
     // The watch begins before the first listing, so that no message can arrive unseen between them.
-    watch: file_watch.watch_tree(box.folder, []),
+    watch: file_watch.watch_tree(box.folder, []) catch _ { none },
     jobs: Children.new(0),
     last_progress: Clock.monotonic(),
   }
 
   worker.serve(signals)
   worker.drain(signals)
-  worker.report_unsent()
+  worker.report_unsent() and not worker.troubles.has(:saving)
 }
 
 fn Worker.serve(edit self, signals: SignalQueue) {
@@ -79,9 +84,7 @@ fn Worker.serve(edit self, signals: SignalQueue) {
 
 fn Worker.drain(edit self, signals: SignalQueue) {
   // A drain never ends with a case still open.
-  claim if succeeds {
-    every case in @state.desk.cases { not case.is_open() }
-  }
+  claim every case in @state.desk.cases { not case.is_open() }
 
   log("draining")
   @last_progress = Clock.monotonic()
@@ -117,7 +120,7 @@ fn Worker.catch_up(edit self) -> Moment {
 // Carries out what the desk has decided. It's saved first, so that a crash can't leave a call out
 // of the history.
 fn Worker.act(edit self) {
-  claim identical(@state.desk, old @state.desk)
+  claim identical(@state.desk.cases, old @state.desk.cases)
 
   @save()
   @run_pagers()
@@ -135,12 +138,23 @@ fn Worker.wait(edit self, signals: SignalQueue, longest: Duration) -> Waking {
     limit,
     () => tasks.cancel_when_with(
       edit @jobs,
-      () => tasks.race(() => @watch.next() catch _ { none }, () => signals.next()),
+      () => tasks.race(() => wait_for_inbox(edit @watch), () => signals.next()),
       (edit jobs) => jobs.wait(),
     ),
   )
 
   if signal is none { :other } else { :signaled }
+}
+
+fn wait_for_inbox(edit watch: TreeWatch?) {
+  if edit watch is some(tree) {
+    _ = tree.next() catch _ {
+      watch = none
+      return
+    }
+  } else {
+    _ = tasks.sleep(poll_interval)
+  }
 }
 
 fn Worker.handle(edit self, take event: children.Event<Job>) {
@@ -220,10 +234,28 @@ fn Worker.report_unsent(self) -> Bool {
 
 // ## The disk
 
+// The people still need their calls, so trouble with the disk never stops the worker. Staff are
+// told once, and each turn tries again.
+fn Worker.note_trouble(edit self, trouble: Trouble, message: Str) {
+  if not @troubles.add(trouble) { return }
+  log(message)
+  @state.desk.add_alert(:trouble(message), Clock.now())
+}
+
 fn Worker.read_inbox(edit self) {
-  for name in @inbox.names() {
+  names = @inbox.names() catch e {
+    return @note_trouble(:listing, "can't read the inbox, which may have requests for help: {e}")
+  }
+
+  _ = @troubles.swap_remove(:listing)
+  for name in names {
     if @state.applied.has(name) { continue }
-    @apply(@inbox.read(name))
+    message = @inbox.read(name) catch e {
+      @note_trouble(:reading(name), "can't read inbox/{name}, which may be a request for help: {e}")
+      continue
+    }
+
+    @apply(message)
     @state.applied.add(name)
   }
 }
@@ -241,10 +273,18 @@ fn Worker.apply(edit self, message: Message) {
 }
 
 fn Worker.save(edit self) {
-  @store.save_if_changed(@state)
-  if @state.applied.is_empty() { return }
-  @inbox.remove(@state.applied)
+  // A message only leaves the inbox once its effect is on the disk.
+  claim before Inbox.remove(_, _) { Store.save_if_changed returned _ }
+
+  {
+    @store.save_if_changed(@state)
+    if not @state.applied.is_empty() { @inbox.remove(@state.applied) }
+  } catch e {
+    return @note_trouble(:saving, "can't save, so a restart would repeat some calls: {e}")
+  }
+
   @state.applied.clear()
+  _ = @troubles.swap_remove(:saving)
 }
 
 // ## The log
