@@ -9,6 +9,8 @@ import ./desk { Agency, Lines }
 import ./inbox { Inbox }
 import ./requests
 import ./schedule { Policy, SearchTime, Tries }
+import ./store { Store }
+import ./wording
 import ./worker
 
 // Places daily check-in calls to people who live alone.
@@ -16,6 +18,7 @@ type Command =
   | run(folder: cli.File, Run)            // make the calls
   | send(folder: cli.File, Send)          // pass on requests, one line of JSON for each
   | incoming(folder: cli.File, Incoming)  // pass on a call that has come in
+  | status(folder: cli.File)              // show today's and yesterday's cases
 
 data Run {
   dialer: cli.Setting,           // the program that places one call
@@ -53,7 +56,7 @@ fn report(exit_code: u8, message: Str) -> u8 {
 }
 
 fn run(top: Path, options: Run) -> u8 {
-  local = zone.local(system.time_zone()) catch e { return report(2, "{e}") }
+  local = zone.local(system.time_zone())
   box = Inbox.open(top)
   _lock = io.lock("{top}/worker.lock", 0s) catch io.Error { reason: :busy, .. } {
     return report(1, "another worker is using {top.display()}")
@@ -82,13 +85,27 @@ fn incoming(top: Path, options: Incoming) -> u8 {
   if box.has_listener() { 0 } else { report(3, no_worker) }
 }
 
+fn status(top: Path) -> u8 {
+  if not io.exists("{top}/inbox") { return report(1, "{top.display()} isn't a worker's folder") }
+  local = zone.local(system.time_zone())
+  worker_is = if Inbox.open(top).has_listener() { "running" } else { "not running" }
+  io.write_stdout(
+    "The worker is {worker_is}.\n{wording.status_text(Store.new(top).load().desk, local)}"
+  )
+  0
+}
+
 fn main() -> u8 {
   command = cli.read<Command>("reassure") catch e { return cli.report(e) }
   match command {
     :run(folder, options) => run(folder.path(), options)
     :send(folder, options) => send(folder.path(), options)
+    :status(folder) => status(folder.path())
     :incoming(folder, options) => incoming(folder.path(), options)
   } catch e {
-    report(1, e.unquoted())
+    match e {
+      io.Error(failure) => report(1, failure.unquoted())
+      zone.UnknownZone(failure) => report(2, "{failure}")
+    }
   }
 }

@@ -262,6 +262,34 @@ test "a drain that can't reach staff says so, and the next run sends the pages" 
   })
 }
 
+// ## Status
+
+test "status shows each case, whether or not the worker is running" {
+  with_machine(() => {
+    expect run_command("status desk").exit_code == 1
+    trip = `{"type":"away","id":"ada","dates":{"from":"2027-03-01","to":"2027-03-01"}}`
+    post([copy ada, trip, neighbor("Bo", "200")].join("\n"))
+    process = start_worker()
+    expect run_command("status desk").stdout == """
+      The worker is running.
+      Cases since yesterday: 0 with staff, 1 open, 0 confirmed, 1 excused
+      Calls in progress: 1
+      Pages not yet sent: 0
+
+      [open] Bo (Bo), 200, due 2027-03-01
+        contacts: Cy 101, Di 102
+        Mar 1 09:00:00 called Bo 200: still on the line
+
+      [excused] Ada (ada), 100, due 2027-03-01
+        contacts: Cy 101, Di 102
+        Mar 1 09:00:00 excused: away
+
+      """
+    process.signal(:kill)
+    expect run_command("status desk").stdout.starts_with("The worker is not running.")
+  })
+}
+
 // ## Failures
 
 test "with a full disk, staff are told once, and the calls and the pages go on" {

@@ -24,6 +24,35 @@ table headline(topic: Topic) -> Str {
   :worker     => "WORKER"
 }
 
+// Counts the cases, and then lists them, with those that need attention first.
+pub fn status_text(state: Desk, local: Zone) -> Text {
+  counts = Standing.all.map(standing => {
+    "{state.cases.count(case => standing_of(case.outcome) == standing)} {standing.label}"
+  })
+
+  var text = "Cases since yesterday: {counts.join(", ")}\n"
+  text.add("Calls in progress: {state.calls().size}\nPages not yet sent: {state.pages().size}\n")
+  for case in state.cases.sorted_by(case => Int(standing_of(case.outcome))) {
+    text.add("\n[{standing_of(case.outcome).label}] {case_text(case, local)}")
+  }
+
+  text
+}
+
+table Standing | label: Str {
+  with_staff   | "with staff"
+  open         | "open"
+  confirmed    | "confirmed"
+  excused      | "excused"
+}
+
+table standing_of(outcome: Outcome?) -> Standing {
+  some(:with_staff(_)) => :with_staff
+  none                 => :open
+  some(:confirmed)     => :confirmed
+  some(:excused(_))    => :excused
+}
+
 fn alert_text(alert: Alert, local: Zone) -> Text {
   when = time_text(alert.at, local)
   match alert.subject {
@@ -48,7 +77,7 @@ fn alert_text(alert: Alert, local: Zone) -> Text {
   }
 }
 
-pub fn case_text(case: Case, local: Zone) -> Text {
+fn case_text(case: Case, local: Zone) -> Text {
   // A call is recorded when it ends, but is shown where it began.
   var lines = case.history.map(entry => {
     (if entry.event is :called(call, _) { call.started } else { entry.at }, event_text(entry.event))
