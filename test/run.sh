@@ -1,6 +1,44 @@
 #!/bin/sh
-# Runs the built program, $PROGRAM, in an empty folder.
+# Runs the demo through the built program, $PROGRAM, with real processes and signals.
 set -eu
 
-echo '{"type":"withdraw","id":"ada"}' | "$PROGRAM" send desk
-grep -q ada desk/inbox/*.json
+demo=$(dirname "$0")/../demo
+
+# A time zone in which it's about noon, so that the test never runs past midnight.
+TZ=ZZZ$(($(date -u +%-H) - 12))
+export TZ
+
+wait_for() {
+  for _ in $(seq 600); do
+    if grep -qF -- "$2" "$1"; then return; fi
+    sleep 0.1
+  done
+  echo "expected '$2' in $1, but got: $(cat "$1")"
+  exit 1
+}
+
+"$PROGRAM" send desk "$demo/people.jsonl"
+"$PROGRAM" run desk --dialer "$demo/dialer" --pager "$demo/pager" \
+  --lines 2 --tries 2 --retry-after 1ms --drain-time 1s > pages 2> log &
+worker=$!
+trap 'kill -9 $worker 2> /dev/null || true' EXIT
+
+wait_for log 'ada: confirmed'
+wait_for pages 'HELP NEEDED: Eva Marsh'
+wait_for log 'ben: called Dora Lind 5550121: a person answered, 1 was pressed'
+wait_for pages 'UNRESOLVED: Gus Petrov'
+wait_for pages 'called Hana Petrov 5550142: a machine answered, 1 was pressed'
+
+# Ida's and Joe's phones are now ringing on the only two lines.
+"$PROGRAM" incoming desk --key help --from 5550101
+wait_for pages 'HELP NEEDED: Ada Byrne'
+"$PROGRAM" incoming desk --key well --from 5550108
+wait_for log 'ida: called Ida Quinn 5550108: the worker hung up'
+
+kill -TERM $worker
+wait $worker
+wait_for pages 'UNRESOLVED: Joe Ruiz'
+"$PROGRAM" status desk > status
+wait_for status '4 with staff, 0 open, 2 confirmed, 0 excused'
+wait_for status 'Pages not yet sent: 0'
+test -z "$(ls desk/inbox)"
