@@ -3,7 +3,7 @@
 import exec { Script, ScriptStep }
 import tasks
 import server/scenarios {
-  CommandResult, HostProcess, start_command, wait, power_loss, read_file, write_file,
+  CommandResult, HostProcess, move_clock, start_command, wait, power_loss, read_file, write_file,
   count_files_containing, run_command, set_disk_fault,
 }
 
@@ -74,6 +74,28 @@ test "the worker tries the person, and then their contacts until one confirms" {
     expect numbers_rung() == "100 100 101"
     expect Exec.calls[2] == ["dial", "--line=1", "--role=contact", "--number=101", "--about=Ada"]
     expect process.stderr().contains("ada: confirmed")
+  })
+}
+
+test "the worker calls each day when the hours begin on the agency's clock, except in an absence" {
+  scenarios.run(main, autostart: false, settings: ["TZ=EST5"], () => {
+    when_rung("100", [:sleep(5s), :stdout("human\nkey 1\n")])
+    post(ada)
+    process = start_worker()
+    post(`{"type":"away","id":"ada","dates":{"from":"2027-03-02","to":"2027-03-02"}}`)
+    for _ in 0..3 {
+      move_clock(5h - 2m)
+      wait(4m)
+      move_clock(19h - 2m)
+    }
+
+    expect numbers_rung() == "100 100" and pages().is_empty()
+    news = process.stderr().lines().filter(line => not line.contains("called"))
+    expect news.map(line => "{line.first_bytes(16)} {line.cut(' ').1 else ""}") == [
+      "2027-03-01T14:00 ada: confirmed",
+      "2027-03-02T14:00 ada: excused: away",
+      "2027-03-03T14:00 ada: confirmed",
+    ]
   })
 }
 

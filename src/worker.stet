@@ -289,7 +289,8 @@ fn Worker.save(edit self) {
 
 // ## The log
 
-fn log(message: Str) { Log.line(system.unquoted_line(message)) }
+// Cases are forgotten after two days, so this is the lasting record.
+fn log(message: Str) { Log.line("{Clock.now()} {system.unquoted_line(message)}") }
 
 fn Worker.log_news(edit self) {
   for case in @state.desk.cases {
