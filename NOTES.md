@@ -21,3 +21,29 @@ SPEC.md is a brief, so these were decided here, each toward a needless call rath
 5. A free line goes to the case that has the least time left.
 6. I'm not phoned before my hours or during my routines, and I'm tried before my contacts, who are
    called in my order.
+
+## Other rules
+- Someone who enrolls after their hours is first called the next day.
+- Hours and routines can't cross midnight, and routines that leave no time on some weekday are refused.
+- New numbers, contacts and absences apply to an open case. New hours and routines start with the next.
+- Someone whose hours are moved to a time that has passed, before that day's case, is called at once.
+- A request about an id that isn't enrolled is logged and ignored.
+- A first call that couldn't be made in the hours is made late, up to the deadline.
+- A call that fails, or is cut off by a crash, counts as a try. One that's cut off never confirms.
+- Of cases with the same deadline, the older goes first.
+- A call in progress is hung up when its case is confirmed or excused, unless a person has answered.
+- A 9 counts even from an answering machine, and even after a confirmation.
+- A confirmation of a case that staff already have leaves it with them, and pages them `found_well`.
+- A caller is matched by the id that they gave, or else by their own number, or else as a contact whom
+  someone's latest search has rung. If that doesn't give exactly one person, it confirms nobody.
+- Requests and incoming calls that arrive while no worker runs count as of when they were sent.
+- A case whose deadline passed while no worker ran goes to staff with no call. Someone's earlier missed
+  days share one case.
+- If the clock is set back to an earlier day, the open cases go to staff, and calls resume that day.
+- A drain pages staff that calls are stopping, and lists who was still to be called that day.
+- A drain gives up after a minute in which no page gets through. It prints the pages that are left,
+  and exits with 1. The next run sends them.
+- If the disk fails or a message can't be read, staff are paged once, and the worker carries on.
+- The worker won't start on a saved state that it can't read.
+- The log has names and numbers, and is the only record of cases from before yesterday. If nobody
+  reads it and its pipe fills, the worker waits.

@@ -1,3 +1,87 @@
 # reassure
 
-A worker that places daily check-in calls to people who live alone. SPEC.md describes it.
+A worker that phones people who live alone, once a day, over a few shared lines. If someone doesn't
+press 1, it tries again around their routines, then calls their contacts in order, and then pages
+staff with the history. Pressing 9 pages staff at once. A free line always goes to the case with the
+least time left.
+
+## Try it
+
+Build it with `stet build`, which writes tmp/main. The demo has a pretend telephone and pager.
+
+    tmp/main send tmp/desk demo/people.jsonl
+    tmp/main run tmp/desk --dialer demo/dialer --pager demo/pager --lines 4 --retry-after 2s
+
+While that runs, in another terminal:
+
+    tmp/main incoming tmp/desk --key well --from 5550108
+    tmp/main incoming tmp/desk --key help --from 5550101
+    tmp/main status tmp/desk
+
+Ctrl-C drains the worker. Each person has one case a day, so remove tmp/desk to see it again.
+
+## Commands
+
+Each takes the folder where the worker keeps its state. Run them all as one user. Times are on the
+machine's clock, or in the zone that TZ names. They exit with 2 for a bad option or request, and with
+1 for any other failure.
+
+**`run`** is the worker, and logs each event to standard error. `run --help` lists its options. By
+default it has 2 lines, tries someone 3 times 10 minutes apart, and hands a case to staff an hour
+after the person's hours end. At SIGTERM, SIGINT or SIGHUP it *drains*: it starts no more calls,
+gives those in progress 20 seconds, and hands every open case to staff. After a crash, start it
+again, and it goes on from where it was.
+
+**`send`** passes on requests from a file or standard input, one on each line. If any is malformed,
+none is sent. `routines`, `days`, `absences` and `contacts` are optional. Enrolling an id again
+replaces all of its details, including its absences.
+
+    {"type":"enroll","id":"kay","name":"Kay Lund","phone":"+15550151","hours":{"from":"09:00","to":"10:30"},"routines":[{"from":"09:15","to":"09:45","days":["mon","thu"]}],"absences":[{"from":"2027-07-01","to":"2027-07-14"}],"contacts":[{"name":"Lee Lund","phone":"+15550161"}]}
+    {"type":"away","id":"kay","dates":{"from":"2027-08-02","to":"2027-08-02"}}
+    {"type":"withdraw","id":"kay"}
+
+**`incoming`** is for the phone system to run when a caller has pressed a key. Add `--person ID` if
+the caller gave one. It exits with 3 if the call was saved but the worker is stopped or draining. On
+any exit but 0, put a caller who needs help through to a person.
+
+**`status`** prints today's and yesterday's cases, with their histories.
+
+## The dialer and the pager
+
+`DIALER --line=1 --role=person --number=+15550151 --about=NAME` places one call, plays the greeting,
+and exits when the call is over. The role is `person` or `contact`, and NAME is whom the call is
+about. It prints each of these on a line as it happens: `human`, `machine`, `busy`, `no-answer`,
+`key 1` and `key 9`. Other lines are ignored. SIGTERM tells it to hang up.
+
+`PAGER --topic=help` reads a message from standard input, and exits with 0 once staff have it. The
+topic is `help`, `unresolved`, `found_well` or `worker`. If it fails or takes over 30 seconds, it's
+run again 10 seconds later, so staff may get a page twice.
+
+## What's proved
+
+These are about the worker's decisions. They take the dialer's word for who answered.
+
+- A case is only confirmed if 1 was pressed on a call where a person answered and no machine did, or
+  a caller said that all is well.
+- Once 9 is pressed on a call, its case is with staff as a request for help, whatever follows. An
+  incoming request for help, from anyone, leaves a page owed that has that call in it.
+- For each case that's handed to staff, a page is owed or has been marked as sent. A closed case's
+  outcome can only change to a request for help.
+- A review of the cases leaves none open past its deadline, and a drain never ends with one open.
+  Clearing out old cases keeps any that is open, on a line or owed a page.
+- A call only starts on a free line, to a number that no other line has. Of the cases that could
+  call, the one with the earliest deadline does, and no line is left idle while one could.
+- A call to the person never starts before the day's hours or during one of its routines, and a
+  retry never starts after the hours. Contacts come after the person, in order, and once each.
+- Counting off the days that have come due skips none but absences.
+
+## What's only tested
+
+Working out a day's hours, routines and deadline from the local clock, and opening its case. Matching
+dates to absences, and a caller to a case. Counting and spacing the tries, and reading from a history
+who has been called. Splitting the dialer's output into lines, and that a real 1 does confirm.
+Running the pager promptly until it succeeds, and what its messages say. The inbox and the saved
+state, which are tried with kills, power cuts and a failing disk.
+
+With 10,000 people due at once, the worker used 34 MB, and paged a request for help in 30 ms. It
+saves all of its state at each change, so a drain that handed over 7,400 cases took a minute.
