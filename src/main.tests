@@ -341,29 +341,38 @@ test "a message that can't be read is left for staff, and doesn't hold up the ot
   })
 }
 
-test "whatever fails, someone who never confirms reaches staff, and so does a call for help" {
+// With no `faults`, each kind is tried.
+fn check_nobody_is_lost(faults: Str = "") {
   with_machine(() => {
     when_rung("100", [:sleep(2s), :stdout("machine\nkey 1\n")])
     post(ada.replace(`,{"name":"Di","phone":"102"}`, ""))
-    help = simulate(() => {
+    (first, help) = simulate(replay: faults, () => {
       process = start_worker("--tries 1 --drain-time 2s")
       code = run_command("incoming desk --key help --from 999").exit_code
       wait(3s)
       process.signal(:term)
       _ = process.wait_for_exit(10m)
-      code
+      (process, code)
     })
 
     power_loss()
-    process = start_worker("--tries 1 --drain-time 2s")
-    process.signal(:term)
-    expect process.wait_for_exit(2m) == 0
+    second = start_worker("--tries 1 --drain-time 2s")
+    second.signal(:term)
+    expect second.wait_for_exit(2m) == 0
     expect headlines().has("UNRESOLVED: Ada (ada)")
     if help is 0 | 3 {
       expect headlines().has("HELP NEEDED: 999 called in to ask for help")
     }
 
-    // Nobody was rung again for a call that the history had lost.
-    expect numbers_rung() is "" | "100" | "101" | "100 101" or headlines().has("WORKER: can't save")
+    // Nobody is rung twice, unless the first worker couldn't save that it had rung them.
+    expect numbers_rung() is "" | "100" | "101" | "100 101" or first.stderr().contains("can't save")
   })
+}
+
+test "whatever fails, someone who never confirms reaches staff, and so does a call for help" {
+  check_nobody_is_lost()
+}
+
+test "nobody is lost if the worker crashes before it can tell staff of a full disk" {
+  check_nobody_is_lost("disk_full(write, 1), crash(Watch.read, 1)")
 }
