@@ -1,11 +1,15 @@
 // These tests run the real main on a simulated machine. Each begins on Monday 2027-03-01, just
 // after 09:00 UTC.
+import bytes
 import exec { Script, ScriptStep }
+import sim
 import tasks
 import server/scenarios {
   CommandResult, HostProcess, move_clock, start_command, wait, power_loss, read_file, write_file,
-  count_files_containing, run_command, set_disk_fault,
+  count_files_containing, read_file_bytes, run_command, set_disk_fault,
 }
+import ./cases { Case }
+import ./schedule { Span }
 
 with scenarios
 
@@ -226,6 +230,73 @@ test "callers who ring at the same time all reach staff, once each" {
     wait(5s)
     expect pages().map(text => copy text.words().list()[2]).sorted() == ["0", "1", "2"]
   })
+}
+
+// ## Calling on time
+
+// Enrolls someone with no contacts, whose id and name are their number.
+fn enrollment(number: Int, from: Str, to: Str) -> Text {
+  `{"type":"enroll","id":"N","name":"N","phone":"N","hours":{"from":"FROM","to":"TO"}}`
+    .replace("N", "{number}")
+    .replace("FROM", from)
+    .replace("TO", to)
+}
+
+fn saved_cases() -> List<Case> {
+  saved = read_file_bytes("desk/state") else panic("the worker has saved")
+  state = bytes.try_decode<store.State>(saved) else panic("the state reads back")
+  state.desk.cases
+}
+
+// Returns when each of the case's finished calls was on its line.
+fn call_times(case: Case) -> List<Span> {
+  case.history.filter_map(entry => {
+    if entry.event is :called(call, _) { Span { from: call.started, to: entry.at } } else { none }
+  })
+}
+
+// Everyone has a line. Their first calls end `apart`, and their retries ring for 20 seconds.
+fn check_retries_are_prompt(people: Int, apart: Duration, hours_end: Str, answer: Str) {
+  sim.set_max_delay(0ms)
+  for number in 0..people {
+    first = Script { steps: [:sleep(1s + apart * number), :stdout("no-answer\n")] }
+    Exec.register_once("dial", first, ["--number={number}"])
+    when_rung("{number}", [:sleep(20s), :stdout(answer)])
+    post(enrollment(number, "00:00", hours_end))
+  }
+
+  _ = start_worker("--lines {people} --tries 2 --retry-after 2s")
+  wait(1s)
+  set_disk_fault(:slow(10ms))  // Otherwise it would take no time to start a retry.
+  wait(50s)
+  expect saved_cases().size == people
+  for case in saved_cases() {
+    expect call_times(case) is [first, retry] and 2s <= retry.from - first.to < 2.2s
+  }
+}
+
+test "four calls that ring out together are all retried on time" {
+  with_machine(() => check_retries_are_prompt(4, 3ms, "23:59", "no-answer\n"))
+}
+
+test "nobody loses a retry near the end of their hours, and staff see both calls" {
+  with_machine(() => {
+    check_retries_are_prompt(4, 3ms, "09:00:12", "no-answer\n")
+    expect pages().size == 4
+    expect pages().all(text => text.starts_with("UNRESOLVED") and text.count("no answer") == 2)
+  })
+}
+
+test "people who confirm on a retry near the end of their hours don't go to staff" {
+  with_machine(() => {
+    check_retries_are_prompt(4, 3ms, "09:00:12", "human\nkey 1\n")
+    expect saved_cases().all(case => case.outcome == :confirmed) and pages().is_empty()
+  })
+}
+
+test "two retries are on time however closely they come due" {
+  apart = each(0ms, 1ms, 2ms, 5ms, 10ms, 20ms, 50ms)
+  with_machine(() => check_retries_are_prompt(2, apart, "23:59", "no-answer\n"))
 }
 
 // ## Draining
