@@ -173,9 +173,7 @@ pub fn Desk.start_call(edit self, now: Moment, agency: Agency) -> Call? {
         some(started) => every case in @cases {
           if case.call == started { case.schedule.deadline <= rival.schedule.deadline }
         }
-        none => every line in 1..=agency.lines {
-          any case in @cases { case.call?.line == line }
-        }
+        none => are_all_busy(agency.lines, @cases)
       }
     }
   }
@@ -195,6 +193,12 @@ spec fn could_call(case: Case, all: [Case], now: Moment, policy: Policy) -> Bool
     and not any other in all {
       other.call is some(call) and call.callee.phone == next.callee.phone
     }
+}
+
+spec fn are_all_busy(lines: Lines, all: [Case]) -> Bool {
+  every line in 1..=lines {
+    any case in all { case.call?.line == line }
+  }
 }
 
 // Returns the calls that are on the lines.
@@ -274,6 +278,21 @@ fn Desk.place_on(self, line: Int) -> Size {
 
 // Returns the next time that a case opens, runs out or may make a call, or else `latest`.
 pub fn Desk.next_event(self, now: Moment, latest: Moment, agency: Agency) -> Moment {
+  // A worker that sleeps until then never leaves a line idle while a call could be made on it.
+  claim every moment: Moment {
+    every case in @cases {
+      if now <= moment < result and could_call(case, @cases, moment, agency.policy) {
+        are_all_busy(agency.lines, @cases)
+      }
+    }
+  }
+
+  // Nor does it sleep through the start of someone's hours, or a deadline.
+  claim every _, member in @members { result <= member.next_due(agency.local) }
+  claim every case in @cases {
+    if case.is_open() { result <= case.schedule.deadline }
+  }
+
   var soonest = latest
   for _, member in @members { soonest = min(soonest, member.next_due(agency.local)) }
   for case in @cases {

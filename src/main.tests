@@ -9,6 +9,7 @@ import server/scenarios {
   count_files_containing, read_file_bytes, run_command, set_disk_fault,
 }
 import ./cases { Case }
+import ./samples
 import ./schedule { Span }
 
 with scenarios
@@ -248,10 +249,13 @@ fn saved_cases() -> List<Case> {
   state.desk.cases
 }
 
-// Returns when each of the case's finished calls was on its line.
-fn call_times(case: Case) -> List<Span> {
+// A call that has ended. `id` is whom it was about.
+data Made { id: Text, callee: calls.Callee, from: Moment, to: Moment }
+
+fn calls_made(case: Case) -> List<Made> {
   case.history.filter_map(entry => {
-    if entry.event is :called(call, _) { Span { from: call.started, to: entry.at } } else { none }
+    :called(call, _) = entry.event else return none
+    Made { id: case.person.id, callee: call.callee, from: call.started, to: entry.at }
   })
 }
 
@@ -271,7 +275,7 @@ fn check_retries_are_prompt(people: Int, apart: Duration, hours_end: Str, answer
   wait(50s)
   expect saved_cases().size == people
   for case in saved_cases() {
-    expect call_times(case) is [first, retry] and 2s <= retry.from - first.to < 2.2s
+    expect calls_made(case) is [first, retry] and 2s <= retry.from - first.to < 2.2s
   }
 }
 
@@ -297,6 +301,94 @@ test "people who confirm on a retry near the end of their hours don't go to staf
 test "two retries are on time however closely they come due" {
   apart = each(0ms, 1ms, 2ms, 5ms, 10ms, 20ms, 50ms)
   with_machine(() => check_retries_are_prompt(2, apart, "23:59", "no-answer\n"))
+}
+
+// ## Generated mornings
+
+type Few = Int where 1 <= it <= 4
+type Ring = Int where 0 <= it <= 8000  // in milliseconds
+
+// Someone with one routine and one contact. Their times are in seconds. Numbers are often shared.
+data Resident {
+  phone: Few,
+  contact: Few,
+  begins: Few,
+  before_routine: Few,
+  routine: Few,
+  hours: Few,
+}
+
+type Residents = List<Resident> where 2 <= it.size <= 5
+
+fn Resident.hours_span(self) -> Span {
+  from = samples.at("09:00:01") + 1s * @begins
+  Span { from, to: from + 3s * @hours }
+}
+
+fn Resident.routine_span(self) -> Span {
+  from = @hours_span().from + 2s * @before_routine
+  Span { from, to: from + 1s * @routine }
+}
+
+fn Resident.enrollment(self, id: Int) -> Text {
+  `{"type":"enroll","id":"ID","name":"R","phone":"OWN","hours":HOURS,"routines":[ROUTINE],`
+      .replace("ID", "{id}")
+      .replace("OWN", "{@phone}")
+      .replace("HOURS", span_json(@hours_span()))
+      .replace("ROUTINE", span_json(@routine_span()))
+    + `"contacts":[{"name":"C","phone":"N"}]}`.replace("N", "{@contact}")
+}
+
+fn span_json(span: Span) -> Text {
+  zone.format(`{"from":"%H:%M:%S",`, span.from) + zone.format(`"to":"%H:%M:%S"}`, span.to)
+}
+
+// A plain model of a search in which nobody answers, with 3 tries that are 2 seconds apart. Returns
+// the number that's due to be rung at `now`, after the calls in `past`.
+fn Resident.number_due(self, past: [Made], now: Moment) -> Text? {
+  if past.any(call => call.to > now or call.callee.role is :contact) { return none }
+  var next = max(now, past.last().map(call => call.to + 2s) else @hours_span().from)
+  if @routine_span().from <= next < @routine_span().to { next = @routine_span().to }
+  if past.size == 3 or (past.size > 0 and next >= @hours_span().to) { return "{@contact}" }
+  if next == now { "{@phone}" } else { none }
+}
+
+test "no call starts early, or waits a second while a line and its number are free" (
+  residents: Residents,
+  lines: Few,
+  rings: [Ring; 4],
+) {
+  with_machine(() => {
+    for place, ring in rings { when_rung("{place + 1}", [:sleep(1ms * ring)]) }
+    post(List.filled_by(residents.size, id => residents[id].enrollment(id)).join("\n"))
+    _ = start_worker("--lines {lines} --retry-after 2s")
+    while saved_cases().count(case => not case.is_open()) < residents.size {
+      set_disk_fault(:slow(1ms * Sim.below(50)))
+      wait(1s)
+    }
+
+    made = saved_cases().flat_map(calls_made)
+    for id, resident in residents {
+      own = made.filter(call => call.id == "{id}")
+      expect own.last()?.callee.role == :contact
+
+      var now = resident.hours_span().from
+      for count, call in own {
+        expect resident.number_due(own[..count], call.from) == call.callee.phone
+
+        var idle = 0s
+        while now < call.from {
+          busy = made.filter(other => other.from <= now < other.to)
+          is_idle = busy.size < lines
+            and resident.number_due(own[..count], now) is some(number)
+            and not busy.any(other => other.callee.phone == number)
+          idle = if is_idle { idle + 100ms } else { 0s }
+          expect idle < 1s
+          now += 100ms
+        }
+      }
+    }
+  })
 }
 
 // ## Draining
