@@ -293,15 +293,19 @@ pub fn Desk.next_event(self, now: Moment, latest: Moment, agency: Agency) -> Mom
     if case.is_open() { result <= case.schedule.deadline }
   }
 
+  busy = @calls()
+  has_free_line = free_line(busy, agency.lines) is not none
   var soonest = latest
   for _, member in @members { soonest = min(soonest, member.next_due(agency.local)) }
   for case in @cases {
     if not case.is_open() { continue }
     soonest = min(soonest, case.schedule.deadline)
 
-    // A call that's already due is waiting for another one to end.
-    if case.next_call(now, agency.policy) is some(next) and next.not_before > now {
+    next = case.next_call(now, agency.policy) else continue
+    if next.not_before > now {
       soonest = min(soonest, next.not_before)
+    } else if has_free_line and ready_callee(case, busy, now, agency.policy) is not none {
+      soonest = min(soonest, now)  // It has come due since the lines were filled.
     }
   }
 

@@ -124,6 +124,13 @@ test "the next event is a case opening, a retry or a deadline" {
   expect desk.next_event(at("09:01"), at("23:00"), utc()) == at("09:11")
 }
 
+test "a call that's already due is the next event, unless it has to wait for a line" {
+  var desk = desk_with([ada(), neighbor("Bo", "200", "10:00")])
+  expect desk.fill_lines(at("09:00"), 1) == "1 Ada"
+  expect desk.next_event(at("09:01"), at("09:02"), utc(2)) == at("09:01")
+  expect desk.next_event(at("09:01"), at("09:02"), utc(1)) == at("09:02")
+}
+
 // ## Incoming calls
 
 fn Desk.ring_in(edit self, key: calls.Key, from: Str, now: Moment) -> Bool {
