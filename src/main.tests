@@ -303,6 +303,18 @@ test "two retries are on time however closely they come due" {
   with_machine(() => check_retries_are_prompt(2, apart, "23:59", "no-answer\n"))
 }
 
+test "a contact is called as soon as a retry that's waiting for its number no longer fits" {
+  cutoff = each(`"09:00:40"}`, `"10:00"},"routines":[{"from":"09:00:40","to":"10:00"}]`)
+  with_machine(() => {
+    post("{ada.replace(`"10:00"}`, cutoff)}\n{neighbor("Bo", "100")}")
+    _ = start_worker("--retry-after 5s")
+    wait(38s)
+    expect numbers_rung() == "100 100"
+    wait(1.5s)
+    expect numbers_rung() == "100 100 101"
+  })
+}
+
 // ## Generated mornings
 
 type Few = Int where 1 <= it <= 4
