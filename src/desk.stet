@@ -293,23 +293,60 @@ pub fn Desk.next_event(self, now: Moment, latest: Moment, agency: Agency) -> Mom
     if case.is_open() { result <= case.schedule.deadline }
   }
 
+  // It does get to sleep, unless there's something to do.
+  claim result > now or latest <= now or @has_work(now, agency)
+
   busy = @calls()
   has_free_line = free_line(busy, agency.lines) is not none
+  prove if has_free_line { not are_all_busy(agency.lines, @cases) }
   var soonest = latest
   for _, member in @members { soonest = min(soonest, member.next_due(agency.local)) }
   for case in @cases {
     if not case.is_open() { continue }
-    soonest = min(soonest, case.schedule.deadline)
-
-    next = case.next_call(now, agency.policy) else continue
-    if next.not_before > now {
-      soonest = min(soonest, next.not_before)
-    } else if has_free_line and ready_callee(case, busy, now, agency.policy) is not none {
-      soonest = min(soonest, now)  // It has come due since the lines were filled.
+    chance = next_chance(case, busy, has_free_line, now, agency.policy)
+    prove chance > now or @has_work(now, agency)
+    prove every moment: Moment {
+      if has_free_line and now <= moment < chance {
+        not could_call(case, @cases, moment, agency.policy)
+      }
     }
+
+    soonest = min(soonest, min(chance, case.schedule.deadline))
   }
 
   soonest
+}
+
+spec fn Desk.has_work(self, now: Moment, agency: Agency) -> Bool {
+  (any _, member in @members { member.next_due(agency.local) <= now })
+    or (any case in @cases { case.is_open() and case.schedule.deadline <= now })
+    or (not are_all_busy(agency.lines, @cases)
+      and any case in @cases { could_call(case, @cases, now, agency.policy) })
+}
+
+// Returns when to look at an open case again, if no call ends before then.
+fn next_chance(
+  case: Case,
+  busy: [Call],
+  has_free_line: Bool,
+  now: Moment,
+  policy: Policy,
+) -> Moment {
+  claim every moment: Moment {
+    if has_free_line and now <= moment < result { ready_callee(case, busy, moment, policy) is none }
+  }
+
+  claim result > now
+    or result == case.schedule.deadline
+    or (has_free_line and ready_callee(case, busy, now, policy) is not none)
+
+  if case.call is not none { return case.schedule.deadline }
+  next = case.next_call(now, policy) else return case.schedule.deadline
+  if next.not_before > now { return next.not_before }
+  if not has_free_line { return case.schedule.deadline }
+
+  // The call has come due since the lines were filled, or else its number is being rung.
+  if ready_callee(case, busy, now, policy) is none { case.schedule.next_cutoff(now) } else { now }
 }
 
 // ## Incoming calls

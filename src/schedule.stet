@@ -77,3 +77,20 @@ pub fn first_free(earliest: Moment, routines: [Span]) -> Moment {
 
   free
 }
+
+// Returns when a routine next begins or the hours end, or else the deadline. A retry that's still
+// waiting by then may no longer fit, and give way to a contact.
+pub fn Schedule.next_cutoff(self, now: Moment) -> Moment {
+  claim result > now or result == @deadline
+  claim if now < @hours.to { result <= @hours.to }
+  claim every routine in @routines {
+    if now < routine.from { result <= routine.from }
+  }
+
+  var soonest = if now < @hours.to { @hours.to } else { @deadline }
+  for routine in @routines {
+    if now < routine.from { soonest = min(soonest, routine.from) }
+  }
+
+  soonest
+}
