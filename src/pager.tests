@@ -18,3 +18,14 @@ test "a page that failed is tried again later, after those that haven't been tri
   expect attempts.until_next_retry(now + 9s) == 1s
   expect attempts.start_some(unresolved(5), now + 10s).map(page => page.number) == [2, 3, 4, 0]
 }
+
+test "a retry that comes due before the worker waits is next, unless there's no room for it" {
+  var attempts = Attempts.new()
+  now = Clock.monotonic()
+  for page in attempts.start_some(unresolved(1), now) { attempts.finish(page, false, now) }
+  expect attempts.start_some(unresolved(1), now + 9.999s).is_empty()
+  expect attempts.until_next_retry(now + 10.001s) == 0s
+
+  expect attempts.start_some(unresolved(9), now + 10.001s).all(page => page.number != 0)
+  expect attempts.until_next_retry(now + 10.001s) == forever
+}
