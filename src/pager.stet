@@ -56,12 +56,17 @@ pub fn Attempts.finish(edit self, page: Page, was_sent: Bool, now: MonotonicTime
   if not was_sent { @retry_at[page] = now + retry_after }
 }
 
-// A retry that's already due is waiting for another page to end.
+// A retry that there's no room for is waiting for another page to end.
 pub fn Attempts.until_next_retry(self, now: MonotonicTime) -> Duration {
   // A worker that sleeps this long never sleeps through a retry that there's room for.
   claim every page, due in @retry_at {
     if @has_room_for(page) { result <= max(due - now, 0s) }
   }
 
-  @retry_at.values().filter(due => due > now).map(due => due - now).min() else forever
+  var soonest = forever
+  for page, due in @retry_at {
+    if @has_room_for(page) { soonest = min(soonest, max(due - now, 0s)) }
+  }
+
+  soonest
 }
