@@ -315,6 +315,17 @@ test "a contact is called as soon as a retry that's waiting for its number no lo
   })
 }
 
+test "a retry is on time if the clock is set forward to it" {
+  with_machine(() => {
+    post(ada)
+    _ = start_worker()
+    wait(40s)
+    move_clock(10m)
+    wait(1s)
+    expect numbers_rung() == "100 100"
+  })
+}
+
 // ## Generated mornings
 
 type Few = Int where 1 <= it <= 4
