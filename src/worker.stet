@@ -2,6 +2,7 @@
 // all at once.
 import children { Children }
 import cli
+import clock
 import exec
 import file_watch { TreeWatch }
 import io
@@ -23,8 +24,12 @@ pub data Options {
   drain_time: Duration,
 }
 
-// A wait doesn't notice that the clock has been set, so none is longer than this.
+// A wait doesn't notice that the clock has been set back, or that the disk works again, so none is
+// longer than this.
 const longest_wait = 1m
+
+// A call has to start within a second of coming due, even if the clock jumps forward to it.
+const clock_check_interval = 500ms
 
 // A drain gives up on the pager after this long with no page getting through.
 const pager_patience = 1m
@@ -133,12 +138,16 @@ type Waking = signaled | other
 fn Worker.wait(edit self, signals: SignalQueue, longest: Duration) -> Waking {
   now = Clock.now()
   next_event = @state.desk.next_event(now, now + longest, @options.agency)
-  limit = min(next_event - now, @paging.until_next_retry(Clock.monotonic()))
-  (_, signal) = tasks.limit_waits(
+  limit = min(longest, @paging.until_next_retry(Clock.monotonic()))
+  (_, _, signal) = tasks.limit_waits(
     limit,
     () => tasks.cancel_when_with(
       edit @jobs,
-      () => tasks.race(() => wait_for_inbox(edit @watch), () => signals.next()),
+      () => tasks.race(
+        () => wait_for_inbox(edit @watch),
+        () => clock.sleep_until(next_event, clock_check_interval),
+        () => signals.next(),
+      ),
       (edit jobs) => jobs.wait(),
     ),
   )
