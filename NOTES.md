@@ -1,16 +1,7 @@
 # Notes
 
 ## Open questions
-SPEC.md is a brief, so these were decided here, each toward a needless call rather than a missed one.
-
-- **May a contact confirm that someone is well?** Yes, by pressing 1. The history says who did.
-- **Does calling in before the day's hours count for that day?** No. An incoming call only ends a
-  search that had begun, so the person is still phoned.
-- **How little time has a case left?** The time until it has to go to staff, which is the end of the
-  preferred hours plus the search time. The kind of call makes no difference.
-- **What happens to open cases at a drain?** They go to staff at once, since the worker can't know
-  that it will be started again. After a crash they're resumed.
-- **How are the phone lines and the staff reached?** Through two programs that the operator names.
+None.
 
 ## Rules that must always hold
 1. Nobody is marked well unless a person pressed the key. An answering machine never counts.
@@ -21,14 +12,27 @@ SPEC.md is a brief, so these were decided here, each toward a needless call rath
 5. A free line goes to the case that has the least time left.
 6. I'm not phoned before my hours or during my routines, and I'm tried before my contacts, who are
    called in my order.
+7. Until the worker drains, no line stands idle while a call is due that could be made on it, however
+   closely calls come due together. The call starts within a second.
+8. I get every retry that fits my hours and routines and has a free line, and none comes early.
 
 ## Other rules
+- A contact may confirm that someone is well, by pressing 1. The history says who did.
+- An incoming call only ends a search that had begun, so someone who calls in before the day's hours
+  is still phoned.
+- A case's time left runs until it has to go to staff, which is the end of the preferred hours plus
+  the search time. The kind of call makes no difference.
+- At a drain, open cases go to staff at once, since the worker can't know that it will be started
+  again. After a crash they're resumed.
+- The phone lines and the staff are reached through two programs that the operator names.
 - Someone who enrolls after their hours is first called the next day.
 - Hours and routines can't cross midnight, and routines that leave no time on some weekday are refused.
 - New numbers, contacts and absences apply to an open case. New hours and routines start with the next.
 - Someone whose hours are moved to a time that has passed, before that day's case, is called at once.
 - A request about an id that isn't enrolled is logged and ignored.
 - A first call that couldn't be made in the hours is made late, up to the deadline.
+- A retry that hasn't started when the hours end, or when a routine begins that outlasts them, is
+  dropped, and the first contact is due at once.
 - A call that fails, or is cut off by a crash, counts as a try. One that's cut off never confirms.
 - Of cases with the same deadline, the older goes first.
 - A call in progress is hung up when its case is confirmed or excused, unless a person has answered.
@@ -39,6 +43,8 @@ SPEC.md is a brief, so these were decided here, each toward a needless call rath
 - Requests and incoming calls that arrive while no worker runs count as of when they were sent.
 - A case whose deadline passed while no worker ran goes to staff with no call. Someone's earlier missed
   days share one case.
+- The worker notices within a second that the clock was set forward to a call, and within a minute
+  that it was set back.
 - If the clock is set back to an earlier day, the open cases go to staff, and calls resume that day.
 - A drain pages staff that calls are stopping, and lists who was still to be called that day.
 - A drain gives up after a minute in which no page gets through. It prints the pages that are left,

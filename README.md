@@ -71,6 +71,8 @@ These are about the worker's decisions. They take the dialer's word for who answ
   Clearing out old cases keeps any that is open, on a line or owed a page.
 - A call only starts on a free line, to a number that no other line has. Of the cases that could
   call, the one with the earliest deadline does, and no line is left idle while one could.
+- The time that the worker picks to wake is never after a call could start on a free line, someone's
+  hours begin, an open case runs out, or a failed page can be sent again.
 - A call to the person never starts before the day's hours or during one of its routines, and a
   retry never starts after the hours. Contacts come after the person, in order, and once each.
 - Counting off the days that have come due skips none but absences.
@@ -80,8 +82,9 @@ These are about the worker's decisions. They take the dialer's word for who answ
 Working out a day's hours, routines and deadline from the local clock, and opening its case. Matching
 dates to absences, and a caller to a case. Counting and spacing the tries, and reading from a history
 who has been called. Splitting the dialer's output into lines, and that a real 1 does confirm.
-Running the pager promptly until it succeeds, and what its messages say. The inbox and the saved
-state, which are tried with kills, power cuts and a failing disk.
+Waking at the time that was picked, and starting each call within a second of its coming due, which
+needs a disk that can save in that time. Running the pager promptly until it succeeds, and what its
+messages say. The inbox and the saved state, which are tried with kills, power cuts and a failing disk.
 
 With 10,000 people due at once, the worker used 34 MB, and paged a request for help in 30 ms. It
 saves all of its state at each change, so a drain that handed over 7,400 cases took a minute.
