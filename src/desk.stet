@@ -298,7 +298,7 @@ pub fn Desk.next_event(self, now: Moment, latest: Moment, agency: Agency) -> Mom
 
   busy = @calls()
   has_free_line = free_line(busy, agency.lines) is not none
-  prove if has_free_line { not are_all_busy(agency.lines, @cases) }
+  prove has_free_line == not are_all_busy(agency.lines, @cases)
   var soonest = latest
   for _, member in @members { soonest = min(soonest, member.next_due(agency.local)) }
   for case in @cases {
