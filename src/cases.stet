@@ -56,6 +56,11 @@ pub type Case {
     (old @outcome) is none or @outcome == old @outcome or @outcome is some(:with_staff(:help))
   }
 
+  // A case stays that of one day, and nothing is ever taken out of its history.
+  claim every method {
+    @number == old @number and @schedule == old @schedule and (old @history).is_prefix_of(@history)
+  }
+
 pub Case is Bytes
 
 // These three are only for the claims above, which also run on a case that's read from the disk.
@@ -165,6 +170,13 @@ pub fn Case.start_call(edit self, line: Int, take callee: Callee, now: Moment) {
 // A request for help counts at once, even if a machine answered or the case has been closed.
 pub fn Case.hear(edit self, signal: Signal, now: Moment) {
   claim @call is some(call) and call.signals.has(signal)
+
+  // No signal is forgotten or made up, and only a 9 settles anything before the call ends.
+  claim @call is some(call) and old @call is some(was) and every other: Signal {
+    call.signals.has(other) == (other == signal or was.signals.has(other))
+  }
+
+  claim signal is :help_key or @outcome == old @outcome
   claim if signal is :help_key and old @call is some(call) and not call.signals.has(:help_key) {
     @unsent.has(:help)
   }
@@ -179,15 +191,44 @@ pub fn Case.hear(edit self, signal: Signal, now: Moment) {
 pub fn Case.end_call(edit self, ending: Ending, now: Moment) {
   claim @call is none
 
+  // The call goes into the history once, and that's what the tries are counted from.
+  claim old @call is some(call)
+    and @history.get((old @history).size) == Entry { at: now, event: :called(call, ending) }
+  claim every entry in @history[(old @history).size + 1..] { entry.event is :closed(:confirmed) }
+
+  // A person's 1 does count, and nothing else does.
+  claim if old @call is some(call) and is_persons_one(call) and ending is not :lost {
+    took_good_news(old self, self)
+  } else {
+    @outcome == old @outcome and @unsent == old @unsent
+  }
+
   call = @call.take() else panic("only a call that's on a line can end")
   is_well = call.confirms(ending)
   @history.push(Entry { at: now, event: :called(call, ending) })
   if is_well { @confirm(now) }
 }
 
+pub spec fn is_persons_one(call: Call) -> Bool {
+  call.signals.has(:human)
+    and call.signals.has(:well_key)
+    and not call.signals.has(:machine)
+    and not call.signals.has(:help_key)
+}
+
+// Good news confirms an open case. One that staff have stays with them, and they're told.
+pub spec fn took_good_news(was: Case, case: Case) -> Bool {
+  match was.outcome {
+    none => case.outcome is some(:confirmed)
+    some(:with_staff(_)) => case.outcome == was.outcome and case.unsent.has(:found_well)
+    some(:confirmed | :excused(_)) => case.outcome == was.outcome
+  }
+}
+
 pub fn Case.take_incoming(edit self, call: IncomingCall, at: Moment) {
   claim not @is_open()
   claim if call.key is :help { @unsent == old @unsent + [:help] }
+  claim if call.key is :well { took_good_news(old self, self) }
 
   if call.key is :help { return @ask_for_help(at, by: call) }
   @history.push(Entry { at, event: :called_in(call) })

@@ -4,7 +4,7 @@ import bytes { Bytes }
 import time { Date }
 import zone { Zone }
 import ./calls { Call, Callee, Ending, IncomingCall, Signal }
-import ./cases { Case, Topic }
+import ./cases { Case, Topic, is_persons_one, took_good_news }
 import ./requests { Enrollment, Request }
 import ./roster { Member, date_at, is_away }
 import ./schedule { Policy, add_days }
@@ -17,6 +17,17 @@ pub type Desk {
   pub readonly cases: List<Case> = [],    // oldest first
   pub readonly alerts: List<Alert> = [],  // those that haven't been sent yet
   last_number: Int = 0,                   // Cases and alerts are numbered together.
+}
+  // A line carries one call at a time, and no number is rung on two lines at once.
+  // allow(slow-guard): The inner loop only runs for the few cases that are on a line.
+  claim every place, case in @cases {
+    if case.call is some(call) {
+      every earlier in 0..place { not clashes(@cases[earlier], call) }
+    }
+  }
+
+spec fn clashes(case: Case, call: Call) -> Bool {
+  case.call is some(own) and (own.line == call.line or own.callee.phone == call.callee.phone)
 }
 
 // A page that isn't about a case.
@@ -265,10 +276,31 @@ fn ready_callee(case: Case, busy: [Call], now: Moment, policy: Policy) -> Callee
 }
 
 pub fn Desk.hear(edit self, line: Int, signal: Signal, now: Moment) {
+  // It reaches the case that's on that line, and no other.
+  claim @cases.size == (old @cases).size
+  claim every place, was in old @cases {
+    if was.call?.line == line {
+      @cases[place].call is some(call) and call.line == line and call.signals.has(signal)
+    } else {
+      identical(@cases[place], was)
+    }
+  }
+
   @cases[@place_on(line)].hear(signal, now)
 }
 
 pub fn Desk.end_call(edit self, line: Int, ending: Ending, now: Moment) {
+  // A person's 1 confirms the case that the call was for, and no other case changes.
+  claim @cases.size == (old @cases).size
+  claim every place, was in old @cases {
+    if was.call is some(call) and call.line == line {
+      @cases[place].call is none
+        and if is_persons_one(call) and ending is not :lost { took_good_news(was, @cases[place]) }
+    } else {
+      identical(@cases[place], was)
+    }
+  }
+
   @cases[@place_on(line)].end_call(ending, now)
 }
 
