@@ -125,6 +125,21 @@ pub fn Case.next_call(self, now: Moment, policy: Policy) -> NextCall? {
       and every contact in @person.contacts { @has_called_contact(contact.phone) }
   }
 
+  // No try comes early, and there's never one too many.
+  claim if result is some(next) and next.callee.role is :person {
+    @may_try_at(next.not_before, policy)
+  }
+
+  // If a try still fits, it comes next, and no later than it has to.
+  claim every moment: Moment {
+    if now <= moment and @may_try_at(moment, policy) {
+      result is some(next) and next.callee.role is :person and next.not_before <= moment
+    }
+  }
+
+  // Once none fits, the next contact is due at once.
+  claim if result is some(next) and next.callee.role is :contact { next.not_before == now }
+
   if @next_try(now, policy) is some(not_before) {
     callee = Callee { role: :person, name: @person.name, phone: @person.phone }
     return NextCall { callee, not_before }
@@ -133,6 +148,21 @@ pub fn Case.next_call(self, now: Moment, policy: Policy) -> NextCall? {
   contact = try @person.contacts.first_where(contact => not @has_called_contact(contact.phone))
   callee = Callee { role: :contact, name: contact.name, phone: contact.phone }
   NextCall { callee, not_before: now }
+}
+
+// Whether the agency's rules let a call to the person themselves start at this moment.
+pub spec fn Case.may_try_at(self, moment: Moment, policy: Policy) -> Bool {
+  if moment < @schedule.hours.from or is_during(moment, @schedule.routines) { return false }
+  latest = @history.last_where(entry => is_try(entry)) else return true
+
+  @history.count(entry => is_try(entry)) < policy.tries
+    and latest.at + policy.retry_after <= moment < @schedule.hours.to
+    and every entry in @history { entry.event is not :called(_, _) or is_try(entry) }
+}
+
+// A call to the person counts as a try, however it ended.
+spec fn is_try(entry: Entry) -> Bool {
+  entry.event is :called(call, _) and call.callee.role is :person
 }
 
 // Returns when to phone the person themselves. The first call is made even if it's late, so that
@@ -153,12 +183,25 @@ fn Entry.is_call_to(self, role: Role) -> Bool {
   @event is :called(call, _) and call.callee.role == role
 }
 
-pub fn Case.has_called(self, role: Role) -> Bool { @history.any(entry => entry.is_call_to(role)) }
+pub fn Case.has_called(self, role: Role) -> Bool {
+  claim result
+    == any entry in @history { entry.event is :called(call, _) and call.callee.role == role }
+
+  @history.any(entry => entry.is_call_to(role))
+}
 
 pub fn Case.has_called_contact(self, phone: Str) -> Bool {
+  claim result == any entry in @history {
+    entry.event is :called(call, _) and is_to_contact(call, phone)
+  }
+
   @history.any(entry => {
     entry.event is :called(call, _) and call.callee.role is :contact and call.callee.phone == phone
   })
+}
+
+pub spec fn is_to_contact(call: Call, phone: Str) -> Bool {
+  call.callee.role is :contact and call.callee.phone == phone
 }
 
 pub fn Case.start_call(edit self, line: Int, take callee: Callee, now: Moment) {

@@ -173,6 +173,13 @@ pub fn Desk.start_call(edit self, now: Moment, agency: Agency) -> Call? {
         and next.not_before <= now)
   }
 
+  // Nobody is phoned at a time, or more often, than the rules allow.
+  claim if result is some(started) and started.callee.role is :person {
+    every place, was in old @cases {
+      if @cases[place].call == started { was.may_try_at(now, agency.policy) }
+    }
+  }
+
   claim if result is some(started) {
     any case in @cases { case.call == started }
   }
