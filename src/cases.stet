@@ -56,6 +56,19 @@ pub type Case {
     (old @outcome) is none or @outcome == old @outcome or @outcome is some(:with_staff(:help))
   }
 
+  // It only becomes a request for help if someone asked.
+  claim every pub method {
+    if @outcome is some(:with_staff(:help)) and @outcome != old @outcome {
+      (@call is some(on_line) and on_line.signals.has(:help_key))
+        or any entry in @history { is_request_for_help(entry.event) }
+    }
+  }
+
+  // Only these two give staff any other reason.
+  claim every method except [hand_to_staff, review] {
+    if @outcome is some(:with_staff(given)) { given is :help or @outcome == old @outcome }
+  }
+
   // A case stays that of one day, and nothing is ever taken out of its history.
   claim every method {
     @number == old @number and @schedule == old @schedule and (old @history).is_prefix_of(@history)
@@ -290,11 +303,30 @@ pub fn Case.has_needless_call(self) -> Bool {
 pub fn Case.review(edit self, now: Moment, policy: Policy) {
   claim if @is_open() { now < @schedule.deadline }
 
+  // The reason given is true, and the case isn't kept from staff once there is one.
+  claim if (old @outcome) is none {
+    match @outcome {
+      some(:with_staff(:out_of_time)) => now >= @schedule.deadline
+      some(:with_staff(:nobody_confirmed)) => (old self).has_tried_everyone(now, policy)
+      none => not (old self).has_tried_everyone(now, policy)
+      else => false
+    }
+  }
+
   if now >= @schedule.deadline {
     @hand_to_staff(:out_of_time, now)
   } else if @is_open() and @call is none and @next_call(now, policy) is none {
     @hand_to_staff(:nobody_confirmed, now)
   }
+}
+
+// The person and each contact have been called, no call is going on, and no retry is left that
+// fits.
+pub spec fn Case.has_tried_everyone(self, now: Moment, policy: Policy) -> Bool {
+  @call is none
+    and @has_called(:person)
+    and (every contact in @person.contacts { @has_called_contact(contact.phone) })
+    and every moment: Moment { moment < now or not @may_try_at(moment, policy) }
 }
 
 // ## Outcomes
@@ -324,12 +356,14 @@ fn Case.ask_for_help(edit self, now: Moment, by: IncomingCall? = none) {
 
 // A case that's already closed is left alone.
 pub fn Case.hand_to_staff(edit self, reason: Reason, now: Moment) {
+  proved require reason is not :help
   claim not @is_open()
+  claim if (old @outcome) is none { @outcome is some(:with_staff(given)) and given == reason }
 
   if not @is_open() { return }
   @outcome = :with_staff(reason)
   @history.push(Entry { at: now, event: :closed(:with_staff(reason)) })
-  @unsent.push(if reason is :help { :help } else { :unresolved })
+  @unsent.push(:unresolved)
 }
 
 pub fn Case.mark_paged(edit self, topic: Topic, now: Moment) {

@@ -4,7 +4,7 @@ import bytes { Bytes }
 import time { Date }
 import zone { Zone }
 import ./calls { Call, Callee, Ending, IncomingCall, Signal }
-import ./cases { Case, Topic, is_persons_one, took_good_news }
+import ./cases { Case, Reason, Topic, is_persons_one, took_good_news }
 import ./requests { Enrollment, Request }
 import ./roster { Member, date_at, is_away }
 import ./schedule { Policy, add_days }
@@ -55,6 +55,9 @@ pub fn Desk.review(edit self, now: Moment, agency: Agency) {
     if case.is_open() { now < case.schedule.deadline }
   }
 
+  // A case only goes to staff for a reason that's true.
+  claim before Case.hand_to_staff(case, reason, _) { is_true_of(case, reason, now, agency) }
+
   today = date_at(now, agency.local)
   for _, edit member in @members { member.recover_from_wrong_clock(now, today) }
   @open_due_cases(now, agency)
@@ -66,7 +69,20 @@ pub fn Desk.review(edit self, now: Moment, agency: Agency) {
   @forget_old_cases(today)
 }
 
+spec fn is_true_of(case: Case, reason: Reason, now: Moment, agency: Agency) -> Bool {
+  today = agency.local.to_local(now).date
+  match reason {
+    :nobody_confirmed => case.has_tried_everyone(now, agency.policy)
+    :out_of_time => now >= case.schedule.deadline
+    :missed(through) => case.history.is_empty() and through.day_number() < today.day_number()
+    :clock_went_back => today < case.schedule.day
+    :help | :drained => false  // The passing of time gives neither.
+  }
+}
+
 fn Desk.open_due_cases(edit self, now: Moment, agency: Agency) {
+  claim before Case.hand_to_staff(case, reason, _) { is_true_of(case, reason, now, agency) }
+
   for _, edit member in @members {
     for due in member.take_due(now, agency.local) {
       @last_number += 1
@@ -471,6 +487,8 @@ pub fn Desk.drain(edit self, now: Moment) {
   claim every case in @cases {
     if case.is_open() { case.call is not none }
   }
+
+  claim before Case.hand_to_staff(case, reason, _) { reason is :drained and case.call is none }
 
   for edit case in @cases {
     if case.call is none { case.hand_to_staff(:drained, now) }

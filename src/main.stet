@@ -5,13 +5,21 @@ import sockets
 import system
 import zone
 import ./calls { IncomingCall, Key }
-import ./desk { Agency, Lines }
+import ./cases { Case }
+import ./desk { Agency, Desk, Lines }
 import ./inbox { Inbox }
 import ./requests
 import ./schedule { Policy, SearchTime, Tries }
 import ./store { Store }
 import ./wording
 import ./worker
+
+// These are the only routes by which a case can change in each way, so their claims can't be
+// bypassed.
+claim never uses Case.start_call except [Desk.start_call]
+claim never uses Case.hear except [Desk.hear]
+claim never uses Case.end_call except [Desk.end_call]
+claim never uses Case.hand_to_staff except [Desk.review, Desk.open_due_cases, Desk.drain]
 
 // Places daily check-in calls to people who live alone.
 type Command =

@@ -32,6 +32,11 @@ pub type Due = on(DayNumber) | missed(first: DayNumber, last: DayNumber)
 
 // Returns the cases to open for the hours that have begun since the last call.
 pub fn Member.take_due(edit self, now: Moment, local: Zone) -> List<Due> {
+  // A day only counts as missed once it's over.
+  claim every due in result {
+    if due is :missed(_, last) { last < date_at(now, local).day_number() }
+  }
+
   if now < @next_due(local) { return [] }
   today = date_at(now, local)
   has_begun = now >= moment_on(local, today, @person.hours.from)

@@ -9,7 +9,7 @@ import io
 import sockets { SignalQueue }
 import system
 import tasks
-import ./desk { Agency, Page }
+import ./desk { Agency, Desk, Page }
 import ./dialer { Listener }
 import ./inbox { Inbox, Message }
 import ./pager { Attempts }
@@ -57,6 +57,9 @@ type Worker {
 // Works until a signal comes, and then drains. Returns false if staff are still owed a page, or the
 // state couldn't be saved. The caller holds the folder's lock.
 pub fn run(top: Path, box: Inbox, options: Options, signals: SignalQueue) -> Bool {
+  // Staff are only told that the worker was stopped once a signal has come.
+  claim before Desk.drain(_, _) { SignalQueue.next returned some(_) }
+
   saved = Store.new(top)
   var worker = Worker {
     options,
