@@ -69,9 +69,17 @@ pub type Case {
     if @outcome is some(:with_staff(given)) { given is :help or @outcome == old @outcome }
   }
 
-  // A case stays that of one day, and nothing is ever taken out of its history.
+  // Only this one excuses it.
+  claim every method except [excuse] {
+    if @outcome is some(:excused(_)) { @outcome == old @outcome }
+  }
+
+  // A case stays that of one person and one day, and nothing is ever taken out of its history.
   claim every method {
-    @number == old @number and @schedule == old @schedule and (old @history).is_prefix_of(@history)
+    @number == old @number
+      and @person.id == old @person.id
+      and @schedule == old @schedule
+      and (old @history).is_prefix_of(@history)
   }
 
 pub Case is Bytes
@@ -108,7 +116,11 @@ pub fn Case.is_open(self) -> Bool { @outcome is none }
 pub fn Case.is_finished(self) -> Bool { not @is_open() and @call is none and @unsent.is_empty() }
 
 // New numbers and contacts are used at once. The case keeps the schedule that it was opened with.
-pub fn Case.update_person(edit self, take person: Enrollment) { @person = person }
+pub fn Case.update_person(edit self, take person: Enrollment) {
+  proved require person.id == @person.id
+
+  @person = person
+}
 
 // ## The search
 
@@ -342,6 +354,9 @@ fn Case.confirm(edit self, now: Moment) {
 
 // A case that's already closed is left alone.
 pub fn Case.excuse(edit self, excuse: Excuse, now: Moment) {
+  proved require if excuse is :away { @person.is_absent_on(@schedule.day) }
+  claim if (old @outcome) is none { @outcome is some(:excused(given)) and given == excuse }
+
   if not @is_open() { return }
   @outcome = :excused(excuse)
   @history.push(Entry { at: now, event: :closed(:excused(excuse)) })

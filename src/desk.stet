@@ -26,6 +26,16 @@ pub type Desk {
     }
   }
 
+  claim every id, member in @members { member.person.id == id }
+
+  // Only the office's requests take someone off the list, or change their details.
+  claim every method except [take_requests, apply] {
+    every id, was in old @members { @members.get(id)?.person == was.person }
+  }
+  claim every method except [take_requests, apply] {
+    before Case.excuse(_, excuse, _) { excuse is :away }
+  }
+
 spec fn clashes(case: Case, call: Call) -> Bool {
   case.call is some(own) and (own.line == call.line or own.callee.phone == call.callee.phone)
 }
@@ -122,6 +132,10 @@ fn Desk.forget_old_cases(edit self, today: Date) {
 // enrolled. That may have been while no worker was running, so the cases that were due by then come
 // first.
 pub fn Desk.take_requests(edit self, batch: [Request], at: Moment, agency: Agency) -> List<Text> {
+  // Nobody is taken off the list, or excused as withdrawn, without a withdrawal of their own.
+  claim every id, _ in old @members { @members.has(id) or withdraws(batch, id) }
+  claim before Case.excuse(case, excuse, _) { excuse is :away or withdraws(batch, case.person.id) }
+
   @open_due_cases(at, agency)
   var unknown = List<Text>()
   for request in batch {
@@ -131,9 +145,43 @@ pub fn Desk.take_requests(edit self, batch: [Request], at: Moment, agency: Agenc
   unknown
 }
 
+spec fn withdraws(batch: [Request], id: Str) -> Bool {
+  any request in batch { request is :withdraw(withdrawal) and withdrawal.id == id }
+}
+
+spec fn is_about(request: Request, id: Str) -> Bool {
+  match request {
+    :enroll(person) => person.id == id
+    :away(away) => away.id == id
+    :withdraw(withdrawal) => withdrawal.id == id
+  }
+}
+
 data NotEnrolled { id: Text }
 
 fn Desk.apply(edit self, request: Request, at: Moment, agency: Agency) {
+  // A request leaves everyone else's details and cases alone.
+  claim every id: Text {
+    is_about(request, id) or @members.get(id) == (old @members).get(id)
+  }
+
+  claim @cases.size == (old @cases).size
+  claim every place, was in old @cases {
+    is_about(request, was.person.id) or identical(@cases[place], was)
+  }
+
+  // Someone's absences are just those that the office sent.
+  claim match request {
+    :enroll(person) => succeeds and @members.get(person.id)?.person == person
+    :away(away) => if (old @members).get(away.id) is some(was) {
+      @members.get(away.id) is some(member) and every absence: requests.Absence {
+        member.person.absences.has(absence)
+          == (absence == away.dates or was.person.absences.has(absence))
+      }
+    }
+    :withdraw(withdrawal) => not @members.has(withdrawal.id)
+  }
+
   match request {
     :enroll(person) => {
       edit member = @members.get_or_insert_by(person.id, () => Member.new(person, at, agency.local))
@@ -156,6 +204,15 @@ fn Desk.apply(edit self, request: Request, at: Moment, agency: Agency) {
 }
 
 fn Desk.update_cases(edit self, person: Enrollment, at: Moment) {
+  proved require @members.get(person.id)?.person == person
+
+  // The person's cases get the new details, and none stays open on a day that they're away.
+  claim every case in @cases {
+    if case.person.id == person.id {
+      case.person == person and not (case.is_open() and person.is_absent_on(case.schedule.day))
+    }
+  }
+
   for edit case in @cases {
     if case.person.id != person.id { continue }
     case.update_person(person)

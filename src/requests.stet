@@ -46,6 +46,10 @@ pub data Enrollment {
   contacts: List<Contact> = [],
 } where has_time_every_day(hours, routines), "the routines leave no time to call on some day"
 
+pub spec fn Enrollment.is_absent_on(self, date: Date) -> Bool {
+  any absence in @absences { absence.from <= date <= absence.to }
+}
+
 // If any time in the hours is free, the first is where they begin or where a routine ends.
 fn has_time_every_day(hours: Hours, routines: [Routine]) -> Bool {
   starts = [hours.from] + routines.map(routine => routine.to)
