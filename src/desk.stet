@@ -1,7 +1,7 @@
 // All that the worker knows, and every decision that it makes. It uses no ports: the worker tells
 // it what has happened, and asks it what to do next.
 import bytes { Bytes }
-import time { Date }
+import time { Date, DayNumber }
 import zone { Zone }
 import ./calls { Call, Callee, Ending, IncomingCall, Signal }
 import ./cases { Case, Reason, Topic, is_persons_one, took_good_news }
@@ -36,6 +36,39 @@ pub type Desk {
     before Case.excuse(_, excuse, _) { excuse is :away }
   }
 
+  // No day is counted off without a case, unless the person was away.
+  claim every method except [take_requests] {
+    every id, was in old @members {
+      if @members.get(id) is some(member) {
+        every day in was.next_day..member.next_day { is_accounted_for(was.person, day, @cases) }
+      }
+    }
+  }
+
+  // Only the clearing out of old cases drops one.
+  claim every method except [review, forget_old_cases] {
+    (old @cases).size <= @cases.size
+      and every place, was in old @cases { continues(@cases[place], was) }
+  }
+
+spec fn is_accounted_for(person: Enrollment, day: Int, all: [Case]) -> Bool {
+  is_away(person, day) or any case in all { case.person.id == person.id and stands_for(case, day) }
+}
+
+spec fn stands_for(case: Case, day: Int) -> Bool {
+  first = case.schedule.day.day_number()
+  first == day
+    or (case.history.first()?.event is some(:closed(:with_staff(:missed(through))))
+      and first <= day <= through.day_number())
+}
+
+spec fn continues(case: Case, was: Case) -> Bool {
+  case.number == was.number
+    and case.person.id == was.person.id
+    and case.schedule == was.schedule
+    and was.history.is_prefix_of(case.history)
+}
+
 spec fn clashes(case: Case, call: Call) -> Bool {
   case.call is some(own) and (own.line == call.line or own.callee.phone == call.callee.phone)
 }
@@ -65,18 +98,54 @@ pub fn Desk.review(edit self, now: Moment, agency: Agency) {
     if case.is_open() { now < case.schedule.deadline }
   }
 
+  // Each day whose hours have begun has its case, unless the person was away.
+  claim has_due_cases(old @members, @cases, now, agency.local)
+
+  // No case is dropped while there's anything left to do for it.
+  claim every was in old @cases {
+    if was.outcome is none or was.call is not none or not was.unsent.is_empty() {
+      any case in @cases { continues(case, was) }
+    }
+  }
+
+  // Whatever the clock said before, everyone's next case is today's or tomorrow's at the latest.
+  claim every _, member in @members {
+    member.next_day <= agency.local.to_local(now).date.day_number() + 1
+  }
+
   // A case only goes to staff for a reason that's true.
   claim before Case.hand_to_staff(case, reason, _) { is_true_of(case, reason, now, agency) }
 
   today = date_at(now, agency.local)
-  for _, edit member in @members { member.recover_from_wrong_clock(now, today) }
+  @forget_old_cases(today)
+  @recover_from_wrong_clock(now, today)
   @open_due_cases(now, agency)
-  for edit case in @cases {
-    if case.schedule.day > today { case.hand_to_staff(:clock_went_back, now) }
-    case.review(now, agency.policy)
+  @review_cases(now, today, agency.policy)
+}
+
+fn Desk.recover_from_wrong_clock(edit self, now: Moment, today: Date) {
+  claim every _, member in @members { member.next_day <= today.day_number() + 1 }
+  claim every id, was in old @members {
+    @members.get(id) is some(member)
+      and (member.next_day == was.next_day or was.next_day > today.day_number() + 1)
   }
 
-  @forget_old_cases(today)
+  for _, edit member in @members { member.recover_from_wrong_clock(now, today) }
+}
+
+fn Desk.review_cases(edit self, now: Moment, today: Date, policy: Policy) {
+  for edit case in @cases {
+    if case.schedule.day > today { case.hand_to_staff(:clock_went_back, now) }
+    case.review(now, policy)
+  }
+}
+
+spec fn has_due_cases(members: Map<Text, Member>, all: [Case], now: Moment, local: Zone) -> Bool {
+  every _, member in members {
+    every day: DayNumber {
+      if member.has_come_due(day, now, local) { is_accounted_for(member.person, day, all) }
+    }
+  }
 }
 
 spec fn is_true_of(case: Case, reason: Reason, now: Moment, agency: Agency) -> Bool {
@@ -91,17 +160,61 @@ spec fn is_true_of(case: Case, reason: Reason, now: Moment, agency: Agency) -> B
 }
 
 fn Desk.open_due_cases(edit self, now: Moment, agency: Agency) {
+  claim has_due_cases(old @members, @cases, now, agency.local)
   claim before Case.hand_to_staff(case, reason, _) { is_true_of(case, reason, now, agency) }
 
+  claim every id, member in @members {
+    (old @members).get(id) is some(was) and has_caught_up(member, was, @cases, now, agency.local)
+  }
+
   for _, edit member in @members {
-    for due in member.take_due(now, agency.local) {
+    invariant (old @cases).is_prefix_of(@cases)
+    invariant every place in (old @cases).size..@cases.size { @cases[place].call is none }
+    invariant every id: Text { @members.has(id) == (old @members).has(id) }
+    invariant every id, other in @members {
+      (old @members).get(id) is some(was)
+        and if _rest.has(id) {
+          other == was
+        } else {
+          has_caught_up(other, was, @cases, now, agency.local)
+        }
+    }
+
+    spec earlier = @cases
+    spec behind = member
+    dues = member.take_due(now, agency.local)
+    for count, due in dues {
+      invariant earlier.is_prefix_of(@cases) and @cases.size == earlier.size + count
+      invariant every place in earlier.size..@cases.size { @cases[place].call is none }
+      invariant every done in dues[..count] {
+        every day: Int {
+          if roster.covers(done, day) { is_accounted_for(member.person, day, @cases) }
+        }
+      }
+
       @last_number += 1
       @cases.push(open_case(@last_number, member, due, now, agency))
     }
+
+    prove has_caught_up(member, behind, @cases, now, agency.local)
   }
 }
 
+spec fn has_caught_up(member: Member, was: Member, all: [Case], now: Moment, local: Zone) -> Bool {
+  member.person == was.person
+    and member.next_day <= max(was.next_day, local.to_local(now).date.day_number() + 1)
+    and (every day: DayNumber {
+      if was.has_come_due(day, now, local) { day < member.next_day }
+    })
+    and every day in was.next_day..member.next_day { is_accounted_for(was.person, day, all) }
+}
+
 fn open_case(number: Int, member: Member, due: roster.Due, now: Moment, agency: Agency) -> Case {
+  claim result.number == number and result.person == member.person and result.call is none
+  claim every day: Int {
+    if roster.covers(due, day) { stands_for(result, day) }
+  }
+
   day = match due {
     :on(first) | :missed(first, _) => Date.from_day_number(first)
   }
@@ -132,13 +245,29 @@ fn Desk.forget_old_cases(edit self, today: Date) {
 // enrolled. That may have been while no worker was running, so the cases that were due by then come
 // first.
 pub fn Desk.take_requests(edit self, batch: [Request], at: Moment, agency: Agency) -> List<Text> {
+  // No request wipes out a day that had come due, and only a withdrawal skips a later one.
+  claim has_due_cases(old @members, @cases, at, agency.local)
+  claim every id, was in old @members {
+    if @members.get(id) is some(member) and not withdraws(batch, id) {
+      every day in was.next_day..member.next_day { is_accounted_for(was.person, day, @cases) }
+    }
+  }
+
   // Nobody is taken off the list, or excused as withdrawn, without a withdrawal of their own.
   claim every id, _ in old @members { @members.has(id) or withdraws(batch, id) }
   claim before Case.excuse(case, excuse, _) { excuse is :away or withdraws(batch, case.person.id) }
 
   @open_due_cases(at, agency)
   var unknown = List<Text>()
+  spec caught_up = self
   for request in batch {
+    invariant every id, was in caught_up.members {
+      withdraws(batch, id) or @members.get(id)?.next_day == was.next_day
+    }
+
+    invariant caught_up.cases.size <= @cases.size
+    invariant every place, was in caught_up.cases { continues(@cases[place], was) }
+
     @apply(request, at, agency) catch NotEnrolled { id } { unknown.push(id) }
   }
 

@@ -32,6 +32,10 @@ pub fn is_away(person: Enrollment, day: Int) -> Bool {
 
 // Someone who enrolls after their hours is first called the next day.
 pub fn Member.new(take person: Enrollment, now: Moment, local: Zone) -> Member {
+  spec date = local.to_local(now).date
+  claim result.next_day
+    == date.day_number() + if now < moment_on(local, date, result.person.hours.to) { 0 } else { 1 }
+
   today = date_at(now, local)
   first = if now < moment_on(local, today, person.hours.to) { today } else { add_days(today, 1) }
   Member { person, known_since: now, next_day: first.day_number() }
@@ -41,11 +45,30 @@ pub fn Member.next_due(self, local: Zone) -> Moment {
   moment_on(local, Date.from_day_number(@next_day), @person.hours.from)
 }
 
+// Whether `day` is still to have its case, and its hours have begun. So have those of the first
+// such day, which only matters in a zone whose clocks go back past midnight.
+pub spec fn Member.has_come_due(self, day: DayNumber, now: Moment, local: Zone) -> Bool {
+  @next_day <= day <= local.to_local(now).date.day_number()
+    and moment_on(local, Date.from_day_number(day), @person.hours.from) <= now
+    and moment_on(local, Date.from_day_number(@next_day), @person.hours.from) <= now
+}
+
 // Days that passed while no worker ran share one case, or a long outage would bury the staff.
 pub type Due = on(DayNumber) | missed(first: DayNumber, last: DayNumber)
 
 // Returns the cases to open for the hours that have begun since the last call.
 pub fn Member.take_due(edit self, now: Moment, local: Zone) -> List<Due> {
+  claim @person == old @person
+  claim every day in (old @next_day)..@next_day {
+    is_away(@person, day) or any due in result { covers(due, day) }
+  }
+
+  // Each day that has come due is counted off, and none that's still to come.
+  claim @next_day <= max(old @next_day, local.to_local(now).date.day_number() + 1)
+  claim every day: DayNumber {
+    if (old self).has_come_due(day, now, local) { day < @next_day }
+  }
+
   // A day only counts as missed once it's over.
   claim every due in result {
     if due is :missed(_, last) { last < date_at(now, local).day_number() }
@@ -58,7 +81,7 @@ pub fn Member.take_due(edit self, now: Moment, local: Zone) -> List<Due> {
   @take_days_through(latest.day_number())
 }
 
-spec fn covers(due: Due, day: Int) -> Bool {
+pub spec fn covers(due: Due, day: Int) -> Bool {
   match due {
     :on(only) => day == only
     :missed(first, last) => first <= day <= last
@@ -88,6 +111,9 @@ fn Member.take_days_through(edit self, latest: DayNumber) -> List<Due> {
 
 // After a clock that was far ahead has been corrected, nobody would be due until it caught up.
 pub fn Member.recover_from_wrong_clock(edit self, now: Moment, today: Date) {
+  // Nobody is left waiting beyond tomorrow, and no day is skipped.
+  claim @next_day <= today.day_number() + 1 and @next_day <= old @next_day
+
   if @next_day > today.day_number() + 1 { @next_day = today.day_number() }
   @known_since = min(@known_since, now)
 }
