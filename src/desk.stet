@@ -642,8 +642,7 @@ fn Desk.people_meant(self, call: IncomingCall) -> List<Text> {
   var sought = Set<Text>()
   for case in @cases {
     _ = sought.swap_remove(case.person.id)  // Only someone's latest case counts.
-    was_rung = case.has_called_contact(from) or case.call?.callee.phone == from
-    if was_rung and case.outcome is none | some(:with_staff(_)) { sought.add(case.person.id) }
+    if case.awaits_news_from(from) { sought.add(case.person.id) }
   }
 
   sought.keys()

@@ -168,6 +168,14 @@ test "a contact can call back about the one person that they were rung for" {
   expect desk.outcomes() == [none, :confirmed]
 }
 
+test "a number that's no longer someone's own doesn't confirm them, even while it's ringing" {
+  var desk = desk_with([ada()])
+  expect desk.fill_lines(at("09:00")) == "1 Ada"
+  desk.ask(:enroll(Enrollment { ..ada(), phone: "200" }), at("09:00"))
+  if each(true, false) { desk.end_call(1, :finished, at("09:01")) }
+  expect not desk.ring_in(:well, "100", at("09:01")) and desk.outcomes() == [none]
+}
+
 test "a number that two people share confirms neither, unless the caller says who they are" {
   var desk = desk_with([ada(), neighbor("Bo", "100", "10:00")])
   expect not desk.ring_in(:well, "100", at("09:00"))
