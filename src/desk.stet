@@ -604,8 +604,31 @@ pub fn Desk.take_incoming(edit self, call: IncomingCall, at: Moment, agency: Age
       }
   }
 
+  claim Desk.apply_incoming(call: call, at: at) called and Desk.apply_incoming.calls.size == 1
+
   @open_due_cases(at, agency)
-  if @case_for(call, at, agency.local) is some(place) {
+  @apply_incoming(call, at, agency.local)
+}
+
+fn Desk.apply_incoming(edit self, call: IncomingCall, at: Moment, local: Zone) -> Bool {
+  // A call changes no case but the one that's meant, and good news does count for that one.
+  claim @cases.size == (old @cases).size
+  claim every place, was in old @cases {
+    if not (old self).is_meant(call, at, place) {
+      identical(@cases[place], was)
+    } else if call.key is :well {
+      took_good_news(was, @cases[place])
+    }
+  }
+
+  // Someone who calls from their own phone, and gives no id, never has anyone else marked well.
+  claim every id, member in old @members {
+    if call.person is none and call.from == member.person.phone {
+      every place, was in old @cases { was.person.id == id or @cases[place].outcome == was.outcome }
+    }
+  }
+
+  if @case_for(call, at, local) is some(place) {
     @cases[place].take_incoming(call, at)
     return true
   }
@@ -616,9 +639,46 @@ pub fn Desk.take_incoming(edit self, call: IncomingCall, at: Moment, agency: Age
   true
 }
 
+// A call is about the latest case of the one person that it may mean, if that search had begun.
+spec fn Desk.is_meant(self, call: IncomingCall, at: Moment, place: Int) -> Bool {
+  is_latest(@cases, place)
+    and @cases[place].schedule.hours.from <= at
+    and every id: Text { @may_mean(call, id) == (id == @cases[place].person.id) }
+}
+
+spec fn Desk.may_mean(self, call: IncomingCall, id: Text) -> Bool {
+  if call.person is some(given) { return id == given }
+  from = call.from else return false
+  if any _, member in @members { member.person.phone == from } {
+    return @members.get(id) is some(owner) and owner.person.phone == from
+  }
+
+  is_sought_through(from, id, @cases)
+}
+
+spec fn is_sought_through(phone: Str, id: Text, all: [Case]) -> Bool {
+  all.last_where(case => case.person.id == id) is some(latest) and latest.awaits_news_from(phone)
+}
+
+spec fn is_latest(all: [Case], place: Int) -> Bool {
+  0 <= place < all.size
+    and every later in place + 1..all.size { all[later].person.id != all[place].person.id }
+}
+
 // Returns the place of the case that a call is about, unless there's any doubt.
 fn Desk.case_for(self, call: IncomingCall, at: Moment, local: Zone) -> Size? {
-  [id] = @people_meant(call) else return none
+  claim if result is some(place) { @is_meant(call, at, place) }
+  claim every place in 0..@cases.size {
+    if call.key is :well and @is_meant(call, at, place) { result == place }
+  }
+
+  ids = @people_meant(call)
+  prove if ids.size > 1 { @may_mean(call, ids[0]) and @may_mean(call, ids[1]) }
+  prove every place, case in @cases {
+    if @is_meant(call, at, place) { ids.has(case.person.id) }
+  }
+
+  [id] = ids else return none
   place = try @cases.find_last_where(case => case.person.id == id)
   case = @cases[place]
   if at < case.schedule.hours.from { return none }
@@ -633,6 +693,9 @@ fn Desk.case_for(self, call: IncomingCall, at: Moment, local: Zone) -> Size? {
 
 // A contact's number only stands for someone whose search has rung it, and hasn't ended well.
 fn Desk.people_meant(self, call: IncomingCall) -> List<Text> {
+  claim every id: Text { result.has(id) == @may_mean(call, id) }
+  claim if result.size > 1 { result[0] != result[1] }
+
   if call.person is some(id) { return [id] }
   from = call.from else return []
   owners =
@@ -640,7 +703,11 @@ fn Desk.people_meant(self, call: IncomingCall) -> List<Text> {
   if not owners.is_empty() { return owners }
 
   var sought = Set<Text>()
-  for case in @cases {
+  for place, case in @cases {
+    invariant every id: Text {
+      sought.has(id) == is_sought_through(from, id, @cases[..place])
+    }
+
     _ = sought.swap_remove(case.person.id)  // Only someone's latest case counts.
     if case.awaits_news_from(from) { sought.add(case.person.id) }
   }

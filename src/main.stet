@@ -19,6 +19,7 @@ import ./worker
 claim never uses Case.start_call except [Desk.start_call]
 claim never uses Case.hear except [Desk.hear]
 claim never uses Case.end_call except [Desk.end_call]
+claim never uses Case.take_incoming except [Desk.apply_incoming]
 claim never uses Case.hand_to_staff except [Desk.review, Desk.open_due_cases, Desk.drain]
 claim never uses Case.excuse except [Desk.open_due_cases, Desk.take_requests]
 claim never uses Case.update_person except [Desk.update_cases]
