@@ -203,6 +203,21 @@ test "help reaches staff while the only line is busy" {
   })
 }
 
+test "help reaches staff at once while other pages hang, and more of them wait" {
+  with_machine(() => {
+    Exec.register("page", Script { steps: [:read_to_end, :sleep(24h)] }, ["--topic=unresolved"])
+    post(List.filled_by(30, number => enrollment(number, "09:00", "10:00")).join("\n"))
+    process = start_worker("--lines 30 --tries 1")
+    wait(35s)
+    if each(false, true) { process.signal(:term) }
+    expect pages().size == 4
+
+    _ = run_command("incoming desk --key help --from 29")
+    wait(500ms)
+    expect headlines()[4..] == ["HELP NEEDED: 29 (29)"]
+  })
+}
+
 test "a page is sent until it gets through, even across a crash" {
   with_machine(() => {
     Exec.register_once("page", Script { steps: [:read_to_end], code: 1 })

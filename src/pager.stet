@@ -31,11 +31,39 @@ pub fn Attempts.new() -> Attempts { Attempts {} }
 // Returns the pages to send now, and counts them as running. One that keeps failing goes behind
 // those that haven't been tried as lately.
 pub fn Attempts.start_some(edit self, owed: [Page], now: MonotonicTime) -> List<Page> {
+  // A request for help goes out whatever else is owed or being sent, unless 16 like it are going
+  // out.
+  claim every page in owed {
+    if page.topic is :help and (old self).is_due(page, now) {
+      @running.has(page) or @running.count(other => other.topic is :help) >= 16
+    }
+  }
+
+  // Any other page only waits for a place of its own kind.
+  claim every page in owed {
+    if (old self).is_due(page, now) { @running.has(page) or not @has_room_for(page) }
+  }
+
+  // Just those that it returns are counted as running. Each is owed and due, and wasn't being sent.
+  claim every page: Page {
+    @running.has(page) == ((old @running).has(page) or result.has(page))
+  }
+
+  claim every page in result {
+    owed.has(page) and (old self).is_due(page, now) and not (old @running).has(page)
+  }
+
   untried = owed.filter(page => not @retry_at.has(page))
   retries = owed.filter(page => @retry_at.get(page) is some(due) and due <= now)
+  waiting = untried + retries.sorted_by(page => @retry_at[page])
+  prove every page in owed {
+    if @is_due(page, now) { waiting.has(page) }
+  }
 
   var started = List<Page>()
-  for page in untried + retries.sorted_by(page => @retry_at[page]) {
+  for place, page in waiting {
+    invariant every done in waiting[..place] { @running.has(done) or not @has_room_for(done) }
+
     if @has_room_for(page) and @running.add(page) {
       _ = @retry_at.swap_remove(page)
       started.push(page)
@@ -45,13 +73,27 @@ pub fn Attempts.start_some(edit self, owed: [Page], now: MonotonicTime) -> List<
   started
 }
 
+spec fn Attempts.is_due(self, page: Page, now: MonotonicTime) -> Bool {
+  if @retry_at.get(page) is some(due) { due <= now } else { true }
+}
+
 fn Attempts.has_room_for(self, page: Page) -> Bool {
-  is_help = page.topic is :help
-  taken = @running.count(other => (other.topic is :help) == is_help)
-  taken < if is_help { help_places } else { other_places }
+  claim if page.topic is not :help {
+    result == (@running.count(other => other.topic is not :help) < 4)
+  }
+
+  if page.topic is :help {
+    @running.count(other => other.topic is :help) < help_places
+  } else {
+    @running.count(other => other.topic is not :help) < other_places
+  }
 }
 
 pub fn Attempts.finish(edit self, page: Page, was_sent: Bool, now: MonotonicTime) {
+  // Its place is freed, and if it failed, it's due again in 10 seconds.
+  claim not @running.has(page)
+  claim was_sent or @retry_at.get(page) == now + 10s
+
   _ = @running.swap_remove(page)
   if not was_sent { @retry_at[page] = now + retry_after }
 }

@@ -10,6 +10,15 @@ test "help doesn't wait behind other pages, and the same page isn't sent twice a
   expect attempts.start_some(unresolved(9) + [help, help], now) == [help]
 }
 
+test "sixteen requests for help go out together, and the next takes the first place that's freed" {
+  var attempts = Attempts.new()
+  now = Clock.monotonic()
+  help = List.filled_by(17, number => Page { number, topic: :help })
+  expect attempts.start_some(help, now) == help[..16]
+  attempts.finish(help[0], false, now)
+  expect attempts.start_some(help, now + 10s) == help[16..]
+}
+
 test "a page that failed is tried again later, after those that haven't been tried" {
   var attempts = Attempts.new()
   now = Clock.monotonic()

@@ -60,6 +60,13 @@ pub fn run(top: Path, box: Inbox, options: Options, signals: SignalQueue) -> Boo
   // Staff are only told that the worker was stopped once a signal has come.
   claim before Desk.drain(_, _) { SignalQueue.next returned some(_) }
 
+  // Whatever it has learned, it runs the pagers before it waits again.
+  claim before Worker.wait(_, _, _) {
+    (after Desk.hear(_, _, _, _) returned _ { Worker.run_pagers called })
+      and (after Desk.take_incoming(_, _, _, _) returned _ { Worker.run_pagers called })
+      and (after Desk.review(_, _, _) returned _ { Worker.run_pagers called })
+  }
+
   saved = Store.new(top)
   var worker = Worker {
     options,
@@ -212,6 +219,12 @@ fn Worker.hear(edit self, line: Int, take output: List<u8>, has_ended: Bool) {
 // ## Staff
 
 fn Worker.run_pagers(edit self) {
+  // Every page that's owed is put forward, and the pager is run for each that has a place.
+  claim any Attempts.start_some(_, owed, _) returned _ { owed == (old @state.desk).pages() }
+  claim after Attempts.start_some(_, _, _) returned started {
+    every page in started { pager.start(page: page) called }
+  }
+
   for page in @paging.start_some(@state.desk.pages(), Clock.monotonic()) {
     if not @jobs.add(:page(page), pager.start(@options.pager, page), pager.time_limit) {
       panic("a page isn't sent twice at once")
