@@ -455,6 +455,21 @@ test "a drain lets calls finish, starts no more, and hands everyone else to staf
   })
 }
 
+test "a worker that always has a call due still drains at a signal" {
+  with_machine(() => {
+    for number in 0..4 {
+      when_rung("{number}", [:sleep(7ms * number)])
+      post(enrollment(number, "09:00", "10:00"))
+    }
+
+    set_disk_fault(:slow(10ms))
+    process = start_worker("--lines 4 --tries 9999 --retry-after 1ms")
+    process.signal(:term)
+    expect process.wait_for_exit(5s) == 0
+    expect saved_cases().count(case => case.outcome == :with_staff(:drained)) == 4
+  })
+}
+
 test "help that's asked for during a drain still reaches staff" {
   with_machine(() => {
     when_rung("100", [:sleep(10s), :stdout("human\nkey 9\n")])

@@ -3,6 +3,7 @@
 import children { Children }
 import cli
 import clock
+import cost
 import exec
 import file_watch { TreeWatch }
 import io
@@ -60,6 +61,9 @@ pub fn run(top: Path, box: Inbox, options: Options, signals: SignalQueue) -> Boo
   // Staff are only told that the worker was stopped once a signal has come.
   claim before Desk.drain(_, _) { SignalQueue.next returned some(_) }
 
+  // Once it has set up the inbox's watch and lock, it only sleeps in `wait`.
+  claim never uses Timer.sleep except [Worker.wait, file_watch.watch_tree, Inbox.listen]
+
   // Whatever it has learned, it runs the pagers before it waits again.
   claim before Worker.wait(_, _, _) {
     (after Desk.hear(_, _, _, _) returned _ { Worker.run_pagers called })
@@ -85,6 +89,12 @@ pub fn run(top: Path, box: Inbox, options: Options, signals: SignalQueue) -> Boo
 }
 
 fn Worker.serve(edit self, signals: SignalQueue) {
+  // It doesn't wait until it has started every call that it can, and has run the dialers.
+  claim before Worker.wait(_, _, _) {
+    (after Desk.review(_, _, _) returned _ { Desk.start_call returned none })
+      and after Desk.start_call(_, _, _) returned _ { Worker.run_dialers called }
+  }
+
   _listening = @inbox.listen()
   @logged = @history_sizes()
   for call in @state.desk.calls() { @state.desk.end_call(call.line, :lost, Clock.now()) }
@@ -100,6 +110,7 @@ fn Worker.serve(edit self, signals: SignalQueue) {
 fn Worker.drain(edit self, signals: SignalQueue) {
   // A drain never ends with a case still open.
   claim every case in @state.desk.cases { not case.is_open() }
+  claim Desk.start_call never called
 
   log("draining")
   @last_progress = Clock.monotonic()
@@ -146,19 +157,38 @@ fn Worker.act(edit self) {
 type Waking = signaled | other
 
 fn Worker.wait(edit self, signals: SignalQueue, longest: Duration) -> Waking {
+  // It sleeps once, and no later than the desk's next event or the pager's next retry.
+  claim sleep.calls.size == 1
+  claim before sleep(_, _, wake_at, limit) {
+    last Clock.now returned now
+      and wake_at == (old @state.desk).next_event(now, now + longest, old @options.agency)
+      and limit <= min(wake_at - now, longest)
+  }
+
+  claim before sleep(_, _, _, limit) {
+    any Clock.monotonic returned now { limit <= (old @paging).until_next_retry(now) }
+  }
+
   now = Clock.now()
-  next_event = @state.desk.next_event(now, now + longest, @options.agency)
-  limit = min(longest, @paging.until_next_retry(Clock.monotonic()))
+  wake_at = @state.desk.next_event(now, now + longest, @options.agency)
+  limit = min(min(wake_at - now, longest), @paging.until_next_retry(Clock.monotonic()))
+  tasks.cancel_when_with(
+    edit @jobs,
+    () => sleep(edit @watch, signals, wake_at, limit),
+    (edit jobs) => jobs.wait(),
+  )
+}
+
+// Waits for a message, a signal, the clock to show `wake_at`, or `limit` to pass.
+fn sleep(edit watch: TreeWatch?, signals: SignalQueue, wake_at: Moment, limit: Duration) -> Waking {
+  claim cost.wait_time() <= max(limit, 0s)
+
   (_, _, signal) = tasks.limit_waits(
     limit,
-    () => tasks.cancel_when_with(
-      edit @jobs,
-      () => tasks.race(
-        () => wait_for_inbox(edit @watch),
-        () => clock.sleep_until(next_event, clock_check_interval),
-        () => signals.next(),
-      ),
-      (edit jobs) => jobs.wait(),
+    () => tasks.race(
+      () => wait_for_inbox(edit watch),
+      () => clock.sleep_until(wake_at, clock_check_interval),
+      () => signals.next(),
     ),
   )
 
