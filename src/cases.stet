@@ -74,6 +74,9 @@ pub type Case {
     if @outcome is some(:excused(_)) { @outcome == old @outcome }
   }
 
+  // A page stays owed until it's marked as sent.
+  claim every method except [mark_paged] { (old @unsent).is_prefix_of(@unsent) }
+
   // A case stays that of one person and one day, and nothing is ever taken out of its history.
   claim every method {
     @number == old @number

@@ -28,6 +28,17 @@ pub type Desk {
 
   claim every id, member in @members { member.person.id == id }
 
+  // No two share a number, so one page can't be taken for another.
+  claim every case in @cases { case.number <= @last_number }
+  claim every alert in @alerts { alert.number <= @last_number }
+  claim every place in 1..@cases.size { @cases[place - 1].number < @cases[place].number }
+  claim every place in 1..@alerts.size { @alerts[place - 1].number < @alerts[place].number }
+
+  // allow(slow-guard): There are few alerts, since each is dropped once it's sent.
+  claim every alert in @alerts {
+    every case in @cases { alert.number != case.number }
+  }
+
   // Only the office's requests take someone off the list, or change their details.
   claim every method except [take_requests, apply] {
     every id, was in old @members { @members.get(id)?.person == was.person }
@@ -44,6 +55,9 @@ pub type Desk {
       }
     }
   }
+
+  // An alert stays owed until it's marked as sent.
+  claim every method except [mark_paged] { (old @alerts).is_prefix_of(@alerts) }
 
   // Only the clearing out of old cases drops one.
   claim every method except [review, forget_old_cases] {
@@ -771,6 +785,24 @@ pub fn Desk.pages(self) -> List<Page> {
 }
 
 pub fn Desk.mark_paged(edit self, page: Page, now: Moment) {
+  // It strikes off that page, once, and no other.
+  claim every alert in old @alerts { @alerts.has(alert) == (alert.number != page.number) }
+  claim every place, was in old @cases {
+    every topic: Topic {
+      is_sent = was.number == page.number and topic == page.topic
+      @cases[place].unsent.count_of(topic)
+        == was.unsent.count_of(topic) - if is_sent { 1 } else { 0 }
+    }
+  }
+
+  prove every later in 0..@alerts.size {
+    every place in 0..later { @alerts[place].number < @alerts[later].number }
+  }
+
+  prove every later in 0..@cases.size {
+    every place in 0..later { @cases[place].number < @cases[later].number }
+  }
+
   @alerts.retain(alert => alert.number != page.number)
   if edit @cases.first_where(case => case.number == page.number) is some(case) {
     case.mark_paged(page.topic, now)

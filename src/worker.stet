@@ -267,6 +267,9 @@ fn Worker.run_pagers(edit self) {
 }
 
 fn Worker.end_page(edit self, page: Page, status: exec.ExitStatus) {
+  // A page is only marked as sent if its own pager said so.
+  claim before Desk.mark_paged(_, marked, _) { marked == page and status is :exited(0) }
+
   was_sent = status is :exited(0)
   @paging.finish(page, was_sent, Clock.monotonic())
   if was_sent {
