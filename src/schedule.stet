@@ -1,7 +1,7 @@
 // Turns someone's hours and routines, which are on the agency's clock, into moments on one day.
 import time { Date, TimeOfDay }
 import zone { LocalTime, Zone }
-import ./requests { Enrollment, weekday_of }
+import ./requests { Enrollment, Routine, weekday_of }
 
 pub type Tries = Int where it >= 1
 
@@ -44,9 +44,7 @@ pub fn for_day(
   var routines = List<Span>()
   for date in [day, add_days(day, 1)] {
     for routine in person.routines {
-      if routine.days.has(weekday_of(date)) {
-        routines.push(span_on(local, date, routine.from, routine.to))
-      }
+      if routine.days.has(weekday_of(date)) { routines.push(routine_on(local, date, routine)) }
     }
   }
 
@@ -57,6 +55,15 @@ pub fn for_day(
 
 fn span_on(local: Zone, day: Date, from: TimeOfDay, to: TimeOfDay) -> Span {
   Span { from: moment_on(local, day, from), to: moment_on(local, day, to) }
+}
+
+// A routine whose start is skipped begins when the clocks jump, since they then show a time in it.
+fn routine_on(local: Zone, day: Date, routine: Routine) -> Span {
+  span = span_on(local, day, routine.from, routine.to)
+  :skipped(earlier, _) =
+    local.to_moment(LocalTime { date: day, time: routine.from }) else return span
+  jump = local.next_change(earlier) else panic("the clocks skip a time by changing")
+  Span { ..span, from: min(jump, span.from) }
 }
 
 pub spec fn is_during(moment: Moment, spans: [Span]) -> Bool {

@@ -18,6 +18,16 @@ test "hours that begin at a time that the clocks skip still leave time to search
   expect early.hours.from == at("08:45", 14) and early.deadline == at("09:45", 14)
 }
 
+test "no time is free while the clock shows a routine, on the night that it skips an hour" {
+  local = tzdata.load("America/Chicago") else panic("no such zone")
+  nap = routine(each("01:30", "02:00", "02:30"), each("02:45", "03:15", "08:00"))
+  spans = schedule_in("America/Chicago", Enrollment { ..ada(), routines: [nap] }, 14).routines
+  for minutes in 0..300 by 5 {
+    free = first_free(at("06:00", 14) + 1m * minutes, spans)
+    expect not (nap.from <= local.to_local(free).time < nap.to)
+  }
+}
+
 test "hours that were over when they arrived still leave time to search" {
   expect for_day(ada(), march(1), at("12:00"), Zone.new_utc(), Policy {}).deadline == at("13:00")
 }
