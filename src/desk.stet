@@ -225,6 +225,9 @@ spec fn has_caught_up(member: Member, was: Member, all: [Case], now: Moment, loc
 
 fn open_case(number: Int, member: Member, due: roster.Due, now: Moment, agency: Agency) -> Case {
   claim result.number == number and result.person == member.person and result.call is none
+  claim result.schedule == schedule.for_day(
+    member.person, result.schedule.day, member.known_since, agency.local, agency.policy,
+  )
   claim every day: Int {
     if roster.covers(due, day) { stands_for(result, day) }
   }

@@ -27,6 +27,13 @@ pub fn add_days(day: Date, count: Int) -> Date {
 
 // A time that the clocks show twice is taken the first time. One that they skip moves on with them.
 pub fn moment_on(local: Zone, day: Date, clock_time: TimeOfDay) -> Moment {
+  spec wall = LocalTime { date: day, time: clock_time }
+  claim every moment: Moment {
+    if 0 < day.year < 9999 and local.shows(moment, wall) {
+      local.shows(result, wall) and result <= moment
+    }
+  }
+
   match local.to_moment(LocalTime { date: day, time: clock_time }) {
     :unique(moment) | :ambiguous(moment, _) | :skipped(_, moment) => moment
   }
@@ -41,6 +48,32 @@ pub fn for_day(
   local: Zone,
   policy: Policy,
 ) -> Schedule {
+  claim result.day == day
+    and result.hours.from == moment_on(local, day, person.hours.from)
+    and result.hours.to == moment_on(local, day, person.hours.to)
+
+  // The search gets its full time, after the hours and after they were known, and no more.
+  claim result.deadline
+    == max(max(result.hours.from, result.hours.to), known_since) + policy.search_time
+
+  // No routine of that day or the next is left out, and none is added.
+  spec dates = [day, add_days(day, 1)]
+  claim every date in dates {
+    every routine in person.routines {
+      if routine.days.has(weekday_of(date)) {
+        any span in result.routines { is_span_of(span, routine, date, local) }
+      }
+    }
+  }
+
+  claim every span in result.routines {
+    any date in dates {
+      any routine in person.routines {
+        routine.days.has(weekday_of(date)) and is_span_of(span, routine, date, local)
+      }
+    }
+  }
+
   var routines = List<Span>()
   for date in [day, add_days(day, 1)] {
     for routine in person.routines {
@@ -51,6 +84,13 @@ pub fn for_day(
   hours = span_on(local, day, person.hours.from, person.hours.to)
   deadline = max(hours.from, max(hours.to, known_since)) + policy.search_time
   Schedule { day, hours, routines, deadline }
+}
+
+spec fn is_span_of(span: Span, routine: Routine, date: Date, local: Zone) -> Bool {
+  from = moment_on(local, date, routine.from)
+  is_skipped = local.to_moment(LocalTime { date, time: routine.from }) is :skipped(_, _)
+  (span.from == from or (is_skipped and span.from < from))
+    and span.to == moment_on(local, date, routine.to)
 }
 
 fn span_on(local: Zone, day: Date, from: TimeOfDay, to: TimeOfDay) -> Span {
