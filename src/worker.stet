@@ -147,6 +147,7 @@ fn Worker.catch_up(edit self) -> Moment {
 // of the history.
 fn Worker.act(edit self) {
   claim identical(@state.desk.cases, old @state.desk.cases)
+  claim before dialer.start(_, _, _) { Store.save_if_changed called }
 
   @save()
   @run_pagers()
@@ -207,6 +208,11 @@ fn wait_for_inbox(edit watch: TreeWatch?) {
 }
 
 fn Worker.handle(edit self, take event: children.Event<Job>) {
+  // A call isn't judged until all of its dialer's output has been heard.
+  claim before Desk.end_call(_, line, ending, _) {
+    Worker.hear(line: line, has_ended: true) returned _ and ending is not :lost
+  }
+
   match take event {
     :output(:call(line), output) => @hear(line, output, has_ended: false)
     :exited(:call(line), result) => {
@@ -226,6 +232,18 @@ fn Worker.handle(edit self, take event: children.Event<Job>) {
 
 // Dials the calls that the desk has started, and hangs up those that it no longer needs.
 fn Worker.run_dialers(edit self) {
+  claim every case in old @state.desk.cases {
+    if case.call is some(call) { @listeners.has(call.line) }
+  }
+
+  claim every line, _ in @listeners {
+    (old @listeners).has(line) or any dialer.start(_, call, _) returned _ { call.line == line }
+  }
+
+  claim before dialer.start(_, call, about) {
+    any case in old @state.desk.cases { case.call == call and case.person.name == about }
+  }
+
   for case in @state.desk.cases {
     call = case.call else continue
     if not @listeners.has(call.line) {
@@ -241,7 +259,19 @@ fn Worker.run_dialers(edit self) {
 }
 
 fn Worker.hear(edit self, line: Int, take output: List<u8>, has_ended: Bool) {
-  for signal in @listeners[line].read(output, has_ended) {
+  // The desk hears just the signals that were read, and on their own line.
+  claim before Desk.hear(_, heard_on, signal, _) {
+    heard_on == line and any Listener.read(_, _, _) returned signals { signals.has(signal) }
+  }
+
+  claim any Listener.read(_, _, _) returned signals {
+    every signal in signals { Desk.hear(signal: signal) called }
+  }
+
+  heard = @listeners[line].read(output, has_ended)
+  for count, signal in heard {
+    invariant every done in heard[..count] { Desk.hear(signal: done) called }
+
     @state.desk.hear(line, signal, Clock.now())
   }
 }
