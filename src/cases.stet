@@ -367,7 +367,11 @@ fn Case.confirm(edit self, now: Moment) {
 
 // A case that's already closed is left alone.
 pub fn Case.excuse(edit self, excuse: Excuse, now: Moment) {
-  proved require if excuse is :away { @person.is_absent_on(@schedule.day) }
+  proved require match excuse {
+    :away => @person.is_absent_on(@schedule.day)
+    :withdrawn => now < @schedule.deadline
+  }
+
   claim if (old @outcome) is none { @outcome is some(:excused(given)) and given == excuse }
 
   if not @is_open() { return }

@@ -343,7 +343,10 @@ fn Desk.apply(edit self, request: Request, at: Moment, agency: Agency) {
     :withdraw(withdrawal) => {
       _ = @members.swap_remove(withdrawal.id) else fail NotEnrolled { id: withdrawal.id }
       for edit case in @cases {
-        if case.person.id == withdrawal.id { case.excuse(:withdrawn, at) }
+        // A case that had run out by then is for staff, though no worker has handed it over yet.
+        if case.person.id == withdrawal.id and at < case.schedule.deadline {
+          case.excuse(:withdrawn, at)
+        }
       }
     }
   }

@@ -65,7 +65,15 @@ test "days that passed with no worker go to staff, even if the person has since 
   var desk = desk_with([ada()], at("08:00"))
   _ = desk.take_requests([:withdraw(Withdrawal { id: "ada" })], at("08:00", 5), utc())
   desk.review(at("08:00", 5), utc())
-  expect desk.outcomes() == [:with_staff(:missed(through: march(3))), :excused(:withdrawn)]
+  expect desk.outcomes() == [:with_staff(:missed(through: march(3))), :with_staff(:out_of_time)]
+}
+
+test "a withdrawal doesn't excuse a missed day whose case an earlier request opened" {
+  var desk = desk_with([ada()], at("08:00"))
+  _ = desk.take_requests([away(2, 2)], at("08:00", 2), utc())
+  _ = desk.take_requests([:withdraw(Withdrawal { id: "ada" })], at("08:00", 3), utc())
+  desk.review(at("08:00", 3), utc())
+  expect desk.outcomes() == [:with_staff(:out_of_time), :excused(:away)]
 }
 
 test "a case that was opened by a wrong clock goes to staff when the clock is corrected" {

@@ -429,6 +429,81 @@ test "no call starts early, or waits a second while a line and its number are fr
   })
 }
 
+// ## Generated weeks
+
+// What the office sends in the morning, while no worker is running.
+type Notice = nothing | enrolls | away_today | withdraws
+
+type Shift = works | crashes_on_the_call | drains_on_the_call | never_starts
+data Day { notice: Notice, shift: Shift, answers: Bool }
+type Week = List<Day> where 2 <= it.size <= 6
+
+// Runs from 09:00 until 09:00 the next day. Person 1's hours are from 12:00 to 13:00.
+fn Day.live(self, date: Str) {
+  match @notice {
+    :nothing => {}
+    :enrolls => post(enrollment(1, "12:00", "13:00"))
+    :away_today => post(`{"type":"away","id":"1","dates":{"from":"D","to":"D"}}`.replace("D", date))
+    :withdraws => post(`{"type":"withdraw","id":"1"}`)
+  }
+
+  if @shift is :never_starts { return move_clock(24h) }
+  Exec.scripts.clear()
+  when_rung("1", [
+    :sleep(10s),
+    :stdout(if @answers { "human\nkey 1\n" } else { "machine\nkey 1\n" }),
+  ])
+  var process = start_worker("--tries 1")
+  move_clock(3h)
+  wait(2s)
+  if @shift is :drains_on_the_call { process.signal(:term) }
+  if @shift is :crashes_on_the_call {
+    process.signal(:kill)
+    process = start_worker("--tries 1")
+  }
+
+  wait(12s)
+  process.signal(:kill)
+  move_clock(21h)
+}
+
+fn staff_were_handed(date: Str) -> Bool {
+  pages().any(text => {
+    first = text.cut_text("UNRESOLVED: 1 (1), 1, due ").1 else return false
+    last = text.cut_text("no calls were made through ").1 else first
+    first.first_bytes(10) <= date <= last.first_bytes(10)
+  })
+}
+
+test "each day that someone is due, they confirm or staff are told, through outages and crashes" (
+  week: Week,
+) {
+  days = week + [Day { notice: :nothing, shift: :works, answers: true }]
+  with_machine(() => {
+    post(enrollment(1, "12:00", "13:00"))
+    var rings = List<Int>()
+    for place, day in days {
+      wait(1s)
+      day.live("{samples.march(place + 1)}")
+      rings.push(numbers_rung().count("1") - rings.sum())
+    }
+
+    var is_enrolled = true
+    for place, day in days {
+      if day.notice is :enrolls | :withdraws { is_enrolled = day.notice is :enrolls }
+      is_due = is_enrolled and day.notice is not :away_today
+      is_with_staff = staff_were_handed("{samples.march(place + 1)}")
+      if day.shift is not :never_starts {
+        confirms = day.answers and day.shift is not :crashes_on_the_call
+        expect rings[place] == if is_due { 1 } else { 0 }
+        expect is_with_staff == (is_due and not confirms)
+      } else if is_due {
+        expect is_with_staff
+      }
+    }
+  })
+}
+
 // ## Draining
 
 test "a drain lets calls finish, starts no more, and hands everyone else to staff" {

@@ -23,6 +23,26 @@ test "a page has the person, their contacts and the whole history" {
     """
 }
 
+test "each page gives the reason that its case went to staff, and good news that follows" {
+  agency = Agency { local: Zone.new_utc(), lines: 1 }
+  var state = Desk.new()
+  _ = state.take_requests([:enroll(ada())], at("08:00"), agency)
+  state.review(at("11:00", 3), agency)
+  _ = state.take_incoming(IncomingCall { key: :well, from: "100" }, at("11:05", 3), agency)
+  state.review(at("09:00", 4), agency)
+  state.review(at("08:00", 3), agency)
+
+  pages = state.pages().map(page => page_text(state, page, agency.local))
+  expect pages is [missed, late, found, early]
+    and missed.starts_with("UNRESOLVED: Ada (ada), 100, due 2027-03-01")
+    and missed.ends_with("no worker was running, and no calls were made through 2027-03-02\n")
+    and late.starts_with("UNRESOLVED: Ada (ada), 100, due 2027-03-03")
+    and late.contains("Mar 3 11:00:00 handed to staff: time ran out\n")
+    and found.starts_with("FOUND WELL: Ada (ada), 100, due 2027-03-03")
+    and found.ends_with("100 called in to say that all is well\n")
+    and early.ends_with("handed to staff: the clock was set back to an earlier day\n")
+}
+
 test "a request for help that fits no case lists the people that it may concern" {
   agency = Agency { local: Zone.new_utc(), lines: 1 }
   var state = Desk.new()
