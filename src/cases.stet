@@ -64,12 +64,17 @@ pub type Case {
     }
   }
 
-  // Only these two give staff any other reason.
+  // Any other reason for going to staff is given by `hand_to_staff`, whose callers answer for it.
   claim every method except [hand_to_staff, review] {
     if @outcome is some(:with_staff(given)) { given is :help or @outcome == old @outcome }
   }
 
-  // Only this one excuses it.
+  // Only the end of a call, or a caller, confirms it.
+  claim every pub method except [end_call, take_incoming] {
+    if @outcome is some(:confirmed) { @outcome == old @outcome }
+  }
+
+  // Nothing but `excuse` excuses it.
   claim every method except [excuse] {
     if @outcome is some(:excused(_)) { @outcome == old @outcome }
   }
@@ -244,6 +249,7 @@ pub spec fn is_to_contact(call: Call, phone: Str) -> Bool {
 
 pub fn Case.start_call(edit self, line: Int, take callee: Callee, now: Moment) {
   require @call is none
+  claim @call is some(call) and call.signals.is_empty()
 
   @call = Call { line, callee, started: now }
 }
