@@ -134,6 +134,9 @@ pub fn Desk.review(edit self, now: Moment, agency: Agency) {
   @forget_old_cases(today)
   @recover_from_wrong_clock(now, today)
   @open_due_cases(now, agency)
+
+  // Recovering only moves a member who had no day due.
+  prove has_due_cases(old @members, @cases, now, agency.local)
   @review_cases(now, today, agency.policy)
 }
 
@@ -148,6 +151,16 @@ fn Desk.recover_from_wrong_clock(edit self, now: Moment, today: Date) {
 }
 
 fn Desk.review_cases(edit self, now: Moment, today: Date, policy: Policy) {
+  claim every case in @cases {
+    if case.is_open() { now < case.schedule.deadline }
+  }
+
+  claim every person: Enrollment {
+    every day: Int {
+      if is_accounted_for(person, day, old @cases) { is_accounted_for(person, day, @cases) }
+    }
+  }
+
   for edit case in @cases {
     if case.schedule.day > today { case.hand_to_staff(:clock_went_back, now) }
     case.review(now, policy)
