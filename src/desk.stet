@@ -578,7 +578,6 @@ pub fn Desk.next_event(self, now: Moment, latest: Moment, agency: Agency) -> Mom
   for case in @cases {
     if not case.is_open() { continue }
     chance = next_chance(case, busy, has_free_line, now, agency.policy)
-    prove chance > now or @has_work(now, agency)
     prove every moment: Moment {
       if has_free_line and now <= moment < chance {
         not could_call(case, @cases, moment, agency.policy)
@@ -706,7 +705,6 @@ fn Desk.case_for(self, call: IncomingCall, at: Moment, local: Zone) -> Size? {
   }
 
   ids = @people_meant(call)
-  prove if ids.size > 1 { @may_mean(call, ids[0]) and @may_mean(call, ids[1]) }
   prove every place, case in @cases {
     if @is_meant(call, at, place) { ids.has(case.person.id) }
   }

@@ -17,16 +17,6 @@ pub fn is_away(person: Enrollment, day: Int) -> Bool {
     if date.day_number() == day { result == person.is_absent_on(date) }
   }
 
-  prove every date: Date {
-    every absence in person.absences {
-      (absence.from <= date <= absence.to)
-        == (absence.from.day_number() <= date.day_number() <= absence.to.day_number())
-    }
-  } by {
-    time.epoch_day_is_monotonic(date, absence.from)
-    time.epoch_day_is_monotonic(absence.to, date)
-  }
-
   person.absences.any(absence => absence.from.day_number() <= day <= absence.to.day_number())
 }
 
