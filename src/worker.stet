@@ -64,6 +64,11 @@ pub fn run(top: Path, box: Inbox, options: Options, signals: SignalQueue) -> Boo
   // Once it has set up the inbox's watch and lock, it only sleeps in `wait`.
   claim never uses Timer.sleep except [Worker.wait, file_watch.watch_tree, Inbox.listen]
 
+  // Between any two waits, it reads the inbox and reviews the cases.
+  claim before Worker.wait(_, _, _) {
+    after Worker.wait(_, _, _) returned _ { Inbox.names called and Desk.review called }
+  }
+
   // Whatever it has learned, it runs the pagers before it waits again.
   claim before Worker.wait(_, _, _) {
     (after Desk.hear(_, _, _, _) returned _ { Worker.run_pagers called })
