@@ -1,7 +1,13 @@
 # Notes
 
 ## Open questions
-None.
+- Should a 1 that was pressed before a request for help still page `found_well`? A call is judged when
+  it ends. So if a contact presses 1, and the person calls in for help before that call is over,
+  staff get HELP NEEDED and then FOUND WELL. The case stays with them as a request for help.
+- Should the days of an outage share one case even if messages arrive during it? Today each message
+  opens the cases that were due by then, so with one a day, staff get a page for each person and day.
+- Should a case that ran out while no worker ran go to staff even if the person has since called in
+  well, or an absence for that day has come? Today that confirms or excuses it.
 
 ## Rules that must always hold
 1. Nobody is marked well unless a person pressed the key. An answering machine never counts.
@@ -26,6 +32,9 @@ None.
   again. After a crash they're resumed.
 - The phone lines and the staff are reached through two programs that the operator names.
 - Someone who enrolls after their hours is first called the next day.
+- Someone who withdraws and enrolls again within their hours gets a second case that day.
+- A time that the clocks show twice is taken the first time, and one that they skip moves on with them.
+  But a routine whose start is skipped begins when they jump.
 - Hours and routines can't cross midnight, and routines that leave no time on some weekday are refused.
 - New numbers, contacts and absences apply to an open case. New hours and routines start with the next.
 - Someone whose hours are moved to a time that has passed, before that day's case, is called at once.
@@ -41,11 +50,14 @@ None.
 - A caller is matched by the id that they gave, or else by their own number, or else as a contact whom
   someone's latest search has rung. If that doesn't give exactly one person, it confirms nobody.
 - Requests and incoming calls that arrive while no worker runs count as of when they were sent.
-- A case whose deadline passed while no worker ran goes to staff with no call. Someone's earlier missed
-  days share one case.
+- A case whose deadline passed while no worker ran goes to staff with no call, even if the person has
+  since withdrawn. Someone's earlier missed days share one case. The open questions have exceptions.
+- Days that the clock jumps over count as missed, as if no worker had run.
 - The worker notices within a second that the clock was set forward to a call, and within a minute
   that it was set back.
 - If the clock is set back to an earlier day, the open cases go to staff, and calls resume that day.
+- Up to 16 pages for help are sent at once, and beside them up to 4 of other kinds. A case's second
+  request for help is paged once its first has got through.
 - A drain pages staff that calls are stopping, and lists who was still to be called that day.
 - A drain gives up after a minute in which no page gets through. It prints the pages that are left,
   and exits with 1. The next run sends them.

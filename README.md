@@ -59,32 +59,63 @@ run again 10 seconds later, so staff may get a page twice.
 
 ## What's proved
 
-These are about the worker's decisions. They take the dialer's word for who answered.
+These are about the worker's decisions. They take the dialer's word for who answered, the phone
+system's for who called, and the clock's for the time.
 
-- A case is only confirmed if 1 was pressed on a call where a person answered and no machine did, or
-  a caller said that all is well.
+**Everyone is accounted for**
+- Once someone's next hours have begun, a review leaves a case for each day that has come due, unless
+  they were away. Missed days may share one. No request wipes out such a day, and only their own
+  withdrawal takes someone off the list.
+- A case is only excused by that person's absence on its day, or their withdrawal before its deadline.
+- A review leaves no case open past its deadline, and a drain never ends with one open. No case is
+  dropped while it's open, on a line or owed a page, and nothing is taken out of a history. A closed
+  case's outcome can only change to a request for help.
+
+**Confirming**
+- A case is only confirmed if 1 was pressed on its own call, where a person answered and no machine
+  did, or a caller said that all is well.
+- Such a 1 does confirm an open case when the call ends, unless 9 was pressed too or a crash cut the
+  call off. If staff have the case by then, they're owed the good news.
+- An incoming call only counts for the latest case of the one person that it can mean (NOTES.md has
+  the rule), and only if that search had begun. Good news then does confirm it, if it's open.
+
+**Staff**
+- The reason that a case goes to staff is true. Help was asked for; or the person and every contact
+  were called, and no retry fits; or the deadline passed; or a signal came; or its days ended with no
+  call; or its day is later than the clock's.
 - Once 9 is pressed on a call, its case is with staff as a request for help, whatever follows. An
   incoming request for help, from anyone, leaves a page owed that has that call in it.
-- For each case that's handed to staff, a page is owed or has been marked as sent. A closed case's
-  outcome can only change to a request for help.
-- A review of the cases leaves none open past its deadline, and a drain never ends with one open.
-  Clearing out old cases keeps any that is open, on a line or owed a page.
-- A call only starts on a free line, to a number that no other line has. Of the cases that could
-  call, the one with the earliest deadline does, and no line is left idle while one could.
-- The time that the worker picks to wake is never after a call could start on a free line, someone's
-  hours begin, an open case runs out, or a failed page can be sent again.
+- Each case that's handed to staff is owed a page, and a page stays owed until its pager exits with 0.
+- The worker runs the pagers before each wait. A page for help then starts, however many pages of
+  other kinds there are, unless 16 for help are running, or its own case's is, or that failed in the
+  last 10 seconds.
+
+**Calling**
+- A line has one call at a time, and a number is on one line at a time. Of the cases that could call,
+  the one with the earliest deadline does. Before it waits, the worker has started every call that it
+  could, and in a drain it starts none.
 - A call to the person never starts before the day's hours or during one of its routines, and a
   retry never starts after the hours. Contacts come after the person, in order, and once each.
-- Counting off the days that have come due skips none but absences.
+- No retry comes sooner than `--retry-after` from the end of the last try, or goes beyond `--tries`.
+  While one still fits, it's the case's next call, and is due at the first moment that it fits.
+- The time that the worker picks to wake is never after a call could start on a free line, someone's
+  hours begin, an open case runs out, or a failed page can be sent again. Its sleep lasts no longer
+  than that, by Stet's model of waits.
 
 ## What's only tested
 
-Working out a day's hours, routines and deadline from the local clock, and opening its case. Matching
-dates to absences, and a caller to a case. Counting and spacing the tries, and reading from a history
-who has been called. Splitting the dialer's output into lines, and that a real 1 does confirm.
-Waking at the time that was picked, and starting each call within a second of its coming due, which
-needs a disk that can save in that time. Running the pager promptly until it succeeds, and what its
-messages say. The inbox and the saved state, which are tried with kills, power cuts and a failing disk.
+- Starting each call within a second of its coming due. The proof bounds the sleep, but not the time
+  to save, to compute or to stop watching the dialers and pagers. A slow save delays a page too.
+- Waking early for a message, a dialer's output, a signal or a clock that jumps forward.
+- Which weekday a date is, and hours and routines at times that the clocks skip. Otherwise a case is
+  proved to open with its own day's hours, routines and deadline.
+- Splitting the dialer's output into lines, matching a program's output and exit to its call or page,
+  the arguments that it's run with, and what the pages say.
+- Reading options and requests.
+- The inbox and the saved state, and so all that happens across a crash. They're tried with kills,
+  power cuts, a failing disk and generated weeks of outages.
+
+Checked at run time: a saved state that breaks the claims on a case or on the desk is refused.
 
 With 10,000 people due at once, the worker used 34 MB, and paged a request for help in 30 ms. It
 saves all of its state at each change, so a drain that handed over 7,400 cases took a minute.
