@@ -99,13 +99,14 @@ system's for who called, and the clock's for the time.
 - No retry comes sooner than `--retry-after` from the end of the last try, or goes beyond `--tries`.
   While one still fits, it's the case's next call, and is due at the first moment that it fits.
 - The time that the worker picks to wake is never after a call could start on a free line, someone's
-  hours begin, an open case runs out, or a failed page can be sent again. Its sleep lasts no longer
-  than that, by Stet's model of waits.
+  hours begin, an open case runs out, or a failed page can be sent again. Each wait is given a time
+  limit that's no later, and after it the worker reads the inbox and reviews the cases.
 
 ## What's only tested
 
-- Starting each call within a second of its coming due. The proof bounds the sleep, but not the time
-  to save, to compute or to stop watching the dialers and pagers. A slow save delays a page too.
+- Starting each call within a second of its coming due. The proof stops at the limit that a wait is
+  given. It doesn't cover the wait really ending then, or the time to compute and to save. A slow
+  save delays a page too.
 - Waking early for a message, a dialer's output, a signal or a clock that jumps forward.
 - Which weekday a date is, and hours and routines at times that the clocks skip. Otherwise a case is
   proved to open with its own day's hours, routines and deadline.

@@ -236,6 +236,21 @@ test "a page is sent until it gets through, even across a crash" {
   })
 }
 
+test "an idle worker wakes for a failed page's retry on time, even if the clock is set back" {
+  with_machine(() => {
+    sim.set_max_delay(0ms)
+    Exec.register_once("page", Script { steps: [:read_to_end], code: 1 })
+    _ = start_worker()
+    _ = run_command("incoming desk --key help")
+    wait(5s)
+    move_clock(each(0s, -1h))
+    wait(4.9s)
+    expect pages().size == 1
+    wait(200ms)
+    expect pages().size == 2
+  })
+}
+
 test "callers who ring at the same time all reach staff, once each" {
   with_machine(() => {
     _ = start_worker()

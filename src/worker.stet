@@ -3,7 +3,6 @@
 import children { Children }
 import cli
 import clock
-import cost
 import exec
 import file_watch { TreeWatch }
 import io
@@ -163,39 +162,40 @@ fn Worker.act(edit self) {
 type Waking = signaled | other
 
 fn Worker.wait(edit self, signals: SignalQueue, longest: Duration) -> Waking {
-  // It sleeps once, and no later than the desk's next event or the pager's next retry.
-  claim sleep.calls.size == 1
-  claim before sleep(_, _, wake_at, limit) {
-    last Clock.now returned now
-      and wake_at == (old @state.desk).next_event(now, now + longest, old @options.agency)
-      and limit <= min(wake_at - now, longest)
+  // It sets two timers, once each. That the first to run out ends the race is only tested.
+  claim if succeeds {
+    clock.sleep_until.calls.size == 1 and SignalQueue.next.calls.size == 1
   }
 
-  claim before sleep(_, _, _, limit) {
+  // One watches the clock for the desk's next event.
+  claim before clock.sleep_until(moment, check_every) {
+    Desk.next_event returned moment and check_every < 1s
+  }
+
+  // The other runs out by then whatever the clock does, and by the pager's next retry.
+  claim before SignalQueue.next(_, limit) {
+    any Clock.now returned now {
+      wake_at = (old @state.desk).next_event(now, now + longest, old @options.agency)
+      Desk.next_event(now: now) called and limit <= max(min(wake_at - now, longest), 0s)
+    }
+  }
+
+  claim before SignalQueue.next(_, limit) {
     any Clock.monotonic returned now { limit <= (old @paging).until_next_retry(now) }
   }
 
   now = Clock.now()
   wake_at = @state.desk.next_event(now, now + longest, @options.agency)
-  limit = min(min(wake_at - now, longest), @paging.until_next_retry(Clock.monotonic()))
-  tasks.cancel_when_with(
+  until_event = max(min(wake_at - now, longest), 0s)
+  limit = min(until_event, @paging.until_next_retry(Clock.monotonic()))
+  (_, _, signal) = tasks.cancel_when_with(
     edit @jobs,
-    () => sleep(edit @watch, signals, wake_at, limit),
-    (edit jobs) => jobs.wait(),
-  )
-}
-
-// Waits for a message, a signal, the clock to show `wake_at`, or `limit` to pass.
-fn sleep(edit watch: TreeWatch?, signals: SignalQueue, wake_at: Moment, limit: Duration) -> Waking {
-  claim cost.wait_time() <= max(limit, 0s)
-
-  (_, _, signal) = tasks.limit_waits(
-    limit,
     () => tasks.race(
-      () => wait_for_inbox(edit watch),
+      () => wait_for_inbox(edit @watch),
       () => clock.sleep_until(wake_at, clock_check_interval),
-      () => signals.next(),
+      () => signals.next(limit),
     ),
+    (edit jobs) => jobs.wait(),
   )
 
   if signal is none { :other } else { :signaled }
