@@ -202,6 +202,12 @@ test "help outweighs a confirmation, and staff hear of good news that follows" {
   expect desk.pages().map(page => page.topic) == [:help, :found_well]
 }
 
+test "good news that's read after a request for help, but came before it, isn't paged" {
+  var desk = desk_with([ada()])
+  expect desk.ring_in(:help, "100", at("09:11")) and desk.ring_in(:well, "100", at("09:10"))
+  expect desk.pages().map(page => page.topic) == [:help]
+}
+
 test "help in the night or from a stranger is paged, and changes no case" {
   var desk = desk_with([ada()])
   expect desk.ring_in(:well, "100", at("09:10"))

@@ -251,6 +251,35 @@ test "an idle worker wakes for a failed page's retry on time, even if the clock 
   })
 }
 
+test "a 1 on a call that began before a request for help doesn't tell staff that all is well" {
+  with_machine(() => {
+    when_rung("101", [:sleep(each(1s, 15s)), :stdout("human\nkey 1\n"), :sleep(20s)])
+    post(ada)
+    _ = start_worker("--tries 1")
+    wait(40s)
+    _ = run_command("incoming desk --key help --from 100")
+    wait(5m)
+    expect numbers_rung() == "100 101" and headlines() == ["HELP NEEDED: Ada (ada)"]
+  })
+}
+
+test "good news that hasn't got through to staff doesn't follow a request for help" {
+  first_try =
+    each(Script { steps: [:read_to_end], code: 1 }, Script { steps: [:read_to_end, :sleep(20s)] })
+  with_machine(() => {
+    Exec.register_once("page", first_try, ["--topic=found_well"])
+    post(ada)
+    process = start_worker("--tries 1")
+    wait(2m)
+    _ = run_command("incoming desk --key well --from 101")
+    wait(5s)
+    _ = run_command("incoming desk --key help --from 100")
+    wait(5m)
+    sent = process.stderr().lines().filter_map(line => line.cut_text("paged staff: ").1).join(", ")
+    expect sent == "UNRESOLVED, HELP NEEDED" and pages().size == 3
+  })
+}
+
 test "callers who ring at the same time all reach staff, once each" {
   with_machine(() => {
     _ = start_worker()
