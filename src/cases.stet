@@ -79,6 +79,10 @@ pub type Case {
     if @outcome is some(:excused(_)) { @outcome == old @outcome }
   }
 
+  // Staff are never owed good news that a request for help has overtaken. It's a rule on changes,
+  // so that a saved case isn't refused for it.
+  claim every pub method { (old self).owes_stale_news() or not @owes_stale_news() }
+
   // A page stays owed until it's marked as sent.
   claim every method except [mark_paged] { (old @unsent).is_prefix_of(@unsent) }
 
@@ -107,6 +111,15 @@ fn is_request_for_help(event: Event) -> Bool {
     :called(call, _) => call.signals.has(:help_key)
     :called_in(call) => call.key is :help
     :closed(_) | :paged(_) => false
+  }
+}
+
+// No call starts after a request for help, so only a caller can have newer news.
+spec fn Case.owes_stale_news(self) -> Bool {
+  @unsent.has(:found_well) and any place, asked in @history {
+    asked.event is :closed(:with_staff(:help)) and not any later, news in @history {
+      later > place and news.at >= asked.at and news.event is :called_in(call) and call.key is :well
+    }
   }
 }
 

@@ -797,6 +797,13 @@ pub fn Desk.pages(self) -> List<Page> {
     result.has(Page { number: alert.number, topic: topic_of(alert.subject) })
   }
 
+  // Good news is only paged while its case owes it.
+  claim every page in result {
+    if page.topic is :found_well {
+      any case in @cases { case.number == page.number and case.unsent.has(:found_well) }
+    }
+  }
+
   @cases.flat_map(case => case.unsent.map(topic => Page { number: case.number, topic }))
     + @alerts.map(alert => Page { number: alert.number, topic: topic_of(alert.subject) })
 }
