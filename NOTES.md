@@ -1,9 +1,6 @@
 # Notes
 
 ## Open questions
-- Should a 1 that was pressed before a request for help still page `found_well`? A call is judged when
-  it ends. So if a contact presses 1, and the person calls in for help before that call is over,
-  staff get HELP NEEDED and then FOUND WELL. The case stays with them as a request for help.
 - Should the days of an outage share one case even if messages arrive during it? Today each message
   opens the cases that were due by then, so with one a day, staff get a page for each person and day.
 - Should a case that ran out while no worker ran go to staff even if the person has since called in
@@ -47,6 +44,9 @@
 - A call in progress is hung up when its case is confirmed or excused, unless a person has answered.
 - A 9 counts even from an answering machine, and even after a confirmation.
 - A confirmation of a case that staff already have leaves it with them, and pages them `found_well`.
+  After a request for help, only an incoming call that came later does.
+- A request for help drops its case's unsent `found_well`, and stops a pager that's sending it. One
+  that fits no case, as from a shared number, holds back no good news.
 - A caller is matched by the id that they gave, or else by their own number, or else as a contact whom
   someone's latest search has rung. If that doesn't give exactly one person, it confirms nobody.
 - Requests and incoming calls that arrive while no worker runs count as of when they were sent.

@@ -75,7 +75,8 @@ system's for who called, and the clock's for the time.
 - A case is only confirmed if 1 was pressed on its own call, where a person answered and no machine
   did, or a caller said that all is well.
 - Such a 1 does confirm an open case when the call ends, unless 9 was pressed too or a crash cut the
-  call off. If staff have the case by then, they're owed the good news.
+  call off. If staff have the case by then, they're owed the good news, unless help was asked for.
+- Once a case has a request for help, it only owes staff good news that a caller gave after that.
 - An incoming call only counts for the latest case of the one person that it can mean (NOTES.md has
   the rule), and only if that search had begun. Good news then does confirm it, if it's open.
 
@@ -86,6 +87,7 @@ system's for who called, and the clock's for the time.
 - Once 9 is pressed on a call, its case is with staff as a request for help, whatever follows. An
   incoming request for help, from anyone, leaves a page owed that has that call in it.
 - Each case that's handed to staff is owed a page, and a page stays owed until its pager exits with 0.
+  Only good news is ever withdrawn, and only by a new page for help.
 - The worker runs the pagers before each wait. A page for help then starts, however many pages of
   other kinds there are, unless 16 for help are running, or its own case's is, or that failed in the
   last 10 seconds.

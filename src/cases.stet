@@ -83,8 +83,11 @@ pub type Case {
   // so that a saved case isn't refused for it.
   claim every pub method { (old self).owes_stale_news() or not @owes_stale_news() }
 
-  // A page stays owed until it's marked as sent.
-  claim every method except [mark_paged] { (old @unsent).is_prefix_of(@unsent) }
+  // A page stays owed until it's marked as sent, unless a new page for help replaces good news.
+  claim every method except [mark_paged] {
+    (old @unsent).is_prefix_of(@unsent)
+      or @unsent == (old @unsent).filter(topic => topic is not :found_well) + [:help]
+  }
 
   // A case stays that of one person and one day, and nothing is ever taken out of its history.
   claim every method {
@@ -116,6 +119,7 @@ fn is_request_for_help(event: Event) -> Bool {
 
 // No call starts after a request for help, so only a caller can have newer news.
 spec fn Case.owes_stale_news(self) -> Bool {
+  if @outcome is not some(:with_staff(:help)) { return false }
   @unsent.has(:found_well) and any place, asked in @history {
     asked.event is :closed(:with_staff(:help)) and not any later, news in @history {
       later > place and news.at >= asked.at and news.event is :called_in(call) and call.key is :well
@@ -306,7 +310,9 @@ pub fn Case.end_call(edit self, ending: Ending, now: Moment) {
   call = @call.take() else panic("only a call that's on a line can end")
   is_well = call.confirms(ending)
   @history.push(Entry { at: now, event: :called(call, ending) })
-  if is_well { @confirm(now) }
+
+  // If help was asked for during the call, whoever is on it may not know.
+  if is_well and @outcome is not some(:with_staff(:help)) { @confirm(now) }
 }
 
 pub spec fn is_persons_one(call: Call) -> Bool {
@@ -316,23 +322,38 @@ pub spec fn is_persons_one(call: Call) -> Bool {
     and not call.signals.has(:help_key)
 }
 
-// Good news confirms an open case. One that staff have stays with them, and they're told.
+// Good news confirms an open case. One that staff have stays with them, and they're told, though
+// after a request for help that depends on which is newer.
 pub spec fn took_good_news(was: Case, case: Case) -> Bool {
   match was.outcome {
     none => case.outcome is some(:confirmed)
+    some(:confirmed | :excused(_) | :with_staff(:help)) => case.outcome == was.outcome
     some(:with_staff(_)) => case.outcome == was.outcome and case.unsent.has(:found_well)
-    some(:confirmed | :excused(_)) => case.outcome == was.outcome
   }
 }
 
 pub fn Case.take_incoming(edit self, call: IncomingCall, at: Moment) {
   claim not @is_open()
-  claim if call.key is :help { @unsent == old @unsent + [:help] }
-  claim if call.key is :well { took_good_news(old self, self) }
+  claim if call.key is :help {
+    @unsent == (old @unsent).filter(topic => topic is not :found_well) + [:help]
+  }
+
+  claim if call.key is :well {
+    took_good_news(old self, self) and passed_on_news(old self, self, at)
+  }
 
   if call.key is :help { return @ask_for_help(at, by: call) }
   @history.push(Entry { at, event: :called_in(call) })
-  @confirm(at)
+  is_overtaken = @outcome is some(:with_staff(:help))
+    and @history.any(entry => entry.event is :closed(:with_staff(:help)) and entry.at > at)
+  if not is_overtaken { @confirm(at) }
+}
+
+// Staff who have the case are owed a caller's good news, if nobody has asked for help since.
+pub spec fn passed_on_news(was: Case, case: Case, at: Moment) -> Bool {
+  was.outcome is not some(:with_staff(_))
+    or case.unsent.has(:found_well)
+    or any entry in was.history { entry.event is :closed(:with_staff(:help)) and at < entry.at }
 }
 
 // True if the search is over, and the call on the line hasn't reached anyone. Someone who has
@@ -402,6 +423,7 @@ fn Case.ask_for_help(edit self, now: Moment, by: IncomingCall? = none) {
   if by is some(call) { @history.push(Entry { at: now, event: :called_in(call) }) }
   @outcome = :with_staff(:help)
   @history.push(Entry { at: now, event: :closed(:with_staff(:help)) })
+  @unsent.retain(topic => topic is not :found_well)
   @unsent.push(:help)
 }
 
@@ -417,7 +439,10 @@ pub fn Case.hand_to_staff(edit self, reason: Reason, now: Moment) {
   @unsent.push(:unresolved)
 }
 
+// Good news may have got through just as a request for help replaced it.
 pub fn Case.mark_paged(edit self, topic: Topic, now: Moment) {
-  _ = @unsent.remove(@unsent.find(topic) else panic("only a page that's owed is sent"))
+  require @unsent.has(topic) or topic is :found_well
+
+  if @unsent.find(topic) is some(place) { _ = @unsent.remove(place) }
   @history.push(Entry { at: now, event: :paged(topic) })
 }

@@ -81,3 +81,11 @@ test "the deadline doesn't wait for a call, and staff hear how that call ended" 
   case.end_call(:finished, at("11:01"))
   expect case.outcome == :with_staff(:out_of_time) and case.unsent == [:unresolved, :found_well]
 }
+
+test "good news that gets through just as help is asked for leaves the help owed" {
+  var case = case_of(ada())
+  case.review(at("11:00"), Policy {})
+  for key in [calls.Key.well, :help] { case.take_incoming(IncomingCall { key }, at("11:01")) }
+  case.mark_paged(:found_well, at("11:01"))
+  expect case.unsent == [:unresolved, :help] and case.history.last()?.event == :paged(:found_well)
+}

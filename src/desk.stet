@@ -4,7 +4,7 @@ import bytes { Bytes }
 import time { Date, DayNumber }
 import zone { Zone }
 import ./calls { Call, Callee, Ending, IncomingCall, Signal }
-import ./cases { Case, Reason, Topic, is_persons_one, took_good_news }
+import ./cases { Case, Reason, Topic, is_persons_one, passed_on_news, took_good_news }
 import ./requests { Enrollment, Request }
 import ./roster { Member, date_at, is_away }
 import ./schedule { Policy, add_days }
@@ -649,7 +649,7 @@ fn Desk.apply_incoming(edit self, call: IncomingCall, at: Moment, local: Zone) -
     if not (old self).is_meant(call, at, place) {
       identical(@cases[place], was)
     } else if call.key is :well {
-      took_good_news(was, @cases[place])
+      took_good_news(was, @cases[place]) and passed_on_news(was, @cases[place], at)
     }
   }
 
@@ -813,7 +813,7 @@ pub fn Desk.mark_paged(edit self, page: Page, now: Moment) {
   claim every alert in old @alerts { @alerts.has(alert) == (alert.number != page.number) }
   claim every place, was in old @cases {
     every topic: Topic {
-      is_sent = was.number == page.number and topic == page.topic
+      is_sent = was.number == page.number and topic == page.topic and was.unsent.has(topic)
       @cases[place].unsent.count_of(topic)
         == was.unsent.count_of(topic) - if is_sent { 1 } else { 0 }
     }

@@ -73,6 +73,18 @@ pub fn Attempts.start_some(edit self, owed: [Page], now: MonotonicTime) -> List<
   started
 }
 
+// Drops the retries of pages that are no longer owed, and returns any that are still being sent.
+pub fn Attempts.withdraw_others(edit self, owed: [Page]) -> List<Page> {
+  claim every page: Page {
+    result.has(page) == (@running.has(page) and not owed.has(page))
+      and @retry_at.get(page) == if owed.has(page) { (old @retry_at).get(page) } else { none }
+  }
+
+  wanted = Set.of(owed)
+  @retry_at.retain((page, _) => wanted.has(page))
+  @running.difference(wanted).keys()
+}
+
 spec fn Attempts.is_due(self, page: Page, now: MonotonicTime) -> Bool {
   if @retry_at.get(page) is some(due) { due <= now } else { true }
 }

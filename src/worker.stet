@@ -290,7 +290,9 @@ fn Worker.run_pagers(edit self) {
     every page in started { pager.start(page: page) called }
   }
 
-  for page in @paging.start_some(@state.desk.pages(), Clock.monotonic()) {
+  pages = @state.desk.pages()
+  for page in @paging.withdraw_others(pages) { @jobs.stop(:page(page)) }
+  for page in @paging.start_some(pages, Clock.monotonic()) {
     if not @jobs.add(:page(page), pager.start(@options.pager, page), pager.time_limit) {
       panic("a page isn't sent twice at once")
     }
@@ -310,7 +312,7 @@ fn Worker.end_page(edit self, page: Page, status: exec.ExitStatus) {
   if was_sent {
     @state.desk.mark_paged(page, Clock.now())
     @last_progress = Clock.monotonic()
-  } else {
+  } else if status is not :canceled {
     log("the pager failed, and will be run again: {status}")
   }
 }
