@@ -176,6 +176,22 @@ test "a contact can call back about the one person that they were rung for" {
   expect desk.outcomes() == [none, :confirmed]
 }
 
+test "a contact who was rung for two people confirms neither, even once one is found well" {
+  var desk = desk_with([neighbor("Bo", "200", "09:01"), neighbor("Eve", "300", "09:01")])
+  expect desk.fill_lines(at("09:00")) == "1 Bo, 2 Eve"
+  for line in [1, 2] { desk.end_call(line, :finished, at("09:01")) }
+  expect desk.fill_lines(at("09:01")) == "1 Cy"
+  desk.end_call(1, :finished, at("09:02"))
+  expect desk.ring_in(:well, "200", at("09:02"))
+
+  // Cy rings back about Bo, and so the call about Eve finds the line busy.
+  expect desk.fill_lines(at("09:02")) == "1 Cy"
+  desk.hear(1, :busy, at("09:02"))
+  if each(true, false) { desk.end_call(1, :finished, at("09:02")) }
+  _ = desk.ring_in(:well, "101", at("09:03"))
+  expect desk.outcomes() == [:confirmed, none]
+}
+
 test "a number that's no longer someone's own doesn't confirm them, even while it's ringing" {
   var desk = desk_with([ada()])
   expect desk.fill_lines(at("09:00")) == "1 Ada"
