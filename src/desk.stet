@@ -660,6 +660,19 @@ fn Desk.apply_incoming(edit self, call: IncomingCall, at: Moment, local: Zone) -
     }
   }
 
+  // A contact who gives no id may mean anyone that they were rung about, so nobody else's case
+  // changes.
+  claim if call.person is none
+      and call.from is some(from)
+      and every _, member in old @members { member.person.phone != from } {
+    every id: Text {
+      if (old @cases).last_where(case => case.person.id == id) is some(latest)
+          and latest.has_called_contact(from) {
+        every place, was in old @cases { was.person.id == id or identical(@cases[place], was) }
+      }
+    }
+  }
+
   if @case_for(call, at, local) is some(place) {
     @cases[place].take_incoming(call, at)
     return true
