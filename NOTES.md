@@ -48,7 +48,8 @@
 - A request for help drops its case's unsent `found_well`, and stops a pager that's sending it. One
   that fits no case, as from a shared number, holds back no good news.
 - A caller is matched by the id that they gave, or else by their own number, or else as a contact whom
-  someone's latest search has rung. If that doesn't give exactly one person, it confirms nobody.
+  someone's latest search has rung, however it ended. If that doesn't give exactly one person, it
+  confirms nobody.
 - Requests and incoming calls that arrive while no worker runs count as of when they were sent.
 - A case whose deadline passed while no worker ran goes to staff with no call, even if the person has
   since withdrawn. Someone's earlier missed days share one case. The open questions have exceptions.

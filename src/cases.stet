@@ -250,14 +250,13 @@ pub fn Case.has_called_contact(self, phone: Str) -> Bool {
   })
 }
 
-// True if the search has rung this number as a contact's, and hasn't ended well.
-pub fn Case.awaits_news_from(self, phone: Str) -> Bool {
+// True if the search has rung this number as a contact's, or is ringing it now.
+pub fn Case.has_rung_contact(self, phone: Str) -> Bool {
   claim result
-    == (@outcome is not some(:confirmed | :excused(_))
-      and (@has_called_contact(phone) or (@call is some(call) and is_to_contact(call, phone))))
+    == (@has_called_contact(phone) or (@call is some(call) and is_to_contact(call, phone)))
 
   is_ringing = @call is some(call) and call.callee.role is :contact and call.callee.phone == phone
-  (is_ringing or @has_called_contact(phone)) and @outcome is none | some(:with_staff(_))
+  is_ringing or @has_called_contact(phone)
 }
 
 pub spec fn is_to_contact(call: Call, phone: Str) -> Bool {

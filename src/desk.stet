@@ -702,7 +702,7 @@ spec fn Desk.may_mean(self, call: IncomingCall, id: Text) -> Bool {
 }
 
 spec fn is_sought_through(phone: Str, id: Text, all: [Case]) -> Bool {
-  all.last_where(case => case.person.id == id) is some(latest) and latest.awaits_news_from(phone)
+  all.last_where(case => case.person.id == id) is some(latest) and latest.has_rung_contact(phone)
 }
 
 spec fn is_latest(all: [Case], place: Int) -> Bool {
@@ -735,7 +735,8 @@ fn Desk.case_for(self, call: IncomingCall, at: Moment, local: Zone) -> Size? {
   place
 }
 
-// A contact's number only stands for someone whose search has rung it, and hasn't ended well.
+// A contact's number stands for everyone whose search has rung it, even one that has ended well,
+// since the contact may not know that.
 fn Desk.people_meant(self, call: IncomingCall) -> List<Text> {
   claim every id: Text { result.has(id) == @may_mean(call, id) }
   claim if result.size > 1 { result[0] != result[1] }
@@ -753,7 +754,7 @@ fn Desk.people_meant(self, call: IncomingCall) -> List<Text> {
     }
 
     _ = sought.swap_remove(case.person.id)  // Only someone's latest case counts.
-    if case.awaits_news_from(from) { sought.add(case.person.id) }
+    if case.has_rung_contact(from) { sought.add(case.person.id) }
   }
 
   sought.keys()

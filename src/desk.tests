@@ -218,6 +218,15 @@ test "help outweighs a confirmation, and staff hear of good news that follows" {
   expect desk.pages().map(page => page.topic) == [:help, :found_well]
 }
 
+test "a contact who confirmed someone can call back to ask for help for them" {
+  var desk = desk_with([neighbor("Bo", "200", "09:01")])
+  expect desk.fill_lines(at("09:00")) == "1 Bo"
+  desk.end_call(1, :finished, at("09:01"))
+  expect desk.fill_lines(at("09:01")) == "1 Cy"
+  for key in [calls.Key.well, :help] { expect desk.ring_in(key, "101", at("09:02")) }
+  expect desk.outcomes() == [:with_staff(:help)]
+}
+
 test "good news that's read after a request for help, but came before it, isn't paged" {
   var desk = desk_with([ada()])
   expect desk.ring_in(:help, "100", at("09:11")) and desk.ring_in(:well, "100", at("09:10"))
