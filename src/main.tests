@@ -385,6 +385,16 @@ test "a retry is on time if the clock is set forward to it" {
   })
 }
 
+test "a retry that came due while the worker was down is made, though the hours are nearly over" {
+  with_machine(() => {
+    post(ada)
+    start_worker().signal(:kill)
+    move_clock(55m)
+    _ = start_worker()
+    expect numbers_rung() == "100 100"
+  })
+}
+
 // ## Generated mornings
 
 type Few = Int where 1 <= it <= 4
