@@ -395,6 +395,37 @@ test "a retry that came due while the worker was down is made, though the hours 
   })
 }
 
+type Seconds = Int where 0 <= it <= 150
+type Minutes = Int where 0 <= it <= 55
+
+// The first call rings until it's hung up, which is within three minutes.
+test "whenever the worker crashes, and for however long, the retry is neither early nor put off" (
+  uptime: Seconds,
+  outage: Minutes,
+) {
+  with_machine(() => {
+    Exec.register_once("dial", Script { steps: [:sleep(24h)] })
+    post(ada)
+    first = start_worker()
+    wait(1s * uptime)
+    first.signal(:kill)
+    move_clock(1m * outage)
+    _ = start_worker()
+
+    elapsed = 1s * uptime + 1m * outage
+    due = min(1s * uptime, 2m) + 10m
+    if elapsed < due - 5s {
+      move_clock(due - 5s - elapsed)
+      wait(1s)
+      expect numbers_rung() == "100"
+    }
+
+    move_clock(max(13m - max(elapsed, due), 0s))
+    wait(1s)
+    expect numbers_rung() == "100 100"
+  })
+}
+
 // ## Generated mornings
 
 type Few = Int where 1 <= it <= 4
