@@ -40,6 +40,7 @@
 - A retry that hasn't started when the hours end, or when a routine begins that outlasts them, is
   dropped, and the first contact is due at once.
 - A call that fails, or is cut off by a crash, counts as a try. One that's cut off never confirms.
+  It counts as ending at the restart, or when it would have been hung up at the latest, if sooner.
 - Of cases with the same deadline, the older goes first.
 - A call in progress is hung up when its case is confirmed or excused, unless a person has answered.
 - A 9 counts even from an answering machine, and even after a confirmation.

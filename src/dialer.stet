@@ -4,8 +4,9 @@ import exec { any_argument }
 import streams { LineReader }
 import ./calls { Call, Ending, Signal }
 
-// It's sent SIGTERM to hang up.
-pub const hang_up = exec.StopOptions { grace: 3s }
+// It's sent SIGTERM to hang up, and is killed if that takes too long.
+pub const hang_up_time = 3s
+pub const hang_up = exec.StopOptions { grace: hang_up_time }
 
 // A longer line isn't a signal, so it needn't be kept.
 const max_line_bytes = 1024

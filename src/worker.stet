@@ -101,7 +101,7 @@ fn Worker.serve(edit self, signals: SignalQueue) {
 
   _listening = @inbox.listen()
   @logged = @history_sizes()
-  for call in @state.desk.calls() { @state.desk.end_call(call.line, :lost, Clock.now()) }
+  @end_lost_calls()
 
   loop {
     now = @catch_up()
@@ -234,6 +234,17 @@ fn Worker.handle(edit self, take event: children.Event<Job>) {
 }
 
 // ## The lines
+
+// Nothing recorded when a crash cut these calls off. Each is given the latest end that it could
+// have had, so that its retry isn't early, and doesn't wait out an outage twice.
+fn Worker.end_lost_calls(edit self) {
+  claim before Desk.end_call(_, _, ending, _) { ending is :lost }
+
+  longest_call = @options.call_time + @options.drain_time + dialer.hang_up_time
+  for call in @state.desk.calls() {
+    @state.desk.end_call(call.line, :lost, min(Clock.now(), call.started + longest_call))
+  }
+}
 
 // Dials the calls that the desk has started, and hangs up those that it no longer needs.
 fn Worker.run_dialers(edit self) {
