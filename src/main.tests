@@ -280,6 +280,18 @@ test "good news that hasn't got through to staff doesn't follow a request for he
   })
 }
 
+test "a request for help that fits no case is in the log, and so is its page" {
+  with_machine(() => {
+    post(enrollment(1, "12:00", "13:00"))
+    process = start_worker()
+    _ = run_command("incoming desk --key help --from 1")
+    wait(5s)
+    expect process.stderr().lines() is [asked, paged]
+      and asked.ends_with(" 1 called in to ask for help, which fits no case")
+      and paged.ends_with(" paged staff: HELP NEEDED: 1 called in to ask for help, Mar 1 09:00:01")
+  })
+}
+
 test "callers who ring at the same time all reach staff, once each" {
   with_machine(() => {
     _ = start_worker()
