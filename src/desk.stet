@@ -636,6 +636,12 @@ pub fn Desk.take_incoming(edit self, call: IncomingCall, at: Moment, agency: Age
       }
   }
 
+  claim if result {
+    any case in @cases {
+      case.history.has(cases.Entry { at, event: :called_in(call) })
+    }
+  }
+
   claim Desk.apply_incoming(call: call, at: at) called and Desk.apply_incoming.calls.size == 1
 
   @open_due_cases(at, agency)

@@ -367,6 +367,12 @@ fn Worker.read_inbox(edit self) {
 }
 
 fn Worker.apply(edit self, message: Message) {
+  // An incoming call reaches the desk. It's logged with its case's history, or else here.
+  claim if message.content is :incoming(call) {
+    Desk.take_incoming(call: call) returned true
+      or (Desk.take_incoming(call: call) returned false and log called)
+  }
+
   at = min(message.at, Clock.now())  // The clock may have been set back since.
   match message.content {
     :requests(batch) => for id in @state.desk.take_requests(batch, at, @options.agency) {
