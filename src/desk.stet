@@ -624,7 +624,7 @@ fn next_chance(
 
 // ## Incoming calls
 
-// Applies a call as of `at`, when it came. Returns false if it's a confirmation that fits no case.
+// Applies a call as of `at`, when it came. Returns false if it fits no case.
 pub fn Desk.take_incoming(edit self, call: IncomingCall, at: Moment, agency: Agency) -> Bool {
   // Whoever asks for help, staff are owed a page that has this call in it.
   claim if call.key is :help {
@@ -687,7 +687,7 @@ fn Desk.apply_incoming(edit self, call: IncomingCall, at: Moment, local: Zone) -
   if call.key is :well { return false }
   people = @members.map((_, member) => member.person).filter(person => may_concern(call, person))
   @add_alert(:help(call, may_concern: people), at)
-  true
+  false
 }
 
 // A call is about the latest case of the one person that it may mean, if that search had begun.

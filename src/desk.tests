@@ -236,7 +236,7 @@ test "good news that's read after a request for help, but came before it, isn't 
 test "help in the night or from a stranger is paged, and changes no case" {
   var desk = desk_with([ada()])
   expect desk.ring_in(:well, "100", at("09:10"))
-  expect desk.ring_in(:help, each("100", "anonymous"), at("03:00", 2))
+  expect not desk.ring_in(:help, each("100", "anonymous"), at("03:00", 2))
   expect desk.outcomes() == [:confirmed] and desk.pages() == [Page { number: 2, topic: :help }]
   desk.mark_paged(desk.pages()[0], at("03:00", 2))
   expect desk.pages().is_empty()

@@ -321,6 +321,7 @@ fn Worker.end_page(edit self, page: Page, status: exec.ExitStatus) {
   was_sent = status is :exited(0)
   @paging.finish(page, was_sent, Clock.monotonic())
   if was_sent {
+    @log_sent_alert(page)
     @state.desk.mark_paged(page, Clock.now())
     @last_progress = Clock.monotonic()
   } else if status is not :canceled {
@@ -412,6 +413,13 @@ fn Worker.log_news(edit self) {
   }
 
   @logged = @history_sizes()
+}
+
+// An alert has no history, and is dropped once it's sent.
+fn Worker.log_sent_alert(self, page: Page) {
+  if not @state.desk.alerts.any(alert => alert.number == page.number) { return }
+  text = wording.page_text(@state.desk, page, @options.agency.local)
+  log("paged staff: {text.cut('\n').0}")
 }
 
 fn Worker.history_sizes(self) -> Map<Int, Size> {
