@@ -63,6 +63,10 @@ pub fn run(top: Path, box: Inbox, options: Options, signals: SignalQueue) -> Boo
   // Once it has set up the inbox's watch and lock, it only sleeps in `wait`.
   claim never uses Timer.sleep except [Worker.wait, file_watch.watch_tree, Inbox.listen]
 
+  // Nor does it print, which would hold up everything until that was read.
+  claim never uses Log except [Inbox.listen]
+  claim never uses Stdout
+
   // Between any two waits, it reads the inbox and reviews the cases.
   claim before Worker.wait(_, _, _) {
     after Worker.wait(_, _, _) returned _ { Inbox.names called and Desk.review called }
