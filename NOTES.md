@@ -65,5 +65,7 @@
   and exits with 1. The next run sends them.
 - If the disk fails or a message can't be read, staff are paged once, and the worker carries on.
 - The worker won't start on a saved state that it can't read.
-- The log has names and numbers, and is the only record of cases from before yesterday. If nobody
-  reads it and its pipe fills, the worker waits.
+- The log has names and numbers, and is the only record of cases from before yesterday. It includes
+  the dialer's and the pager's standard error.
+- If nobody reads the log, up to 16 MB waits in memory. Beyond that it's lost, and staff are paged. An
+  exit waits 5 seconds for the reader. A pager's standard output is the worker's, and can still block it.

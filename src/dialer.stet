@@ -18,7 +18,7 @@ pub fn start(program: cli.Setting, call: Call, about: Str) -> exec.StartResult {
   exec.start(
     "{program.setting()} --line={call.line} --role={role} --number={number} --about={any_argument(about)}",
     // In a tree, nothing that it starts can stay on the line after it, or after the worker.
-    exec.Start { output: :pipe, error: :inherit, group: :tree(0s) },
+    exec.Start { output: :pipe, error: :pipe, group: :tree(0s) },
   )
 }
 

@@ -16,7 +16,7 @@ pub fn start(program: cli.Setting, page: Page) -> exec.StartResult {
     input: :pipe,
     input_permit: exec.any_input(),
     output: :inherit,
-    error: :inherit,
+    error: :pipe,
     group: :tree(0s),
   }
 

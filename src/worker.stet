@@ -5,13 +5,12 @@ import cli
 import clock
 import exec
 import file_watch { TreeWatch }
-import io
 import sockets { SignalQueue }
-import system
 import tasks
 import ./desk { Agency, Desk, Page }
 import ./dialer { Listener }
 import ./inbox { Inbox, Message }
+import ./logger { Logger }
 import ./pager { Attempts }
 import ./store { State, Store }
 import ./wording
@@ -37,7 +36,7 @@ const pager_patience = 1m
 // How often the inbox is read if it can't be watched.
 const poll_interval = 1s
 
-type Trouble = saving | listing | reading(name: Text)
+type Trouble = saving | listing | reading(name: Text) | logging
 type Job = call(line: Int) | page(Page)
 
 type Worker {
@@ -45,6 +44,7 @@ type Worker {
   inbox: Inbox,
   store: Store,
   state: State,
+  log: Logger,
   watch: TreeWatch?,  // none if the system can't watch the inbox
   jobs: Children<Job>,
   last_progress: MonotonicTime,    // when a call last ended, or a page got through
@@ -64,7 +64,7 @@ pub fn run(top: Path, box: Inbox, options: Options, signals: SignalQueue) -> Boo
   claim never uses Timer.sleep except [Worker.wait, file_watch.watch_tree, Inbox.listen]
 
   // Nor does it print, which would hold up everything until that was read.
-  claim never uses Log except [Inbox.listen]
+  claim never uses Log except [Inbox.listen, logger.write_plainly]
   claim never uses Stdout
 
   // Between any two waits, it reads the inbox and reviews the cases.
@@ -85,6 +85,7 @@ pub fn run(top: Path, box: Inbox, options: Options, signals: SignalQueue) -> Boo
     inbox: box,
     store: saved,
     state: saved.load(),
+    log: Logger.new(),
     // The watch begins before the first listing, so that no message can arrive unseen between them.
     watch: file_watch.watch_tree(box.folder, []) catch _ { none },
     jobs: Children.new(0),
@@ -93,7 +94,9 @@ pub fn run(top: Path, box: Inbox, options: Options, signals: SignalQueue) -> Boo
 
   worker.serve(signals)
   worker.drain(signals)
-  worker.report_unsent() and not worker.troubles.has(:saving)
+  is_complete = worker.report_unsent() and not worker.troubles.has(:saving)
+  (take worker.log).finish()
+  is_complete
 }
 
 fn Worker.serve(edit self, signals: SignalQueue) {
@@ -120,7 +123,7 @@ fn Worker.drain(edit self, signals: SignalQueue) {
   claim every case in @state.desk.cases { not case.is_open() }
   claim Desk.start_call never called
 
-  log("draining")
+  @log.line("draining")
   @last_progress = Clock.monotonic()
   for line, _ in @listeners { @jobs.set_time_limit(:call(line), @options.drain_time) }
   signaled_at = @catch_up()
@@ -145,6 +148,7 @@ fn Worker.catch_up(edit self) -> Moment {
   while @jobs.next() is some(event) { @handle(event) }
   @read_inbox()
   @log_news()  // The review may forget a case.
+  @check_log()
 
   now = Clock.now()
   @state.desk.review(now, @options.agency)
@@ -192,10 +196,11 @@ fn Worker.wait(edit self, signals: SignalQueue, longest: Duration) -> Waking {
   wake_at = @state.desk.next_event(now, now + longest, @options.agency)
   until_event = max(min(wake_at - now, longest), 0s)
   limit = min(until_event, @paging.until_next_retry(Clock.monotonic()))
-  (_, _, signal) = tasks.cancel_when_with(
+  (_, _, _, signal) = tasks.cancel_when_with(
     edit @jobs,
     () => tasks.race(
       () => wait_for_inbox(edit @watch),
+      () => @log.wait_for_room(),
       () => clock.sleep_until(wake_at, clock_check_interval),
       () => signals.next(limit),
     ),
@@ -228,12 +233,13 @@ fn Worker.handle(edit self, take event: children.Event<Job>) {
       @hear(line, [], has_ended: true)
       _ = @listeners.swap_remove(line)
       ending = dialer.ending(result.status)
-      if ending is :dialer_failed { log("line {line}: the dialer failed: {result.status}") }
+      if ending is :dialer_failed { @log.line("line {line}: the dialer failed: {result.status}") }
       @state.desk.end_call(line, ending, Clock.now())
       @last_progress = Clock.monotonic()
     }
     :exited(:page(page), result) => @end_page(page, result.status)
-    :output(:page(_), _) | :error(_, _) | :writable(_) => {}
+    :error(_, output) => @log.add(output)
+    :output(:page(_), _) | :writable(_) => {}
   }
 }
 
@@ -329,15 +335,15 @@ fn Worker.end_page(edit self, page: Page, status: exec.ExitStatus) {
     @state.desk.mark_paged(page, Clock.now())
     @last_progress = Clock.monotonic()
   } else if status is not :canceled {
-    log("the pager failed, and will be run again: {status}")
+    @log.line("the pager failed, and will be run again: {status}")
   }
 }
 
 // Returns true if there's nothing to report. The next run sends these pages, but there may be none.
-fn Worker.report_unsent(self) -> Bool {
+fn Worker.report_unsent(edit self) -> Bool {
   unsent = @state.desk.pages()
   for page in unsent {
-    io.print_error("NOT SENT: {wording.page_text(@state.desk, page, @options.agency.local)}")
+    @log.add("NOT SENT: {wording.page_text(@state.desk, page, @options.agency.local)}\n")
   }
 
   unsent.is_empty()
@@ -349,7 +355,7 @@ fn Worker.report_unsent(self) -> Bool {
 // told once, and each turn tries again.
 fn Worker.note_trouble(edit self, trouble: Trouble, message: Str) {
   if not @troubles.add(trouble) { return }
-  log(message)
+  @log.line(message)
   @state.desk.add_alert(:trouble(message), Clock.now())
 }
 
@@ -375,16 +381,16 @@ fn Worker.apply(edit self, message: Message) {
   // An incoming call reaches the desk. It's logged with its case's history, or else here.
   claim if message.content is :incoming(call) {
     Desk.take_incoming(call: call) returned true
-      or (Desk.take_incoming(call: call) returned false and log called)
+      or (Desk.take_incoming(call: call) returned false and Logger.line called)
   }
 
   at = min(message.at, Clock.now())  // The clock may have been set back since.
   match message.content {
     :requests(batch) => for id in @state.desk.take_requests(batch, at, @options.agency) {
-      log("ignored a request, since {id} isn't enrolled")
+      @log.line("ignored a request, since {id} isn't enrolled")
     }
     :incoming(call) => if not @state.desk.take_incoming(call, at, @options.agency) {
-      log("{wording.incoming_text(call)}, which fits no case")
+      @log.line("{wording.incoming_text(call)}, which fits no case")
     }
   }
 }
@@ -407,12 +413,10 @@ fn Worker.save(edit self) {
 // ## The log
 
 // Cases are forgotten after two days, so this is the lasting record.
-fn log(message: Str) { Log.line("{Clock.now()} {system.unquoted_line(message)}") }
-
 fn Worker.log_news(edit self) {
   for case in @state.desk.cases {
     for entry in case.history[(@logged.get(case.number) else 0)..] {
-      log("{case.person.id}: {wording.event_text(entry.event)}")
+      @log.line("{case.person.id}: {wording.event_text(entry.event)}")
     }
   }
 
@@ -420,10 +424,19 @@ fn Worker.log_news(edit self) {
 }
 
 // An alert has no history, and is dropped once it's sent.
-fn Worker.log_sent_alert(self, page: Page) {
+fn Worker.log_sent_alert(edit self, page: Page) {
   if not @state.desk.alerts.any(alert => alert.number == page.number) { return }
   text = wording.page_text(@state.desk, page, @options.agency.local)
-  log("paged staff: {text.cut('\n').0}")
+  @log.line("paged staff: {text.cut('\n').0}")
+}
+
+fn Worker.check_log(edit self) {
+  @log.write_some()
+  if @log.has_overflowed {
+    @note_trouble(:logging, "the log isn't being read, and lines of it are being lost")
+  } else {
+    _ = @troubles.swap_remove(:logging)
+  }
 }
 
 fn Worker.history_sizes(self) -> Map<Int, Size> {

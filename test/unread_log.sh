@@ -48,8 +48,11 @@ wait_for log 1 'paged staff: HELP NEEDED'
 kill $reader
 reader=
 
+# Now there's more than the worker will keep.
+echo 'head -c 100000 /dev/zero >&2' >> dialer
 enroll b
 wait_for rung $((people * 2)) number
+wait_for pages 1 "WORKER: the log isn't being read"
 kill -TERM $worker
 wait_for pages 1 'WORKER: stopping'
 wait $worker
