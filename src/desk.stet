@@ -341,6 +341,11 @@ fn Desk.apply(edit self, request: Request, at: Moment, agency: Agency) {
     :withdraw(withdrawal) => not @members.has(withdrawal.id)
   }
 
+  // Someone new is due today, unless their hours are over.
+  claim if request is :enroll(person) and not (old @members).has(person.id) {
+    @members.get(person.id)?.next_day == Member.new(person, at, agency.local).next_day
+  }
+
   match request {
     :enroll(person) => {
       edit member = @members.get_or_insert_by(person.id, () => Member.new(person, at, agency.local))
@@ -528,6 +533,15 @@ pub fn Desk.hear(edit self, line: Int, signal: Signal, now: Moment) {
     }
   }
 
+  // Nothing else is taken to have been heard, and nothing is forgotten.
+  claim every place, was in old @cases {
+    if was.call is some(earlier) and @cases[place].call is some(call) {
+      every other: Signal {
+        other == signal or call.signals.has(other) == earlier.signals.has(other)
+      }
+    }
+  }
+
   @cases[@place_on(line)].hear(signal, now)
 }
 
@@ -542,6 +556,9 @@ pub fn Desk.end_call(edit self, line: Int, ending: Ending, now: Moment) {
       identical(@cases[place], was)
     }
   }
+
+  // The case is told truly how and when it ended.
+  claim before Case.end_call(_, how, when) { how == ending and when == now }
 
   @cases[@place_on(line)].end_call(ending, now)
 }
@@ -776,6 +793,14 @@ fn may_concern(call: IncomingCall, person: Enrollment) -> Bool {
 
 // Tells staff that calls are stopping, and who was still to be called today.
 pub fn Desk.announce_stop(edit self, now: Moment, local: Zone) {
+  // They have no case yet, so this is all that staff hear of them.
+  claim @alerts.last()?.subject is some(:stopping(listed)) and every _, member in @members {
+    date = local.to_local(now).date
+    member.next_day > date.day_number()
+      or member.person.is_absent_on(date)
+      or listed.has(member.person)
+  }
+
   today = date_at(now, local).day_number()
   still_due = @members.values().filter(member => {
     member.next_day <= today and not is_away(member.person, today)

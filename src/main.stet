@@ -25,6 +25,9 @@ claim never uses Case.excuse except [Desk.open_due_cases, Desk.take_requests]
 claim never uses Case.update_person except [Desk.update_cases]
 claim never uses Case.mark_paged except [Desk.mark_paged]
 claim never uses Desk.mark_paged except [worker.Worker.end_page]
+claim never uses Desk.hear except [worker.Worker.hear]
+claim never uses Desk.end_call except [worker.Worker.handle, worker.Worker.end_lost_calls]
+claim never uses Desk.take_incoming except [worker.Worker.apply]
 
 // Places daily check-in calls to people who live alone.
 type Command =

@@ -122,6 +122,7 @@ fn Worker.drain(edit self, signals: SignalQueue) {
   // A drain never ends with a case still open.
   claim every case in @state.desk.cases { not case.is_open() }
   claim Desk.start_call never called
+  claim Desk.announce_stop called
 
   @log.line("draining")
   @last_progress = Clock.monotonic()
@@ -226,6 +227,9 @@ fn Worker.handle(edit self, take event: children.Event<Job>) {
   claim before Desk.end_call(_, line, ending, _) {
     Worker.hear(line: line, has_ended: true) returned _ and ending is not :lost
   }
+
+  // A retry is spaced from this time.
+  claim before Desk.end_call(_, _, _, ended) { last Clock.now returned ended }
 
   match take event {
     :output(:call(line), output) => @hear(line, output, has_ended: false)
