@@ -1,6 +1,19 @@
 # Notes
 
 ## Open questions
+- Should a 1 confirm if the worker hangs up, or the dialer fails, before the call is over? Today it
+  does. So a machine that the dialer first takes for a person, and whose beep passes for a 1, confirms
+  if a drain or `--call-time` cuts in before it's recognized. Counting only calls whose dialer exits
+  with 0 would close that, but would search for someone who presses 1 and is left on the line.
+- Should any caller be able to confirm someone by their id? Today they can, so if I mistype my id as
+  a neighbor's, the neighbor is marked well. It could count only from their own or a contact's number.
+- Should someone be called if their absence is taken back after their hours have begun? Today that
+  day stays excused. They could get a second case, as after withdrawing and enrolling again.
+- Must help get through while the disk hangs? Today everything waits for the save, so a 9 isn't paged
+  until the disk answers. The worker could give up on a slow save, as it does on one that fails.
+- Should later requests wait for a message that can't be read? Today they don't, and if it becomes
+  readable, it's applied after them. So an old withdrawal can undo a newer enrollment. Waiting would
+  hold up every request until staff dealt with that message.
 - Should the days of an outage share one case even if messages arrive during it? Today each message
   opens the cases that were due by then, so with one a day, staff get a page for each person and day.
 - Should a case that ran out while no worker ran go to staff even if the person has since called in
@@ -35,6 +48,7 @@
 - Hours and routines can't cross midnight, and routines that leave no time on some weekday are refused.
 - New numbers, contacts and absences apply to an open case. New hours and routines start with the next.
 - Someone whose hours are moved to a time that has passed, before that day's case, is called at once.
+- Numbers are compared as they're spelled, so +15550151 and 15550151 are two numbers.
 - A request about an id that isn't enrolled is logged and ignored.
 - A first call that couldn't be made in the hours is made late, up to the deadline.
 - A retry that hasn't started when the hours end, or when a routine begins that outlasts them, is
@@ -61,6 +75,7 @@
 - Up to 16 pages for help are sent at once, and beside them up to 4 of other kinds. A case's second
   request for help is paged once its first has got through.
 - A drain pages staff that calls are stopping, and lists who was still to be called that day.
+- A call that's in progress at a drain gets the whole `--drain-time`, even past its `--call-time`.
 - A drain gives up after a minute in which no page gets through. It prints the pages that are left,
   and exits with 1. The next run sends them.
 - If the disk fails or a message can't be read, staff are paged once, and the worker carries on.

@@ -70,10 +70,11 @@ system's for who called, and the clock's for the time.
 - A review leaves no case open past its deadline, and a drain never ends with one open. No case is
   dropped while it's open, on a line or owed a page, and nothing is taken out of a history. A closed
   case's outcome can only change to a request for help.
+- A drain leaves a page owed that lists everyone who was still to be called that day.
 
 **Confirming**
-- A case is only confirmed if 1 was pressed on its own call, where a person answered and no machine
-  did, or a caller said that all is well.
+- A case is only confirmed if 1 was pressed on its own call, and by its end the dialer had reported a
+  person and no machine, or if a caller said that all is well. That end may be the worker hanging up.
 - Such a 1 does confirm an open case when the call ends, unless 9 was pressed too or a crash cut the
   call off. If staff have the case by then, they're owed the good news, unless help was asked for.
 - Once a case has a request for help, it only owes staff good news that a caller gave after that.
@@ -114,6 +115,9 @@ system's for who called, and the clock's for the time.
   proved to open with its own day's hours, routines and deadline.
 - Splitting the dialer's output into lines, matching a program's output and exit to its call or page,
   the arguments that it's run with, and what the pages say.
+- When a call that a crash cut off is taken to have ended, which its retry is spaced from.
+- Stopping a pager whose good news was withdrawn.
+- What the log says, and that the work goes on while nobody reads it.
 - Reading options and requests.
 - The inbox and the saved state, and so all that happens across a crash. They're tried with kills,
   power cuts, a failing disk and generated weeks of outages.
