@@ -304,6 +304,59 @@ test "callers who ring at the same time all reach staff, once each" {
   })
 }
 
+// ## Three neighbors
+
+// Their hours last all day.
+fn all_day(id: Str, phone: Str, contact: Str? = none) -> Text {
+  contacts = contact.map(number => `{"name":"cN","phone":"N"}`.replace("N", number)) else ""
+  `{"type":"enroll","id":"ID","name":"ID","phone":"OWN",`.replace("ID", id).replace("OWN", phone)
+    + `"hours":{"from":"00:00","to":"23:59"},"contacts":[ALL]}`.replace("ALL", contacts)
+}
+
+// b and c share a phone.
+fn enroll_neighbors() {
+  post([all_day("a", "1", "8"), all_day("b", "2", "9"), all_day("c", "2")].join("\n"))
+}
+
+fn outcomes() -> List<cases.Outcome?> { saved_cases().map(case => case.outcome) }
+
+fn press_1_and_wait(time: Duration) -> Script {
+  Script { steps: [:stdout("human\nkey 1\n"), :sleep(time)] }
+}
+
+test "a 1 on a call that's hung up or fails is only a try, and the history says why" {
+  (first_call, why) = each(
+    (press_1_and_wait(4s), "the worker hung up"),
+    (Script { ..press_1_and_wait(4s), ignores_signals: true }, "the worker hung up"),
+    (Script { ..press_1_and_wait(0s), code: 1 }, "the dialer failed"),
+  )
+  with_machine(() => {
+    Exec.register_once("dial", first_call, ["--number=1"])
+    enroll_neighbors()
+    _ = start_worker("--call-time 2s --tries 2 --retry-after 1s")
+    wait(30s)
+    expect calls_made(saved_cases()[0]).map(call => call.callee.phone) == ["1", "1", "8"]
+    expect outcomes().all(outcome => outcome == :with_staff(:nobody_confirmed))
+    expect pages().filter(text => text.contains("a (a)")) is [text]
+      and text.starts_with("UNRESOLVED")
+      and text.contains("a person answered, 1 was pressed, {why}, so the 1 doesn't count\n")
+  })
+}
+
+test "a 1 only counts in a drain if its call ends by itself in time" {
+  is_in_time = each(false, true)
+  with_machine(() => {
+    Exec.register("dial", press_1_and_wait(if is_in_time { 1.5s } else { 4s }), ["--number=1"])
+    enroll_neighbors()
+    process = start_worker("--drain-time 1s")
+    process.signal(:term)
+    expect process.wait_for_exit(10s) == 0
+    expect outcomes()[0] == if is_in_time { :confirmed } else { :with_staff(:drained) }
+    expect headlines().has("UNRESOLVED: a (a)") == not is_in_time
+    expect not headlines().has("FOUND WELL: a (a)")
+  })
+}
+
 // ## Calling on time
 
 // Enrolls someone with no contacts, whose id and name are their number.
