@@ -299,8 +299,8 @@ pub fn Case.end_call(edit self, ending: Ending, now: Moment) {
     and @history.get((old @history).size) == Entry { at: now, event: :called(call, ending) }
   claim every entry in @history[(old @history).size + 1..] { entry.event is :closed(:confirmed) }
 
-  // A person's 1 does count, and nothing else does.
-  claim if old @call is some(call) and is_persons_one(call) and ending is not :lost {
+  // A person's 1 on a call that ran to its end does count, and nothing else does.
+  claim if old @call is some(call) and is_persons_one(call) and ending is :finished {
     took_good_news(old self, self)
   } else {
     @outcome == old @outcome and @unsent == old @unsent

@@ -546,14 +546,21 @@ pub fn Desk.hear(edit self, line: Int, signal: Signal, now: Moment) {
 }
 
 pub fn Desk.end_call(edit self, line: Int, ending: Ending, now: Moment) {
-  // A person's 1 confirms the case that the call was for, and no other case changes.
+  // A person's 1 on a finished call confirms the case that it was for, and no other case changes.
   claim @cases.size == (old @cases).size
   claim every place, was in old @cases {
     if was.call is some(call) and call.line == line {
       @cases[place].call is none
-        and if is_persons_one(call) and ending is not :lost { took_good_news(was, @cases[place]) }
+        and if is_persons_one(call) and ending is :finished { took_good_news(was, @cases[place]) }
     } else {
       identical(@cases[place], was)
+    }
+  }
+
+  // A call that was cut short marks nobody well, and brings staff no news.
+  claim if ending is not :finished {
+    every place, was in old @cases {
+      @cases[place].outcome == was.outcome and @cases[place].unsent == was.unsent
     }
   }
 

@@ -228,6 +228,13 @@ fn Worker.handle(edit self, take event: children.Event<Job>) {
     Worker.hear(line: line, has_ended: true) returned _ and ending is not :lost
   }
 
+  // It only counts as finished if its own dialer exited with 0 without being stopped.
+  claim before Desk.end_call(_, line, ending, _) {
+    (old event) is :exited(:call(own), run)
+      and own == line
+      and (ending is :finished) == (run.status is :exited(0))
+  }
+
   // A retry is spaced from this time.
   claim before Desk.end_call(_, _, _, ended) { last Clock.now returned ended }
 
