@@ -1,10 +1,6 @@
 # Notes
 
 ## Open questions
-- Should a 1 confirm if the worker hangs up, or the dialer fails, before the call is over? Today it
-  does. So a machine that the dialer first takes for a person, and whose beep passes for a 1, confirms
-  if a drain or `--call-time` cuts in before it's recognized. Counting only calls whose dialer exits
-  with 0 would close that, but would search for someone who presses 1 and is left on the line.
 - Should any caller be able to confirm someone by their id? Today they can, so if I mistype my id as
   a neighbor's, the neighbor is marked well. It could count only from their own or a contact's number.
 - Should someone be called if their absence is taken back after their hours have begun? Today that
@@ -20,7 +16,8 @@
   well, or an absence for that day has come? Today that confirms or excuses it.
 
 ## Rules that must always hold
-1. Nobody is marked well unless a person pressed the key. An answering machine never counts.
+1. Nobody is marked well unless a person pressed the key. An answering machine never counts, and nor
+   does a call that was cut short.
 2. If I ask for help, staff are told at once, however busy the lines are.
 3. On each day that I'm due, I end up confirmed, excused or handed to staff with my history, even if
    the worker drains or crashes in the middle.
@@ -53,8 +50,11 @@
 - A first call that couldn't be made in the hours is made late, up to the deadline.
 - A retry that hasn't started when the hours end, or when a routine begins that outlasts them, is
   dropped, and the first contact is due at once.
-- A call that fails, or is cut off by a crash, counts as a try. One that's cut off never confirms.
-  It counts as ending at the restart, or when it would have been hung up at the latest, if sooner.
+- A 1 only counts if the dialer exits with 0 by itself. A call that fails, is hung up or is cut off by
+  a crash confirms nobody and pages no `found_well`. It's a try, and the history says why its 1 doesn't
+  count. A 9 on it still counts at once.
+- A call that a crash cut off counts as ending at the restart, or when it would have been hung up at
+  the latest, if sooner.
 - Of cases with the same deadline, the older goes first.
 - A call in progress is hung up when its case is confirmed or excused, unless a person has answered.
 - A 9 counts even from an answering machine, and even after a confirmation.

@@ -51,7 +51,8 @@ any exit but 0, put a caller who needs help through to a person.
 `DIALER --line=1 --role=person --number=+15550151 --about=NAME` places one call, plays the greeting,
 and exits when the call is over. The role is `person` or `contact`, and NAME is whom the call is
 about. It prints each of these on a line as it happens: `human`, `machine`, `busy`, `no-answer`,
-`key 1` and `key 9`. Other lines are ignored. SIGTERM tells it to hang up.
+`key 1` and `key 9`. Other lines are ignored. SIGTERM tells it to hang up. A 1 only counts if the
+dialer then exits with 0 by itself, so it should end the call well within `--call-time`.
 
 `PAGER --topic=help` reads a message from standard input, and exits with 0 once staff have it. The
 topic is `help`, `unresolved`, `found_well` or `worker`. If it fails or takes over 30 seconds, it's
@@ -73,10 +74,11 @@ system's for who called, and the clock's for the time.
 - A drain leaves a page owed that lists everyone who was still to be called that day.
 
 **Confirming**
-- A case is only confirmed if 1 was pressed on its own call, and by its end the dialer had reported a
-  person and no machine, or if a caller said that all is well. That end may be the worker hanging up.
-- Such a 1 does confirm an open case when the call ends, unless 9 was pressed too or a crash cut the
-  call off. If staff have the case by then, they're owed the good news, unless help was asked for.
+- A case is only confirmed if 1 was pressed on its own call, and the dialer reported a person and no
+  machine and then exited with 0 by itself, or if a caller said that all is well. A call that ends in
+  any other way changes no outcome, and brings staff no good news.
+- Such a 1 does confirm an open case when the call ends, unless 9 was pressed too. If staff have the
+  case by then, they're owed the good news, unless help was asked for.
 - Once a case has a request for help, it only owes staff good news that a caller gave after that.
 - An incoming call only counts for the latest case of the one person that it can mean (NOTES.md has
   the rule), and only if that search had begun. Good news then does confirm it, if it's open.
@@ -115,6 +117,7 @@ system's for who called, and the clock's for the time.
   proved to open with its own day's hours, routines and deadline.
 - Splitting the dialer's output into lines, matching a program's output and exit to its call or page,
   the arguments that it's run with, and what the pages say.
+- That a dialer which exits with 0 once it's told to hang up is reported as hung up.
 - When a call that a crash cut off is taken to have ended, which its retry is spaced from.
 - Stopping a pager whose good news was withdrawn.
 - What the log says, and that the work goes on while nobody reads it.

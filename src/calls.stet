@@ -28,20 +28,20 @@ pub fn parse_signal(line: [u8]) -> Signal? {
 }
 
 pub type Ending =
-  | finished
-  | hung_up  // by the worker
+  | finished  // The dialer exited with 0 by itself.
+  | hung_up   // by the worker
   | dialer_failed
   | lost  // The worker crashed, so it may have missed some signals.
 
 pub data Call { line: Int, callee: Callee, started: Moment, signals: List<Signal> = [] }
 
 // A machine's beep can pass for a key, and a machine may only be recognized after its greeting. So
-// a key alone isn't enough, and a call is judged when it has ended.
+// a key alone isn't enough, and the call has to run to its end.
 pub fn Call.confirms(self, ending: Ending) -> Bool {
   @signals.has(:human)
     and @signals.has(:well_key)
     and not @signals.any(signal => signal is :machine | :help_key)
-    and ending is not :lost
+    and ending is :finished
 }
 
 pub type Key = well | help

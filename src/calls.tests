@@ -6,14 +6,13 @@ fn confirms(lines: [Str], ending: Ending = :finished) -> Bool {
 
 test "a person who presses 1 confirms, whatever else the dialer prints" {
   expect confirms(["ringing", "human\r", "key 5", " key 1"])
-  expect confirms(["human", "key 1"], each(:hung_up, :dialer_failed))
 }
 
 test "an answering machine never confirms, however late it's recognized" {
   expect not confirms(["machine", "key 1"])
   expect not confirms(["human", "key 1", "machine"])
   expect not confirms(["key 1"])
-  expect not confirms(["human", "key 1"], :lost)
+  expect not confirms(["human", "key 1"], each(:hung_up, :dialer_failed, :lost))
 }
 
 test "picking up isn't enough, and asking for help outweighs a 1" {

@@ -120,6 +120,10 @@ fn call_text(call: Call, ending: Ending?) -> Text {
     some(:lost) => notes.push("cut off by a crash")
   }
 
+  if ending is some(how) and call.confirms(:finished) and not call.confirms(how) {
+    notes.push("so the 1 doesn't count")
+  }
+
   "called {call.callee.name} {call.callee.phone}: {notes.join(", ")}"
 }
 
