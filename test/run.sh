@@ -17,7 +17,8 @@ wait_for() {
   exit 1
 }
 
-"$PROGRAM" send desk "$demo/people.jsonl"
+# Ida's and Joe's phones ring for a minute, which could keep the others from a line.
+grep -v -e '"ida"' -e '"joe"' "$demo/people.jsonl" | "$PROGRAM" send desk
 "$PROGRAM" run desk --dialer "$demo/dialer" --pager "$demo/pager" \
   --lines 2 --tries 2 --retry-after 1ms --drain-time 1s > pages 2> log &
 worker=$!
@@ -29,7 +30,8 @@ wait_for log 'ben: called Dora Lind 5550121: a person answered, 1 was pressed'
 wait_for pages 'UNRESOLVED: Gus Petrov'
 wait_for pages 'called Hana Petrov 5550142: a machine answered, 1 was pressed'
 
-# Ida's and Joe's phones are now ringing on the only two lines.
+# They now take the only two lines.
+"$PROGRAM" send desk "$demo/people.jsonl"
 "$PROGRAM" incoming desk --key help --from 5550101
 wait_for pages 'HELP NEEDED: Ada Byrne'
 "$PROGRAM" incoming desk --key well --from 5550108
