@@ -200,6 +200,23 @@ test "a number that's no longer someone's own doesn't confirm them, even while i
   expect not desk.ring_in(:well, "100", at("09:01")) and desk.outcomes() == [none]
 }
 
+test "a contact who has been dropped confirms nobody, even if they were rung" {
+  bo = neighbor("Bo", "200", "09:01")
+  var desk = desk_with([copy bo])
+  expect desk.fill_lines(at("09:00")) == "1 Bo"
+  desk.end_call(1, :finished, at("09:01"))
+  expect desk.fill_lines(at("09:01")) == "1 Cy"
+  desk.ask(:enroll(Enrollment { ..bo, contacts: [] }), at("09:01"))
+
+  call = IncomingCall {
+    key: :well,
+    from: "101",
+    person: if each(true, false) { "Bo" } else { none },
+  }
+
+  expect not desk.take_incoming(call, at("09:02"), utc()) and desk.outcomes() == [none]
+}
+
 test "a number that two people share confirms neither, unless the caller says who they are" {
   var desk = desk_with([ada(), neighbor("Bo", "100", "10:00")])
   expect not desk.ring_in(:well, "100", at("09:00"))

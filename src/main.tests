@@ -357,6 +357,29 @@ test "a 1 only counts in a drain if its call ends by itself in time" {
   })
 }
 
+test "an id confirms from that person's own number, or a contact's that hasn't been rung" {
+  with_machine(() => {
+    enroll_neighbors()
+    _ = start_worker()
+    _ = run_command("incoming desk --key well --person b --from {each(2, 9)}")
+    wait(1s)
+    expect outcomes() == [none, :confirmed, none]
+  })
+}
+
+test "an id from any other number, or none, confirms nobody and is logged" {
+  from = each("--from 1", "--from 8", "--from 7", "")
+  with_machine(() => {
+    enroll_neighbors()
+    process = start_worker()
+    expect run_command("incoming desk --key well --person b {from}") == CommandResult {}
+    wait(1s)
+    expect outcomes() == [none, none, none] and pages().is_empty()
+    expect process.stderr()
+      .contains("called in about b to say that all is well, which fits no case")
+  })
+}
+
 // ## Calling on time
 
 // Enrolls someone with no contacts, whose id and name are their number.
