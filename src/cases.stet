@@ -332,6 +332,9 @@ pub spec fn took_good_news(was: Case, case: Case) -> Bool {
 }
 
 pub fn Case.take_incoming(edit self, call: IncomingCall, at: Moment) {
+  // Good news only counts from the person's own phone or a contact's, however it was matched.
+  proved require call.key is :help or @person.trusts(call.from)
+
   claim not @is_open()
   claim if call.key is :help {
     @unsent == (old @unsent).filter(topic => topic is not :found_well) + [:help]

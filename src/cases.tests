@@ -85,7 +85,10 @@ test "the deadline doesn't wait for a call, and staff hear how that call ended" 
 test "good news that gets through just as help is asked for leaves the help owed" {
   var case = case_of(ada())
   case.review(at("11:00"), Policy {})
-  for key in [calls.Key.well, :help] { case.take_incoming(IncomingCall { key }, at("11:01")) }
+  for key in [calls.Key.well, :help] {
+    case.take_incoming(IncomingCall { key, from: "100" }, at("11:01"))
+  }
+
   case.mark_paged(:found_well, at("11:01"))
   expect case.unsent == [:unresolved, :help] and case.history.last()?.event == :paged(:found_well)
 }

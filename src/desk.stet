@@ -341,6 +341,11 @@ fn Desk.apply(edit self, request: Request, at: Moment, agency: Agency) {
     :withdraw(withdrawal) => not @members.has(withdrawal.id)
   }
 
+  // No case keeps a number or a contact that has been replaced.
+  claim if request is :enroll(person) {
+    every case in @cases { case.person.id != person.id or case.person == person }
+  }
+
   // Someone new is due today, unless their hours are over.
   claim if request is :enroll(person) and not (old @members).has(person.id) {
     @members.get(person.id)?.next_day == Member.new(person, at, agency.local).next_day

@@ -50,6 +50,11 @@ pub spec fn Enrollment.is_absent_on(self, date: Date) -> Bool {
   any absence in @absences { absence.from <= date <= absence.to }
 }
 
+pub spec fn Enrollment.trusts(self, caller: Text?) -> Bool {
+  caller is some(number)
+    and (number == @phone or any contact in @contacts { number == contact.phone })
+}
+
 // If any time in the hours is free, the first is where they begin or where a routine ends.
 fn has_time_every_day(hours: Hours, routines: [Routine]) -> Bool {
   starts = [hours.from] + routines.map(routine => routine.to)
