@@ -1,8 +1,8 @@
 # Notes
 
 ## Open questions
-- Should any caller be able to confirm someone by their id? Today they can, so if I mistype my id as
-  a neighbor's, the neighbor is marked well. It could count only from their own or a contact's number.
+- Should a contact who was rung, and has since been dropped, still confirm by calling back with no id?
+  Calls with no id were to be matched as before, but that would break rule 1, so today they can't.
 - Should someone be called if their absence is taken back after their hours have begun? Today that
   day stays excused. They could get a second case, as after withdrawing and enrolling again.
 - Must help get through while the disk hangs? Today everything waits for the save, so a 9 isn't paged
@@ -17,7 +17,7 @@
 
 ## Rules that must always hold
 1. Nobody is marked well unless a person pressed the key. An answering machine never counts, and nor
-   does a call that was cut short.
+   does a call that was cut short, or a caller on a phone that's neither theirs nor a contact's.
 2. If I ask for help, staff are told at once, however busy the lines are.
 3. On each day that I'm due, I end up confirmed, excused or handed to staff with my history, even if
    the worker drains or crashes in the middle.
@@ -65,6 +65,9 @@
 - A caller is matched by the id that they gave, or else by their own number, or else as a contact whom
   someone's latest search has rung, however it ended. If that doesn't give exactly one person, it
   confirms nobody.
+- Good news only counts from a number that's now that person's own or a contact's. With an id, that
+  contact needn't have been rung. From any other number, or none, it's only logged. Someone who has
+  withdrawn keeps their last numbers for this. Anyone may ask for help for anyone.
 - Requests and incoming calls that arrive while no worker runs count as of when they were sent.
 - A case whose deadline passed while no worker ran goes to staff with no call, even if the person has
   since withdrawn. Someone's earlier missed days share one case. The open questions have exceptions.

@@ -42,7 +42,8 @@ replaces all of its details, including its absences.
 
 **`incoming`** is for the phone system to run when a caller has pressed a key. Add `--person ID` if
 the caller gave one. It exits with 3 if the call was saved but the worker is stopped or draining. On
-any exit but 0, put a caller who needs help through to a person.
+any exit but 0, put a caller who needs help through to a person. Confirming by an incoming call needs
+caller ID: `--key well` only counts if `--from` is the person's own number or a contact's.
 
 **`status`** prints today's and yesterday's cases, with their histories.
 
@@ -81,7 +82,8 @@ system's for who called, and the clock's for the time.
   case by then, they're owed the good news, unless help was asked for.
 - Once a case has a request for help, it only owes staff good news that a caller gave after that.
 - An incoming call only counts for the latest case of the one person that it can mean (NOTES.md has
-  the rule), and only if that search had begun. Good news then does confirm it, if it's open.
+  the rule), and only if that search had begun. Good news from their own number or a contact's then
+  does confirm it, if it's open. From any other number, or none, it changes no case.
 
 **Staff**
 - The reason that a case goes to staff is true. Help was asked for; or the person and every contact

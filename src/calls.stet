@@ -47,5 +47,5 @@ pub fn Call.confirms(self, ending: Ending) -> Bool {
 pub type Key = well | help
 
 // Someone rang the agency and pressed a key. `from` is the caller's number, and `person` is the id
-// that they gave. Neither is checked, since a request for help counts even if they're nonsense.
+// that they gave. Either may be nonsense, since a request for help counts even then.
 pub data IncomingCall { key: Key, from: Text? = none, person: Text? = none }

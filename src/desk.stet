@@ -720,9 +720,11 @@ fn Desk.apply_incoming(edit self, call: IncomingCall, at: Moment, local: Zone) -
 }
 
 // A call is about the latest case of the one person that it may mean, if that search had begun.
+// Good news also has to come from their own phone or a contact's.
 spec fn Desk.is_meant(self, call: IncomingCall, at: Moment, place: Int) -> Bool {
   is_latest(@cases, place)
     and @cases[place].schedule.hours.from <= at
+    and (call.key is :help or @cases[place].person.trusts(call.from))
     and every id: Text { @may_mean(call, id) == (id == @cases[place].person.id) }
 }
 
@@ -761,6 +763,7 @@ fn Desk.case_for(self, call: IncomingCall, at: Moment, local: Zone) -> Size? {
   place = try @cases.find_last_where(case => case.person.id == id)
   case = @cases[place]
   if at < case.schedule.hours.from { return none }
+  if call.key is :well and not is_from_own_or_contact(call, case.person) { return none }
 
   // Good news may follow yesterday's case, but a new trouble is no part of it.
   if call.key is :help and not case.is_open() and case.schedule.day != date_at(at, local) {
@@ -796,9 +799,11 @@ fn Desk.people_meant(self, call: IncomingCall) -> List<Text> {
 }
 
 fn may_concern(call: IncomingCall, person: Enrollment) -> Bool {
-  call.person == person.id
-    or call.from == person.phone
-    or person.contacts.any(contact => call.from == contact.phone)
+  call.person == person.id or is_from_own_or_contact(call, person)
+}
+
+fn is_from_own_or_contact(call: IncomingCall, person: Enrollment) -> Bool {
+  call.from == person.phone or person.contacts.any(contact => call.from == contact.phone)
 }
 
 // ## Draining
