@@ -380,6 +380,48 @@ test "an id from any other number, or none, confirms nobody and is logged" {
   })
 }
 
+test "a page for help names both the person whose id was given and the one whose phone it was" {
+  with_machine(() => {
+    enroll_neighbors()
+    _ = start_worker("--tries 1")
+    _ = run_command("incoming desk --key help --from 1 --person b")
+    wait(5s)
+    expect outcomes() == [none, :with_staff(:help), none]
+    expect pages() is [text] and text == """
+      HELP NEEDED: b (b), 2, due 2027-03-01
+        contacts: c9 9
+        may concern a (a), 1: the call came from their phone
+          contacts: c8 8
+        Mar 1 09:00:00 called b 2: still on the line
+        Mar 1 09:00:01 1 called in about b to ask for help
+        Mar 1 09:00:01 handed to staff: help was asked for
+
+      """
+    wait(30s)
+    expect numbers_rung().contains("8")
+  })
+}
+
+test "that page names whose phone it was even after a crash and a withdrawal, and later ones don't" {
+  with_machine(() => {
+    Exec.register_once("page", Script { steps: [:read_to_end], code: 1 })
+    enroll_neighbors()
+    first = start_worker()
+    _ = run_command("incoming desk --key help --from 1 --person b")
+    wait(1s)
+    first.signal(:kill)
+    post(`{"type":"withdraw","id":"a"}`)
+    _ = start_worker()
+    for key in ["well", "help"] {
+      wait(2s)
+      _ = run_command("incoming desk --key {key} --from 9 --person b")
+    }
+
+    wait(2s)
+    expect pages().map(text => text.contains("a (a), 1")) == [true, true, false, false]
+  })
+}
+
 // ## Calling on time
 
 // Enrolls someone with no contacts, whose id and name are their number.
