@@ -1,5 +1,6 @@
 import ./calls { Signal }
 import ./desk { Agency }
+import ./requests { Request }
 import ./samples { ada, at }
 
 test "a page has the person, their contacts and the whole history" {
@@ -58,4 +59,46 @@ test "a request for help that fits no case lists the people that it may concern"
         contacts: Cy 101, Di 102
 
     """
+}
+
+type Digit = Int where 0 <= it <= 4
+
+// Their id is their place in the list. Numbers are often shared.
+data Neighbor { phone: Digit, has_begun: Bool }
+type Neighbors = List<Neighbor> where 1 <= it.size <= 4
+
+fn Neighbor.enrollment(self, id: Int) -> Enrollment {
+  Enrollment {
+    id: "{id}",
+    name: "N",
+    phone: "{@phone}",
+    hours: samples.hours(if @has_begun { "09:00" } else { "12:00" }, "13:00"),
+    contacts: [requests.Contact { name: "C", phone: "9{id}" }],
+  }
+}
+
+test "whatever ids callers give, a page for help leads staff to each phone that they rang from" (
+  neighbors: Neighbors,
+  callers: [(Digit, Digit); 3],
+) {
+  agency = Agency { local: Zone.new_utc(), lines: 1 }
+  people = List.filled_by(neighbors.size, id => neighbors[id].enrollment(id))
+  var state = Desk.new()
+  _ = state.take_requests(people.map(person => Request.enroll(person)), at("08:00"), agency)
+  asked = callers.map(((from, id)) => IncomingCall { key: :help, from: "{from}", person: "{id}" })
+  for call in asked { _ = state.take_incoming(call, at("10:00"), agency) }
+
+  texts = state.pages().map(page => page_text(state, page, agency.local))
+  for call in asked {
+    text = texts.first_where(text => text.contains(incoming_text(call))) else panic("it's paged")
+    for person in people {
+      named = "N ({person.id}), {person.phone}"
+      contacts = "contacts: C 9{person.id}\n"
+      if call.person == person.id {
+        expect text.contains(named) and text.contains(contacts)
+      } else if call.from == person.phone {
+        expect text.count("{named}: the call came from their phone\n    {contacts}") == 1
+      }
+    }
+  }
 }
