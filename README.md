@@ -90,7 +90,8 @@ system's for who called, and the clock's for the time.
   were called, and no retry fits; or the deadline passed; or a signal came; or its days ended with no
   call; or its day is later than the clock's.
 - Once 9 is pressed on a call, its case is with staff as a request for help, whatever follows. An
-  incoming request for help, from anyone, leaves a page owed that has that call in it.
+  incoming request for help, from anyone, leaves a page owed that has that call in it. If it goes on
+  a case by an id, everyone else at the calling number is kept with the case until that's paged.
 - Each case that's handed to staff is owed a page, and a page stays owed until its pager exits with 0.
   Only good news is ever withdrawn, and only by a new page for help.
 - The worker runs the pagers before each wait. A page for help then starts, however many pages of

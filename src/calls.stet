@@ -1,5 +1,5 @@
 // Calls in both directions, and what was heard on them.
-import ./requests { Name, Phone }
+import ./requests { Enrollment, Name, Phone }
 
 pub type Role = person | contact
 pub data Callee { role: Role, name: Name, phone: Phone }
@@ -49,3 +49,8 @@ pub type Key = well | help
 // Someone rang the agency and pressed a key. `from` is the caller's number, and `person` is the id
 // that they gave. Either may be nonsense, since a request for help counts even then.
 pub data IncomingCall { key: Key, from: Text? = none, person: Text? = none }
+
+// True if it came from this person's phone but gave another id, which may be theirs mistyped.
+pub fn IncomingCall.may_be_mistyped_by(self, owner: Enrollment) -> Bool {
+  @from == owner.phone and @person is some(id) and id != owner.id
+}

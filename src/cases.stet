@@ -31,6 +31,9 @@ pub type Case {
   pub readonly call: Call? = none,  // the one that's on a line now
   pub readonly history: List<Entry> = [],
   pub readonly unsent: List<Topic> = [],  // the pages that staff are still owed
+
+  // The others from whose phones help was asked for. They're kept while a page for help is owed.
+  pub readonly phone_owners: List<Enrollment> = [],
 }
   // Nobody is marked well unless a person pressed 1, on a call that no machine answered.
   claim if @outcome is some(:confirmed) {
@@ -87,6 +90,13 @@ pub type Case {
   claim every method except [mark_paged] {
     (old @unsent).is_prefix_of(@unsent)
       or @unsent == (old @unsent).filter(topic => topic is not :found_well) + [:help]
+  }
+
+  // Nobody drops off a page for help that's still owed.
+  claim every method {
+    not @unsent.has(:help) or every was in old @phone_owners {
+      any owner in @phone_owners { owner.id == was.id }
+    }
   }
 
   // A case stays that of one person and one day, and nothing is ever taken out of its history.
@@ -351,6 +361,14 @@ pub fn Case.take_incoming(edit self, call: IncomingCall, at: Moment) {
   if not is_overtaken { @confirm(at) }
 }
 
+// Has the page for help that's owed name these people too, once each.
+pub fn Case.add_phone_owners(edit self, owners: [Enrollment]) {
+  claim every owner in owners { @phone_owners.has(owner) }
+
+  ids = Set.of(owners.map(owner => owner.id))
+  @phone_owners = @phone_owners.filter(owner => not ids.has(owner.id)) + owners
+}
+
 // Staff who have the case are owed a caller's good news, if nobody has asked for help since.
 pub spec fn passed_on_news(was: Case, case: Case, at: Moment) -> Bool {
   was.outcome is not some(:with_staff(_))
@@ -446,5 +464,6 @@ pub fn Case.mark_paged(edit self, topic: Topic, now: Moment) {
   require @unsent.has(topic) or topic is :found_well
 
   if @unsent.find(topic) is some(place) { _ = @unsent.remove(place) }
+  if not @unsent.has(:help) { @phone_owners.clear() }
   @history.push(Entry { at: now, event: :paged(topic) })
 }

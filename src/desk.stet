@@ -708,15 +708,31 @@ fn Desk.apply_incoming(edit self, call: IncomingCall, at: Moment, local: Zone) -
     }
   }
 
-  if @case_for(call, at, local) is some(place) {
-    @cases[place].take_incoming(call, at)
-    return true
+  // A request for help that goes on a case names everyone else who's enrolled at the caller's
+  // number.
+  claim if result and call.key is :help and call.person is some(given) {
+    any case in @cases {
+      case.person.id == given and case.unsent.has(:help) and every id, member in @members {
+        id == given or call.from != member.person.phone or case.phone_owners.has(member.person)
+      }
+    }
   }
 
-  if call.key is :well { return false }
-  people = @members.map((_, member) => member.person).filter(person => may_concern(call, person))
-  @add_alert(:help(call, may_concern: people), at)
-  false
+  meant = @case_for(call, at, local)
+  if meant is some(place) { @cases[place].take_incoming(call, at) }
+  if call.key is :help {
+    people = @members.filter_map((_, member) => {
+      if may_concern(call, member.person) { copy member.person } else { none }
+    })
+
+    match meant {
+      some(place) =>
+        @cases[place].add_phone_owners(people.filter(person => call.may_be_mistyped_by(person)))
+      none => @add_alert(:help(call, may_concern: people), at)
+    }
+  }
+
+  meant is not none
 }
 
 // A call is about the latest case of the one person that it may mean, if that search had begun.

@@ -14,7 +14,8 @@ pub fn page_text(state: Desk, page: Page, local: Zone) -> Text {
 
   case = state.cases.first_where(case => case.number == page.number)
     else panic("a case is kept until its pages are sent")
-  "{headline(page.topic)}: {case_text(case, local)}"
+  others = if page.topic is :help { case.phone_owners[..] } else { [] }
+  "{headline(page.topic)}: {case_text(case, local, others)}"
 }
 
 table headline(topic: Topic) -> Str {
@@ -59,7 +60,7 @@ fn alert_text(alert: Alert, local: Zone) -> Text {
     :help(call, people) => {
       var text = "{incoming_text(call)}, {when}\n"
       for person in people {
-        text.add("  may concern {person_text(person)}\n  {contacts_text(person)}")
+        text.add(concern_text(person, call.may_be_mistyped_by(person)))
       }
 
       text
@@ -77,7 +78,7 @@ fn alert_text(alert: Alert, local: Zone) -> Text {
   }
 }
 
-fn case_text(case: Case, local: Zone) -> Text {
+fn case_text(case: Case, local: Zone, phone_owners: [Enrollment] = []) -> Text {
   // A call is recorded when it ends, but is shown where it began.
   var lines = case.history.map(entry => {
     (if entry.event is :called(call, _) { call.started } else { entry.at }, event_text(entry.event))
@@ -87,8 +88,14 @@ fn case_text(case: Case, local: Zone) -> Text {
   lines.sort_by(line => line.0)
 
   var text = "{person_text(case.person)}, due {case.schedule.day}\n{contacts_text(case.person)}"
+  for owner in phone_owners { text.add(concern_text(owner, owns_phone: true)) }
   for (moment, line) in lines { text.add("  {time_text(moment, local)} {line}\n") }
   text
+}
+
+fn concern_text(person: Enrollment, owns_phone: Bool) -> Text {
+  why = if owns_phone { ": the call came from their phone" } else { "" }
+  "  may concern {person_text(person)}{why}\n  {contacts_text(person)}"
 }
 
 fn person_text(person: Enrollment) -> Text { "{person.name} ({person.id}), {person.phone}" }
