@@ -67,6 +67,9 @@ pub fn run(top: Path, box: Inbox, options: Options, signals: SignalQueue) -> Boo
   claim never uses Log except [Inbox.listen, logger.write_plainly]
   claim never uses Stdout
 
+  // The programs that it runs only print to pipes of their own, and never share its streams.
+  claim before exec.start(_, start) { start.output is :pipe and start.error is :pipe }
+
   // Between any two waits, it reads the inbox and reviews the cases.
   claim before Worker.wait(_, _, _) {
     after Worker.wait(_, _, _) returned _ { Inbox.names called and Desk.review called }
