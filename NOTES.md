@@ -18,7 +18,8 @@
 ## Rules that must always hold
 1. Nobody is marked well unless a person pressed the key. An answering machine never counts, and nor
    does a call that was cut short, or a caller on a phone that's neither theirs nor a contact's.
-2. If I ask for help, staff are told at once, however busy the lines are.
+2. If I ask for help, staff are told at once, however busy the lines are, and whether or not anyone
+   reads what the worker or the pager prints.
 3. On each day that I'm due, I end up confirmed, excused or handed to staff with my history, even if
    the worker drains or crashes in the middle.
 4. A line carries one call at a time, and no number is rung on two lines at once.
@@ -87,6 +88,6 @@
 - If the disk fails or a message can't be read, staff are paged once, and the worker carries on.
 - The worker won't start on a saved state that it can't read.
 - The log has names and numbers, and is the only record of cases from before yesterday. It includes
-  the dialer's and the pager's standard error.
+  the dialer's standard error, and all that the pager prints.
 - If nobody reads the log, up to 16 MB waits in memory. Beyond that it's lost, and staff are paged. An
-  exit waits 5 seconds for the reader. A pager's standard output is the worker's, and can still block it.
+  exit waits 5 seconds for the reader.

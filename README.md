@@ -7,7 +7,8 @@ least time left.
 
 ## Try it
 
-Build it with `stet build`, which writes tmp/main. The demo has a pretend telephone and pager.
+Build it with `stet build`, which writes tmp/main. The demo has a pretend telephone, and a pager that
+prints its pages in the log.
 
     tmp/main send tmp/desk demo/people.jsonl
     tmp/main run tmp/desk --dialer demo/dialer --pager demo/pager --lines 4 --retry-after 2s
@@ -57,7 +58,7 @@ dialer then exits with 0 by itself, so it should end the call well within `--cal
 
 `PAGER --topic=help` reads a message from standard input, and exits with 0 once staff have it. The
 topic is `help`, `unresolved`, `found_well` or `worker`. If it fails or takes over 30 seconds, it's
-run again 10 seconds later, so staff may get a page twice.
+run again 10 seconds later, so staff may get a page twice. What it prints goes to the log.
 
 ## What's proved
 
@@ -97,6 +98,7 @@ system's for who called, and the clock's for the time.
 - The worker runs the pagers before each wait. A page for help then starts, however many pages of
   other kinds there are, unless 16 for help are running, or its own case's is, or that failed in the
   last 10 seconds.
+- No dialer or pager shares the worker's standard output or error.
 
 **Calling**
 - A line has one call at a time, and a number is on one line at a time. Of the cases that could call,

@@ -15,7 +15,7 @@ pub fn start(program: cli.Setting, page: Page) -> exec.StartResult {
   options = exec.Start {
     input: :pipe,
     input_permit: exec.any_input(),
-    output: :inherit,
+    output: :pipe,
     error: :pipe,
     group: :tree(0s),
   }

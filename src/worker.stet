@@ -252,8 +252,8 @@ fn Worker.handle(edit self, take event: children.Event<Job>) {
       @last_progress = Clock.monotonic()
     }
     :exited(:page(page), result) => @end_page(page, result.status)
-    :error(_, output) => @log.add(output)
-    :output(:page(_), _) | :writable(_) => {}
+    :error(_, output) | :output(:page(_), output) => @log.add(output)
+    :writable(_) => {}
   }
 }
 
