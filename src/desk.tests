@@ -271,6 +271,58 @@ test "a case is kept until its page has been sent, however old it is" {
   expect desk.cases.is_empty()
 }
 
+// ## Good news and help
+
+fn Desk.owes_good_news(self) -> Bool { @pages().any(page => page.topic is :found_well) }
+
+test "help holds back good news for the owner of the phone, and for those whose contact rang" {
+  help = each(
+    IncomingCall { key: :help, from: "100", person: "Bo" },
+    IncomingCall { key: :help, from: "100", person: "nobody" },
+    IncomingCall { key: :help, from: "101" },
+  )
+
+  var desk = desk_with([ada(), neighbor("Bo", "200", "10:00")], at("11:00"))
+  expect desk.ring_in(:well, "100", at("11:01")) and desk.owes_good_news()
+  _ = desk.take_incoming(help, at("11:03"), utc())
+  expect not desk.owes_good_news()
+  expect desk.ring_in(:well, "100", at("11:02")) and not desk.owes_good_news()
+  expect desk.ring_in(:well, "100", at("11:04")) and desk.owes_good_news()
+  expect desk.outcomes()[0] == :with_staff(:out_of_time)
+}
+
+test "yesterday's good news doesn't follow help in the night, or a 9 on today's call" {
+  var desk = desk_with([ada()], at("11:00"))
+  expect desk.ring_in(:well, "100", at("11:01")) and desk.owes_good_news()
+  if each(true, false) {
+    desk.ask(:withdraw(Withdrawal { id: "ada" }), at("12:00"))
+    expect not desk.take_incoming(IncomingCall { key: :help, person: "ada" }, at("03:00", 2), utc())
+  } else {
+    expect desk.fill_lines(at("09:00", 2)) == "1 Ada"
+    desk.hear(1, :help_key, at("09:00", 2))
+  }
+
+  desk.review(at("09:01", 2), utc())
+  _ = desk.ring_in(:well, "100", at("11:02"))
+  expect not desk.owes_good_news()
+}
+
+test "a 1 on a call that began before help named someone still confirms them, but isn't paged" {
+  var desk = desk_with([ada()], at("10:50"))
+  is_older = each(true, false)
+  if not is_older { expect not desk.ring_in(:help, "101", at("10:50")) }
+  expect desk.fill_lines(at("10:58")) == "1 Ada"
+  if is_older { expect not desk.ring_in(:help, "101", at("10:58")) }
+
+  is_late = each(true, false)
+  end = at(if is_late { "11:00" } else { "10:59" })
+  desk.review(end, utc())
+  for signal in [Signal.human, :well_key] { desk.hear(1, signal, end) }
+  desk.end_call(1, :finished, end)
+  expect desk.outcomes()[0] == if is_late { :with_staff(:out_of_time) } else { :confirmed }
+  expect desk.owes_good_news() == (is_late and not is_older)
+}
+
 // ## Whole days
 
 type Who = ada | bo | eve

@@ -422,6 +422,56 @@ test "that page names whose phone it was even after a crash and a withdrawal, an
   })
 }
 
+fn topics_sent(process: HostProcess) -> List<Text> {
+  process.stderr().lines().filter_map(line => {
+    line.cut_text("paged staff: ").1.map(page => copy page.cut(':').0)
+  })
+}
+
+test "help from a shared phone holds back older good news, but not a later call's" {
+  first_try =
+    each(Script { steps: [:read_to_end], code: 1 }, Script { steps: [:read_to_end, :sleep(20s)] })
+  with_machine(() => {
+    Exec.register_once("page", first_try, ["--topic=found_well"])
+    enroll_neighbors()
+    process = start_worker("--tries 1")
+    wait(2m)
+    _ = run_command("incoming desk --key well --from 2 --person b")
+    wait(5s)
+    _ = run_command("incoming desk --key help --from 2")
+    wait(1m)
+    expect topics_sent(process)[3..] == ["HELP NEEDED"]
+
+    _ = run_command("incoming desk --key well --from 2 --person b")
+    wait(1m)
+    expect topics_sent(process)[3..] == ["HELP NEEDED", "FOUND WELL"]
+    expect outcomes().all(outcome => outcome == :with_staff(:nobody_confirmed))
+  })
+}
+
+test "older good news that's being sent doesn't pass for a later call's that's read with the help" {
+  with_machine(() => {
+    Exec.register_once("page", Script { steps: [:read_to_end, :sleep(20s)] }, [
+      "--topic=found_well",
+    ])
+    enroll_neighbors()
+    process = start_worker("--tries 1")
+    wait(2m)
+    _ = run_command("incoming desk --key well --from 2 --person b")
+    wait(1s)
+    process.signal(:stop)
+    for call in ["help --from 2", "well --from 9"] {
+      _ = run_command("incoming desk --key {call}")
+      wait(1s)
+    }
+
+    process.signal(:cont)
+    wait(1m)
+    expect topics_sent(process)[3..] == ["HELP NEEDED", "FOUND WELL"]
+    expect pages().last() is some(text) and text.contains("9 called in to say that all is well")
+  })
+}
+
 // ## Calling on time
 
 // Enrolls someone with no contacts, whose id and name are their number.
