@@ -2,6 +2,7 @@ import bytes
 import ./cases { Outcome }
 import ./requests { Absence, Away, Withdrawal }
 import ./samples { ada, at, hours, march }
+import ./wording
 
 fn utc(lines: Lines = 2) -> Agency { Agency { local: Zone.new_utc(), lines } }
 
@@ -424,6 +425,85 @@ test "however a day goes, everyone ends it confirmed, excused or with staff" (st
       some(:excused(_)) => seen.away.has(id)
       some(:with_staff(_)) => seen.pages.has((id, :help)) or seen.pages.has((id, :unresolved))
       none => false
+    }
+  }
+}
+
+// ## Pages in the right order
+
+table Caller | number: Str {
+  ada        | "100"
+  bo_or_eve  | "200"
+  contact    | "101"
+  stranger   | "999"
+}
+
+type Happening =
+  | time_passes(u8)
+  | says_well(Who, minutes_ago: u8)
+  | asks_for_help(Caller, about: Who?)
+  | presses_1(is_first: Bool)
+  | presses_9(is_first: Bool)
+  | enrolls_anew(Who)
+  | pages_get_through
+
+fn Desk.texts_of(self, topic: Topic) -> List<Text> {
+  @pages()
+    .filter(page => page.topic == topic)
+    .map(page => wording.page_text(self, page, utc().local))
+}
+
+// It goes by what the pages say, and by when each person was last heard to be well.
+test "staff are owed a caller's good news, but never any that's older than a page for help" (
+  happenings: List<Happening>,
+) {
+  people = [ada(), neighbor("bo", "200", "10:00"), neighbor("eve", "200", "23:00")]
+  var desk = desk_with(people), now = at("10:59:59")
+  var heard_well = Map<Text, Moment>(), named = Map<Text, Moment>()
+  for happening in happenings {
+    _ = desk.fill_lines(now)
+    now += 1s
+    desk.review(now, utc())
+    busy = desk.calls()
+    match happening {
+      :time_passes(count) => now += 10m * Int(count)
+      :says_well(who, minutes_ago) => {
+        when = now - 1m * Int(minutes_ago)
+        call = IncomingCall { key: :well, from: "101", person: who.name }
+        if not desk.take_incoming(call, when, utc()) { continue }
+        heard_well[who.name] = max(when, heard_well.get(who.name) else when)
+        case = desk.cases.last_where(case => case.person.id == who.name) else panic("it fitted")
+        if case.outcome is some(:with_staff(_)) and (named.get(who.name) else when) <= when {
+          expect desk.pages().has(Page { number: case.number, topic: :found_well })
+        }
+      }
+      :asks_for_help(caller, about) => {
+        person = about.map(who => copy who.name)
+        _ = desk.take_incoming(IncomingCall { key: :help, from: caller.number, person }, now, utc())
+      }
+      :presses_1(is_first) | :presses_9(is_first) => if not busy.is_empty() {
+        call = busy[if is_first { 0 } else { busy.size - 1 }]
+        answer: Answer = if happening is :presses_1(_) { :presses_1 } else { :presses_9 }
+        var seen = Seen {}
+        desk.answer(call, answer, now, edit seen)
+        for id in seen.said_well {
+          heard_well[id] = max(call.started, heard_well.get(id) else call.started)
+        }
+      }
+      :enrolls_anew(who) => {
+        desk.ask(:withdraw(Withdrawal { id: who.name }), now)
+        desk.ask(:enroll(people[Int(who)]), now)
+      }
+      :pages_get_through => for page in desk.pages() { desk.mark_paged(page, now) }
+    }
+
+    new_help = desk.texts_of(:help).filter(text => text.contains(zone.format("%b %-d %T", now)))
+    good_news = desk.texts_of(:found_well)
+    for who in Who.all {
+      if new_help.any(text => text.contains("({who})")) { named[who.name] = now }
+      if named.get(who.name) is some(asked) and good_news.any(text => text.contains("({who})")) {
+        expect heard_well[who.name] >= asked
+      }
     }
   }
 }
