@@ -29,6 +29,7 @@
 7. Until the worker drains, no line stands idle while a call is due that could be made on it, however
    closely calls come due together. The call starts within a second.
 8. I get every retry that fits my hours and routines and has a free line, and none comes early.
+9. Once a page for help names me, staff never get older good news about me.
 
 ## Other rules
 - A contact may confirm that someone is well, by pressing 1. The history says who did.
@@ -60,9 +61,11 @@
 - A call in progress is hung up when its case is confirmed or excused, unless a person has answered.
 - A 9 counts even from an answering machine, and even after a confirmation.
 - A confirmation of a case that staff already have leaves it with them, and pages them `found_well`.
-  After a request for help, only an incoming call that came later does.
-- A request for help drops its case's unsent `found_well`, and stops a pager that's sending it. One
-  that fits no case, as from a shared number, holds back no good news.
+- A request for help holds back good news for everyone whom its page names, on all of their cases. It
+  drops an unsent `found_well`, and stops a pager that's sending one. A call that began before it
+  still confirms an open case, but pages nothing. One that began later is paged as usual.
+- A request for help that's read late drops any unsent good news of the case that it goes on. Another
+  case keeps its own, if a caller gave it after the request was made.
 - A caller is matched by the id that they gave, or else by their own number, or else as a contact whom
   someone's latest search has rung, however it ended. If that doesn't give exactly one person, it
   confirms nobody.

@@ -80,8 +80,12 @@ system's for who called, and the clock's for the time.
   machine and then exited with 0 by itself, or if a caller said that all is well. A call that ends in
   any other way changes no outcome, and brings staff no good news.
 - Such a 1 does confirm an open case when the call ends, unless 9 was pressed too. If staff have the
-  case by then, they're owed the good news, unless help was asked for.
+  case by then, they're owed the good news, unless a page for help has named the person during the call.
 - Once a case has a request for help, it only owes staff good news that a caller gave after that.
+- A request for help holds back good news on every case of each person who's listed for its page.
+  What's unsent is withdrawn, unless a caller has given newer. Nothing more is owed for a call that was
+  already going, or that came in earlier and is read later. Those people's outcomes don't change,
+  apart from the case that the request goes on.
 - An incoming call only counts for the latest case of the one person that it can mean (NOTES.md has
   the rule), and only if that search had begun. Good news from their own number or a contact's then
   does confirm it, if it's open. From any other number, or none, it changes no case.
@@ -124,7 +128,8 @@ system's for who called, and the clock's for the time.
   the arguments that it's run with, and what the pages say.
 - That a dialer which exits with 0 once it's told to hang up is reported as hung up.
 - When a call that a crash cut off is taken to have ended, which its retry is spaced from.
-- Stopping a pager whose good news was withdrawn.
+- Stopping a pager whose good news was withdrawn, and telling which of two incoming calls is older if
+  one is read late or the clock is set back.
 - What the log says, and that the work goes on while nobody reads it.
 - Reading options and requests.
 - The inbox and the saved state, and so all that happens across a crash. They're tried with kills,

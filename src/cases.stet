@@ -3,7 +3,7 @@ import bytes { Bytes }
 import time { Date }
 import ./calls { Call, Callee, Ending, IncomingCall, Role, Signal }
 import ./requests { Enrollment }
-import ./schedule { Policy, Schedule, first_free, is_during }
+import ./schedule { Policy, Schedule, Span, first_free, is_during }
 
 pub type Outcome = confirmed | excused(Excuse) | with_staff(Reason)
 pub type Excuse = away | withdrawn
@@ -34,6 +34,9 @@ pub type Case {
 
   // The others from whose phones help was asked for. They're kept while a page for help is owed.
   pub readonly phone_owners: List<Enrollment> = [],
+
+  // A page for help has named the person since `call` began.
+  pub readonly is_call_overtaken: Bool = false,
 }
   // Nobody is marked well unless a person pressed 1, on a call that no machine answered.
   claim if @outcome is some(:confirmed) {
@@ -86,11 +89,19 @@ pub type Case {
   // so that a saved case isn't refused for it.
   claim every pub method { (old self).owes_stale_news() or not @owes_stale_news() }
 
-  // A page stays owed until it's marked as sent, unless a new page for help replaces good news.
-  claim every method except [mark_paged] {
+  // A page stays owed until it's marked as sent, unless a request for help withdraws good news.
+  claim every method except [mark_paged, hold_back_news] {
     (old @unsent).is_prefix_of(@unsent)
       or @unsent == (old @unsent).filter(topic => topic is not :found_well) + [:help]
   }
+
+  // Only the end of a call, or a caller, brings good news.
+  claim every pub method except [end_call, take_incoming] {
+    (old @unsent).has(:found_well) or not @unsent.has(:found_well)
+  }
+
+  // A call that help has overtaken stays so until it ends.
+  claim every method except [end_call] { @is_call_overtaken or not (old @is_call_overtaken) }
 
   // Nobody drops off a page for help that's still owed.
   claim every method {
@@ -311,7 +322,7 @@ pub fn Case.end_call(edit self, ending: Ending, now: Moment) {
 
   // A person's 1 on a call that ran to its end does count, and nothing else does.
   claim if old @call is some(call) and is_persons_one(call) and ending is :finished {
-    took_good_news(old self, self)
+    took_good_news(old self, self, old @is_call_overtaken)
   } else {
     @outcome == old @outcome and @unsent == old @unsent
   }
@@ -321,7 +332,11 @@ pub fn Case.end_call(edit self, ending: Ending, now: Moment) {
   @history.push(Entry { at: now, event: :called(call, ending) })
 
   // If help was asked for during the call, whoever is on it may not know.
-  if is_well and @outcome is not some(:with_staff(:help)) { @confirm(now) }
+  if is_well {
+    @confirm(now, @is_call_overtaken or @outcome is some(:with_staff(:help)))
+  }
+
+  @is_call_overtaken = false
 }
 
 pub spec fn is_persons_one(call: Call) -> Bool {
@@ -331,34 +346,38 @@ pub spec fn is_persons_one(call: Call) -> Bool {
     and not call.signals.has(:help_key)
 }
 
-// Good news confirms an open case. One that staff have stays with them, and they're told, though
-// after a request for help that depends on which is newer.
-pub spec fn took_good_news(was: Case, case: Case) -> Bool {
+// Good news confirms an open case. One that staff have stays with them, and they're told, unless a
+// request for help has overtaken the news. The case's own request may have done so too.
+pub spec fn took_good_news(was: Case, case: Case, is_overtaken: Bool) -> Bool {
+  if is_overtaken and case.unsent != was.unsent { return false }
   match was.outcome {
     none => case.outcome is some(:confirmed)
     some(:confirmed | :excused(_) | :with_staff(:help)) => case.outcome == was.outcome
-    some(:with_staff(_)) => case.outcome == was.outcome and case.unsent.has(:found_well)
+    some(:with_staff(_)) =>
+      case.outcome == was.outcome and (is_overtaken or case.unsent.has(:found_well))
   }
 }
 
-pub fn Case.take_incoming(edit self, call: IncomingCall, at: Moment) {
+// `is_overtaken` says that a page for help has named the person since the call came.
+pub fn Case.take_incoming(edit self, call: IncomingCall, at: Moment, is_overtaken: Bool) {
   // Good news only counts from the person's own phone or a contact's, however it was matched.
   proved require call.key is :help or @person.trusts(call.from)
 
-  claim not @is_open()
+  claim not @is_open() and @history.has(Entry { at, event: :called_in(call) })
   claim if call.key is :help {
     @unsent == (old @unsent).filter(topic => topic is not :found_well) + [:help]
   }
 
   claim if call.key is :well {
-    took_good_news(old self, self) and passed_on_news(old self, self, at)
+    took_good_news(old self, self, is_overtaken)
+      and (is_overtaken or passed_on_news(old self, self, at))
   }
 
   if call.key is :help { return @ask_for_help(at, by: call) }
   @history.push(Entry { at, event: :called_in(call) })
-  is_overtaken = @outcome is some(:with_staff(:help))
+  has_later_request = @outcome is some(:with_staff(:help))
     and @history.any(entry => entry.event is :closed(:with_staff(:help)) and entry.at > at)
-  if not is_overtaken { @confirm(at) }
+  @confirm(at, is_overtaken or has_later_request)
 }
 
 // Has the page for help that's owed name these people too, once each.
@@ -374,6 +393,42 @@ pub spec fn passed_on_news(was: Case, case: Case, at: Moment) -> Bool {
   was.outcome is not some(:with_staff(_))
     or case.unsent.has(:found_well)
     or any entry in was.history { entry.event is :closed(:with_staff(:help)) and at < entry.at }
+}
+
+// Withdraws good news, now that a page for help names the person. That request was waiting to be
+// read during `unread`, so a caller who rang then has later news, which stands.
+pub fn Case.hold_back_news(edit self, unread: Span) {
+  claim @holds_back_news(unread) and only_lost_news(old self, self)
+  claim if @has_news_from(unread) { @unsent == old @unsent }
+
+  if @call is not none { @is_call_overtaken = true }
+  has_later_news = @history.any(entry => {
+    entry.event is :called_in(call) and call.key is :well and unread.from < entry.at < unread.to
+  })
+
+  if not has_later_news { @unsent.retain(topic => topic is not :found_well) }
+}
+
+pub spec fn Case.holds_back_news(self, unread: Span) -> Bool {
+  (@call is none or @is_call_overtaken) and (not @unsent.has(:found_well) or @has_news_from(unread))
+}
+
+spec fn Case.has_news_from(self, span: Span) -> Bool {
+  any entry in @history {
+    span.from < entry.at < span.to and entry.event is :called_in(call) and call.key is :well
+  }
+}
+
+pub spec fn only_lost_news(was: Case, case: Case) -> Bool {
+  case.number == was.number
+    and case.person == was.person
+    and case.schedule == was.schedule
+    and case.outcome == was.outcome
+    and case.call == was.call
+    and case.history == was.history
+    and case.phone_owners == was.phone_owners
+    and (case.unsent == was.unsent
+      or case.unsent == was.unsent.filter(topic => topic is not :found_well))
 }
 
 // True if the search is over, and the call on the line hasn't reached anyone. Someone who has
@@ -416,10 +471,10 @@ pub spec fn Case.has_tried_everyone(self, now: Moment, policy: Policy) -> Bool {
 
 // ## Outcomes
 
-fn Case.confirm(edit self, now: Moment) {
+fn Case.confirm(edit self, now: Moment, is_overtaken: Bool) {
   proved require any entry in @history { is_proof_of_life(entry.event) }
 
-  if @outcome is some(:with_staff(_)) { @unsent.push(:found_well) }
+  if @outcome is some(:with_staff(_)) and not is_overtaken { @unsent.push(:found_well) }
   if not @is_open() { return }
   @outcome = :confirmed
   @history.push(Entry { at: now, event: :closed(:confirmed) })

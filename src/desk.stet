@@ -4,10 +4,12 @@ import bytes { Bytes }
 import time { Date, DayNumber }
 import zone { Zone }
 import ./calls { Call, Callee, Ending, IncomingCall, Signal }
-import ./cases { Case, Reason, Topic, is_persons_one, passed_on_news, took_good_news }
+import ./cases {
+  Case, Reason, Topic, is_persons_one, only_lost_news, passed_on_news, took_good_news,
+}
 import ./requests { Enrollment, Request }
 import ./roster { Member, date_at, is_away }
-import ./schedule { Policy, add_days }
+import ./schedule { Policy, Span, add_days }
 
 pub type Lines = Int where it >= 1
 pub data Agency { local: Zone, lines: Lines, policy: Policy = Policy {} }
@@ -17,6 +19,7 @@ pub type Desk {
   pub readonly cases: List<Case> = [],    // oldest first
   pub readonly alerts: List<Alert> = [],  // those that haven't been sent yet
   last_number: Int = 0,                   // Cases and alerts are numbered together.
+  help_asked: Map<Text, Moment> = Map(),  // by id, the latest request whose page names them
 }
   // A line carries one call at a time, and no number is rung on two lines at once.
   // allow(slow-guard): The inner loop only runs for the few cases that are on a line.
@@ -58,6 +61,11 @@ pub type Desk {
 
   // An alert stays owed until it's marked as sent.
   claim every method except [mark_paged] { (old @alerts).is_prefix_of(@alerts) }
+
+  // Only the clearing out of old requests for help forgets one.
+  claim every method except [review, forget_old_help] {
+    every id, was in old @help_asked { @help_asked.get(id) is some(asked) and asked >= was }
+  }
 
   // Only the clearing out of old cases drops one.
   claim every method except [review, forget_old_cases] {
@@ -134,6 +142,7 @@ pub fn Desk.review(edit self, now: Moment, agency: Agency) {
   @forget_old_cases(today)
   @recover_from_wrong_clock(now, today)
   @open_due_cases(now, agency)
+  @forget_old_help(today, agency.local)
 
   // Recovering only moves a member who had no day due.
   prove has_due_cases(old @members, @cases, now, agency.local)
@@ -267,6 +276,21 @@ fn Desk.forget_old_cases(edit self, today: Date) {
 
   yesterday = add_days(today, -1)
   @cases.retain(case => not case.is_finished() or yesterday <= case.schedule.day <= today)
+}
+
+// A request is kept while good news from before it could still go on a case, unless a wrong clock
+// has dated it after today.
+fn Desk.forget_old_help(edit self, today: Date, local: Zone) {
+  claim every id, asked in old @help_asked {
+    @help_asked.get(id) == asked
+      or today < local.to_local(asked).date
+      or every case in @cases { asked <= case.schedule.hours.from }
+  }
+
+  @help_asked.retain((_, asked) => {
+    day = date_at(asked, local)
+    day == today or (day < today and @cases.any(case => case.schedule.hours.from < asked))
+  })
 }
 
 // ## The office's requests
@@ -528,13 +552,23 @@ fn ready_callee(case: Case, busy: [Call], now: Moment, policy: Policy) -> Callee
 }
 
 pub fn Desk.hear(edit self, line: Int, signal: Signal, now: Moment) {
-  // It reaches the case that's on that line, and no other.
+  // It reaches the case that's on that line. Others only lose good news, and only to a 9.
   claim @cases.size == (old @cases).size
   claim every place, was in old @cases {
     if was.call?.line == line {
       @cases[place].call is some(call) and call.line == line and call.signals.has(signal)
     } else {
-      identical(@cases[place], was)
+      identical(@cases[place], was) or (signal is :help_key and only_lost_news(was, @cases[place]))
+    }
+  }
+
+  // A 9 holds back older good news on all of that person's cases.
+  claim every was in old @cases {
+    if signal is :help_key
+        and was.call is some(call)
+        and call.line == line
+        and not call.signals.has(:help_key) {
+      @holds_back_news(was.person.id, Span { from: now, to: now })
     }
   }
 
@@ -547,7 +581,12 @@ pub fn Desk.hear(edit self, line: Int, signal: Signal, now: Moment) {
     }
   }
 
-  @cases[@place_on(line)].hear(signal, now)
+  place = @place_on(line)
+  is_repeat = @cases[place].call is some(call) and call.signals.has(signal)
+  @cases[place].hear(signal, now)
+  if signal is :help_key and not is_repeat {
+    @hold_back_news(named_for_help(@cases[place]), Span { from: now, to: now })
+  }
 }
 
 pub fn Desk.end_call(edit self, line: Int, ending: Ending, now: Moment) {
@@ -556,7 +595,9 @@ pub fn Desk.end_call(edit self, line: Int, ending: Ending, now: Moment) {
   claim every place, was in old @cases {
     if was.call is some(call) and call.line == line {
       @cases[place].call is none
-        and if is_persons_one(call) and ending is :finished { took_good_news(was, @cases[place]) }
+        and if is_persons_one(call) and ending is :finished {
+          took_good_news(was, @cases[place], was.is_call_overtaken)
+        }
     } else {
       identical(@cases[place], was)
     }
@@ -653,8 +694,14 @@ fn next_chance(
 
 // ## Incoming calls
 
-// Applies a call as of `at`, when it came. Returns false if it fits no case.
-pub fn Desk.take_incoming(edit self, call: IncomingCall, at: Moment, agency: Agency) -> Bool {
+// Applies a call as of `at`, when it came, which was `delay` ago. Returns false if it fits no case.
+pub fn Desk.take_incoming(
+  edit self,
+  call: IncomingCall,
+  at: Moment,
+  agency: Agency,
+  delay: Duration = 0s,
+) -> Bool {
   // Whoever asks for help, staff are owed a page that has this call in it.
   claim if call.key is :help {
     (any alert in @alerts {
@@ -674,17 +721,25 @@ pub fn Desk.take_incoming(edit self, call: IncomingCall, at: Moment, agency: Age
   claim Desk.apply_incoming(call: call, at: at) called and Desk.apply_incoming.calls.size == 1
 
   @open_due_cases(at, agency)
-  @apply_incoming(call, at, agency.local)
+  @apply_incoming(call, at, at + delay, agency.local)
 }
 
-fn Desk.apply_incoming(edit self, call: IncomingCall, at: Moment, local: Zone) -> Bool {
-  // A call changes no case but the one that's meant, and good news does count for that one.
+fn Desk.apply_incoming(
+  edit self,
+  call: IncomingCall,
+  at: Moment,
+  now: Moment,
+  local: Zone,
+) -> Bool {
+  // Good news counts for the case that's meant. Others only lose good news, and only to help.
   claim @cases.size == (old @cases).size
   claim every place, was in old @cases {
     if not (old self).is_meant(call, at, place) {
-      identical(@cases[place], was)
+      is_left_alone(was, @cases[place], call)
     } else if call.key is :well {
-      took_good_news(was, @cases[place]) and passed_on_news(was, @cases[place], at)
+      is_older = (old @help_asked).get(was.person.id) is some(asked) and at < asked
+      took_good_news(was, @cases[place], is_older)
+        and (is_older or passed_on_news(was, @cases[place], at))
     }
   }
 
@@ -695,44 +750,141 @@ fn Desk.apply_incoming(edit self, call: IncomingCall, at: Moment, local: Zone) -
     }
   }
 
-  // A contact who gives no id may mean anyone that they were rung about, so nobody else's case
-  // changes.
+  // A contact who gives no id may mean anyone that they were rung about, so it goes on nobody
+  // else's case.
   claim if call.person is none
       and call.from is some(from)
       and every _, member in old @members { member.person.phone != from } {
     every id: Text {
       if (old @cases).last_where(case => case.person.id == id) is some(latest)
           and latest.has_called_contact(from) {
-        every place, was in old @cases { was.person.id == id or identical(@cases[place], was) }
+        every place, was in old @cases {
+          was.person.id == id or is_left_alone(was, @cases[place], call)
+        }
       }
     }
   }
 
-  // A request for help that goes on a case names everyone else who's enrolled at the caller's
-  // number.
-  claim if result and call.key is :help and call.person is some(given) {
-    any case in @cases {
-      case.person.id == given and case.unsent.has(:help) and every id, member in @members {
-        id == given or call.from != member.person.phone or case.phone_owners.has(member.person)
+  // A request for help that goes on a case is owed a page, which also names everyone else at the
+  // caller's number.
+  spec chosen = (old self).case_for(call, at, local)
+  claim result == (chosen is not none)
+  claim if call.key is :help and chosen is some(place) {
+    case = @cases[place]
+    case.unsent.has(:help)
+      and case.history.has(cases.Entry { at, event: :called_in(call) })
+      and @has_phone_owners(case, call)
+  }
+
+  // Older good news is held back for everyone whom the page names, whether or not it has a case.
+  claim if call.key is :help and chosen is some(place) {
+    every id: Text {
+      if is_named(id, @cases[place]) { @holds_back_news(id, Span { from: at, to: now }) }
+    }
+  }
+
+  claim if call.key is :help and not result {
+    @alerts.last()?.subject is some(:help(_, listed)) and every id: Text {
+      if call.person == id or any person in listed { person.id == id } {
+        @holds_back_news(id, Span { from: at, to: now })
       }
     }
   }
 
   meant = @case_for(call, at, local)
-  if meant is some(place) { @cases[place].take_incoming(call, at) }
-  if call.key is :help {
-    people = @members.filter_map((_, member) => {
-      if may_concern(call, member.person) { copy member.person } else { none }
-    })
+  if meant is some(place) {
+    is_overtaken = @help_asked.get(@cases[place].person.id) is some(asked) and asked > at
+    @cases[place].take_incoming(call, at, is_overtaken)
+  }
 
-    match meant {
-      some(place) =>
-        @cases[place].add_phone_owners(people.filter(person => call.may_be_mistyped_by(person)))
-      none => @add_alert(:help(call, may_concern: people), at)
-    }
+  if call.key is :help {
+    named = @name_on_page(call, at, meant)
+    @hold_back_news(named, Span { from: at, to: now })
   }
 
   meant is not none
+}
+
+spec fn is_left_alone(was: Case, case: Case, call: IncomingCall) -> Bool {
+  identical(case, was) or (call.key is :help and only_lost_news(was, case))
+}
+
+spec fn Desk.has_phone_owners(self, case: Case, call: IncomingCall) -> Bool {
+  given = call.person else return true
+  every id, member in @members {
+    if call.from == member.person.phone and id != given { case.phone_owners.has(member.person) }
+  }
+}
+
+// Puts the people that a request for help may concern on its page, and returns all the ids there.
+// That's the page of the case at `meant`, or else a new alert.
+fn Desk.name_on_page(edit self, call: IncomingCall, at: Moment, meant: Size?) -> Set<Text> {
+  claim if meant is some(place) { @has_phone_owners(@cases[place], call) }
+
+  people = @members.filter_map((_, member) => {
+    if may_concern(call, member.person) { copy member.person } else { none }
+  })
+
+  if meant is some(place) {
+    @cases[place].add_phone_owners(people.filter(person => call.may_be_mistyped_by(person)))
+    return named_for_help(@cases[place])
+  }
+
+  var named = Set<Text>.of(people.map(person => person.id))
+  if call.person is some(given) { named.add(given) }
+  @add_alert(:help(call, may_concern: people), at)
+  named
+}
+
+spec fn is_named(id: Text, case: Case) -> Bool {
+  case.person.id == id or any owner in case.phone_owners { owner.id == id }
+}
+
+fn named_for_help(case: Case) -> Set<Text> {
+  claim every id: Text { result.has(id) == is_named(id, case) }
+
+  var named = Set<Text>.of(case.phone_owners.map(owner => owner.id))
+  named.add(case.person.id)
+  named
+}
+
+fn Desk.hold_back_news(edit self, named: Set<Text>, unread: Span) {
+  claim every id in named { @holds_back_news(id, unread) }
+
+  // Nobody else's good news is held back, and no outcome changes.
+  claim every id: Text {
+    named.has(id) or @help_asked.get(id) == (old @help_asked).get(id)
+  }
+
+  claim @cases.size == (old @cases).size
+  claim every place, was in old @cases {
+    only_lost_news(was, @cases[place])
+      and (named.has(was.person.id) or identical(@cases[place], was))
+  }
+
+  for id in named {
+    @help_asked[id] = max(unread.from, @help_asked.get(id) else unread.from)
+  }
+
+  for count, edit case in @cases {
+    invariant @cases.size == (old @cases).size
+    invariant every place, was in old @cases {
+      if place < count and named.has(was.person.id) {
+        only_lost_news(was, @cases[place]) and @cases[place].holds_back_news(unread)
+      } else {
+        identical(@cases[place], was)
+      }
+    }
+
+    if named.has(case.person.id) { case.hold_back_news(unread) }
+  }
+}
+
+// No good news of this person from before `unread` is owed, or can come from a call or the inbox.
+spec fn Desk.holds_back_news(self, id: Text, unread: Span) -> Bool {
+  @help_asked.get(id) is some(asked)
+    and asked >= unread.from
+    and every case in @cases { case.person.id != id or case.holds_back_news(unread) }
 }
 
 // A call is about the latest case of the one person that it may mean, if that search had begun.

@@ -23,6 +23,8 @@ claim never uses Case.take_incoming except [Desk.apply_incoming]
 claim never uses Case.hand_to_staff except [Desk.review, Desk.open_due_cases, Desk.drain]
 claim never uses Case.excuse except [Desk.open_due_cases, Desk.take_requests]
 claim never uses Case.update_person except [Desk.update_cases]
+claim never uses Case.add_phone_owners except [Desk.apply_incoming]
+claim never uses Case.hold_back_news except [Desk.hear, Desk.apply_incoming]
 claim never uses Case.mark_paged except [Desk.mark_paged]
 claim never uses Desk.mark_paged except [worker.Worker.end_page]
 claim never uses Desk.hear except [worker.Worker.hear]

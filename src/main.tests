@@ -2,6 +2,7 @@
 // after 09:00 UTC.
 import bytes
 import exec { Script, ScriptStep }
+import json
 import sim
 import tasks
 import server/scenarios {
@@ -469,6 +470,41 @@ test "older good news that's being sent doesn't pass for a later call's that's r
     wait(1m)
     expect topics_sent(process)[3..] == ["HELP NEEDED", "FOUND WELL"]
     expect pages().last() is some(text) and text.contains("9 called in to say that all is well")
+  })
+}
+
+test "a request for help that's read late doesn't hold back the good news that came after it" {
+  with_machine(() => {
+    Exec.register_once("page", Script { steps: [:read_to_end], code: 1 }, ["--topic=found_well"])
+    enroll_neighbors()
+    process = start_worker("--tries 1")
+    wait(2m)
+    help = inbox.Message {
+      at: Clock.now(),
+      content: :incoming(IncomingCall { key: :help, from: "2" }),
+    }
+
+    wait(1s)
+    _ = run_command("incoming desk --key well --from 2 --person b")
+    wait(1s)
+    write_file("desk/inbox/0.json", json.encode(help))
+    wait(1m)
+    expect topics_sent(process)[3..] == ["HELP NEEDED", "FOUND WELL"]
+  })
+}
+
+test "a clock that's set back doesn't make older good news pass for later news" {
+  with_machine(() => {
+    Exec.register_once("page", Script { steps: [:read_to_end], code: 1 }, ["--topic=found_well"])
+    enroll_neighbors()
+    process = start_worker("--tries 1")
+    wait(2m)
+    _ = run_command("incoming desk --key well --from 2 --person b")
+    wait(1s)
+    move_clock(-1m)
+    _ = run_command("incoming desk --key help --from 2")
+    wait(2m)
+    expect topics_sent(process)[3..] == ["HELP NEEDED"]
   })
 }
 

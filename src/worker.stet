@@ -326,7 +326,7 @@ fn Worker.run_pagers(edit self) {
   }
 
   pages = @state.desk.pages()
-  for page in @paging.withdraw_others(pages) { @jobs.stop(:page(page)) }
+  @stop_other_pagers(pages)
   for page in @paging.start_some(pages, Clock.monotonic()) {
     if not @jobs.add(:page(page), pager.start(@options.pager, page), pager.time_limit) {
       panic("a page isn't sent twice at once")
@@ -336,6 +336,10 @@ fn Worker.run_pagers(edit self) {
     _ = @jobs.send(:page(page), wording.page_text(@state.desk, page, @options.agency.local))
     @jobs.close(:page(page))
   }
+}
+
+fn Worker.stop_other_pagers(edit self, owed: [Page]) {
+  for page in @paging.withdraw_others(owed) { @jobs.stop(:page(page)) }
 }
 
 fn Worker.end_page(edit self, page: Page, status: exec.ExitStatus) {
@@ -398,13 +402,18 @@ fn Worker.apply(edit self, message: Message) {
       or (Desk.take_incoming(call: call) returned false and Logger.line called)
   }
 
-  at = min(message.at, Clock.now())  // The clock may have been set back since.
+  now = Clock.now()
+  at = min(message.at, now)  // The clock may have been set back since.
   match message.content {
     :requests(batch) => for id in @state.desk.take_requests(batch, at, @options.agency) {
       @log.line("ignored a request, since {id} isn't enrolled")
     }
-    :incoming(call) => if not @state.desk.take_incoming(call, at, @options.agency) {
-      @log.line("{wording.incoming_text(call)}, which fits no case")
+    :incoming(call) => {
+      // A page that has just been withdrawn mustn't pass for the one that this call brings.
+      if call.key is :well { @stop_other_pagers(@state.desk.pages()) }
+      if not @state.desk.take_incoming(call, at, @options.agency, now - at) {
+        @log.line("{wording.incoming_text(call)}, which fits no case")
+      }
     }
   }
 }
