@@ -508,6 +508,53 @@ test "a clock that's set back doesn't make older good news pass for later news" 
   })
 }
 
+fn with_absence(request: Str) -> Text {
+  request.replace(`"hours"`, `"absences":[{"from":"2027-01-01","to":"2099-12-31"}],"hours"`)
+}
+
+test "someone whose absence is taken back is called once, unless their hours have ended" {
+  is_in_hours = each(true, false)
+  with_machine(() => {
+    home = enrollment(1, "09:00", "10:00")
+    when_rung("1", [:sleep(5s), :stdout("human\nkey 1\n")])
+    post(with_absence(home))
+    _ = start_worker()
+    move_clock(if is_in_hours { 55m } else { 1h })
+    for _ in 0..3 {
+      post(home)
+      wait(1s)
+      expect numbers_rung() == if is_in_hours { "1" } else { "" }
+      wait(3s)
+    }
+
+    confirmed = if is_in_hours { 1 } else { 0 }
+    expect run_command("status desk").stdout
+      .contains("0 with staff, 0 open, {confirmed} confirmed, 1 excused")
+  })
+}
+
+test "an absence that's taken back, and mistyped ids, count the same if no worker was running" {
+  with_machine(() => {
+    a = all_day("a", "1", "8")
+    for lines in [[with_absence(a), all_day("b", "2", "9"), all_day("c", "2")].join("\n"), a] {
+      expect run_command("send desk", input: lines)
+        == CommandResult { stderr: "reassure: {no_worker}\n" }
+      wait(1s)
+    }
+
+    for call in ["well --from 1", "well", "help --from 1"] {
+      expect run_command("incoming desk --key {call} --person b")
+        == CommandResult { exit_code: 3, stderr: "reassure: {no_worker}\n" }
+      wait(1s)
+    }
+
+    process = start_worker()
+    expect outcomes() == [:excused(:away), :with_staff(:help), none, none]
+    expect numbers_rung() == "2 1" and not process.stderr().contains("confirmed")
+    expect pages() is [text] and text.contains("a (a), 1: the call came from their phone")
+  })
+}
+
 // ## Calling on time
 
 // Enrolls someone with no contacts, whose id and name are their number.
