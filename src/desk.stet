@@ -375,6 +375,13 @@ fn Desk.apply(edit self, request: Request, at: Moment, agency: Agency) {
     @members.get(person.id)?.next_day == Member.new(person, at, agency.local).next_day
   }
 
+  // Someone who's home after all is due today again. Nobody else's next day moves.
+  claim if request is :enroll(person) and (old @members).get(person.id) is some(was) {
+    is_due_again = comes_home_in_time(was, person, old @cases, at, agency.local)
+    @members.get(person.id) is some(member)
+      and member.next_day == was.next_day - if is_due_again { 1 } else { 0 }
+  }
+
   match request {
     :enroll(person) => {
       edit member = @members.get_or_insert_by(person.id, () => Member.new(person, at, agency.local))
@@ -397,6 +404,26 @@ fn Desk.apply(edit self, request: Request, at: Moment, agency: Agency) {
       }
     }
   }
+}
+
+// Today is the last day that had a case, and its latest was excused by an absence, which `person`
+// takes back before their hours end.
+spec fn comes_home_in_time(
+  was: Member,
+  person: Enrollment,
+  all: [Case],
+  at: Moment,
+  local: Zone,
+) -> Bool {
+  today = local.to_local(at).date
+  latest = all.last_where(case => case.person.id == person.id and case.schedule.day == today)
+    else return false
+
+  was.next_day == today.day_number() + 1
+    and latest.outcome is some(:excused(:away))
+    and was.person.is_absent_on(today)
+    and not person.is_absent_on(today)
+    and at < schedule.moment_on(local, today, person.hours.to)
 }
 
 fn Desk.update_cases(edit self, person: Enrollment, at: Moment) {

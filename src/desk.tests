@@ -84,6 +84,36 @@ test "a case that was opened by a wrong clock goes to staff when the clock is co
     == [:with_staff(:missed(through: march(19))), :with_staff(:clock_went_back), none]
 }
 
+type Change = leaves | is_home | withdraws | calls_in(calls.Key) | quarter_passes
+
+test "however plans change, nobody who's home in their hours is left excused, or is sought twice" (
+  changes: List<Change>,
+) {
+  var desk = desk_with([ada()]), now = at("09:00"), is_enrolled = true
+  for change in changes {
+    earlier = desk.outcomes()
+    may_get_case =
+      now < at("10:00") and (not is_enrolled or earlier.last() is some(some(:excused(_))))
+    match change {
+      :leaves => if is_enrolled { desk.ask(away(1, 1), now) }
+      :is_home => {
+        desk.ask(:enroll(ada()), now)
+        is_enrolled = true
+        expect desk.outcomes() == if may_get_case { earlier + [none] } else { copy earlier }
+      }
+      :withdraws => {
+        if is_enrolled { desk.ask(:withdraw(Withdrawal { id: "ada" }), now) }
+        is_enrolled = false
+      }
+      :calls_in(key) => _ = desk.ring_in(key, "100", now)
+      :quarter_passes => now = min(now + 15m, at("23:00"))
+    }
+
+    desk.review(now, utc())
+    expect change is :is_home or desk.cases.size == earlier.size
+  }
+}
+
 // ## Sharing the lines
 
 // Someone whose hours are from 09:00 to `until`, and who has the same contacts as Ada.
