@@ -3,8 +3,6 @@
 ## Open questions
 - Should a contact who was rung, and has since been dropped, still confirm by calling back with no id?
   Calls with no id were to be matched as before, but that would break rule 1, so today they can't.
-- Should someone be called if their absence is taken back after their hours have begun? Today that
-  day stays excused. They could get a second case, as after withdrawing and enrolling again.
 - Must help get through while the disk hangs? Today everything waits for the save, so a 9 isn't paged
   until the disk answers. The worker could give up on a slow save, as it does on one that fails.
 - Should later requests wait for a message that can't be read? Today they don't, and if it becomes
@@ -42,6 +40,9 @@
 - The phone lines and the staff are reached through two programs that the operator names.
 - Someone who enrolls after their hours is first called the next day.
 - Someone who withdraws and enrolls again within their hours gets a second case that day.
+- So does someone whose latest case today was excused by an absence, if that's taken back before their
+  hours end. Those are the hours in the enrollment that takes it back. The first case stays excused.
+  After their hours, or if that case is confirmed or with staff, no case is added.
 - A time that the clocks show twice is taken the first time, and one that they skip moves on with them.
   But a routine whose start is skipped begins when they jump.
 - Hours and routines can't cross midnight, and routines that leave no time on some weekday are refused.

@@ -70,6 +70,8 @@ system's for who called, and the clock's for the time.
   they were away. Missed days may share one. No request wipes out such a day, and only their own
   withdrawal takes someone off the list.
 - A case is only excused by that person's absence on its day, or their withdrawal before its deadline.
+- Taking back the absence that excused today's latest case, before the hours end, makes that person
+  due today again. No other request does, short of withdrawing and enrolling again.
 - A review leaves no case open past its deadline, and a drain never ends with one open. No case is
   dropped while it's open, on a line or owed a page, and nothing is taken out of a history. A closed
   case's outcome can only change to a request for help.
@@ -122,6 +124,7 @@ system's for who called, and the clock's for the time.
   given. It doesn't cover the wait really ending then, or the time to compute and to save. A slow
   save delays a page too.
 - Waking early for a message, a dialer's output, a signal or a clock that jumps forward.
+- That someone who's due again then gets just one more case.
 - Which weekday a date is, and hours and routines at times that the clocks skip. Otherwise a case is
   proved to open with its own day's hours, routines and deadline.
 - Splitting the dialer's output into lines, matching a program's output and exit to its call or page,

@@ -316,7 +316,7 @@ pub fn Desk.take_requests(edit self, batch: [Request], at: Moment, agency: Agenc
   spec caught_up = self
   for request in batch {
     invariant every id, was in caught_up.members {
-      withdraws(batch, id) or @members.get(id)?.next_day == was.next_day
+      withdraws(batch, id) or (@members.get(id) is some(member) and member.next_day <= was.next_day)
     }
 
     invariant caught_up.cases.size <= @cases.size
@@ -382,9 +382,22 @@ fn Desk.apply(edit self, request: Request, at: Moment, agency: Agency) {
       and member.next_day == was.next_day - if is_due_again { 1 } else { 0 }
   }
 
+  // No request has someone sought twice in a day, unless an absence excused their latest case.
+  claim every id, was in old @members {
+    if @members.get(id) is some(member) and member.next_day != was.next_day {
+      today = agency.local.to_local(at).date
+      member.next_day == today.day_number()
+        and member.next_day < was.next_day
+        and (old @cases).last_where(case => case.person.id == id and case.schedule.day == today)
+          is some(latest)
+        and latest.outcome is some(:excused(:away))
+    }
+  }
+
   match request {
     :enroll(person) => {
       edit member = @members.get_or_insert_by(person.id, () => Member.new(person, at, agency.local))
+      if is_home_after_all(member, person, @cases, at, agency.local) { member.next_day -= 1 }
       member.person = person
       member.known_since = at
       @update_cases(person, at)
@@ -424,6 +437,26 @@ spec fn comes_home_in_time(
     and was.person.is_absent_on(today)
     and not person.is_absent_on(today)
     and at < schedule.moment_on(local, today, person.hours.to)
+}
+
+fn is_home_after_all(
+  was: Member,
+  person: Enrollment,
+  all: [Case],
+  at: Moment,
+  local: Zone,
+) -> Bool {
+  claim result == comes_home_in_time(was, person, all, at, local)
+
+  today = date_at(at, local)
+  day = today.day_number()
+  was.next_day == day + 1  // A request that's read late doesn't bring back an earlier day.
+    and is_away(was.person, day)
+    and not is_away(person, day)
+    and at < schedule.moment_on(local, today, person.hours.to)
+    and all.last_where(case => case.person.id == person.id and case.schedule.day == today)
+      is some(latest)
+    and latest.outcome is some(:excused(:away))
 }
 
 fn Desk.update_cases(edit self, person: Enrollment, at: Moment) {

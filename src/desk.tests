@@ -84,6 +84,25 @@ test "a case that was opened by a wrong clock goes to staff when the clock is co
     == [:with_staff(:missed(through: march(19))), :with_staff(:clock_went_back), none]
 }
 
+test "a second case has the hours that came with it, but longer hours alone don't bring one" {
+  var desk = desk_with([ada()])
+  desk.ask(away(1, 1), at("09:05"))
+  was_too_late = each(false, true)
+  if was_too_late { desk.ask(:enroll(ada()), at("10:00")) }
+  desk.ask(:enroll(Enrollment { ..ada(), hours: hours("12:00", "13:00") }), at("10:05"))
+  expect desk.fill_lines(at("11:59")) == ""
+  expect desk.fill_lines(at("12:00")) == if was_too_late { "" } else { "1 Ada" }
+}
+
+test "taking back an absence adds no case if it's only read once the next day's has opened" {
+  var desk = desk_with([ada()])
+  desk.ask(away(1, 1), at("09:05"))
+  desk.review(at("09:00", 2), utc())
+  _ = desk.take_requests([:enroll(ada())], at("09:10"), utc())
+  desk.review(at("09:01", 2), utc())
+  expect desk.outcomes() == [:excused(:away), none]
+}
+
 type Change = leaves | is_home | withdraws | calls_in(calls.Key) | quarter_passes
 
 test "however plans change, nobody who's home in their hours is left excused, or is sought twice" (
