@@ -3,21 +3,12 @@
 ## Open questions
 - Should a contact who was rung, and has since been dropped, still confirm by calling back with no id?
   Calls with no id were to be matched as before, but that would break rule 1, so today they can't.
-- Must help get through while the disk hangs? Today everything waits for the save, so a 9 isn't paged
-  until the disk answers. The worker could give up on a slow save, as it does on one that fails.
-- Should later requests wait for a message that can't be read? Today they don't, and if it becomes
-  readable, it's applied after them. So an old withdrawal can undo a newer enrollment. Waiting would
-  hold up every request until staff dealt with that message.
-- Should the days of an outage share one case even if messages arrive during it? Today each message
-  opens the cases that were due by then, so with one a day, staff get a page for each person and day.
-- Should a case that ran out while no worker ran go to staff even if the person has since called in
-  well, or an absence for that day has come? Today that confirms or excuses it.
 
 ## Rules that must always hold
 1. Nobody is marked well unless a person pressed the key. An answering machine never counts, and nor
    does a call that was cut short, or a caller on a phone that's neither theirs nor a contact's.
 2. If I ask for help, staff are told at once, however busy the lines are, and whether or not anyone
-   reads what the worker or the pager prints.
+   reads what the worker or the pager prints. A hung disk is an exception (below).
 3. On each day that I'm due, I end up confirmed, excused or handed to staff with my history, even if
    the worker drains or crashes in the middle.
 4. A line carries one call at a time, and no number is rung on two lines at once.
@@ -78,7 +69,10 @@
   Their searches go on. If more requests come for that case before it's paged, their pages name them too.
 - Requests and incoming calls that arrive while no worker runs count as of when they were sent.
 - A case whose deadline passed while no worker ran goes to staff with no call, even if the person has
-  since withdrawn. Someone's earlier missed days share one case. The open questions have exceptions.
+  since withdrawn. But a call-in or an absence for that day that came in the meantime, however late,
+  confirms or excuses it.
+- Someone's earlier missed days share one case. Each message during an outage opens the cases that
+  were due by then, so it may split those days, and staff get a page for each part.
 - Days that the clock jumps over count as missed, as if no worker had run.
 - The worker notices within a second that the clock was set forward to a call, and within a minute
   that it was set back.
@@ -90,6 +84,9 @@
 - A drain gives up after a minute in which no page gets through. It prints the pages that are left,
   and exits with 1. The next run sends them.
 - If the disk fails or a message can't be read, staff are paged once, and the worker carries on.
+- While the disk hangs, everything waits for the save, including a page for help.
+- Later requests don't wait for a message that can't be read. If it becomes readable, it's applied
+  after them, so an old withdrawal can undo a newer enrollment.
 - The worker won't start on a saved state that it can't read.
 - The log has names and numbers, and is the only record of cases from before yesterday. It includes
   the dialer's standard error, and all that the pager prints.

@@ -140,5 +140,9 @@ system's for who called, and the clock's for the time.
 
 Checked at run time: a saved state that breaks the claims on a case or on the desk is refused.
 
+## Limits
+
+A hung disk holds up every page, even one for help, since the worker saves before it pages.
+
 With 10,000 people due at once, the worker used 34 MB, and paged a request for help in 30 ms. It
 saves all of its state at each change, so a drain that handed over 7,400 cases took a minute.

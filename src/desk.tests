@@ -77,6 +77,26 @@ test "a withdrawal doesn't excuse a missed day whose case an earlier request ope
   expect desk.outcomes() == [:with_staff(:out_of_time), :excused(:away)]
 }
 
+test "a message during an outage splits its missed days" {
+  var desk = desk_with([ada()], at("08:00"))
+  _ = desk.take_requests([], at("12:00", 2), utc())
+  desk.review(at("09:00", 5), utc())
+  expect desk.cases.map(case => case.schedule.day) == [march(1), march(2), march(3), march(5)]
+}
+
+test "a late call-in or absence settles a case that ran out while no worker ran" {
+  var desk = desk_with([ada()], at("08:00"))
+  calls_in = each(true, false)
+  if calls_in {
+    expect desk.ring_in(:well, "100", at("15:00"))
+  } else {
+    desk.ask(away(1, 1), at("15:00"))
+  }
+
+  desk.review(at("16:00"), utc())
+  expect desk.outcomes() == [if calls_in { :confirmed } else { :excused(:away) }]
+}
+
 test "a case that was opened by a wrong clock goes to staff when the clock is corrected" {
   var desk = desk_with([ada()], at("09:00", 20))
   desk.review(at("09:00"), utc())
