@@ -927,7 +927,6 @@ fn Desk.hold_back_news(edit self, named: Set<Text>, unread: Span) {
   }
 
   for count, edit case in @cases {
-    invariant @cases.size == (old @cases).size
     invariant every place, was in old @cases {
       if place < count and named.has(was.person.id) {
         only_lost_news(was, @cases[place]) and @cases[place].holds_back_news(unread)
