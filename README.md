@@ -82,7 +82,8 @@ system's for who called, and the clock's for the time.
   machine and then exited with 0 by itself, or if a caller said that all is well. A call that ends in
   any other way changes no outcome, and brings staff no good news.
 - Such a 1 does confirm an open case when the call ends, unless 9 was pressed too. If staff have the
-  case by then, they're owed the good news, unless a page for help has named the person during the call.
+  case by then, they're owed the good news, unless a page for help has named the person
+  during the call.
 - Once a case has a request for help, it only owes staff good news that a caller gave after that.
 - A request for help holds back good news on every case of each person who's listed for its page.
   What's unsent is withdrawn, unless a caller has given newer. Nothing more is owed for a call that was
@@ -129,6 +130,7 @@ system's for who called, and the clock's for the time.
   proved to open with its own day's hours, routines and deadline.
 - Splitting the dialer's output into lines, matching a program's output and exit to its call or page,
   the arguments that it's run with, and what the pages say.
+- Whom a request for help is listed as concerning, if it fits no case.
 - That a dialer which exits with 0 once it's told to hang up is reported as hung up.
 - When a call that a crash cut off is taken to have ended, which its retry is spaced from.
 - Stopping a pager whose good news was withdrawn, and telling which of two incoming calls is older if

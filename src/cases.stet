@@ -100,8 +100,10 @@ pub type Case {
     (old @unsent).has(:found_well) or not @unsent.has(:found_well)
   }
 
-  // A call that help has overtaken stays so until it ends.
-  claim every method except [end_call] { @is_call_overtaken or not (old @is_call_overtaken) }
+  // Only a request for help overtakes a call, which stays so until it ends.
+  claim every method except [end_call, hold_back_news] {
+    @is_call_overtaken == old @is_call_overtaken
+  }
 
   // Nobody drops off a page for help that's still owed.
   claim every method {
@@ -313,7 +315,7 @@ pub fn Case.hear(edit self, signal: Signal, now: Moment) {
 }
 
 pub fn Case.end_call(edit self, ending: Ending, now: Moment) {
-  claim @call is none
+  claim @call is none and not @is_call_overtaken
 
   // The call goes into the history once, and that's what the tries are counted from.
   claim old @call is some(call)
@@ -400,6 +402,7 @@ pub spec fn passed_on_news(was: Case, case: Case, at: Moment) -> Bool {
 pub fn Case.hold_back_news(edit self, unread: Span) {
   claim @holds_back_news(unread) and only_lost_news(old self, self)
   claim if @has_news_from(unread) { @unsent == old @unsent }
+  claim if @call is none { @is_call_overtaken == old @is_call_overtaken }
 
   if @call is not none { @is_call_overtaken = true }
   has_later_news = @history.any(entry => {

@@ -622,13 +622,15 @@ pub fn Desk.hear(edit self, line: Int, signal: Signal, now: Moment) {
     }
   }
 
-  // A 9 holds back older good news on all of that person's cases.
+  // A 9 holds back older good news on all the cases of those whom its page names.
   claim every was in old @cases {
     if signal is :help_key
         and was.call is some(call)
         and call.line == line
         and not call.signals.has(:help_key) {
-      @holds_back_news(was.person.id, Span { from: now, to: now })
+      every id: Text {
+        if is_named(id, was) { @holds_back_news(id, Span { from: now, to: now }) }
+      }
     }
   }
 
