@@ -64,9 +64,9 @@
 - Good news only counts from a number that's now that person's own or a contact's. With an id, that
   contact needn't have been rung. From any other number, or none, it's only logged. Someone who has
   withdrawn keeps their last numbers for this. Anyone may ask for help for anyone.
-- A request for help with an id goes on that id's case. Its page also names everyone else who was then
-  enrolled at the calling number, with their contacts, and says that the call came from their phone.
-  Their searches go on. If more requests come for that case before it's paged, their pages name them too.
+- If a request for help gives an id, its page also names everyone else who was then enrolled at the
+  calling number, with their contacts, and says that the call came from their phone. Their searches go
+  on. If more requests come for the same case before it's paged, those pages name them too.
 - Requests and incoming calls that arrive while no worker runs count as of when they were sent.
 - A case whose deadline passed while no worker ran goes to staff with no call, even if the person has
   since withdrawn. But a call-in or an absence for that day that came in the meantime, however late,

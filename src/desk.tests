@@ -566,10 +566,11 @@ test "staff are owed a caller's good news, but never any that's older than a pag
       :pages_get_through => for page in desk.pages() { desk.mark_paged(page, now) }
     }
 
+    is_request = happening is :asks_for_help(_, _) | :presses_9(_)
     new_help = desk.texts_of(:help).filter(text => text.contains(zone.format("%b %-d %T", now)))
     good_news = desk.texts_of(:found_well)
     for who in Who.all {
-      if new_help.any(text => text.contains("({who})")) { named[who.name] = now }
+      if is_request and new_help.any(text => text.contains("({who})")) { named[who.name] = now }
       if named.get(who.name) is some(asked) and good_news.any(text => text.contains("({who})")) {
         expect heard_well[who.name] >= asked
       }
