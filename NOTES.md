@@ -1,8 +1,10 @@
 # Notes
 
 ## Open questions
-- Should a contact who was rung, and has since been dropped, still confirm by calling back with no id?
-  Calls with no id were to be matched as before, but that would break rule 1, so today they can't.
+- Should a page leave out its number while the state can't be saved? Today it has it, since rule 2
+  sends the page anyway. If the worker then crashes before a save succeeds, that number may be reused.
+- The shared reminder is to say whether `found_well` was paged, but rule 9 forbids older good news. So
+  once a later page for help names the person, their line says "no good news". Is that what staff want?
 
 ## Rules that must always hold
 1. Nobody is marked well unless a person pressed the key. An answering machine never counts, and nor
@@ -19,6 +21,10 @@
    closely calls come due together. The call starts within a second.
 8. I get every retry that fits my hours and routines and has a free line, and none comes early.
 9. Once a page for help names me, staff never get older good news about me.
+10. Once I'm handed to staff or ask for help, I stay on their list, and a running worker keeps
+    reminding them, until one of them closes it by name after my latest request. No crash, drain or new
+    day loses that.
+11. No reminder ever delays another kind of page, even if the pager hangs on every reminder.
 
 ## Other rules
 - A contact may confirm that someone is well, by pressing 1. The history says who did.
@@ -64,6 +70,7 @@
 - Good news only counts from a number that's now that person's own or a contact's. With an id, that
   contact needn't have been rung. From any other number, or none, it's only logged. Someone who has
   withdrawn keeps their last numbers for this. Anyone may ask for help for anyone.
+- A contact who has been dropped can't confirm, even if they were rung.
 - If a request for help gives an id, its page also names everyone else who was then enrolled at the
   calling number, with their contacts, and says that the call came from their phone. Their searches go
   on. If more requests come for the same case before it's paged, those pages name them too.
@@ -88,7 +95,29 @@
 - Later requests don't wait for a message that can't be read. If it becomes readable, it's applied
   after them, so an old withdrawal can undo a newer enrollment.
 - The worker won't start on a saved state that it can't read.
-- The log has names and numbers, and is the only record of cases from before yesterday. It includes
-  the dialer's standard error, and all that the pager prints.
+- The log has names and numbers, and is the only record of cases from before yesterday, once `status`
+  no longer lists them. It includes the dialer's standard error, and all that the pager prints.
 - If nobody reads the log, up to 16 MB waits in memory. Beyond that it's lost, and staff are paged. An
   exit waits 5 seconds for the reader.
+
+### Follow-ups
+- Follow-ups are numbered together with the other cases and pages, so their numbers have gaps.
+- Good news, an absence, a withdrawal or the next day's case neither closes a follow-up nor stops its
+  reminders. A close changes no outcome, and neither it nor a take withdraws any page but a reminder.
+- A new request for help on its case makes a follow-up waiting again, under the same number. A take or
+  close that was sent before that request, or at the same instant, only goes in the history.
+- A call is never matched to a case that's only kept for its follow-up. A request for help after a
+  case's own day is a new follow-up.
+- `status` shows what the worker last saved, so a take or a close appears once a worker has read it.
+  Until then another is accepted. Both go in the history, and a take doesn't undo a close.
+- The wait for a reminder starts when a page about the latest request gets through. Until then the page
+  itself is retried, and there's only a reminder if a take runs out.
+- Up to 32 reminders for help are sent at once, the longest overdue first, and the shared one beside
+  them. They don't count among the pages not yet sent.
+- A reminder for help that's being sent is stopped by a take, a close or a new request. The shared one
+  is only stopped if nobody's left overdue, or if a request for help overtakes good news in it.
+- A reminder has the person's latest details, and a history in it still has any older good news, dated.
+- If the clock is set back, the waits for reminders start again. A take or a close still covers each
+  request that `status` showed when it was sent.
+- Cases that were with staff before the upgrade start as waiting, timed from their latest page. Their
+  reminders can't name the others on a page for help that had already been sent.
