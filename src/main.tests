@@ -178,7 +178,7 @@ test "a case that nobody confirms goes to staff with its history" {
     _ = start_worker("--tries 1")
     wait(5m)
     expect pages() is [text] and text == """
-      UNRESOLVED: Ada (ada), 100, due 2027-03-01
+      UNRESOLVED: Ada (ada), 100, due 2027-03-01, #1
         contacts: Cy 101, Di 102
         Mar 1 09:00:00 called Ada 100: no answer
         Mar 1 09:00:30 called Cy 101: a machine answered, 1 was pressed
@@ -289,7 +289,9 @@ test "a request for help that fits no case is in the log, and so is its page" {
     wait(5s)
     expect process.stderr().lines() is [asked, paged]
       and asked.ends_with(" 1 called in to ask for help, which fits no case")
-      and paged.ends_with(" paged staff: HELP NEEDED: 1 called in to ask for help, Mar 1 09:00:01")
+      and paged.ends_with(
+        " paged staff: HELP NEEDED: 1 called in to ask for help, Mar 1 09:00:01, #1"
+      )
   })
 }
 
@@ -389,7 +391,7 @@ test "a page for help names both the person whose id was given and the one whose
     wait(5s)
     expect outcomes() == [none, :with_staff(:help), none]
     expect pages() is [text] and text == """
-      HELP NEEDED: b (b), 2, due 2027-03-01
+      HELP NEEDED: b (b), 2, due 2027-03-01, #2
         contacts: c9 9
         may concern a (a), 1: the call came from their phone
           contacts: c8 8

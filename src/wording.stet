@@ -58,7 +58,7 @@ fn alert_text(alert: Alert, local: Zone) -> Text {
   when = time_text(alert.at, local)
   match alert.subject {
     :help(call, people) => {
-      var text = "{incoming_text(call)}, {when}\n"
+      var text = "{incoming_text(call)}, {when}, #{alert.number}\n"
       for person in people {
         text.add(concern_text(person, call.may_be_mistyped_by(person)))
       }
@@ -87,7 +87,9 @@ fn case_text(case: Case, local: Zone, phone_owners: [Enrollment] = []) -> Text {
   if case.call is some(call) { lines.push((call.started, call_text(call, none))) }
   lines.sort_by(line => line.0)
 
-  var text = "{person_text(case.person)}, due {case.schedule.day}\n{contacts_text(case.person)}"
+  var text = "{person_text(case.person)}, due {case.schedule.day}"
+  if case.outcome is some(:with_staff(_)) { text.add(", #{case.number}") }
+  text.add("\n{contacts_text(case.person)}")
   for owner in phone_owners { text.add(concern_text(owner, owns_phone: true)) }
   for (moment, line) in lines { text.add("  {time_text(moment, local)} {line}\n") }
   text

@@ -15,7 +15,7 @@ test "a page has the person, their contacts and the whole history" {
   for signal in [Signal.human, :help_key] { state.hear(1, signal, at("09:13")) }
 
   expect page_text(state, state.pages()[0], agency.local) == """
-    HELP NEEDED: Ada (ada), 100, due 2027-03-01
+    HELP NEEDED: Ada (ada), 100, due 2027-03-01, #1
       contacts: Cy 101, Di 102
       Mar 1 09:00:00 called Ada 100: a machine answered, 1 was pressed, the worker hung up
       Mar 1 09:12:00 called Ada 100: a person answered, 9 was pressed, still on the line
@@ -39,7 +39,7 @@ test "each page gives the reason that its case went to staff, and good news that
     and missed.ends_with("no worker was running, and no calls were made through 2027-03-02\n")
     and late.starts_with("UNRESOLVED: Ada (ada), 100, due 2027-03-03")
     and late.contains("Mar 3 11:00:00 handed to staff: time ran out\n")
-    and found.starts_with("FOUND WELL: Ada (ada), 100, due 2027-03-03")
+    and found.starts_with("FOUND WELL: Ada (ada), 100, due 2027-03-03, #2\n")
     and found.ends_with("100 called in to say that all is well\n")
     and early.ends_with("handed to staff: the clock was set back to an earlier day\n")
 }
@@ -54,7 +54,7 @@ test "a request for help that fits no case lists the people that it may concern"
     agency,
   )
   expect page_text(state, state.pages()[0], agency.local) == """
-    HELP NEEDED: 101 called in about x y to ask for help, Mar 1 03:00:00
+    HELP NEEDED: 101 called in about x y to ask for help, Mar 1 03:00:00, #1
       may concern Ada (ada), 100
         contacts: Cy 101, Di 102
 
