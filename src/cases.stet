@@ -161,6 +161,8 @@ pub fn Case.new(number: Int, take person: Enrollment, take day_schedule: Schedul
 
 pub fn Case.is_open(self) -> Bool { @outcome is none }
 
+pub fn Case.is_with_staff(self) -> Bool { @outcome is some(:with_staff(_)) }
+
 pub fn Case.is_finished(self) -> Bool { not @is_open() and @call is none and @unsent.is_empty() }
 
 // New numbers and contacts are used at once. The case keeps the schedule that it was opened with.

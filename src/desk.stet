@@ -7,6 +7,7 @@ import ./calls { Call, Callee, Ending, IncomingCall, Signal }
 import ./cases {
   Case, Reason, Topic, is_persons_one, only_lost_news, passed_on_news, took_good_news,
 }
+import ./follow_ups { FollowUps }
 import ./requests { Enrollment, Request }
 import ./roster { Member, date_at, is_away }
 import ./schedule { Policy, Span, add_days }
@@ -20,6 +21,7 @@ pub type Desk {
   pub readonly alerts: List<Alert> = [],  // those that haven't been sent yet
   last_number: Int = 0,                   // Cases and alerts are numbered together.
   help_asked: Map<Text, Moment> = Map(),  // by id, the latest request whose page names them
+  pub readonly follow_ups: FollowUps = FollowUps.new(),
 }
   // A line carries one call at a time, and no number is rung on two lines at once.
   // allow(slow-guard): The inner loop only runs for the few cases that are on a line.
@@ -147,6 +149,7 @@ pub fn Desk.review(edit self, now: Moment, agency: Agency) {
   // Recovering only moves a member who had no day due.
   prove has_due_cases(old @members, @cases, now, agency.local)
   @review_cases(now, today, agency.policy)
+  @follow_ups.open_cases(@cases)
 }
 
 fn Desk.recover_from_wrong_clock(edit self, now: Moment, today: Date) {
@@ -275,7 +278,15 @@ fn Desk.forget_old_cases(edit self, today: Date) {
   }
 
   yesterday = add_days(today, -1)
-  @cases.retain(case => not case.is_finished() or yesterday <= case.schedule.day <= today)
+  for case in @cases {
+    if case.is_with_staff() and is_old(case, yesterday, today) { @follow_ups.keep(case) }
+  }
+
+  @cases.retain(case => not is_old(case, yesterday, today))
+}
+
+fn is_old(case: Case, yesterday: Date, today: Date) -> Bool {
+  case.is_finished() and not (yesterday <= case.schedule.day <= today)
 }
 
 // A request is kept while good news from before it could still go on a case, unless a wrong clock
@@ -648,6 +659,7 @@ pub fn Desk.hear(edit self, line: Int, signal: Signal, now: Moment) {
   @cases[place].hear(signal, now)
   if signal is :help_key and not is_repeat {
     @hold_back_news(named_for_help(@cases[place]), Span { from: now, to: now })
+    @follow_ups.ask_for_help(@cases[place])
   }
 }
 
@@ -862,6 +874,7 @@ fn Desk.apply_incoming(
   if call.key is :help {
     named = @name_on_page(call, at, meant)
     @hold_back_news(named, Span { from: at, to: now })
+    if meant is some(place) { @follow_ups.ask_for_help(@cases[place]) }
   }
 
   meant is not none
@@ -895,6 +908,7 @@ fn Desk.name_on_page(edit self, call: IncomingCall, at: Moment, meant: Size?) ->
   var named = Set<Text>.of(people.map(person => person.id))
   if call.person is some(given) { named.add(given) }
   @add_alert(:help(call, may_concern: people), at)
+  @follow_ups.open_request(@last_number, follow_ups.Request { call, at }, people)
   named
 }
 
@@ -1067,6 +1081,8 @@ pub fn Desk.drain(edit self, now: Moment) {
   for edit case in @cases {
     if case.call is none { case.hand_to_staff(:drained, now) }
   }
+
+  @follow_ups.open_cases(@cases)
 }
 
 // ## Paging staff
@@ -1122,4 +1138,26 @@ pub fn Desk.mark_paged(edit self, page: Page, now: Moment) {
   if edit @cases.first_where(case => case.number == page.number) is some(case) {
     case.mark_paged(page.topic, now)
   }
+}
+
+// ## Following up
+
+// A state that was saved before there were follow-ups has none, though staff have its cases.
+pub fn Desk.open_missing_follow_ups(edit self) {
+  @follow_ups.open_cases(@cases)
+  for alert in @alerts {
+    if alert.subject is :help(call, people) {
+      @follow_ups.open_request(alert.number, follow_ups.Request { call, at: alert.at }, people)
+    }
+  }
+}
+
+pub fn Desk.case_numbered(self, number: Int) -> read Case? {
+  case = try @cases.get(@cases.partition_point(case => case.number < number))
+  if case.number == number { case } else { none }
+}
+
+// An old case isn't told when its person enrolls again.
+pub fn Desk.latest_details(self, person: Enrollment) -> Enrollment {
+  @members.get(person.id)?.person else person
 }

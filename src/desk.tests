@@ -341,6 +341,23 @@ test "a case is kept until its page has been sent, however old it is" {
   expect desk.cases.is_empty()
 }
 
+test "a case that's only kept for its follow-up doesn't put a contact's call in doubt" {
+  var desk = desk_with([neighbor("Bo", "200", "09:01")])
+  for _ in 0..3 {
+    _ = desk.fill_lines(at("09:00:59"))
+    desk.end_call(1, :finished, at("09:00:59"))
+  }
+
+  desk.ask(:withdraw(Withdrawal { id: "Bo" }), at("12:00"))
+  desk.mark_paged(desk.pages()[0], at("12:00"))
+  desk.ask(:enroll(neighbor("Eve", "300", "09:01")), at("08:00", 3))
+  expect desk.fill_lines(at("09:00", 3)) == "1 Eve"
+  desk.end_call(1, :finished, at("09:01", 3))
+  expect desk.fill_lines(at("09:01", 3)) == "1 Cy" and desk.ring_in(:well, "101", at("09:01", 3))
+  expect desk.outcomes() == [:confirmed]
+  expect desk.follow_ups.all[1].subject is :old_case(case) and case.has_called_contact("101")
+}
+
 // ## Good news and help
 
 fn Desk.owes_good_news(self) -> Bool { @pages().any(page => page.topic is :found_well) }

@@ -36,7 +36,7 @@ type Command =
   | run(folder: cli.File, Run)            // make the calls
   | send(folder: cli.File, Send)          // pass on requests, one line of JSON for each
   | incoming(folder: cli.File, Incoming)  // pass on a call that has come in
-  | status(folder: cli.File)              // show today's and yesterday's cases
+  | status(folder: cli.File)              // show the follow-ups, and the cases since yesterday
 
 data Run {
   dialer: cli.Setting,           // the program that places one call
@@ -107,9 +107,8 @@ fn status(top: Path) -> u8 {
   if not io.exists("{top}/inbox") { return report(1, "{top.display()} isn't a worker's folder") }
   local = zone.local(system.time_zone())
   worker_is = if Inbox.open(top).has_listener() { "running" } else { "not running" }
-  io.write_stdout(
-    "The worker is {worker_is}.\n{wording.status_text(Store.new(top).load().desk, local)}"
-  )
+  text = wording.status_text(Store.new(top).load().desk, Clock.now(), local)
+  io.write_stdout("The worker is {worker_is}.\n{text}")
   0
 }
 

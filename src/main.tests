@@ -1,6 +1,7 @@
 // These tests run the real main on a simulated machine. Each begins on Monday 2027-03-01, just
 // after 09:00 UTC.
 import bytes
+import codec
 import exec { Script, ScriptStep }
 import json
 import sim
@@ -938,6 +939,7 @@ test "status shows each case, whether or not the worker is running" {
       Cases since yesterday: 0 with staff, 1 open, 0 confirmed, 1 excused
       Calls in progress: 1
       Pages not yet sent: 0
+      Follow-ups: 0 waiting, 0 taken, 0 closed
 
       [open] Bo (Bo), 200, due 2027-03-01
         contacts: Cy 101, Di 102
@@ -950,6 +952,87 @@ test "status shows each case, whether or not the worker is running" {
       """
     process.signal(:kill)
     expect run_command("status desk").stdout.starts_with("The worker is not running.")
+  })
+}
+
+// ## Follow-ups
+
+fn status_lines() -> List<Text> {
+  run_command("status desk").stdout.lines().map(line => copy line)
+}
+
+fn entries() -> List<Text> { status_lines().filter(line => line.starts_with("[")) }
+
+test "status counts the follow-ups, and lists them first, with requests for help before the rest" {
+  with_machine(() => {
+    post([with_absence(all_day("a", "1")), all_day("b", "2"), all_day("c", "3")].join("\n"))
+    expect run_command("status desk").stdout == """
+      The worker is not running.
+      Cases since yesterday: 0 with staff, 0 open, 0 confirmed, 0 excused
+      Calls in progress: 0
+      Pages not yet sent: 0
+      Follow-ups: 0 waiting, 0 taken, 0 closed
+
+      """
+    _ = start_worker("--tries 1")
+    for from in [7, 3] { _ = run_command("incoming desk --key help --from {from}") }
+    wait(1m)
+    expect status_lines()[1]
+      == "Cases since yesterday: 2 with staff, 0 open, 0 confirmed, 1 excused"
+    expect status_lines()[4] == "Follow-ups: 3 waiting, 0 taken, 0 closed"
+    expect entries() == [
+      "[waiting] c (c), 3, due 2027-03-01, #3",
+      "[waiting] 7 called in to ask for help, Mar 1 09:00:01, #4",
+      "[waiting] b (b), 2, due 2027-03-01, #2",
+      "[excused] a (a), 1, due 2027-03-01",
+    ]
+  })
+}
+
+test "an old follow-up is listed with the latest details, but isn't a case since yesterday" {
+  with_machine(() => {
+    post(all_day("a", "1"))
+    process = start_worker("--tries 1")
+    wait(1m)
+    post(with_absence(all_day("a", "1")))
+    is_running = each(true, false)
+    if not is_running { process.signal(:kill) }
+    for _ in 0..2 {
+      move_clock(24h)
+      wait(2s)
+    }
+
+    post(with_absence(all_day("a", "5")))
+    wait(1s)
+    expect status_lines()[1].contains(": 0 with staff")
+    expect entries()[0] == "[waiting] a (a), {if is_running { 5 } else { 1 }}, due 2027-03-01, #1"
+  })
+}
+
+// The last build without follow-ups saved this. Staff were paged at 11:08:21 on 8 January 2027, for
+// help for a and about b. A page for help from the number 7 is still unsent.
+const older_state = """
+  gruHUOGFfxDyf1iK/qS6swNkQWGDF2Fm1A3xh8sF3zDYXZlmLHbWiWL1gmEKuBUboHElBQBBYUFhQTFgYGAZW1EebBRX
+  +YxkBkFigxdhZtQN8YfLBd8w2F2ZZix21oli9YJhCrgVG6BxJQUAQWJBYkEyYGBgGVtRHmwUV/mMZAZiQWEehzhX+Yxk
+  BqIJIwlYNxdh6mV2awiBb4xOmK7LYOCHywXfMNhdmWYsdtaJYvWCYQq4FRugcSUFAEFhQWFBMWBgYITLBYlLssVi9YJh
+  CrgVHgCZW72XZAYeAMAXo4NkBh4APe+TmGQGGVpRYAHBnBnAi5sAYKMCry6tQsEru8GcGcCLmx6HOFf5jGQGwjCPhPwB
+  yE2jiMfbAWHApF6D3zDmPZlmQWHAF2FBMR4vKFf5jGQGwELbHow4V/mMZAbBphLAi5sev0pX+YxkBmDgh8sF3zDYXZlm
+  LHbWiWL1gmEKuBUboHElBQBBYkFiQTJgYGCEywWJS7LFYvWCYQq4FR4AmVu9l2QGHgDAF6ODZAYeAD3vk5hkBhlaUWAC
+  wZwZwCQ7AGCjAq8urULCMI+E/AHITaOIx9sCYIPfMOY9mWZBYsAXYUEyHi8oV/mMZAbAQtseIEFX+YxkBsEru8GcGcAk
+  Ox5CQVf5jGQGwaYSwHvuHqpUV/mMZAahA61CdmtTdx51cGb5jGQGA8KLm4O4FRdheaBBN+DAi5tgYA==
+  """
+
+fn restore_older_state() {
+  post("")
+  write_file("desk/state", codec.from_base64(older_state) else panic("it's base64"))
+  move_clock(samples.at("11:08:21") - 24h * 52 - samples.at("09:00"))
+}
+
+test "what staff had before the upgrade starts as waiting" {
+  with_machine(() => {
+    restore_older_state()
+    expect status_lines()[1].contains(": 2 with staff")
+    expect status_lines()[4] == "Follow-ups: 3 waiting, 0 taken, 0 closed"
   })
 }
 

@@ -18,7 +18,9 @@ pub fn Store.load(self) -> State {
     return State { desk: Desk.new() }
   }
 
-  bytes.try_decode<State>(saved) else fail io.error(@file, :invalid)
+  var state = bytes.try_decode<State>(saved) else fail io.error(@file, :invalid)
+  state.desk.open_missing_follow_ups()
+  state
 }
 
 pub fn Store.save_if_changed(edit self, state: State) {

@@ -4,7 +4,10 @@ import zone { Zone }
 import ./calls { Call, Ending, IncomingCall }
 import ./cases { Case, Event, Outcome, Reason, Topic }
 import ./desk { Alert, Desk, Page }
+import ./follow_ups { Request }
 import ./requests { Enrollment }
+import ./roster { date_at }
+import ./schedule { add_days }
 
 // The first line can stand alone, as the subject of a message.
 pub fn page_text(state: Desk, page: Page, local: Zone) -> Text {
@@ -12,10 +15,9 @@ pub fn page_text(state: Desk, page: Page, local: Zone) -> Text {
     return "{headline(page.topic)}: {alert_text(alert, local)}"
   }
 
-  case = state.cases.first_where(case => case.number == page.number)
-    else panic("a case is kept until its pages are sent")
+  case = case_of(state, page.number)
   others = if page.topic is :help { case.phone_owners[..] } else { [] }
-  "{headline(page.topic)}: {case_text(case, local, others)}"
+  "{headline(page.topic)}: {case_text(case, case.person, local, others)}"
 }
 
 table headline(topic: Topic) -> Str {
@@ -25,19 +27,53 @@ table headline(topic: Topic) -> Str {
   :worker     => "WORKER"
 }
 
-// Counts the cases, and then lists them, with those that need attention first.
-pub fn status_text(state: Desk, local: Zone) -> Text {
+// Counts the cases and the follow-ups, and then lists them, with those that need attention first.
+pub fn status_text(state: Desk, now: Moment, local: Zone) -> Text {
+  yesterday = add_days(date_at(now, local), -1)
   counts = Standing.all.map(standing => {
-    "{state.cases.count(case => standing_of(case.outcome) == standing)} {standing.label}"
+    count = state.cases.count(case => {
+      standing_of(case.outcome) == standing
+        and not (case.is_with_staff() and case.schedule.day < yesterday)
+    })
+
+    "{count} {standing.label}"
+  })
+
+  listed = state.follow_ups.all
+    .map((number, follow_up) => (follow_up.standing(), follow_up.is_help, number))
+    .sorted_by(((standing, is_help, number)) => (Int(standing), not is_help, number))
+  listed_counts = follow_ups.Standing.all.map(standing => {
+    "{listed.count(entry => entry.0 == standing)} {standing}"
   })
 
   var text = "Cases since yesterday: {counts.join(", ")}\n"
   text.add("Calls in progress: {state.calls().size}\nPages not yet sent: {state.pages().size}\n")
+  text.add("Follow-ups: {listed_counts.join(", ")}\n")
+  for (standing, _, number) in listed {
+    text.add("\n[{standing}] {follow_up_text(state, number, local)}")
+  }
+
   for case in state.cases.sorted_by(case => Int(standing_of(case.outcome))) {
-    text.add("\n[{standing_of(case.outcome).label}] {case_text(case, local)}")
+    if case.is_with_staff() { continue }
+    text.add("\n[{standing_of(case.outcome).label}] {case_text(case, case.person, local)}")
   }
 
   text
+}
+
+fn follow_up_text(state: Desk, number: Int, local: Zone) -> Text {
+  follow_up = state.follow_ups.all[number]
+  if follow_up.subject is :request(request) {
+    return request_text(number, request, follow_up.named, local)
+  }
+
+  case = case_of(state, number)
+  case_text(case, state.latest_details(case.person), local, follow_up.named)
+}
+
+fn case_of(state: Desk, number: Int) -> read Case {
+  if state.follow_ups.all.get(number)?.subject is some(:old_case(case)) { return case }
+  state.case_numbered(number) else panic("a case is kept for its pages and its follow-up")
 }
 
 table Standing | label: Str {
@@ -57,14 +93,7 @@ table standing_of(outcome: Outcome?) -> Standing {
 fn alert_text(alert: Alert, local: Zone) -> Text {
   when = time_text(alert.at, local)
   match alert.subject {
-    :help(call, people) => {
-      var text = "{incoming_text(call)}, {when}, #{alert.number}\n"
-      for person in people {
-        text.add(concern_text(person, call.may_be_mistyped_by(person)))
-      }
-
-      text
-    }
+    :help(call, people) => request_text(alert.number, Request { call, at: alert.at }, people, local)
     :trouble(message) => "{one_line(message)}, {when}\n"
     :stopping(people) => {
       var text = "stopping, so there are no more calls until it's started again, {when}\n"
@@ -78,7 +107,16 @@ fn alert_text(alert: Alert, local: Zone) -> Text {
   }
 }
 
-fn case_text(case: Case, local: Zone, phone_owners: [Enrollment] = []) -> Text {
+fn request_text(number: Int, request: Request, people: [Enrollment], local: Zone) -> Text {
+  var text = "{incoming_text(request.call)}, {time_text(request.at, local)}, #{number}\n"
+  for person in people {
+    text.add(concern_text(person, request.call.may_be_mistyped_by(person)))
+  }
+
+  text
+}
+
+fn case_text(case: Case, person: Enrollment, local: Zone, phone_owners: [Enrollment] = []) -> Text {
   // A call is recorded when it ends, but is shown where it began.
   var lines = case.history.map(entry => {
     (if entry.event is :called(call, _) { call.started } else { entry.at }, event_text(entry.event))
@@ -87,9 +125,9 @@ fn case_text(case: Case, local: Zone, phone_owners: [Enrollment] = []) -> Text {
   if case.call is some(call) { lines.push((call.started, call_text(call, none))) }
   lines.sort_by(line => line.0)
 
-  var text = "{person_text(case.person)}, due {case.schedule.day}"
-  if case.outcome is some(:with_staff(_)) { text.add(", #{case.number}") }
-  text.add("\n{contacts_text(case.person)}")
+  var text = "{person_text(person)}, due {case.schedule.day}"
+  if case.is_with_staff() { text.add(", #{case.number}") }
+  text.add("\n{contacts_text(person)}")
   for owner in phone_owners { text.add(concern_text(owner, owns_phone: true)) }
   for (moment, line) in lines { text.add("  {time_text(moment, local)} {line}\n") }
   text

@@ -1,6 +1,5 @@
 import ./calls { Signal }
 import ./desk { Agency }
-import ./requests { Request }
 import ./samples { ada, at }
 
 test "a page has the person, their contacts and the whole history" {
@@ -84,7 +83,11 @@ test "whatever ids callers give, a page for help leads staff to each phone that 
   agency = Agency { local: Zone.new_utc(), lines: 1 }
   people = List.filled_by(neighbors.size, id => neighbors[id].enrollment(id))
   var state = Desk.new()
-  _ = state.take_requests(people.map(person => Request.enroll(person)), at("08:00"), agency)
+  _ = state.take_requests(
+    people.map(person => requests.Request.enroll(person)),
+    at("08:00"),
+    agency,
+  )
   asked = callers.map(((from, id)) => IncomingCall { key: :help, from: "{from}", person: "{id}" })
   for call in asked { _ = state.take_incoming(call, at("10:00"), agency) }
 
