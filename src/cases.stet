@@ -163,6 +163,10 @@ pub fn Case.is_open(self) -> Bool { @outcome is none }
 
 pub fn Case.is_with_staff(self) -> Bool { @outcome is some(:with_staff(_)) }
 
+pub fn Case.times_handed_over(self) -> List<Moment> {
+  @history.filter(entry => entry.event is :closed(:with_staff(_))).map(entry => entry.at)
+}
+
 pub fn Case.is_finished(self) -> Bool { not @is_open() and @call is none and @unsent.is_empty() }
 
 // New numbers and contacts are used at once. The case keeps the schedule that it was opened with.

@@ -7,7 +7,7 @@ import ./calls { Call, Callee, Ending, IncomingCall, Signal }
 import ./cases {
   Case, Reason, Topic, is_persons_one, only_lost_news, passed_on_news, took_good_news,
 }
-import ./follow_ups { FollowUps }
+import ./follow_ups { Action, FollowUps }
 import ./requests { Enrollment, Request }
 import ./roster { Member, date_at, is_away }
 import ./schedule { Policy, Span, add_days }
@@ -150,6 +150,7 @@ pub fn Desk.review(edit self, now: Moment, agency: Agency) {
   prove has_due_cases(old @members, @cases, now, agency.local)
   @review_cases(now, today, agency.policy)
   @follow_ups.open_cases(@cases)
+  @follow_ups.forget_closed(today, agency.local)
 }
 
 fn Desk.recover_from_wrong_clock(edit self, now: Moment, today: Date) {
@@ -658,8 +659,9 @@ pub fn Desk.hear(edit self, line: Int, signal: Signal, now: Moment) {
   is_repeat = @cases[place].call is some(call) and call.signals.has(signal)
   @cases[place].hear(signal, now)
   if signal is :help_key and not is_repeat {
-    @hold_back_news(named_for_help(@cases[place]), Span { from: now, to: now })
-    @follow_ups.ask_for_help(@cases[place])
+    unread = Span { from: now, to: now }
+    @hold_back_news(named_for_help(@cases[place]), unread)
+    @follow_ups.ask_for_help(@cases[place], unread)
   }
 }
 
@@ -873,8 +875,9 @@ fn Desk.apply_incoming(
 
   if call.key is :help {
     named = @name_on_page(call, at, meant)
-    @hold_back_news(named, Span { from: at, to: now })
-    if meant is some(place) { @follow_ups.ask_for_help(@cases[place]) }
+    unread = Span { from: at, to: now }
+    @hold_back_news(named, unread)
+    if meant is some(place) { @follow_ups.ask_for_help(@cases[place], unread) }
   }
 
   meant is not none
@@ -908,7 +911,7 @@ fn Desk.name_on_page(edit self, call: IncomingCall, at: Moment, meant: Size?) ->
   var named = Set<Text>.of(people.map(person => person.id))
   if call.person is some(given) { named.add(given) }
   @add_alert(:help(call, may_concern: people), at)
-  @follow_ups.open_request(@last_number, follow_ups.Request { call, at }, people)
+  @follow_ups.open_request(@last_number, call, at, people)
   named
 }
 
@@ -1138,6 +1141,8 @@ pub fn Desk.mark_paged(edit self, page: Page, now: Moment) {
   if edit @cases.first_where(case => case.number == page.number) is some(case) {
     case.mark_paged(page.topic, now)
   }
+
+  @follow_ups.mark_paged(page.number, now)
 }
 
 // ## Following up
@@ -1147,9 +1152,14 @@ pub fn Desk.open_missing_follow_ups(edit self) {
   @follow_ups.open_cases(@cases)
   for alert in @alerts {
     if alert.subject is :help(call, people) {
-      @follow_ups.open_request(alert.number, follow_ups.Request { call, at: alert.at }, people)
+      @follow_ups.open_request(alert.number, call, alert.at, people)
     }
   }
+}
+
+// Applies a take or a close as of when it was sent. Returns false if there's no such follow-up.
+pub fn Desk.take_action(edit self, action: Action, sent: Moment, now: Moment) -> Bool {
+  @follow_ups.record(action, sent, now)
 }
 
 pub fn Desk.case_numbered(self, number: Int) -> read Case? {

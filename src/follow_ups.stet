@@ -1,16 +1,29 @@
 // What staff have to deal with: each case that they were handed, and each request for help that
 // fits no case. A follow-up has the number of its case or its alert.
 import bytes { Bytes }
+import time { Date }
+import zone { Zone }
 import ./calls { IncomingCall }
 import ./cases { Case }
-import ./requests { Enrollment }
+import ./requests { Enrollment, Name }
+import ./roster { date_at }
+import ./schedule { Span }
 
 pub type Subject =
-  | case            // which the desk still has
+  | case(id: Text)  // which the desk still has
   | old_case(Case)  // which it has forgotten, so that no call can be matched to it
   | request(Request)
 
-pub data Request { call: IncomingCall, at: Moment }
+pub data Request { call: IncomingCall, at: Moment, paged: Moment? = none }
+
+pub type Note = Name
+pub type Deed = took | closed(Note)
+
+// A take or a close. `requests_seen` is the follow-up's `requests` in the saved state when it was
+// sent. It covers those, whatever the clock has done since.
+pub data Action { number: Int, by: Name, deed: Deed, requests_seen: Int }
+
+pub data Entry { at: Moment, by: Name, deed: Deed }
 
 pub type Standing = waiting | taken | closed
 
@@ -18,24 +31,67 @@ pub type FollowUp {
   pub readonly subject: Subject,
   pub readonly is_help: Bool,
   pub readonly named: List<Enrollment>,  // by its pages for help, apart from its case's own person
+  pub readonly requests: Int,            // how often it has been handed to staff
+  pub readonly asked: Moment,            // the latest of those times
+  pub readonly history: List<Entry> = [],
+  pub readonly last_take: Entry? = none,
+  pub readonly is_taken: Bool = false,  // `last_take` covers the latest request
+  pub readonly closed: Moment? = none,  // the last close, if that covers the latest request
 }
 
 pub FollowUp is Bytes
 
 fn FollowUp.of_case(case: Case) -> FollowUp {
+  handed_over = case.times_handed_over()
   FollowUp {
-    subject: :case,
+    subject: :case(id: case.person.id),
     is_help: case.outcome is some(:with_staff(:help)),
     named: case.phone_owners,
+    requests: handed_over.size,
+    asked: handed_over.max() else panic("a case's history says when it went to staff"),
   }
 }
 
-pub fn FollowUp.standing(self) -> Standing { :waiting }
+pub fn FollowUp.standing(self) -> Standing {
+  if @closed is not none { :closed } else if @is_taken { :taken } else { :waiting }
+}
 
-fn FollowUp.ask_for_help(edit self, named: [Enrollment]) {
+// It's listed through the day after it's closed.
+pub fn FollowUp.is_listed(self, today: Date, local: Zone) -> Bool {
+  closed = @closed else return true
+  today.day_number() <= date_at(closed, local).day_number() + 1
+}
+
+// A message was waiting to be read during `unread`, so what happened then is later than it. A time
+// after that comes from a clock that has been set back since.
+fn is_later(moment: Moment, unread: Span) -> Bool { unread.from < moment < unread.to }
+
+fn FollowUp.ask_for_help(edit self, named: [Enrollment], unread: Span) {
   ids = Set.of(named.map(person => person.id))
   @named = @named.filter(person => not ids.has(person.id)) + named
   @is_help = true
+  @requests += 1
+  @asked = max(@asked, unread.from)
+  if @closed is some(closed) and not is_later(closed, unread) { @closed = none }
+  if @last_take is some(last) and not is_later(last.at, unread) { @is_taken = false }
+}
+
+fn FollowUp.record(edit self, action: Action, sent: Moment, now: Moment) {
+  covers_latest = action.requests_seen == @requests or @asked < sent <= now
+  entry = Entry { at: min(sent, now), by: action.by, deed: action.deed }
+  unread = Span { from: entry.at, to: now }
+  @history.push(entry)
+  match action.deed {
+    :took => {
+      if @last_take is some(last) and is_later(last.at, unread) { return }
+      @last_take = entry
+      @is_taken = covers_latest
+    }
+    :closed(_) => {
+      if @closed is some(closed) and is_later(closed, unread) { return }
+      if covers_latest { @closed = entry.at }
+    }
+  }
 }
 
 // ## The list
@@ -55,19 +111,49 @@ pub fn FollowUps.open_cases(edit self, current: [Case]) {
   }
 }
 
-pub fn FollowUps.open_request(edit self, number: Int, take request: Request, named: [Enrollment]) {
+pub fn FollowUps.open_request(
+  edit self,
+  number: Int,
+  call: IncomingCall,
+  at: Moment,
+  named: [Enrollment],
+) {
   if @all.has(number) { return }
-  @all[number] = FollowUp { subject: :request(request), is_help: true, named }
+  subject = Subject.request(Request { call, at })
+  @all[number] = FollowUp { subject, is_help: true, named, requests: 1, asked: at }
 }
 
-// A request for help has just gone on this case.
-pub fn FollowUps.ask_for_help(edit self, case: Case) {
-  edit follow_up = @all.get_or_insert_by(case.number, () => FollowUp.of_case(case))
-  follow_up.ask_for_help(case.phone_owners)
+// A request for help has just gone on this case, after waiting to be read during `unread`.
+pub fn FollowUps.ask_for_help(edit self, case: Case, unread: Span) {
+  if edit @all.get(case.number) is some(follow_up) {
+    follow_up.ask_for_help(case.phone_owners, unread)
+  } else {
+    @all[case.number] = FollowUp.of_case(case)
+  }
 }
 
 // Takes over a case that staff have, and that the desk is about to forget.
 pub fn FollowUps.keep(edit self, case: Case) {
   edit follow_up = @all.get_or_insert_by(case.number, () => FollowUp.of_case(case))
   follow_up.subject = :old_case(case)
+}
+
+// Applies an action as of when it was sent. Returns false if there's no such follow-up.
+pub fn FollowUps.record(edit self, action: Action, sent: Moment, now: Moment) -> Bool {
+  edit follow_up = @all.get(action.number) else return false
+  follow_up.record(action, sent, now)
+  true
+}
+
+pub fn FollowUps.mark_paged(edit self, number: Int, now: Moment) {
+  edit follow_up = @all.get(number) else return
+  if edit follow_up.subject is :request(request) { request.paged = now }
+}
+
+// One whose case or alert is still on the desk is kept, or it would be opened again.
+pub fn FollowUps.forget_closed(edit self, today: Date, local: Zone) {
+  @all.retain((_, follow_up) => {
+    follow_up.is_listed(today, local)
+      or follow_up.subject is :case(_) | :request(Request { paged: none, .. })
+  })
 }

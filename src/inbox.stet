@@ -4,10 +4,11 @@ import codec
 import io
 import json { Json }
 import ./calls { IncomingCall }
+import ./follow_ups { Action }
 import ./requests { Request }
 
 pub data Message { at: Moment, content: Content }
-pub type Content = requests(List<Request>) | incoming(IncomingCall)
+pub type Content = requests(List<Request>) | incoming(IncomingCall) | action(Action)
 
 pub Message is Json { is_saved = true }
 

@@ -7,8 +7,9 @@ import zone
 import ./calls { IncomingCall, Key }
 import ./cases { Case }
 import ./desk { Agency, Desk, Lines }
+import ./follow_ups { Action, Deed, Note }
 import ./inbox { Inbox }
-import ./requests
+import ./requests { Name }
 import ./schedule { Policy, SearchTime, Tries }
 import ./store { Store }
 import ./wording
@@ -33,10 +34,12 @@ claim never uses Desk.take_incoming except [worker.Worker.apply]
 
 // Places daily check-in calls to people who live alone.
 type Command =
-  | run(folder: cli.File, Run)            // make the calls
-  | send(folder: cli.File, Send)          // pass on requests, one line of JSON for each
+  | run(folder: cli.File, Run)  // make the calls
+  | send(folder: cli.File, Send)  // pass on requests, one line of JSON for each
   | incoming(folder: cli.File, Incoming)  // pass on a call that has come in
-  | status(folder: cli.File)              // show the follow-ups, and the cases since yesterday
+  | status(folder: cli.File)  // show the follow-ups, and the cases since yesterday
+  | take_up(folder: cli.File, number: Int, Take)  // say who is dealing with a follow-up
+  | close(folder: cli.File, number: Int, Close)  // end a follow-up, and say what was found
 
 data Run {
   dialer: cli.Setting,           // the program that places one call
@@ -59,7 +62,18 @@ data Incoming {
   person: Text?,  // the id of the person that it's about, if the caller gave one
 }
 
-Command is cli.Cli
+data Take {
+  by: Name,  // who is dealing with it
+}
+
+data Close {
+  by: Name,    // who dealt with it
+  note: Note,  // what was found
+}
+
+Command is cli.Cli { take_up as "take" }
+Take is cli.Cli { by as "--by NAME" }
+Close is cli.Cli { by as "--by NAME", note as "--note TEXT" }
 Run is cli.Cli { dialer as "--dialer PROGRAM", pager as "--pager PROGRAM" }
 Send is cli.Cli { file as "FILE" }
 
@@ -103,6 +117,17 @@ fn incoming(top: Path, options: Incoming) -> u8 {
   if box.has_listener() { 0 } else { report(3, no_worker) }
 }
 
+fn send_action(top: Path, number: Int, by: Name, take deed: Deed) -> u8 {
+  state = Store.new(top).load()
+  follow_up = state.desk.follow_ups.all.get(number)
+    else return report(2, "no follow-up has the number {number}")
+  if follow_up.standing() is :closed { return report(2, "follow-up #{number} is already closed") }
+
+  box = Inbox.open(top)
+  box.post(:action(Action { number, by, deed, requests_seen: follow_up.requests }))
+  if box.has_listener() { 0 } else { report(0, no_worker) }
+}
+
 fn status(top: Path) -> u8 {
   if not io.exists("{top}/inbox") { return report(1, "{top.display()} isn't a worker's folder") }
   local = zone.local(system.time_zone())
@@ -119,6 +144,9 @@ fn main() -> u8 {
     :send(folder, options) => send(folder.path(), options)
     :status(folder) => status(folder.path())
     :incoming(folder, options) => incoming(folder.path(), options)
+    :take_up(folder, number, options) => send_action(folder.path(), number, options.by, :took)
+    :close(folder, number, options) =>
+      send_action(folder.path(), number, options.by, :closed(options.note))
   } catch e {
     match e {
       io.Error(failure) => report(1, failure.unquoted())

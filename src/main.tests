@@ -1009,6 +1009,105 @@ test "an old follow-up is listed with the latest details, but isn't a case since
   })
 }
 
+fn follow_up_counts() -> Text { status_lines()[4].trim_prefix("Follow-ups: ") }
+
+// A moment passes first, so that it's later than whatever came before.
+fn staff(command: Str) {
+  wait(10ms)
+  expect run_command(command).exit_code == 0
+  wait(10ms)
+}
+
+test "a take or a close is refused, and saves nothing, without a name, a note or a follow-up" {
+  (command, word) = each(
+    ("take desk 2 --by s1", "follow-up"),
+    ("take desk -1 --by s1", "follow-up"),
+    ("take elsewhere 1 --by s1", "follow-up"),
+    ("close desk 9 --by s1 --note 'at home and well'", "follow-up"),
+    ("take desk 1", "--by"),
+    ("take desk 1 --by ' '", "--by"),
+    ("close desk 1 --by 's\t1' --note well", "--by"),
+    ("close desk 1 --by s1", "--note"),
+    ("close desk 1 --by s1 --note ''", "--note"),
+    ("close desk 1 --by s1 --note 'a\nb'", "--note"),
+  )
+  with_machine(() => {
+    post("{all_day("a", "1")}\n{all_day("b", "2")}")
+    process = start_worker()
+    _ = run_command("incoming desk --key help --from 1")
+    wait(1s)
+    process.signal(:kill)
+    result = run_command(command)
+    expect result.exit_code == 2 and result.stdout == "" and result.stderr.contains(word)
+    expect count_files_containing("requests_seen") == 0
+    expect run_command("take desk 1 --by s1") == CommandResult { stderr: "reassure: {no_worker}\n" }
+    expect count_files_containing("requests_seen") == 1
+  })
+}
+
+test "takes and closes go in the history and the log, and change no outcome" {
+  with_machine(() => {
+    post([all_day("a", "1"), all_day("b", "2"), all_day("c", "3")].join("\n"))
+    process = start_worker("--tries 1 --lines 3")
+    wait(1m)
+    for name in ["s1", "s2"] { staff("take desk 2 --by {name}") }
+    staff("close desk 1 --by s3 --note 'out shopping'")
+    expect follow_up_counts() == "1 waiting, 1 taken, 1 closed"
+    expect entries().map(line => copy line.cut(',').0)
+      == ["[waiting] c (c)", "[taken] b (b)", "[closed] a (a)"]
+    expect run_command("status desk").stdout.ends_with("""
+        Mar 1 09:01:01 taken by s1
+        Mar 1 09:01:01 taken by s2
+
+      [closed] a (a), 1, due 2027-03-01, #1
+        contacts: none
+        Mar 1 09:00:00 called a 1: no answer
+        Mar 1 09:00:30 handed to staff: everyone was tried, and nobody confirmed
+        Mar 1 09:00:31 paged staff: UNRESOLVED
+        Mar 1 09:01:01 closed by s3: out shopping
+
+      """)
+    expect process.stderr().contains(" b: #2: taken by s2\n")
+    expect process.stderr().contains(" a: #1: closed by s3: out shopping\n")
+    expect outcomes().all(outcome => outcome == :with_staff(:nobody_confirmed))
+  })
+}
+
+test "staff who take and close at the same time are all recorded, and it ends up closed" {
+  with_machine(() => {
+    start_worker().signal(:kill)
+    _ = run_command("incoming desk --key help")
+    start_worker().signal(:kill)
+    commands = ["take desk 1 --by s1", "close desk 1 --by s2 --note well", "take desk 1 --by s3"]
+    _ = simulate(only: [], () => tasks.map(commands, command => run_command(command)))
+    _ = start_worker()
+    expect follow_up_counts() == "0 waiting, 0 taken, 1 closed"
+    expect status_lines().count(line => line.contains(" by s")) == 3
+  })
+}
+
+test "a close withdraws no page, and stays closed however long that page takes" {
+  caller = each(1, 7)
+  with_machine(() => {
+    Exec.register("page", Script { code: 1 }, ["--topic=help"])
+    post(all_day("a", "1"))
+    first = start_worker()
+    _ = run_command("incoming desk --key help --from {caller}")
+    staff("close desk {if caller == 1 { 1 } else { 2 }} --by s1 --note well")
+    post(`{"type":"withdraw","id":"a"}`)
+    move_clock(72h)
+    wait(15s)
+    first.signal(:kill)
+
+    Exec.scripts.clear()
+    second = start_worker()
+    wait(2s)
+    expect topics_sent(second) == ["HELP NEEDED"]
+      and follow_up_counts() == "0 waiting, 0 taken, 0 closed"
+    expect count_files_containing("s1") == 0
+  })
+}
+
 // The last build without follow-ups saved this. Staff were paged at 11:08:21 on 8 January 2027, for
 // help for a and about b. A page for help from the number 7 is still unsent.
 const older_state = """

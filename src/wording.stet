@@ -4,7 +4,7 @@ import zone { Zone }
 import ./calls { Call, Ending, IncomingCall }
 import ./cases { Case, Event, Outcome, Reason, Topic }
 import ./desk { Alert, Desk, Page }
-import ./follow_ups { Request }
+import ./follow_ups { Deed, FollowUp }
 import ./requests { Enrollment }
 import ./roster { date_at }
 import ./schedule { add_days }
@@ -12,12 +12,12 @@ import ./schedule { add_days }
 // The first line can stand alone, as the subject of a message.
 pub fn page_text(state: Desk, page: Page, local: Zone) -> Text {
   if state.alerts.first_where(alert => alert.number == page.number) is some(alert) {
-    return "{headline(page.topic)}: {alert_text(alert, local)}"
+    return "{headline(page.topic)}: {alert_text(state, alert, local)}"
   }
 
   case = case_of(state, page.number)
   others = if page.topic is :help { case.phone_owners[..] } else { [] }
-  "{headline(page.topic)}: {case_text(case, case.person, local, others)}"
+  "{headline(page.topic)}: {case_text(state, case, local, others)}"
 }
 
 table headline(topic: Topic) -> Str {
@@ -29,7 +29,8 @@ table headline(topic: Topic) -> Str {
 
 // Counts the cases and the follow-ups, and then lists them, with those that need attention first.
 pub fn status_text(state: Desk, now: Moment, local: Zone) -> Text {
-  yesterday = add_days(date_at(now, local), -1)
+  today = date_at(now, local)
+  yesterday = add_days(today, -1)
   counts = Standing.all.map(standing => {
     count = state.cases.count(case => {
       standing_of(case.outcome) == standing
@@ -40,7 +41,10 @@ pub fn status_text(state: Desk, now: Moment, local: Zone) -> Text {
   })
 
   listed = state.follow_ups.all
-    .map((number, follow_up) => (follow_up.standing(), follow_up.is_help, number))
+    .filter_map((number, follow_up) => {
+      if not follow_up.is_listed(today, local) { return none }
+      (follow_up.standing(), follow_up.is_help, number)
+    })
     .sorted_by(((standing, is_help, number)) => (Int(standing), not is_help, number))
   listed_counts = follow_ups.Standing.all.map(standing => {
     "{listed.count(entry => entry.0 == standing)} {standing}"
@@ -55,7 +59,7 @@ pub fn status_text(state: Desk, now: Moment, local: Zone) -> Text {
 
   for case in state.cases.sorted_by(case => Int(standing_of(case.outcome))) {
     if case.is_with_staff() { continue }
-    text.add("\n[{standing_of(case.outcome).label}] {case_text(case, case.person, local)}")
+    text.add("\n[{standing_of(case.outcome).label}] {case_text(state, case, local)}")
   }
 
   text
@@ -63,12 +67,26 @@ pub fn status_text(state: Desk, now: Moment, local: Zone) -> Text {
 
 fn follow_up_text(state: Desk, number: Int, local: Zone) -> Text {
   follow_up = state.follow_ups.all[number]
-  if follow_up.subject is :request(request) {
-    return request_text(number, request, follow_up.named, local)
+  :request(request) =
+    follow_up.subject else return case_text(state, case_of(state, number), local, follow_up.named)
+
+  var text = "{incoming_text(request.call)}, {time_text(request.at, local)}, #{number}\n"
+  for person in follow_up.named {
+    text.add(concern_text(person, request.call.may_be_mistyped_by(person)))
   }
 
-  case = case_of(state, number)
-  case_text(case, state.latest_details(case.person), local, follow_up.named)
+  var lines = staff_lines(follow_up)
+  if request.paged is some(paged) { lines.push((paged, event_text(:paged(:help)))) }
+  text + history_text(lines, local)
+}
+
+// What the log calls it. A case's other lines there begin with its person's id too.
+pub fn follow_up_label(state: Desk, number: Int) -> Text {
+  match state.follow_ups.all.get(number)?.subject {
+    some(:case(id)) => "{id}: #{number}"
+    some(:old_case(case)) => "{case.person.id}: #{number}"
+    some(:request(_)) | none => "#{number}"
+  }
 }
 
 fn case_of(state: Desk, number: Int) -> read Case {
@@ -90,10 +108,10 @@ table standing_of(outcome: Outcome?) -> Standing {
   some(:excused(_))    => :excused
 }
 
-fn alert_text(alert: Alert, local: Zone) -> Text {
+fn alert_text(state: Desk, alert: Alert, local: Zone) -> Text {
   when = time_text(alert.at, local)
   match alert.subject {
-    :help(call, people) => request_text(alert.number, Request { call, at: alert.at }, people, local)
+    :help(_, _) => follow_up_text(state, alert.number, local)
     :trouble(message) => "{one_line(message)}, {when}\n"
     :stopping(people) => {
       var text = "stopping, so there are no more calls until it's started again, {when}\n"
@@ -107,30 +125,37 @@ fn alert_text(alert: Alert, local: Zone) -> Text {
   }
 }
 
-fn request_text(number: Int, request: Request, people: [Enrollment], local: Zone) -> Text {
-  var text = "{incoming_text(request.call)}, {time_text(request.at, local)}, #{number}\n"
-  for person in people {
-    text.add(concern_text(person, request.call.may_be_mistyped_by(person)))
-  }
-
-  text
-}
-
-fn case_text(case: Case, person: Enrollment, local: Zone, phone_owners: [Enrollment] = []) -> Text {
+fn case_text(state: Desk, case: Case, local: Zone, phone_owners: [Enrollment] = []) -> Text {
   // A call is recorded when it ends, but is shown where it began.
   var lines = case.history.map(entry => {
     (if entry.event is :called(call, _) { call.started } else { entry.at }, event_text(entry.event))
   })
 
   if case.call is some(call) { lines.push((call.started, call_text(call, none))) }
-  lines.sort_by(line => line.0)
+  if state.follow_ups.all.get(case.number) is some(follow_up) { lines += staff_lines(follow_up) }
 
+  person = state.latest_details(case.person)
   var text = "{person_text(person)}, due {case.schedule.day}"
   if case.is_with_staff() { text.add(", #{case.number}") }
   text.add("\n{contacts_text(person)}")
   for owner in phone_owners { text.add(concern_text(owner, owns_phone: true)) }
-  for (moment, line) in lines { text.add("  {time_text(moment, local)} {line}\n") }
-  text
+  text + history_text(lines, local)
+}
+
+fn staff_lines(follow_up: FollowUp) -> List<(Moment, Text)> {
+  follow_up.history.map(entry => (entry.at, deed_text(entry.by, entry.deed)))
+}
+
+fn history_text(take lines: List<(Moment, Text)>, local: Zone) -> Text {
+  lines.sort_by(line => line.0)
+  lines.map(((moment, line)) => "  {time_text(moment, local)} {line}\n").join("")
+}
+
+pub fn deed_text(by: Str, deed: Deed) -> Text {
+  match deed {
+    :took => "taken by {by}"
+    :closed(note) => "closed by {by}: {note}"
+  }
 }
 
 fn concern_text(person: Enrollment, owns_phone: Bool) -> Text {

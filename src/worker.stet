@@ -415,6 +415,11 @@ fn Worker.apply(edit self, message: Message) {
         @log.line("{wording.incoming_text(call)}, which fits no case")
       }
     }
+    :action(action) => {
+      note = if @state.desk.take_action(action, message.at, now) { "" } else { ", but it's gone" }
+      label = wording.follow_up_label(@state.desk, action.number)
+      @log.line("{label}: {wording.deed_text(action.by, action.deed)}{note}")
+    }
   }
 }
 
