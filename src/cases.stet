@@ -167,6 +167,12 @@ pub fn Case.times_handed_over(self) -> List<Moment> {
   @history.filter(entry => entry.event is :closed(:with_staff(_))).map(entry => entry.at)
 }
 
+// Returns when staff were last paged to deal with it, unless they're still owed that page.
+pub fn Case.last_paged(self) -> Moment? {
+  if @outcome is some(:with_staff(reason)) and @unsent.has(topic_of(reason)) { return none }
+  @history.last_where(entry => entry.event is :paged(:help | :unresolved))?.at
+}
+
 pub fn Case.is_finished(self) -> Bool { not @is_open() and @call is none and @unsent.is_empty() }
 
 // New numbers and contacts are used at once. The case keeps the schedule that it was opened with.

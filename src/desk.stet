@@ -7,13 +7,19 @@ import ./calls { Call, Callee, Ending, IncomingCall, Signal }
 import ./cases {
   Case, Reason, Topic, is_persons_one, only_lost_news, passed_on_news, took_good_news,
 }
-import ./follow_ups { Action, FollowUps }
+import ./follow_ups { Action, FollowUps, Timing }
 import ./requests { Enrollment, Request }
 import ./roster { Member, date_at, is_away }
 import ./schedule { Policy, Span, add_days }
 
 pub type Lines = Int where it >= 1
-pub data Agency { local: Zone, lines: Lines, policy: Policy = Policy {} }
+
+pub data Agency {
+  local: Zone,
+  lines: Lines,
+  policy: Policy = Policy {},
+  timing: Timing = Timing {},
+}
 
 pub type Desk {
   members: Map<Text, Member> = Map(),
@@ -150,6 +156,7 @@ pub fn Desk.review(edit self, now: Moment, agency: Agency) {
   prove has_due_cases(old @members, @cases, now, agency.local)
   @review_cases(now, today, agency.policy)
   @follow_ups.open_cases(@cases)
+  @follow_ups.review(now, agency.timing)
   @follow_ups.forget_closed(today, agency.local)
 }
 
@@ -696,7 +703,8 @@ fn Desk.place_on(self, line: Int) -> Size {
   @cases.find_where(case => case.call?.line == line) else panic("the line has a call")
 }
 
-// Returns the next time that a case opens, runs out or may make a call, or else `latest`.
+// Returns the next time that a case opens, runs out or may make a call, or a reminder comes due, or
+// else `latest`.
 pub fn Desk.next_event(self, now: Moment, latest: Moment, agency: Agency) -> Moment {
   // A worker that sleeps until then never leaves a line idle while a call could be made on it.
   claim every moment: Moment {
@@ -719,7 +727,7 @@ pub fn Desk.next_event(self, now: Moment, latest: Moment, agency: Agency) -> Mom
   busy = @calls()
   has_free_line = free_line(busy, agency.lines) is not none
   prove has_free_line == not are_all_busy(agency.lines, @cases)
-  var soonest = latest
+  var soonest = @follow_ups.next_event(latest, agency.timing)
   for _, member in @members { soonest = min(soonest, member.next_due(agency.local)) }
   for case in @cases {
     if not case.is_open() { continue }
@@ -1142,7 +1150,7 @@ pub fn Desk.mark_paged(edit self, page: Page, now: Moment) {
     case.mark_paged(page.topic, now)
   }
 
-  @follow_ups.mark_paged(page.number, now)
+  @follow_ups.mark_paged(page.number, page.topic, now)
 }
 
 // ## Following up
@@ -1160,6 +1168,15 @@ pub fn Desk.open_missing_follow_ups(edit self) {
 // Applies a take or a close as of when it was sent. Returns false if there's no such follow-up.
 pub fn Desk.take_action(edit self, action: Action, sent: Moment, now: Moment) -> Bool {
   @follow_ups.record(action, sent, now)
+}
+
+// Returns the reminders that are due. Unlike pages they aren't queued, so they can't pile up.
+pub fn Desk.reminders(self) -> List<Page> {
+  @follow_ups.overdue_help().map(number => Page { number, topic: :help })
+}
+
+pub fn Desk.mark_reminded(edit self, reminder: Page, now: Moment) {
+  @follow_ups.mark_reminded(reminder.number, now)
 }
 
 pub fn Desk.case_numbered(self, number: Int) -> read Case? {

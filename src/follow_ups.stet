@@ -4,7 +4,7 @@ import bytes { Bytes }
 import time { Date }
 import zone { Zone }
 import ./calls { IncomingCall }
-import ./cases { Case }
+import ./cases { Case, Topic }
 import ./requests { Enrollment, Name }
 import ./roster { date_at }
 import ./schedule { Span }
@@ -27,15 +27,22 @@ pub data Entry { at: Moment, by: Name, deed: Deed }
 
 pub type Standing = waiting | taken | closed
 
+// Where it is in the wait for a reminder. `unpaged` lasts until a page about its latest request
+// gets through.
+pub type Notice = unpaged | told(at: Moment) | overdue(since: Moment)
+
+pub data Timing { remind_after: Duration = 5m, visit_time: Duration = 1h }
+
 pub type FollowUp {
   pub readonly subject: Subject,
   pub readonly is_help: Bool,
   pub readonly named: List<Enrollment>,  // by its pages for help, apart from its case's own person
   pub readonly requests: Int,            // how often it has been handed to staff
   pub readonly asked: Moment,            // the latest of those times
+  pub readonly notice: Notice = :unpaged,
   pub readonly history: List<Entry> = [],
   pub readonly last_take: Entry? = none,
-  pub readonly is_taken: Bool = false,  // `last_take` covers the latest request
+  pub readonly is_taken: Bool = false,  // `last_take` covers the latest request, and hasn't run out
   pub readonly closed: Moment? = none,  // the last close, if that covers the latest request
 }
 
@@ -49,6 +56,7 @@ fn FollowUp.of_case(case: Case) -> FollowUp {
     named: case.phone_owners,
     requests: handed_over.size,
     asked: handed_over.max() else panic("a case's history says when it went to staff"),
+    notice: if case.last_paged() is some(at) { :told(at) } else { :unpaged },
   }
 }
 
@@ -72,6 +80,7 @@ fn FollowUp.ask_for_help(edit self, named: [Enrollment], unread: Span) {
   @is_help = true
   @requests += 1
   @asked = max(@asked, unread.from)
+  @notice = :unpaged
   if @closed is some(closed) and not is_later(closed, unread) { @closed = none }
   if @last_take is some(last) and not is_later(last.at, unread) { @is_taken = false }
 }
@@ -91,6 +100,29 @@ fn FollowUp.record(edit self, action: Action, sent: Moment, now: Moment) {
       if @closed is some(closed) and is_later(closed, unread) { return }
       if covers_latest { @closed = entry.at }
     }
+  }
+}
+
+pub fn FollowUp.overdue_since(self) -> Moment? {
+  if @standing() is :waiting and @notice is :overdue(since) { since } else { none }
+}
+
+// Returns when it becomes overdue, if staff do nothing.
+fn FollowUp.next_due(self, timing: Timing) -> Moment? {
+  if @closed is not none { return none }
+  if @is_taken and @last_take is some(last) { return last.at + timing.visit_time }
+  if @notice is :told(at) { at + timing.remind_after } else { none }
+}
+
+fn FollowUp.review(edit self, now: Moment, timing: Timing) {
+  // After the clock is set back, nothing waits for it to catch up.
+  if @notice is :told(at) and at > now { @notice = :told(at: now) }
+  if edit @last_take is some(last) { last.at = min(last.at, now) }
+  if @closed is some(closed) and closed > now { @closed = now }
+
+  if @next_due(timing) is some(due) and due <= now {
+    @is_taken = false
+    @notice = :overdue(since: due)
   }
 }
 
@@ -145,8 +177,9 @@ pub fn FollowUps.record(edit self, action: Action, sent: Moment, now: Moment) ->
   true
 }
 
-pub fn FollowUps.mark_paged(edit self, number: Int, now: Moment) {
+pub fn FollowUps.mark_paged(edit self, number: Int, topic: Topic, now: Moment) {
   edit follow_up = @all.get(number) else return
+  if topic is :help | :unresolved { follow_up.notice = :told(at: now) }
   if edit follow_up.subject is :request(request) { request.paged = now }
 }
 
@@ -156,4 +189,40 @@ pub fn FollowUps.forget_closed(edit self, today: Date, local: Zone) {
     follow_up.is_listed(today, local)
       or follow_up.subject is :case(_) | :request(Request { paged: none, .. })
   })
+}
+
+// ## Reminders
+
+pub fn FollowUps.review(edit self, now: Moment, timing: Timing) {
+  for _, edit follow_up in @all { follow_up.review(now, timing) }
+}
+
+// Returns when a review next has something to do, or else `latest`.
+pub fn FollowUps.next_event(self, latest: Moment, timing: Timing) -> Moment {
+  var soonest = latest
+  for _, follow_up in @all {
+    if follow_up.next_due(timing) is some(due) { soonest = min(soonest, due) }
+  }
+
+  soonest
+}
+
+// Returns the requests for help that are overdue. The longest overdue is first, so that each gets
+// its turn if the pager can't keep up.
+pub fn FollowUps.overdue_help(self) -> List<Int> {
+  overdue = @all.filter_map((number, follow_up) => {
+    if follow_up.is_help and follow_up.overdue_since() is some(since) {
+      (since, number)
+    } else {
+      none
+    }
+  })
+
+  overdue.sorted().map(entry => entry.1)
+}
+
+// A reminder has got through. It doesn't count for a request that came while it was being sent.
+pub fn FollowUps.mark_reminded(edit self, number: Int, now: Moment) {
+  edit follow_up = @all.get(number) else return
+  if follow_up.notice is :overdue(_) { follow_up.notice = :told(at: now) }
 }

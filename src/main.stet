@@ -7,7 +7,7 @@ import zone
 import ./calls { IncomingCall, Key }
 import ./cases { Case }
 import ./desk { Agency, Desk, Lines }
-import ./follow_ups { Action, Deed, Note }
+import ./follow_ups { Action, Deed, Note, Timing }
 import ./inbox { Inbox }
 import ./requests { Name }
 import ./schedule { Policy, SearchTime, Tries }
@@ -50,6 +50,8 @@ data Run {
   search_time: SearchTime = 1h,  // how long after someone's hours their case goes to staff
   call_time: Period = 2m,        // when to hang up a call that's still going
   drain_time: Period = 20s,      // how long calls may go on after a signal to stop
+  remind_after: Period = 5m,     // how long a follow-up waits before staff are reminded of it
+  visit_time: Period = 1h,       // how long a follow-up stays taken if it isn't closed
 }
 
 type Period = Duration where it > 0s
@@ -94,8 +96,9 @@ fn run(top: Path, options: Run) -> u8 {
     return report(1, "another worker is using {top.display()}")
   }
 
-  Run { dialer, pager, lines, tries, retry_after, search_time, call_time, drain_time } = options
-  agency = Agency { local, lines, policy: Policy { tries, retry_after, search_time } }
+  Run { dialer, pager, lines, tries, retry_after, search_time, call_time, drain_time, .. } = options
+  timing = Timing { remind_after: options.remind_after, visit_time: options.visit_time }
+  agency = Agency { local, lines, policy: Policy { tries, retry_after, search_time }, timing }
   settings = worker.Options { agency, dialer, pager, call_time, drain_time }
   sockets.receive_signals([:term, :int, :hup], signals => {
     if worker.run(top, box, settings, signals) { 0 } else { 1 }

@@ -201,7 +201,8 @@ test "help reaches staff while the only line is busy" {
     wait(10s)
     expect headlines() == ["HELP NEEDED: Bo (Bo)", "HELP NEEDED: Ada (ada)"]
     wait(5m)
-    expect numbers_rung() == "100" and pages().size == 2
+    expect numbers_rung() == "100"
+    expect headlines()[2..] == ["STILL WAITING: Bo (Bo)", "STILL WAITING: Ada (ada)"]
   })
 }
 
@@ -1132,6 +1133,233 @@ test "what staff had before the upgrade starts as waiting" {
     restore_older_state()
     expect status_lines()[1].contains(": 2 with staff")
     expect status_lines()[4] == "Follow-ups: 3 waiting, 0 taken, 0 closed"
+
+    move_clock(1m)
+    _ = start_worker()
+    wait(3m + 58s)
+    expect headlines() == ["HELP NEEDED: 7 called in to ask for help"]
+    wait(3s)
+    expect reminders("help") is [text] and is_about_number(text, 1)
+  })
+}
+
+// ## Reminders
+
+const brisk = "--tries 1 --retry-after 1s --remind-after 2s --visit-time 5s"
+
+// Calls ring out at once, and pages take 10 ms. It returns half a second after the worker starts.
+fn start_brisk_worker() -> HostProcess {
+  sim.set_max_delay(0ms)
+  Exec.register("dial", Script { steps: [:stdout("no-answer\n")] })
+  Exec.register("page", Script { steps: [:read_to_end, :sleep(10ms)] })
+  process = start_command("run desk --dialer dial --pager page {brisk}")
+  wait(500ms)
+  process
+}
+
+fn a_presses_9() {
+  Exec.register_once("dial", Script { steps: [:stdout("human\nkey 9\n")] }, ["--number=1"])
+  post(all_day("a", "1"))
+}
+
+// Returns the text of each reminder with this topic that the pager has been run with.
+fn reminders(topic: Str) -> List<Text> {
+  var texts = List<Text>()
+  for number, words in copy Exec.calls {
+    if words == ["page", "--topic={topic}"] { texts.push(Exec.stdin_of(number)) }
+  }
+
+  texts.filter(text => text.starts_with("STILL WAITING"))
+}
+
+fn is_about_number(text: Str, number: Int) -> Bool { text.cut('\n').0.ends_with(", #{number}") }
+
+// Waits for `time`, and checks that just one reminder for help comes, in the last 200 ms.
+fn expect_reminder_after(time: Duration, number: Int = 1) {
+  count = reminders("help").size
+  wait(time - 200ms)
+  expect reminders("help").size == count
+  wait(200ms)
+  expect reminders("help")[count..] is [text] and is_about_number(text, number)
+}
+
+test "a wait for a reminder or a visit has to be above zero" {
+  option = each("--remind-after", "--visit-time")
+  with_machine(() => {
+    result = run_command("run desk --dialer true --pager true {brisk} {option} 0s")
+    expect result.exit_code == 2 and result.stdout == "" and result.stderr.contains(option)
+  })
+}
+
+test "a request for help is reminded until it's closed, except while it's taken" {
+  has_case = each(true, false)
+  with_machine(() => {
+    if has_case { a_presses_9() } else { _ = run_command("incoming desk --key help --from 7") }
+    process = start_brisk_worker()
+    expect pages() is [text] and text.starts_with("HELP NEEDED") and is_about_number(text, 1)
+    expect entries() is [entry] and entry.starts_with("[waiting]")
+    for time in [1.6s, 2s] { expect_reminder_after(time) }
+
+    staff("take desk 1 --by s1")
+    expect entries()[0].starts_with("[taken]") and status_lines().last()?.ends_with("by s1") == true
+    expect_reminder_after(5.1s)
+    expect reminders("help")[2].ends_with(" taken by s1\n")
+      and entries()[0].starts_with("[waiting]")
+
+    staff("close desk 1 --by s2 --note 'ambulance came'")
+    wait(1m)
+    expect pages().size == 4 and process.stderr().count("STILL WAITING: #1\n") == 3
+    status = run_command("status desk").stdout
+    expect status.contains(": {if has_case { 1 } else { 0 }} with staff, 0 open, 0 confirmed")
+    expect status.ends_with(" closed by s2: ambulance came\n") and not status.contains("STILL")
+    expect follow_up_counts() == "0 waiting, 0 taken, 1 closed"
+    for command in ["take desk 1 --by s1", "close desk 1 --by s1 --note again"] {
+      result = run_command(command)
+      expect result.exit_code == 2 and result.stderr.contains("follow-up")
+    }
+  })
+}
+
+test "a new request for help reopens a follow-up, unless the take or close was sent after it" {
+  command = each("close desk 1 --by s1 --note well", "take desk 1 --by s1")
+  (is_stopped, is_call_first) = each((false, false), (true, false), (true, true))
+  with_machine(() => {
+    post(all_day("a", "1"))
+    process = start_brisk_worker()
+    if is_stopped {
+      process.signal(:term)
+      expect process.wait_for_exit(1s) == 0
+    }
+
+    if not is_call_first { staff(command) }
+    _ = run_command("incoming desk --key help --from 1")
+    if is_call_first { staff(command) }
+    if is_stopped { _ = start_brisk_worker() } else { wait(500ms) }
+    expect pages().last() is some(text) and text.starts_with("HELP") and is_about_number(text, 1)
+    if is_call_first {
+      wait(4s)
+      expect reminders("help").is_empty()
+      expect entries()[0]
+        .starts_with(if command.starts_with("take") { "[taken]" } else { "[closed]" })
+    } else {
+      expect follow_up_counts() == "1 waiting, 0 taken, 0 closed"
+      expect_reminder_after(1.6s)
+    }
+  })
+}
+
+test "reminders hold back no good news, and go on after it and a withdrawal" {
+  with_machine(() => {
+    Exec.register_once("page", Script { steps: [:read_to_end], code: 1 }, ["--topic=found_well"])
+    a_presses_9()
+    process = start_brisk_worker()
+    _ = run_command("incoming desk --key well --from 1")
+    post(`{"type":"withdraw","id":"a"}`)
+    wait(10.1s)
+    expect topics_sent(process) == ["HELP NEEDED", "FOUND WELL"] and reminders("help").size == 5
+    expect_reminder_after(1.5s)
+    expect reminders("help")[5].contains("1 called in to say that all is well")
+  })
+}
+
+test "a follow-up is reminded once after days with no worker, and outlasts that day's case" {
+  with_machine(() => {
+    a_presses_9()
+    start_brisk_worker().signal(:kill)
+    move_clock(72h)
+    when_rung("1", [:stdout("human\nkey 1\n")])
+    _ = start_brisk_worker()
+    expect reminders("help") is [text] and text.contains("9 was pressed")
+    expect_reminder_after(1.6s)
+    expect status_lines()[1].ends_with(": 0 with staff, 0 open, 1 confirmed, 0 excused")
+    expect entries()[0] == "[waiting] a (a), 1, due 2027-03-01, #1"
+
+    staff("close desk 1 --by s1 --note well")
+    for is_listed in [true, false] {
+      move_clock(24h)
+      wait(1s)
+      expect entries().has("[closed] a (a), 1, due 2027-03-01, #1") == is_listed
+    }
+  })
+}
+
+test "a reminder for help names everyone whom its pages named" {
+  with_machine(() => {
+    enroll_neighbors()
+    _ = start_brisk_worker()
+    for from in [1, 2] {
+      _ = run_command("incoming desk --key help --person b --from {from}")
+      wait(100ms)
+    }
+
+    expect_reminder_after(2s, number: 2)
+    for person in ["a (a), 1", "c (c), 2"] {
+      expect reminders("help")[0].count("may concern {person}: the call came from their phone") == 1
+    }
+  })
+}
+
+test "a reminder for help that fails is retried after 10 seconds, unless it has been closed" {
+  is_closed = each(false, true)
+  with_machine(() => {
+    a_presses_9()
+    _ = start_brisk_worker()
+    Exec.register_once("page", Script { steps: [:read_to_end], code: 1 }, ["--topic=help"])
+    expect_reminder_after(1.6s)
+    if is_closed {
+      staff("close desk 1 --by s1 --note well")
+      wait(1m)
+      expect reminders("help").size == 1
+    } else {
+      for time in [10s, 2s] { expect_reminder_after(time) }
+    }
+  })
+}
+
+test "reminders that hang delay no page, and no drain" {
+  with_machine(() => {
+    post(List.filled_by(20, number => enrollment(number, "09:00", "10:00")).join("\n"))
+    for number in 0..20 { _ = run_command("incoming desk --key help --from {number}") }
+    process = start_brisk_worker()
+    wait(1s)
+    Exec.register("page", Script { steps: [:read_to_end, :sleep(24h)] })
+    wait(1s)
+    expect reminders("help").size == 20
+
+    Exec.register("page", Script { steps: [:read_to_end] })
+    for from in [99, 5] { _ = run_command("incoming desk --key help --from {from}") }
+    post(all_day("a", "100"))
+    wait(100ms)
+    expect topics_sent(process)[20..].sorted() == ["HELP NEEDED", "HELP NEEDED", "UNRESOLVED"]
+
+    process.signal(:term)
+    expect process.wait_for_exit(100ms) == 0
+  })
+}
+
+test "a drain starts no reminder, however long it takes" {
+  with_machine(() => {
+    a_presses_9()
+    when_rung("2", [:sleep(15s)])
+    post(all_day("b", "2"))
+    process = start_brisk_worker()
+    process.signal(:term)
+    expect process.wait_for_exit(16s) == 0 and not pages().any(text => text.starts_with("STILL"))
+  })
+}
+
+test "a clock that's set back doesn't put off a reminder, or confuse a close with a later request" {
+  with_machine(() => {
+    a_presses_9()
+    _ = start_brisk_worker()
+    move_clock(-1h)
+    wait(1.6s)
+    expect_reminder_after(2s)
+    staff("close desk 1 --by s1 --note well")
+    expect follow_up_counts() == "0 waiting, 0 taken, 1 closed"
+    move_clock(-1h)
+    _ = run_command("incoming desk --key help --from 1")
+    expect_reminder_after(2.1s)
   })
 }
 

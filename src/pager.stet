@@ -10,6 +10,12 @@ pub const retry_after = 10s
 const help_places = 16
 const other_places = 4
 
+// Reminders have places of their own too. With no limit, they could use up the machine's processes
+// or files, and keep a page from starting.
+const help_reminder_places = 32
+
+type HelpPlaces = Int where it >= 16
+
 // It reads the page's text from its input, and exits with 0 once staff have it.
 pub fn start(program: cli.Setting, page: Page) -> exec.StartResult {
   options = exec.Start {
@@ -24,9 +30,14 @@ pub fn start(program: cli.Setting, page: Page) -> exec.StartResult {
 }
 
 // Which pages are being sent, and when those that failed may be tried again.
-pub type Attempts { running: Set<Page> = Set(), retry_at: Map<Page, MonotonicTime> = Map() }
+pub type Attempts {
+  help_places: HelpPlaces,
+  running: Set<Page> = Set(),
+  retry_at: Map<Page, MonotonicTime> = Map(),
+}
 
-pub fn Attempts.new() -> Attempts { Attempts {} }
+pub fn Attempts.new() -> Attempts { Attempts { help_places } }
+pub fn Attempts.for_reminders() -> Attempts { Attempts { help_places: help_reminder_places } }
 
 // Returns the pages to send now, and counts them as running. One that keeps failing goes behind
 // those that haven't been tried as lately.
@@ -95,7 +106,7 @@ fn Attempts.has_room_for(self, page: Page) -> Bool {
   }
 
   if page.topic is :help {
-    @running.count(other => other.topic is :help) < help_places
+    @running.count(other => other.topic is :help) < @help_places
   } else {
     @running.count(other => other.topic is not :help) < other_places
   }

@@ -27,6 +27,12 @@ table headline(topic: Topic) -> Str {
   :worker     => "WORKER"
 }
 
+pub const reminder_headline = "STILL WAITING"
+
+pub fn reminder_text(state: Desk, reminder: Page, local: Zone) -> Text {
+  "{reminder_headline}: {follow_up_text(state, reminder.number, local)}"
+}
+
 // Counts the cases and the follow-ups, and then lists them, with those that need attention first.
 pub fn status_text(state: Desk, now: Moment, local: Zone) -> Text {
   today = date_at(now, local)

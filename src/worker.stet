@@ -37,7 +37,7 @@ const pager_patience = 1m
 const poll_interval = 1s
 
 type Trouble = saving | listing | reading(name: Text) | logging
-type Job = call(line: Int) | page(Page)
+type Job = call(line: Int) | page(Page) | reminder(Page)
 
 type Worker {
   options: Options,
@@ -50,6 +50,7 @@ type Worker {
   last_progress: MonotonicTime,    // when a call last ended, or a page got through
   troubles: Set<Trouble> = Set(),  // those that staff have been told of, and that haven't ended
   paging: Attempts = Attempts.new(),
+  reminding: Attempts = Attempts.for_reminders(),
   listeners: Map<Int, Listener> = Map(),  // by line
   logged: Map<Int, Size> = Map(),         // how much of each case's history is in the log
 }
@@ -117,6 +118,7 @@ fn Worker.serve(edit self, signals: SignalQueue) {
     now = @catch_up()
     while @state.desk.start_call(now, @options.agency) is not none {}
     @act()
+    @run_reminders()
     if @wait(signals, longest_wait) is :signaled { return }
   }
 }
@@ -137,6 +139,7 @@ fn Worker.drain(edit self, signals: SignalQueue) {
     now = @catch_up()
     @state.desk.drain(now)
     @act()
+    @stop_other_reminders([])
 
     patience_left = @last_progress + pager_patience - Clock.monotonic()
     if @state.desk.calls().is_empty() and (@state.desk.pages().is_empty() or patience_left <= 0s) {
@@ -199,7 +202,8 @@ fn Worker.wait(edit self, signals: SignalQueue, longest: Duration) -> Waking {
   now = Clock.now()
   wake_at = @state.desk.next_event(now, now + longest, @options.agency)
   until_event = max(min(wake_at - now, longest), 0s)
-  limit = min(until_event, @paging.until_next_retry(Clock.monotonic()))
+  tick = Clock.monotonic()
+  limit = min(until_event, min(@paging.until_next_retry(tick), @reminding.until_next_retry(tick)))
   (_, _, _, signal) = tasks.cancel_when_with(
     edit @jobs,
     () => tasks.race(
@@ -252,7 +256,8 @@ fn Worker.handle(edit self, take event: children.Event<Job>) {
       @last_progress = Clock.monotonic()
     }
     :exited(:page(page), result) => @end_page(page, result.status)
-    :error(_, output) | :output(:page(_), output) => @log.add(output)
+    :exited(:reminder(reminder), result) => @end_reminder(reminder, result.status)
+    :error(_, output) | :output(:page(_) | :reminder(_), output) => @log.add(output)
     :writable(_) => {}
   }
 }
@@ -328,14 +333,17 @@ fn Worker.run_pagers(edit self) {
   pages = @state.desk.pages()
   @stop_other_pagers(pages)
   for page in @paging.start_some(pages, Clock.monotonic()) {
-    if not @jobs.add(:page(page), pager.start(@options.pager, page), pager.time_limit) {
-      panic("a page isn't sent twice at once")
-    }
-
-    // If the pager doesn't take its input, that shows in how it ends.
-    _ = @jobs.send(:page(page), wording.page_text(@state.desk, page, @options.agency.local))
-    @jobs.close(:page(page))
+    text = wording.page_text(@state.desk, page, @options.agency.local)
+    add_pager(edit @jobs, :page(page), pager.start(@options.pager, page), text)
   }
+}
+
+fn add_pager(edit jobs: Children<Job>, job: Job, take started: exec.StartResult, text: Str) {
+  if not jobs.add(job, started, pager.time_limit) { panic("a page isn't sent twice at once") }
+
+  // If the pager doesn't take its input, that shows in how it ends.
+  _ = jobs.send(job, text)
+  jobs.close(job)
 }
 
 fn Worker.stop_other_pagers(edit self, owed: [Page]) {
@@ -354,6 +362,31 @@ fn Worker.end_page(edit self, page: Page, status: exec.ExitStatus) {
     @last_progress = Clock.monotonic()
   } else if status is not :canceled {
     @log.line("the pager failed, and will be run again: {status}")
+  }
+}
+
+// It's the last thing in a turn, so that no page or call waits for it.
+fn Worker.run_reminders(edit self) {
+  due = @state.desk.reminders()
+  @stop_other_reminders(due)
+  for reminder in @reminding.start_some(due, Clock.monotonic()) {
+    text = wording.reminder_text(@state.desk, reminder, @options.agency.local)
+    add_pager(edit @jobs, :reminder(reminder), pager.start(@options.pager, reminder), text)
+  }
+}
+
+fn Worker.stop_other_reminders(edit self, due: [Page]) {
+  for reminder in @reminding.withdraw_others(due) { @jobs.stop(:reminder(reminder)) }
+}
+
+fn Worker.end_reminder(edit self, reminder: Page, status: exec.ExitStatus) {
+  was_sent = status is :exited(0)
+  @reminding.finish(reminder, was_sent, Clock.monotonic())
+  if was_sent {
+    @log.line("reminded staff: {wording.reminder_headline}: #{reminder.number}")
+    @state.desk.mark_reminded(reminder, Clock.now())
+  } else if status is not :canceled {
+    @log.line("the pager failed on a reminder, and will be run again: {status}")
   }
 }
 
