@@ -110,7 +110,7 @@
   case's own day is a new follow-up.
 - `status` shows what the worker last saved, so a take or a close appears once a worker has read it.
   Until then another is accepted. Both go in the history, and a take doesn't undo a close.
-- The wait for a reminder starts when a page about the latest request gets through. Until then the page
+- The wait for a reminder starts again at each request, once a page gets through. Until then the page
   itself is retried, and there's only a reminder if a take runs out.
 - Up to 32 reminders for help are sent at once, the longest overdue first, and the shared one beside
   them. They don't count among the pages not yet sent.

@@ -964,6 +964,8 @@ fn Desk.hold_back_news(edit self, named: Set<Text>, unread: Span) {
 
     if named.has(case.person.id) { case.hold_back_news(unread) }
   }
+
+  @follow_ups.hold_back_news(named)
 }
 
 // No good news of this person from before `unread` is owed, or can come from a call or the inbox.
@@ -1147,6 +1149,10 @@ pub fn Desk.mark_paged(edit self, page: Page, now: Moment) {
 
   @alerts.retain(alert => alert.number != page.number)
   if edit @cases.first_where(case => case.number == page.number) is some(case) {
+    if page.topic is :found_well and case.unsent.has(:found_well) {
+      @follow_ups.note_good_news(page.number)
+    }
+
     case.mark_paged(page.topic, now)
   }
 
@@ -1157,7 +1163,14 @@ pub fn Desk.mark_paged(edit self, page: Page, now: Moment) {
 
 // A state that was saved before there were follow-ups has none, though staff have its cases.
 pub fn Desk.open_missing_follow_ups(edit self) {
+  if not @follow_ups.all.is_empty() { return }
   @follow_ups.open_cases(@cases)
+  for case in @cases {
+    found = case.history.last_where(entry => entry.event is :paged(:found_well)) else continue
+    is_overtaken = @help_asked.get(case.person.id) is some(asked) and asked >= found.at
+    if not is_overtaken { @follow_ups.note_good_news(case.number) }
+  }
+
   for alert in @alerts {
     if alert.subject is :help(call, people) {
       @follow_ups.open_request(alert.number, call, alert.at, people)
@@ -1170,13 +1183,22 @@ pub fn Desk.take_action(edit self, action: Action, sent: Moment, now: Moment) ->
   @follow_ups.record(action, sent, now)
 }
 
+// The reminder of all that are overdue, apart from requests for help. No follow-up has its number.
+pub const shared_reminder = Page { number: 0, topic: :unresolved }
+
 // Returns the reminders that are due. Unlike pages they aren't queued, so they can't pile up.
 pub fn Desk.reminders(self) -> List<Page> {
-  @follow_ups.overdue_help().map(number => Page { number, topic: :help })
+  var due = @follow_ups.overdue_help().map(number => Page { number, topic: :help })
+  if @follow_ups.last_shared is none and not @follow_ups.overdue_others().is_empty() {
+    due.push(shared_reminder)
+  }
+
+  due
 }
 
-pub fn Desk.mark_reminded(edit self, reminder: Page, now: Moment) {
-  @follow_ups.mark_reminded(reminder.number, now)
+// `listed` has the follow-ups that were in it when it was started.
+pub fn Desk.mark_reminded(edit self, reminder: Page, listed: [Int], now: Moment) {
+  @follow_ups.mark_reminded(listed, reminder.topic is :help, now)
 }
 
 pub fn Desk.case_numbered(self, number: Int) -> read Case? {

@@ -27,8 +27,7 @@ pub data Entry { at: Moment, by: Name, deed: Deed }
 
 pub type Standing = waiting | taken | closed
 
-// Where it is in the wait for a reminder. `unpaged` lasts until a page about its latest request
-// gets through.
+// Where it is in the wait for a reminder. `unpaged` lasts from a request until a page gets through.
 pub type Notice = unpaged | told(at: Moment) | overdue(since: Moment)
 
 pub data Timing { remind_after: Duration = 5m, visit_time: Duration = 1h }
@@ -44,6 +43,9 @@ pub type FollowUp {
   pub readonly last_take: Entry? = none,
   pub readonly is_taken: Bool = false,  // `last_take` covers the latest request, and hasn't run out
   pub readonly closed: Moment? = none,  // the last close, if that covers the latest request
+
+  // Staff were paged `found_well`, and no page for help has named the person since.
+  pub readonly has_good_news: Bool = false,
 }
 
 pub FollowUp is Bytes
@@ -57,6 +59,14 @@ fn FollowUp.of_case(case: Case) -> FollowUp {
     requests: handed_over.size,
     asked: handed_over.max() else panic("a case's history says when it went to staff"),
     notice: if case.last_paged() is some(at) { :told(at) } else { :unpaged },
+  }
+}
+
+pub fn FollowUp.person_id(self) -> Str? {
+  match @subject {
+    :case(id) => id
+    :old_case(case) => case.person.id
+    :request(_) => none
   }
 }
 
@@ -128,7 +138,11 @@ fn FollowUp.review(edit self, now: Moment, timing: Timing) {
 
 // ## The list
 
-pub type FollowUps { pub readonly all: Map<Int, FollowUp> = Map() }
+pub type FollowUps {
+  pub readonly all: Map<Int, FollowUp> = Map(),
+  // when that reminder got through, until the next may go
+  pub readonly last_shared: Moment? = none,
+}
 
 pub FollowUps is Bytes
 
@@ -150,7 +164,6 @@ pub fn FollowUps.open_request(
   at: Moment,
   named: [Enrollment],
 ) {
-  if @all.has(number) { return }
   subject = Subject.request(Request { call, at })
   @all[number] = FollowUp { subject, is_help: true, named, requests: 1, asked: at }
 }
@@ -183,7 +196,22 @@ pub fn FollowUps.mark_paged(edit self, number: Int, topic: Topic, now: Moment) {
   if edit follow_up.subject is :request(request) { request.paged = now }
 }
 
-// One whose case or alert is still on the desk is kept, or it would be opened again.
+pub fn FollowUps.has_good_news(self, number: Int) -> Bool {
+  @all.get(number) is some(follow_up) and follow_up.has_good_news
+}
+
+pub fn FollowUps.note_good_news(edit self, number: Int) {
+  if edit @all.get(number) is some(follow_up) { follow_up.has_good_news = true }
+}
+
+// A page for help names these people, so no reminder may repeat older good news of them.
+pub fn FollowUps.hold_back_news(edit self, named: Set<Text>) {
+  for _, edit follow_up in @all {
+    if follow_up.person_id() is some(id) and named.has(id) { follow_up.has_good_news = false }
+  }
+}
+
+// One whose case or alert is still on the desk is kept, since its pages need it.
 pub fn FollowUps.forget_closed(edit self, today: Date, local: Zone) {
   @all.retain((_, follow_up) => {
     follow_up.is_listed(today, local)
@@ -195,11 +223,15 @@ pub fn FollowUps.forget_closed(edit self, today: Date, local: Zone) {
 
 pub fn FollowUps.review(edit self, now: Moment, timing: Timing) {
   for _, edit follow_up in @all { follow_up.review(now, timing) }
+  if @last_shared is some(last) {
+    @last_shared = if last + timing.remind_after <= now { none } else { min(last, now) }
+  }
 }
 
 // Returns when a review next has something to do, or else `latest`.
 pub fn FollowUps.next_event(self, latest: Moment, timing: Timing) -> Moment {
   var soonest = latest
+  if @last_shared is some(last) { soonest = min(soonest, last + timing.remind_after) }
   for _, follow_up in @all {
     if follow_up.next_due(timing) is some(due) { soonest = min(soonest, due) }
   }
@@ -221,8 +253,23 @@ pub fn FollowUps.overdue_help(self) -> List<Int> {
   overdue.sorted().map(entry => entry.1)
 }
 
-// A reminder has got through. It doesn't count for a request that came while it was being sent.
-pub fn FollowUps.mark_reminded(edit self, number: Int, now: Moment) {
-  edit follow_up = @all.get(number) else return
-  if follow_up.notice is :overdue(_) { follow_up.notice = :told(at: now) }
+// Returns the others that are overdue, in order of number. They share one reminder.
+pub fn FollowUps.overdue_others(self) -> List<Int> {
+  overdue = @all.filter_map((number, follow_up) => {
+    if not follow_up.is_help and follow_up.overdue_since() is not none { number } else { none }
+  })
+
+  overdue.sorted()
+}
+
+// A reminder that lists these has got through. It doesn't count for a request for help that came
+// while it was being sent.
+pub fn FollowUps.mark_reminded(edit self, listed: [Int], is_help: Bool, now: Moment) {
+  if not is_help { @last_shared = now }
+  for number in listed {
+    edit follow_up = @all.get(number) else continue
+    if follow_up.is_help == is_help and follow_up.notice is :overdue(_) {
+      follow_up.notice = :told(at: now)
+    }
+  }
 }

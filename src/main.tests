@@ -878,7 +878,7 @@ test "a drain lets calls finish, starts no more, and hands everyone else to staf
     // The next run leaves those cases with staff.
     _ = start_worker()
     wait(5m)
-    expect numbers_rung() == "100 200" and pages().size == 3
+    expect numbers_rung() == "100 200" and pages().size == 4 and shared_lists() == ["#3"]
   })
 }
 
@@ -1140,6 +1140,7 @@ test "what staff had before the upgrade starts as waiting" {
     expect headlines() == ["HELP NEEDED: 7 called in to ask for help"]
     wait(3s)
     expect reminders("help") is [text] and is_about_number(text, 1)
+    expect shared_lists() == ["#2"]
   })
 }
 
@@ -1360,6 +1361,88 @@ test "a clock that's set back doesn't put off a reminder, or confuse a close wit
     move_clock(-1h)
     _ = run_command("incoming desk --key help --from 1")
     expect_reminder_after(2.1s)
+  })
+}
+
+// The numbers in each shared reminder.
+fn shared_lists() -> List<Text> {
+  reminders("unresolved").map(text => text.words().filter(word => word.starts_with("#")).join(" "))
+}
+
+fn enroll_three() {
+  post([all_day("a", "1"), all_day("b", "2"), all_day("c", "3")].join("\n"))
+}
+
+test "unresolved cases share a reminder, which leaves out those that are taken or closed" {
+  with_machine(() => {
+    enroll_three()
+    process = start_brisk_worker()
+    expect pages().size == 3
+    wait(6.5s)
+    expect shared_lists() is [_, "#1 #2 #3", "#1 #2 #3"]
+    expect process.stderr().ends_with(" reminded staff: STILL WAITING: #1, #2, #3\n")
+
+    staff("close desk 2 --by s1 --note well")
+    staff("take desk 3 --by s2")
+    _ = run_command("incoming desk --key well --from 1")
+    wait(6s)
+    expect shared_lists()[3..] == ["#1", "#1", "#1 #3"] and reminders("help").is_empty()
+    expect reminders("unresolved")[5].lines() == [
+      "STILL WAITING: 2 unresolved cases",
+      "  #1 a (a), 1: everyone was tried, and nobody confirmed; with staff since Mar 1 09:00:00; "
+        + "not yet taken; FOUND WELL was paged",
+      "  #3 c (c), 3: everyone was tried, and nobody confirmed; with staff since Mar 1 09:00:00; "
+        + "last taken by s2; no good news",
+    ]
+  })
+}
+
+test "a shared reminder that fails is retried once, without those since taken or closed" {
+  with_machine(() => {
+    enroll_three()
+    _ = start_brisk_worker()
+    wait(2s)
+    Exec.register_once("page", Script { steps: [:read_to_end], code: 1 }, ["--topic=unresolved"])
+    wait(2s)
+    staff("close desk 2 --by s1 --note well")
+    wait(9s)
+    staff("take desk 3 --by s2")
+    expect shared_lists()[1..] == ["#1 #2 #3"]
+    wait(2s)
+    expect shared_lists()[1..] == ["#1 #2 #3", "#1"]
+  })
+}
+
+test "a restart doesn't bring the next shared reminder forward" {
+  with_machine(() => {
+    post(all_day("a", "1"))
+    first = start_brisk_worker()
+    post(all_day("b", "2"))
+    wait(1.7s)
+    first.signal(:kill)
+    _ = start_brisk_worker()
+    wait(1.2s)
+    expect shared_lists() == ["#1"]
+    wait(200ms)
+    expect shared_lists() == ["#1", "#1 #2"]
+  })
+}
+
+test "the shared reminder doesn't bring good news that a request for help has overtaken" {
+  with_machine(() => {
+    enroll_neighbors()
+    process = start_brisk_worker()
+    _ = run_command("incoming desk --key well --from 2 --person b")
+    wait(2s)
+    Exec.register_once("page", Script { steps: [:read_to_end, :sleep(5s)] }, ["--topic=unresolved"])
+    wait(2s)
+    expect reminders("unresolved") is [_, slow] and slow.contains("FOUND WELL")
+
+    _ = run_command("incoming desk --key help --from 2")
+    wait(9s)
+    expect not process.stderr().contains("#1, #2, #3")
+    wait(2s)
+    expect shared_lists()[2..] == ["#1 #2 #3"] and not reminders("unresolved")[2].contains("WELL")
   })
 }
 

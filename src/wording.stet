@@ -27,10 +27,34 @@ table headline(topic: Topic) -> Str {
   :worker     => "WORKER"
 }
 
-pub const reminder_headline = "STILL WAITING"
+const reminder_headline = "STILL WAITING"
 
-pub fn reminder_text(state: Desk, reminder: Page, local: Zone) -> Text {
-  "{reminder_headline}: {follow_up_text(state, reminder.number, local)}"
+pub fn help_reminder_text(state: Desk, number: Int, local: Zone) -> Text {
+  "{reminder_headline}: {follow_up_text(state, number, local)}"
+}
+
+pub fn shared_reminder_text(state: Desk, numbers: [Int], local: Zone) -> Text {
+  var text =
+    "{reminder_headline}: {numbers.size.with_noun("unresolved case", "unresolved cases")}\n"
+  for number in numbers {
+    follow_up = state.follow_ups.all[number]
+    case = case_of(state, number)
+    some(:with_staff(reason)) = case.outcome else panic("a case stays with staff")
+    parts = [
+      "{person_text(state.latest_details(case.person))}: {reason_text(reason)}",
+      "with staff since {time_text(follow_up.asked, local)}",
+      if follow_up.last_take is some(last) { "last taken by {last.by}" } else { "not yet taken" },
+      if follow_up.has_good_news { "{headline(:found_well)} was paged" } else { "no good news" },
+    ]
+
+    text.add("  #{number} {parts.join("; ")}\n")
+  }
+
+  text
+}
+
+pub fn reminded_text(numbers: [Int]) -> Text {
+  "reminded staff: {reminder_headline}: {numbers.map(number => "#{number}").join(", ")}"
 }
 
 // Counts the cases and the follow-ups, and then lists them, with those that need attention first.
@@ -88,11 +112,8 @@ fn follow_up_text(state: Desk, number: Int, local: Zone) -> Text {
 
 // What the log calls it. A case's other lines there begin with its person's id too.
 pub fn follow_up_label(state: Desk, number: Int) -> Text {
-  match state.follow_ups.all.get(number)?.subject {
-    some(:case(id)) => "{id}: #{number}"
-    some(:old_case(case)) => "{case.person.id}: #{number}"
-    some(:request(_)) | none => "#{number}"
-  }
+  id = state.follow_ups.all.get(number)?.person_id() else return "#{number}"
+  "{id}: #{number}"
 }
 
 fn case_of(state: Desk, number: Int) -> read Case {

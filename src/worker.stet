@@ -7,7 +7,7 @@ import exec
 import file_watch { TreeWatch }
 import sockets { SignalQueue }
 import tasks
-import ./desk { Agency, Desk, Page }
+import ./desk { Agency, Desk, Page, shared_reminder }
 import ./dialer { Listener }
 import ./inbox { Inbox, Message }
 import ./logger { Logger }
@@ -39,6 +39,9 @@ const poll_interval = 1s
 type Trouble = saving | listing | reading(name: Text) | logging
 type Job = call(line: Int) | page(Page) | reminder(Page)
 
+// The follow-ups in the shared reminder that's being sent, and those that it has good news of.
+data Listing { numbers: List<Int> = [], found_well: List<Int> = [] }
+
 type Worker {
   options: Options,
   inbox: Inbox,
@@ -51,6 +54,7 @@ type Worker {
   troubles: Set<Trouble> = Set(),  // those that staff have been told of, and that haven't ended
   paging: Attempts = Attempts.new(),
   reminding: Attempts = Attempts.for_reminders(),
+  listing: Listing = Listing {},
   listeners: Map<Int, Listener> = Map(),  // by line
   logged: Map<Int, Size> = Map(),         // how much of each case's history is in the log
 }
@@ -369,8 +373,22 @@ fn Worker.end_page(edit self, page: Page, status: exec.ExitStatus) {
 fn Worker.run_reminders(edit self) {
   due = @state.desk.reminders()
   @stop_other_reminders(due)
+
+  // Like a page, it mustn't bring good news that a request for help has overtaken.
+  if not @listing.found_well.all(number => @state.desk.follow_ups.has_good_news(number)) {
+    @jobs.stop(:reminder(shared_reminder))
+  }
+
   for reminder in @reminding.start_some(due, Clock.monotonic()) {
-    text = wording.reminder_text(@state.desk, reminder, @options.agency.local)
+    text = if reminder == shared_reminder {
+      numbers = @state.desk.follow_ups.overdue_others()
+      found_well = numbers.filter(number => @state.desk.follow_ups.has_good_news(number))
+      @listing = Listing { numbers, found_well }
+      wording.shared_reminder_text(@state.desk, @listing.numbers, @options.agency.local)
+    } else {
+      wording.help_reminder_text(@state.desk, reminder.number, @options.agency.local)
+    }
+
     add_pager(edit @jobs, :reminder(reminder), pager.start(@options.pager, reminder), text)
   }
 }
@@ -382,9 +400,15 @@ fn Worker.stop_other_reminders(edit self, due: [Page]) {
 fn Worker.end_reminder(edit self, reminder: Page, status: exec.ExitStatus) {
   was_sent = status is :exited(0)
   @reminding.finish(reminder, was_sent, Clock.monotonic())
+  listed: List<Int> = if reminder == shared_reminder {
+    replace(edit @listing, Listing {}).numbers
+  } else {
+    [reminder.number]
+  }
+
   if was_sent {
-    @log.line("reminded staff: {wording.reminder_headline}: #{reminder.number}")
-    @state.desk.mark_reminded(reminder, Clock.now())
+    @log.line(wording.reminded_text(listed))
+    @state.desk.mark_reminded(reminder, listed, Clock.now())
   } else if status is not :canceled {
     @log.line("the pager failed on a reminder, and will be run again: {status}")
   }
