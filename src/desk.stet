@@ -7,7 +7,7 @@ import ./calls { Call, Callee, Ending, IncomingCall, Signal }
 import ./cases {
   Case, Reason, Topic, is_persons_one, only_lost_news, passed_on_news, took_good_news,
 }
-import ./follow_ups { Action, FollowUps, Timing }
+import ./follow_ups { Action, FollowUps, Timing, has_recorded, stay_open }
 import ./requests { Enrollment, Request }
 import ./roster { Member, date_at, is_away }
 import ./schedule { Policy, Span, add_days }
@@ -74,6 +74,12 @@ pub type Desk {
   claim every method except [review, forget_old_help] {
     every id, was in old @help_asked { @help_asked.get(id) is some(asked) and asked >= was }
   }
+
+  // A follow-up stays on the list, and open, until staff close it.
+  claim every method except [take_action] { stay_open(old @follow_ups.all, @follow_ups.all) }
+
+  // No number is given out again.
+  claim every method { @last_number >= old @last_number }
 
   // Only the clearing out of old cases drops one.
   claim every method except [review, forget_old_cases] {
@@ -146,6 +152,11 @@ pub fn Desk.review(edit self, now: Moment, agency: Agency) {
   // A case only goes to staff for a reason that's true.
   claim before Case.hand_to_staff(case, reason, _) { is_true_of(case, reason, now, agency) }
 
+  // Each case that staff have has a follow-up, and each wait for a reminder that's over is seen to
+  // be.
+  claim @has_follow_ups()
+  claim FollowUps.review(now: now, timing: agency.timing) called
+
   today = date_at(now, agency.local)
   @forget_old_cases(today)
   @recover_from_wrong_clock(now, today)
@@ -155,9 +166,15 @@ pub fn Desk.review(edit self, now: Moment, agency: Agency) {
   // Recovering only moves a member who had no day due.
   prove has_due_cases(old @members, @cases, now, agency.local)
   @review_cases(now, today, agency.policy)
-  @follow_ups.open_cases(@cases)
   @follow_ups.review(now, agency.timing)
   @follow_ups.forget_closed(today, agency.local)
+  @follow_ups.open_cases(@cases)
+}
+
+spec fn Desk.has_follow_ups(self) -> Bool {
+  every case in @cases {
+    if case.outcome is some(:with_staff(_)) { @follow_ups.all.has(case.number) }
+  }
 }
 
 fn Desk.recover_from_wrong_clock(edit self, now: Moment, today: Date) {
@@ -285,8 +302,19 @@ fn Desk.forget_old_cases(edit self, today: Date) {
     if case.is_open() or case.call is not none or not case.unsent.is_empty() { @cases.has(case) }
   }
 
+  claim every case in old @cases {
+    if case.outcome is some(:with_staff(_)) { @cases.has(case) or @follow_ups.all.has(case.number) }
+  }
+
   yesterday = add_days(today, -1)
-  for case in @cases {
+  for count, case in @cases {
+    invariant stay_open(old @follow_ups.all, @follow_ups.all)
+    invariant every done in @cases[..count] {
+      if done.is_with_staff() and is_old(done, yesterday, today) {
+        @follow_ups.all.has(done.number)
+      }
+    }
+
     if case.is_with_staff() and is_old(case, yesterday, today) { @follow_ups.keep(case) }
   }
 
@@ -653,6 +681,16 @@ pub fn Desk.hear(edit self, line: Int, signal: Signal, now: Moment) {
     }
   }
 
+  // It also leaves the case's follow-up waiting, whatever staff had done.
+  claim every was in old @cases {
+    if signal is :help_key
+        and was.call is some(call)
+        and call.line == line
+        and not call.signals.has(:help_key) {
+      @follow_ups.waits_for_help(was.number, Span { from: now, to: now })
+    }
+  }
+
   // Nothing else is taken to have been heard, and nothing is forgotten.
   claim every place, was in old @cases {
     if was.call is some(earlier) and @cases[place].call is some(call) {
@@ -721,6 +759,8 @@ pub fn Desk.next_event(self, now: Moment, latest: Moment, agency: Agency) -> Mom
     if case.is_open() { result <= case.schedule.deadline }
   }
 
+  claim @follow_ups.can_rest_until(result, agency.timing)
+
   // It does get to sleep, unless there's something to do.
   claim result > now or latest <= now or @has_work(now, agency)
 
@@ -745,7 +785,8 @@ pub fn Desk.next_event(self, now: Moment, latest: Moment, agency: Agency) -> Mom
 }
 
 spec fn Desk.has_work(self, now: Moment, agency: Agency) -> Bool {
-  (any _, member in @members { member.next_due(agency.local) <= now })
+  @follow_ups.has_work(now, agency.timing)
+    or (any _, member in @members { member.next_due(agency.local) <= now })
     or (any case in @cases { case.is_open() and case.schedule.deadline <= now })
     or (not are_all_busy(agency.lines, @cases)
       and any case in @cases { could_call(case, @cases, now, agency.policy) })
@@ -875,6 +916,14 @@ fn Desk.apply_incoming(
     }
   }
 
+  // Either way it has a follow-up. Only a take or a close that came after it can cover it.
+  claim if call.key is :help {
+    match chosen {
+      some(place) => @follow_ups.waits_for_help(@cases[place].number, Span { from: at, to: now })
+      none => @alerts.last() is some(alert) and @follow_ups.all.has(alert.number)
+    }
+  }
+
   meant = @case_for(call, at, local)
   if meant is some(place) {
     is_overtaken = @help_asked.get(@cases[place].person.id) is some(asked) and asked > at
@@ -937,6 +986,9 @@ fn named_for_help(case: Case) -> Set<Text> {
 
 fn Desk.hold_back_news(edit self, named: Set<Text>, unread: Span) {
   claim every id in named { @holds_back_news(id, unread) }
+  claim every _, follow_up in @follow_ups.all {
+    if follow_up.person_id() is some(id) and named.has(id) { not follow_up.has_good_news }
+  }
 
   // Nobody else's good news is held back, and no outcome changes.
   claim every id: Text {
@@ -1089,6 +1141,7 @@ pub fn Desk.drain(edit self, now: Moment) {
     if case.is_open() { case.call is not none }
   }
 
+  claim @has_follow_ups()
   claim before Case.hand_to_staff(case, reason, _) { reason is :drained and case.call is none }
 
   for edit case in @cases {
@@ -1139,6 +1192,12 @@ pub fn Desk.mark_paged(edit self, page: Page, now: Moment) {
     }
   }
 
+  // A page that asks staff to act starts the wait for a reminder.
+  claim if page.topic is :help | :unresolved
+      and @follow_ups.all.get(page.number) is some(follow_up) {
+    follow_up.notice == :told(at: now)
+  }
+
   prove every later in 0..@alerts.size {
     every place in 0..later { @alerts[place].number < @alerts[later].number }
   }
@@ -1180,6 +1239,17 @@ pub fn Desk.open_missing_follow_ups(edit self) {
 
 // Applies a take or a close as of when it was sent. Returns false if there's no such follow-up.
 pub fn Desk.take_action(edit self, action: Action, sent: Moment, now: Moment) -> Bool {
+  // It changes no case and withdraws no page.
+  claim identical(self, Desk { ..old self, follow_ups: @follow_ups })
+  claim every number, was in old @follow_ups.all {
+    @follow_ups.all.get(number) is some(follow_up)
+      and if number == action.number {
+        has_recorded(was, follow_up, action, sent, now)
+      } else {
+        follow_up == was
+      }
+  }
+
   @follow_ups.record(action, sent, now)
 }
 
@@ -1188,6 +1258,21 @@ pub const shared_reminder = Page { number: 0, topic: :unresolved }
 
 // Returns the reminders that are due. Unlike pages they aren't queued, so they can't pile up.
 pub fn Desk.reminders(self) -> List<Page> {
+  claim every number, follow_up in @follow_ups.all {
+    if follow_up.is_overdue() {
+      if follow_up.is_help {
+        result.has(Page { number, topic: :help })
+      } else {
+        result.has(shared_reminder) == (@follow_ups.last_shared is none)
+      }
+    }
+  }
+
+  claim every reminder in result {
+    reminder == shared_reminder
+      or (@follow_ups.all.get(reminder.number) is some(follow_up) and follow_up.is_overdue())
+  }
+
   var due = @follow_ups.overdue_help().map(number => Page { number, topic: :help })
   if @follow_ups.last_shared is none and not @follow_ups.overdue_others().is_empty() {
     due.push(shared_reminder)
@@ -1198,6 +1283,9 @@ pub fn Desk.reminders(self) -> List<Page> {
 
 // `listed` has the follow-ups that were in it when it was started.
 pub fn Desk.mark_reminded(edit self, reminder: Page, listed: [Int], now: Moment) {
+  // It goes in no history, and holds back no good news.
+  claim identical(self, Desk { ..old self, follow_ups: @follow_ups })
+
   @follow_ups.mark_reminded(listed, reminder.topic is :help, now)
 }
 

@@ -47,6 +47,13 @@ pub type FollowUp {
   // Staff were paged `found_well`, and no page for help has named the person since.
   pub readonly has_good_news: Bool = false,
 }
+  // It's only ever closed or taken by someone who's named in its history.
+  claim if @closed is not none {
+    any entry in @history { entry.deed is :closed(_) }
+  }
+  claim if @is_taken {
+    @last_take is not none and any entry in @history { entry.deed is :took }
+  }
 
 pub FollowUp is Bytes
 
@@ -96,6 +103,8 @@ fn FollowUp.ask_for_help(edit self, named: [Enrollment], unread: Span) {
 }
 
 fn FollowUp.record(edit self, action: Action, sent: Moment, now: Moment) {
+  claim has_recorded(old self, self, action, sent, now)
+
   covers_latest = action.requests_seen == @requests or @asked < sent <= now
   entry = Entry { at: min(sent, now), by: action.by, deed: action.deed }
   unread = Span { from: entry.at, to: now }
@@ -111,6 +120,47 @@ fn FollowUp.record(edit self, action: Action, sent: Moment, now: Moment) {
       if covers_latest { @closed = entry.at }
     }
   }
+}
+
+// An action counts if it's known to come after the latest request, and never if it came before.
+pub spec fn has_recorded(
+  was: FollowUp,
+  follow_up: FollowUp,
+  action: Action,
+  sent: Moment,
+  now: Moment,
+) -> Bool {
+  is_after = action.requests_seen == was.requests or (was.asked < sent and sent <= now)
+  follow_up.history
+      == was.history + [Entry { at: min(sent, now), by: action.by, deed: action.deed }]
+    and (follow_up.closed is not none)
+      == (was.closed is not none or (action.deed is :closed(_) and is_after))
+    and (was.is_taken or not follow_up.is_taken or (action.deed is :took and is_after))
+}
+
+// If I ask for help, a close that staff sent before that doesn't end it, whichever is read first.
+pub proof fn close_never_covers_later_request(
+  was: FollowUp,
+  action: Action,
+  sent: Moment,
+  unread: Span,
+  now: Moment,
+) {
+  require was.closed is none, action.requests_seen <= was.requests, sent <= unread.from
+  claim was.after_action(action, sent, now).after_request(unread).closed is none
+  claim was.after_request(unread).after_action(action, sent, now).closed is none
+}
+
+fn FollowUp.after_request(take self, unread: Span) -> FollowUp {
+  var next = self
+  next.ask_for_help([], unread)
+  next
+}
+
+fn FollowUp.after_action(take self, action: Action, sent: Moment, now: Moment) -> FollowUp {
+  var next = self
+  next.record(action, sent, now)
+  next
 }
 
 pub fn FollowUp.overdue_since(self) -> Moment? {
@@ -143,13 +193,36 @@ pub type FollowUps {
   // when that reminder got through, until the next may go
   pub readonly last_shared: Moment? = none,
 }
+  // Only staff close one, and only a closed one is ever dropped.
+  claim every method except [record] { stay_open(old @all, @all) }
+
+pub spec fn stay_open(were: Map<Int, FollowUp>, all: Map<Int, FollowUp>) -> Bool {
+  every number, was in were {
+    if was.closed is none {
+      all.get(number) is some(follow_up) and follow_up.closed is none
+    }
+  }
+}
 
 pub FollowUps is Bytes
 
 pub fn FollowUps.new() -> FollowUps { FollowUps {} }
 
+// Any that are new are waiting, and the others are as they were.
+pub spec fn only_opened(were: Map<Int, FollowUp>, all: Map<Int, FollowUp>) -> Bool {
+  (every number, was in were { all.get(number) == was }) and every number, follow_up in all {
+    were.has(number) or (follow_up.closed is none and not follow_up.is_taken)
+  }
+}
+
 // Gives a follow-up to each of these cases that staff have, unless it has one.
 pub fn FollowUps.open_cases(edit self, current: [Case]) {
+  claim every case in current {
+    if case.outcome is some(:with_staff(_)) { @all.has(case.number) }
+  }
+
+  claim only_opened(old @all, @all) and @last_shared == old @last_shared
+
   for case in current {
     if case.is_with_staff() and not @all.has(case.number) {
       @all[case.number] = FollowUp.of_case(case)
@@ -164,12 +237,17 @@ pub fn FollowUps.open_request(
   at: Moment,
   named: [Enrollment],
 ) {
+  claim only_opened(old @all, @all) and @all.has(number)
+
+  if @all.has(number) { return }
   subject = Subject.request(Request { call, at })
   @all[number] = FollowUp { subject, is_help: true, named, requests: 1, asked: at }
 }
 
 // A request for help has just gone on this case, after waiting to be read during `unread`.
 pub fn FollowUps.ask_for_help(edit self, case: Case, unread: Span) {
+  claim if case.outcome is some(:with_staff(:help)) { @waits_for_help(case.number, unread) }
+
   if edit @all.get(case.number) is some(follow_up) {
     follow_up.ask_for_help(case.phone_owners, unread)
   } else {
@@ -177,14 +255,36 @@ pub fn FollowUps.ask_for_help(edit self, case: Case, unread: Span) {
   }
 }
 
+// It's waiting, unless staff took or closed it while the request was still to be read.
+pub spec fn FollowUps.waits_for_help(self, number: Int, unread: Span) -> Bool {
+  follow_up = @all.get(number) else return false
+  follow_up.is_help
+    and (follow_up.closed is none
+      or (follow_up.closed is some(at) and unread.from < at < unread.to))
+    and (not follow_up.is_taken
+      or (follow_up.last_take is some(last) and unread.from < last.at < unread.to))
+}
+
 // Takes over a case that staff have, and that the desk is about to forget.
 pub fn FollowUps.keep(edit self, case: Case) {
+  claim @all.get(case.number)?.subject is some(:old_case(kept)) and kept == case
+  claim every number, _ in old @all { @all.has(number) }
+
   edit follow_up = @all.get_or_insert_by(case.number, () => FollowUp.of_case(case))
   follow_up.subject = :old_case(case)
 }
 
 // Applies an action as of when it was sent. Returns false if there's no such follow-up.
 pub fn FollowUps.record(edit self, action: Action, sent: Moment, now: Moment) -> Bool {
+  claim every number, was in old @all {
+    @all.get(number) is some(follow_up)
+      and if number == action.number {
+        has_recorded(was, follow_up, action, sent, now)
+      } else {
+        follow_up == was
+      }
+  }
+
   edit follow_up = @all.get(action.number) else return false
   follow_up.record(action, sent, now)
   true
@@ -206,6 +306,10 @@ pub fn FollowUps.note_good_news(edit self, number: Int) {
 
 // A page for help names these people, so no reminder may repeat older good news of them.
 pub fn FollowUps.hold_back_news(edit self, named: Set<Text>) {
+  claim every _, follow_up in @all {
+    if follow_up.person_id() is some(id) and named.has(id) { not follow_up.has_good_news }
+  }
+
   for _, edit follow_up in @all {
     if follow_up.person_id() is some(id) and named.has(id) { follow_up.has_good_news = false }
   }
@@ -221,7 +325,56 @@ pub fn FollowUps.forget_closed(edit self, today: Date, local: Zone) {
 
 // ## Reminders
 
+pub spec fn FollowUp.is_overdue(self) -> Bool {
+  @closed is none and not @is_taken and @notice is :overdue(_)
+}
+
+// Its take has lasted the visit time, or it has waited its time since staff were last told.
+pub spec fn FollowUp.has_run_out(self, now: Moment, timing: Timing) -> Bool {
+  @closed is none
+    and if @is_taken {
+      @last_take is some(last) and min(last.at, now) + timing.visit_time <= now
+    } else {
+      @notice is :told(at) and min(at, now) + timing.remind_after <= now
+    }
+}
+
+pub spec fn FollowUp.is_on_the_clock(self, now: Moment) -> Bool {
+  not (@notice is :told(at) and at > now) and not (@last_take is some(last) and last.at > now)
+}
+
+// When it's next to become overdue, or the shared reminder may go again, is no earlier than this.
+pub spec fn FollowUps.can_rest_until(self, moment: Moment, timing: Timing) -> Bool {
+  not (@last_shared is some(last) and last + timing.remind_after < moment)
+    and every _, follow_up in @all {
+      follow_up.closed is not none
+        or if follow_up.is_taken {
+          follow_up.last_take is some(last) and moment <= last.at + timing.visit_time
+        } else {
+          not (follow_up.notice is :told(at) and at + timing.remind_after < moment)
+        }
+    }
+}
+
+pub spec fn FollowUps.has_work(self, now: Moment, timing: Timing) -> Bool {
+  (@last_shared is some(last) and last + timing.remind_after <= now)
+    or any _, follow_up in @all { follow_up.has_run_out(now, timing) }
+}
+
 pub fn FollowUps.review(edit self, now: Moment, timing: Timing) {
+  claim every number, was in old @all {
+    @all.get(number) is some(follow_up)
+      and follow_up.is_overdue() == (was.is_overdue() or was.has_run_out(now, timing))
+  }
+
+  // However the clock has jumped, no wait has more than its full time left.
+  claim every _, follow_up in @all { follow_up.is_on_the_clock(now) }
+  claim if @last_shared is some(last) { last <= now }
+
+  // The next shared reminder may go once its time has passed, and no sooner.
+  claim (@last_shared is none)
+    == if old @last_shared is some(last) { last + timing.remind_after <= now } else { true }
+
   for _, edit follow_up in @all { follow_up.review(now, timing) }
   if @last_shared is some(last) {
     @last_shared = if last + timing.remind_after <= now { none } else { min(last, now) }
@@ -230,6 +383,9 @@ pub fn FollowUps.review(edit self, now: Moment, timing: Timing) {
 
 // Returns when a review next has something to do, or else `latest`.
 pub fn FollowUps.next_event(self, latest: Moment, timing: Timing) -> Moment {
+  claim result <= latest and @can_rest_until(result, timing)
+  claim every now: Moment { now < result or latest <= now or @has_work(now, timing) }
+
   var soonest = latest
   if @last_shared is some(last) { soonest = min(soonest, last + timing.remind_after) }
   for _, follow_up in @all {
@@ -242,6 +398,11 @@ pub fn FollowUps.next_event(self, latest: Moment, timing: Timing) -> Moment {
 // Returns the requests for help that are overdue. The longest overdue is first, so that each gets
 // its turn if the pager can't keep up.
 pub fn FollowUps.overdue_help(self) -> List<Int> {
+  claim every number: Int {
+    result.has(number)
+      == (@all.get(number) is some(follow_up) and follow_up.is_help and follow_up.is_overdue())
+  }
+
   overdue = @all.filter_map((number, follow_up) => {
     if follow_up.is_help and follow_up.overdue_since() is some(since) {
       (since, number)
@@ -255,6 +416,11 @@ pub fn FollowUps.overdue_help(self) -> List<Int> {
 
 // Returns the others that are overdue, in order of number. They share one reminder.
 pub fn FollowUps.overdue_others(self) -> List<Int> {
+  claim result.is_sorted() and every number: Int {
+    result.has(number)
+      == (@all.get(number) is some(follow_up) and not follow_up.is_help and follow_up.is_overdue())
+  }
+
   overdue = @all.filter_map((number, follow_up) => {
     if not follow_up.is_help and follow_up.overdue_since() is not none { number } else { none }
   })
@@ -265,8 +431,24 @@ pub fn FollowUps.overdue_others(self) -> List<Int> {
 // A reminder that lists these has got through. It doesn't count for a request for help that came
 // while it was being sent.
 pub fn FollowUps.mark_reminded(edit self, listed: [Int], is_help: Bool, now: Moment) {
+  claim is_help or @last_shared == now
+  claim every number, was in old @all {
+    if listed.has(number) and was.is_help == is_help and was.notice is :overdue(_) {
+      @all.get(number)?.notice == :told(at: now)
+    }
+  }
+
+  claim every number, was in old @all {
+    (listed.has(number) and was.is_help == is_help) or @all.get(number) == was
+  }
+
   if not is_help { @last_shared = now }
-  for number in listed {
+  for count, number in listed {
+    invariant every other, was in old @all {
+      is_told = listed[..count].has(other) and was.is_help == is_help and was.notice is :overdue(_)
+      @all.get(other) == if is_told { FollowUp { ..was, notice: :told(at: now) } } else { was }
+    }
+
     edit follow_up = @all.get(number) else continue
     if follow_up.is_help == is_help and follow_up.notice is :overdue(_) {
       follow_up.notice = :told(at: now)

@@ -31,6 +31,8 @@ claim never uses Desk.mark_paged except [worker.Worker.end_page]
 claim never uses Desk.hear except [worker.Worker.hear]
 claim never uses Desk.end_call except [worker.Worker.handle, worker.Worker.end_lost_calls]
 claim never uses Desk.take_incoming except [worker.Worker.apply]
+claim never uses Desk.take_action except [worker.Worker.apply]
+claim never uses Desk.mark_reminded except [worker.Worker.end_reminder]
 
 // Places daily check-in calls to people who live alone.
 type Command =

@@ -114,6 +114,15 @@ fn Worker.serve(edit self, signals: SignalQueue) {
       and after Desk.start_call(_, _, _) returned _ { Worker.run_dialers called }
   }
 
+  // It runs the reminders before each wait too, but only once it has run the other pagers.
+  claim before Worker.wait(_, _, _) {
+    after Desk.review(_, _, _) returned _ { Worker.run_reminders called }
+  }
+
+  claim before Worker.run_reminders(_) {
+    after Desk.review(_, _, _) returned _ { Worker.run_pagers called }
+  }
+
   _listening = @inbox.listen()
   @logged = @history_sizes()
   @end_lost_calls()
@@ -131,6 +140,7 @@ fn Worker.drain(edit self, signals: SignalQueue) {
   // A drain never ends with a case still open.
   claim every case in @state.desk.cases { not case.is_open() }
   claim Desk.start_call never called
+  claim Worker.run_reminders never called
   claim Desk.announce_stop called
 
   @log.line("draining")
@@ -200,7 +210,10 @@ fn Worker.wait(edit self, signals: SignalQueue, longest: Duration) -> Waking {
   }
 
   claim before SignalQueue.next(_, limit) {
-    any Clock.monotonic returned now { limit <= (old @paging).until_next_retry(now) }
+    any Clock.monotonic returned now {
+      limit <= (old @paging).until_next_retry(now)
+        and limit <= (old @reminding).until_next_retry(now)
+    }
   }
 
   now = Clock.now()
@@ -371,6 +384,16 @@ fn Worker.end_page(edit self, page: Page, status: exec.ExitStatus) {
 
 // It's the last thing in a turn, so that no page or call waits for it.
 fn Worker.run_reminders(edit self) {
+  // Each that's due is put forward, and the pager is run for each that has a place.
+  claim any Attempts.start_some(_, owed, _) returned _ { owed == (old @state.desk).reminders() }
+  claim after Attempts.start_some(_, _, _) returned started {
+    every reminder in started { pager.start(page: reminder) called }
+  }
+
+  // It takes no other page's place, and stops no other page.
+  claim identical(@paging, old @paging)
+  claim before Children<Job>.stop(_, job) { job is :reminder(_) }
+
   due = @state.desk.reminders()
   @stop_other_reminders(due)
 
@@ -398,6 +421,9 @@ fn Worker.stop_other_reminders(edit self, due: [Page]) {
 }
 
 fn Worker.end_reminder(edit self, reminder: Page, status: exec.ExitStatus) {
+  claim before Desk.mark_reminded(_, marked, _, _) { marked == reminder and status is :exited(0) }
+  claim identical(@paging, old @paging) and @last_progress == old @last_progress
+
   was_sent = status is :exited(0)
   @reminding.finish(reminder, was_sent, Clock.monotonic())
   listed: List<Int> = if reminder == shared_reminder {
@@ -457,6 +483,11 @@ fn Worker.apply(edit self, message: Message) {
   claim if message.content is :incoming(call) {
     Desk.take_incoming(call: call) returned true
       or (Desk.take_incoming(call: call) returned false and Logger.line called)
+  }
+
+  // So does a take or a close, with the time that it was sent, and it's logged.
+  claim if message.content is :action(action) {
+    Desk.take_action(action: action, sent: message.at) called and Logger.line called
   }
 
   now = Clock.now()
