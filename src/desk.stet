@@ -1220,6 +1220,25 @@ pub fn Desk.mark_paged(edit self, page: Page, now: Moment) {
 
 // ## Following up
 
+// False if a saved state has been damaged, so that a follow-up has lost what it's about.
+pub fn Desk.has_intact_follow_ups(self) -> Bool {
+  all = @follow_ups.all
+  have_subjects = all.all((number, follow_up) => match follow_up.subject {
+    :case(_) => @case_numbered(number) is some(case) and case.is_with_staff()
+    :old_case(case) => case.is_with_staff()
+    :request(_) => follow_up.is_help
+  })
+
+  have_requests = all.is_empty() or @alerts.all(alert => {
+    alert.subject is not :help(_, _)
+      or all.get(alert.number)?.subject is some(:request(follow_ups.Request { paged: none, .. }))
+  })
+
+  have_subjects
+    and have_requests
+    and @cases.all(case => not case.is_with_staff() or not case.times_handed_over().is_empty())
+}
+
 // A state that was saved before there were follow-ups has none, though staff have its cases.
 pub fn Desk.open_missing_follow_ups(edit self) {
   if not @follow_ups.all.is_empty() { return }

@@ -1510,3 +1510,30 @@ test "whatever fails, someone who never confirms reaches staff, and so does a ca
 test "nobody is lost if the worker crashes before it can tell staff of a full disk" {
   check_nobody_is_lost("disk_full(write, 1), crash(Watch.read, 1)")
 }
+
+test "whatever fails, a request for help is reminded until a close is saved, and that counts once" {
+  set_time_limit(120s)
+  with_machine(() => {
+    _ = run_command("incoming desk --key help --from 7")
+    start_brisk_worker().signal(:kill)
+    code = simulate(() => {
+      process = start_command("run desk --dialer dial --pager page {brisk}")
+      wait(2s)
+      closing = run_command("close desk 1 --by s1 --note well").exit_code
+      wait(1s)
+      process.signal(:term)
+      _ = process.wait_for_exit(10m)
+      closing
+    })
+
+    power_loss()
+    _ = start_brisk_worker()
+    earlier = reminders("help").size
+    wait(3s)
+    closes = status_lines().count(line => line.ends_with("closed by s1: well"))
+    expect closes == 1 or (closes == 0 and code != 0)
+    expect entries() is [entry]
+      and entry.starts_with(if closes == 1 { "[closed]" } else { "[waiting]" })
+    expect (reminders("help").size > earlier) == (closes == 0)
+  })
+}
