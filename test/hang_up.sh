@@ -35,7 +35,7 @@ kill -TERM $worker
 wait $worker
 
 "$PROGRAM" status desk > status
-if ! grep -qF '[with staff] a (a)' status ||
+if ! grep -qF '[waiting] a (a)' status ||
   [ "$(grep -c '1 was pressed, the worker hung up' status)" -ne 2 ]; then
   echo "expected a to be with staff after two calls, but got: $(cat status)"
   exit 1

@@ -62,3 +62,13 @@ seq $people > everyone
 sort -n confirmed paged | diff - everyone
 test -s confirmed
 if grep '[13579]$' confirmed; then echo 'a machine confirmed these'; exit 1; fi
+
+# The next run reminds staff of everyone that they were handed, in one page.
+: > pages
+"$PROGRAM" run desk --dialer ./dialer --pager ./pager --remind-after 1ms 2>> log &
+worker=$!
+wait_for log 'reminded staff: STILL WAITING: #1, '
+kill -TERM $worker
+wait $worker
+sed -n 's/^  #[0-9]* P (p\([0-9]*\)).*/\1/p' pages | sort -nu > reminded
+sort -n paged | diff - reminded
