@@ -143,7 +143,11 @@ fn status(top: Path) -> u8 {
 }
 
 fn main() -> u8 {
-  command = cli.read<Command>("reassure") catch e { return cli.report(e) }
+  command = cli.read<Command>("reassure") catch e {
+    if "{e.name}" == "NUMBER" { return report(2, "give a follow-up's number, without its #") }
+    return cli.report(e)
+  }
+
   match command {
     :run(folder, options) => run(folder.path(), options)
     :send(folder, options) => send(folder.path(), options)

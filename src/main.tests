@@ -1023,6 +1023,8 @@ test "a take or a close is refused, and saves nothing, without a name, a note or
   (command, word) = each(
     ("take desk 2 --by s1", "follow-up"),
     ("take desk -1 --by s1", "follow-up"),
+    ("take desk '#1' --by s1", "follow-up"),
+    ("take desk 99999999999999999999 --by s1", "follow-up"),
     ("take elsewhere 1 --by s1", "follow-up"),
     ("close desk 9 --by s1 --note 'at home and well'", "follow-up"),
     ("take desk 1", "--by"),
