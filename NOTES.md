@@ -106,6 +106,7 @@
   reminders. A close changes no outcome, and neither it nor a take withdraws any page but a reminder.
 - A new request for help on its case makes a follow-up waiting again, under the same number. A take or
   close that was sent before that request, or at the same instant, only goes in the history.
+- Pressing 9 again on the same call isn't a new request.
 - A call is never matched to a case that's only kept for its follow-up. A request for help after a
   case's own day is a new follow-up.
 - `status` shows what the worker last saved, so a take or a close appears once a worker has read it.

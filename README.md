@@ -3,7 +3,7 @@
 A worker that phones people who live alone, once a day, over a few shared lines. If someone doesn't
 press 1, it tries again around their routines, then calls their contacts in order, and then pages
 staff with the history. Pressing 9 pages staff at once. A free line always goes to the case with the
-least time left.
+least time left. Staff are reminded of each page until one of them says what was found.
 
 ## Try it
 
@@ -18,6 +18,8 @@ While that runs, in another terminal:
     tmp/main incoming tmp/desk --key well --from 5550108
     tmp/main incoming tmp/desk --key help --from 5550101
     tmp/main status tmp/desk
+    tmp/main take tmp/desk 1 --by Sam
+    tmp/main close tmp/desk 1 --by Sam --note "ambulance came"
 
 Ctrl-C drains the worker. Each person has one case a day, so remove tmp/desk to see it again.
 
@@ -46,7 +48,26 @@ the caller gave one. It exits with 3 if the call was saved but the worker is sto
 any exit but 0, put a caller who needs help through to a person. Confirming by an incoming call needs
 caller ID: `--key well` only counts if `--from` is the person's own number or a contact's.
 
-**`status`** prints today's and yesterday's cases, with their histories.
+**`status`** prints the follow-ups, and then today's and yesterday's other cases, with their histories.
+
+**`take FOLDER NUMBER --by NAME`** says who is dealing with a follow-up, and replaces any earlier take.
+
+**`close FOLDER NUMBER --by NAME --note TEXT`** ends one, taken or not, and says what was found. Both
+exit with 0 once they're saved, even with no worker running, and count as of when they were sent. They
+exit with 2 if `status` doesn't show that number as waiting or taken.
+
+## Follow-ups and reminders
+
+Each case that's handed to staff, and each request for help that fits no case, is a *follow-up*. It's
+waiting, taken or closed. Its number, such as `#12`, ends the first line of its pages and of its entry
+in `status`, where it stays through the day after it's closed. Only `close` ends it, and a new request
+for help on its case makes it waiting again.
+
+A waiting follow-up is overdue `--remind-after` (5 minutes) after its latest page or reminder got
+through, not counting `found_well`. A taken one is waiting and overdue `--visit-time` (an hour) after
+the take. Reminders begin with `STILL WAITING`, and are logged. Each overdue request for help gets its
+own, with the topic `help` and its history. The others share one, with the topic `unresolved` and a
+line for each, at most once in each `--remind-after`. A drain starts none and waits for none.
 
 ## The dialer and the pager
 
@@ -107,6 +128,24 @@ system's for who called, and the clock's for the time.
   last 10 seconds.
 - No dialer or pager shares the worker's standard output or error.
 
+**Following up**
+- After a review or a drain, each case that staff have has a follow-up. So does each request for help,
+  as soon as it's read. No follow-up is closed except by a `close`, or dropped before that.
+- A take or a close goes in the follow-up's history, and changes no case, page or other follow-up. It
+  only counts if it came after the latest request, by the clock or because its sender had seen that
+  request. Such a close does close it.
+- A request for help on a case leaves its follow-up waiting, unless it was taken or closed while the
+  request was still to be read. A close that was sent before the request never ends it, whichever is
+  read first.
+- A `help` or `unresolved` page that gets through starts the wait for a reminder. A review makes a
+  follow-up overdue just when that wait or its take has run out, and the worker doesn't pick a later
+  time to wake. A clock that's set back leaves no wait with more than its full time to run.
+- Before each wait, the worker puts forward a reminder for each overdue request for help, and the
+  shared one if any other is overdue and `--remind-after` has passed since the last. A reminder only
+  counts as sent if its pager exits with 0.
+- Reminders are started after the other pages, take none of their places and stop none of them. They
+  change no case. A drain starts none.
+
 **Calling**
 - A line has one call at a time, and a number is on one line at a time. Of the cases that could call,
   the one with the earliest deadline does. Before it waits, the worker has started every call that it
@@ -135,16 +174,30 @@ system's for who called, and the clock's for the time.
 - When a call that a crash cut off is taken to have ended, which its retry is spaced from.
 - Stopping a pager whose good news was withdrawn, and telling which of two incoming calls is older if
   one is read late or the clock is set back.
+- That a follow-up's page is owed until the wait for its first reminder starts, that its number is
+  new, and which follow-ups a reminder lists and counts for.
+- That the latest take wins, that a reminder has no older good news on its line, and that a drain
+  doesn't wait for a reminder.
+- What `status` lists and counts, which numbers `take` and `close` accept, and the follow-ups that a
+  state from before them starts with.
 - What the log says, and that the work goes on while nobody reads it.
 - Reading options and requests.
 - The inbox and the saved state, and so all that happens across a crash. They're tried with kills,
   power cuts, a failing disk and generated weeks of outages.
 
-Checked at run time: a saved state that breaks the claims on a case or on the desk is refused.
+Checked at run time: a saved state that breaks the claims on a case or on the desk is refused, and so
+is one with a follow-up that has lost its case.
 
 ## Limits
 
 A hung disk holds up every page, even one for help, since the worker saves before it pages.
 
-With 10,000 people due at once, the worker used 34 MB, and paged a request for help in 30 ms. It
-saves all of its state at each change, so a drain that handed over 7,400 cases took a minute.
+With 10,000 people due at once, the worker used under 40 MB, and paged a request for help in 70 ms. It
+saves all of its state at each change, so a drain that handed over all 10,000 took nearly two minutes.
+Follow-ups that are never closed stay in that state, and slow each save.
+
+A page that comes up while reminders are being started waits for them to start, but not to end. With
+3,000 requests for help overdue, a new one was paged within 0.1 s.
+
+While the state can't be saved, a new follow-up's number isn't saved either. If the worker then
+crashes, that number may be given to another, so check the name in `status` before closing it.
