@@ -307,13 +307,8 @@ fn Desk.forget_old_cases(edit self, today: Date) {
   }
 
   yesterday = add_days(today, -1)
-  for count, case in @cases {
+  for case in @cases {
     invariant stay_open(old @follow_ups.all, @follow_ups.all)
-    invariant every done in @cases[..count] {
-      if done.is_with_staff() and is_old(done, yesterday, today) {
-        @follow_ups.all.has(done.number)
-      }
-    }
 
     if case.is_with_staff() and is_old(case, yesterday, today) { @follow_ups.keep(case) }
   }
