@@ -1,10 +1,7 @@
 # Notes
 
 ## Open questions
-- Should a page leave out its number while the state can't be saved? Today it has it, since rule 2
-  sends the page anyway. If the worker then crashes before a save succeeds, that number may be reused.
-- The shared reminder is to say whether `found_well` was paged, but rule 9 forbids older good news. So
-  once a later page for help names the person, their line says "no good news". Is that what staff want?
+None.
 
 ## Rules that must always hold
 1. Nobody is marked well unless a person pressed the key. An answering machine never counts, and nor
@@ -25,6 +22,9 @@
     reminding them, until one of them closes it by name after my latest request. No crash, drain or new
     day loses that.
 11. No reminder ever delays another kind of page, even if the pager hangs on every reminder.
+12. With `--country-code`, a call from my own phone is known to be mine, whether or not its number was
+    enrolled or arrives with the country code.
+13. Without `--country-code`, numbers are dialed and compared just as they're spelled.
 
 ## Other rules
 - A contact may confirm that someone is well, by pressing 1. The history says who did.
@@ -45,7 +45,13 @@
 - Hours and routines can't cross midnight, and routines that leave no time on some weekday are refused.
 - New numbers, contacts and absences apply to an open case. New hours and routines start with the next.
 - Someone whose hours are moved to a time that has passed, before that day's case, is called at once.
-- Numbers are compared as they're spelled, so +15550151 and 15550151 are two numbers.
+- Numbers with the same full form are one number in every rule. So they're never rung on two lines at
+  once, a contact who's listed both ways is called once, and two people enrolled both ways share a phone.
+- A call that's already in a history is compared under the running worker's country code, so adding
+  the code doesn't ring a contact again.
+- An incoming call is matched once, by the worker that reads it. Changing the country code later
+  doesn't change whom it confirmed, whom its page names, or whose phone it's said to come from.
+- An empty caller ID isn't all digits, so it matches nobody.
 - A request about an id that isn't enrolled is logged and ignored.
 - A first call that couldn't be made in the hours is made late, up to the deadline.
 - A retry that hasn't started when the hours end, or when a routine begins that outlasts them, is
@@ -102,6 +108,7 @@
 
 ### Follow-ups
 - Follow-ups are numbered together with the other cases and pages, so their numbers have gaps.
+- A page has its number even while the state can't be saved, with the limit that README.md gives.
 - Good news, an absence, a withdrawal or the next day's case neither closes a follow-up nor stops its
   reminders. A close changes no outcome, and neither it nor a take withdraws any page but a reminder.
 - A new request for help on its case makes a follow-up waiting again, under the same number. A take or
@@ -117,6 +124,7 @@
   them. They don't count among the pages not yet sent.
 - A reminder for help that's being sent is stopped by a take, a close or a new request. The shared one
   is only stopped if nobody's left overdue, or if a request for help overtakes good news in it.
+- The shared reminder says "no good news" once a later page for help names the person.
 - A reminder has the person's latest details, and a history in it still has any older good news, dated.
 - If the clock is set back, the waits for reminders start again. A take or a close still covers each
   request that `status` showed when it was sent.
