@@ -8,6 +8,7 @@ import ./cases {
   Case, Reason, Topic, is_persons_one, only_lost_news, passed_on_news, took_good_news,
 }
 import ./follow_ups { Action, FollowUps, Timing, has_recorded, stay_open }
+import ./phones { is_same_number, same_in_full }
 import ./requests { Enrollment, Request }
 import ./roster { Member, date_at, is_away }
 import ./schedule { Policy, Span, add_days }
@@ -522,11 +523,12 @@ fn Desk.update_cases(edit self, person: Enrollment, at: Moment) {
 
 // Puts the most pressing call on a free line. Returns none if there's no line or no call to make.
 pub fn Desk.start_call(edit self, now: Moment, agency: Agency) -> Call? {
-  // The line was free, and the number wasn't being rung on another.
+  // The line was free, and the number wasn't being rung on another, however that spells it.
   claim if result is some(started) {
     1 <= started.line <= agency.lines and every case in old @cases {
       if case.call is some(call) {
-        call.line != started.line and call.callee.phone != started.callee.phone
+        call.line != started.line
+          and not same_in_full(call.callee.phone, started.callee.phone, agency.policy.country_code)
       }
     }
   }
@@ -580,7 +582,8 @@ spec fn could_call(case: Case, all: [Case], now: Moment, policy: Policy) -> Bool
     and case.next_call(now, policy) is some(next)
     and next.not_before <= now
     and not any other in all {
-      other.call is some(call) and call.callee.phone == next.callee.phone
+      other.call is some(call)
+        and same_in_full(call.callee.phone, next.callee.phone, policy.country_code)
     }
 }
 
@@ -646,7 +649,8 @@ fn most_pressing(all: [Case], busy: [Call], now: Moment, policy: Policy) -> (Siz
 fn ready_callee(case: Case, busy: [Call], now: Moment, policy: Policy) -> Callee? {
   if not case.is_open() or case.call is not none { return none }
   next = try case.next_call(now, policy)
-  if next.not_before > now or busy.any(call => call.callee.phone == next.callee.phone) {
+  if next.not_before > now { return none }
+  if busy.any(call => is_same_number(call.callee.phone, next.callee.phone, policy.country_code)) {
     return none
   }
 

@@ -3,6 +3,7 @@ import cli
 import exec { any_argument }
 import streams { LineReader }
 import ./calls { Call, Ending, Signal }
+import ./phones { CountryCode, full_form }
 
 // It's sent SIGTERM to hang up, and is killed if that takes too long.
 pub const hang_up_time = 3s
@@ -12,9 +13,9 @@ pub const hang_up = exec.StopOptions { grace: hang_up_time }
 const max_line_bytes = 1024
 
 // `about` is the name of the person that the call is for.
-pub fn start(program: cli.Setting, call: Call, about: Str) -> exec.StartResult {
+pub fn start(program: cli.Setting, call: Call, about: Str, code: CountryCode?) -> exec.StartResult {
   role = any_argument(call.callee.role.name)
-  number = any_argument(call.callee.phone)
+  number = any_argument(full_form(call.callee.phone, code))
   exec.start(
     "{program.setting()} --line={call.line} --role={role} --number={number} --about={any_argument(about)}",
     // In a tree, nothing that it starts can stay on the line after it, or after the worker.

@@ -9,6 +9,7 @@ import ./cases { Case }
 import ./desk { Agency, Desk, Lines }
 import ./follow_ups { Action, Deed, Note, Timing }
 import ./inbox { Inbox }
+import ./phones { CountryCode }
 import ./requests { Name }
 import ./schedule { Policy, SearchTime, Tries }
 import ./store { Store }
@@ -54,6 +55,7 @@ data Run {
   drain_time: Period = 20s,      // how long calls may go on after a signal to stop
   remind_after: Period = 5m,     // how long a follow-up waits before staff are reminded of it
   visit_time: Period = 1h,       // how long a follow-up stays taken if it isn't closed
+  country_code: CountryCode?,    // what goes in front of a number that's all digits, such as 44
 }
 
 type Period = Duration where it > 0s
@@ -78,8 +80,11 @@ data Close {
 Command is cli.Cli { take_up as "take" }
 Take is cli.Cli { by as "--by NAME" }
 Close is cli.Cli { by as "--by NAME", note as "--note TEXT" }
-Run is cli.Cli { dialer as "--dialer PROGRAM", pager as "--pager PROGRAM" }
 Send is cli.Cli { file as "FILE" }
+
+Run is cli.Cli {
+  dialer as "--dialer PROGRAM", pager as "--pager PROGRAM", country_code as "--country-code CODE"
+}
 
 Incoming is cli.Cli {
   key as "--key", from as "--from NUMBER", person as "--person ID"
@@ -100,7 +105,8 @@ fn run(top: Path, options: Run) -> u8 {
 
   Run { dialer, pager, lines, tries, retry_after, search_time, call_time, drain_time, .. } = options
   timing = Timing { remind_after: options.remind_after, visit_time: options.visit_time }
-  agency = Agency { local, lines, policy: Policy { tries, retry_after, search_time }, timing }
+  policy = Policy { tries, retry_after, search_time, country_code: options.country_code }
+  agency = Agency { local, lines, policy, timing }
   settings = worker.Options { agency, dialer, pager, call_time, drain_time }
   sockets.receive_signals([:term, :int, :hup], signals => {
     if worker.run(top, box, settings, signals) { 0 } else { 1 }

@@ -559,6 +559,52 @@ test "an absence that's taken back, and mistyped ids, count the same if no worke
   })
 }
 
+// ## Country codes
+
+test "a country code is one to three digits, and doesn't begin with 0" {
+  code = each("+1", "044", "1234", "uk", "0", "-1", "''", "' 1'", "٤")
+  with_machine(() => {
+    result = run_command("run desk --dialer true --pager true --country-code {code}")
+    expect result.exit_code == 2 and result.stdout == "" and result.stderr.contains("country-code")
+
+    other = run_command("run desk --dialer true --pager true --country-code 353 --retry-after 0s")
+    expect other.exit_code == 2 and other.stdout == "" and other.stderr.contains("retry-after")
+  })
+}
+
+fn with_contacts(id: Str, phone: Str, numbers: [Str]) -> Text {
+  contacts = numbers.map(number => `{"name":"c","phone":"N"}`.replace("N", number))
+  all_day(id, phone).replace("[]", "[{contacts.join(",")}]")
+}
+
+test "the dialer gets full forms, and staff see numbers as they were enrolled" {
+  with_machine(() => {
+    post(with_contacts("a", "5550151", ["5550161", "+442079460000"]))
+    process = start_worker("--country-code 1 --tries 1")
+    wait(2m)
+    expect numbers_rung() == "+15550151 +15550161 +442079460000"
+    expect headlines() == ["UNRESOLVED: a (a)"]
+    for text in [pages()[0], run_command("status desk").stdout, process.stderr()] {
+      expect text.contains(" 5550151") and text.contains(" 5550161") and not text.contains("+1")
+    }
+  })
+}
+
+test "a number that's spelled two ways is rung on one line at a time, unless there's no code" {
+  (option, at_first, in_all) = each(
+    ("--country-code 1", "+15550151", "+15550151 +15550151"),
+    ("", "5550151 +15550151", "5550151 +15550151"),
+  )
+  with_machine(() => {
+    post("{all_day("a", "5550151")}\n{all_day("b", "+15550151")}")
+    _ = start_worker(option)
+    wait(28s)
+    expect numbers_rung() == at_first
+    wait(2s)
+    expect numbers_rung() == in_all
+  })
+}
+
 // ## Calling on time
 
 // Enrolls someone with no contacts, whose id and name are their number.

@@ -1,6 +1,7 @@
 // Turns someone's hours and routines, which are on the agency's clock, into moments on one day.
 import time { Date, TimeOfDay }
 import zone { LocalTime, Zone }
+import ./phones { CountryCode }
 import ./requests { Enrollment, Routine, weekday_of }
 
 pub type Tries = Int where it >= 1
@@ -9,7 +10,12 @@ pub type Tries = Int where it >= 1
 pub type SearchTime = Duration where 1s <= it <= 12h
 
 // How the agency searches for someone who doesn't answer.
-pub data Policy { tries: Tries = 3, retry_after: Duration = 10m, search_time: SearchTime = 1h }
+pub data Policy {
+  tries: Tries = 3,
+  retry_after: Duration = 10m,
+  search_time: SearchTime = 1h,
+  country_code: CountryCode? = none,
+}
 
 // It includes `from` and not `to`.
 pub data Span { from: Moment, to: Moment }

@@ -180,7 +180,7 @@ fn Worker.catch_up(edit self) -> Moment {
 // of the history.
 fn Worker.act(edit self) {
   claim identical(@state.desk.cases, old @state.desk.cases)
-  claim before dialer.start(_, _, _) { Store.save_if_changed called }
+  claim before dialer.start(_, _, _, _) { Store.save_if_changed called }
 
   @save()
   @run_pagers()
@@ -299,18 +299,20 @@ fn Worker.run_dialers(edit self) {
   }
 
   claim every line, _ in @listeners {
-    (old @listeners).has(line) or any dialer.start(_, call, _) returned _ { call.line == line }
+    (old @listeners).has(line) or any dialer.start(_, call, _, _) returned _ { call.line == line }
   }
 
-  claim before dialer.start(_, call, about) {
-    any case in old @state.desk.cases { case.call == call and case.person.name == about }
+  claim before dialer.start(_, call, about, code) {
+    code == (old @options).agency.policy.country_code
+      and any case in old @state.desk.cases { case.call == call and case.person.name == about }
   }
 
   for case in @state.desk.cases {
     call = case.call else continue
     if not @listeners.has(call.line) {
       @listeners[call.line] = Listener.new()
-      started = dialer.start(@options.dialer, call, case.person.name)
+      code = @options.agency.policy.country_code
+      started = dialer.start(@options.dialer, call, case.person.name, code)
       if not @jobs.add(:call(call.line), started, @options.call_time, dialer.hang_up) {
         panic("a line has one call at a time")
       }
