@@ -1,4 +1,5 @@
 // Calls in both directions, and what was heard on them.
+import ./phones { CountryCode, is_same_number, same_in_full }
 import ./requests { Enrollment, Name, Phone }
 
 pub type Role = person | contact
@@ -50,7 +51,13 @@ pub type Key = well | help
 // that they gave. Either may be nonsense, since a request for help counts even then.
 pub data IncomingCall { key: Key, from: Text? = none, person: Text? = none }
 
+pub fn IncomingCall.is_from(self, phone: Str, code: CountryCode?) -> Bool {
+  claim result == (@from is some(number) and same_in_full(number, phone, code))
+
+  @from is some(number) and is_same_number(number, phone, code)
+}
+
 // True if it came from this person's phone but gave another id, which may be theirs mistyped.
-pub fn IncomingCall.may_be_mistyped_by(self, owner: Enrollment) -> Bool {
-  @from == owner.phone and @person is some(id) and id != owner.id
+pub fn IncomingCall.may_be_mistyped_by(self, owner: Enrollment, code: CountryCode?) -> Bool {
+  @is_from(owner.phone, code) and @person is some(id) and id != owner.id
 }

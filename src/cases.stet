@@ -2,6 +2,7 @@
 import bytes { Bytes }
 import time { Date }
 import ./calls { Call, Callee, Ending, IncomingCall, Role, Signal }
+import ./phones { CountryCode }
 import ./requests { Enrollment }
 import ./schedule { Policy, Schedule, Span, first_free, is_during }
 
@@ -373,9 +374,15 @@ pub spec fn took_good_news(was: Case, case: Case, is_overtaken: Bool) -> Bool {
 }
 
 // `is_overtaken` says that a page for help has named the person since the call came.
-pub fn Case.take_incoming(edit self, call: IncomingCall, at: Moment, is_overtaken: Bool) {
+pub fn Case.take_incoming(
+  edit self,
+  call: IncomingCall,
+  at: Moment,
+  is_overtaken: Bool,
+  code: CountryCode?,
+) {
   // Good news only counts from the person's own phone or a contact's, however it was matched.
-  proved require call.key is :help or @person.trusts(call.from)
+  proved require call.key is :help or @person.trusts(call.from, code)
 
   claim not @is_open() and @history.has(Entry { at, event: :called_in(call) })
   claim if call.key is :help {

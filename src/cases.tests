@@ -86,7 +86,12 @@ test "good news that gets through just as help is asked for leaves the help owed
   var case = case_of(ada())
   case.review(at("11:00"), Policy {})
   for key in [calls.Key.well, :help] {
-    case.take_incoming(IncomingCall { key, from: "100" }, at("11:01"), is_overtaken: false)
+    case.take_incoming(
+      IncomingCall { key, from: "100" },
+      at("11:01"),
+      is_overtaken: false,
+      code: none,
+    )
   }
 
   case.mark_paged(:found_well, at("11:01"))

@@ -8,7 +8,7 @@ import ./cases {
   Case, Reason, Topic, is_persons_one, only_lost_news, passed_on_news, took_good_news,
 }
 import ./follow_ups { Action, FollowUps, Timing, has_recorded, stay_open }
-import ./phones { is_same_number, same_in_full }
+import ./phones { CountryCode, is_same_number, same_in_full }
 import ./requests { Enrollment, Request }
 import ./roster { Member, date_at, is_away }
 import ./schedule { Policy, Span, add_days }
@@ -842,10 +842,11 @@ pub fn Desk.take_incoming(
     }
   }
 
-  claim Desk.apply_incoming(call: call, at: at) called and Desk.apply_incoming.calls.size == 1
+  claim Desk.apply_incoming(call: call, at: at, code: agency.policy.country_code) called
+    and Desk.apply_incoming.calls.size == 1
 
   @open_due_cases(at, agency)
-  @apply_incoming(call, at, at + delay, agency.local)
+  @apply_incoming(call, at, at + delay, agency.local, agency.policy.country_code)
 }
 
 fn Desk.apply_incoming(
@@ -854,11 +855,12 @@ fn Desk.apply_incoming(
   at: Moment,
   now: Moment,
   local: Zone,
+  code: CountryCode?,
 ) -> Bool {
   // Good news counts for the case that's meant. Others only lose good news, and only to help.
   claim @cases.size == (old @cases).size
   claim every place, was in old @cases {
-    if not (old self).is_meant(call, at, place) {
+    if not (old self).is_meant(call, at, place, code) {
       is_left_alone(was, @cases[place], call)
     } else if call.key is :well {
       is_older = (old @help_asked).get(was.person.id) is some(asked) and at < asked
@@ -869,7 +871,7 @@ fn Desk.apply_incoming(
 
   // Someone who calls from their own phone, and gives no id, never has anyone else marked well.
   claim every id, member in old @members {
-    if call.person is none and call.from == member.person.phone {
+    if call.person is none and call.is_from(member.person.phone, code) {
       every place, was in old @cases { was.person.id == id or @cases[place].outcome == was.outcome }
     }
   }
@@ -878,7 +880,7 @@ fn Desk.apply_incoming(
   // else's case.
   claim if call.person is none
       and call.from is some(from)
-      and every _, member in old @members { member.person.phone != from } {
+      and every _, member in old @members { not same_in_full(from, member.person.phone, code) } {
     every id: Text {
       if (old @cases).last_where(case => case.person.id == id) is some(latest)
           and latest.has_called_contact(from) {
@@ -891,13 +893,13 @@ fn Desk.apply_incoming(
 
   // A request for help that goes on a case is owed a page, which also names everyone else at the
   // caller's number.
-  spec chosen = (old self).case_for(call, at, local)
+  spec chosen = (old self).case_for(call, at, local, code)
   claim result == (chosen is not none)
   claim if call.key is :help and chosen is some(place) {
     case = @cases[place]
     case.unsent.has(:help)
       and case.history.has(cases.Entry { at, event: :called_in(call) })
-      and @has_phone_owners(case, call)
+      and @has_phone_owners(case, call, code)
   }
 
   // Older good news is held back for everyone whom the page names, whether or not it has a case.
@@ -923,14 +925,14 @@ fn Desk.apply_incoming(
     }
   }
 
-  meant = @case_for(call, at, local)
+  meant = @case_for(call, at, local, code)
   if meant is some(place) {
     is_overtaken = @help_asked.get(@cases[place].person.id) is some(asked) and asked > at
-    @cases[place].take_incoming(call, at, is_overtaken)
+    @cases[place].take_incoming(call, at, is_overtaken, code)
   }
 
   if call.key is :help {
-    named = @name_on_page(call, at, meant)
+    named = @name_on_page(call, at, meant, code)
     unread = Span { from: at, to: now }
     @hold_back_news(named, unread)
     if meant is some(place) { @follow_ups.ask_for_help(@cases[place], unread) }
@@ -943,31 +945,39 @@ spec fn is_left_alone(was: Case, case: Case, call: IncomingCall) -> Bool {
   identical(case, was) or (call.key is :help and only_lost_news(was, case))
 }
 
-spec fn Desk.has_phone_owners(self, case: Case, call: IncomingCall) -> Bool {
+spec fn Desk.has_phone_owners(self, case: Case, call: IncomingCall, code: CountryCode?) -> Bool {
   given = call.person else return true
   every id, member in @members {
-    if call.from == member.person.phone and id != given { case.phone_owners.has(member.person) }
+    if call.is_from(member.person.phone, code) and id != given {
+      case.phone_owners.has(member.person)
+    }
   }
 }
 
 // Puts the people that a request for help may concern on its page, and returns all the ids there.
 // That's the page of the case at `meant`, or else a new alert.
-fn Desk.name_on_page(edit self, call: IncomingCall, at: Moment, meant: Size?) -> Set<Text> {
-  claim if meant is some(place) { @has_phone_owners(@cases[place], call) }
+fn Desk.name_on_page(
+  edit self,
+  call: IncomingCall,
+  at: Moment,
+  meant: Size?,
+  code: CountryCode?,
+) -> Set<Text> {
+  claim if meant is some(place) { @has_phone_owners(@cases[place], call, code) }
 
   people = @members.filter_map((_, member) => {
-    if may_concern(call, member.person) { copy member.person } else { none }
+    if may_concern(call, member.person, code) { copy member.person } else { none }
   })
 
   if meant is some(place) {
-    @cases[place].add_phone_owners(people.filter(person => call.may_be_mistyped_by(person)))
+    @cases[place].add_phone_owners(people.filter(person => call.may_be_mistyped_by(person, code)))
     return named_for_help(@cases[place])
   }
 
   var named = Set<Text>.of(people.map(person => person.id))
   if call.person is some(given) { named.add(given) }
   @add_alert(:help(call, may_concern: people), at)
-  @follow_ups.open_request(@last_number, call, at, people)
+  @follow_ups.open_request(@last_number, call, at, people, code)
   named
 }
 
@@ -1028,18 +1038,24 @@ spec fn Desk.holds_back_news(self, id: Text, unread: Span) -> Bool {
 
 // A call is about the latest case of the one person that it may mean, if that search had begun.
 // Good news also has to come from their own phone or a contact's.
-spec fn Desk.is_meant(self, call: IncomingCall, at: Moment, place: Int) -> Bool {
+spec fn Desk.is_meant(
+  self,
+  call: IncomingCall,
+  at: Moment,
+  place: Int,
+  code: CountryCode?,
+) -> Bool {
   is_latest(@cases, place)
     and @cases[place].schedule.hours.from <= at
-    and (call.key is :help or @cases[place].person.trusts(call.from))
-    and every id: Text { @may_mean(call, id) == (id == @cases[place].person.id) }
+    and (call.key is :help or @cases[place].person.trusts(call.from, code))
+    and every id: Text { @may_mean(call, id, code) == (id == @cases[place].person.id) }
 }
 
-spec fn Desk.may_mean(self, call: IncomingCall, id: Text) -> Bool {
+spec fn Desk.may_mean(self, call: IncomingCall, id: Text, code: CountryCode?) -> Bool {
   if call.person is some(given) { return id == given }
   from = call.from else return false
-  if any _, member in @members { member.person.phone == from } {
-    return @members.get(id) is some(owner) and owner.person.phone == from
+  if any _, member in @members { same_in_full(from, member.person.phone, code) } {
+    return @members.get(id) is some(owner) and same_in_full(from, owner.person.phone, code)
   }
 
   is_sought_through(from, id, @cases)
@@ -1055,22 +1071,22 @@ spec fn is_latest(all: [Case], place: Int) -> Bool {
 }
 
 // Returns the place of the case that a call is about, unless there's any doubt.
-fn Desk.case_for(self, call: IncomingCall, at: Moment, local: Zone) -> Size? {
-  claim if result is some(place) { @is_meant(call, at, place) }
+fn Desk.case_for(self, call: IncomingCall, at: Moment, local: Zone, code: CountryCode?) -> Size? {
+  claim if result is some(place) { @is_meant(call, at, place, code) }
   claim every place in 0..@cases.size {
-    if call.key is :well and @is_meant(call, at, place) { result == place }
+    if call.key is :well and @is_meant(call, at, place, code) { result == place }
   }
 
-  ids = @people_meant(call)
+  ids = @people_meant(call, code)
   prove every place, case in @cases {
-    if @is_meant(call, at, place) { ids.has(case.person.id) }
+    if @is_meant(call, at, place, code) { ids.has(case.person.id) }
   }
 
   [id] = ids else return none
   place = try @cases.find_last_where(case => case.person.id == id)
   case = @cases[place]
   if at < case.schedule.hours.from { return none }
-  if call.key is :well and not is_from_own_or_contact(call, case.person) { return none }
+  if call.key is :well and not is_from_own_or_contact(call, case.person, code) { return none }
 
   // Good news may follow yesterday's case, but a new trouble is no part of it.
   if call.key is :help and not case.is_open() and case.schedule.day != date_at(at, local) {
@@ -1082,14 +1098,16 @@ fn Desk.case_for(self, call: IncomingCall, at: Moment, local: Zone) -> Size? {
 
 // A contact's number stands for everyone whose search has rung it, even one that has ended well,
 // since the contact may not know that.
-fn Desk.people_meant(self, call: IncomingCall) -> List<Text> {
-  claim every id: Text { result.has(id) == @may_mean(call, id) }
+fn Desk.people_meant(self, call: IncomingCall, code: CountryCode?) -> List<Text> {
+  claim every id: Text { result.has(id) == @may_mean(call, id, code) }
   claim if result.size > 1 { result[0] != result[1] }
 
   if call.person is some(id) { return [id] }
   from = call.from else return []
-  owners =
-    @members.filter_map((id, member) => if member.person.phone == from { copy id } else { none })
+  owners = @members.filter_map((id, member) => {
+    if call.is_from(member.person.phone, code) { copy id } else { none }
+  })
+
   if not owners.is_empty() { return owners }
 
   var sought = Set<Text>()
@@ -1105,12 +1123,13 @@ fn Desk.people_meant(self, call: IncomingCall) -> List<Text> {
   sought.keys()
 }
 
-fn may_concern(call: IncomingCall, person: Enrollment) -> Bool {
-  call.person == person.id or is_from_own_or_contact(call, person)
+fn may_concern(call: IncomingCall, person: Enrollment, code: CountryCode?) -> Bool {
+  call.person == person.id or is_from_own_or_contact(call, person, code)
 }
 
-fn is_from_own_or_contact(call: IncomingCall, person: Enrollment) -> Bool {
-  call.from == person.phone or person.contacts.any(contact => call.from == contact.phone)
+fn is_from_own_or_contact(call: IncomingCall, person: Enrollment, code: CountryCode?) -> Bool {
+  call.is_from(person.phone, code)
+    or person.contacts.any(contact => call.is_from(contact.phone, code))
 }
 
 // ## Draining
@@ -1250,7 +1269,7 @@ pub fn Desk.open_missing_follow_ups(edit self) {
 
   for alert in @alerts {
     if alert.subject is :help(call, people) {
-      @follow_ups.open_request(alert.number, call, alert.at, people)
+      @follow_ups.open_request(alert.number, call, alert.at, people, country_code: none)
     }
   }
 }

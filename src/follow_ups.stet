@@ -5,6 +5,7 @@ import time { Date }
 import zone { Zone }
 import ./calls { IncomingCall }
 import ./cases { Case, Topic }
+import ./phones { CountryCode }
 import ./requests { Enrollment, Name }
 import ./roster { date_at }
 import ./schedule { Span }
@@ -14,7 +15,14 @@ pub type Subject =
   | old_case(Case)  // which it has forgotten, so that no call can be matched to it
   | request(Request)
 
-pub data Request { call: IncomingCall, at: Moment, paged: Moment? = none }
+pub data Request {
+  call: IncomingCall,
+  at: Moment,
+  paged: Moment? = none,
+
+  // The one that it was matched under, so that `status` and later runs can tell whose phone it was.
+  country_code: CountryCode? = none,
+}
 
 pub type Note = Name
 pub type Deed = took | closed(Note)
@@ -236,11 +244,12 @@ pub fn FollowUps.open_request(
   call: IncomingCall,
   at: Moment,
   named: [Enrollment],
+  country_code: CountryCode?,
 ) {
   claim only_opened(old @all, @all) and @all.has(number)
 
   if @all.has(number) { return }
-  subject = Subject.request(Request { call, at })
+  subject = Subject.request(Request { call, at, country_code })
   @all[number] = FollowUp { subject, is_help: true, named, requests: 1, asked: at }
 }
 

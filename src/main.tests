@@ -605,6 +605,109 @@ test "a number that's spelled two ways is rung on one line at a time, unless the
   })
 }
 
+fn call_in(options: Str) {
+  _ = run_command("incoming desk {options}")
+  wait(2s)
+}
+
+test "a caller is matched whichever side has the country code, and is shown as they came in" {
+  with_machine(() => {
+    post("{all_day("a", "5550151")}\n{all_day("b", "+15550152")}")
+    _ = start_worker("--country-code 1")
+    wait(1m)
+    call_in("--key well --from +15550151")
+    expect outcomes() == [:confirmed, none]
+    call_in("--key well --from 5550152")
+    expect outcomes() == [:confirmed, :confirmed]
+    for from in ["+15550151", "5550152"] {
+      expect run_command("status desk").stdout.contains(" {from} called in to say that all is well")
+    }
+  })
+}
+
+test "an id only confirms from a number with the full form of their own or a contact's" {
+  with_machine(() => {
+    post(all_day("a", "5550151", "5550161"))
+    _ = start_worker("--country-code 1")
+    for from in ["+445550151", "15550151", "anonymous"] {
+      call_in("--key well --person a --from {from}")
+      expect outcomes() == [none]
+    }
+
+    call_in("--key well --person a --from +15550161")
+    expect outcomes() == [:confirmed] and numbers_rung() == "+15550151"
+  })
+}
+
+const from_phone_of_a = "may concern a (a), 5550151: the call came from their phone\n"
+
+test "help from a number with the country code names the owner of the phone" {
+  gives_id = each(false, true)
+  with_machine(() => {
+    post("{all_day("a", "5550151")}\n{all_day("b", "5550152")}")
+    _ = start_worker("--country-code 1")
+    call_in("--key help --from +15550151 {if gives_id { "--person b" } else { "" }}")
+    if gives_id {
+      expect outcomes() == [none, :with_staff(:help)] and headlines() == ["HELP NEEDED: b (b)"]
+      expect pages()[0].contains(from_phone_of_a)
+    } else {
+      expect outcomes() == [:with_staff(:help), none] and headlines() == ["HELP NEEDED: a (a)"]
+    }
+  })
+}
+
+test "help that fits no case says whose phone it was, in status too, and after the code is dropped" {
+  with_machine(() => {
+    post("{all_day("a", "5550151")}\n{all_day("b", "5550152", "+15550151")}")
+    first = start_worker("--country-code 1")
+    call_in("--key help --from +15550151 --person nobody")
+    first.signal(:kill)
+    _ = start_worker("--remind-after 2s")
+    wait(2s)
+    expect pages() is [_, _]
+    for text in pages() + [run_command("status desk").stdout] {
+      expect text.contains(from_phone_of_a) and text.contains("may concern b (b), 5550152\n")
+    }
+  })
+}
+
+test "a leading 0 gives way to the country code" {
+  with_machine(() => {
+    post(all_day("a", "02079460001"))
+    _ = start_worker("--country-code 44")
+    call_in("--key well --from +442079460001")
+    expect numbers_rung() == "+442079460001" and outcomes() == [:confirmed]
+  })
+}
+
+test "a new country code applies to an open case, and to a call that came while no worker ran" {
+  with_machine(() => {
+    post(all_day("a", "5550151"))
+    first = start_worker()
+    wait(1m)
+    call_in("--key well --from +15550151")
+    expect numbers_rung() == "5550151" and outcomes() == [none]
+
+    first.signal(:kill)
+    call_in("--key well --from +15550151")
+    _ = start_worker("--country-code 1")
+    expect outcomes() == [:confirmed]
+  })
+}
+
+test "an open case is dialed and matched by the running worker's code, if it's changed or dropped" {
+  (option, number) = each(("--country-code 44", "+445550151"), ("", "5550151"))
+  with_machine(() => {
+    post(all_day("a", "5550151"))
+    start_worker("--country-code 1").signal(:kill)
+    _ = start_worker("--retry-after 1ms {option}")
+    call_in("--key well --from +15550151")
+    expect numbers_rung() == "+15550151 {number}" and outcomes() == [none]
+    call_in("--key well --from {number}")
+    expect outcomes() == [:confirmed]
+  })
+}
+
 // ## Calling on time
 
 // Enrolls someone with no contacts, whose id and name are their number.

@@ -1,11 +1,12 @@
 // What the agency's office asks of the worker, and how that's read from lines of JSON.
 import json { Json }
 import time { Date, TimeOfDay }
+import ./phones { CountryCode, same_in_full }
 
 pub type PersonId = Text where is_printable(it), "can't be blank or have control characters"
 pub type Name = Text where is_printable(it), "can't be blank or have control characters"
 
-// A number has one spelling, so that two numbers can be compared as text.
+// It has no punctuation, so that two numbers' full forms can be compared as text.
 pub type Phone = Text where is_phone(it), "must be digits, with an optional + in front"
 
 fn is_printable(text: Str) -> Bool {
@@ -50,9 +51,10 @@ pub spec fn Enrollment.is_absent_on(self, date: Date) -> Bool {
   any absence in @absences { absence.from <= date <= absence.to }
 }
 
-pub spec fn Enrollment.trusts(self, caller: Text?) -> Bool {
-  caller is some(number)
-    and (number == @phone or any contact in @contacts { number == contact.phone })
+pub spec fn Enrollment.trusts(self, caller: Text?, code: CountryCode?) -> Bool {
+  number = caller else return false
+  same_in_full(number, @phone, code)
+    or any contact in @contacts { same_in_full(number, contact.phone, code) }
 }
 
 // If any time in the hours is free, the first is where they begin or where a routine ends.

@@ -102,7 +102,7 @@ fn follow_up_text(state: Desk, number: Int, local: Zone) -> Text {
 
   var text = "{incoming_text(request.call)}, {time_text(request.at, local)}, #{number}\n"
   for person in follow_up.named {
-    text.add(concern_text(person, request.call.may_be_mistyped_by(person)))
+    text.add(concern_text(person, request.call.may_be_mistyped_by(person, request.country_code)))
   }
 
   var lines = staff_lines(follow_up)
