@@ -2,7 +2,7 @@
 import bytes { Bytes }
 import time { Date }
 import ./calls { Call, Callee, Ending, IncomingCall, Role, Signal }
-import ./phones { CountryCode }
+import ./phones { CountryCode, is_same_number, same_in_full }
 import ./requests { Enrollment }
 import ./schedule { Policy, Schedule, Span, first_free, is_during }
 
@@ -201,14 +201,17 @@ pub fn Case.next_call(self, now: Moment, policy: Policy) -> NextCall? {
   claim if result is some(next) and next.callee.role is :contact {
     @has_called(:person) and any place, contact in @person.contacts {
       contact.phone == next.callee.phone
-        and not @has_called_contact(contact.phone)
-        and every earlier in @person.contacts[..place] { @has_called_contact(earlier.phone) }
+        and not @has_called_contact(contact.phone, policy.country_code)
+        and every earlier in @person.contacts[..place] {
+          @has_called_contact(earlier.phone, policy.country_code)
+        }
     }
   }
 
   claim if result is none {
-    @has_called(:person)
-      and every contact in @person.contacts { @has_called_contact(contact.phone) }
+    @has_called(:person) and every contact in @person.contacts {
+      @has_called_contact(contact.phone, policy.country_code)
+    }
   }
 
   // No try comes early, and there's never one too many.
@@ -231,7 +234,9 @@ pub fn Case.next_call(self, now: Moment, policy: Policy) -> NextCall? {
     return NextCall { callee, not_before }
   }
 
-  contact = try @person.contacts.first_where(contact => not @has_called_contact(contact.phone))
+  contact = try @person.contacts.first_where(
+    contact => not @has_called_contact(contact.phone, policy.country_code)
+  )
   callee = Callee { role: :contact, name: contact.name, phone: contact.phone }
   NextCall { callee, not_before: now }
 }
@@ -276,27 +281,32 @@ pub fn Case.has_called(self, role: Role) -> Bool {
   @history.any(entry => entry.is_call_to(role))
 }
 
-pub fn Case.has_called_contact(self, phone: Str) -> Bool {
+pub fn Case.has_called_contact(self, phone: Str, code: CountryCode?) -> Bool {
   claim result == any entry in @history {
-    entry.event is :called(call, _) and is_to_contact(call, phone)
+    entry.event is :called(call, _) and is_to_contact(call, phone, code)
   }
 
   @history.any(entry => {
-    entry.event is :called(call, _) and call.callee.role is :contact and call.callee.phone == phone
+    entry.event is :called(call, _)
+      and call.callee.role is :contact
+      and is_same_number(call.callee.phone, phone, code)
   })
 }
 
 // True if the search has rung this number as a contact's, or is ringing it now.
-pub fn Case.has_rung_contact(self, phone: Str) -> Bool {
+pub fn Case.has_rung_contact(self, phone: Str, code: CountryCode?) -> Bool {
   claim result
-    == (@has_called_contact(phone) or (@call is some(call) and is_to_contact(call, phone)))
+    == (@has_called_contact(phone, code)
+      or (@call is some(call) and is_to_contact(call, phone, code)))
 
-  is_ringing = @call is some(call) and call.callee.role is :contact and call.callee.phone == phone
-  is_ringing or @has_called_contact(phone)
+  is_ringing = @call is some(call)
+    and call.callee.role is :contact
+    and is_same_number(call.callee.phone, phone, code)
+  is_ringing or @has_called_contact(phone, code)
 }
 
-pub spec fn is_to_contact(call: Call, phone: Str) -> Bool {
-  call.callee.role is :contact and call.callee.phone == phone
+pub spec fn is_to_contact(call: Call, phone: Str, code: CountryCode?) -> Bool {
+  call.callee.role is :contact and same_in_full(call.callee.phone, phone, code)
 }
 
 pub fn Case.start_call(edit self, line: Int, take callee: Callee, now: Moment) {
@@ -487,7 +497,9 @@ pub fn Case.review(edit self, now: Moment, policy: Policy) {
 pub spec fn Case.has_tried_everyone(self, now: Moment, policy: Policy) -> Bool {
   @call is none
     and @has_called(:person)
-    and (every contact in @person.contacts { @has_called_contact(contact.phone) })
+    and (every contact in @person.contacts {
+      @has_called_contact(contact.phone, policy.country_code)
+    })
     and every moment: Moment { moment < now or not @may_try_at(moment, policy) }
 }
 

@@ -883,7 +883,7 @@ fn Desk.apply_incoming(
       and every _, member in old @members { not same_in_full(from, member.person.phone, code) } {
     every id: Text {
       if (old @cases).last_where(case => case.person.id == id) is some(latest)
-          and latest.has_called_contact(from) {
+          and latest.has_called_contact(from, code) {
         every place, was in old @cases {
           was.person.id == id or is_left_alone(was, @cases[place], call)
         }
@@ -1058,11 +1058,12 @@ spec fn Desk.may_mean(self, call: IncomingCall, id: Text, code: CountryCode?) ->
     return @members.get(id) is some(owner) and same_in_full(from, owner.person.phone, code)
   }
 
-  is_sought_through(from, id, @cases)
+  is_sought_through(from, id, @cases, code)
 }
 
-spec fn is_sought_through(phone: Str, id: Text, all: [Case]) -> Bool {
-  all.last_where(case => case.person.id == id) is some(latest) and latest.has_rung_contact(phone)
+spec fn is_sought_through(phone: Str, id: Text, all: [Case], code: CountryCode?) -> Bool {
+  all.last_where(case => case.person.id == id) is some(latest)
+    and latest.has_rung_contact(phone, code)
 }
 
 spec fn is_latest(all: [Case], place: Int) -> Bool {
@@ -1113,11 +1114,11 @@ fn Desk.people_meant(self, call: IncomingCall, code: CountryCode?) -> List<Text>
   var sought = Set<Text>()
   for place, case in @cases {
     invariant every id: Text {
-      sought.has(id) == is_sought_through(from, id, @cases[..place])
+      sought.has(id) == is_sought_through(from, id, @cases[..place], code)
     }
 
     _ = sought.swap_remove(case.person.id)  // Only someone's latest case counts.
-    if case.has_rung_contact(from) { sought.add(case.person.id) }
+    if case.has_rung_contact(from, code) { sought.add(case.person.id) }
   }
 
   sought.keys()

@@ -355,7 +355,7 @@ test "a case that's only kept for its follow-up doesn't put a contact's call in 
   desk.end_call(1, :finished, at("09:01", 3))
   expect desk.fill_lines(at("09:01", 3)) == "1 Cy" and desk.ring_in(:well, "101", at("09:01", 3))
   expect desk.outcomes() == [:confirmed]
-  expect desk.follow_ups.all[1].subject is :old_case(case) and case.has_called_contact("101")
+  expect desk.follow_ups.all[1].subject is :old_case(case) and case.has_called_contact("101", none)
 }
 
 // ## Good news and help

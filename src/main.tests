@@ -708,6 +708,33 @@ test "an open case is dialed and matched by the running worker's code, if it's c
   })
 }
 
+test "a contact who's listed both ways is called once, unless there's no code" {
+  (option, rung) = each(("--country-code 1", "+15 +16 +17"), ("", "5 6 +16 7"))
+  with_machine(() => {
+    post(with_contacts("a", "5", ["6", "+16", "7"]))
+    _ = start_worker("--tries 1 {option}")
+    wait(3m)
+    expect numbers_rung() == rung and headlines() == ["UNRESOLVED: a (a)"]
+  })
+}
+
+test "a contact can call back with the country code, even if they were rung before it was added" {
+  is_restarted = each(false, true)
+  with_machine(() => {
+    post(with_contacts("a", "5", ["6", "7"]))
+    first = start_worker("--tries 1 {if is_restarted { "" } else { "--country-code 1" }}")
+    wait(40s)
+    if is_restarted {
+      first.signal(:kill)
+      _ = start_worker("--tries 1 --country-code 1")
+    }
+
+    call_in("--key well --from +16")
+    expect numbers_rung() == if is_restarted { "5 6 +17" } else { "+15 +16" }
+    expect outcomes() == [:confirmed]
+  })
+}
+
 // ## Calling on time
 
 // Enrolls someone with no contacts, whose id and name are their number.
