@@ -778,3 +778,69 @@ test "a follow-up that has lost its case is seen to be damaged" {
   desk.cases.clear()
   expect not desk.has_intact_follow_ups()
 }
+
+// ## Country codes
+
+type Spelling = local | after_a_0 | in_full
+
+// Numbers are often shared.
+data Number { digit: Digit, spelling: Spelling }
+type Digit = Int where 1 <= it <= 4
+
+fn Number.text(self, is_in_full: Bool) -> Text {
+  match if is_in_full { Spelling.in_full } else { @spelling } {
+    :local => "{@digit}"
+    :after_a_0 => "0{@digit}"
+    :in_full => "+44{@digit}"
+  }
+}
+
+data Household { who: Who, own: Number, contacts: [Number; 2] }
+
+type Move = enrolls(Household) | calls_ring_out | calls_in(calls.Key, from: Number, about: Who?)
+
+// Returns whom the worker rings and pages about, and how each case stands, after each move.
+fn play_moves(moves: [Move], code: CountryCode?) -> List<Text> {
+  agency = Agency { ..utc(), policy: Policy { tries: 1, country_code: code } }
+  is_in_full = code is none
+  var desk = Desk.new(), now = at("09:00"), seen = List<Text>()
+  for move in moves {
+    now += 1s
+    match move {
+      :enrolls(home) => {
+        contacts = home.contacts.map(number => {
+          requests.Contact { name: "C{number.digit}", phone: number.text(is_in_full) }
+        })
+
+        person = neighbor(home.who.name, home.own.text(is_in_full), "10:00")
+        _ = desk.take_requests([:enroll(Enrollment { ..person, contacts })], now, agency)
+      }
+      :calls_ring_out => for call in desk.calls() { desk.end_call(call.line, :finished, now) }
+      :calls_in(key, from, about) => {
+        person = about.map(who => copy who.name)
+        call = IncomingCall { key, from: from.text(is_in_full), person }
+        seen.push("fits a case: {desk.take_incoming(call, now, agency)}")
+      }
+    }
+
+    desk.review(now, agency)
+    while desk.start_call(now, agency) is some(call) { seen.push("{call.line} {call.callee.name}") }
+    for outcome in desk.outcomes() { seen.push(outcome.map(known => "{known}") else "open") }
+    for page in desk.pages() {
+      text = wording.page_text(desk, page, agency.local)
+      named = Who.all.filter(who => text.contains("({who})"))
+      seen.push("{page.topic}: {named}, {text.count("came from their phone")} at that number")
+      desk.mark_paged(page, now)
+    }
+  }
+
+  seen
+}
+
+test "with a country code, a day goes just as it would if every number were written in full" (
+  homes: [Household; 3],
+  moves: List<Move>,
+) {
+  day = homes.map(home => Move.enrolls(home)) + moves
+  expect play_moves(day, "44") == play_moves(day, none)
+}
