@@ -876,6 +876,17 @@ fn Desk.apply_incoming(
     }
   }
 
+  // A request for help from someone's own phone never goes to staff without their name.
+  claim every id, member in old @members {
+    if call.key is :help and call.is_from(member.person.phone, code) {
+      if (old self).case_for(call, at, local, code) is some(place) {
+        is_named(id, @cases[place])
+      } else {
+        @alerts.last()?.subject is some(:help(_, listed)) and listed.has(member.person)
+      }
+    }
+  }
+
   // A contact who gives no id may mean anyone that they were rung about, so it goes on nobody
   // else's case.
   claim if call.person is none
@@ -964,6 +975,11 @@ fn Desk.name_on_page(
   code: CountryCode?,
 ) -> Set<Text> {
   claim if meant is some(place) { @has_phone_owners(@cases[place], call, code) }
+  claim if meant is none {
+    @alerts.last()?.subject is some(:help(_, listed)) and every _, member in @members {
+      if call.is_from(member.person.phone, code) { listed.has(member.person) }
+    }
+  }
 
   people = @members.filter_map((_, member) => {
     if may_concern(call, member.person, code) { copy member.person } else { none }
