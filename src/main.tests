@@ -564,11 +564,15 @@ test "an absence that's taken back, and mistyped ids, count the same if no worke
 test "a country code is one to three digits, and doesn't begin with 0" {
   code = each("+1", "044", "1234", "uk", "0", "-1", "''", "' 1'", "٤")
   with_machine(() => {
+    expect run_command("send desk", input: all_day("a", "5550151", "+442079460000"))
+      == CommandResult { stderr: "reassure: {no_worker}\n" }
     result = run_command("run desk --dialer true --pager true --country-code {code}")
     expect result.exit_code == 2 and result.stdout == "" and result.stderr.contains("country-code")
 
     other = run_command("run desk --dialer true --pager true --country-code 353 --retry-after 0s")
     expect other.exit_code == 2 and other.stdout == "" and other.stderr.contains("retry-after")
+    expect run_command("incoming desk --key well --from +15550151")
+      == CommandResult { exit_code: 3, stderr: "reassure: {no_worker}\n" }
   })
 }
 
