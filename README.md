@@ -56,6 +56,25 @@ caller ID: `--key well` only counts if `--from` is the person's own number or a 
 exit with 0 once they're saved, even with no worker running, and count as of when they were sent. They
 exit with 2 if `status` doesn't show that number as waiting or taken.
 
+## Country codes
+
+With `run --country-code CODE`, each number has a *full form*. CODE is one to three digits, and doesn't
+begin with 0. A number that's all digits loses one leading 0, if it has one, and gets `+` and CODE in
+front, even if it already begins with those digits. Anything else is its own full form.
+
+| CODE | Number | Full form |
+|-|-|-|
+| 1 | `5550151` or `+15550151` | `+15550151` |
+| 1 | `15550151` | `+115550151` |
+| 44 | `02079460001` | `+442079460001` |
+| 44 | `anonymous` | `anonymous` |
+
+The dialer gets the full form, and two numbers match when their full forms are equal. Numbers are
+still saved, and shown in `status`, pages and the log, as they were enrolled or came in. The option
+belongs to the running worker, so it also applies to open cases and to calls that came in while none
+ran. Nobody has to be enrolled again when it's added, changed or dropped. Without it, numbers are
+dialed and compared just as they're spelled.
+
 ## Follow-ups and reminders
 
 Each case that's handed to staff, and each request for help that fits no case, is a *follow-up*. It's
@@ -97,6 +116,13 @@ system's for who called, and the clock's for the time.
   dropped while it's open, on a line or owed a page, and nothing is taken out of a history. A closed
   case's outcome can only change to a request for help.
 - A drain leaves a page owed that lists everyone who was still to be called that day.
+
+**Numbers**
+- A full form follows the rule above, and two numbers match just when theirs are equal. So an enrolled
+  number matches its own full form, and two different numbers that begin with `+` never match. With no
+  country code, only the same spelling matches.
+- Below, numbers are compared in that way: a caller's, a contact's and those on the lines.
+- A request for help from an enrolled person's own number lists them for its page.
 
 **Confirming**
 - A case is only confirmed if 1 was pressed on its own call, and the dialer reported a person and no
@@ -168,8 +194,8 @@ system's for who called, and the clock's for the time.
 - Which weekday a date is, and hours and routines at times that the clocks skip. Otherwise a case is
   proved to open with its own day's hours, routines and deadline.
 - Splitting the dialer's output into lines, matching a program's output and exit to its call or page,
-  the arguments that it's run with, and what the pages say.
-- Whom a request for help is listed as concerning, if it fits no case.
+  the arguments that it's run with, including the number in its full form, and what the pages say.
+- Whom else a request for help is listed as concerning, if it fits no case.
 - That a dialer which exits with 0 once it's told to hang up is reported as hung up.
 - When a call that a crash cut off is taken to have ended, which its retry is spaced from.
 - Stopping a pager whose good news was withdrawn, and telling which of two incoming calls is older if
