@@ -103,7 +103,11 @@ run again 10 seconds later, so staff may get a page twice. What it prints goes t
 ## What's proved
 
 These are about the worker's decisions. They take the dialer's word for who answered, the phone
-system's for who called, and the clock's for the time.
+system's for who called, and the clock's for the time. Where a call or a page *starts*, it's proved
+that the worker tries to run the dialer or the pager, which may still fail.
+
+The worker works in turns. It reads its messages, *reviews* the cases against the clock, starts the
+calls and pages that are due, and then waits. A page is *owed* from when it's decided on until it's sent.
 
 **Everyone is accounted for**
 - Once someone's next hours have begun, a review leaves a case for each day that has come due, unless
@@ -121,32 +125,36 @@ system's for who called, and the clock's for the time.
 - A full form follows the rule above, and two numbers match just when theirs are equal. So an enrolled
   number matches its own full form, and two different numbers that begin with `+` never match. With no
   country code, only the same spelling matches.
-- Below, numbers are compared in that way: a caller's, a contact's and those on the lines.
-- A request for help from an enrolled person's own number lists them for its page.
+- The rules below compare numbers in that way too.
+- A request for help from an enrolled person's own number puts them among those for its page to name.
 
 **Confirming**
 - A case is only confirmed if 1 was pressed on its own call, and the dialer reported a person and no
   machine and then exited with 0 by itself, or if a caller said that all is well. A call that ends in
-  any other way changes no outcome, and brings staff no good news.
+  any other way changes no outcome, and brings staff no good news. It isn't proved that the number
+  rung is still the person's or a contact's: today a 1 counts even if the office removed that number
+  during the call (REVIEWS.md).
 - Such a 1 does confirm an open case when the call ends, unless 9 was pressed too. If staff have the
   case by then, they're owed the good news, unless a page for help has named the person
   during the call.
 - Once a case has a request for help, it only owes staff good news that a caller gave after that.
-- A request for help holds back good news on every case of each person who's listed for its page.
-  What's unsent is withdrawn, unless a caller has given newer. Nothing more is owed for a call that was
-  already going, or that came in earlier and is read later. Those people's outcomes don't change,
-  apart from the case that the request goes on.
+- A request for help holds back older good news about everyone whom its page is to name, on all of
+  their cases. Unsent good news is withdrawn, unless a caller gave it after the request. None is paged
+  for a call that was already going, or that came in earlier and is read later. The request changes no
+  outcome but that of the case that it goes on.
 - An incoming call only counts for the latest case of the one person that it can mean (NOTES.md has
   the rule), and only if that search had begun. Good news from their own number or a contact's then
-  does confirm it, if it's open. From any other number, or none, it changes no case.
+  does confirm it, if it's open. Good news from any other number, or none, changes no case.
 
 **Staff**
 - The reason that a case goes to staff is true. Help was asked for; or the person and every contact
   were called, and no retry fits; or the deadline passed; or a signal came; or its days ended with no
-  call; or its day is later than the clock's.
+  call; or its day is later than the clock's. A call counts here even if its dialer failed, or it
+  went to a number that has since been corrected. So "everyone was tried" doesn't mean that their
+  phones rang.
 - Once 9 is pressed on a call, its case is with staff as a request for help, whatever follows. An
   incoming request for help, from anyone, leaves a page owed that has that call in it. If it goes on
-  a case by an id, everyone else at the calling number is kept with the case until that's paged.
+  a case by an id, the page is also to name everyone else who's enrolled at the calling number.
 - Each case that's handed to staff is owed a page, and a page stays owed until its pager exits with 0.
   Only good news is ever withdrawn, and only by a new page for help.
 - The worker runs the pagers before each wait. A page for help then starts, however many pages of
@@ -166,9 +174,10 @@ system's for who called, and the clock's for the time.
 - A `help` or `unresolved` page that gets through starts the wait for a reminder. A review makes a
   follow-up overdue just when that wait or its take has run out, and the worker doesn't pick a later
   time to wake. A clock that's set back leaves no wait with more than its full time to run.
-- Before each wait, the worker puts forward a reminder for each overdue request for help, and the
-  shared one if any other is overdue and `--remind-after` has passed since the last. A reminder only
-  counts as sent if its pager exits with 0.
+- Before each wait, the worker starts a reminder for each overdue request for help. It starts the
+  shared one if any other is overdue and `--remind-after` has passed since the last. One is only put off
+  if it's being sent, has just failed, or too many reminders are running. It only counts as sent if its
+  pager exits with 0.
 - Reminders are started after the other pages, take none of their places and stop none of them. They
   change no case. A drain starts none.
 
@@ -177,7 +186,8 @@ system's for who called, and the clock's for the time.
   the one with the earliest deadline does. Before it waits, the worker has started every call that it
   could, and in a drain it starts none.
 - A call to the person never starts before the day's hours or during one of its routines, and a
-  retry never starts after the hours. Contacts come after the person, in order, and once each.
+  retry never starts after the hours. Those are the hours and routines that the case opened with.
+  Contacts come after the person, in order, and once each.
 - No retry comes sooner than `--retry-after` from the end of the last try, or goes beyond `--tries`.
   While one still fits, it's the case's next call, and is due at the first moment that it fits.
 - The time that the worker picks to wake is never after a call could start on a free line, someone's
@@ -193,8 +203,10 @@ system's for who called, and the clock's for the time.
 - That someone who's due again then gets just one more case.
 - Which weekday a date is, and hours and routines at times that the clocks skip. Otherwise a case is
   proved to open with its own day's hours, routines and deadline.
-- Splitting the dialer's output into lines, matching a program's output and exit to its call or page,
-  the arguments that it's run with, including the number in its full form, and what the pages say.
+- Splitting the dialer's output into lines, and passing each program's output and exit on to its call
+  or page. So it's only tested that the worker notices a key, a call's end or a page that got through.
+- The arguments that a program is run with, including the number in its full form.
+- What pages and reminders say, including the names, numbers and contacts in them.
 - Whom else a request for help is listed as concerning, if it fits no case.
 - That a dialer which exits with 0 once it's told to hang up is reported as hung up.
 - When a call that a crash cut off is taken to have ended, which its retry is spaced from.
