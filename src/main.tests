@@ -739,6 +739,79 @@ test "a contact can call back with the country code, even if they were rung befo
   })
 }
 
+// ## Numbers that change during a call
+
+// Enrolls a, whose hours are from 09:00 to 10:00.
+fn a_with(phone: Str, contact: Str) -> Text {
+  all_day("a", phone, contact).replace("00:00", "09:00").replace("23:59", "10:00")
+}
+
+fn answer_after(time: Duration, key: Int) -> Script {
+  Script { steps: [:sleep(time), :stdout("human\nkey {key}\n")] }
+}
+
+test "a 1 from a contact who was removed during the call confirms nobody, but a 9 counts" {
+  key = each(1, 9)
+  with_machine(() => {
+    Exec.register("dial", answer_after(10s, key), ["--number=8"])
+    post(a_with("1", "8"))
+    _ = start_worker("--tries 1")
+    wait(35s)
+    post(a_with("1", "9"))
+    wait(1m)
+    if key == 1 {
+      expect numbers_rung() == "1 8 9" and headlines() == ["UNRESOLVED: a (a)"]
+      expect pages()[0].contains(
+        "called c8 8: a person answered, 1 was pressed, the number had been removed, "
+          + "so the 1 doesn't count\n"
+      )
+    } else {
+      expect numbers_rung() == "1 8" and headlines() == ["HELP NEEDED: a (a)"]
+    }
+  })
+}
+
+test "a 1 at a number that has been corrected is only a try, even if both are noticed at once" {
+  is_paused = each(false, true)
+  with_machine(() => {
+    Exec.register("dial", answer_after(10s, 1), ["--number=1"])
+    post(a_with("1", "8"))
+    process = start_worker("--tries 2 --retry-after 1s")
+    if is_paused { process.signal(:stop) }
+    post(a_with("2", "8"))
+    wait(15s)
+    if is_paused { process.signal(:cont) }
+    wait(5s)
+    expect outcomes() == [none] and numbers_rung() == "1 2"
+    wait(30s)
+    expect numbers_rung() == "1 2 8"
+  })
+}
+
+test "a 1 still counts if the number was only spelled another way during the call" {
+  with_machine(() => {
+    Exec.register("dial", answer_after(10s, 1), ["--number=+15550151"])
+    post(a_with("5550151", "8"))
+    _ = start_worker("--tries 1 --country-code 1")
+    post(a_with("+15550151", "8"))
+    wait(15s)
+    expect outcomes() == [:confirmed]
+  })
+}
+
+test "a 1 from a removed number isn't paged as good news of a case that staff have" {
+  with_machine(() => {
+    Exec.register("dial", answer_after(10s, 1), ["--number=1"])
+    post(a_with("1", "8"))
+    move_clock(59m + 56s)
+    _ = start_worker("--search-time 1s")
+    wait(5s)
+    post(a_with("2", "8"))
+    wait(1m)
+    expect headlines() == ["UNRESOLVED: a (a)"]
+  })
+}
+
 // ## Calling on time
 
 // Enrolls someone with no contacts, whose id and name are their number.
