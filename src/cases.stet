@@ -337,8 +337,13 @@ pub fn Case.hear(edit self, signal: Signal, now: Moment) {
   @call = call
 }
 
-pub fn Case.end_call(edit self, ending: Ending, now: Moment) {
+pub fn Case.end_call(edit self, ending: Ending, now: Moment, code: CountryCode?) {
   claim @call is none and not @is_call_overtaken
+
+  // Only a number that's now the person's own or a contact's can mark them well.
+  claim if old @call is some(call) and not @person.trusts(call.callee.phone, code) {
+    @outcome == old @outcome and @unsent == old @unsent
+  }
 
   // The call goes into the history once, and that's what the tries are counted from.
   claim old @call is some(call)

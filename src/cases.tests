@@ -11,7 +11,7 @@ fn Case.make_call(edit self, edit now: Moment, signals: [Signal]) -> Text {
   @start_call(1, next.callee, next.not_before)
   now = next.not_before + 1m
   for signal in signals { @hear(signal, now) }
-  @end_call(:finished, now)
+  @end_call(:finished, now, code: none)
   @review(now, Policy {})
   "{next.callee.name} {zone.format("%H:%M", next.not_before)}"
 }
@@ -67,7 +67,7 @@ test "help is owed to staff before the call ends, and once however often 9 is pr
   var case = case_on_a_line()
   for signal in [Signal.human, :well_key, :help_key, :help_key] { case.hear(signal, at("09:00")) }
   expect case.outcome == :with_staff(:help) and case.unsent == [:help]
-  case.end_call(:finished, at("09:01"))
+  case.end_call(:finished, at("09:01"), code: none)
   case.mark_paged(:help, at("09:01"))
   expect case.outcome == :with_staff(:help) and case.unsent.is_empty()
 }
@@ -78,7 +78,7 @@ test "the deadline doesn't wait for a call, and staff hear how that call ended" 
   expect case.is_open()
   case.review(at("11:00"), Policy {})
   for signal in [Signal.human, :well_key] { case.hear(signal, at("11:00")) }
-  case.end_call(:finished, at("11:01"))
+  case.end_call(:finished, at("11:01"), code: none)
   expect case.outcome == :with_staff(:out_of_time) and case.unsent == [:unresolved, :found_well]
 }
 

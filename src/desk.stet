@@ -709,7 +709,7 @@ pub fn Desk.hear(edit self, line: Int, signal: Signal, now: Moment) {
   }
 }
 
-pub fn Desk.end_call(edit self, line: Int, ending: Ending, now: Moment) {
+pub fn Desk.end_call(edit self, line: Int, ending: Ending, now: Moment, code: CountryCode? = none) {
   // A person's 1 on a finished call confirms the case that it was for, and no other case changes.
   claim @cases.size == (old @cases).size
   claim every place, was in old @cases {
@@ -731,9 +731,11 @@ pub fn Desk.end_call(edit self, line: Int, ending: Ending, now: Moment) {
   }
 
   // The case is told truly how and when it ended.
-  claim before Case.end_call(_, how, when) { how == ending and when == now }
+  claim before Case.end_call(_, how, when, given) {
+    how == ending and when == now and given == code
+  }
 
-  @cases[@place_on(line)].end_call(ending, now)
+  @cases[@place_on(line)].end_call(ending, now, code)
 }
 
 fn Desk.place_on(self, line: Int) -> Size {

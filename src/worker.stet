@@ -166,6 +166,9 @@ fn Worker.drain(edit self, signals: SignalQueue) {
 
 // Tells the desk all that has happened, and returns the time that it's been brought up to.
 fn Worker.catch_up(edit self) -> Moment {
+  // A call is judged by the numbers that the office had sent when it ended.
+  claim before Desk.end_call(_, _, _, _, _) { Inbox.names called }
+
   while @jobs.next() is some(event) { @handle(event) }
   @read_inbox()
   @log_news()  // The review may forget a case.
@@ -248,19 +251,22 @@ fn wait_for_inbox(edit watch: TreeWatch?) {
 
 fn Worker.handle(edit self, take event: children.Event<Job>) {
   // A call isn't judged until all of its dialer's output has been heard.
-  claim before Desk.end_call(_, line, ending, _) {
+  claim before Desk.end_call(_, line, ending, _, _) {
     Worker.hear(line: line, has_ended: true) returned _ and ending is not :lost
   }
 
   // It only counts as finished if its own dialer exited with 0 without being stopped.
-  claim before Desk.end_call(_, line, ending, _) {
+  claim before Desk.end_call(_, line, ending, _, _) {
     (old event) is :exited(:call(own), run)
       and own == line
       and (ending is :finished) == (run.status is :exited(0))
   }
 
   // A retry is spaced from this time.
-  claim before Desk.end_call(_, _, _, ended) { last Clock.now returned ended }
+  claim before Desk.end_call(_, _, _, ended, _) { last Clock.now returned ended }
+
+  // The number that was rung is compared under this worker's country code.
+  claim before Desk.end_call(_, _, _, _, code) { code == (old @options).agency.policy.country_code }
 
   match take event {
     :output(:call(line), output) => @hear(line, output, has_ended: false)
@@ -269,7 +275,7 @@ fn Worker.handle(edit self, take event: children.Event<Job>) {
       _ = @listeners.swap_remove(line)
       ending = dialer.ending(result.status)
       if ending is :dialer_failed { @log.line("line {line}: the dialer failed: {result.status}") }
-      @state.desk.end_call(line, ending, Clock.now())
+      @state.desk.end_call(line, ending, Clock.now(), @options.agency.policy.country_code)
       @last_progress = Clock.monotonic()
     }
     :exited(:page(page), result) => @end_page(page, result.status)
@@ -284,7 +290,7 @@ fn Worker.handle(edit self, take event: children.Event<Job>) {
 // Nothing recorded when a crash cut these calls off. Each is given the latest end that it could
 // have had, so that its retry isn't early, and doesn't wait out an outage twice.
 fn Worker.end_lost_calls(edit self) {
-  claim before Desk.end_call(_, _, ending, _) { ending is :lost }
+  claim before Desk.end_call(_, _, ending, _, _) { ending is :lost }
 
   longest_call = @options.call_time + @options.drain_time + dialer.hang_up_time
   for call in @state.desk.calls() {
