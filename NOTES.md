@@ -5,7 +5,8 @@ None.
 
 ## Rules that must always hold
 1. Nobody is marked well unless a person pressed the key. An answering machine never counts, and nor
-   does a call that was cut short, or a caller on a phone that's neither theirs nor a contact's.
+   does a call that was cut short. Only a number that's now mine or a contact's can mark me well,
+   whichever of us rang.
 2. If I ask for help, staff are told at once, however busy the lines are, and whether or not anyone
    reads what the worker or the pager prints. A hung disk is an exception (below).
 3. On each day that I'm due, I end up confirmed, excused or handed to staff with my history, even if
@@ -59,6 +60,8 @@ None.
 - A 1 only counts if the dialer exits with 0 by itself. A call that fails, is hung up or is cut off by
   a crash confirms nobody and pages no `found_well`. It's a try, and the history says why its 1 doesn't
   count. A 9 on it still counts at once.
+- The same goes for a 1 at a number that's no longer the person's or a contact's when the worker sees
+  the call end. Messages that are waiting then are applied first.
 - A call that a crash cut off counts as ending at the restart, or when it would have been hung up at
   the latest, if sooner.
 - Of cases with the same deadline, the older goes first.

@@ -94,7 +94,8 @@ line for each, at most once in each `--remind-after`. A drain starts none and wa
 and exits when the call is over. The role is `person` or `contact`, and NAME is whom the call is
 about. It prints each of these on a line as it happens: `human`, `machine`, `busy`, `no-answer`,
 `key 1` and `key 9`. Other lines are ignored. SIGTERM tells it to hang up. A 1 only counts if the
-dialer then exits with 0 by itself, so it should end the call well within `--call-time`.
+dialer then exits with 0 by itself, so it should end the call well within `--call-time`. The number
+also has to be the person's own or a contact's at that time.
 
 `PAGER --topic=help` reads a message from standard input, and exits with 0 once staff have it. The
 topic is `help`, `unresolved`, `found_well` or `worker`. If it fails or takes over 30 seconds, it's
@@ -131,9 +132,8 @@ calls and pages that are due, and then waits. A page is *owed* from when it's de
 **Confirming**
 - A case is only confirmed if 1 was pressed on its own call, and the dialer reported a person and no
   machine and then exited with 0 by itself, or if a caller said that all is well. A call that ends in
-  any other way changes no outcome, and brings staff no good news. It isn't proved that the number
-  rung is still the person's or a contact's: today a 1 counts even if the office removed that number
-  during the call (REVIEWS.md).
+  any other way changes no outcome, and brings staff no good news. Nor does one whose number is no
+  longer the person's own or a contact's. The worker lists its inbox before it judges a call.
 - Such a 1 does confirm an open case when the call ends, unless 9 was pressed too. If staff have the
   case by then, they're owed the good news, unless a page for help has named the person
   during the call.

@@ -32,7 +32,8 @@ pub type Ending =
   | finished  // The dialer exited with 0 by itself.
   | hung_up   // by the worker
   | dialer_failed
-  | lost  // The worker crashed, so it may have missed some signals.
+  | lost            // The worker crashed, so it may have missed some signals.
+  | number_removed  // It would have confirmed, but its number was no longer one of the person's.
 
 pub data Call { line: Int, callee: Callee, started: Moment, signals: List<Signal> = [] }
 

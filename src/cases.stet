@@ -346,20 +346,30 @@ pub fn Case.end_call(edit self, ending: Ending, now: Moment, code: CountryCode?)
   }
 
   // The call goes into the history once, and that's what the tries are counted from.
-  claim old @call is some(call)
-    and @history.get((old @history).size) == Entry { at: now, event: :called(call, ending) }
+  claim (old @call) is not none
+  claim if old @call is some(call) {
+    is_removed = not @person.trusts(call.callee.phone, code)
+    how: Ending = if call.confirms(ending) and is_removed { :number_removed } else { ending }
+    @history.get((old @history).size) == Entry { at: now, event: :called(call, how) }
+  }
+
   claim every entry in @history[(old @history).size + 1..] { entry.event is :closed(:confirmed) }
 
-  // A person's 1 on a call that ran to its end does count, and nothing else does.
-  claim if old @call is some(call) and is_persons_one(call) and ending is :finished {
+  // From such a number, a person's 1 on a call that ran to its end does count. Nothing else does.
+  claim if old @call is some(call)
+      and is_persons_one(call)
+      and ending is :finished
+      and @person.trusts(call.callee.phone, code) {
     took_good_news(old self, self, old @is_call_overtaken)
   } else {
     @outcome == old @outcome and @unsent == old @unsent
   }
 
   call = @call.take() else panic("only a call that's on a line can end")
-  is_well = call.confirms(ending)
-  @history.push(Entry { at: now, event: :called(call, ending) })
+  is_refused = call.confirms(ending) and not @person.has_number(call.callee.phone, code)
+  how: Ending = if is_refused { :number_removed } else { ending }
+  is_well = call.confirms(how)
+  @history.push(Entry { at: now, event: :called(call, how) })
 
   // If help was asked for during the call, whoever is on it may not know.
   if is_well {

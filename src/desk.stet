@@ -710,12 +710,15 @@ pub fn Desk.hear(edit self, line: Int, signal: Signal, now: Moment) {
 }
 
 pub fn Desk.end_call(edit self, line: Int, ending: Ending, now: Moment, code: CountryCode? = none) {
-  // A person's 1 on a finished call confirms the case that it was for, and no other case changes.
+  // A person's 1 on a finished call confirms the case that it was for, if that still has the
+  // number. No other case changes.
   claim @cases.size == (old @cases).size
   claim every place, was in old @cases {
     if was.call is some(call) and call.line == line {
       @cases[place].call is none
-        and if is_persons_one(call) and ending is :finished {
+        and if not was.person.trusts(call.callee.phone, code) {
+          @cases[place].outcome == was.outcome and @cases[place].unsent == was.unsent
+        } else if is_persons_one(call) and ending is :finished {
           took_good_news(was, @cases[place], was.is_call_overtaken)
         }
     } else {
@@ -1147,8 +1150,7 @@ fn may_concern(call: IncomingCall, person: Enrollment, code: CountryCode?) -> Bo
 }
 
 fn is_from_own_or_contact(call: IncomingCall, person: Enrollment, code: CountryCode?) -> Bool {
-  call.is_from(person.phone, code)
-    or person.contacts.any(contact => call.is_from(contact.phone, code))
+  call.from is some(number) and person.has_number(number, code)
 }
 
 // ## Draining

@@ -815,7 +815,7 @@ fn play_moves(moves: [Move], code: CountryCode?) -> List<Text> {
         person = neighbor(home.who.name, home.own.text(is_in_full), "10:00")
         _ = desk.take_requests([:enroll(Enrollment { ..person, contacts })], now, agency)
       }
-      :calls_ring_out => for call in desk.calls() { desk.end_call(call.line, :finished, now) }
+      :calls_ring_out => for call in desk.calls() { desk.end_call(call.line, :finished, now, code) }
       :calls_in(key, from, about) => {
         person = about.map(who => copy who.name)
         call = IncomingCall { key, from: from.text(is_in_full), person }

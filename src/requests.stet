@@ -1,7 +1,7 @@
 // What the agency's office asks of the worker, and how that's read from lines of JSON.
 import json { Json }
 import time { Date, TimeOfDay }
-import ./phones { CountryCode, same_in_full }
+import ./phones { CountryCode, is_same_number, same_in_full }
 
 pub type PersonId = Text where is_printable(it), "can't be blank or have control characters"
 pub type Name = Text where is_printable(it), "can't be blank or have control characters"
@@ -55,6 +55,14 @@ pub spec fn Enrollment.trusts(self, caller: Text?, code: CountryCode?) -> Bool {
   number = caller else return false
   same_in_full(number, @phone, code)
     or any contact in @contacts { same_in_full(number, contact.phone, code) }
+}
+
+// True if it's their own number or a contact's.
+pub fn Enrollment.has_number(self, number: Str, code: CountryCode?) -> Bool {
+  claim result == @trusts(number, code)
+
+  is_same_number(number, @phone, code)
+    or @contacts.any(contact => is_same_number(number, contact.phone, code))
 }
 
 // If any time in the hours is free, the first is where they begin or where a routine ends.

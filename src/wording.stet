@@ -217,6 +217,7 @@ fn call_text(call: Call, ending: Ending?) -> Text {
     some(:hung_up) => notes.push("the worker hung up")
     some(:dialer_failed) => notes.push("the dialer failed")
     some(:lost) => notes.push("cut off by a crash")
+    some(:number_removed) => notes.push("the number had been removed")
   }
 
   if ending is some(how) and call.confirms(:finished) and not call.confirms(how) {

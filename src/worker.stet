@@ -169,8 +169,17 @@ fn Worker.catch_up(edit self) -> Moment {
   // A call is judged by the numbers that the office had sent when it ended.
   claim before Desk.end_call(_, _, _, _, _) { Inbox.names called }
 
-  while @jobs.next() is some(event) { @handle(event) }
+  var from_dialers = List<children.Event<Job>>()
+  while @jobs.next() is some(event) {
+    if event is :output(:call(_), _) | :exited(:call(_), _) {
+      from_dialers.push(event)
+    } else {
+      @handle(event)
+    }
+  }
+
   @read_inbox()
+  for event in take from_dialers { @handle(event) }
   @log_news()  // The review may forget a case.
   @check_log()
 
