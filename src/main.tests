@@ -812,6 +812,56 @@ test "a 1 from a removed number isn't paged as good news of a case that staff ha
   })
 }
 
+// ## A clock that goes back to an earlier day
+
+// Sets the clock, and gives a worker a second to notice.
+fn set_clock(time: Str, day: Int = 1) {
+  move_clock(samples.at(time, day) - Clock.now())
+  wait(1s)
+}
+
+// a confirms on day 1, and the worker runs on into day 2.
+fn confirm_and_run_until(time: Str) -> HostProcess {
+  Exec.register_once("dial", answer_after(0s, 1))
+  post(a_with("1", "8"))
+  process = start_worker("--tries 1")
+  set_clock(time, 2)
+  process
+}
+
+test "when a clock that was a day fast is put right, the day's call is made once more" {
+  is_between_runs = each(false, true)
+  with_machine(() => {
+    var process = confirm_and_run_until("08:00")
+    if is_between_runs { process.signal(:kill) }
+    set_clock("08:00")
+    if is_between_runs { process = start_worker("--tries 1") }
+    expect numbers_rung() == "1"
+    set_clock("09:00")
+    expect numbers_rung() == "1 1"
+    wait(2m)
+    expect numbers_rung() == "1 1 8" and headlines() == ["UNRESOLVED: a (a)"]
+
+    process.signal(:kill)
+    _ = start_worker("--tries 1")
+    expect outcomes() == [:confirmed, :with_staff(:nobody_confirmed)]
+    set_clock("09:00", 2)
+    expect numbers_rung() == "1 1 8 1"
+  })
+}
+
+test "a clock that's set back past midnight brings no call for hours that have ended" {
+  with_machine(() => {
+    _ = confirm_and_run_until("00:01")
+    set_clock("23:58")
+    wait(5m)
+    set_clock("08:59", 2)
+    expect numbers_rung() == "1" and pages().is_empty()
+    set_clock("09:00", 2)
+    expect numbers_rung() == "1 1"
+  })
+}
+
 // ## Calling on time
 
 // Enrolls someone with no contacts, whose id and name are their number.
