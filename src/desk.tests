@@ -153,6 +153,58 @@ test "however plans change, nobody who's home in their hours is left excused, or
   }
 }
 
+type Hour = Int where 1 <= it <= 60
+type Jump = forward(Hour) | back(Hour)
+type Jumps = List<Jump> where it.size <= 6
+
+// Goes on by the hour until `end`, and counts each day's calls to `phone`. Everyone presses 1.
+fn Desk.calls_until(edit self, start: Moment, end: Moment, phone: Str) -> Map<Date, Int> {
+  var counts = Map<Date, Int>(), now = start
+  while now <= end {
+    @review(now, utc())
+    while @start_call(now, utc()) is some(call) {
+      if call.callee.phone == phone { counts.increment(date_at(now, utc().local)) }
+      for signal in signals_of(:presses_1) { @hear(call.line, signal, now) }
+      @end_call(call.line, :finished, now)
+    }
+
+    now += 1h
+  }
+
+  counts
+}
+
+test "however the clock goes back a day, I'm rung once on it if my hours allow, and once the next" (
+  jumps: Jumps,
+  is_away_on_9th: Bool,
+) {
+  (from, to) = each(("09:00", "10:00"), ("00:00", "23:59"))
+  trip = Absence { from: march(9), to: march(9) }
+  absences: List<Absence> = if is_away_on_9th { [trip] } else { [] }
+  person = Enrollment { ..ada(), hours: hours(from, to), absences }
+  var now = at("08:00", 9), desk = desk_with([copy person], at("08:00", 9))
+  for jump in [Jump.forward(24)] + jumps {
+    was = now
+    now += match jump {
+      :forward(count) => 1h * count
+      :back(count) => -1h * count
+    }
+
+    today = date_at(now, utc().local)
+    if today < date_at(was, utc().local) {
+      var later = bytes.try_decode<Desk>(bytes.encode(desk)) else panic("the state reads back")
+      tomorrow = add_days(today, 1)
+      counts = later.calls_until(now, tomorrow.at(samples.time_of_day("23:00")), "100")
+      for day in [today, tomorrow] {
+        if now >= day.at(person.hours.to) { continue }
+        expect (counts.get(day) else 0) == if is_away(person, day.day_number()) { 0 } else { 1 }
+      }
+    }
+
+    _ = desk.calls_until(min(was, now), now, "100")
+  }
+}
+
 // ## Sharing the lines
 
 // Someone whose hours are from 09:00 to `until`, and who has the same contacts as Ada.
