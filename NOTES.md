@@ -26,6 +26,7 @@ None.
 12. With `--country-code`, a call from my own phone is known to be mine, whether or not its number was
     enrolled or arrives with the country code.
 13. Without `--country-code`, numbers are dialed and compared just as they're spelled.
+14. If the clock goes back, calls resume that day.
 
 ## Other rules
 - A contact may confirm that someone is well, by pressing 1. The history says who did.
@@ -90,9 +91,14 @@ None.
 - Someone's earlier missed days share one case. Each message during an outage opens the cases that
   were due by then, so it may split those days, and staff get a page for each part.
 - Days that the clock jumps over count as missed, as if no worker had run.
-- The worker notices within a second that the clock was set forward to a call, and within a minute
-  that it was set back.
-- If the clock is set back to an earlier day, the open cases go to staff, and calls resume that day.
+- The worker notices within a second that the clock was set forward to a call or back to an earlier
+  day, and within a minute that it was set back within a day.
+- If the clock goes back to an earlier day, during a run or between two, the open cases of later days
+  go to staff. Everyone whose hours haven't ended on that day is due once more, even if they already
+  have a case with that date. Absences apply as usual, and so does the next day's call. A change of
+  time zone that takes the date back counts too.
+- Someone whose hours have ended on that day is only due on it if a later day's had begun. They're
+  then called late, or go to staff.
 - Up to 16 pages for help are sent at once, and beside them up to 4 of other kinds. A case's second
   request for help is paged once its first has got through.
 - A drain pages staff that calls are stopping, and lists who was still to be called that day.

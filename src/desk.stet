@@ -29,6 +29,7 @@ pub type Desk {
   last_number: Int = 0,                   // Cases and alerts are numbered together.
   help_asked: Map<Text, Moment> = Map(),  // by id, the latest request whose page names them
   pub readonly follow_ups: FollowUps = FollowUps.new(),
+  pub readonly last_date: Date? = none,  // the one that the clock was last seen to show
 }
   // A line carries one call at a time, and no number is rung on two lines at once.
   // allow(slow-guard): The inner loop only runs for the few cases that are on a line.
@@ -150,6 +151,9 @@ pub fn Desk.review(edit self, now: Moment, agency: Agency) {
     member.next_day <= agency.local.to_local(now).date.day_number() + 1
   }
 
+  // A clock that has gone back to an earlier day is noticed before that day's cases are opened.
+  claim before Desk.open_due_cases(_, _, _) { Desk.note_date(now: now) called }
+
   // A case only goes to staff for a reason that's true.
   claim before Case.hand_to_staff(case, reason, _) { is_true_of(case, reason, now, agency) }
 
@@ -160,6 +164,7 @@ pub fn Desk.review(edit self, now: Moment, agency: Agency) {
 
   today = date_at(now, agency.local)
   @forget_old_cases(today)
+  @note_date(now, agency.local)
   @recover_from_wrong_clock(now, today)
   @open_due_cases(now, agency)
   @forget_old_help(today, agency.local)
@@ -176,6 +181,27 @@ spec fn Desk.has_follow_ups(self) -> Bool {
   every case in @cases {
     if case.outcome is some(:with_staff(_)) { @follow_ups.all.has(case.number) }
   }
+}
+
+// If the clock has gone back to an earlier day, those whose hours haven't ended are due once more.
+pub fn Desk.note_date(edit self, now: Moment, local: Zone) {
+  spec date = local.to_local(now).date
+  claim @last_date == date
+  claim every id, was in old @members {
+    @members.get(id) is some(member)
+      and if old @last_date is some(last) and date < last {
+        member.is_due_again(was, now, date, local)
+      } else {
+        member == was
+      }
+  }
+
+  today = date_at(now, local)
+  if @last_date is some(last) and today < last {
+    for _, edit member in @members { member.repeat_day(now, today, local) }
+  }
+
+  @last_date = today
 }
 
 fn Desk.recover_from_wrong_clock(edit self, now: Moment, today: Date) {

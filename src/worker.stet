@@ -7,11 +7,14 @@ import exec
 import file_watch { TreeWatch }
 import sockets { SignalQueue }
 import tasks
+import time { Date }
+import zone { Zone }
 import ./desk { Agency, Desk, Page, shared_reminder }
 import ./dialer { Listener }
 import ./inbox { Inbox, Message }
 import ./logger { Logger }
 import ./pager { Attempts }
+import ./roster { date_at }
 import ./store { State, Store }
 import ./wording
 
@@ -23,11 +26,11 @@ pub data Options {
   drain_time: Duration,
 }
 
-// A wait doesn't notice that the clock has been set back, or that the disk works again, so none is
-// longer than this.
+// A wait doesn't notice that the clock has been set back within a day, or that the disk works
+// again, so none is longer than this.
 const longest_wait = 1m
 
-// A call has to start within a second of coming due, even if the clock jumps forward to it.
+// A call has to start within a second of coming due, even if the clock jumps to it.
 const clock_check_interval = 500ms
 
 // A drain gives up on the pager after this long with no page getting through.
@@ -233,12 +236,13 @@ fn Worker.wait(edit self, signals: SignalQueue, longest: Duration) -> Waking {
   until_event = max(min(wake_at - now, longest), 0s)
   tick = Clock.monotonic()
   limit = min(until_event, min(@paging.until_next_retry(tick), @reminding.until_next_retry(tick)))
-  (_, _, _, signal) = tasks.cancel_when_with(
+  (_, _, _, _, signal) = tasks.cancel_when_with(
     edit @jobs,
     () => tasks.race(
       () => wait_for_inbox(edit @watch),
       () => @log.wait_for_room(),
       () => clock.sleep_until(wake_at, clock_check_interval),
+      () => wait_for_earlier_date(@state.desk.last_date, @options.agency.local),
       () => signals.next(limit),
     ),
     (edit jobs) => jobs.wait(),
@@ -255,6 +259,12 @@ fn wait_for_inbox(edit watch: TreeWatch?) {
     }
   } else {
     _ = tasks.sleep(poll_interval)
+  }
+}
+
+fn wait_for_earlier_date(last_date: Date?, local: Zone) {
+  while tasks.sleep(clock_check_interval) is :woke {
+    if last_date is some(last) and date_at(Clock.now(), local) < last { return }
   }
 }
 
