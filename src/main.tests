@@ -1449,6 +1449,118 @@ test "what staff had before the upgrade starts as waiting" {
   })
 }
 
+// ## Messages that wait while the clock is set back
+
+// a is with staff as #1.
+fn hand_a_to_staff() -> HostProcess {
+  post(a_with("1", "8"))
+  start_brisk_worker()
+}
+
+// The clock is set back by five minutes between the two, and a worker is started after them.
+fn send_out_of_step(first: Str, second: Str, restart: Str) -> HostProcess {
+  is_first_read = each(false, true)
+  process = hand_a_to_staff()
+  if not is_first_read { process.signal(:kill) }
+  set_clock("09:30")
+  _ = run_command(first)
+  wait(100ms)
+  if is_first_read { process.signal(:kill) }
+  set_clock("09:25")
+  _ = run_command(second)
+  set_clock(restart)
+  start_brisk_worker()
+}
+
+const help_from_a = "incoming desk --key help --from 1"
+const well_from_a = "incoming desk --key well --from 1"
+const close_1 = "close desk 1 --by s1 --note well"
+
+test "an earlier close doesn't end a request for help, though the clock was set back between them" {
+  with_machine(() => {
+    process = send_out_of_step(close_1, help_from_a, restart: each("09:27", "09:35"))
+    expect topics_sent(process) == ["HELP NEEDED"] and entries()[0].starts_with("[waiting]")
+    expect_reminder_after(1.6s)
+  })
+}
+
+test "a later close does end it" {
+  with_machine(() => {
+    _ = send_out_of_step(help_from_a, close_1, restart: each("09:27", "09:35"))
+    expect follow_up_counts() == "0 waiting, 0 taken, 1 closed"
+  })
+}
+
+test "older good news isn't paged with a request for help, though the clock was set back" {
+  with_machine(() => {
+    Exec.register_once("page", Script { code: 1 }, ["--topic=found_well"])
+    process = send_out_of_step(well_from_a, help_from_a, restart: each("09:27", "09:35"))
+    wait(15s)
+    expect topics_sent(process) == ["HELP NEEDED"]
+  })
+}
+
+test "later good news is paged, though the clock was set back" {
+  with_machine(() => {
+    process = send_out_of_step(help_from_a, well_from_a, restart: each("09:27", "09:35"))
+    expect topics_sent(process).last() == "FOUND WELL"
+  })
+}
+
+test "a withdrawal doesn't undo a later enrollment, though the clock was set back between them" {
+  with_machine(() => {
+    set_clock("08:00")
+    post(a_with("1", "8"))
+    start_worker().signal(:kill)
+    set_clock("08:30")
+    post(`{"type":"withdraw","id":"a"}`)
+    set_clock("08:25")
+    post(a_with("1", "8"))
+    set_clock("09:05")
+    _ = start_worker()
+    expect numbers_rung() == "1"
+  })
+}
+
+test "messages that the last build left waiting are read, and before any that's sent since" {
+  with_machine(() => {
+    hand_a_to_staff().signal(:kill)
+    write_file(
+      "desk/inbox/800668a1a951d600-7a70fbf77f5ebb46.json",
+      `{"at":"2027-03-01T09:30:00.000Z","content":`
+        + `{"action":{"number":1,"by":"s1","deed":{"closed":"well"},"requests_seen":1}}}`,
+    )
+    set_clock("09:25")
+    _ = run_command(help_from_a)
+    set_clock("09:35")
+    _ = start_brisk_worker()
+    expect entries()[0].starts_with("[waiting]")
+    expect status_lines().has("  Mar 1 09:30:00 closed by s1: well")
+  })
+}
+
+test "messages wait for a worker, and until then there's nothing to show or to close" {
+  with_machine(() => {
+    saved = "reassure: {no_worker}\n"
+    expect run_command("send desk", input: a_with("1", "8")) == CommandResult { stderr: saved }
+    for command in [well_from_a, help_from_a] {
+      expect run_command(command) == CommandResult { exit_code: 3, stderr: saved }
+    }
+
+    expect run_command("send desk", input: `{"type":"withdraw","id":"a"}` + "\n" + a_with("2", "9"))
+      == CommandResult { stderr: saved }
+    refused = run_command("close desk 1 --by s1 --note 'at home and well'")
+    expect refused.exit_code == 2 and refused.stdout == "" and refused.stderr.contains("follow-up")
+    expect status_lines() == [
+      "The worker is not running.",
+      "Cases since yesterday: 0 with staff, 0 open, 0 confirmed, 0 excused",
+      "Calls in progress: 0",
+      "Pages not yet sent: 0",
+      "Follow-ups: 0 waiting, 0 taken, 0 closed",
+    ]
+  })
+}
+
 // ## Reminders
 
 const brisk = "--tries 1 --retry-after 1s --remind-after 2s --visit-time 5s"
