@@ -1539,6 +1539,65 @@ test "messages that the last build left waiting are read, and before any that's 
   })
 }
 
+type Errand = asks_for_help | says_well | takes | closes | withdraws_b | enrolls_b(phone: Few)
+type Minute = Int where 10 <= it <= 50
+
+// It's sent at `minute` past nine. If `is_read`, a worker then runs for a moment.
+data Sending { errand: Errand, minute: Minute, is_read: Bool }
+type Sendings = List<Sending> where 2 <= it.size <= 6
+
+// What the errands come to if they're done in order. It knows nothing of the clock.
+data Upshot { standing: Text = "waiting", has_good_news: Bool = false, phone_of_b: Text = "" }
+
+fn Upshot.send(edit self, errand: Errand) {
+  match errand {
+    :asks_for_help => {
+      _ = run_command(help_from_a)
+      @standing = "waiting"
+      @has_good_news = false
+    }
+    :says_well => {
+      _ = run_command(well_from_a)
+      @has_good_news = true
+    }
+    :takes => if run_command("take desk 1 --by s1").exit_code == 0 and @standing != "closed" {
+      @standing = "taken"
+    }
+    :closes => if run_command(close_1).exit_code == 0 { @standing = "closed" }
+    :withdraws_b => {
+      post(`{"type":"withdraw","id":"2"}`)
+      @phone_of_b = ""
+    }
+    :enrolls_b(phone) => {
+      @phone_of_b = "2{phone}"
+      post(enrollment(2, "12:00", "13:00").replace(`"phone":"2`, `"phone":"` + @phone_of_b))
+    }
+  }
+}
+
+test "messages count in the order they were sent, whatever the clock said and whenever they're read" (
+  sendings: Sendings,
+  restart: Minute,
+) {
+  with_machine(() => {
+    Exec.register("page", Script { code: 1 }, ["--topic=found_well"])
+    hand_a_to_staff().signal(:kill)
+    var upshot = Upshot {}
+    for sending in sendings {
+      set_clock("09:{sending.minute}")
+      upshot.send(sending.errand)
+      if sending.is_read { start_worker().signal(:kill) }
+    }
+
+    set_clock("09:{restart}")
+    _ = start_worker()
+    expect entries() is [entry] and entry.starts_with("[{upshot.standing}]")
+    expect saved_cases()[0].unsent.has(:found_well) == upshot.has_good_news
+    set_clock("12:00")
+    expect numbers_rung().trim_prefix("1 8").trim() == upshot.phone_of_b
+  })
+}
+
 test "messages wait for a worker, and until then there's nothing to show or to close" {
   with_machine(() => {
     saved = "reassure: {no_worker}\n"
