@@ -26,7 +26,7 @@ None.
 12. With `--country-code`, a call from my own phone is known to be mine, whether or not its number was
     enrolled or arrives with the country code.
 13. Without `--country-code`, numbers are dialed and compared just as they're spelled.
-14. If the clock goes back, calls resume that day.
+14. If the clock goes back, calls resume that day, and no earlier close ends my request for help.
 
 ## Other rules
 - A contact may confirm that someone is well, by pressing 1. The history says who did.
@@ -84,7 +84,13 @@ None.
 - If a request for help gives an id, its page also names everyone else who was then enrolled at the
   calling number, with their contacts, and says that the call came from their phone. Their searches go
   on. If more requests come for the same case before it's paged, those pages name them too.
-- Requests and incoming calls that arrive while no worker runs count as of when they were sent.
+- Messages that wait for a worker count in the order in which they were sent, whatever the clock said.
+  Whose hours had begun, and which case a call is about, go by the clock's time when each was sent, or
+  when it's read if that's earlier. Histories are dated and sorted by those times.
+- A message is *read late* if one that was sent after it, or a 9, was applied first. It's then placed
+  by the clock's times. If the clock has been set back since or just before, they aren't believed: a
+  request for help counts as the latest, and good news, a take or a close as older than any request
+  that its sender couldn't see.
 - A case whose deadline passed while no worker ran goes to staff with no call, even if the person has
   since withdrawn. But a call-in or an absence for that day that came in the meantime, however late,
   confirms or excuses it.
@@ -121,7 +127,7 @@ None.
 - Good news, an absence, a withdrawal or the next day's case neither closes a follow-up nor stops its
   reminders. A close changes no outcome, and neither it nor a take withdraws any page but a reminder.
 - A new request for help on its case makes a follow-up waiting again, under the same number. A take or
-  close that was sent before that request, or at the same instant, only goes in the history.
+  close that was sent before that request only goes in the history.
 - Pressing 9 again on the same call isn't a new request.
 - A call is never matched to a case that's only kept for its follow-up. A request for help after a
   case's own day is a new follow-up.

@@ -109,6 +109,7 @@ that the worker tries to run the dialer or the pager, which may still fail.
 
 The worker works in turns. It reads its messages, *reviews* the cases against the clock, starts the
 calls and pages that are due, and then waits. A page is *owed* from when it's decided on until it's sent.
+Each message has a *stamp*, which gives its place in the order of sending.
 
 **Everyone is accounted for**
 - Once someone's next hours have begun, a review leaves a case for each day that has come due, unless
@@ -166,11 +167,11 @@ calls and pages that are due, and then waits. A page is *owed* from when it's de
 - After a review or a drain, each case that staff have has a follow-up. So does each request for help,
   as soon as it's read. No follow-up is closed except by a `close`, or dropped before that.
 - A take or a close goes in the follow-up's history, and changes no case, page or other follow-up. It
-  only counts if it came after the latest request, by the clock or because its sender had seen that
-  request. Such a close does close it.
+  only counts if it came after the latest request: by its stamp, because its sender had seen that
+  request, or by a clock that agrees with the stamps. Such a close does close it.
 - A request for help on a case leaves its follow-up waiting, unless it was taken or closed while the
-  request was still to be read. A close that was sent before the request never ends it, whichever is
-  read first.
+  request was still to be read. A close with an earlier stamp than the request never ends it, whichever
+  is read first, and whatever the clock said.
 - A `help` or `unresolved` page that gets through starts the wait for a reminder. A review makes a
   follow-up overdue just when that wait or its take has run out, and the worker doesn't pick a later
   time to wake. A clock that's set back leaves no wait with more than its full time to run.
@@ -210,6 +211,8 @@ calls and pages that are due, and then waits. A page is *owed* from when it's de
 - Whom else a request for help is listed as concerning, if it fits no case.
 - That a dialer which exits with 0 once it's told to hang up is reported as hung up.
 - When a call that a crash cut off is taken to have ended, which its retry is spaced from.
+- That a later message gets a later stamp, and that the inbox is read in that order. So it's only
+  tested that messages count in the order they were sent.
 - Stopping a pager whose good news was withdrawn, and telling which of two incoming calls is older if
   one is read late or the clock is set back.
 - That a follow-up's page is owed until the wait for its first reminder starts, that its number is

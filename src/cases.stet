@@ -2,6 +2,7 @@
 import bytes { Bytes }
 import time { Date }
 import ./calls { Call, Callee, Ending, IncomingCall, Role, Signal }
+import ./order { Order }
 import ./phones { CountryCode, is_same_number, same_in_full }
 import ./requests { Enrollment }
 import ./schedule { Policy, Schedule, Span, first_free, is_during }
@@ -146,7 +147,7 @@ spec fn Case.owes_stale_news(self) -> Bool {
   if @outcome is not some(:with_staff(:help)) { return false }
   @unsent.has(:found_well) and any place, asked in @history {
     asked.event is :closed(:with_staff(:help)) and not any later, news in @history {
-      later > place and news.at >= asked.at and news.event is :called_in(call) and call.key is :well
+      later > place and news.event is :called_in(call) and call.key is :well
     }
   }
 }
@@ -403,6 +404,7 @@ pub fn Case.take_incoming(
   edit self,
   call: IncomingCall,
   at: Moment,
+  order: Order,
   is_overtaken: Bool,
   code: CountryCode?,
 ) {
@@ -416,13 +418,20 @@ pub fn Case.take_incoming(
 
   claim if call.key is :well {
     took_good_news(old self, self, is_overtaken)
-      and (is_overtaken or passed_on_news(old self, self, at))
+      and (is_overtaken or passed_on_news(old self, self, at, order))
+  }
+
+  // Good news isn't paged if it may have been sent before one of the case's requests for help.
+  claim if call.key is :well and may_have_later_request(old self, at, order) {
+    @unsent == old @unsent
   }
 
   if call.key is :help { return @ask_for_help(at, by: call) }
   @history.push(Entry { at, event: :called_in(call) })
-  has_later_request = @outcome is some(:with_staff(:help))
-    and @history.any(entry => entry.event is :closed(:with_staff(:help)) and entry.at > at)
+  has_later_request = @outcome is some(:with_staff(:help)) and @history.any(entry => {
+    entry.event is :closed(:with_staff(:help)) and order.may_precede(at, entry.at)
+  })
+
   @confirm(at, is_overtaken or has_later_request)
 }
 
@@ -435,10 +444,17 @@ pub fn Case.add_phone_owners(edit self, owners: [Enrollment]) {
 }
 
 // Staff who have the case are owed a caller's good news, if nobody has asked for help since.
-pub spec fn passed_on_news(was: Case, case: Case, at: Moment) -> Bool {
+pub spec fn passed_on_news(was: Case, case: Case, at: Moment, order: Order) -> Bool {
   was.outcome is not some(:with_staff(_))
     or case.unsent.has(:found_well)
-    or any entry in was.history { entry.event is :closed(:with_staff(:help)) and at < entry.at }
+    or may_have_later_request(was, at, order)
+}
+
+spec fn may_have_later_request(case: Case, at: Moment, order: Order) -> Bool {
+  case.outcome is some(:with_staff(:help)) and any entry in case.history {
+    entry.event is :closed(:with_staff(:help))
+      and (order is :unknown or (order is :by_clock and at < entry.at))
+  }
 }
 
 // Withdraws good news, now that a page for help names the person. That request was waiting to be

@@ -89,6 +89,7 @@ test "good news that gets through just as help is asked for leaves the help owed
     case.take_incoming(
       IncomingCall { key, from: "100" },
       at("11:01"),
+      order: :in_turn,
       is_overtaken: false,
       code: none,
     )

@@ -8,6 +8,7 @@ import ./cases {
   Case, Reason, Topic, is_persons_one, only_lost_news, passed_on_news, took_good_news,
 }
 import ./follow_ups { Action, FollowUps, Timing, has_recorded, stay_open }
+import ./order { Order }
 import ./phones { CountryCode, is_same_number, same_in_full }
 import ./requests { Enrollment, Request }
 import ./roster { Member, date_at, is_away }
@@ -856,6 +857,7 @@ pub fn Desk.take_incoming(
   at: Moment,
   agency: Agency,
   delay: Duration = 0s,
+  order: Order = :by_clock,
 ) -> Bool {
   // Whoever asks for help, staff are owed a page that has this call in it.
   claim if call.key is :help {
@@ -873,11 +875,15 @@ pub fn Desk.take_incoming(
     }
   }
 
-  claim Desk.apply_incoming(call: call, at: at, code: agency.policy.country_code) called
-    and Desk.apply_incoming.calls.size == 1
+  claim Desk.apply_incoming(
+    call: call,
+    at: at,
+    order: order,
+    code: agency.policy.country_code,
+  ) called and Desk.apply_incoming.calls.size == 1
 
   @open_due_cases(at, agency)
-  @apply_incoming(call, at, at + delay, agency.local, agency.policy.country_code)
+  @apply_incoming(call, at, at + delay, order, agency.local, agency.policy.country_code)
 }
 
 fn Desk.apply_incoming(
@@ -885,18 +891,23 @@ fn Desk.apply_incoming(
   call: IncomingCall,
   at: Moment,
   now: Moment,
+  order: Order,
   local: Zone,
   code: CountryCode?,
 ) -> Bool {
+  // Unless the clock can be believed, nothing that the desk has is taken to be later than the call.
+  spec since = Span { from: at, to: if order is :by_clock { now } else { at } }
+
   // Good news counts for the case that's meant. Others only lose good news, and only to help.
   claim @cases.size == (old @cases).size
   claim every place, was in old @cases {
     if not (old self).is_meant(call, at, place, code) {
       is_left_alone(was, @cases[place], call)
     } else if call.key is :well {
-      is_older = (old @help_asked).get(was.person.id) is some(asked) and at < asked
+      is_older = (old @help_asked).get(was.person.id) is some(asked)
+        and (order is :unknown or (order is :by_clock and at < asked))
       took_good_news(was, @cases[place], is_older)
-        and (is_older or passed_on_news(was, @cases[place], at))
+        and (is_older or passed_on_news(was, @cases[place], at, order))
     }
   }
 
@@ -947,14 +958,14 @@ fn Desk.apply_incoming(
   // Older good news is held back for everyone whom the page names, whether or not it has a case.
   claim if call.key is :help and chosen is some(place) {
     every id: Text {
-      if is_named(id, @cases[place]) { @holds_back_news(id, Span { from: at, to: now }) }
+      if is_named(id, @cases[place]) { @holds_back_news(id, since) }
     }
   }
 
   claim if call.key is :help and not result {
     @alerts.last()?.subject is some(:help(_, listed)) and every id: Text {
       if call.person == id or any person in listed { person.id == id } {
-        @holds_back_news(id, Span { from: at, to: now })
+        @holds_back_news(id, since)
       }
     }
   }
@@ -962,20 +973,21 @@ fn Desk.apply_incoming(
   // Either way it has a follow-up. Only a take or a close that came after it can cover it.
   claim if call.key is :help {
     match chosen {
-      some(place) => @follow_ups.waits_for_help(@cases[place].number, Span { from: at, to: now })
+      some(place) => @follow_ups.waits_for_help(@cases[place].number, since)
       none => @alerts.last() is some(alert) and @follow_ups.all.has(alert.number)
     }
   }
 
   meant = @case_for(call, at, local, code)
   if meant is some(place) {
-    is_overtaken = @help_asked.get(@cases[place].person.id) is some(asked) and asked > at
-    @cases[place].take_incoming(call, at, is_overtaken, code)
+    is_overtaken =
+      @help_asked.get(@cases[place].person.id) is some(asked) and order.may_precede(at, asked)
+    @cases[place].take_incoming(call, at, order, is_overtaken, code)
   }
 
   if call.key is :help {
     named = @name_on_page(call, at, meant, code)
-    unread = Span { from: at, to: now }
+    unread = order.unread(at, now)
     @hold_back_news(named, unread)
     if meant is some(place) { @follow_ups.ask_for_help(@cases[place], unread) }
   }
@@ -1322,19 +1334,25 @@ pub fn Desk.open_missing_follow_ups(edit self) {
 }
 
 // Applies a take or a close as of when it was sent. Returns false if there's no such follow-up.
-pub fn Desk.take_action(edit self, action: Action, sent: Moment, now: Moment) -> Bool {
+pub fn Desk.take_action(
+  edit self,
+  action: Action,
+  sent: Moment,
+  now: Moment,
+  order: Order = :by_clock,
+) -> Bool {
   // It changes no case and withdraws no page.
   claim identical(self, Desk { ..old self, follow_ups: @follow_ups })
   claim every number, was in old @follow_ups.all {
     @follow_ups.all.get(number) is some(follow_up)
       and if number == action.number {
-        has_recorded(was, follow_up, action, sent, now)
+        has_recorded(was, follow_up, action, sent, now, order)
       } else {
         follow_up == was
       }
   }
 
-  @follow_ups.record(action, sent, now)
+  @follow_ups.record(action, sent, now, order)
 }
 
 // The reminder of all that are overdue, apart from requests for help. No follow-up has its number.

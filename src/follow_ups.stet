@@ -5,6 +5,7 @@ import time { Date }
 import zone { Zone }
 import ./calls { IncomingCall }
 import ./cases { Case, Topic }
+import ./order { Order, Sent, Stamps }
 import ./phones { CountryCode }
 import ./requests { Enrollment, Name }
 import ./roster { date_at }
@@ -110,12 +111,14 @@ fn FollowUp.ask_for_help(edit self, named: [Enrollment], unread: Span) {
   if @last_take is some(last) and not is_later(last.at, unread) { @is_taken = false }
 }
 
-fn FollowUp.record(edit self, action: Action, sent: Moment, now: Moment) {
-  claim has_recorded(old self, self, action, sent, now)
+fn FollowUp.record(edit self, action: Action, sent: Moment, now: Moment, order: Order) {
+  claim has_recorded(old self, self, action, sent, now, order)
 
-  covers_latest = action.requests_seen == @requests or @asked < sent <= now
+  covers_latest = action.requests_seen == @requests
+    or order is :in_turn
+    or (order is :by_clock and @asked < sent <= now)
   entry = Entry { at: min(sent, now), by: action.by, deed: action.deed }
-  unread = Span { from: entry.at, to: now }
+  unread = order.unread(entry.at, now)
   @history.push(entry)
   match action.deed {
     :took => {
@@ -137,8 +140,14 @@ pub spec fn has_recorded(
   action: Action,
   sent: Moment,
   now: Moment,
+  order: Order,
 ) -> Bool {
-  is_after = action.requests_seen == was.requests or (was.asked < sent and sent <= now)
+  is_after = action.requests_seen == was.requests or match order {
+    :in_turn => true
+    :by_clock => was.asked < sent and sent <= now
+    :unknown => false
+  }
+
   follow_up.history
       == was.history + [Entry { at: min(sent, now), by: action.by, deed: action.deed }]
     and (follow_up.closed is not none)
@@ -146,30 +155,43 @@ pub spec fn has_recorded(
     and (was.is_taken or not follow_up.is_taken or (action.deed is :took and is_after))
 }
 
-// If I ask for help, a close that staff sent before that doesn't end it, whichever is read first.
+// If I ask for help, a close that staff sent before that doesn't end it, whichever is read first,
+// and whatever the clock said when each was sent and read.
 pub proof fn close_never_covers_later_request(
   was: FollowUp,
+  stamps: Stamps,
   action: Action,
-  sent: Moment,
-  unread: Span,
-  now: Moment,
+  close: Sent,
+  request: Sent,
+  first_read: Moment,
+  second_read: Moment,
 ) {
-  require was.closed is none, action.requests_seen <= was.requests, sent <= unread.from
-  claim was.after_action(action, sent, now).after_request(unread).closed is none
-  claim was.after_request(unread).after_action(action, sent, now).closed is none
+  require was.closed is none, action.requests_seen <= was.requests
+  require close.at <= close.stamp < request.stamp
+
+  spec start = Progress { follow_up: was, stamps }
+  claim start.after_action(action, close, first_read).after_request(request, second_read).is_open()
+  claim start.after_request(request, first_read).after_action(action, close, second_read).is_open()
 }
 
-fn FollowUp.after_request(take self, unread: Span) -> FollowUp {
+// It's only for that proof, and reads messages as the worker does.
+data Progress { follow_up: FollowUp, stamps: Stamps }
+
+fn Progress.after_request(take self, sent: Sent, now: Moment) -> Progress {
   var next = self
-  next.ask_for_help([], unread)
+  order = next.stamps.place(sent, now)
+  next.follow_up.ask_for_help([], order.unread(min(sent.at, now), now))
   next
 }
 
-fn FollowUp.after_action(take self, action: Action, sent: Moment, now: Moment) -> FollowUp {
+fn Progress.after_action(take self, action: Action, sent: Sent, now: Moment) -> Progress {
   var next = self
-  next.record(action, sent, now)
+  order = next.stamps.place(sent, now)
+  next.follow_up.record(action, sent.at, now, order)
   next
 }
+
+spec fn Progress.is_open(self) -> Bool { @follow_up.closed is none }
 
 pub fn FollowUp.overdue_since(self) -> Moment? {
   if @standing() is :waiting and @notice is :overdue(since) { since } else { none }
@@ -284,18 +306,24 @@ pub fn FollowUps.keep(edit self, case: Case) {
 }
 
 // Applies an action as of when it was sent. Returns false if there's no such follow-up.
-pub fn FollowUps.record(edit self, action: Action, sent: Moment, now: Moment) -> Bool {
+pub fn FollowUps.record(
+  edit self,
+  action: Action,
+  sent: Moment,
+  now: Moment,
+  order: Order,
+) -> Bool {
   claim every number, was in old @all {
     @all.get(number) is some(follow_up)
       and if number == action.number {
-        has_recorded(was, follow_up, action, sent, now)
+        has_recorded(was, follow_up, action, sent, now, order)
       } else {
         follow_up == was
       }
   }
 
   edit follow_up = @all.get(action.number) else return false
-  follow_up.record(action, sent, now)
+  follow_up.record(action, sent, now, order)
   true
 }
 

@@ -5,27 +5,40 @@ import io
 import json { Json }
 import ./calls { IncomingCall }
 import ./follow_ups { Action }
+import ./order { Sent, next_stamp }
 import ./requests { Request }
+import ./store { Store }
 
 pub data Message { at: Moment, content: Content }
 pub type Content = requests(List<Request>) | incoming(IncomingCall) | action(Action)
 
 pub Message is Json { is_saved = true }
 
-pub type Inbox { pub readonly folder: Path, listening_lock: Path }
+pub type Inbox { pub readonly folder: Path, listening_lock: Path, store: Store }
 
 // The folder says who lives alone and when they're away, so a new one is private.
 pub fn Inbox.open(top: Path) -> Inbox {
   if not io.exists(top) { io.make_private_folders(top) }
   io.make_folders("{top}/inbox")
-  Inbox { folder: "{top}/inbox", listening_lock: "{top}/listening.lock" }
+  Inbox { folder: "{top}/inbox", listening_lock: "{top}/listening.lock", store: Store.new(top) }
 }
 
+// A message's name begins with its stamp, which follows that of each message before it. No lock is
+// taken, so a sender that hangs can't hold up another.
 pub fn Inbox.post(self, take content: Content) {
+  // The inbox is read first, since a message only leaves it once it's in the saved state.
+  var stamps = @names().filter_map(stamp_in)
+  if @store.latest_stamp() is some(applied) { stamps.push(applied) }
+
   at = Clock.now()
-  name = "{at.sort_key()}-{codec.hex(Random.bytes(8))}.json"
+  name = "{next_stamp(stamps.max(), at).sort_key()}-{codec.hex(Random.bytes(8))}.json"
   io.save("{@folder}/{name}", json.encode(Message { at, content }))
 }
+
+fn stamp_in(name: Text) -> Moment? { Moment.from_sort_key(name.cut('-').0) }
+
+// A file that was named by hand has no stamp, and goes by the clock.
+pub fn Message.sent(self, name: Text) -> Sent { Sent { at: @at, stamp: stamp_in(name) else @at } }
 
 // A worker holds this lock, and reads the inbox once more after it lets go.
 pub fn Inbox.listen(self) -> io.Lock { io.lock(@listening_lock) }
@@ -39,7 +52,8 @@ pub fn Inbox.has_listener(self) -> Bool {
   false
 }
 
-// Returns the messages' names, oldest first. A file that's still being written has another name.
+// Returns the messages' names, in the order they were sent. A file that's still being written has
+// another name.
 pub fn Inbox.names(self) -> List<Text> {
   all = io.list_names(@folder) catch io.Error { reason: :missing, .. } { return [] }
   all.filter(name => name.ends_with(".json") and not name.starts_with("."))

@@ -1539,6 +1539,87 @@ test "messages that the last build left waiting are read, and before any that's 
   })
 }
 
+fn waiting_message() -> Text {
+  var paths = List<Text>()
+  scenarios.main_host().edit_disk(disk => { paths = disk.files.keys() })
+  [name] = paths.filter_map(path => path.cut_text("desk/inbox/").1.map(rest => copy rest))
+    else panic("one message is waiting")
+  name
+}
+
+test "a close or good news that's read late doesn't undo help, whichever way the clock went" {
+  command = each(close_1, well_from_a)
+  with_machine(() => {
+    hand_a_to_staff().signal(:kill)
+    set_clock("09:30")
+    _ = run_command(command)
+    name = waiting_message()
+    message = read_file("desk/inbox/{name}") else panic("it's there")
+    write_file("desk/inbox/{name}", "\{")
+    set_clock(each("09:25", "09:31"))
+    _ = run_command(help_from_a)
+    set_clock("09:35")
+    process = start_brisk_worker()
+    write_file("desk/inbox/{name}", message)
+    wait(5s)
+    expect read_file("desk/inbox/{name}") is none and entries()[0].starts_with("[waiting]")
+    expect topics_sent(process).sorted() == ["HELP NEEDED", "WORKER"]
+  })
+}
+
+test "good news that's waiting doesn't follow a 9 that's pressed after the clock is set back" {
+  with_machine(() => {
+    Exec.register("dial", answer_after(10s, 9), ["--number=1"])
+    post(a_with("1", "8"))
+    process = start_worker()
+    process.signal(:stop)
+    set_clock("09:30")
+    _ = run_command(well_from_a)
+    set_clock("09:25")
+    wait(10s)
+    process.signal(:cont)
+    wait(1m)
+    expect topics_sent(process) == ["HELP NEEDED"]
+  })
+}
+
+test "good news that was on its way as 9 was pressed isn't paged when it arrives" {
+  with_machine(() => {
+    Exec.register("dial", answer_after(10s, 9), ["--number=1"])
+    post(a_with("1", "8"))
+    process = start_worker()
+    call = IncomingCall { key: :well, from: "1" }
+    well = inbox.Message { at: Clock.now(), content: :incoming(call) }
+    wait(15s)
+    write_file("desk/inbox/{well.at.sort_key()}-0.json", json.encode(well))
+    wait(1m)
+    expect process.stderr().contains("all is well") and topics_sent(process) == ["HELP NEEDED"]
+  })
+}
+
+test "callers who ring at the same time after the clock is set back all follow an earlier close" {
+  with_machine(() => {
+    process = hand_a_to_staff()
+    set_clock("09:30")
+    staff(close_1)
+    process.signal(:stop)
+    set_clock("09:25")
+    _ = simulate(only: [], () => tasks.map_index(3, _ => run_command(help_from_a)))
+    set_clock("09:35")
+    process.signal(:cont)
+    wait(1s)
+    expect topics_sent(process).count(topic => topic == "HELP NEEDED") == 3
+    expect entries()[0].starts_with("[waiting]")
+  })
+}
+
+test "a request for help is saved even if the state can't be read" {
+  with_machine(() => {
+    write_file(each("desk/state", "desk/state/x"), "damaged")
+    expect run_command(help_from_a).exit_code == 3 and count_files_containing("incoming") == 1
+  })
+}
+
 type Errand = asks_for_help | says_well | takes | closes | withdraws_b | enrolls_b(phone: Few)
 type Minute = Int where 10 <= it <= 50
 

@@ -13,6 +13,7 @@ import ./desk { Agency, Desk, Page, shared_reminder }
 import ./dialer { Listener }
 import ./inbox { Inbox, Message }
 import ./logger { Logger }
+import ./order { Sent, Stamps }
 import ./pager { Attempts }
 import ./roster { date_at }
 import ./store { State, Store }
@@ -86,7 +87,7 @@ pub fn run(top: Path, box: Inbox, options: Options, signals: SignalQueue) -> Boo
   // Whatever it has learned, it runs the pagers before it waits again.
   claim before Worker.wait(_, _, _) {
     (after Desk.hear(_, _, _, _) returned _ { Worker.run_pagers called })
-      and (after Desk.take_incoming(_, _, _, _) returned _ { Worker.run_pagers called })
+      and (after Desk.take_incoming(call: _) returned _ { Worker.run_pagers called })
       and (after Desk.review(_, _, _) returned _ { Worker.run_pagers called })
   }
 
@@ -171,6 +172,9 @@ fn Worker.drain(edit self, signals: SignalQueue) {
 fn Worker.catch_up(edit self) -> Moment {
   // A call is judged by the numbers that the office had sent when it ended.
   claim before Desk.end_call(_, _, _, _, _) { Inbox.names called }
+
+  // No message that's waiting is taken to follow a 9.
+  claim before Desk.hear(_, _, _, _) { Inbox.names called }
 
   var from_dialers = List<children.Event<Job>>()
   while @jobs.next() is some(event) {
@@ -361,7 +365,9 @@ fn Worker.hear(edit self, line: Int, take output: List<u8>, has_ended: Bool) {
   for count, signal in heard {
     invariant every done in heard[..count] { Desk.hear(signal: done) called }
 
-    @state.desk.hear(line, signal, Clock.now())
+    now = Clock.now()
+    @state.desk.hear(line, signal, now)
+    if signal is :help_key { @state.stamps.mark(now) }
   }
 }
 
@@ -500,12 +506,12 @@ fn Worker.read_inbox(edit self) {
       continue
     }
 
-    @apply(message)
+    @apply(message, message.sent(name))
     @state.applied.add(name)
   }
 }
 
-fn Worker.apply(edit self, message: Message) {
+fn Worker.apply(edit self, message: Message, sent: Sent) {
   // An incoming call reaches the desk. It's logged with its case's history, or else here.
   claim if message.content is :incoming(call) {
     Desk.take_incoming(call: call) returned true
@@ -517,8 +523,13 @@ fn Worker.apply(edit self, message: Message) {
     Desk.take_action(action: action, sent: message.at) called and Logger.line called
   }
 
+  // Each is applied in the place that its stamp gives it.
+  claim before Desk.take_incoming(order: given) { Stamps.place(sent: sent) returned given }
+  claim before Desk.take_action(order: given) { Stamps.place(sent: sent) returned given }
+
   now = Clock.now()
   at = min(message.at, now)  // The clock may have been set back since.
+  order = @state.stamps.place(sent, now)
   match message.content {
     :requests(batch) => for id in @state.desk.take_requests(batch, at, @options.agency) {
       @log.line("ignored a request, since {id} isn't enrolled")
@@ -526,12 +537,13 @@ fn Worker.apply(edit self, message: Message) {
     :incoming(call) => {
       // A page that has just been withdrawn mustn't pass for the one that this call brings.
       if call.key is :well { @stop_other_pagers(@state.desk.pages()) }
-      if not @state.desk.take_incoming(call, at, @options.agency, now - at) {
+      if not @state.desk.take_incoming(call, at, @options.agency, now - at, order) {
         @log.line("{wording.incoming_text(call)}, which fits no case")
       }
     }
     :action(action) => {
-      note = if @state.desk.take_action(action, message.at, now) { "" } else { ", but it's gone" }
+      is_known = @state.desk.take_action(action, message.at, now, order)
+      note = if is_known { "" } else { ", but it's gone" }
       label = wording.follow_up_label(@state.desk, action.number)
       @log.line("{label}: {wording.deed_text(action.by, action.deed)}{note}")
     }
