@@ -102,7 +102,8 @@ None.
 - If the clock goes back to an earlier day, during a run or between two, the open cases of later days
   go to staff. Everyone whose hours haven't ended on that day is due once more, even if they already
   have a case with that date. Absences apply as usual, and so does the next day's call. A change of
-  time zone that takes the date back counts too.
+  time zone that takes the date back counts too, and so do the dates of messages that were waiting.
+  Someone whose case for that day is still waiting for its first call gets no second one.
 - Someone whose hours have ended on that day is only due on it if a later day's had begun. They're
   then called late, or go to staff.
 - Up to 16 pages for help are sent at once, and beside them up to 4 of other kinds. A case's second

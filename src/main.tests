@@ -850,6 +850,49 @@ test "when a clock that was a day fast is put right, the day's call is made once
   })
 }
 
+test "a call that waits after the clock has gone back a day counts for that day's new case" {
+  with_machine(() => {
+    confirm_and_run_until("08:00").signal(:kill)
+    set_clock("09:30")
+    _ = run_command("incoming desk --key well --from 1")
+    _ = start_worker("--tries 1")
+    expect numbers_rung() == "1" and outcomes() == [:confirmed, :confirmed]
+  })
+}
+
+test "a waiting message shows that the clock has gone back, even if no worker saw the later day" {
+  had_case = each(true, false)
+  with_machine(() => {
+    post(a_with("1", "8"))
+    if had_case {
+      Exec.register_once("dial", answer_after(0s, 1))
+      start_worker().signal(:kill)
+    }
+
+    set_clock("07:00", 2)
+    for _ in 0..2 { post(a_with("1", "8")) }
+    set_clock("09:30")
+    _ = start_worker("--tries 1")
+    wait(5m)
+    expect numbers_rung() == if had_case { "1 1 8" } else { "1 8" }
+    expect headlines() == ["UNRESOLVED: a (a)"]
+  })
+}
+
+test "a message that was on its way at midnight isn't taken for a clock that has gone back" {
+  with_machine(() => {
+    when_rung("1", [:stdout("human\nkey 1\n")])
+    post(all_day("a", "1"))
+    _ = start_worker()
+    set_clock("23:58")
+    late = inbox.Message { at: Clock.now(), content: :requests([]) }
+    wait(3m)
+    write_file("desk/inbox/{late.at.sort_key()}-0.json", json.encode(late))
+    wait(1m)
+    expect numbers_rung() == "1 1" and outcomes() == [:confirmed, :confirmed]
+  })
+}
+
 test "a clock that's set back past midnight brings no call for hours that have ended" {
   with_machine(() => {
     _ = confirm_and_run_until("00:01")

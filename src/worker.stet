@@ -191,7 +191,11 @@ fn Worker.catch_up(edit self) -> Moment {
   @check_log()
 
   now = Clock.now()
+  last_date = @state.desk.last_date
   @state.desk.review(now, @options.agency)
+
+  // Otherwise a message that was on its way at midnight would seem to turn the date back.
+  if @state.desk.last_date != last_date { @state.stamps.mark(now) }
   now
 }
 
@@ -530,6 +534,7 @@ fn Worker.apply(edit self, message: Message, sent: Sent) {
   now = Clock.now()
   at = min(message.at, now)  // The clock may have been set back since.
   order = @state.stamps.place(sent, now)
+  if order is :in_turn { @state.desk.note_date(message.at, @options.agency.local) }
   match message.content {
     :requests(batch) => for id in @state.desk.take_requests(batch, at, @options.agency) {
       @log.line("ignored a request, since {id} isn't enrolled")
