@@ -1900,6 +1900,55 @@ test "a reminder for help names everyone whom its pages named" {
   })
 }
 
+// Waits for the next reminder for help, and returns it and `status`.
+fn next_reminder_and_status() -> List<Text> {
+  count = reminders("help").size
+  wait(2.1s)
+  expect reminders("help").size > count
+  [reminders("help").last() else panic("there is one"), run_command("status desk").stdout]
+}
+
+test "those whom a request for help may concern have their latest details, even once withdrawn" {
+  (time, about, why) =
+    each(("08:00", "", ""), ("09:10", "--person b", ": the call came from their phone"))
+  with_machine(() => {
+    set_clock(time)
+    post(a_with("1", "8") + "\n" + a_with("3", "7").replace(`"a"`, `"b"`))
+    _ = start_brisk_worker()
+    _ = run_command("{help_from_a} {about}")
+    wait(100ms)
+    for request in [a_with("2", "9"), `{"type":"withdraw","id":"a"}`] {
+      post(request)
+      for text in next_reminder_and_status() {
+        expect text.contains("  may concern a (a), 2{why}\n    contacts: c9 9\n")
+        expect text.contains(" 1 called in ") and not text.contains("a (a), 1")
+      }
+    }
+  })
+}
+
+test "an old follow-up keeps the last details that were enrolled, after a withdrawal and a crash" {
+  with_machine(() => {
+    Exec.register_once("dial", answer_after(0s, 9))
+    post(a_with("1", "8"))
+    process = start_brisk_worker()
+    set_clock("08:00", 3)
+    for request in [a_with("2", "9"), `{"type":"withdraw","id":"a"}`] { post(request) }
+    for day in [3, 9] {
+      if day == 9 {
+        process.signal(:kill)
+        set_clock("08:00", 9)
+        _ = start_brisk_worker()
+      }
+
+      for text in next_reminder_and_status() {
+        expect text.contains(" a (a), 2, due 2027-03-01, #1\n  contacts: c9 9\n")
+        expect text.contains("called a 1: a person answered, 9 was pressed")
+      }
+    }
+  })
+}
+
 test "a reminder for help that fails is retried after 10 seconds, unless it has been closed" {
   is_closed = each(false, true)
   with_machine(() => {
