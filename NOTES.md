@@ -27,6 +27,7 @@ None.
     enrolled or arrives with the country code.
 13. Without `--country-code`, numbers are dialed and compared just as they're spelled.
 14. If the clock goes back, calls resume that day, and no earlier close ends my request for help.
+15. Each reminder has my latest details.
 
 ## Other rules
 - A contact may confirm that someone is well, by pressing 1. The history says who did.
@@ -141,8 +142,13 @@ None.
 - A reminder for help that's being sent is stopped by a take, a close or a new request. The shared one
   is only stopped if nobody's left overdue, or if a request for help overtakes good news in it.
 - The shared reminder says "no good news" once a later page for help names the person.
-- A reminder has the person's latest details, and a history in it still has any older good news, dated.
+- Each page, reminder and follow-up in `status` gives the latest name, number and contacts of everyone
+  whom it names. After a withdrawal, those are the last that were enrolled. Whom it names, and whose
+  phone a call came from, don't change. Histories keep the numbers that were used.
+- A history in a reminder still has any older good news, dated.
 - If the clock is set back, the waits for reminders start again. A take or a close still covers each
   request that `status` showed when it was sent.
 - Cases that were with staff before the upgrade start as waiting, timed from their latest page. Their
   reminders can't name the others on a page for help that had already been sent.
+- Someone who withdrew before their last details were kept is shown as on their latest case, or if
+  that has been forgotten, as when the follow-up named them.

@@ -31,6 +31,9 @@ pub type Desk {
   help_asked: Map<Text, Moment> = Map(),  // by id, the latest request whose page names them
   pub readonly follow_ups: FollowUps = FollowUps.new(),
   pub readonly last_date: Date? = none,  // the one that the clock was last seen to show
+
+  // The last details of those who have withdrawn, for as long as staff may be shown their names.
+  former: Map<Text, Enrollment> = Map(),
 }
   // A line carries one call at a time, and no number is rung on two lines at once.
   // allow(slow-guard): The inner loop only runs for the few cases that are on a line.
@@ -176,6 +179,7 @@ pub fn Desk.review(edit self, now: Moment, agency: Agency) {
   @follow_ups.review(now, agency.timing)
   @follow_ups.forget_closed(today, agency.local)
   @follow_ups.open_cases(@cases)
+  @forget_former()
 }
 
 spec fn Desk.has_follow_ups(self) -> Bool {
@@ -392,6 +396,28 @@ fn Desk.forget_old_help(edit self, today: Date, local: Zone) {
   })
 }
 
+// A case that's still on the desk has its own person's last details.
+fn Desk.forget_former(edit self) {
+  if @former.is_empty() { return }
+  var named = Set<Text>()
+  for case in @cases {
+    for owner in case.phone_owners { named.add(owner.id) }
+  }
+
+  for _, follow_up in @follow_ups.all {
+    if follow_up.person_id() is some(id) { named.add(id) }
+    for person in follow_up.named { named.add(person.id) }
+  }
+
+  for alert in @alerts {
+    if alert.subject is :help(_, people) | :stopping(people) {
+      for person in people { named.add(person.id) }
+    }
+  }
+
+  @former.retain((id, _) => named.has(id))
+}
+
 // ## The office's requests
 
 // Applies requests as of `at`, when they were sent, and returns the ids in them that aren't
@@ -499,6 +525,7 @@ fn Desk.apply(edit self, request: Request, at: Moment, agency: Agency) {
       if is_home_after_all(member, person, @cases, at, agency.local) { member.next_day -= 1 }
       member.person = person
       member.known_since = at
+      _ = @former.swap_remove(person.id)
       @update_cases(person, at)
     }
     :away(away) => {
@@ -507,7 +534,8 @@ fn Desk.apply(edit self, request: Request, at: Moment, agency: Agency) {
       @update_cases(member.person, at)
     }
     :withdraw(withdrawal) => {
-      _ = @members.swap_remove(withdrawal.id) else fail NotEnrolled { id: withdrawal.id }
+      member = @members.swap_remove(withdrawal.id) else fail NotEnrolled { id: withdrawal.id }
+      @former[withdrawal.id] = member.person
       for edit case in @cases {
         // A case that had run out by then is for staff, though no worker has handed it over yet.
         if case.person.id == withdrawal.id and at < case.schedule.deadline {
@@ -1425,7 +1453,16 @@ pub fn Desk.case_numbered(self, number: Int) -> read Case? {
   if case.number == number { case } else { none }
 }
 
-// An old case isn't told when its person enrolls again.
+// Follow-ups and pages have copies from when someone was named, which a new enrollment doesn't
+// change. If they're no longer known, the copy is the latest that there is.
 pub fn Desk.latest_details(self, person: Enrollment) -> Enrollment {
-  @members.get(person.id)?.person else person
+  if @members.get(person.id) is some(member) { return member.person }
+  @former.get(person.id) else person
+}
+
+// In a state from before `former` was kept, a recent case may still have their last details.
+pub fn Desk.recall_former(edit self) {
+  for case in @cases {
+    if not @members.has(case.person.id) { @former[case.person.id] = case.person }
+  }
 }

@@ -27,6 +27,7 @@ pub fn Store.load(self) -> State {
   var state = bytes.try_decode<State>(saved) else fail io.error(@file, :invalid)
   if not state.desk.has_intact_follow_ups() { fail io.error(@file, :invalid) }
   state.desk.open_missing_follow_ups()
+  state.desk.recall_former()
   state
 }
 

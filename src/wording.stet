@@ -41,7 +41,7 @@ pub fn shared_reminder_text(state: Desk, numbers: [Int], local: Zone) -> Text {
     case = case_of(state, number)
     some(:with_staff(reason)) = case.outcome else panic("a case stays with staff")
     parts = [
-      "{person_text(state.latest_details(case.person))}: {reason_text(reason)}",
+      "{person_text(state, case.person)}: {reason_text(reason)}",
       "with staff since {time_text(follow_up.asked, local)}",
       if follow_up.last_take is some(last) { "last taken by {last.by}" } else { "not yet taken" },
       if follow_up.has_good_news { "{headline(:found_well)} was paged" } else { "no good news" },
@@ -102,7 +102,8 @@ fn follow_up_text(state: Desk, number: Int, local: Zone) -> Text {
 
   var text = "{incoming_text(request.call)}, {time_text(request.at, local)}, #{number}\n"
   for person in follow_up.named {
-    text.add(concern_text(person, request.call.may_be_mistyped_by(person, request.country_code)))
+    owns_phone = request.call.may_be_mistyped_by(person, request.country_code)
+    text.add(concern_text(state, person, owns_phone))
   }
 
   var lines = staff_lines(follow_up)
@@ -144,7 +145,8 @@ fn alert_text(state: Desk, alert: Alert, local: Zone) -> Text {
       var text = "stopping, so there are no more calls until it's started again, {when}\n"
       for person in people {
         from = person.hours.from
-        text.add("  due today at {from.hour}:{from.minute.zero_pad(2)}: {person_text(person)}\n")
+        who = person_text(state, person)
+        text.add("  due today at {from.hour}:{from.minute.zero_pad(2)}: {who}\n")
       }
 
       text
@@ -161,11 +163,10 @@ fn case_text(state: Desk, case: Case, local: Zone, phone_owners: [Enrollment] = 
   if case.call is some(call) { lines.push((call.started, call_text(call, none))) }
   if state.follow_ups.all.get(case.number) is some(follow_up) { lines += staff_lines(follow_up) }
 
-  person = state.latest_details(case.person)
-  var text = "{person_text(person)}, due {case.schedule.day}"
+  var text = "{person_text(state, case.person)}, due {case.schedule.day}"
   if case.is_with_staff() { text.add(", #{case.number}") }
-  text.add("\n{contacts_text(person)}")
-  for owner in phone_owners { text.add(concern_text(owner, owns_phone: true)) }
+  text.add("\n{contacts_text(state, case.person)}")
+  for owner in phone_owners { text.add(concern_text(state, owner, owns_phone: true)) }
   text + history_text(lines, local)
 }
 
@@ -185,15 +186,19 @@ pub fn deed_text(by: Str, deed: Deed) -> Text {
   }
 }
 
-fn concern_text(person: Enrollment, owns_phone: Bool) -> Text {
+fn concern_text(state: Desk, person: Enrollment, owns_phone: Bool) -> Text {
   why = if owns_phone { ": the call came from their phone" } else { "" }
-  "  may concern {person_text(person)}{why}\n  {contacts_text(person)}"
+  "  may concern {person_text(state, person)}{why}\n  {contacts_text(state, person)}"
 }
 
-fn person_text(person: Enrollment) -> Text { "{person.name} ({person.id}), {person.phone}" }
+// Only these two show someone's details, and both look up the latest.
+fn person_text(state: Desk, named: Enrollment) -> Text {
+  person = state.latest_details(named)
+  "{person.name} ({person.id}), {person.phone}"
+}
 
-fn contacts_text(person: Enrollment) -> Text {
-  listed = person.contacts.map(contact => "{contact.name} {contact.phone}")
+fn contacts_text(state: Desk, named: Enrollment) -> Text {
+  listed = state.latest_details(named).contacts.map(contact => "{contact.name} {contact.phone}")
   "  contacts: {if listed.is_empty() { "none" } else { listed.join(", ") }}\n"
 }
 
