@@ -309,6 +309,80 @@ test "callers who ring at the same time all reach staff, once each" {
   })
 }
 
+// ## Good news after an alarm
+
+// The first run of the pager for a's `topic` fails or is slow, and a calls in well 2 seconds into
+// it. Either way, that page gets through about 8 seconds later.
+fn call_in_well_during_alarm(topic: Str) -> HostProcess {
+  first_try = each(Script { code: 1 }, Script { steps: [:read_to_end, :sleep(10s)] })
+  Exec.register_once("page", first_try, ["--topic={topic}"])
+  if topic == "help" { Exec.register_once("dial", answer_after(0s, 9)) }
+  post(a_with("1", "8"))
+  process = start_brisk_worker()
+  wait(1.5s)
+  _ = run_command(well_from_a)
+  process
+}
+
+test "good news waits for its case's alarm, and then goes at once, even in a drain" {
+  (topic, alarm) = each(("unresolved", "UNRESOLVED"), ("help", "HELP NEEDED"))
+  with_machine(() => {
+    process = call_in_well_during_alarm(topic)
+    wait(1s)
+    expect status_lines()[3] == "Pages not yet sent: 2"
+    if each(false, true) { process.signal(:term) }
+    wait(6.5s)
+    expect not headlines().has("FOUND WELL: a (a)")
+    wait(1s)
+    expect topics_sent(process).filter(sent => sent != "WORKER") == [copy alarm, "FOUND WELL"]
+  })
+}
+
+test "help doesn't wait for good news that's waiting, which then never goes" {
+  with_machine(() => {
+    process = call_in_well_during_alarm("unresolved")
+    wait(1s)
+    _ = run_command(help_from_a)
+    wait(100ms)
+    expect topics_sent(process) == ["HELP NEEDED"]
+    wait(1m)
+    expect topics_sent(process) == ["HELP NEEDED", "UNRESOLVED"]
+    expect not headlines().has("FOUND WELL: a (a)")
+  })
+}
+
+test "good news waits for no reminder or other case's page, and no other page waits for it" {
+  (hanging, other) = each(("found_well", "UNRESOLVED"), ("unresolved", "FOUND WELL"))
+  with_machine(() => {
+    post(List.filled_by(5, number => enrollment(number, "09:00", "10:00")).join("\n"))
+    process = start_brisk_worker()
+    Exec.register("page", Script { steps: [:read_to_end, :sleep(24h)] }, ["--topic={hanging}"])
+    wait(2s)
+    post(List.filled_by(5, number => enrollment(number + 10, "09:00", "10:00")).join("\n"))
+    for number in 0..5 { _ = run_command("incoming desk --key well --from {number}") }
+    wait(100ms)
+    post(enrollment(20, "09:00", "10:00"))
+    wait(100ms)
+    sent = topics_sent(process)[5..]
+    expect sent == List.filled(if hanging == "found_well" { 6 } else { 5 }, copy other)
+  })
+}
+
+test "good news that was stopped by a request for help doesn't put off the next" {
+  with_machine(() => {
+    Exec.register_once("page", Script { steps: [:sleep(20s)] }, ["--topic=found_well"])
+    Exec.register("page", Script {}, ["--topic=help"])
+    process = hand_a_to_staff()
+    _ = run_command(well_from_a)
+    wait(100ms)
+    process.signal(:stop)
+    for command in [help_from_a, well_from_a] { _ = run_command(command) }
+    process.signal(:cont)
+    wait(1s)
+    expect topics_sent(process) == ["UNRESOLVED", "HELP NEEDED", "FOUND WELL"]
+  })
+}
+
 // ## Three neighbors
 
 // Their hours last all day.
