@@ -1315,6 +1315,13 @@ pub fn Desk.pages(self) -> List<Page> {
     + @alerts.map(alert => Page { number: alert.number, topic: topic_of(alert.subject) })
 }
 
+// It's good news of a case whose page for help, or as unresolved, hasn't got through.
+pub spec fn Desk.is_ahead_of_alarm(self, page: Page) -> Bool {
+  page.topic is :found_well and any case in @cases {
+    case.number == page.number and (case.unsent.has(:help) or case.unsent.has(:unresolved))
+  }
+}
+
 pub fn Desk.mark_paged(edit self, page: Page, now: Moment) {
   // It strikes off that page, once, and no other.
   claim every alert in old @alerts { @alerts.has(alert) == (alert.number != page.number) }

@@ -378,6 +378,9 @@ fn Worker.hear(edit self, line: Int, take output: List<u8>, has_ended: Bool) {
 // ## Staff
 
 fn Worker.run_pagers(edit self) {
+  // Staff never get good news of a case while they're still owed its alarm.
+  claim before pager.start(_, page) { not (old @state.desk).is_ahead_of_alarm(page) }
+
   // Every page that's owed is put forward, and the pager is run for each that has a place.
   claim any Attempts.start_some(_, owed, _) returned _ { owed == (old @state.desk).pages() }
   claim after Attempts.start_some(_, _, _) returned started {
