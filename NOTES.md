@@ -107,8 +107,11 @@ None.
   Someone whose case for that day is still waiting for its first call gets no second one.
 - Someone whose hours have ended on that day is only due on it if a later day's had begun. They're
   then called late, or go to staff.
-- Up to 16 pages for help are sent at once, and beside them up to 4 of other kinds. A case's second
-  request for help is paged once its first has got through.
+- Up to 16 pages for help are sent at once, and beside them up to 16 `found_well` and 4 of other kinds.
+  A case's second request for help is paged once its first has got through.
+- A `found_well` page waits until its case's `help` and `unresolved` pages have got through, and then
+  goes at once. It never waits for a reminder, and no other kind of page waits for it. Meanwhile it
+  counts among the pages not yet sent.
 - A drain pages staff that calls are stopping, and lists who was still to be called that day.
 - A call that's in progress at a drain gets the whole `--drain-time`, even past its `--call-time`.
 - A drain gives up after a minute in which no page gets through. It prints the pages that are left,

@@ -99,7 +99,8 @@ also has to be the person's own or a contact's at that time.
 
 `PAGER --topic=help` reads a message from standard input, and exits with 0 once staff have it. The
 topic is `help`, `unresolved`, `found_well` or `worker`. If it fails or takes over 30 seconds, it's
-run again 10 seconds later, so staff may get a page twice. What it prints goes to the log.
+run again 10 seconds later, so staff may get a page twice. What it prints goes to the log. A
+`found_well` page waits until its case's `help` and `unresolved` pages have got through.
 
 ## What's proved
 
@@ -161,6 +162,8 @@ Each message has a *stamp*, which gives its place in the order of sending.
 - The worker runs the pagers before each wait. A page for help then starts, however many pages of
   other kinds there are, unless 16 for help are running, or its own case's is, or that failed in the
   last 10 seconds.
+- A `found_well` page never starts while its case is owed a `help` or `unresolved` page. Otherwise it
+  starts like one for help, with 16 places of its own, and it takes no other page's place.
 - No dialer or pager shares the worker's standard output or error.
 
 **Following up**

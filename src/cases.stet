@@ -175,6 +175,8 @@ pub fn Case.last_paged(self) -> Moment? {
   @history.last_where(entry => entry.event is :paged(:help | :unresolved))?.at
 }
 
+pub fn Case.owes_alarm(self) -> Bool { @unsent.has(:help) or @unsent.has(:unresolved) }
+
 pub fn Case.is_finished(self) -> Bool { not @is_open() and @call is none and @unsent.is_empty() }
 
 // New numbers and contacts are used at once. The case keeps the schedule that it was opened with.

@@ -1315,6 +1315,22 @@ pub fn Desk.pages(self) -> List<Page> {
     + @alerts.map(alert => Page { number: alert.number, topic: topic_of(alert.subject) })
 }
 
+// Returns the pages that may go now. Good news waits for its case's alarm.
+pub fn Desk.pages_to_send(self) -> List<Page> {
+  claim every page: Page {
+    result.has(page) == (@pages().has(page) and not @is_ahead_of_alarm(page))
+  }
+
+  prove every later in 0..@cases.size {
+    every place in 0..later { @cases[place].number < @cases[later].number }
+  }
+
+  @pages().filter(page => {
+    page.topic is not :found_well
+      or not (@case_numbered(page.number) is some(case) and case.owes_alarm())
+  })
+}
+
 // It's good news of a case whose page for help, or as unresolved, hasn't got through.
 pub spec fn Desk.is_ahead_of_alarm(self, page: Page) -> Bool {
   page.topic is :found_well and any case in @cases {
@@ -1456,6 +1472,15 @@ pub fn Desk.mark_reminded(edit self, reminder: Page, listed: [Int], now: Moment)
 }
 
 pub fn Desk.case_numbered(self, number: Int) -> read Case? {
+  claim match result {
+    some(found) => found.number == number and @cases.has(found)
+    none => every case in @cases { case.number != number }
+  }
+
+  prove every later in 0..@cases.size {
+    every place in 0..later { @cases[place].number < @cases[later].number }
+  }
+
   case = try @cases.get(@cases.partition_point(case => case.number < number))
   if case.number == number { case } else { none }
 }

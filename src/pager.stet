@@ -6,8 +6,10 @@ import ./desk { Page }
 pub const time_limit = 30s
 pub const retry_after = 10s
 
-// Requests for help have places of their own, so that they never wait behind other pages.
+// Requests for help have places of their own, so that they never wait behind other pages. Good news
+// has as many, so that it follows each alarm at once and holds up no other.
 const help_places = 16
+const good_news_places = 16
 const other_places = 4
 
 // Reminders have places of their own too. With no limit, they could use up the machine's processes
@@ -101,24 +103,30 @@ spec fn Attempts.is_due(self, page: Page, now: MonotonicTime) -> Bool {
 }
 
 fn Attempts.has_room_for(self, page: Page) -> Bool {
-  claim if page.topic is not :help {
-    result == (@running.count(other => other.topic is not :help) < 4)
+  claim if page.topic is :found_well {
+    result == (@running.count(other => other.topic is :found_well) < 16)
   }
 
-  if page.topic is :help {
-    @running.count(other => other.topic is :help) < @help_places
-  } else {
-    @running.count(other => other.topic is not :help) < other_places
+  claim if page.topic is :unresolved | :worker {
+    result == (@running.count(other => other.topic is :unresolved | :worker) < 4)
+  }
+
+  match page.topic {
+    :help => @running.count(other => other.topic is :help) < @help_places
+    :found_well => @running.count(other => other.topic is :found_well) < good_news_places
+    :unresolved | :worker =>
+      @running.count(other => other.topic is :unresolved | :worker) < other_places
   }
 }
 
-pub fn Attempts.finish(edit self, page: Page, was_sent: Bool, now: MonotonicTime) {
+// `is_done` says that it got through, or is no longer wanted.
+pub fn Attempts.finish(edit self, page: Page, is_done: Bool, now: MonotonicTime) {
   // Its place is freed, and if it failed, it's due again in 10 seconds.
   claim not @running.has(page)
-  claim was_sent or @retry_at.get(page) == now + 10s
+  claim is_done or @retry_at.get(page) == now + 10s
 
   _ = @running.swap_remove(page)
-  if not was_sent { @retry_at[page] = now + retry_after }
+  if not is_done { @retry_at[page] = now + retry_after }
 }
 
 // A retry that there's no room for is waiting for another page to end.

@@ -381,13 +381,13 @@ fn Worker.run_pagers(edit self) {
   // Staff never get good news of a case while they're still owed its alarm.
   claim before pager.start(_, page) { not (old @state.desk).is_ahead_of_alarm(page) }
 
-  // Every page that's owed is put forward, and the pager is run for each that has a place.
-  claim any Attempts.start_some(_, owed, _) returned _ { owed == (old @state.desk).pages() }
+  // Every other page that's owed is put forward, and the pager is run for each that has a place.
+  claim any Attempts.start_some(_, owed, _) returned _ { owed == (old @state.desk).pages_to_send() }
   claim after Attempts.start_some(_, _, _) returned started {
     every page in started { pager.start(page: page) called }
   }
 
-  pages = @state.desk.pages()
+  pages = @state.desk.pages_to_send()
   @stop_other_pagers(pages)
   for page in @paging.start_some(pages, Clock.monotonic()) {
     text = wording.page_text(@state.desk, page, @options.agency.local)
@@ -412,7 +412,9 @@ fn Worker.end_page(edit self, page: Page, status: exec.ExitStatus) {
   claim before Desk.mark_paged(_, marked, _) { marked == page and status is :exited(0) }
 
   was_sent = status is :exited(0)
-  @paging.finish(page, was_sent, Clock.monotonic())
+
+  // A page that was withdrawn leaves no retry for later good news to wait out.
+  @paging.finish(page, was_sent or status is :canceled, Clock.monotonic())
   if was_sent {
     @log_sent_alert(page)
     @state.desk.mark_paged(page, Clock.now())
