@@ -1601,7 +1601,7 @@ test "an earlier close doesn't end a request for help, though the clock was set 
   })
 }
 
-test "a later close does end it" {
+test "a later close does end a request for help, though the clock was set back between them" {
   with_machine(() => {
     _ = send_out_of_step(help_from_a, close_1, restart: each("09:27", "09:35"))
     expect follow_up_counts() == "0 waiting, 0 taken, 1 closed"
@@ -1621,6 +1621,19 @@ test "later good news is paged, though the clock was set back" {
   with_machine(() => {
     process = send_out_of_step(help_from_a, well_from_a, restart: each("09:27", "09:35"))
     expect topics_sent(process).last() == "FOUND WELL"
+  })
+}
+
+test "a running worker pages good news that follows help, though the clock was set back" {
+  with_machine(() => {
+    is_on_a_call = each(false, true)
+    if is_on_a_call { Exec.register_once("dial", answer_after(0s, 9)) }
+    set_clock("09:30")
+    process = hand_a_to_staff()
+    if not is_on_a_call { call_in("--key help --from 1") }
+    set_clock("09:20")
+    call_in("--key well --from 1")
+    expect topics_sent(process).last_items(2) == ["HELP NEEDED", "FOUND WELL"]
   })
 }
 
