@@ -1,7 +1,11 @@
 # Notes
 
 ## Open questions
-None.
+1. When the clock goes back to a day on which someone's hours have ended, should they ever be due on
+   it? As before, they are if a later day's hours had begun, so they're called late or go to staff.
+2. Should a start at an earlier time of the same date make everyone due again? It doesn't, since that's
+   also how a small correction looks. So a clock that was a day fast goes unnoticed if no worker ran,
+   and no message was sent, on its last day.
 
 ## Rules that must always hold
 1. Nobody is marked well unless a person pressed the key. An answering machine never counts, and nor

@@ -37,7 +37,9 @@ again, and it goes on from where it was.
 
 **`send`** passes on requests from a file or standard input, one on each line. If any is malformed,
 none is sent. `routines`, `days`, `absences` and `contacts` are optional. Enrolling an id again
-replaces all of its details, including its absences.
+replaces all of its details, including its absences. **Never give an id to a second person,** even
+after a withdrawal. Nothing checks that. The first person's calls would stop, and their follow-ups
+would send staff to the second.
 
     {"type":"enroll","id":"kay","name":"Kay Lund","phone":"+15550151","hours":{"from":"09:00","to":"10:30"},"routines":[{"from":"09:15","to":"09:45","days":["mon","thu"]}],"absences":[{"from":"2027-07-01","to":"2027-07-14"}],"contacts":[{"name":"Lee Lund","phone":"+15550161"}]}
     {"type":"away","id":"kay","dates":{"from":"2027-08-02","to":"2027-08-02"}}
@@ -102,6 +104,12 @@ topic is `help`, `unresolved`, `found_well` or `worker`. If it fails or takes ov
 run again 10 seconds later, so staff may get a page twice. What it prints goes to the log. A
 `found_well` page waits until its case's `help` and `unresolved` pages have got through.
 
+**Whatever a pager leaves running is killed when it exits,** even under `nohup` or `setsid`. So one
+that sends in the background, as some mail commands do, loses pages that are logged as sent.
+
+**`run` doesn't check that the pager exists.** With a wrong name it starts, `incoming` exits with 0,
+and only the log says that no page can go. Try a request for help after any change.
+
 ## What's proved
 
 These are about the worker's decisions. They take the dialer's word for who answered, the phone
@@ -119,6 +127,9 @@ Each message has a *stamp*, which gives its place in the order of sending.
 - A case is only excused by that person's absence on its day, or their withdrawal before its deadline.
 - Taking back the absence that excused today's latest case, before the hours end, makes that person
   due today again. No other request does, short of withdrawing and enrolling again.
+- If the clock shows an earlier day than the worker last saw, everyone whose hours haven't ended is
+  due on it again, unless their case for it is still waiting for its first call. A review sees to that
+  before it opens cases.
 - A review leaves no case open past its deadline, and a drain never ends with one open. No case is
   dropped while it's open, on a line or owed a page, and nothing is taken out of a history. A closed
   case's outcome can only change to a request for help.
@@ -136,10 +147,11 @@ Each message has a *stamp*, which gives its place in the order of sending.
   machine and then exited with 0 by itself, or if a caller said that all is well. A call that ends in
   any other way changes no outcome, and brings staff no good news. Nor does one whose number is no
   longer the person's own or a contact's. The worker lists its inbox before it judges a call.
-- Such a 1 does confirm an open case when the call ends, unless 9 was pressed too. If staff have the
-  case by then, they're owed the good news, unless a page for help has named the person
-  during the call.
-- Once a case has a request for help, it only owes staff good news that a caller gave after that.
+- At a number that still is, such a 1 does confirm an open case when the call ends, unless 9 was
+  pressed too. If staff have the case by then, they're owed the good news, unless a page for help has
+  named the person during the call.
+- Once a case has a request for help, it only owes staff good news that a caller gave after that, by
+  its stamp or by a clock that agrees with the stamps.
 - A request for help holds back older good news about everyone whom its page is to name, on all of
   their cases. Unsent good news is withdrawn, unless a caller gave it after the request. None is paged
   for a call that was already going, or that came in earlier and is read later. The request changes no
@@ -203,14 +215,15 @@ Each message has a *stamp*, which gives its place in the order of sending.
 - Starting each call within a second of its coming due. The proof stops at the limit that a wait is
   given. It doesn't cover the wait really ending then, or the time to compute and to save. A slow
   save delays a page too.
-- Waking early for a message, a dialer's output, a signal or a clock that jumps forward.
+- Waking early for a message, a dialer's output, a signal, or a clock that jumps forward or to an
+  earlier day.
 - That someone who's due again then gets just one more case.
 - Which weekday a date is, and hours and routines at times that the clocks skip. Otherwise a case is
   proved to open with its own day's hours, routines and deadline.
 - Splitting the dialer's output into lines, and passing each program's output and exit on to its call
   or page. So it's only tested that the worker notices a key, a call's end or a page that got through.
 - The arguments that a program is run with, including the number in its full form.
-- What pages and reminders say, including the names, numbers and contacts in them.
+- What pages and reminders say, including that the names, numbers and contacts in them are the latest.
 - Whom else a request for help is listed as concerning, if it fits no case.
 - That a dialer which exits with 0 once it's told to hang up is reported as hung up.
 - When a call that a crash cut off is taken to have ended, which its retry is spaced from.
@@ -238,10 +251,28 @@ A hung disk holds up every page, even one for help, since the worker saves befor
 
 With 10,000 people due at once, the worker used under 40 MB, and paged a request for help in 70 ms. It
 saves all of its state at each change, so a drain that handed over all 10,000 took nearly two minutes.
-Follow-ups that are never closed stay in that state, and slow each save.
+Follow-ups that are never closed stay in that state, and slow each save. Each command that sends a
+message reads that state for its stamp, which then took about 6 ms.
 
 A page that comes up while reminders are being started waits for them to start, but not to end. With
 3,000 requests for help overdue, a new one was paged within 0.1 s.
 
 While the state can't be saved, a new follow-up's number isn't saved either. If the worker then
 crashes, that number may be given to another, so check the name in `status` before closing it.
+
+The worker only knows that the date has gone back if it ran on the later day, or a message was sent on
+it. If it was stopped all that time, those who already have a case with the corrected date aren't
+called again that day. To make someone due, withdraw them and enroll them again before their hours end.
+
+If a command can't read the saved state, its message is still saved. It follows those that are waiting,
+but only the clock places it among those that have been applied.
+
+These bugs from REVIEWS.md remain:
+- While the worker is stopped, `status` counts and lists older confirmations as "since yesterday".
+- An absence that's sent late in an outage may not excuse a day before the outage's latest, which then
+  goes to staff.
+- With hundreds of lines, the calls can use up the limit on open files. A page for help is then late,
+  and dialers that can't start count as tries.
+- After an outage, the log dates call-ins and confirmations at the restart, and their real days are lost.
+- A crash can leave a hand-over out of the log, or leave a `confirmed` there that never counted.
+- Once, a worker that was started straight after `kill -9` said that another was using its folder.
