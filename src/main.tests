@@ -35,6 +35,33 @@ test "a file of requests is saved whole, or refused whole" {
   })
 }
 
+test "a misspelled field, or routines that fill the hours, are refused before a folder is made" {
+  start = `{"type": "enroll", "id": "a", "name": "a", "phone": "1", `
+    + `"hours": {"from": "09:00", "to": "10:00"}`
+  (input, word) = each(
+    (start + "}\n\n" + start + `, "contact": [{"name": "c8", "phone": "8"}]}`, "line 3"),
+    (
+      start
+        + `, "routines": [{"from": "08:30", "to": "09:30"}, `
+        + `{"from": "09:30", "to": "10:00", "days": ["sun"]}]}`,
+      "routines",
+    ),
+  )
+  with_machine(() => {
+    sent = run_command("send desk", input: input)
+    expect sent.exit_code == 2 and sent.stdout == "" and sent.stderr.contains(word)
+    status = run_command("status desk")
+    expect status.exit_code == 1 and status.stdout == "" and status.stderr.contains("folder")
+  })
+}
+
+test "a search can't last more than 12 hours" {
+  with_machine(() => {
+    result = run_command("run desk --dialer true --pager true --search-time 13h")
+    expect result.exit_code == 2 and result.stdout == "" and result.stderr.contains("search-time")
+  })
+}
+
 test "the phone system is told if a call won't be acted on" {
   with_machine(() => {
     expect run_command("incoming desk --key help --from +100")
@@ -149,7 +176,8 @@ test "a worker won't start beside another, or on a state that it can't read" {
       == CommandResult { exit_code: 1, stderr: "reassure: another worker is using desk\n" }
     first.signal(:kill)
     write_file("desk/state", "damaged")
-    expect run_command("run desk --dialer dial --pager page").exit_code == 1
+    result = run_command("run desk --dialer dial --pager page")
+    expect result.exit_code == 1 and result.stdout == "" and result.stderr.contains("state")
     expect read_file("desk/state") == "damaged"
   })
 }
@@ -979,6 +1007,39 @@ test "a clock that's set back past midnight brings no call for hours that have e
   })
 }
 
+test "someone whose hours have ended on the corrected day is due on it, if a later day's had begun" {
+  (time, rung, reason) =
+    each(("10:30", "1 1 1 8", "everyone was tried"), ("15:00", "1 1", "time ran out"))
+  with_machine(() => {
+    for _ in 0..2 { Exec.register_once("dial", answer_after(0s, 1)) }
+    when_rung("1", [])
+    post(a_with("1", "8"))
+    _ = start_worker("--tries 1")
+    set_clock("09:00", 2)
+    set_clock(time)
+    expect numbers_rung() == rung
+    wait(1m)
+    expect numbers_rung() == rung
+      and pages() is [text]
+      and text.starts_with("UNRESOLVED: a (a), 1, due 2027-03-01")
+      and text.contains("handed to staff: {reason}")
+  })
+}
+
+test "a start at an earlier time of the same date makes nobody due again" {
+  with_machine(() => {
+    Exec.register_once("dial", answer_after(0s, 1))
+    post(a_with("1", "8"))
+    start_worker("--tries 1").signal(:kill)
+    set_clock("08:00")
+    _ = start_worker("--tries 1")
+    for (time, day) in [("09:00", 1), ("11:00", 1), ("08:59", 2)] { set_clock(time, day) }
+    expect numbers_rung() == "1" and pages().is_empty()
+    set_clock("09:00", 2)
+    expect numbers_rung() == "1 1"
+  })
+}
+
 // ## Calling on time
 
 // Enrolls someone with no contacts, whose id and name are their number.
@@ -1566,6 +1627,68 @@ test "what staff had before the upgrade starts as waiting" {
   })
 }
 
+// A worker saved this at 08:00 on March 3. It has a follow-up of each kind, a take, the last
+// details of b, who has withdrawn, and a page for help that's still unsent.
+const state_with_follow_ups = """
+  g3Imu4dQ4YI2Aw7+Hi5nMqPIaAbgiH8QiDWJevJ/WIr+pLqz7cQFYkFih8sF3zDYXZlmLHbWiWL1gmEKuBUbAFElAhuA
+  Yu4BQWJBYkEyoQLfMJlmQmM5QTlgYILhWLTXaAGLXCClLX06fjzRPVN3Q4AThCu7rsuK/h6irgg+oWgGg61Cv5ga6R7W
+  /RE+oWgGQnMxwHtEAAHBGJ4eDmQjo8hoBsHrkokjCVg3F2HqZXZrCIFvjE6Yrstg4IfLBd8w2F2ZZix21oli9YJhCrgV
+  GwBRJQIbgGLuAUFhQWFBMaEC3zCZZkJjOEE4oQJhCrgVGY9RGY9RYITLBYlLssVi9YJhCrgVHgComxSiaAYeAAQIPqFo
+  Bh4ATC/romgGGY5RYAHBnBnAi5sAYKMCry6tQsEru8GcGcCLmx6irgg+oWgGwjCPhPwByE2jiMfbAWLAN9vApF6D3zDm
+  PZlmQWHAF2FBMR72lgg+oWgGwELbHqKuCD6haAbBphLAi5se3uUIPqFoBmAB4KEDrUK/mBrpHtb9ET6haAZCczHAe0QA
+  AotcIKUtfTp+PNE9U3dDgBOEK7uuy4r+Hmq+CD6haAbgAAHBGJ4eDmQjo8hoBsHrkokjCVg3F2HqZXZrCIFvjE6Yrstg
+  4IfLBd8w2F2ZZix21oli9YJhCrgVGwBRJQIbgGLuAUFiQWJBMqEC3zCZZkJjOUE5YGCEywWJS7LFYvWCYQq4FR4AqJsU
+  omgGHgAECD6haAYeAEwv66JoBhmOUWACwZwZwCQ7AGCkAq8urULCMI+E/AHITaOIx9sCYcApL4PfMOY9mWZBYsAXYUEy
+  HvaWCD6haAbAQtseoq4IPqFoBsIwj4T8AchNo4jH2wFhwCkvg98w5j2ZZkJjOcAg+kE5HqKuCD6haAbAQtsear4IPqFo
+  BsEru8GcGcAkOx5qvgg+oWgGwaYSwHvuHqb1CD6haAZgAOBgAAOLXCClLX06fjzRPVN3Q4AThCu7rsuK/h4WOBA+oWgG
+  4AABwRieHg5kI6PIaAbBGDeEphJYN61CrGseGn8QPqFoBoO4FRdheaBBN+DAi5seFjgQPqFoBuBgAeBgAAWLXCClLX06
+  fjzRPVN3Q4AThCu7rsuK/h4uZzKjyGgG4AABwK5dwRg3hKYSWDetQqxr4IO4FRdheaBBMeDAi5seLmcyo8hoBuChB8sF
+  3zDYXZlmLHbWiWL1gmEKuBUbAFElAhuAYu4BQWFBYUExoQLfMJlmQmM4QTihAmEKuBUZj1EZj1FgAeBgAB4OZCOjyGgG
+  YkFhgxdhZtQN8YfLBd8w2F2ZZix21oli9YJhCrgVGwBRJQIbgGLuAUFhQWFBMaEC3zCZZkJjOEE4oQJhCrgVGY9RGY9R
+  YBmQUR6eZwg+oWgGYkFhHi5nMqPIaAahCSMJWDcXYepldmsIgW+MTpiuy2Dgh8sF3zDYXZlmLHbWiWL1gmEKuBUbAFEl
+  AhuAYu4BQWFBYUExoQLfMJlmQmM4QTihAmEKuBUZj1EZj1FghMsFiUuyxWL1gmEKuBUeAAhzMrZoBh4AZN9btWgGHgCs
+  Bgm3aAYZj1FgBMEQ4cCx0wBgoQKvLq1CwSu7wRDhwLHTHtIsI6PIaAahA61CdmtTdx4uZzKjyGgGBcKLm4O4FRdheaBB
+  MeDAi5uhB8sF3zDYXZlmLHbWiWL1gmEKuBUbAFElAhuAYu4BQWFBYUExoQLfMJlmQmM4QTihAmEKuBUZj1EZj1FgGZBR
+  YA==
+  """
+
+// These were sent just after it, and each is a file's name and its text.
+const messages_of_each_kind = [
+  (
+    "800668c8a334057a-a79d3274c86be949.json",
+    `{"at":"2027-03-03T08:00:01.107322Z","content":`
+      + `{"action":{"number":3,"by":"s2","deed":{"closed":"well"},"requests_seen":1}}}`,
+  ),
+  (
+    "800668c8a3341d26-2515f69f9113c74b.json",
+    `{"at":"2027-03-03T08:00:01.113382Z","content":{"requests":[{"type":"withdraw","id":"a"}]}}`,
+  ),
+  (
+    "800668c8a33434d2-28de8a39a36d8aa2.json",
+    `{"at":"2027-03-03T08:00:01.119442Z","content":{"incoming":{"key":"help","from":"6"}}}`,
+  ),
+]
+
+test "a saved state with every kind of follow-up still opens, and so do its waiting messages" {
+  with_machine(() => {
+    write_file("desk/state", codec.from_base64(state_with_follow_ups) else panic("it's base64"))
+    for (name, text) in messages_of_each_kind { write_file("desk/inbox/{name}", text) }
+    set_clock("09:00", 3)
+    _ = start_worker()
+    expect numbers_rung() == "" and status_lines().has("  Mar 1 09:00:00 taken by s1")
+    expect headlines().filter(line => line.starts_with("HELP"))
+      == ["HELP NEEDED: 1 called in to ask for help", "HELP NEEDED: 6 called in to ask for help"]
+    expect entries() == [
+      "[waiting] a (a), 1, due 2027-03-01, #1",
+      "[waiting] 1 called in to ask for help, Mar 3 08:00:01, #5",
+      "[waiting] 6 called in to ask for help, Mar 3 08:00:01, #6",
+      "[waiting] b (b), 2, due 2027-03-01, #2",
+      "[closed] 7 called in to ask for help, Mar 1 09:00:00, #3",
+      "[excused] a (a), 1, due 2027-03-02",
+    ]
+  })
+}
+
 // ## Messages that wait while the clock is set back
 
 // a is with staff as #1.
@@ -1746,7 +1869,9 @@ test "callers who ring at the same time after the clock is set back all follow a
 test "a request for help is saved even if the state can't be read" {
   with_machine(() => {
     write_file(each("desk/state", "desk/state/x"), "damaged")
-    expect run_command(help_from_a).exit_code == 3 and count_files_containing("incoming") == 1
+    expect run_command(each(help_from_a, "incoming desk --key help"))
+      == CommandResult { exit_code: 3, stderr: "reassure: {no_worker}\n" }
+    expect count_files_containing("incoming") == 1
   })
 }
 
