@@ -22,7 +22,7 @@ pub type Reason =
 // is news of the worker itself.
 pub type Topic = help | unresolved | found_well | worker
 
-pub data Entry { at: Moment, event: Event }
+pub data CaseEntry { at: Moment, event: Event }
 pub type Event = called(Call, Ending) | called_in(IncomingCall) | closed(Outcome) | paged(Topic)
 
 pub type Case {
@@ -31,7 +31,7 @@ pub type Case {
   pub readonly schedule: Schedule,
   pub readonly outcome: Outcome? = none,
   pub readonly call: Call? = none,  // the one that's on a line now
-  pub readonly history: List<Entry> = [],
+  pub readonly history: List<CaseEntry> = [],
   pub readonly unsent: List<Topic> = [],  // the pages that staff are still owed
 
   // The others from whose phones help was asked for. They're kept while a page for help is owed.
@@ -55,8 +55,8 @@ pub type Case {
 
   // Staff have been paged about each case that they were handed, or are still owed the page.
   claim if @outcome is some(:with_staff(reason)) {
-    @unsent.has(topic_of(reason))
-      or any entry in @history { entry.event is :paged(topic) and topic == topic_of(reason) }
+    @unsent.has(alarm_for(reason))
+      or any entry in @history { entry.event is :paged(topic) and topic == alarm_for(reason) }
   }
 
   // Only a request for help changes an outcome.
@@ -152,7 +152,7 @@ spec fn Case.owes_stale_news(self) -> Bool {
   }
 }
 
-table topic_of(reason: Reason) -> Topic {
+table alarm_for(reason: Reason) -> Topic {
   :help => :help
   else  => :unresolved
 }
@@ -171,7 +171,7 @@ pub fn Case.times_handed_over(self) -> List<Moment> {
 
 // Returns when staff were last paged to deal with it, unless they're still owed that page.
 pub fn Case.last_paged(self) -> Moment? {
-  if @outcome is some(:with_staff(reason)) and @unsent.has(topic_of(reason)) { return none }
+  if @outcome is some(:with_staff(reason)) and @unsent.has(alarm_for(reason)) { return none }
   @history.last_where(entry => entry.event is :paged(:help | :unresolved))?.at
 }
 
@@ -255,7 +255,7 @@ pub spec fn Case.may_try_at(self, moment: Moment, policy: Policy) -> Bool {
 }
 
 // A call to the person counts as a try, however it ended.
-spec fn is_try(entry: Entry) -> Bool {
+spec fn is_try(entry: CaseEntry) -> Bool {
   entry.event is :called(call, _) and call.callee.role is :person
 }
 
@@ -273,7 +273,7 @@ fn Case.next_try(self, now: Moment, policy: Policy) -> Moment? {
   if retry < @schedule.hours.to { retry } else { none }
 }
 
-fn Entry.is_call_to(self, role: Role) -> Bool {
+fn CaseEntry.is_call_to(self, role: Role) -> Bool {
   @event is :called(call, _) and call.callee.role == role
 }
 
@@ -353,7 +353,7 @@ pub fn Case.end_call(edit self, ending: Ending, now: Moment, code: CountryCode?)
   claim if old @call is some(call) {
     is_removed = not @person.trusts(call.callee.phone, code)
     how: Ending = if call.confirms(ending) and is_removed { :number_removed } else { ending }
-    @history.get((old @history).size) == Entry { at: now, event: :called(call, how) }
+    @history.get((old @history).size) == CaseEntry { at: now, event: :called(call, how) }
   }
 
   claim every entry in @history[(old @history).size + 1..] { entry.event is :closed(:confirmed) }
@@ -372,7 +372,7 @@ pub fn Case.end_call(edit self, ending: Ending, now: Moment, code: CountryCode?)
   is_refused = call.confirms(ending) and not @person.has_number(call.callee.phone, code)
   how: Ending = if is_refused { :number_removed } else { ending }
   is_well = call.confirms(how)
-  @history.push(Entry { at: now, event: :called(call, how) })
+  @history.push(CaseEntry { at: now, event: :called(call, how) })
 
   // If help was asked for during the call, whoever is on it may not know.
   if is_well {
@@ -413,7 +413,7 @@ pub fn Case.take_incoming(
   // Good news only counts from the person's own phone or a contact's, however it was matched.
   proved require call.key is :help or @person.trusts(call.from, code)
 
-  claim not @is_open() and @history.has(Entry { at, event: :called_in(call) })
+  claim not @is_open() and @history.has(CaseEntry { at, event: :called_in(call) })
   claim if call.key is :help {
     @unsent == (old @unsent).filter(topic => topic is not :found_well) + [:help]
   }
@@ -429,7 +429,7 @@ pub fn Case.take_incoming(
   }
 
   if call.key is :help { return @ask_for_help(at, by: call) }
-  @history.push(Entry { at, event: :called_in(call) })
+  @history.push(CaseEntry { at, event: :called_in(call) })
   has_later_request = @outcome is some(:with_staff(:help)) and @history.any(entry => {
     entry.event is :closed(:with_staff(:help)) and order.may_precede(at, entry.at)
   })
@@ -544,7 +544,7 @@ fn Case.confirm(edit self, now: Moment, is_overtaken: Bool) {
   if @outcome is some(:with_staff(_)) and not is_overtaken { @unsent.push(:found_well) }
   if not @is_open() { return }
   @outcome = :confirmed
-  @history.push(Entry { at: now, event: :closed(:confirmed) })
+  @history.push(CaseEntry { at: now, event: :closed(:confirmed) })
 }
 
 // A case that's already closed is left alone.
@@ -558,13 +558,16 @@ pub fn Case.excuse(edit self, excuse: Excuse, now: Moment) {
 
   if not @is_open() { return }
   @outcome = :excused(excuse)
-  @history.push(Entry { at: now, event: :closed(:excused(excuse)) })
+  @history.push(CaseEntry { at: now, event: :closed(:excused(excuse)) })
 }
 
 fn Case.ask_for_help(edit self, now: Moment, by: IncomingCall? = none) {
-  if by is some(call) { @history.push(Entry { at: now, event: :called_in(call) }) }
+  if by is some(call) {
+    @history.push(CaseEntry { at: now, event: :called_in(call) })
+  }
+
   @outcome = :with_staff(:help)
-  @history.push(Entry { at: now, event: :closed(:with_staff(:help)) })
+  @history.push(CaseEntry { at: now, event: :closed(:with_staff(:help)) })
   @unsent.retain(topic => topic is not :found_well)
   @unsent.push(:help)
 }
@@ -577,7 +580,7 @@ pub fn Case.hand_to_staff(edit self, reason: Reason, now: Moment) {
 
   if not @is_open() { return }
   @outcome = :with_staff(reason)
-  @history.push(Entry { at: now, event: :closed(:with_staff(reason)) })
+  @history.push(CaseEntry { at: now, event: :closed(:with_staff(reason)) })
   @unsent.push(:unresolved)
 }
 
@@ -587,5 +590,5 @@ pub fn Case.mark_paged(edit self, topic: Topic, now: Moment) {
 
   if @unsent.find(topic) is some(place) { _ = @unsent.remove(place) }
   if not @unsent.has(:help) { @phone_owners.clear() }
-  @history.push(Entry { at: now, event: :paged(topic) })
+  @history.push(CaseEntry { at: now, event: :paged(topic) })
 }

@@ -116,14 +116,14 @@ spec fn clashes(case: Case, call: Call) -> Bool {
 }
 
 // A page that isn't about a case.
-pub data Alert { number: Int, at: Moment, subject: Subject }
+pub data Alert { number: Int, at: Moment, subject: AlertSubject }
 
-pub type Subject =
+pub type AlertSubject =
   | help(IncomingCall, may_concern: List<Enrollment>)
   | stopping(still_due: List<Enrollment>)
   | trouble(Text)
 
-pub table topic_of(subject: Subject) -> Topic {
+pub table topic_of(subject: AlertSubject) -> Topic {
   :help(_, _)                 => :help
   :stopping(_) or :trouble(_) => :worker
 }
@@ -922,13 +922,13 @@ pub fn Desk.take_incoming(
       alert.at == at and alert.subject is :help(asked, _) and asked == call
     })
       or any case in @cases {
-        case.unsent.has(:help) and case.history.has(cases.Entry { at, event: :called_in(call) })
+        case.unsent.has(:help) and case.history.has(cases.CaseEntry { at, event: :called_in(call) })
       }
   }
 
   claim if result {
     any case in @cases {
-      case.history.has(cases.Entry { at, event: :called_in(call) })
+      case.history.has(cases.CaseEntry { at, event: :called_in(call) })
     }
   }
 
@@ -1008,7 +1008,7 @@ fn Desk.apply_incoming(
   claim if call.key is :help and chosen is some(place) {
     case = @cases[place]
     case.unsent.has(:help)
-      and case.history.has(cases.Entry { at, event: :called_in(call) })
+      and case.history.has(cases.CaseEntry { at, event: :called_in(call) })
       and @has_phone_owners(case, call, code)
   }
 
@@ -1093,7 +1093,7 @@ fn Desk.name_on_page(
   var named = Set<Text>.of(people.map(person => person.id))
   if call.person is some(given) { named.add(given) }
   @add_alert(:help(call, may_concern: people), at)
-  @follow_ups.open_request(@last_number, call, at, people, code)
+  @follow_ups.open_unmatched(@last_number, call, at, people, code)
   named
 }
 
@@ -1287,7 +1287,7 @@ pub fn Desk.drain(edit self, now: Moment) {
 
 // ## Paging staff
 
-pub fn Desk.add_alert(edit self, take subject: Subject, at: Moment) {
+pub fn Desk.add_alert(edit self, take subject: AlertSubject, at: Moment) {
   @last_number += 1
   @alerts.push(Alert { number: @last_number, at, subject })
 }
@@ -1383,16 +1383,17 @@ pub fn Desk.has_intact_follow_ups(self) -> Bool {
   have_subjects = all.all((number, follow_up) => match follow_up.subject {
     :case(_) => @case_numbered(number) is some(case) and case.is_with_staff()
     :old_case(case) => case.is_with_staff()
-    :request(_) => follow_up.is_help
+    :unmatched(_) => follow_up.is_help
   })
 
-  have_requests = all.is_empty() or @alerts.all(alert => {
+  have_calls = all.is_empty() or @alerts.all(alert => {
     alert.subject is not :help(_, _)
-      or all.get(alert.number)?.subject is some(:request(follow_ups.Request { paged: none, .. }))
+      or all.get(alert.number)?.subject
+        is some(:unmatched(follow_ups.UnmatchedCall { paged: none, .. }))
   })
 
   have_subjects
-    and have_requests
+    and have_calls
     and @cases.all(case => not case.is_with_staff() or not case.times_handed_over().is_empty())
 }
 
@@ -1408,7 +1409,7 @@ pub fn Desk.open_missing_follow_ups(edit self) {
 
   for alert in @alerts {
     if alert.subject is :help(call, people) {
-      @follow_ups.open_request(alert.number, call, alert.at, people, country_code: none)
+      @follow_ups.open_unmatched(alert.number, call, alert.at, people, country_code: none)
     }
   }
 }

@@ -685,7 +685,7 @@ fn Desk.read_message(edit self, sent: Sent, at: Moment, now: Moment, edit model:
   match sent {
     :help(call) => {
       has_case = @take_incoming(call, at, utc(), now - at)
-      entry = cases.Entry { at, event: :called_in(call) }
+      entry = cases.CaseEntry { at, event: :called_in(call) }
       number = if has_case {
         @cases.first_where(case => case.history.has(entry))?.number
       } else {

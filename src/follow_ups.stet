@@ -11,12 +11,15 @@ import ./requests { Enrollment, Name }
 import ./roster { date_at }
 import ./schedule { Span }
 
-pub type Subject =
+pub type FollowUpSubject =
   | case(id: Text)  // which the desk still has
   | old_case(Case)  // which it has forgotten, so that no call can be matched to it
-  | request(Request)
+  | unmatched(UnmatchedCall)
 
-pub data Request {
+pub FollowUpSubject is Bytes { unmatched as "request" }
+
+// A request for help that fits no case.
+pub data UnmatchedCall {
   call: IncomingCall,
   at: Moment,
   paged: Moment? = none,
@@ -32,7 +35,8 @@ pub type Deed = took | closed(Note)
 // sent. It covers those, whatever the clock has done since.
 pub data Action { number: Int, by: Name, deed: Deed, requests_seen: Int }
 
-pub data Entry { at: Moment, by: Name, deed: Deed }
+// A take or a close in a follow-up's history.
+pub data StaffEntry { at: Moment, by: Name, deed: Deed }
 
 pub type Standing = waiting | taken | closed
 
@@ -42,14 +46,14 @@ pub type Notice = unpaged | told(at: Moment) | overdue(since: Moment)
 pub data Timing { remind_after: Duration = 5m, visit_time: Duration = 1h }
 
 pub type FollowUp {
-  pub readonly subject: Subject,
+  pub readonly subject: FollowUpSubject,
   pub readonly is_help: Bool,
   pub readonly named: List<Enrollment>,  // by its pages for help, apart from its case's own person
   pub readonly requests: Int,            // how often it has been handed to staff
   pub readonly asked: Moment,            // the latest of those times
   pub readonly notice: Notice = :unpaged,
-  pub readonly history: List<Entry> = [],
-  pub readonly last_take: Entry? = none,
+  pub readonly history: List<StaffEntry> = [],
+  pub readonly last_take: StaffEntry? = none,
   pub readonly is_taken: Bool = false,  // `last_take` covers the latest request, and hasn't run out
   pub readonly closed: Moment? = none,  // the last close, if that covers the latest request
 
@@ -82,7 +86,7 @@ pub fn FollowUp.person_id(self) -> Str? {
   match @subject {
     :case(id) => id
     :old_case(case) => case.person.id
-    :request(_) => none
+    :unmatched(_) => none
   }
 }
 
@@ -117,7 +121,7 @@ fn FollowUp.record(edit self, action: Action, sent: Moment, now: Moment, order: 
   covers_latest = action.requests_seen == @requests
     or order is :in_turn
     or (order is :by_clock and @asked < sent <= now)
-  entry = Entry { at: min(sent, now), by: action.by, deed: action.deed }
+  entry = StaffEntry { at: min(sent, now), by: action.by, deed: action.deed }
   unread = order.unread(entry.at, now)
   @history.push(entry)
   match action.deed {
@@ -149,7 +153,7 @@ pub spec fn has_recorded(
   }
 
   follow_up.history
-      == was.history + [Entry { at: min(sent, now), by: action.by, deed: action.deed }]
+      == was.history + [StaffEntry { at: min(sent, now), by: action.by, deed: action.deed }]
     and (follow_up.closed is not none)
       == (was.closed is not none or (action.deed is :closed(_) and is_after))
     and (was.is_taken or not follow_up.is_taken or (action.deed is :took and is_after))
@@ -260,7 +264,7 @@ pub fn FollowUps.open_cases(edit self, current: [Case]) {
   }
 }
 
-pub fn FollowUps.open_request(
+pub fn FollowUps.open_unmatched(
   edit self,
   number: Int,
   call: IncomingCall,
@@ -271,7 +275,7 @@ pub fn FollowUps.open_request(
   claim only_opened(old @all, @all) and @all.has(number)
 
   if @all.has(number) { return }
-  subject = Subject.request(Request { call, at, country_code })
+  subject = FollowUpSubject.unmatched(UnmatchedCall { call, at, country_code })
   @all[number] = FollowUp { subject, is_help: true, named, requests: 1, asked: at }
 }
 
@@ -330,7 +334,7 @@ pub fn FollowUps.record(
 pub fn FollowUps.mark_paged(edit self, number: Int, topic: Topic, now: Moment) {
   edit follow_up = @all.get(number) else return
   if topic is :help | :unresolved { follow_up.notice = :told(at: now) }
-  if edit follow_up.subject is :request(request) { request.paged = now }
+  if edit follow_up.subject is :unmatched(unmatched) { unmatched.paged = now }
 }
 
 pub fn FollowUps.has_good_news(self, number: Int) -> Bool {
@@ -356,7 +360,7 @@ pub fn FollowUps.hold_back_news(edit self, named: Set<Text>) {
 pub fn FollowUps.forget_closed(edit self, today: Date, local: Zone) {
   @all.retain((_, follow_up) => {
     follow_up.is_listed(today, local)
-      or follow_up.subject is :case(_) | :request(Request { paged: none, .. })
+      or follow_up.subject is :case(_) | :unmatched(UnmatchedCall { paged: none, .. })
   })
 }
 

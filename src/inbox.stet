@@ -14,13 +14,13 @@ pub type Content = requests(List<Request>) | incoming(IncomingCall) | action(Act
 
 pub Message is Json { is_saved = true }
 
-pub type Inbox { pub readonly folder: Path, listening_lock: Path, store: Store }
+pub type Inbox { pub readonly folder: Path, attending_lock: Path, store: Store }
 
 // The folder says who lives alone and when they're away, so a new one is private.
 pub fn Inbox.open(top: Path) -> Inbox {
   if not io.exists(top) { io.make_private_folders(top) }
   io.make_folders("{top}/inbox")
-  Inbox { folder: "{top}/inbox", listening_lock: "{top}/listening.lock", store: Store.new(top) }
+  Inbox { folder: "{top}/inbox", attending_lock: "{top}/listening.lock", store: Store.new(top) }
 }
 
 // A message's name begins with its stamp, which follows that of each message before it. No lock is
@@ -41,11 +41,11 @@ fn stamp_in(name: Text) -> Moment? { Moment.from_sort_key(name.cut('-').0) }
 pub fn Message.sent(self, name: Text) -> Sent { Sent { at: @at, stamp: stamp_in(name) else @at } }
 
 // A worker holds this lock, and reads the inbox once more after it lets go.
-pub fn Inbox.listen(self) -> io.Lock { io.lock(@listening_lock) }
+pub fn Inbox.attend(self) -> io.Lock { io.lock(@attending_lock) }
 
 // If this is true, a worker is going to read everything that has been posted so far.
-pub fn Inbox.has_listener(self) -> Bool {
-  _lock = io.lock(@listening_lock, 0s, shared: true) catch io.Error { reason: :busy, .. } {
+pub fn Inbox.is_attended(self) -> Bool {
+  _lock = io.lock(@attending_lock, 0s, shared: true) catch io.Error { reason: :busy, .. } {
     return true
   }
 

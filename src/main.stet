@@ -118,14 +118,14 @@ fn send(top: Path, options: Send) -> u8 {
   batch = requests.parse(input) catch e { return report(2, "line {e.number}: {e.reason}") }
   box = Inbox.open(top)
   box.post(:requests(batch))
-  if box.has_listener() { 0 } else { report(0, no_worker) }
+  if box.is_attended() { 0 } else { report(0, no_worker) }
 }
 
 // A call can't wait for a worker to start, so the phone system is told if there's none.
 fn incoming(top: Path, options: Incoming) -> u8 {
   box = Inbox.open(top)
   box.post(:incoming(IncomingCall { key: options.key, from: options.from, person: options.person }))
-  if box.has_listener() { 0 } else { report(3, no_worker) }
+  if box.is_attended() { 0 } else { report(3, no_worker) }
 }
 
 fn send_action(top: Path, number: Int, by: Name, take deed: Deed) -> u8 {
@@ -136,13 +136,13 @@ fn send_action(top: Path, number: Int, by: Name, take deed: Deed) -> u8 {
 
   box = Inbox.open(top)
   box.post(:action(Action { number, by, deed, requests_seen: follow_up.requests }))
-  if box.has_listener() { 0 } else { report(0, no_worker) }
+  if box.is_attended() { 0 } else { report(0, no_worker) }
 }
 
 fn status(top: Path) -> u8 {
   if not io.exists("{top}/inbox") { return report(1, "{top.display()} isn't a worker's folder") }
   local = zone.local(system.time_zone())
-  worker_is = if Inbox.open(top).has_listener() { "running" } else { "not running" }
+  worker_is = if Inbox.open(top).is_attended() { "running" } else { "not running" }
   text = wording.status_text(Store.new(top).load().desk, Clock.now(), local)
   io.write_stdout("The worker is {worker_is}.\n{text}")
   0

@@ -4,20 +4,20 @@ import zone { Zone }
 import ./calls { Call, Ending, IncomingCall }
 import ./cases { Case, Event, Outcome, Reason, Topic }
 import ./desk { Alert, Desk, Page }
-import ./follow_ups { Deed, FollowUp }
+import ./follow_ups { Deed, FollowUp, Standing }
 import ./requests { Enrollment }
 import ./roster { date_at }
 import ./schedule { add_days }
 
 // The first line can stand alone, as the subject of a message.
-pub fn page_text(state: Desk, page: Page, local: Zone) -> Text {
-  if state.alerts.first_where(alert => alert.number == page.number) is some(alert) {
-    return "{headline(page.topic)}: {alert_text(state, alert, local)}"
+pub fn page_text(desk: Desk, page: Page, local: Zone) -> Text {
+  if desk.alerts.first_where(alert => alert.number == page.number) is some(alert) {
+    return "{headline(page.topic)}: {alert_text(desk, alert, local)}"
   }
 
-  case = case_of(state, page.number)
+  case = case_of(desk, page.number)
   others = if page.topic is :help { case.phone_owners[..] } else { [] }
-  "{headline(page.topic)}: {case_text(state, case, local, others)}"
+  "{headline(page.topic)}: {case_text(desk, case, local, others)}"
 }
 
 table headline(topic: Topic) -> Str {
@@ -29,19 +29,19 @@ table headline(topic: Topic) -> Str {
 
 const reminder_headline = "STILL WAITING"
 
-pub fn help_reminder_text(state: Desk, number: Int, local: Zone) -> Text {
-  "{reminder_headline}: {follow_up_text(state, number, local)}"
+pub fn help_reminder_text(desk: Desk, number: Int, local: Zone) -> Text {
+  "{reminder_headline}: {follow_up_text(desk, number, local)}"
 }
 
-pub fn shared_reminder_text(state: Desk, numbers: [Int], local: Zone) -> Text {
+pub fn shared_reminder_text(desk: Desk, numbers: [Int], local: Zone) -> Text {
   var text =
     "{reminder_headline}: {numbers.size.with_noun("unresolved case", "unresolved cases")}\n"
   for number in numbers {
-    follow_up = state.follow_ups.all[number]
-    case = case_of(state, number)
+    follow_up = desk.follow_ups.all[number]
+    case = case_of(desk, number)
     some(:with_staff(reason)) = case.outcome else panic("a case stays with staff")
     parts = [
-      "{person_text(state, case.person)}: {reason_text(reason)}",
+      "{person_text(desk, case.person)}: {reason_text(reason)}",
       "with staff since {time_text(follow_up.asked, local)}",
       if follow_up.last_take is some(last) { "last taken by {last.by}" } else { "not yet taken" },
       if follow_up.has_good_news { "{headline(:found_well)} was paged" } else { "no good news" },
@@ -58,94 +58,93 @@ pub fn reminded_text(numbers: [Int]) -> Text {
 }
 
 // Counts the cases and the follow-ups, and then lists them, with those that need attention first.
-pub fn status_text(state: Desk, now: Moment, local: Zone) -> Text {
+pub fn status_text(desk: Desk, now: Moment, local: Zone) -> Text {
   today = date_at(now, local)
   yesterday = add_days(today, -1)
-  counts = Standing.all.map(standing => {
-    count = state.cases.count(case => {
-      standing_of(case.outcome) == standing
+  counts = CaseGroup.all.map(group => {
+    count = desk.cases.count(case => {
+      group_of(case.outcome) == group
         and not (case.is_with_staff() and case.schedule.day < yesterday)
     })
 
-    "{count} {standing.label}"
+    "{count} {group.label}"
   })
 
-  listed = state.follow_ups.all
+  listed = desk.follow_ups.all
     .filter_map((number, follow_up) => {
       if not follow_up.is_listed(today, local) { return none }
       (follow_up.standing(), follow_up.is_help, number)
     })
     .sorted_by(((standing, is_help, number)) => (Int(standing), not is_help, number))
-  listed_counts = follow_ups.Standing.all.map(standing => {
-    "{listed.count(entry => entry.0 == standing)} {standing}"
-  })
+  listed_counts =
+    Standing.all.map(standing => "{listed.count(entry => entry.0 == standing)} {standing}")
 
   var text = "Cases since yesterday: {counts.join(", ")}\n"
-  text.add("Calls in progress: {state.calls().size}\nPages not yet sent: {state.pages().size}\n")
+  text.add("Calls in progress: {desk.calls().size}\nPages not yet sent: {desk.pages().size}\n")
   text.add("Follow-ups: {listed_counts.join(", ")}\n")
   for (standing, _, number) in listed {
-    text.add("\n[{standing}] {follow_up_text(state, number, local)}")
+    text.add("\n[{standing}] {follow_up_text(desk, number, local)}")
   }
 
-  for case in state.cases.sorted_by(case => Int(standing_of(case.outcome))) {
+  for case in desk.cases.sorted_by(case => Int(group_of(case.outcome))) {
     if case.is_with_staff() { continue }
-    text.add("\n[{standing_of(case.outcome).label}] {case_text(state, case, local)}")
+    text.add("\n[{group_of(case.outcome).label}] {case_text(desk, case, local)}")
   }
 
   text
 }
 
-fn follow_up_text(state: Desk, number: Int, local: Zone) -> Text {
-  follow_up = state.follow_ups.all[number]
-  :request(request) =
-    follow_up.subject else return case_text(state, case_of(state, number), local, follow_up.named)
+fn follow_up_text(desk: Desk, number: Int, local: Zone) -> Text {
+  follow_up = desk.follow_ups.all[number]
+  :unmatched(unmatched) =
+    follow_up.subject else return case_text(desk, case_of(desk, number), local, follow_up.named)
 
-  var text = "{incoming_text(request.call)}, {time_text(request.at, local)}, #{number}\n"
+  var text = "{incoming_text(unmatched.call)}, {time_text(unmatched.at, local)}, #{number}\n"
   for person in follow_up.named {
-    owns_phone = request.call.may_be_mistyped_by(person, request.country_code)
-    text.add(concern_text(state, person, owns_phone))
+    owns_phone = unmatched.call.may_be_mistyped_by(person, unmatched.country_code)
+    text.add(concern_text(desk, person, owns_phone))
   }
 
   var lines = staff_lines(follow_up)
-  if request.paged is some(paged) { lines.push((paged, event_text(:paged(:help)))) }
+  if unmatched.paged is some(paged) { lines.push((paged, event_text(:paged(:help)))) }
   text + history_text(lines, local)
 }
 
 // What the log calls it. A case's other lines there begin with its person's id too.
-pub fn follow_up_label(state: Desk, number: Int) -> Text {
-  id = state.follow_ups.all.get(number)?.person_id() else return "#{number}"
+pub fn follow_up_label(desk: Desk, number: Int) -> Text {
+  id = desk.follow_ups.all.get(number)?.person_id() else return "#{number}"
   "{id}: #{number}"
 }
 
-fn case_of(state: Desk, number: Int) -> read Case {
-  if state.follow_ups.all.get(number)?.subject is some(:old_case(case)) { return case }
-  state.case_numbered(number) else panic("a case is kept for its pages and its follow-up")
+fn case_of(desk: Desk, number: Int) -> read Case {
+  if desk.follow_ups.all.get(number)?.subject is some(:old_case(case)) { return case }
+  desk.case_numbered(number) else panic("a case is kept for its pages and its follow-up")
 }
 
-table Standing | label: Str {
-  with_staff   | "with staff"
-  open         | "open"
-  confirmed    | "confirmed"
-  excused      | "excused"
+table CaseGroup | label: Str {
+  with_staff    | "with staff"
+  open          | "open"
+  confirmed     | "confirmed"
+  excused       | "excused"
 }
 
-table standing_of(outcome: Outcome?) -> Standing {
+table group_of(outcome: Outcome?) -> CaseGroup {
   some(:with_staff(_)) => :with_staff
   none                 => :open
   some(:confirmed)     => :confirmed
   some(:excused(_))    => :excused
 }
 
-fn alert_text(state: Desk, alert: Alert, local: Zone) -> Text {
+fn alert_text(desk: Desk, alert: Alert, local: Zone) -> Text {
   when = time_text(alert.at, local)
   match alert.subject {
-    :help(_, _) => follow_up_text(state, alert.number, local)
+    :help(_, _) => follow_up_text(desk, alert.number, local)
     :trouble(message) => "{one_line(message)}, {when}\n"
     :stopping(people) => {
       var text = "stopping, so there are no more calls until it's started again, {when}\n"
       for person in people {
         from = person.hours.from
-        who = person_text(state, person)
+        who = person_text(desk, person)
         text.add("  due today at {from.hour}:{from.minute.zero_pad(2)}: {who}\n")
       }
 
@@ -154,19 +153,19 @@ fn alert_text(state: Desk, alert: Alert, local: Zone) -> Text {
   }
 }
 
-fn case_text(state: Desk, case: Case, local: Zone, phone_owners: [Enrollment] = []) -> Text {
+fn case_text(desk: Desk, case: Case, local: Zone, phone_owners: [Enrollment] = []) -> Text {
   // A call is recorded when it ends, but is shown where it began.
   var lines = case.history.map(entry => {
     (if entry.event is :called(call, _) { call.started } else { entry.at }, event_text(entry.event))
   })
 
   if case.call is some(call) { lines.push((call.started, call_text(call, none))) }
-  if state.follow_ups.all.get(case.number) is some(follow_up) { lines += staff_lines(follow_up) }
+  if desk.follow_ups.all.get(case.number) is some(follow_up) { lines += staff_lines(follow_up) }
 
-  var text = "{person_text(state, case.person)}, due {case.schedule.day}"
+  var text = "{person_text(desk, case.person)}, due {case.schedule.day}"
   if case.is_with_staff() { text.add(", #{case.number}") }
-  text.add("\n{contacts_text(state, case.person)}")
-  for owner in phone_owners { text.add(concern_text(state, owner, owns_phone: true)) }
+  text.add("\n{contacts_text(desk, case.person)}")
+  for owner in phone_owners { text.add(concern_text(desk, owner, owns_phone: true)) }
   text + history_text(lines, local)
 }
 
@@ -186,19 +185,19 @@ pub fn deed_text(by: Str, deed: Deed) -> Text {
   }
 }
 
-fn concern_text(state: Desk, person: Enrollment, owns_phone: Bool) -> Text {
+fn concern_text(desk: Desk, person: Enrollment, owns_phone: Bool) -> Text {
   why = if owns_phone { ": the call came from their phone" } else { "" }
-  "  may concern {person_text(state, person)}{why}\n  {contacts_text(state, person)}"
+  "  may concern {person_text(desk, person)}{why}\n  {contacts_text(desk, person)}"
 }
 
 // Only these two show someone's details, and both look up the latest.
-fn person_text(state: Desk, named: Enrollment) -> Text {
-  person = state.latest_details(named)
+fn person_text(desk: Desk, named: Enrollment) -> Text {
+  person = desk.latest_details(named)
   "{person.name} ({person.id}), {person.phone}"
 }
 
-fn contacts_text(state: Desk, named: Enrollment) -> Text {
-  listed = state.latest_details(named).contacts.map(contact => "{contact.name} {contact.phone}")
+fn contacts_text(desk: Desk, named: Enrollment) -> Text {
+  listed = desk.latest_details(named).contacts.map(contact => "{contact.name} {contact.phone}")
   "  contacts: {if listed.is_empty() { "none" } else { listed.join(", ") }}\n"
 }
 

@@ -4,16 +4,16 @@ import ./samples { ada, at }
 
 test "a page has the person, their contacts and the whole history" {
   agency = Agency { local: Zone.new_utc(), lines: 1 }
-  var state = Desk.new()
-  _ = state.take_requests([:enroll(ada())], at("08:00"), agency)
-  state.review(at("09:00"), agency)
-  _ = state.start_call(at("09:00"), agency)
-  for signal in [Signal.machine, :well_key] { state.hear(1, signal, at("09:01")) }
-  state.end_call(1, :hung_up, at("09:02"))
-  _ = state.start_call(at("09:12"), agency)
-  for signal in [Signal.human, :help_key] { state.hear(1, signal, at("09:13")) }
+  var desk = Desk.new()
+  _ = desk.take_requests([:enroll(ada())], at("08:00"), agency)
+  desk.review(at("09:00"), agency)
+  _ = desk.start_call(at("09:00"), agency)
+  for signal in [Signal.machine, :well_key] { desk.hear(1, signal, at("09:01")) }
+  desk.end_call(1, :hung_up, at("09:02"))
+  _ = desk.start_call(at("09:12"), agency)
+  for signal in [Signal.human, :help_key] { desk.hear(1, signal, at("09:13")) }
 
-  expect page_text(state, state.pages()[0], agency.local) == """
+  expect page_text(desk, desk.pages()[0], agency.local) == """
     HELP NEEDED: Ada (ada), 100, due 2027-03-01, #1
       contacts: Cy 101, Di 102
       Mar 1 09:00:00 called Ada 100: a machine answered, 1 was pressed, the worker hung up
@@ -25,14 +25,14 @@ test "a page has the person, their contacts and the whole history" {
 
 test "each page gives the reason that its case went to staff, and good news that follows" {
   agency = Agency { local: Zone.new_utc(), lines: 1 }
-  var state = Desk.new()
-  _ = state.take_requests([:enroll(ada())], at("08:00"), agency)
-  state.review(at("11:00", 3), agency)
-  _ = state.take_incoming(IncomingCall { key: :well, from: "100" }, at("11:05", 3), agency)
-  state.review(at("09:00", 4), agency)
-  state.review(at("08:00", 3), agency)
+  var desk = Desk.new()
+  _ = desk.take_requests([:enroll(ada())], at("08:00"), agency)
+  desk.review(at("11:00", 3), agency)
+  _ = desk.take_incoming(IncomingCall { key: :well, from: "100" }, at("11:05", 3), agency)
+  desk.review(at("09:00", 4), agency)
+  desk.review(at("08:00", 3), agency)
 
-  pages = state.pages().map(page => page_text(state, page, agency.local))
+  pages = desk.pages().map(page => page_text(desk, page, agency.local))
   expect pages is [missed, late, found, early]
     and missed.starts_with("UNRESOLVED: Ada (ada), 100, due 2027-03-01")
     and missed.ends_with("no worker was running, and no calls were made through 2027-03-02\n")
@@ -45,14 +45,14 @@ test "each page gives the reason that its case went to staff, and good news that
 
 test "a request for help that fits no case lists the people that it may concern" {
   agency = Agency { local: Zone.new_utc(), lines: 1 }
-  var state = Desk.new()
-  _ = state.take_requests([:enroll(ada())], at("02:00"), agency)
-  _ = state.take_incoming(
+  var desk = Desk.new()
+  _ = desk.take_requests([:enroll(ada())], at("02:00"), agency)
+  _ = desk.take_incoming(
     IncomingCall { key: :help, from: "101", person: "x\ny" },
     at("03:00"),
     agency,
   )
-  expect page_text(state, state.pages()[0], agency.local) == """
+  expect page_text(desk, desk.pages()[0], agency.local) == """
     HELP NEEDED: 101 called in about x y to ask for help, Mar 1 03:00:00, #1
       may concern Ada (ada), 100
         contacts: Cy 101, Di 102
@@ -82,16 +82,12 @@ test "whatever ids callers give, a page for help leads staff to each phone that 
 ) {
   agency = Agency { local: Zone.new_utc(), lines: 1 }
   people = List.filled_by(neighbors.size, id => neighbors[id].enrollment(id))
-  var state = Desk.new()
-  _ = state.take_requests(
-    people.map(person => requests.Request.enroll(person)),
-    at("08:00"),
-    agency,
-  )
+  var desk = Desk.new()
+  _ = desk.take_requests(people.map(person => requests.Request.enroll(person)), at("08:00"), agency)
   asked = callers.map(((from, id)) => IncomingCall { key: :help, from: "{from}", person: "{id}" })
-  for call in asked { _ = state.take_incoming(call, at("10:00"), agency) }
+  for call in asked { _ = desk.take_incoming(call, at("10:00"), agency) }
 
-  texts = state.pages().map(page => page_text(state, page, agency.local))
+  texts = desk.pages().map(page => page_text(desk, page, agency.local))
   for call in asked {
     text = texts.first_where(text => text.contains(incoming_text(call))) else panic("it's paged")
     for person in people {

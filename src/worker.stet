@@ -70,10 +70,10 @@ pub fn run(top: Path, box: Inbox, options: Options, signals: SignalQueue) -> Boo
   claim before Desk.drain(_, _) { SignalQueue.next returned some(_) }
 
   // Once it has set up the inbox's watch and lock, it only sleeps in `wait`.
-  claim never uses Timer.sleep except [Worker.wait, file_watch.watch_tree, Inbox.listen]
+  claim never uses Timer.sleep except [Worker.wait, file_watch.watch_tree, Inbox.attend]
 
   // Nor does it print, which would hold up everything until that was read.
-  claim never uses Log except [Inbox.listen, logger.write_plainly]
+  claim never uses Log except [Inbox.attend, logger.write_plainly]
   claim never uses Stdout
 
   // The programs that it runs only print to pipes of their own, and never share its streams.
@@ -127,7 +127,7 @@ fn Worker.serve(edit self, signals: SignalQueue) {
     after Desk.review(_, _, _) returned _ { Worker.run_pagers called }
   }
 
-  _listening = @inbox.listen()
+  _attending = @inbox.attend()
   @logged = @history_sizes()
   @end_lost_calls()
 
