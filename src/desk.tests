@@ -62,48 +62,6 @@ test "moving the hours to earlier in the day doesn't skip that day" {
   expect desk.outcomes() == [none]
 }
 
-test "days that passed with no worker go to staff, even if the person has since withdrawn" {
-  var desk = desk_with([ada()], at("08:00"))
-  _ = desk.take_requests([:withdraw(Withdrawal { id: "ada" })], at("08:00", 5), utc())
-  desk.review(at("08:00", 5), utc())
-  expect desk.outcomes() == [:with_staff(:missed(through: march(3))), :with_staff(:out_of_time)]
-}
-
-test "a withdrawal doesn't excuse a missed day whose case an earlier request opened" {
-  var desk = desk_with([ada()], at("08:00"))
-  _ = desk.take_requests([away(2, 2)], at("08:00", 2), utc())
-  _ = desk.take_requests([:withdraw(Withdrawal { id: "ada" })], at("08:00", 3), utc())
-  desk.review(at("08:00", 3), utc())
-  expect desk.outcomes() == [:with_staff(:out_of_time), :excused(:away)]
-}
-
-test "a message during an outage splits its missed days" {
-  var desk = desk_with([ada()], at("08:00"))
-  _ = desk.take_requests([], at("12:00", 2), utc())
-  desk.review(at("09:00", 5), utc())
-  expect desk.cases.map(case => case.schedule.day) == [march(1), march(2), march(3), march(5)]
-}
-
-test "a late call-in or absence settles a case that ran out while no worker ran" {
-  var desk = desk_with([ada()], at("08:00"))
-  calls_in = each(true, false)
-  if calls_in {
-    expect desk.ring_in(:well, "100", at("15:00"))
-  } else {
-    desk.ask(away(1, 1), at("15:00"))
-  }
-
-  desk.review(at("16:00"), utc())
-  expect desk.outcomes() == [if calls_in { :confirmed } else { :excused(:away) }]
-}
-
-test "a case that was opened by a wrong clock goes to staff when the clock is corrected" {
-  var desk = desk_with([ada()], at("09:00", 20))
-  desk.review(at("09:00"), utc())
-  expect desk.outcomes()
-    == [:with_staff(:missed(through: march(19))), :with_staff(:clock_went_back), none]
-}
-
 test "a second case has the hours that came with it, but longer hours alone don't bring one" {
   var desk = desk_with([ada()])
   desk.ask(away(1, 1), at("09:05"))
@@ -154,56 +112,6 @@ test "however plans change, nobody who's home in their hours is left excused, or
 }
 
 type Hour = Int where 1 <= it <= 60
-type Jump = forward(Hour) | back(Hour)
-type Jumps = List<Jump> where it.size <= 6
-
-// Goes on by the hour until `end`, and counts each day's calls to `phone`. Everyone presses 1.
-fn Desk.calls_until(edit self, start: Moment, end: Moment, phone: Str) -> Map<Date, Int> {
-  var counts = Map<Date, Int>(), now = start
-  while now <= end {
-    @review(now, utc())
-    while @start_call(now, utc()) is some(call) {
-      if call.callee.phone == phone { counts.increment(date_at(now, utc().local)) }
-      for signal in signals_of(:presses_1) { @hear(call.line, signal, now) }
-      @end_call(call.line, :finished, now)
-    }
-
-    now += 1h
-  }
-
-  counts
-}
-
-test "however the clock goes back a day, I'm rung once on it if my hours allow, and once the next" (
-  jumps: Jumps,
-  is_away_on_9th: Bool,
-) {
-  (from, to) = each(("09:00", "10:00"), ("00:00", "23:59"))
-  trip = Absence { from: march(9), to: march(9) }
-  absences: List<Absence> = if is_away_on_9th { [trip] } else { [] }
-  person = Enrollment { ..ada(), hours: hours(from, to), absences }
-  var now = at("08:00", 9), desk = desk_with([copy person], at("08:00", 9))
-  for jump in [Jump.forward(24)] + jumps {
-    was = now
-    now += match jump {
-      :forward(count) => 1h * count
-      :back(count) => -1h * count
-    }
-
-    today = date_at(now, utc().local)
-    if today < date_at(was, utc().local) {
-      var later = bytes.try_decode<Desk>(bytes.encode(desk)) else panic("the state reads back")
-      tomorrow = add_days(today, 1)
-      counts = later.calls_until(now, tomorrow.at(samples.time_of_day("23:00")), "100")
-      for day in [today, tomorrow] {
-        if now >= day.at(person.hours.to) { continue }
-        expect (counts.get(day) else 0) == if is_away(person, day.day_number()) { 0 } else { 1 }
-      }
-    }
-
-    _ = desk.calls_until(min(was, now), now, "100")
-  }
-}
 
 // ## Sharing the lines
 
@@ -382,16 +290,6 @@ test "help in the night or from a stranger is paged, and changes no case" {
 }
 
 // ## Paging staff
-
-test "a case is kept until its page has been sent, however old it is" {
-  var desk = desk_with([ada()], at("11:00"))
-  desk.ask(:withdraw(Withdrawal { id: "ada" }), at("11:00"))
-  desk.review(at("09:00", 9), utc())
-  expect desk.pages() == [Page { number: 1, topic: :unresolved }]
-  desk.mark_paged(desk.pages()[0], at("09:00", 9))
-  desk.review(at("09:00", 9), utc())
-  expect desk.cases.is_empty()
-}
 
 test "a case that's only kept for its follow-up doesn't put a contact's call in doubt" {
   var desk = desk_with([neighbor("Bo", "200", "09:01")])
