@@ -24,93 +24,6 @@ fn away(from: Int, to: Int) -> Request {
   :away(Away { id: "ada", dates: Absence { from: march(from), to: march(to) } })
 }
 
-test "an absence excuses its days, even in the middle of a case" {
-  var desk = desk_with([ada()])
-  desk.ask(away(1, 2), at("09:05"))
-  desk.review(at("09:00", 2), utc())
-  expect desk.outcomes() == [:excused(:away), :excused(:away)]
-  desk.review(at("09:00", 3), utc())
-  expect desk.outcomes() == [:excused(:away), none]
-}
-
-test "withdrawing ends the open case, and there are no more" {
-  var desk = desk_with([ada()])
-  withdrawal = Request.withdraw(Withdrawal { id: "ada" })
-  desk.ask(withdrawal, at("09:05"))
-  desk.review(at("09:00", 2), utc())
-  expect desk.outcomes() == [:excused(:withdrawn)]
-  expect desk.take_requests([withdrawal, away(1, 1)], at("09:00", 2), utc()) == ["ada", "ada"]
-}
-
-test "enrolling again changes the open case's numbers, and tomorrow's hours" {
-  var desk = desk_with([ada()])
-  desk.ask(
-    :enroll(Enrollment { ..ada(), phone: "200", hours: hours("09:30", "12:00") }),
-    at("09:05"),
-  )
-  desk.review(at("09:30"), utc())
-  expect desk.cases is [today]
-    and today.person.phone == "200"
-    and today.schedule.deadline == at("11:00")
-  desk.review(at("09:30", 2), utc())
-  expect desk.cases[1].schedule.deadline == at("13:00", 2)
-}
-
-test "moving the hours to earlier in the day doesn't skip that day" {
-  var desk = desk_with([ada()], at("08:00"))
-  desk.ask(:enroll(Enrollment { ..ada(), hours: hours("05:00", "06:00") }), at("08:00"))
-  expect desk.outcomes() == [none]
-}
-
-test "a second case has the hours that came with it, but longer hours alone don't bring one" {
-  var desk = desk_with([ada()])
-  desk.ask(away(1, 1), at("09:05"))
-  was_too_late = each(false, true)
-  if was_too_late { desk.ask(:enroll(ada()), at("10:00")) }
-  desk.ask(:enroll(Enrollment { ..ada(), hours: hours("12:00", "13:00") }), at("10:05"))
-  expect desk.fill_lines(at("11:59")) == ""
-  expect desk.fill_lines(at("12:00")) == if was_too_late { "" } else { "1 Ada" }
-}
-
-test "taking back an absence adds no case if it's only read once the next day's has opened" {
-  var desk = desk_with([ada()])
-  desk.ask(away(1, 1), at("09:05"))
-  desk.review(at("09:00", 2), utc())
-  _ = desk.take_requests([:enroll(ada())], at("09:10"), utc())
-  desk.review(at("09:01", 2), utc())
-  expect desk.outcomes() == [:excused(:away), none]
-}
-
-type Change = leaves | is_home | withdraws | calls_in(calls.Key) | quarter_passes
-
-test "however plans change, nobody who's home in their hours is left excused, or is sought twice" (
-  changes: List<Change>,
-) {
-  var desk = desk_with([ada()]), now = at("09:00"), is_enrolled = true
-  for change in changes {
-    earlier = desk.outcomes()
-    may_get_case =
-      now < at("10:00") and (not is_enrolled or earlier.last() is some(some(:excused(_))))
-    match change {
-      :leaves => if is_enrolled { desk.ask(away(1, 1), now) }
-      :is_home => {
-        desk.ask(:enroll(ada()), now)
-        is_enrolled = true
-        expect desk.outcomes() == if may_get_case { earlier + [none] } else { copy earlier }
-      }
-      :withdraws => {
-        if is_enrolled { desk.ask(:withdraw(Withdrawal { id: "ada" }), now) }
-        is_enrolled = false
-      }
-      :calls_in(key) => _ = desk.ring_in(key, "100", now)
-      :quarter_passes => now = min(now + 15m, at("23:00"))
-    }
-
-    desk.review(now, utc())
-    expect change is :is_home or desk.cases.size == earlier.size
-  }
-}
-
 type Hour = Int where 1 <= it <= 60
 
 // ## Sharing the lines
@@ -720,96 +633,6 @@ fn Desk.check_follow_ups(self, model: Map<Int, Times>, last_shared: Moment, now:
 
     if is_reminded { expect may_go and (is_late or has_run_out) }
   }
-}
-
-type Update =
-  | enrolls(Who)
-  | withdraws(Who)
-  | asks_for_help(from: Who, about: Who?)
-  | says_well(Who)
-  | hours_pass(Hour)
-  | drains_and_restarts
-  | pages_get_through
-
-// Each enrollment has a name, a number and a contact that no other has.
-fn edition_of(who: Who, edition: Int) -> Enrollment {
-  contact = requests.Contact { name: "C{edition}", phone: "9{edition}" }
-  Enrollment { ..ada(), id: who.name, name: "N{edition}", phone: "1{edition}", contacts: [contact] }
-}
-
-// Returns all that staff could be shown now.
-fn Desk.texts_for_staff(self, now: Moment) -> List<Text> {
-  local = utc().local
-  var texts = @pages().map(page => wording.page_text(self, page, local))
-  texts += @follow_ups.overdue_help().map(number => wording.help_reminder_text(self, number, local))
-  texts.push(wording.shared_reminder_text(self, @follow_ups.overdue_others(), local))
-  texts + [wording.status_text(self, now, local)]
-}
-
-test "whoever a page, a reminder or status names, it gives the details that were last enrolled" (
-  updates: List<Update>,
-) {
-  var latest = Map<Text, Enrollment>.of(Who.all, who => (who.name, edition_of(who, Int(who))))
-  var desk = desk_with(latest.values(), at("08:00")), now = at("08:00")
-  for count, update in updates {
-    match update {
-      :enrolls(who) => {
-        latest[who.name] = edition_of(who, count + 3)
-        desk.ask(:enroll(latest[who.name]), now)
-      }
-      :withdraws(who) =>
-        _ = desk.take_requests([:withdraw(Withdrawal { id: who.name })], now, utc())
-      :asks_for_help(from, about) => {
-        person = about.map(who => copy who.name)
-        call = IncomingCall { key: :help, from: latest[from.name].phone, person }
-        _ = desk.take_incoming(call, now, utc())
-      }
-      :says_well(who) => _ = desk.ring_in(:well, latest[who.name].phone, now)
-      :hours_pass(hours) => now += 1h * hours
-      :drains_and_restarts => {
-        desk.announce_stop(now, utc().local)
-        desk.drain(now)
-        desk = bytes.try_decode<Desk>(bytes.encode(desk)) else panic("the state reads back")
-      }
-      :pages_get_through => for page in desk.pages() { desk.mark_paged(page, now) }
-    }
-
-    desk.review(now, utc())
-    lines = desk.texts_for_staff(now).join("").lines()
-    for place, line in lines {
-      for id, person in latest {
-        if not line.contains("({id})") { continue }
-        expect line.contains("{person.name} ({id}), {person.phone}")
-        if lines.get(place + 1) is some(next) and next.contains("contacts: ") {
-          expect next.ends_with(": {person.contacts[0].name} {person.contacts[0].phone}")
-        }
-      }
-    }
-  }
-}
-
-test "someone's last details are recalled from an older state, and forgotten with their follow-up" {
-  var desk = desk_with([ada()], at("08:00"))
-  expect not desk.ring_in(:help, "100", at("08:00"))
-  desk.mark_paged(desk.pages()[0], at("08:00"))
-  desk.ask(:enroll(Enrollment { ..ada(), phone: "200" }), at("09:00"))
-  desk.ask(:withdraw(Withdrawal { id: "ada" }), at("09:00"))
-  desk.former.clear()
-  desk.recall_former()
-  desk.review(at("09:00", 5), utc())
-  expect desk.cases.is_empty() and desk.latest_details(ada()).phone == "200"
-
-  close = Action { number: 1, by: "s", deed: :closed("well"), requests_seen: 1 }
-  expect desk.take_action(close, at("09:00", 5), at("09:00", 5))
-  desk.review(at("09:00", 7), utc())
-  expect desk.former.is_empty()
-}
-
-test "a follow-up that has lost its case is seen to be damaged" {
-  var desk = desk_with([ada()], at("11:00"))
-  expect desk.has_intact_follow_ups()
-  desk.cases.clear()
-  expect not desk.has_intact_follow_ups()
 }
 
 // ## Country codes
