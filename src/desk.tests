@@ -1,7 +1,7 @@
 import bytes
 import ./cases { Outcome }
 import ./requests { Absence, Away, Withdrawal }
-import ./samples { ada, at, hours, march }
+import ./samples { ada, at, march, neighbor }
 import ./wording
 
 fn utc(lines: Lines = 2) -> Agency { Agency { local: Zone.new_utc(), lines } }
@@ -28,11 +28,6 @@ type Hour = Int where 1 <= it <= 60
 
 // ## Sharing the lines
 
-// Someone whose hours are from 09:00 to `until`, and who has the same contacts as Ada.
-fn neighbor(name: Str, phone: Str, until: Str) -> Enrollment {
-  Enrollment { ..ada(), id: name, name, phone, hours: hours("09:00", until) }
-}
-
 fn Desk.fill_lines(edit self, now: Moment, lines: Lines = 2) -> Text {
   var started = List<Text>()
   @review(now, utc(lines))
@@ -41,45 +36,6 @@ fn Desk.fill_lines(edit self, now: Moment, lines: Lines = 2) -> Text {
   }
 
   started.join(", ")
-}
-
-test "the least time left goes first, and the older case wins a tie" {
-  var desk = desk_with([neighbor("Bo", "200", "12:00"), ada(), neighbor("Eve", "300", "10:00")])
-  expect desk.fill_lines(at("09:00")) == "1 Ada, 2 Eve"
-  desk.end_call(2, :finished, at("09:01"))
-  expect desk.fill_lines(at("09:01")) == "2 Bo"
-}
-
-test "a call to a contact and a retry go before a first call that has more time" {
-  var desk = desk_with([neighbor("Bo", "200", "12:00"), ada(), neighbor("Eve", "300", "09:01")])
-  expect desk.fill_lines(at("09:00")) == "1 Eve, 2 Ada"
-  for line in [1, 2] { desk.end_call(line, :finished, at("09:01")) }
-  expect desk.fill_lines(at("09:11")) == "1 Cy, 2 Ada"
-}
-
-test "a contact of two people gets one call at a time" {
-  var desk = desk_with([neighbor("Bo", "200", "09:01"), neighbor("Eve", "300", "09:01")])
-  expect desk.fill_lines(at("09:00")) == "1 Bo, 2 Eve"
-  for line in [1, 2] { desk.end_call(line, :finished, at("09:01")) }
-  expect desk.fill_lines(at("09:01")) == "1 Cy"
-  desk.end_call(1, :finished, at("09:02"))
-  expect desk.fill_lines(at("09:02")) == "1 Di, 2 Cy"
-}
-
-test "the next event is a case opening, a retry or a deadline" {
-  var desk = desk_with([ada()], at("08:00"))
-  expect desk.next_event(at("08:00"), at("23:00"), utc()) == at("09:00")
-  expect desk.fill_lines(at("09:00")) == "1 Ada"
-  expect desk.next_event(at("09:00"), at("23:00"), utc()) == at("11:00")
-  desk.end_call(1, :finished, at("09:01"))
-  expect desk.next_event(at("09:01"), at("23:00"), utc()) == at("09:11")
-}
-
-test "a call that's already due is the next event, unless it has to wait for a line" {
-  var desk = desk_with([ada(), neighbor("Bo", "200", "10:00")])
-  expect desk.fill_lines(at("09:00"), 1) == "1 Ada"
-  expect desk.next_event(at("09:01"), at("09:02"), utc(2)) == at("09:01")
-  expect desk.next_event(at("09:01"), at("09:02"), utc(1)) == at("09:02")
 }
 
 // ## Incoming calls

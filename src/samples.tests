@@ -21,3 +21,8 @@ pub fn ada() -> Enrollment {
     contacts: [Contact { name: "Cy", phone: "101" }, Contact { name: "Di", phone: "102" }],
   }
 }
+
+// Someone whose hours are from 09:00 to `until`, and who has the same contacts as Ada.
+pub fn neighbor(name: Str, phone: Str, until: Str = "10:00") -> Enrollment {
+  Enrollment { ..ada(), id: name, name, phone, hours: hours("09:00", until) }
+}
