@@ -1,9 +1,12 @@
 // All that the worker knows, and every decision that it makes. It uses no ports: the worker tells
 // it what has happened, and asks it what to do next.
 
+part desk/callers
 part desk/clock_back
 part desk/details
 part desk/draining
+part desk/good_news
+part desk/incoming
 part desk/lines
 part desk/loading
 part desk/office
@@ -140,366 +143,6 @@ pub table topic_of(subject: AlertSubject) -> Topic {
 pub Desk is Bytes
 
 pub fn Desk.new() -> Desk { Desk {} }
-
-// ## The passing of time
-
-// A request is kept while good news from before it could still go on a case, unless a wrong clock
-// has dated it after today.
-fn Desk.forget_old_help(edit self, today: Date, local: Zone) {
-  claim every id, asked in old @help_asked {
-    @help_asked.get(id) == asked
-      or today < local.to_local(asked).date
-      or every case in @cases { asked <= case.schedule.hours.from }
-  }
-
-  @help_asked.retain((_, asked) => {
-    day = date_at(asked, local)
-    day == today or (day < today and @cases.any(case => case.schedule.hours.from < asked))
-  })
-}
-
-// ## Incoming calls
-
-// Applies a call as of `at`, when it came, which was `delay` ago. Returns false if it fits no case.
-pub fn Desk.take_incoming(
-  edit self,
-  call: IncomingCall,
-  at: Moment,
-  agency: Agency,
-  delay: Duration = 0s,
-  order: Order = :by_clock,
-) -> Bool {
-  // Whoever asks for help, staff are owed a page that has this call in it.
-  claim if call.key is :help {
-    (any alert in @alerts {
-      alert.at == at and alert.subject is :help(asked, _) and asked == call
-    })
-      or any case in @cases {
-        case.unsent.has(:help) and case.history.has(cases.CaseEntry { at, event: :called_in(call) })
-      }
-  }
-
-  claim if result {
-    any case in @cases {
-      case.history.has(cases.CaseEntry { at, event: :called_in(call) })
-    }
-  }
-
-  claim Desk.apply_incoming(
-    call: call,
-    at: at,
-    order: order,
-    code: agency.policy.country_code,
-  ) called and Desk.apply_incoming.calls.size == 1
-
-  @open_due_cases(at, agency)
-  @apply_incoming(call, at, at + delay, order, agency.local, agency.policy.country_code)
-}
-
-fn Desk.apply_incoming(
-  edit self,
-  call: IncomingCall,
-  at: Moment,
-  now: Moment,
-  order: Order,
-  local: Zone,
-  code: CountryCode?,
-) -> Bool {
-  // Unless the clock can be believed, nothing that the desk has is taken to be later than the call.
-  spec since = Span { from: at, to: if order is :by_clock { now } else { at } }
-
-  // Good news counts for the case that's meant. Others only lose good news, and only to help.
-  claim @cases.size == (old @cases).size
-  claim every place, was in old @cases {
-    if not (old self).is_meant(call, at, place, code) {
-      is_left_alone(was, @cases[place], call)
-    } else if call.key is :well {
-      is_older = (old @help_asked).get(was.person.id) is some(asked)
-        and (order is :unknown or (order is :by_clock and at < asked))
-      took_good_news(was, @cases[place], is_older)
-        and (is_older or passed_on_news(was, @cases[place], at, order))
-    }
-  }
-
-  // Someone who calls from their own phone, and gives no id, never has anyone else marked well.
-  claim every id, member in old @members {
-    if call.person is none and call.is_from(member.person.phone, code) {
-      every place, was in old @cases { was.person.id == id or @cases[place].outcome == was.outcome }
-    }
-  }
-
-  // A request for help from someone's own phone never goes to staff without their name.
-  claim every id, member in old @members {
-    if call.key is :help and call.is_from(member.person.phone, code) {
-      if (old self).case_for(call, at, local, code) is some(place) {
-        is_named(id, @cases[place])
-      } else {
-        @alerts.last()?.subject is some(:help(_, listed)) and listed.has(member.person)
-      }
-    }
-  }
-
-  // A contact who gives no id may mean anyone that they were rung about, so it goes on nobody
-  // else's case.
-  claim if call.person is none
-      and call.from is some(from)
-      and every _, member in old @members { not same_in_full(from, member.person.phone, code) } {
-    every id: Text {
-      if (old @cases).last_where(case => case.person.id == id) is some(latest)
-          and latest.has_called_contact(from, code) {
-        every place, was in old @cases {
-          was.person.id == id or is_left_alone(was, @cases[place], call)
-        }
-      }
-    }
-  }
-
-  // A request for help that goes on a case is owed a page, which also names everyone else at the
-  // caller's number.
-  spec chosen = (old self).case_for(call, at, local, code)
-  claim result == (chosen is not none)
-  claim if call.key is :help and chosen is some(place) {
-    case = @cases[place]
-    case.unsent.has(:help)
-      and case.history.has(cases.CaseEntry { at, event: :called_in(call) })
-      and @has_phone_owners(case, call, code)
-  }
-
-  // Older good news is held back for everyone whom the page names, whether or not it has a case.
-  claim if call.key is :help and chosen is some(place) {
-    every id: Text {
-      if is_named(id, @cases[place]) { @holds_back_news(id, since) }
-    }
-  }
-
-  claim if call.key is :help and not result {
-    @alerts.last()?.subject is some(:help(_, listed)) and every id: Text {
-      if call.person == id or any person in listed { person.id == id } {
-        @holds_back_news(id, since)
-      }
-    }
-  }
-
-  // Either way it has a follow-up. Only a take or a close that came after it can cover it.
-  claim if call.key is :help {
-    match chosen {
-      some(place) => @follow_ups.waits_for_help(@cases[place].number, since)
-      none => @alerts.last() is some(alert) and @follow_ups.all.has(alert.number)
-    }
-  }
-
-  meant = @case_for(call, at, local, code)
-  if meant is some(place) {
-    is_overtaken =
-      @help_asked.get(@cases[place].person.id) is some(asked) and order.may_precede(at, asked)
-    @cases[place].take_incoming(call, at, order, is_overtaken, code)
-  }
-
-  if call.key is :help {
-    named = @name_on_page(call, at, meant, code)
-    unread = order.unread(at, now)
-    @hold_back_news(named, unread)
-    if meant is some(place) { @follow_ups.ask_for_help(@cases[place], unread) }
-  }
-
-  meant is not none
-}
-
-spec fn is_left_alone(was: Case, case: Case, call: IncomingCall) -> Bool {
-  identical(case, was) or (call.key is :help and only_lost_news(was, case))
-}
-
-spec fn Desk.has_phone_owners(self, case: Case, call: IncomingCall, code: CountryCode?) -> Bool {
-  given = call.person else return true
-  every id, member in @members {
-    if call.is_from(member.person.phone, code) and id != given {
-      case.phone_owners.has(member.person)
-    }
-  }
-}
-
-// Puts the people that a request for help may concern on its page, and returns all the ids there.
-// That's the page of the case at `meant`, or else a new alert.
-fn Desk.name_on_page(
-  edit self,
-  call: IncomingCall,
-  at: Moment,
-  meant: Size?,
-  code: CountryCode?,
-) -> Set<Text> {
-  claim if meant is some(place) { @has_phone_owners(@cases[place], call, code) }
-  claim if meant is none {
-    @alerts.last()?.subject is some(:help(_, listed)) and every _, member in @members {
-      if call.is_from(member.person.phone, code) { listed.has(member.person) }
-    }
-  }
-
-  people = @members.filter_map((_, member) => {
-    if may_concern(call, member.person, code) { copy member.person } else { none }
-  })
-
-  if meant is some(place) {
-    @cases[place].add_phone_owners(people.filter(person => call.may_be_mistyped_by(person, code)))
-    return named_for_help(@cases[place])
-  }
-
-  var named = Set<Text>.of(people.map(person => person.id))
-  if call.person is some(given) { named.add(given) }
-  @add_alert(:help(call, may_concern: people), at)
-  @follow_ups.open_unmatched(@last_number, call, at, people, code)
-  named
-}
-
-spec fn is_named(id: Text, case: Case) -> Bool {
-  case.person.id == id or any owner in case.phone_owners { owner.id == id }
-}
-
-fn named_for_help(case: Case) -> Set<Text> {
-  claim every id: Text { result.has(id) == is_named(id, case) }
-
-  var named = Set<Text>.of(case.phone_owners.map(owner => owner.id))
-  named.add(case.person.id)
-  named
-}
-
-fn Desk.hold_back_news(edit self, named: Set<Text>, unread: Span) {
-  claim every id in named { @holds_back_news(id, unread) }
-  claim every _, follow_up in @follow_ups.all {
-    if follow_up.person_id() is some(id) and named.has(id) { not follow_up.has_good_news }
-  }
-
-  // Nobody else's good news is held back, and no outcome changes.
-  claim every id: Text {
-    named.has(id) or @help_asked.get(id) == (old @help_asked).get(id)
-  }
-
-  claim @cases.size == (old @cases).size
-  claim every place, was in old @cases {
-    only_lost_news(was, @cases[place])
-      and (named.has(was.person.id) or identical(@cases[place], was))
-  }
-
-  for id in named {
-    @help_asked[id] = max(unread.from, @help_asked.get(id) else unread.from)
-  }
-
-  for count, edit case in @cases {
-    invariant every place, was in old @cases {
-      if place < count and named.has(was.person.id) {
-        only_lost_news(was, @cases[place]) and @cases[place].holds_back_news(unread)
-      } else {
-        identical(@cases[place], was)
-      }
-    }
-
-    if named.has(case.person.id) { case.hold_back_news(unread) }
-  }
-
-  @follow_ups.hold_back_news(named)
-}
-
-// No good news of this person from before `unread` is owed, or can come from a call or the inbox.
-spec fn Desk.holds_back_news(self, id: Text, unread: Span) -> Bool {
-  @help_asked.get(id) is some(asked)
-    and asked >= unread.from
-    and every case in @cases { case.person.id != id or case.holds_back_news(unread) }
-}
-
-// A call is about the latest case of the one person that it may mean, if that search had begun.
-// Good news also has to come from their own phone or a contact's.
-spec fn Desk.is_meant(
-  self,
-  call: IncomingCall,
-  at: Moment,
-  place: Int,
-  code: CountryCode?,
-) -> Bool {
-  is_latest(@cases, place)
-    and @cases[place].schedule.hours.from <= at
-    and (call.key is :help or @cases[place].person.trusts(call.from, code))
-    and every id: Text { @may_mean(call, id, code) == (id == @cases[place].person.id) }
-}
-
-spec fn Desk.may_mean(self, call: IncomingCall, id: Text, code: CountryCode?) -> Bool {
-  if call.person is some(given) { return id == given }
-  from = call.from else return false
-  if any _, member in @members { same_in_full(from, member.person.phone, code) } {
-    return @members.get(id) is some(owner) and same_in_full(from, owner.person.phone, code)
-  }
-
-  is_sought_through(from, id, @cases, code)
-}
-
-spec fn is_sought_through(phone: Str, id: Text, all: [Case], code: CountryCode?) -> Bool {
-  all.last_where(case => case.person.id == id) is some(latest)
-    and latest.has_rung_contact(phone, code)
-}
-
-spec fn is_latest(all: [Case], place: Int) -> Bool {
-  0 <= place < all.size
-    and every later in place + 1..all.size { all[later].person.id != all[place].person.id }
-}
-
-// Returns the place of the case that a call is about, unless there's any doubt.
-fn Desk.case_for(self, call: IncomingCall, at: Moment, local: Zone, code: CountryCode?) -> Size? {
-  claim if result is some(place) { @is_meant(call, at, place, code) }
-  claim every place in 0..@cases.size {
-    if call.key is :well and @is_meant(call, at, place, code) { result == place }
-  }
-
-  ids = @people_meant(call, code)
-  prove every place, case in @cases {
-    if @is_meant(call, at, place, code) { ids.has(case.person.id) }
-  }
-
-  [id] = ids else return none
-  place = try @cases.find_last_where(case => case.person.id == id)
-  case = @cases[place]
-  if at < case.schedule.hours.from { return none }
-  if call.key is :well and not is_from_own_or_contact(call, case.person, code) { return none }
-
-  // Good news may follow yesterday's case, but a new trouble is no part of it.
-  if call.key is :help and not case.is_open() and case.schedule.day != date_at(at, local) {
-    return none
-  }
-
-  place
-}
-
-// A contact's number stands for everyone whose search has rung it, even one that has ended well,
-// since the contact may not know that.
-fn Desk.people_meant(self, call: IncomingCall, code: CountryCode?) -> List<Text> {
-  claim every id: Text { result.has(id) == @may_mean(call, id, code) }
-  claim if result.size > 1 { result[0] != result[1] }
-
-  if call.person is some(id) { return [id] }
-  from = call.from else return []
-  owners = @members.filter_map((id, member) => {
-    if call.is_from(member.person.phone, code) { copy id } else { none }
-  })
-
-  if not owners.is_empty() { return owners }
-
-  var sought = Set<Text>()
-  for place, case in @cases {
-    invariant every id: Text {
-      sought.has(id) == is_sought_through(from, id, @cases[..place], code)
-    }
-
-    _ = sought.swap_remove(case.person.id)  // Only someone's latest case counts.
-    if case.has_rung_contact(from, code) { sought.add(case.person.id) }
-  }
-
-  sought.keys()
-}
-
-fn may_concern(call: IncomingCall, person: Enrollment, code: CountryCode?) -> Bool {
-  call.person == person.id or is_from_own_or_contact(call, person, code)
-}
-
-fn is_from_own_or_contact(call: IncomingCall, person: Enrollment, code: CountryCode?) -> Bool {
-  call.from is some(number) and person.has_number(number, code)
-}
 
 // ## Paging staff
 

@@ -44,191 +44,6 @@ fn Desk.ring_in(edit self, key: calls.Key, from: Str, now: Moment) -> Bool {
   @take_incoming(IncomingCall { key, from }, now, utc())
 }
 
-test "calling in ends the search, and a call that's still ringing is no longer needed" {
-  var desk = desk_with([ada()])
-  expect desk.fill_lines(at("09:00")) == "1 Ada"
-  has_answered = each(false, true)
-  if has_answered { desk.hear(1, :human, at("09:00")) }
-  expect desk.ring_in(:well, "100", at("09:00"))
-  expect desk.cases[0].has_needless_call() == not has_answered
-  desk.end_call(1, :hung_up, at("09:01"))
-  expect desk.fill_lines(at("09:30")) == "" and desk.outcomes() == [:confirmed]
-}
-
-test "calling in before the hours doesn't count, even if it's read after they've begun" {
-  var desk = desk_with([ada()], at(each("08:59", "09:00")))
-  expect not desk.ring_in(:well, "100", at("08:59"))
-  expect desk.fill_lines(at("09:00")) == "1 Ada"
-}
-
-test "calling in counts if no worker was running at the time" {
-  var desk = desk_with([ada()], at("08:00"))
-  expect desk.ring_in(:well, "100", at("09:30"))
-  expect desk.fill_lines(at("15:00")) == "" and desk.outcomes() == [:confirmed]
-}
-
-test "a contact can call back about the one person that they were rung for" {
-  var desk = desk_with([ada(), neighbor("Bo", "200", "09:01")])
-  expect desk.fill_lines(at("09:00"), 1) == "1 Bo" and not desk.ring_in(:well, "101", at("09:00"))
-  desk.end_call(1, :finished, at("09:01"))
-  expect desk.fill_lines(at("09:01"), 1) == "1 Cy" and desk.ring_in(:well, "101", at("09:01"))
-  expect desk.outcomes() == [none, :confirmed]
-}
-
-test "a contact who was rung for two people confirms neither, even once one is found well" {
-  var desk = desk_with([neighbor("Bo", "200", "09:01"), neighbor("Eve", "300", "09:01")])
-  expect desk.fill_lines(at("09:00")) == "1 Bo, 2 Eve"
-  for line in [1, 2] { desk.end_call(line, :finished, at("09:01")) }
-  expect desk.fill_lines(at("09:01")) == "1 Cy"
-  desk.end_call(1, :finished, at("09:02"))
-  expect desk.ring_in(:well, "200", at("09:02"))
-
-  // Cy rings back about Bo, and so the call about Eve finds the line busy.
-  expect desk.fill_lines(at("09:02")) == "1 Cy"
-  desk.hear(1, :busy, at("09:02"))
-  if each(true, false) { desk.end_call(1, :finished, at("09:02")) }
-  _ = desk.ring_in(:well, "101", at("09:03"))
-  expect desk.outcomes() == [:confirmed, none]
-}
-
-test "a number that's no longer someone's own doesn't confirm them, even while it's ringing" {
-  var desk = desk_with([ada()])
-  expect desk.fill_lines(at("09:00")) == "1 Ada"
-  desk.ask(:enroll(Enrollment { ..ada(), phone: "200" }), at("09:00"))
-  if each(true, false) { desk.end_call(1, :finished, at("09:01")) }
-  expect not desk.ring_in(:well, "100", at("09:01")) and desk.outcomes() == [none]
-}
-
-test "a contact who has been dropped confirms nobody, even if they were rung" {
-  bo = neighbor("Bo", "200", "09:01")
-  var desk = desk_with([copy bo])
-  expect desk.fill_lines(at("09:00")) == "1 Bo"
-  desk.end_call(1, :finished, at("09:01"))
-  expect desk.fill_lines(at("09:01")) == "1 Cy"
-  desk.ask(:enroll(Enrollment { ..bo, contacts: [] }), at("09:01"))
-
-  call = IncomingCall {
-    key: :well,
-    from: "101",
-    person: if each(true, false) { "Bo" } else { none },
-  }
-
-  expect not desk.take_incoming(call, at("09:02"), utc()) and desk.outcomes() == [none]
-}
-
-test "a number that two people share confirms neither, unless the caller says who they are" {
-  var desk = desk_with([ada(), neighbor("Bo", "100", "10:00")])
-  expect not desk.ring_in(:well, "100", at("09:00"))
-  expect desk.take_incoming(
-    IncomingCall { key: :well, from: "100", person: "Bo" },
-    at("09:00"),
-    utc(),
-  )
-  expect desk.outcomes() == [none, :confirmed]
-}
-
-test "help outweighs a confirmation, and staff hear of good news that follows" {
-  var desk = desk_with([ada()])
-  for key in [calls.Key.well, :help, :well] { expect desk.ring_in(key, "100", at("09:10")) }
-  expect desk.outcomes() == [:with_staff(:help)]
-  expect desk.pages().map(page => page.topic) == [:help, :found_well]
-}
-
-test "a contact who confirmed someone can call back to ask for help for them" {
-  var desk = desk_with([neighbor("Bo", "200", "09:01")])
-  expect desk.fill_lines(at("09:00")) == "1 Bo"
-  desk.end_call(1, :finished, at("09:01"))
-  expect desk.fill_lines(at("09:01")) == "1 Cy"
-  for key in [calls.Key.well, :help] { expect desk.ring_in(key, "101", at("09:02")) }
-  expect desk.outcomes() == [:with_staff(:help)]
-}
-
-test "good news that's read after a request for help, but came before it, isn't paged" {
-  var desk = desk_with([ada()])
-  expect desk.ring_in(:help, "100", at("09:11")) and desk.ring_in(:well, "100", at("09:10"))
-  expect desk.pages().map(page => page.topic) == [:help]
-}
-
-test "help in the night or from a stranger is paged, and changes no case" {
-  var desk = desk_with([ada()])
-  expect desk.ring_in(:well, "100", at("09:10"))
-  expect not desk.ring_in(:help, each("100", "anonymous"), at("03:00", 2))
-  expect desk.outcomes() == [:confirmed] and desk.pages() == [Page { number: 2, topic: :help }]
-  desk.mark_paged(desk.pages()[0], at("03:00", 2))
-  expect desk.pages().is_empty()
-}
-
-// ## Paging staff
-
-test "a case that's only kept for its follow-up doesn't put a contact's call in doubt" {
-  var desk = desk_with([neighbor("Bo", "200", "09:01")])
-  for _ in 0..3 {
-    _ = desk.fill_lines(at("09:00:59"))
-    desk.end_call(1, :finished, at("09:00:59"))
-  }
-
-  desk.ask(:withdraw(Withdrawal { id: "Bo" }), at("12:00"))
-  desk.mark_paged(desk.pages()[0], at("12:00"))
-  desk.ask(:enroll(neighbor("Eve", "300", "09:01")), at("08:00", 3))
-  expect desk.fill_lines(at("09:00", 3)) == "1 Eve"
-  desk.end_call(1, :finished, at("09:01", 3))
-  expect desk.fill_lines(at("09:01", 3)) == "1 Cy" and desk.ring_in(:well, "101", at("09:01", 3))
-  expect desk.outcomes() == [:confirmed]
-  expect desk.follow_ups.all[1].subject is :old_case(case) and case.has_called_contact("101", none)
-}
-
-// ## Good news and help
-
-fn Desk.owes_good_news(self) -> Bool { @pages().any(page => page.topic is :found_well) }
-
-test "help holds back good news for the owner of the phone, and for those whose contact rang" {
-  help = each(
-    IncomingCall { key: :help, from: "100", person: "Bo" },
-    IncomingCall { key: :help, from: "100", person: "nobody" },
-    IncomingCall { key: :help, from: "101" },
-  )
-
-  var desk = desk_with([ada(), neighbor("Bo", "200", "10:00")], at("11:00"))
-  expect desk.ring_in(:well, "100", at("11:01")) and desk.owes_good_news()
-  _ = desk.take_incoming(help, at("11:03"), utc())
-  expect not desk.owes_good_news()
-  expect desk.ring_in(:well, "100", at("11:02")) and not desk.owes_good_news()
-  expect desk.ring_in(:well, "100", at("11:04")) and desk.owes_good_news()
-  expect desk.outcomes()[0] == :with_staff(:out_of_time)
-}
-
-test "yesterday's good news doesn't follow help in the night, or a 9 on today's call" {
-  var desk = desk_with([ada()], at("11:00"))
-  expect desk.ring_in(:well, "100", at("11:01")) and desk.owes_good_news()
-  if each(true, false) {
-    desk.ask(:withdraw(Withdrawal { id: "ada" }), at("12:00"))
-    expect not desk.take_incoming(IncomingCall { key: :help, person: "ada" }, at("03:00", 2), utc())
-  } else {
-    expect desk.fill_lines(at("09:00", 2)) == "1 Ada"
-    desk.hear(1, :help_key, at("09:00", 2))
-  }
-
-  desk.review(at("09:01", 2), utc())
-  _ = desk.ring_in(:well, "100", at("11:02"))
-  expect not desk.owes_good_news()
-}
-
-test "a 1 on a call that began before help named someone still confirms them, but isn't paged" {
-  var desk = desk_with([ada()], at("10:50"))
-  is_older = each(true, false)
-  if not is_older { expect not desk.ring_in(:help, "101", at("10:50")) }
-  expect desk.fill_lines(at("10:58")) == "1 Ada"
-  if is_older { expect not desk.ring_in(:help, "101", at("10:58")) }
-
-  is_late = each(true, false)
-  end = at(if is_late { "11:00" } else { "10:59" })
-  desk.review(end, utc())
-  for signal in [Signal.human, :well_key] { desk.hear(1, signal, end) }
-  desk.end_call(1, :finished, end)
-  expect desk.outcomes()[0] == if is_late { :with_staff(:out_of_time) } else { :confirmed }
-  expect desk.owes_good_news() == (is_late and not is_older)
-}
-
 // ## Whole days
 
 type Who = ada | bo | eve
@@ -341,77 +156,6 @@ table Caller | number: Str {
   bo_or_eve  | "200"
   contact    | "101"
   stranger   | "999"
-}
-
-type Happening =
-  | time_passes(u8)
-  | says_well(Who, minutes_ago: u8)
-  | asks_for_help(Caller, about: Who?)
-  | presses_1(is_first: Bool)
-  | presses_9(is_first: Bool)
-  | enrolls_anew(Who)
-  | pages_get_through
-
-fn Desk.texts_of(self, topic: Topic) -> List<Text> {
-  @pages()
-    .filter(page => page.topic == topic)
-    .map(page => wording.page_text(self, page, utc().local))
-}
-
-// It goes by what the pages say, and by when each person was last heard to be well.
-test "staff are owed a caller's good news, but never any that's older than a page for help" (
-  happenings: List<Happening>,
-) {
-  people = [ada(), neighbor("bo", "200", "10:00"), neighbor("eve", "200", "23:00")]
-  var desk = desk_with(people), now = at("10:59:59")
-  var heard_well = Map<Text, Moment>(), named = Map<Text, Moment>()
-  for happening in happenings {
-    _ = desk.fill_lines(now)
-    now += 1s
-    desk.review(now, utc())
-    busy = desk.calls()
-    match happening {
-      :time_passes(count) => now += 10m * Int(count)
-      :says_well(who, minutes_ago) => {
-        when = now - 1m * Int(minutes_ago)
-        call = IncomingCall { key: :well, from: "101", person: who.name }
-        if not desk.take_incoming(call, when, utc()) { continue }
-        heard_well[who.name] = max(when, heard_well.get(who.name) else when)
-        case = desk.cases.last_where(case => case.person.id == who.name) else panic("it fitted")
-        if case.outcome is some(:with_staff(_)) and (named.get(who.name) else when) <= when {
-          expect desk.pages().has(Page { number: case.number, topic: :found_well })
-        }
-      }
-      :asks_for_help(caller, about) => {
-        person = about.map(who => copy who.name)
-        _ = desk.take_incoming(IncomingCall { key: :help, from: caller.number, person }, now, utc())
-      }
-      :presses_1(is_first) | :presses_9(is_first) => if not busy.is_empty() {
-        call = busy[if is_first { 0 } else { busy.size - 1 }]
-        answer: Answer = if happening is :presses_1(_) { :presses_1 } else { :presses_9 }
-        var seen = Seen {}
-        desk.answer(call, answer, now, edit seen)
-        for id in seen.said_well {
-          heard_well[id] = max(call.started, heard_well.get(id) else call.started)
-        }
-      }
-      :enrolls_anew(who) => {
-        desk.ask(:withdraw(Withdrawal { id: who.name }), now)
-        desk.ask(:enroll(people[Int(who)]), now)
-      }
-      :pages_get_through => for page in desk.pages() { desk.mark_paged(page, now) }
-    }
-
-    is_request = happening is :asks_for_help(_, _) | :presses_9(_)
-    new_help = desk.texts_of(:help).filter(text => text.contains(zone.format("%b %-d %T", now)))
-    good_news = desk.texts_of(:found_well)
-    for who in Who.all {
-      if is_request and new_help.any(text => text.contains("({who})")) { named[who.name] = now }
-      if named.get(who.name) is some(asked) and good_news.any(text => text.contains("({who})")) {
-        expect heard_well[who.name] >= asked
-      }
-    }
-  }
 }
 
 // ## Following up
@@ -589,70 +333,4 @@ fn Desk.check_follow_ups(self, model: Map<Int, Times>, last_shared: Moment, now:
 
     if is_reminded { expect may_go and (is_late or has_run_out) }
   }
-}
-
-// ## Country codes
-
-type Spelling = local | after_a_0 | in_full
-
-// Numbers are often shared.
-data Number { digit: Digit, spelling: Spelling }
-type Digit = Int where 1 <= it <= 4
-
-fn Number.text(self, is_in_full: Bool) -> Text {
-  match if is_in_full { Spelling.in_full } else { @spelling } {
-    :local => "{@digit}"
-    :after_a_0 => "0{@digit}"
-    :in_full => "+44{@digit}"
-  }
-}
-
-data Household { who: Who, own: Number, contacts: [Number; 2] }
-
-type Move = enrolls(Household) | calls_ring_out | calls_in(calls.Key, from: Number, about: Who?)
-
-// Returns whom the worker rings and pages about, and how each case stands, after each move.
-fn play_moves(moves: [Move], code: CountryCode?) -> List<Text> {
-  agency = Agency { ..utc(), policy: Policy { tries: 1, country_code: code } }
-  is_in_full = code is none
-  var desk = Desk.new(), now = at("09:00"), seen = List<Text>()
-  for move in moves {
-    now += 1s
-    match move {
-      :enrolls(home) => {
-        contacts = home.contacts.map(number => {
-          requests.Contact { name: "C{number.digit}", phone: number.text(is_in_full) }
-        })
-
-        person = neighbor(home.who.name, home.own.text(is_in_full), "10:00")
-        _ = desk.take_requests([:enroll(Enrollment { ..person, contacts })], now, agency)
-      }
-      :calls_ring_out => for call in desk.calls() { desk.end_call(call.line, :finished, now, code) }
-      :calls_in(key, from, about) => {
-        person = about.map(who => copy who.name)
-        call = IncomingCall { key, from: from.text(is_in_full), person }
-        seen.push("fits a case: {desk.take_incoming(call, now, agency)}")
-      }
-    }
-
-    desk.review(now, agency)
-    while desk.start_call(now, agency) is some(call) { seen.push("{call.line} {call.callee.name}") }
-    for outcome in desk.outcomes() { seen.push(outcome.map(known => "{known}") else "open") }
-    for page in desk.pages() {
-      text = wording.page_text(desk, page, agency.local)
-      named = Who.all.filter(who => text.contains("({who})"))
-      seen.push("{page.topic}: {named}, {text.count("came from their phone")} at that number")
-      desk.mark_paged(page, now)
-    }
-  }
-
-  seen
-}
-
-test "with a country code, a day goes just as it would if every number were written in full" (
-  homes: [Household; 3],
-  moves: List<Move>,
-) {
-  day = homes.map(home => Move.enrolls(home)) + moves
-  expect play_moves(day, "44") == play_moves(day, none)
 }

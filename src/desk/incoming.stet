@@ -1,0 +1,192 @@
+// What an incoming call does to the desk.
+part of desk
+
+// Applies a call as of `at`, when it came, which was `delay` ago. Returns false if it fits no case.
+pub fn Desk.take_incoming(
+  edit self,
+  call: IncomingCall,
+  at: Moment,
+  agency: Agency,
+  delay: Duration = 0s,
+  order: Order = :by_clock,
+) -> Bool {
+  // Whoever asks for help, staff are owed a page that has this call in it.
+  claim if call.key is :help {
+    (any alert in @alerts {
+      alert.at == at and alert.subject is :help(asked, _) and asked == call
+    })
+      or any case in @cases {
+        case.unsent.has(:help) and case.history.has(cases.CaseEntry { at, event: :called_in(call) })
+      }
+  }
+
+  claim if result {
+    any case in @cases {
+      case.history.has(cases.CaseEntry { at, event: :called_in(call) })
+    }
+  }
+
+  claim Desk.apply_incoming(
+    call: call,
+    at: at,
+    order: order,
+    code: agency.policy.country_code,
+  ) called and Desk.apply_incoming.calls.size == 1
+
+  @open_due_cases(at, agency)
+  @apply_incoming(call, at, at + delay, order, agency.local, agency.policy.country_code)
+}
+
+fn Desk.apply_incoming(
+  edit self,
+  call: IncomingCall,
+  at: Moment,
+  now: Moment,
+  order: Order,
+  local: Zone,
+  code: CountryCode?,
+) -> Bool {
+  // Unless the clock can be believed, nothing that the desk has is taken to be later than the call.
+  spec since = Span { from: at, to: if order is :by_clock { now } else { at } }
+
+  // Good news counts for the case that's meant. Others only lose good news, and only to help.
+  claim @cases.size == (old @cases).size
+  claim every place, was in old @cases {
+    if not (old self).is_meant(call, at, place, code) {
+      is_left_alone(was, @cases[place], call)
+    } else if call.key is :well {
+      is_older = (old @help_asked).get(was.person.id) is some(asked)
+        and (order is :unknown or (order is :by_clock and at < asked))
+      took_good_news(was, @cases[place], is_older)
+        and (is_older or passed_on_news(was, @cases[place], at, order))
+    }
+  }
+
+  // Someone who calls from their own phone, and gives no id, never has anyone else marked well.
+  claim every id, member in old @members {
+    if call.person is none and call.is_from(member.person.phone, code) {
+      every place, was in old @cases { was.person.id == id or @cases[place].outcome == was.outcome }
+    }
+  }
+
+  // A request for help from someone's own phone never goes to staff without their name.
+  claim every id, member in old @members {
+    if call.key is :help and call.is_from(member.person.phone, code) {
+      if (old self).case_for(call, at, local, code) is some(place) {
+        is_named(id, @cases[place])
+      } else {
+        @alerts.last()?.subject is some(:help(_, listed)) and listed.has(member.person)
+      }
+    }
+  }
+
+  // A contact who gives no id may mean anyone that they were rung about, so it goes on nobody
+  // else's case.
+  claim if call.person is none
+      and call.from is some(from)
+      and every _, member in old @members { not same_in_full(from, member.person.phone, code) } {
+    every id: Text {
+      if (old @cases).last_where(case => case.person.id == id) is some(latest)
+          and latest.has_called_contact(from, code) {
+        every place, was in old @cases {
+          was.person.id == id or is_left_alone(was, @cases[place], call)
+        }
+      }
+    }
+  }
+
+  // A request for help that goes on a case is owed a page, which also names everyone else at the
+  // caller's number.
+  spec chosen = (old self).case_for(call, at, local, code)
+  claim result == (chosen is not none)
+  claim if call.key is :help and chosen is some(place) {
+    case = @cases[place]
+    case.unsent.has(:help)
+      and case.history.has(cases.CaseEntry { at, event: :called_in(call) })
+      and @has_phone_owners(case, call, code)
+  }
+
+  // Older good news is held back for everyone whom the page names, whether or not it has a case.
+  claim if call.key is :help and chosen is some(place) {
+    every id: Text {
+      if is_named(id, @cases[place]) { @holds_back_news(id, since) }
+    }
+  }
+
+  claim if call.key is :help and not result {
+    @alerts.last()?.subject is some(:help(_, listed)) and every id: Text {
+      if call.person == id or any person in listed { person.id == id } {
+        @holds_back_news(id, since)
+      }
+    }
+  }
+
+  // Either way it has a follow-up. Only a take or a close that came after it can cover it.
+  claim if call.key is :help {
+    match chosen {
+      some(place) => @follow_ups.waits_for_help(@cases[place].number, since)
+      none => @alerts.last() is some(alert) and @follow_ups.all.has(alert.number)
+    }
+  }
+
+  meant = @case_for(call, at, local, code)
+  if meant is some(place) {
+    is_overtaken =
+      @help_asked.get(@cases[place].person.id) is some(asked) and order.may_precede(at, asked)
+    @cases[place].take_incoming(call, at, order, is_overtaken, code)
+  }
+
+  if call.key is :help {
+    named = @name_on_page(call, at, meant, code)
+    unread = order.unread(at, now)
+    @hold_back_news(named, unread)
+    if meant is some(place) { @follow_ups.ask_for_help(@cases[place], unread) }
+  }
+
+  meant is not none
+}
+
+spec fn is_left_alone(was: Case, case: Case, call: IncomingCall) -> Bool {
+  identical(case, was) or (call.key is :help and only_lost_news(was, case))
+}
+
+spec fn Desk.has_phone_owners(self, case: Case, call: IncomingCall, code: CountryCode?) -> Bool {
+  given = call.person else return true
+  every id, member in @members {
+    if call.is_from(member.person.phone, code) and id != given {
+      case.phone_owners.has(member.person)
+    }
+  }
+}
+
+// Puts the people that a request for help may concern on its page, and returns all the ids there.
+// That's the page of the case at `meant`, or else a new alert.
+fn Desk.name_on_page(
+  edit self,
+  call: IncomingCall,
+  at: Moment,
+  meant: Size?,
+  code: CountryCode?,
+) -> Set<Text> {
+  claim if meant is some(place) { @has_phone_owners(@cases[place], call, code) }
+  claim if meant is none {
+    @alerts.last()?.subject is some(:help(_, listed)) and every _, member in @members {
+      if call.is_from(member.person.phone, code) { listed.has(member.person) }
+    }
+  }
+
+  people = @members.filter_map((_, member) => {
+    if may_concern(call, member.person, code) { copy member.person } else { none }
+  })
+
+  if meant is some(place) {
+    @cases[place].add_phone_owners(people.filter(person => call.may_be_mistyped_by(person, code)))
+    return named_for_help(@cases[place])
+  }
+
+  var named = Set<Text>.of(people.map(person => person.id))
+  if call.person is some(given) { named.add(given) }
+  @add_alert(:help(call, may_concern: people), at)
+  @follow_ups.open_unmatched(@last_number, call, at, people, code)
+  named
+}
