@@ -1,15 +1,18 @@
 // All that the worker knows, and every decision that it makes. It uses no ports: the worker tells
-// it what has happened, and asks it what to do next.
+// it what has happened, and asks it what to do next. This file has the state and the rules that
+// always hold of it, and each part has one job.
 
 part desk/callers
 part desk/clock_back
 part desk/details
 part desk/draining
+part desk/following_up
 part desk/good_news
 part desk/incoming
 part desk/lines
 part desk/loading
 part desk/office
+part desk/pages
 part desk/review
 
 import bytes { Bytes }
@@ -135,164 +138,9 @@ pub type AlertSubject =
   | stopping(still_due: List<Enrollment>)
   | trouble(Text)
 
-pub table topic_of(subject: AlertSubject) -> Topic {
-  :help(_, _)                 => :help
-  :stopping(_) or :trouble(_) => :worker
-}
-
 pub Desk is Bytes
 
 pub fn Desk.new() -> Desk { Desk {} }
-
-// ## Paging staff
-
-pub fn Desk.add_alert(edit self, take subject: AlertSubject, at: Moment) {
-  @last_number += 1
-  @alerts.push(Alert { number: @last_number, at, subject })
-}
-
-// A message that staff are owed. `number` is its case's or its alert's.
-pub data Page { number: Int, topic: Topic }
-
-pub fn Desk.pages(self) -> List<Page> {
-  claim every case in @cases {
-    every topic in case.unsent { result.has(Page { number: case.number, topic }) }
-  }
-
-  claim every alert in @alerts {
-    result.has(Page { number: alert.number, topic: topic_of(alert.subject) })
-  }
-
-  // Good news is only paged while its case owes it.
-  claim every page in result {
-    if page.topic is :found_well {
-      any case in @cases { case.number == page.number and case.unsent.has(:found_well) }
-    }
-  }
-
-  @cases.flat_map(case => case.unsent.map(topic => Page { number: case.number, topic }))
-    + @alerts.map(alert => Page { number: alert.number, topic: topic_of(alert.subject) })
-}
-
-// Returns the pages that may go now. Good news waits for its case's alarm.
-pub fn Desk.pages_to_send(self) -> List<Page> {
-  claim every page: Page {
-    result.has(page) == (@pages().has(page) and not @is_ahead_of_alarm(page))
-  }
-
-  prove every later in 0..@cases.size {
-    every place in 0..later { @cases[place].number < @cases[later].number }
-  }
-
-  @pages().filter(page => {
-    page.topic is not :found_well
-      or not (@case_numbered(page.number) is some(case) and case.owes_alarm())
-  })
-}
-
-// It's good news of a case whose page for help, or as unresolved, hasn't got through.
-pub spec fn Desk.is_ahead_of_alarm(self, page: Page) -> Bool {
-  page.topic is :found_well and any case in @cases {
-    case.number == page.number and (case.unsent.has(:help) or case.unsent.has(:unresolved))
-  }
-}
-
-pub fn Desk.mark_paged(edit self, page: Page, now: Moment) {
-  // It strikes off that page, once, and no other.
-  claim every alert in old @alerts { @alerts.has(alert) == (alert.number != page.number) }
-  claim every place, was in old @cases {
-    every topic: Topic {
-      is_sent = was.number == page.number and topic == page.topic and was.unsent.has(topic)
-      @cases[place].unsent.count_of(topic)
-        == was.unsent.count_of(topic) - if is_sent { 1 } else { 0 }
-    }
-  }
-
-  // A page that asks staff to act starts the wait for a reminder.
-  claim if page.topic is :help | :unresolved
-      and @follow_ups.all.get(page.number) is some(follow_up) {
-    follow_up.notice == :told(at: now)
-  }
-
-  prove every later in 0..@alerts.size {
-    every place in 0..later { @alerts[place].number < @alerts[later].number }
-  }
-
-  prove every later in 0..@cases.size {
-    every place in 0..later { @cases[place].number < @cases[later].number }
-  }
-
-  @alerts.retain(alert => alert.number != page.number)
-  if edit @cases.first_where(case => case.number == page.number) is some(case) {
-    if page.topic is :found_well and case.unsent.has(:found_well) {
-      @follow_ups.note_good_news(page.number)
-    }
-
-    case.mark_paged(page.topic, now)
-  }
-
-  @follow_ups.mark_paged(page.number, page.topic, now)
-}
-
-// ## Following up
-
-// Applies a take or a close as of when it was sent. Returns false if there's no such follow-up.
-pub fn Desk.take_action(
-  edit self,
-  action: Action,
-  sent: Moment,
-  now: Moment,
-  order: Order = :by_clock,
-) -> Bool {
-  // It changes no case and withdraws no page.
-  claim identical(self, Desk { ..old self, follow_ups: @follow_ups })
-  claim every number, was in old @follow_ups.all {
-    @follow_ups.all.get(number) is some(follow_up)
-      and if number == action.number {
-        has_recorded(was, follow_up, action, sent, now, order)
-      } else {
-        follow_up == was
-      }
-  }
-
-  @follow_ups.record(action, sent, now, order)
-}
-
-// The reminder of all that are overdue, apart from requests for help. No follow-up has its number.
-pub const shared_reminder = Page { number: 0, topic: :unresolved }
-
-// Returns the reminders that are due. Unlike pages they aren't queued, so they can't pile up.
-pub fn Desk.reminders(self) -> List<Page> {
-  claim every number, follow_up in @follow_ups.all {
-    if follow_up.is_overdue() {
-      if follow_up.is_help {
-        result.has(Page { number, topic: :help })
-      } else {
-        result.has(shared_reminder) == (@follow_ups.last_shared is none)
-      }
-    }
-  }
-
-  claim every reminder in result {
-    reminder == shared_reminder
-      or (@follow_ups.all.get(reminder.number) is some(follow_up) and follow_up.is_overdue())
-  }
-
-  var due = @follow_ups.overdue_help().map(number => Page { number, topic: :help })
-  if @follow_ups.last_shared is none and not @follow_ups.overdue_others().is_empty() {
-    due.push(shared_reminder)
-  }
-
-  due
-}
-
-// `listed` has the follow-ups that were in it when it was started.
-pub fn Desk.mark_reminded(edit self, reminder: Page, listed: [Int], now: Moment) {
-  // It goes in no history, and holds back no good news.
-  claim identical(self, Desk { ..old self, follow_ups: @follow_ups })
-
-  @follow_ups.mark_reminded(listed, reminder.topic is :help, now)
-}
 
 pub fn Desk.case_numbered(self, number: Int) -> read Case? {
   claim match result {

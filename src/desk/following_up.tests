@@ -1,0 +1,180 @@
+import bytes
+import ../cases
+import ../requests { Withdrawal }
+import ../samples { ada, at, neighbor }
+import ../wording
+
+type Turn =
+  | wait(minutes: u8)
+  | day_passes
+  | asks_for_help(Caller, is_read_late: Bool)
+  | says_well(Who)
+  | acts(which: u8, closes: Bool, is_read_late: Bool)
+  | late_message_is_read(which: u8)
+  | withdraws(Who)
+  | drains_and_restarts
+  | pager_works
+
+type Sent = help(IncomingCall) | action(Action)
+
+// When a follow-up's latest request, take and close were sent, and when staff last heard of it.
+data Times {
+  asked: Moment,
+  is_help: Bool,
+  took: Moment = Moment.epoch(),
+  closed: Moment = Moment.epoch(),
+  told: Moment? = none,
+}
+
+fn Times.standing(self, now: Moment) -> follow_ups.Standing {
+  if @closed > @asked {
+    :closed
+  } else if @took > @asked and now < @took + 1h {
+    :taken
+  } else {
+    :waiting
+  }
+}
+
+fn Desk.read_message(edit self, sent: Sent, at: Moment, now: Moment, edit model: Map<Int, Times>) {
+  match sent {
+    :help(call) => {
+      has_case = @take_incoming(call, at, utc(), now - at)
+      entry = cases.CaseEntry { at, event: :called_in(call) }
+      number = if has_case {
+        @cases.first_where(case => case.history.has(entry))?.number
+      } else {
+        @alerts.last()?.number
+      }
+
+      edit times =
+        model.get_or_insert(number else panic("it's paged"), Times { asked: at, is_help: true })
+      times = Times { ..times, asked: max(times.asked, at), is_help: true, told: none }
+    }
+    :action(action) => {
+      if not @take_action(action, at, now) { return }
+      edit times = model[action.number]
+      if action.deed is :took {
+        times.took = max(times.took, at)
+      } else {
+        times.closed = max(times.closed, at)
+      }
+    }
+  }
+}
+
+// The model goes by the ticket's words, and by when each message was sent.
+test "whatever order messages are read in, a follow-up stays and is reminded until a later close" (
+  turns: List<Turn>,
+) {
+  var desk = desk_with([ada(), neighbor("bo", "200", "23:00")]), now = at("10:59")
+  var model = Map<Int, Times>(), unread = List<(Sent, Moment)>(), last_shared = Moment.epoch()
+  for turn in turns {
+    now += 1s
+    match turn {
+      :wait(minutes) => now += 1m * (Int(minutes) % 70)
+      :day_passes => now += 24h
+      :asks_for_help(caller, is_read_late) => {
+        sent = Sent.help(IncomingCall { key: :help, from: caller.number })
+        if is_read_late {
+          unread.push((sent, now))
+        } else {
+          desk.read_message(sent, now, now, edit model)
+        }
+      }
+      :says_well(who) => _ =
+        desk.take_incoming(IncomingCall { key: :well, from: "101", person: who.name }, now, utc())
+      :acts(which, closes, is_read_late) => if not desk.follow_ups.all.is_empty() {
+        number = desk.follow_ups.all.keys()[Int(which) % desk.follow_ups.all.size]
+        deed: follow_ups.Deed = if closes { :closed("well") } else { :took }
+        sent = Sent.action(Action {
+          number,
+          by: "s",
+          deed,
+          requests_seen: desk.follow_ups.all[number].requests,
+        })
+
+        if is_read_late {
+          unread.push((sent, now))
+        } else {
+          desk.read_message(sent, now, now, edit model)
+        }
+      }
+      :late_message_is_read(which) => if not unread.is_empty() {
+        (sent, when) = unread.remove(Int(which) % unread.size)
+        desk.read_message(sent, when, now, edit model)
+      }
+      :withdraws(who) =>
+        _ = desk.take_requests([:withdraw(Withdrawal { id: who.name })], now, utc())
+      :drains_and_restarts => {
+        desk.drain(now)
+        desk = bytes.try_decode<Desk>(bytes.encode(desk)) else panic("the state reads back")
+        desk.open_missing_follow_ups()
+      }
+      :pager_works => {
+        for reminder in desk.reminders() {
+          listed: List<Int> = if reminder == shared_reminder {
+            desk.follow_ups.overdue_others()
+          } else {
+            [reminder.number]
+          }
+
+          if reminder == shared_reminder { last_shared = now }
+          for number in listed { model[number].told = now }
+          desk.mark_reminded(reminder, listed, now)
+        }
+
+        for page in desk.pages() {
+          if page.topic is :help | :unresolved { model[page.number].told = now }
+          desk.mark_paged(page, now)
+        }
+      }
+    }
+
+    desk.review(now, utc())
+    for page in desk.pages() {
+      if page.topic is :unresolved and not model.has(page.number) {
+        model[page.number] = Times { asked: now, is_help: false }
+      }
+    }
+
+    desk.check_follow_ups(model, last_shared, now)
+  }
+}
+
+fn Desk.check_follow_ups(self, model: Map<Int, Times>, last_shared: Moment, now: Moment) {
+  expect @has_intact_follow_ups()
+  status = wording.status_text(self, now, utc().local).lines()
+  for number, times in model {
+    standing = times.standing(now)
+    entries = status.filter(line => line.starts_with("[") and line.ends_with(", #{number}"))
+    days_closed =
+      date_at(now, utc().local).day_number() - date_at(times.closed, utc().local).day_number()
+    if standing is :closed and days_closed > 1 {
+      expect entries.is_empty()
+    } else {
+      expect entries is [entry] and entry.starts_with("[{standing}] ")
+    }
+
+    is_reminded = if times.is_help {
+      @reminders().has(Page { number, topic: :help })
+    } else {
+      @reminders().has(shared_reminder) and @follow_ups.overdue_others().has(number)
+    }
+
+    // Staff are owed either the page or a reminder, or have heard of it within five minutes.
+    may_go = standing is :waiting and (times.is_help or last_shared + 5m <= now)
+    is_late = times.told is some(told) and told + 5m <= now
+    has_run_out = times.took > times.asked
+    if times.told is none {
+      expect @pages().any(page => page.number == number and page.topic is not :found_well)
+    }
+
+    if may_go
+        and (is_late or (has_run_out and times.told is some(told) and told < times.took + 1h)) {
+      expect is_reminded
+    }
+
+    if is_reminded { expect may_go and (is_late or has_run_out) }
+  }
+}
