@@ -2,10 +2,10 @@
 import bytes { Bytes }
 import time { Date }
 import ./calls { Call, Callee, Ending, IncomingCall, Role, Signal }
-import ./order { Order }
+import ./order { Arrival }
 import ./phones { CountryCode, is_same_number, same_in_full }
 import ./requests { Enrollment }
-import ./schedule { Policy, Schedule, Span, first_free, is_during }
+import ./schedule { Policy, Schedule, first_free, is_during }
 
 pub type Outcome = confirmed | excused(Excuse) | with_staff(Reason)
 pub type Excuse = away | withdrawn
@@ -405,33 +405,33 @@ pub spec fn took_good_news(was: Case, case: Case, is_overtaken: Bool) -> Bool {
 pub fn Case.take_incoming(
   edit self,
   call: IncomingCall,
-  at: Moment,
-  order: Order,
+  arrival: Arrival,
   is_overtaken: Bool,
   code: CountryCode?,
 ) {
   // Good news only counts from the person's own phone or a contact's, however it was matched.
   proved require call.key is :help or @person.trusts(call.from, code)
 
-  claim not @is_open() and @history.has(CaseEntry { at, event: :called_in(call) })
+  claim not @is_open() and @history.has(CaseEntry { at: arrival.at(), event: :called_in(call) })
   claim if call.key is :help {
     @unsent == (old @unsent).filter(topic => topic is not :found_well) + [:help]
   }
 
   claim if call.key is :well {
     took_good_news(old self, self, is_overtaken)
-      and (is_overtaken or passed_on_news(old self, self, at, order))
+      and (is_overtaken or passed_on_news(old self, self, arrival))
   }
 
   // Good news isn't paged if it may have been sent before one of the case's requests for help.
-  claim if call.key is :well and may_have_later_request(old self, at, order) {
+  claim if call.key is :well and may_have_later_request(old self, arrival) {
     @unsent == old @unsent
   }
 
+  at = arrival.at()
   if call.key is :help { return @ask_for_help(at, by: call) }
   @history.push(CaseEntry { at, event: :called_in(call) })
   has_later_request = @outcome is some(:with_staff(:help)) and @history.any(entry => {
-    entry.event is :closed(:with_staff(:help)) and order.may_precede(at, entry.at)
+    entry.event is :closed(:with_staff(:help)) and arrival.may_precede(entry.at)
   })
 
   @confirm(at, is_overtaken or has_later_request)
@@ -446,41 +446,41 @@ pub fn Case.add_phone_owners(edit self, owners: [Enrollment]) {
 }
 
 // Staff who have the case are owed a caller's good news, if nobody has asked for help since.
-pub spec fn passed_on_news(was: Case, case: Case, at: Moment, order: Order) -> Bool {
+pub spec fn passed_on_news(was: Case, case: Case, arrival: Arrival) -> Bool {
   was.outcome is not some(:with_staff(_))
     or case.unsent.has(:found_well)
-    or may_have_later_request(was, at, order)
+    or may_have_later_request(was, arrival)
 }
 
-spec fn may_have_later_request(case: Case, at: Moment, order: Order) -> Bool {
+spec fn may_have_later_request(case: Case, arrival: Arrival) -> Bool {
   case.outcome is some(:with_staff(:help)) and any entry in case.history {
-    entry.event is :closed(:with_staff(:help))
-      and (order is :unknown or (order is :by_clock and at < entry.at))
+    entry.event is :closed(:with_staff(:help)) and arrival.may_be_older_than(entry.at)
   }
 }
 
-// Withdraws good news, now that a page for help names the person. That request was waiting to be
-// read during `unread`, so a caller who rang then has later news, which stands.
-pub fn Case.hold_back_news(edit self, unread: Span) {
-  claim @holds_back_news(unread) and only_lost_news(old self, self)
-  claim if @has_news_from(unread) { @unsent == old @unsent }
+// Withdraws good news, now that a page for help names the person. A caller who rang while that
+// request was waiting to be read has later news, which stands.
+pub fn Case.hold_back_news(edit self, request: Arrival) {
+  claim @holds_back_news(request) and only_lost_news(old self, self)
+  claim if @has_news_since(request) { @unsent == old @unsent }
   claim if @call is none { @is_call_overtaken == old @is_call_overtaken }
 
   if @call is not none { @is_call_overtaken = true }
   has_later_news = @history.any(entry => {
-    entry.event is :called_in(call) and call.key is :well and unread.from < entry.at < unread.to
+    entry.event is :called_in(call) and call.key is :well and request.precedes(entry.at)
   })
 
   if not has_later_news { @unsent.retain(topic => topic is not :found_well) }
 }
 
-pub spec fn Case.holds_back_news(self, unread: Span) -> Bool {
-  (@call is none or @is_call_overtaken) and (not @unsent.has(:found_well) or @has_news_from(unread))
+pub spec fn Case.holds_back_news(self, request: Arrival) -> Bool {
+  (@call is none or @is_call_overtaken)
+    and (not @unsent.has(:found_well) or @has_news_since(request))
 }
 
-spec fn Case.has_news_from(self, span: Span) -> Bool {
+spec fn Case.has_news_since(self, request: Arrival) -> Bool {
   any entry in @history {
-    span.from < entry.at < span.to and entry.event is :called_in(call) and call.key is :well
+    request.was_waiting_at(entry.at) and entry.event is :called_in(call) and call.key is :well
   }
 }
 

@@ -88,8 +88,7 @@ test "good news that gets through just as help is asked for leaves the help owed
   for key in [calls.Key.well, :help] {
     case.take_incoming(
       IncomingCall { key, from: "100" },
-      at("11:01"),
-      order: :in_turn,
+      Arrival(at("11:01")),
       is_overtaken: false,
       code: none,
     )

@@ -20,14 +20,14 @@ import time { Date, DayNumber }
 import zone { Zone }
 import ./calls { Call, Callee, Ending, IncomingCall, Signal }
 import ./cases {
-  Case, Reason, Topic, is_persons_one, only_lost_news, passed_on_news, took_good_news,
+  Case, CaseEntry, Reason, Topic, is_persons_one, only_lost_news, passed_on_news, took_good_news,
 }
 import ./follow_ups { Action, FollowUps, Timing, has_recorded, stay_open }
-import ./order { Order }
+import ./order { Arrival }
 import ./phones { CountryCode, is_same_number, same_in_full }
 import ./requests { Enrollment, Request }
 import ./roster { Member, date_at, is_away }
-import ./schedule { Policy, Span, add_days }
+import ./schedule { Policy, add_days }
 
 pub type Lines = Int where it >= 1
 

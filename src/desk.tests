@@ -2,7 +2,7 @@
 import bytes
 import ./cases { Outcome }
 import ./requests { Absence, Away }
-import ./samples { ada, at, march, neighbor }
+import ./samples { ada, at, march, neighbor, read_late }
 
 fn utc(lines: Lines = 2) -> Agency { Agency { local: Zone.new_utc(), lines } }
 
@@ -34,8 +34,22 @@ fn Desk.fill_lines(edit self, now: Moment, lines: Lines = 2) -> Text {
   started.join(", ")
 }
 
+// The call is read in turn. It's later than all that the desk has by the clock too, so going by
+// that has to give the same.
+fn Desk.receive(edit self, call: IncomingCall, now: Moment, agency: Agency = utc()) -> Bool {
+  var by_clock = copy self
+  fits = @take_incoming(call, Arrival(now), agency)
+  expect by_clock.take_incoming(call, read_late(now, now), agency) == fits
+  expect by_clock == self
+  fits
+}
+
 fn Desk.ring_in(edit self, key: calls.Key, from: Str, now: Moment) -> Bool {
-  @take_incoming(IncomingCall { key, from }, now, utc())
+  @receive(IncomingCall { key, from }, now)
+}
+
+fn Desk.ring_in_late(edit self, key: calls.Key, from: Str, sent_at: Moment, now: Moment) -> Bool {
+  @take_incoming(IncomingCall { key, from }, read_late(sent_at, now), utc())
 }
 
 type Hour = Int where 1 <= it <= 60

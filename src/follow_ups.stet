@@ -5,11 +5,10 @@ import time { Date }
 import zone { Zone }
 import ./calls { IncomingCall }
 import ./cases { Case, Topic }
-import ./order { Order, Sent, Stamps }
+import ./order { Arrival, Stamps }
 import ./phones { CountryCode }
 import ./requests { Enrollment, Name }
 import ./roster { date_at }
-import ./schedule { Span }
 
 pub type FollowUpSubject =
   | case(id: Text)  // which the desk still has
@@ -100,38 +99,31 @@ pub fn FollowUp.is_listed(self, today: Date, local: Zone) -> Bool {
   today.day_number() <= date_at(closed, local).day_number() + 1
 }
 
-// A message was waiting to be read during `unread`, so what happened then is later than it. A time
-// after that comes from a clock that has been set back since.
-fn is_later(moment: Moment, unread: Span) -> Bool { unread.from < moment < unread.to }
-
-fn FollowUp.ask_for_help(edit self, named: [Enrollment], unread: Span) {
+fn FollowUp.ask_for_help(edit self, named: [Enrollment], request: Arrival) {
   ids = Set.of(named.map(person => person.id))
   @named = @named.filter(person => not ids.has(person.id)) + named
   @is_help = true
   @requests += 1
-  @asked = max(@asked, unread.from)
+  @asked = max(@asked, request.at())
   @notice = :unpaged
-  if @closed is some(closed) and not is_later(closed, unread) { @closed = none }
-  if @last_take is some(last) and not is_later(last.at, unread) { @is_taken = false }
+  if @closed is some(closed) and not request.precedes(closed) { @closed = none }
+  if @last_take is some(last) and not request.precedes(last.at) { @is_taken = false }
 }
 
-fn FollowUp.record(edit self, action: Action, sent: Moment, now: Moment, order: Order) {
-  claim has_recorded(old self, self, action, sent, now, order)
+fn FollowUp.record(edit self, action: Action, arrival: Arrival) {
+  claim has_recorded(old self, self, action, arrival)
 
-  covers_latest = action.requests_seen == @requests
-    or order is :in_turn
-    or (order is :by_clock and @asked < sent <= now)
-  entry = StaffEntry { at: min(sent, now), by: action.by, deed: action.deed }
-  unread = order.unread(entry.at, now)
+  covers_latest = action.requests_seen == @requests or arrival.follows(@asked)
+  entry = StaffEntry { at: arrival.at(), by: action.by, deed: action.deed }
   @history.push(entry)
   match action.deed {
     :took => {
-      if @last_take is some(last) and is_later(last.at, unread) { return }
+      if @last_take is some(last) and arrival.precedes(last.at) { return }
       @last_take = entry
       @is_taken = covers_latest
     }
     :closed(_) => {
-      if @closed is some(closed) and is_later(closed, unread) { return }
+      if @closed is some(closed) and arrival.precedes(closed) { return }
       if covers_latest { @closed = entry.at }
     }
   }
@@ -142,18 +134,17 @@ pub spec fn has_recorded(
   was: FollowUp,
   follow_up: FollowUp,
   action: Action,
-  sent: Moment,
-  now: Moment,
-  order: Order,
+  arrival: Arrival,
 ) -> Bool {
+  Arrival { sent_at, read_at, order } = arrival
   is_after = action.requests_seen == was.requests or match order {
     :in_turn => true
-    :by_clock => was.asked < sent and sent <= now
+    :by_clock => was.asked < sent_at and sent_at <= read_at
     :unknown => false
   }
 
   follow_up.history
-      == was.history + [StaffEntry { at: min(sent, now), by: action.by, deed: action.deed }]
+      == was.history + [StaffEntry { at: min(sent_at, read_at), by: action.by, deed: action.deed }]
     and (follow_up.closed is not none)
       == (was.closed is not none or (action.deed is :closed(_) and is_after))
     and (was.is_taken or not follow_up.is_taken or (action.deed is :took and is_after))
@@ -165,8 +156,8 @@ pub proof fn close_never_covers_later_request(
   was: FollowUp,
   stamps: Stamps,
   action: Action,
-  close: Sent,
-  request: Sent,
+  close: Posted,
+  request: Posted,
   first_read: Moment,
   second_read: Moment,
 ) {
@@ -178,20 +169,21 @@ pub proof fn close_never_covers_later_request(
   claim start.after_request(request, first_read).after_action(action, close, second_read).is_open()
 }
 
-// It's only for that proof, and reads messages as the worker does.
+// These are only for that proof, and read messages as the worker does.
+data Posted { at: Moment, stamp: Moment }
 data Progress { follow_up: FollowUp, stamps: Stamps }
 
-fn Progress.after_request(take self, sent: Sent, now: Moment) -> Progress {
+fn Progress.after_request(take self, message: Posted, now: Moment) -> Progress {
   var next = self
-  order = next.stamps.place(sent, now)
-  next.follow_up.ask_for_help([], order.unread(min(sent.at, now), now))
+  arrival = next.stamps.place(message.stamp, message.at, now)
+  next.follow_up.ask_for_help([], arrival)
   next
 }
 
-fn Progress.after_action(take self, action: Action, sent: Sent, now: Moment) -> Progress {
+fn Progress.after_action(take self, action: Action, message: Posted, now: Moment) -> Progress {
   var next = self
-  order = next.stamps.place(sent, now)
-  next.follow_up.record(action, sent.at, now, order)
+  arrival = next.stamps.place(message.stamp, message.at, now)
+  next.follow_up.record(action, arrival)
   next
 }
 
@@ -279,25 +271,24 @@ pub fn FollowUps.open_unmatched(
   @all[number] = FollowUp { subject, is_help: true, named, requests: 1, asked: at }
 }
 
-// A request for help has just gone on this case, after waiting to be read during `unread`.
-pub fn FollowUps.ask_for_help(edit self, case: Case, unread: Span) {
-  claim if case.outcome is some(:with_staff(:help)) { @waits_for_help(case.number, unread) }
+// A request for help has just gone on this case.
+pub fn FollowUps.ask_for_help(edit self, case: Case, request: Arrival) {
+  claim if case.outcome is some(:with_staff(:help)) { @waits_for_help(case.number, request) }
 
   if edit @all.get(case.number) is some(follow_up) {
-    follow_up.ask_for_help(case.phone_owners, unread)
+    follow_up.ask_for_help(case.phone_owners, request)
   } else {
     @all[case.number] = FollowUp.of_case(case)
   }
 }
 
 // It's waiting, unless staff took or closed it while the request was still to be read.
-pub spec fn FollowUps.waits_for_help(self, number: Int, unread: Span) -> Bool {
+pub spec fn FollowUps.waits_for_help(self, number: Int, request: Arrival) -> Bool {
   follow_up = @all.get(number) else return false
   follow_up.is_help
-    and (follow_up.closed is none
-      or (follow_up.closed is some(at) and unread.from < at < unread.to))
+    and (follow_up.closed is none or (follow_up.closed is some(at) and request.was_waiting_at(at)))
     and (not follow_up.is_taken
-      or (follow_up.last_take is some(last) and unread.from < last.at < unread.to))
+      or (follow_up.last_take is some(last) and request.was_waiting_at(last.at)))
 }
 
 // Takes over a case that staff have, and that the desk is about to forget.
@@ -310,24 +301,18 @@ pub fn FollowUps.keep(edit self, case: Case) {
 }
 
 // Applies an action as of when it was sent. Returns false if there's no such follow-up.
-pub fn FollowUps.record(
-  edit self,
-  action: Action,
-  sent: Moment,
-  now: Moment,
-  order: Order,
-) -> Bool {
+pub fn FollowUps.record(edit self, action: Action, arrival: Arrival) -> Bool {
   claim every number, was in old @all {
     @all.get(number) is some(follow_up)
       and if number == action.number {
-        has_recorded(was, follow_up, action, sent, now, order)
+        has_recorded(was, follow_up, action, arrival)
       } else {
         follow_up == was
       }
   }
 
   edit follow_up = @all.get(action.number) else return false
-  follow_up.record(action, sent, now, order)
+  follow_up.record(action, arrival)
   true
 }
 

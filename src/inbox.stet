@@ -5,7 +5,7 @@ import io
 import json { Json }
 import ./calls { IncomingCall }
 import ./follow_ups { Action }
-import ./order { Sent, next_stamp }
+import ./order { next_stamp }
 import ./requests { Request }
 import ./store { Store }
 
@@ -38,7 +38,7 @@ pub fn Inbox.post(self, take content: Content) {
 fn stamp_in(name: Text) -> Moment? { Moment.from_sort_key(name.cut('-').0) }
 
 // A file that was named by hand has no stamp, and goes by the clock.
-pub fn Message.sent(self, name: Text) -> Sent { Sent { at: @at, stamp: stamp_in(name) else @at } }
+pub fn Message.stamp(self, name: Text) -> Moment { stamp_in(name) else @at }
 
 // A worker holds this lock, and reads the inbox once more after it lets go.
 pub fn Inbox.attend(self) -> io.Lock { io.lock(@attending_lock) }

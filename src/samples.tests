@@ -1,10 +1,16 @@
 // People and times that several modules' tests use. Day 1 is Monday, 1 March 2027.
 import time { Date, TimeOfDay }
+import ./order { Arrival }
 import ./requests { Contact, Enrollment, Hours, Routine }
 
 pub fn time_of_day(text: Str) -> TimeOfDay { TimeOfDay.parse(text) else panic("not a time") }
 pub fn march(day: Int) -> Date { Date.of(2027, 3, day) else panic("not a day in March") }
 pub fn at(text: Str, day: Int = 1) -> Moment { march(day).at(time_of_day(text)) }
+
+// A message that's read after one that was sent later, with a clock that can be believed.
+pub fn read_late(sent_at: Moment, read_at: Moment) -> Arrival {
+  Arrival { sent_at, read_at, order: :by_clock }
+}
 
 pub fn hours(from: Str, to: Str) -> Hours { Hours { from: time_of_day(from), to: time_of_day(to) } }
 

@@ -1,5 +1,6 @@
 import ./calls { Signal }
 import ./desk { Agency }
+import ./order { Arrival }
 import ./samples { ada, at }
 
 test "a page has the person, their contacts and the whole history" {
@@ -28,7 +29,7 @@ test "each page gives the reason that its case went to staff, and good news that
   var desk = Desk.new()
   _ = desk.take_requests([:enroll(ada())], at("08:00"), agency)
   desk.review(at("11:00", 3), agency)
-  _ = desk.take_incoming(IncomingCall { key: :well, from: "100" }, at("11:05", 3), agency)
+  _ = desk.take_incoming(IncomingCall { key: :well, from: "100" }, Arrival(at("11:05", 3)), agency)
   desk.review(at("09:00", 4), agency)
   desk.review(at("08:00", 3), agency)
 
@@ -49,7 +50,7 @@ test "a request for help that fits no case lists the people that it may concern"
   _ = desk.take_requests([:enroll(ada())], at("02:00"), agency)
   _ = desk.take_incoming(
     IncomingCall { key: :help, from: "101", person: "x\ny" },
-    at("03:00"),
+    Arrival(at("03:00")),
     agency,
   )
   expect page_text(desk, desk.pages()[0], agency.local) == """
@@ -85,7 +86,7 @@ test "whatever ids callers give, a page for help leads staff to each phone that 
   var desk = Desk.new()
   _ = desk.take_requests(people.map(person => requests.Request.enroll(person)), at("08:00"), agency)
   asked = callers.map(((from, id)) => IncomingCall { key: :help, from: "{from}", person: "{id}" })
-  for call in asked { _ = desk.take_incoming(call, at("10:00"), agency) }
+  for call in asked { _ = desk.take_incoming(call, Arrival(at("10:00")), agency) }
 
   texts = desk.pages().map(page => page_text(desk, page, agency.local))
   for call in asked {

@@ -13,7 +13,7 @@ import ./desk { Agency, Desk, Page, shared_reminder }
 import ./dialer { Listener }
 import ./inbox { Inbox, Message }
 import ./logger { Logger }
-import ./order { Sent, Stamps }
+import ./order { Stamps }
 import ./pager { Attempts }
 import ./roster { date_at }
 import ./store { State, Store }
@@ -515,44 +515,47 @@ fn Worker.read_inbox(edit self) {
       continue
     }
 
-    @apply(message, message.sent(name))
+    @apply(message, message.stamp(name))
     @state.applied.add(name)
   }
 }
 
-fn Worker.apply(edit self, message: Message, sent: Sent) {
+fn Worker.apply(edit self, message: Message, stamp: Moment) {
   // An incoming call reaches the desk. It's logged with its case's history, or else here.
   claim if message.content is :incoming(call) {
     Desk.take_incoming(call: call) returned true
       or (Desk.take_incoming(call: call) returned false and Logger.line called)
   }
 
-  // So does a take or a close, with the time that it was sent, and it's logged.
+  // So does a take or a close, and it's logged.
   claim if message.content is :action(action) {
-    Desk.take_action(action: action, sent: message.at) called and Logger.line called
+    Desk.take_action(action: action) called and Logger.line called
   }
 
-  // Each is applied in the place that its stamp gives it.
-  claim before Desk.take_incoming(order: given) { Stamps.place(sent: sent) returned given }
-  claim before Desk.take_action(order: given) { Stamps.place(sent: sent) returned given }
+  // Each is applied with the time that it was sent, in the place that its stamp gives it.
+  claim before Desk.take_incoming(arrival: given) {
+    Stamps.place(stamp: stamp, sent_at: message.at) returned given
+  }
 
-  now = Clock.now()
-  at = min(message.at, now)  // The clock may have been set back since.
-  order = @state.stamps.place(sent, now)
-  if order is :in_turn { @state.desk.note_date(message.at, @options.agency.local) }
+  claim before Desk.take_action(arrival: given) {
+    Stamps.place(stamp: stamp, sent_at: message.at) returned given
+  }
+
+  arrival = @state.stamps.place(stamp, message.at, Clock.now())
+  if arrival.order is :in_turn { @state.desk.note_date(message.at, @options.agency.local) }
   match message.content {
-    :requests(batch) => for id in @state.desk.take_requests(batch, at, @options.agency) {
+    :requests(batch) => for id in @state.desk.take_requests(batch, arrival.at(), @options.agency) {
       @log.line("ignored a request, since {id} isn't enrolled")
     }
     :incoming(call) => {
       // A page that has just been withdrawn mustn't pass for the one that this call brings.
       if call.key is :well { @stop_other_pagers(@state.desk.pages()) }
-      if not @state.desk.take_incoming(call, at, @options.agency, now - at, order) {
+      if not @state.desk.take_incoming(call, arrival, @options.agency) {
         @log.line("{wording.incoming_text(call)}, which fits no case")
       }
     }
     :action(action) => {
-      is_known = @state.desk.take_action(action, message.at, now, order)
+      is_known = @state.desk.take_action(action, arrival)
       note = if is_known { "" } else { ", but it's gone" }
       label = wording.follow_up_label(@state.desk, action.number)
       @log.line("{label}: {wording.deed_text(action.by, action.deed)}{note}")

@@ -54,17 +54,13 @@ test "a contact who has been dropped confirms nobody, even if they were rung" {
     person: if each(true, false) { "Bo" } else { none },
   }
 
-  expect not desk.take_incoming(call, at("09:02"), utc()) and desk.outcomes() == [none]
+  expect not desk.receive(call, at("09:02")) and desk.outcomes() == [none]
 }
 
 test "a number that two people share confirms neither, unless the caller says who they are" {
   var desk = desk_with([ada(), neighbor("Bo", "100", "10:00")])
   expect not desk.ring_in(:well, "100", at("09:00"))
-  expect desk.take_incoming(
-    IncomingCall { key: :well, from: "100", person: "Bo" },
-    at("09:00"),
-    utc(),
-  )
+  expect desk.receive(IncomingCall { key: :well, from: "100", person: "Bo" }, at("09:00"))
   expect desk.outcomes() == [none, :confirmed]
 }
 
@@ -125,7 +121,7 @@ fn play_moves(moves: [Move], code: CountryCode?) -> List<Text> {
       :calls_in(key, from, about) => {
         person = about.map(who => copy who.name)
         call = IncomingCall { key, from: from.text(is_in_full), person }
-        seen.push("fits a case: {desk.take_incoming(call, now, agency)}")
+        seen.push("fits a case: {desk.receive(call, now, agency)}")
       }
     }
 

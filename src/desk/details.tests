@@ -43,7 +43,7 @@ test "whoever a page, a reminder or status names, it gives the details that were
       :asks_for_help(from, about) => {
         person = about.map(who => copy who.name)
         call = IncomingCall { key: :help, from: latest[from.name].phone, person }
-        _ = desk.take_incoming(call, now, utc())
+        _ = desk.receive(call, now)
       }
       :says_well(who) => _ = desk.ring_in(:well, latest[who.name].phone, now)
       :hours_pass(hours) => now += 1h * hours

@@ -2,25 +2,19 @@
 part of desk
 
 // Applies a take or a close as of when it was sent. Returns false if there's no such follow-up.
-pub fn Desk.take_action(
-  edit self,
-  action: Action,
-  sent: Moment,
-  now: Moment,
-  order: Order = :by_clock,
-) -> Bool {
+pub fn Desk.take_action(edit self, action: Action, arrival: Arrival) -> Bool {
   // It changes no case and withdraws no page.
   claim identical(self, Desk { ..old self, follow_ups: @follow_ups })
   claim every number, was in old @follow_ups.all {
     @follow_ups.all.get(number) is some(follow_up)
       and if number == action.number {
-        has_recorded(was, follow_up, action, sent, now, order)
+        has_recorded(was, follow_up, action, arrival)
       } else {
         follow_up == was
       }
   }
 
-  @follow_ups.record(action, sent, now, order)
+  @follow_ups.record(action, arrival)
 }
 
 // The reminder of all that are overdue, apart from requests for help. No follow-up has its number.

@@ -1,7 +1,6 @@
 import bytes
-import ../cases
 import ../requests { Withdrawal }
-import ../samples { ada, at, neighbor }
+import ../samples { ada, at, neighbor, read_late }
 import ../wording
 
 type Turn =
@@ -15,7 +14,7 @@ type Turn =
   | drains_and_restarts
   | pager_works
 
-type Sent = help(IncomingCall) | action(Action)
+type Errand = help(IncomingCall) | action(Action)
 
 // When a follow-up's latest request, take and close were sent, and when staff last heard of it.
 data Times {
@@ -36,11 +35,12 @@ fn Times.standing(self, now: Moment) -> follow_ups.Standing {
   }
 }
 
-fn Desk.read_message(edit self, sent: Sent, at: Moment, now: Moment, edit model: Map<Int, Times>) {
-  match sent {
+fn Desk.read_message(edit self, errand: Errand, arrival: Arrival, edit model: Map<Int, Times>) {
+  at = arrival.sent_at
+  match errand {
     :help(call) => {
-      has_case = @take_incoming(call, at, utc(), now - at)
-      entry = cases.CaseEntry { at, event: :called_in(call) }
+      has_case = @take_incoming(call, arrival, utc())
+      entry = CaseEntry { at, event: :called_in(call) }
       number = if has_case {
         @cases.first_where(case => case.history.has(entry))?.number
       } else {
@@ -52,7 +52,7 @@ fn Desk.read_message(edit self, sent: Sent, at: Moment, now: Moment, edit model:
       times = Times { ..times, asked: max(times.asked, at), is_help: true, told: none }
     }
     :action(action) => {
-      if not @take_action(action, at, now) { return }
+      if not @take_action(action, arrival) { return }
       edit times = model[action.number]
       if action.deed is :took {
         times.took = max(times.took, at)
@@ -63,31 +63,34 @@ fn Desk.read_message(edit self, sent: Sent, at: Moment, now: Moment, edit model:
   }
 }
 
-// The model goes by the ticket's words, and by when each message was sent.
+// The model only goes by when each message was sent, and when staff were last told.
 test "whatever order messages are read in, a follow-up stays and is reminded until a later close" (
   turns: List<Turn>,
 ) {
+  // A message that's read at once follows all the others, by its stamp and by the clock.
+  prompt_order = each(order.Order.in_turn, :by_clock)
   var desk = desk_with([ada(), neighbor("bo", "200", "23:00")]), now = at("10:59")
-  var model = Map<Int, Times>(), unread = List<(Sent, Moment)>(), last_shared = Moment.epoch()
+  var model = Map<Int, Times>(), unread = List<(Errand, Moment)>(), last_shared = Moment.epoch()
   for turn in turns {
     now += 1s
+    at_once = Arrival { ..Arrival(now), order: prompt_order }
     match turn {
       :wait(minutes) => now += 1m * (Int(minutes) % 70)
       :day_passes => now += 24h
       :asks_for_help(caller, is_read_late) => {
-        sent = Sent.help(IncomingCall { key: :help, from: caller.number })
+        errand = Errand.help(IncomingCall { key: :help, from: caller.number })
         if is_read_late {
-          unread.push((sent, now))
+          unread.push((errand, now))
         } else {
-          desk.read_message(sent, now, now, edit model)
+          desk.read_message(errand, at_once, edit model)
         }
       }
-      :says_well(who) => _ =
-        desk.take_incoming(IncomingCall { key: :well, from: "101", person: who.name }, now, utc())
+      :says_well(who) =>
+        _ = desk.receive(IncomingCall { key: :well, from: "101", person: who.name }, now)
       :acts(which, closes, is_read_late) => if not desk.follow_ups.all.is_empty() {
         number = desk.follow_ups.all.keys()[Int(which) % desk.follow_ups.all.size]
         deed: follow_ups.Deed = if closes { :closed("well") } else { :took }
-        sent = Sent.action(Action {
+        errand = Errand.action(Action {
           number,
           by: "s",
           deed,
@@ -95,14 +98,14 @@ test "whatever order messages are read in, a follow-up stays and is reminded unt
         })
 
         if is_read_late {
-          unread.push((sent, now))
+          unread.push((errand, now))
         } else {
-          desk.read_message(sent, now, now, edit model)
+          desk.read_message(errand, at_once, edit model)
         }
       }
       :late_message_is_read(which) => if not unread.is_empty() {
-        (sent, when) = unread.remove(Int(which) % unread.size)
-        desk.read_message(sent, when, now, edit model)
+        (errand, when) = unread.remove(Int(which) % unread.size)
+        desk.read_message(errand, read_late(when, now), edit model)
       }
       :withdraws(who) =>
         _ = desk.take_requests([:withdraw(Withdrawal { id: who.name })], now, utc())

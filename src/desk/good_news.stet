@@ -1,8 +1,8 @@
 // Holding back good news that a request for help has overtaken.
 part of desk
 
-fn Desk.hold_back_news(edit self, named: Set<Text>, unread: Span) {
-  claim every id in named { @holds_back_news(id, unread) }
+fn Desk.hold_back_news(edit self, named: Set<Text>, request: Arrival) {
+  claim every id in named { @holds_back_news(id, request) }
   claim every _, follow_up in @follow_ups.all {
     if follow_up.person_id() is some(id) and named.has(id) { not follow_up.has_good_news }
   }
@@ -19,29 +19,29 @@ fn Desk.hold_back_news(edit self, named: Set<Text>, unread: Span) {
   }
 
   for id in named {
-    @help_asked[id] = max(unread.from, @help_asked.get(id) else unread.from)
+    @help_asked[id] = max(request.at(), @help_asked.get(id) else request.at())
   }
 
   for count, edit case in @cases {
     invariant every place, was in old @cases {
       if place < count and named.has(was.person.id) {
-        only_lost_news(was, @cases[place]) and @cases[place].holds_back_news(unread)
+        only_lost_news(was, @cases[place]) and @cases[place].holds_back_news(request)
       } else {
         identical(@cases[place], was)
       }
     }
 
-    if named.has(case.person.id) { case.hold_back_news(unread) }
+    if named.has(case.person.id) { case.hold_back_news(request) }
   }
 
   @follow_ups.hold_back_news(named)
 }
 
-// No good news of this person from before `unread` is owed, or can come from a call or the inbox.
-spec fn Desk.holds_back_news(self, id: Text, unread: Span) -> Bool {
+// No good news of this person from before `request` is owed, or can come from a call or the inbox.
+spec fn Desk.holds_back_news(self, id: Text, request: Arrival) -> Bool {
   @help_asked.get(id) is some(asked)
-    and asked >= unread.from
-    and every case in @cases { case.person.id != id or case.holds_back_news(unread) }
+    and asked >= request.at()
+    and every case in @cases { case.person.id != id or case.holds_back_news(request) }
 }
 
 fn named_for_help(case: Case) -> Set<Text> {

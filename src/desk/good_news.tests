@@ -1,12 +1,13 @@
 import ../requests { Withdrawal }
-import ../samples { ada, at, neighbor }
+import ../samples { ada, at, neighbor, read_late }
 import ../wording
 
 fn Desk.owes_good_news(self) -> Bool { @pages().any(page => page.topic is :found_well) }
 
 test "good news that's read after a request for help, but came before it, isn't paged" {
   var desk = desk_with([ada()])
-  expect desk.ring_in(:help, "100", at("09:11")) and desk.ring_in(:well, "100", at("09:10"))
+  expect desk.ring_in(:help, "100", at("09:11"))
+    and desk.ring_in_late(:well, "100", at("09:10"), at("09:11"))
   expect desk.pages().map(page => page.topic) == [:help]
 }
 
@@ -19,9 +20,9 @@ test "help holds back good news for the owner of the phone, and for those whose 
 
   var desk = desk_with([ada(), neighbor("Bo", "200", "10:00")], at("11:00"))
   expect desk.ring_in(:well, "100", at("11:01")) and desk.owes_good_news()
-  _ = desk.take_incoming(help, at("11:03"), utc())
+  _ = desk.receive(help, at("11:03"))
   expect not desk.owes_good_news()
-  expect desk.ring_in(:well, "100", at("11:02")) and not desk.owes_good_news()
+  expect desk.ring_in_late(:well, "100", at("11:02"), at("11:03")) and not desk.owes_good_news()
   expect desk.ring_in(:well, "100", at("11:04")) and desk.owes_good_news()
   expect desk.outcomes()[0] == :with_staff(:out_of_time)
 }
@@ -31,14 +32,14 @@ test "yesterday's good news doesn't follow help in the night, or a 9 on today's 
   expect desk.ring_in(:well, "100", at("11:01")) and desk.owes_good_news()
   if each(true, false) {
     desk.ask(:withdraw(Withdrawal { id: "ada" }), at("12:00"))
-    expect not desk.take_incoming(IncomingCall { key: :help, person: "ada" }, at("03:00", 2), utc())
+    expect not desk.receive(IncomingCall { key: :help, person: "ada" }, at("03:00", 2))
   } else {
     expect desk.fill_lines(at("09:00", 2)) == "1 Ada"
     desk.hear(1, :help_key, at("09:00", 2))
   }
 
   desk.review(at("09:01", 2), utc())
-  _ = desk.ring_in(:well, "100", at("11:02"))
+  _ = desk.ring_in_late(:well, "100", at("11:02"), at("09:01", 2))
   expect not desk.owes_good_news()
 }
 
@@ -90,7 +91,13 @@ test "staff are owed a caller's good news, but never any that's older than a pag
       :says_well(who, minutes_ago) => {
         when = now - 1m * Int(minutes_ago)
         call = IncomingCall { key: :well, from: "101", person: who.name }
-        if not desk.take_incoming(call, when, utc()) { continue }
+        fits = if minutes_ago == 0 {
+          desk.receive(call, now)
+        } else {
+          desk.take_incoming(call, read_late(when, now), utc())
+        }
+
+        if not fits { continue }
         heard_well[who.name] = max(when, heard_well.get(who.name) else when)
         case = desk.cases.last_where(case => case.person.id == who.name) else panic("it fitted")
         if case.outcome is some(:with_staff(_)) and (named.get(who.name) else when) <= when {
@@ -99,7 +106,7 @@ test "staff are owed a caller's good news, but never any that's older than a pag
       }
       :asks_for_help(caller, about) => {
         person = about.map(who => copy who.name)
-        _ = desk.take_incoming(IncomingCall { key: :help, from: caller.number, person }, now, utc())
+        _ = desk.receive(IncomingCall { key: :help, from: caller.number, person }, now)
       }
       :presses_1(is_first) | :presses_9(is_first) => if not busy.is_empty() {
         call = busy[if is_first { 0 } else { busy.size - 1 }]

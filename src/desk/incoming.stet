@@ -1,53 +1,36 @@
 // What an incoming call does to the desk.
 part of desk
 
-// Applies a call as of `at`, when it came, which was `delay` ago. Returns false if it fits no case.
-pub fn Desk.take_incoming(
-  edit self,
-  call: IncomingCall,
-  at: Moment,
-  agency: Agency,
-  delay: Duration = 0s,
-  order: Order = :by_clock,
-) -> Bool {
+// Applies a call as of when it came. Returns false if it fits no case.
+pub fn Desk.take_incoming(edit self, call: IncomingCall, arrival: Arrival, agency: Agency) -> Bool {
+  spec entry = CaseEntry { at: arrival.at(), event: :called_in(call) }
+
   // Whoever asks for help, staff are owed a page that has this call in it.
   claim if call.key is :help {
     (any alert in @alerts {
-      alert.at == at and alert.subject is :help(asked, _) and asked == call
-    })
-      or any case in @cases {
-        case.unsent.has(:help) and case.history.has(cases.CaseEntry { at, event: :called_in(call) })
-      }
+      alert.at == entry.at and alert.subject is :help(asked, _) and asked == call
+    }) or any case in @cases { case.unsent.has(:help) and case.history.has(entry) }
   }
 
   claim if result {
-    any case in @cases {
-      case.history.has(cases.CaseEntry { at, event: :called_in(call) })
-    }
+    any case in @cases { case.history.has(entry) }
   }
 
-  claim Desk.apply_incoming(
-    call: call,
-    at: at,
-    order: order,
-    code: agency.policy.country_code,
-  ) called and Desk.apply_incoming.calls.size == 1
+  claim Desk.apply_incoming(call: call, arrival: arrival, code: agency.policy.country_code) called
+    and Desk.apply_incoming.calls.size == 1
 
-  @open_due_cases(at, agency)
-  @apply_incoming(call, at, at + delay, order, agency.local, agency.policy.country_code)
+  @open_due_cases(arrival.at(), agency)
+  @apply_incoming(call, arrival, agency.local, agency.policy.country_code)
 }
 
 fn Desk.apply_incoming(
   edit self,
   call: IncomingCall,
-  at: Moment,
-  now: Moment,
-  order: Order,
+  arrival: Arrival,
   local: Zone,
   code: CountryCode?,
 ) -> Bool {
-  // Unless the clock can be believed, nothing that the desk has is taken to be later than the call.
-  spec since = Span { from: at, to: if order is :by_clock { now } else { at } }
+  spec at = arrival.at()
 
   // Good news counts for the case that's meant. Others only lose good news, and only to help.
   claim @cases.size == (old @cases).size
@@ -55,10 +38,10 @@ fn Desk.apply_incoming(
     if not (old self).is_meant(call, at, place, code) {
       is_left_alone(was, @cases[place], call)
     } else if call.key is :well {
-      is_older = (old @help_asked).get(was.person.id) is some(asked)
-        and (order is :unknown or (order is :by_clock and at < asked))
+      is_older =
+        (old @help_asked).get(was.person.id) is some(asked) and arrival.may_be_older_than(asked)
       took_good_news(was, @cases[place], is_older)
-        and (is_older or passed_on_news(was, @cases[place], at, order))
+        and (is_older or passed_on_news(was, @cases[place], arrival))
     }
   }
 
@@ -102,21 +85,21 @@ fn Desk.apply_incoming(
   claim if call.key is :help and chosen is some(place) {
     case = @cases[place]
     case.unsent.has(:help)
-      and case.history.has(cases.CaseEntry { at, event: :called_in(call) })
+      and case.history.has(CaseEntry { at, event: :called_in(call) })
       and @has_phone_owners(case, call, code)
   }
 
   // Older good news is held back for everyone whom the page names, whether or not it has a case.
   claim if call.key is :help and chosen is some(place) {
     every id: Text {
-      if is_named(id, @cases[place]) { @holds_back_news(id, since) }
+      if is_named(id, @cases[place]) { @holds_back_news(id, arrival) }
     }
   }
 
   claim if call.key is :help and not result {
     @alerts.last()?.subject is some(:help(_, listed)) and every id: Text {
       if call.person == id or any person in listed { person.id == id } {
-        @holds_back_news(id, since)
+        @holds_back_news(id, arrival)
       }
     }
   }
@@ -124,23 +107,22 @@ fn Desk.apply_incoming(
   // Either way it has a follow-up. Only a take or a close that came after it can cover it.
   claim if call.key is :help {
     match chosen {
-      some(place) => @follow_ups.waits_for_help(@cases[place].number, since)
+      some(place) => @follow_ups.waits_for_help(@cases[place].number, arrival)
       none => @alerts.last() is some(alert) and @follow_ups.all.has(alert.number)
     }
   }
 
-  meant = @case_for(call, at, local, code)
+  meant = @case_for(call, arrival.at(), local, code)
   if meant is some(place) {
     is_overtaken =
-      @help_asked.get(@cases[place].person.id) is some(asked) and order.may_precede(at, asked)
-    @cases[place].take_incoming(call, at, order, is_overtaken, code)
+      @help_asked.get(@cases[place].person.id) is some(asked) and arrival.may_precede(asked)
+    @cases[place].take_incoming(call, arrival, is_overtaken, code)
   }
 
   if call.key is :help {
-    named = @name_on_page(call, at, meant, code)
-    unread = order.unread(at, now)
-    @hold_back_news(named, unread)
-    if meant is some(place) { @follow_ups.ask_for_help(@cases[place], unread) }
+    named = @name_on_page(call, arrival.at(), meant, code)
+    @hold_back_news(named, arrival)
+    if meant is some(place) { @follow_ups.ask_for_help(@cases[place], arrival) }
   }
 
   meant is not none

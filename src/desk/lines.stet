@@ -155,7 +155,7 @@ pub fn Desk.hear(edit self, line: Int, signal: Signal, now: Moment) {
         and call.line == line
         and not call.signals.has(:help_key) {
       every id: Text {
-        if is_named(id, was) { @holds_back_news(id, Span { from: now, to: now }) }
+        if is_named(id, was) { @holds_back_news(id, Arrival(now)) }
       }
     }
   }
@@ -166,7 +166,7 @@ pub fn Desk.hear(edit self, line: Int, signal: Signal, now: Moment) {
         and was.call is some(call)
         and call.line == line
         and not call.signals.has(:help_key) {
-      @follow_ups.waits_for_help(was.number, Span { from: now, to: now })
+      @follow_ups.waits_for_help(was.number, Arrival(now))
     }
   }
 
@@ -183,9 +183,9 @@ pub fn Desk.hear(edit self, line: Int, signal: Signal, now: Moment) {
   is_repeat = @cases[place].call is some(call) and call.signals.has(signal)
   @cases[place].hear(signal, now)
   if signal is :help_key and not is_repeat {
-    unread = Span { from: now, to: now }
-    @hold_back_news(named_for_help(@cases[place]), unread)
-    @follow_ups.ask_for_help(@cases[place], unread)
+    request = Arrival(now)
+    @hold_back_news(named_for_help(@cases[place]), request)
+    @follow_ups.ask_for_help(@cases[place], request)
   }
 }
 

@@ -20,7 +20,7 @@ test "someone's last details are recalled from an older state, and forgotten wit
   expect desk.cases.is_empty() and desk.latest_details(ada()).phone == "200"
 
   close = Action { number: 1, by: "s", deed: :closed("well"), requests_seen: 1 }
-  expect desk.take_action(close, at("09:00", 5), at("09:00", 5))
+  expect desk.take_action(close, Arrival(at("09:00", 5)))
   desk.review(at("09:00", 7), utc())
   expect desk.former.is_empty()
 }
