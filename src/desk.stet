@@ -23,7 +23,7 @@ import ./cases {
   Case, CaseEntry, Reason, Topic, is_persons_one, only_lost_news, passed_on_news, took_good_news,
 }
 import ./follow_ups { Action, FollowUps, Timing, has_recorded, stay_open }
-import ./order { Arrival }
+import ./order { Arrival, Stamps }
 import ./phones { CountryCode, is_same_number, same_in_full }
 import ./requests { Enrollment, Request }
 import ./roster { Member, date_at, is_away }
@@ -45,7 +45,7 @@ pub type Desk {
   last_number: Int = 0,                   // Cases and alerts are numbered together.
   help_asked: Map<Text, Moment> = Map(),  // by id, the latest request whose page names them
   pub readonly follow_ups: FollowUps = FollowUps.new(),
-  pub readonly last_date: Date? = none,  // the one that the clock was last seen to show
+  last_date: Date? = none,  // the one that the clock was last seen to show
 
   // The last details of those who have withdrawn, for as long as staff may be shown their names.
   former: Map<Text, Enrollment> = Map(),

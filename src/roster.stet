@@ -98,33 +98,3 @@ fn Member.take_days_through(edit self, latest: DayNumber) -> List<Due> {
   @next_day = latest + 1
   if first < latest { [:missed(first, latest - 1), :on(latest)] } else { [:on(latest)] }
 }
-
-// The clock has gone back to `today` from a later day, so any case with today's date is from
-// another day than this one.
-pub fn Member.repeat_day(edit self, now: Moment, today: Date, local: Zone) {
-  claim @person == old @person and @is_due_again(old self, now, today, local)
-
-  if now < moment_on(local, today, @person.hours.to) {
-    @next_day = min(@next_day, today.day_number())
-  }
-
-  @known_since = min(@known_since, now)
-}
-
-// Today is to have a case if the hours haven't ended, and no other day is added or skipped.
-pub spec fn Member.is_due_again(self, was: Member, now: Moment, today: Date, local: Zone) -> Bool {
-  if now < moment_on(local, today, was.person.hours.to) and was.next_day > today.day_number() {
-    @next_day == today.day_number()
-  } else {
-    @next_day == was.next_day
-  }
-}
-
-// After a clock that was far ahead has been corrected, nobody would be due until it caught up.
-pub fn Member.recover_from_wrong_clock(edit self, now: Moment, today: Date) {
-  // Nobody is left waiting beyond tomorrow, and no day is skipped.
-  claim @next_day <= today.day_number() + 1 and @next_day <= old @next_day
-
-  if @next_day > today.day_number() + 1 { @next_day = today.day_number() }
-  @known_since = min(@known_since, now)
-}

@@ -24,12 +24,3 @@ test "the days of an outage share a case, which begins on the first that wasn't 
   expect long.due_at(at("08:00", 9)) == [:missed(day(3), day(7)), :on(day(8))]
   expect short.due_at(at("09:00", 3)) == [:on(day(3))]
 }
-
-test "calls resume after a clock that was years ahead is corrected" {
-  var member = enrolled(ada(), at("08:00"))
-  expect member.due_at(at("09:00") + 24h * 30_000).size == 2
-  member.recover_from_wrong_clock(at("09:00"), march(1))
-  expect member.due_at(at("09:00")) == [:on(day(1))]
-  member.recover_from_wrong_clock(at("09:01"), march(1))
-  expect member.due_at(at("09:01")).is_empty()
-}

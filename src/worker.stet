@@ -7,7 +7,6 @@ import exec
 import file_watch { TreeWatch }
 import sockets { SignalQueue }
 import tasks
-import time { Date }
 import zone { Zone }
 import ./desk { Agency, Desk, Page, shared_reminder }
 import ./dialer { Listener }
@@ -15,7 +14,6 @@ import ./inbox { Inbox, Message }
 import ./logger { Logger }
 import ./order { Stamps }
 import ./pager { Attempts }
-import ./roster { date_at }
 import ./store { State, Store }
 import ./wording
 
@@ -191,11 +189,8 @@ fn Worker.catch_up(edit self) -> Moment {
   @check_log()
 
   now = Clock.now()
-  last_date = @state.desk.last_date
+  @state.desk.stamp_new_date(edit @state.stamps, now, @options.agency.local)
   @state.desk.review(now, @options.agency)
-
-  // Otherwise a message that was on its way at midnight would seem to turn the date back.
-  if @state.desk.last_date != last_date { @state.stamps.mark(now) }
   now
 }
 
@@ -250,7 +245,7 @@ fn Worker.wait(edit self, signals: SignalQueue, longest: Duration) -> Waking {
       () => wait_for_inbox(edit @watch),
       () => @log.wait_for_room(),
       () => clock.sleep_until(wake_at, clock_check_interval),
-      () => wait_for_earlier_date(@state.desk.last_date, @options.agency.local),
+      () => wait_for_earlier_date(@state.desk, @options.agency.local),
       () => signals.next(limit),
     ),
     (edit jobs) => jobs.wait(),
@@ -270,9 +265,9 @@ fn wait_for_inbox(edit watch: TreeWatch?) {
   }
 }
 
-fn wait_for_earlier_date(last_date: Date?, local: Zone) {
+fn wait_for_earlier_date(desk: Desk, local: Zone) {
   while tasks.sleep(clock_check_interval) is :woke {
-    if last_date is some(last) and date_at(Clock.now(), local) < last { return }
+    if desk.has_date_gone_back(Clock.now(), local) { return }
   }
 }
 
@@ -542,7 +537,7 @@ fn Worker.apply(edit self, message: Message, stamp: Moment) {
   }
 
   arrival = @state.stamps.place(stamp, message.at, Clock.now())
-  if arrival.order is :in_turn { @state.desk.note_date(message.at, @options.agency.local) }
+  @state.desk.note_message_date(arrival, @options.agency.local)
   match message.content {
     :requests(batch) => for id in @state.desk.take_requests(batch, arrival.at(), @options.agency) {
       @log.line("ignored a request, since {id} isn't enrolled")

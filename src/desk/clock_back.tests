@@ -9,6 +9,16 @@ test "a case that was opened by a wrong clock goes to staff when the clock is co
     == [:with_staff(:missed(through: march(19))), :with_staff(:clock_went_back), none]
 }
 
+test "calls resume after a clock that was years ahead is corrected, even if its date wasn't saved" {
+  var desk = desk_with([ada()], at("09:00") + 24h * 30_000)
+  expect desk.cases.size == 2
+  if each(false, true) { desk.last_date = none }
+  for now in [at("09:00"), at("09:01")] {
+    desk.review(now, utc())
+    expect desk.cases[2..] is [case] and case.schedule.day == march(1) and case.is_open()
+  }
+}
+
 type Jump = forward(Hour) | back(Hour)
 type Jumps = List<Jump> where it.size <= 6
 

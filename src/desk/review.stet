@@ -35,14 +35,13 @@ pub fn Desk.review(edit self, now: Moment, agency: Agency) {
 
   today = date_at(now, agency.local)
   @forget_old_cases(today)
-  @note_date(now, agency.local)
-  @recover_from_wrong_clock(now, today)
+  @follow_clock(now, agency.local)
   @open_due_cases(now, agency)
   @forget_old_help(today, agency.local)
 
-  // Recovering only moves a member who had no day due.
+  // Following the clock only moves a member who had no day due.
   prove has_due_cases(old @members, @cases, now, agency.local)
-  @review_cases(now, today, agency.policy)
+  @review_cases(now, agency.policy)
   @follow_ups.review(now, agency.timing)
   @follow_ups.forget_closed(today, agency.local)
   @follow_ups.open_cases(@cases)
@@ -74,7 +73,7 @@ spec fn is_true_of(case: Case, reason: Reason, now: Moment, agency: Agency) -> B
   }
 }
 
-fn Desk.review_cases(edit self, now: Moment, today: Date, policy: Policy) {
+fn Desk.review_cases(edit self, now: Moment, policy: Policy) {
   claim every case in @cases {
     if case.is_open() { now < case.schedule.deadline }
   }
@@ -85,10 +84,7 @@ fn Desk.review_cases(edit self, now: Moment, today: Date, policy: Policy) {
     }
   }
 
-  for edit case in @cases {
-    if case.schedule.day > today { case.hand_to_staff(:clock_went_back, now) }
-    case.review(now, policy)
-  }
+  for edit case in @cases { case.review(now, policy) }
 }
 
 fn Desk.open_due_cases(edit self, now: Moment, agency: Agency) {
