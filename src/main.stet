@@ -28,12 +28,12 @@ claim never uses Case.update_person except [Desk.update_cases]
 claim never uses Case.add_phone_owners except [Desk.apply_incoming]
 claim never uses Case.hold_back_news except [Desk.hear, Desk.apply_incoming]
 claim never uses Case.mark_paged except [Desk.mark_paged]
-claim never uses Desk.mark_paged except [worker.Worker.end_page]
+claim never uses Desk.mark_paged except [worker.Worker.end_pager]
 claim never uses Desk.hear except [worker.Worker.hear]
 claim never uses Desk.end_call except [worker.Worker.handle, worker.Worker.end_lost_calls]
 claim never uses Desk.take_incoming except [worker.Worker.apply]
 claim never uses Desk.take_action except [worker.Worker.apply]
-claim never uses Desk.mark_reminded except [worker.Worker.end_reminder]
+claim never uses Desk.mark_reminded except [worker.Worker.end_pager]
 
 // Places daily check-in calls to people who live alone.
 type Command =

@@ -3,13 +3,22 @@ import printf
 import zone { Zone }
 import ./calls { Call, Ending, IncomingCall }
 import ./cases { Case, Event, Outcome, Reason, Topic }
-import ./desk { Alert, Desk, Page }
+import ./desk { Alert, Desk, Listing, Page }
 import ./follow_ups { Deed, FollowUp, Standing }
+import ./pager { Dispatch }
 import ./requests { Enrollment }
 import ./roster { date_at }
 import ./schedule { add_days }
 
-// The first line can stand alone, as the subject of a message.
+// Returns what the pager is given. The first line can stand alone, as the subject of a message.
+pub fn dispatch_text(desk: Desk, dispatch: Dispatch, listing: Listing, local: Zone) -> Text {
+  match dispatch {
+    :page(page) => page_text(desk, page, local)
+    :reminder(:help(number)) => help_reminder_text(desk, number, local)
+    :reminder(:shared) => shared_reminder_text(desk, listing.numbers, local)
+  }
+}
+
 pub fn page_text(desk: Desk, page: Page, local: Zone) -> Text {
   if desk.alerts.first_where(alert => alert.number == page.number) is some(alert) {
     return "{headline(page.topic)}: {alert_text(desk, alert, local)}"

@@ -8,12 +8,12 @@ import file_watch { TreeWatch }
 import sockets { SignalQueue }
 import tasks
 import zone { Zone }
-import ./desk { Agency, Desk, Page, shared_reminder }
+import ./desk { Agency, Desk, Page }
 import ./dialer { Listener }
 import ./inbox { Inbox, Message }
 import ./logger { Logger }
 import ./order { Stamps }
-import ./pager { Attempts }
+import ./pager { Attempts, Dispatch, Kind }
 import ./store { State, Store }
 import ./wording
 
@@ -39,10 +39,7 @@ const pager_patience = 1m
 const poll_interval = 1s
 
 type Trouble = saving | listing | reading(name: Text) | logging
-type Job = call(line: Int) | page(Page) | reminder(Page)
-
-// The follow-ups in the shared reminder that's being sent, and those that it has good news of.
-data Listing { numbers: List<Int> = [], found_well: List<Int> = [] }
+type Job = call(line: Int) | pager(Dispatch)
 
 type Worker {
   options: Options,
@@ -54,9 +51,7 @@ type Worker {
   jobs: Children<Job>,
   last_progress: MonotonicTime,    // when a call last ended, or a page got through
   troubles: Set<Trouble> = Set(),  // those that staff have been told of, and that haven't ended
-  paging: Attempts = Attempts.new(),
-  reminding: Attempts = Attempts.for_reminders(),
-  listing: Listing = Listing {},
+  attempts: Attempts = Attempts.new(),
   listeners: Map<Int, Listener> = Map(),  // by line
   logged: Map<Int, Size> = Map(),         // how much of each case's history is in the log
 }
@@ -82,11 +77,11 @@ pub fn run(top: Path, box: Inbox, options: Options, signals: SignalQueue) -> Boo
     after Worker.wait(_, _, _) returned _ { Inbox.names called and Desk.review called }
   }
 
-  // Whatever it has learned, it runs the pagers before it waits again.
+  // Whatever it has learned, it sends the pages before it waits again.
   claim before Worker.wait(_, _, _) {
-    (after Desk.hear(_, _, _, _) returned _ { Worker.run_pagers called })
-      and (after Desk.take_incoming(call: _) returned _ { Worker.run_pagers called })
-      and (after Desk.review(_, _, _) returned _ { Worker.run_pagers called })
+    (after Desk.hear(_, _, _, _) returned _ { Worker.send_pages called })
+      and (after Desk.take_incoming(call: _) returned _ { Worker.send_pages called })
+      and (after Desk.review(_, _, _) returned _ { Worker.send_pages called })
   }
 
   saved = Store.new(top)
@@ -116,13 +111,13 @@ fn Worker.serve(edit self, signals: SignalQueue) {
       and after Desk.start_call(_, _, _) returned _ { Worker.run_dialers called }
   }
 
-  // It runs the reminders before each wait too, but only once it has run the other pagers.
+  // It sends the reminders before each wait too, but only once it has sent the pages.
   claim before Worker.wait(_, _, _) {
-    after Desk.review(_, _, _) returned _ { Worker.run_reminders called }
+    after Desk.review(_, _, _) returned _ { Worker.send_reminders called }
   }
 
-  claim before Worker.run_reminders(_) {
-    after Desk.review(_, _, _) returned _ { Worker.run_pagers called }
+  claim before Worker.send_reminders(_) {
+    after Desk.review(_, _, _) returned _ { Worker.send_pages called }
   }
 
   _attending = @inbox.attend()
@@ -133,7 +128,7 @@ fn Worker.serve(edit self, signals: SignalQueue) {
     now = @catch_up()
     while @state.desk.start_call(now, @options.agency) is not none {}
     @act()
-    @run_reminders()
+    @send_reminders()
     if @wait(signals, longest_wait) is :signaled { return }
   }
 }
@@ -142,7 +137,7 @@ fn Worker.drain(edit self, signals: SignalQueue) {
   // A drain never ends with a case still open.
   claim every case in @state.desk.cases { not case.is_open() }
   claim Desk.start_call never called
-  claim Worker.run_reminders never called
+  claim Worker.send_reminders never called
   claim Desk.announce_stop called
 
   @log.line("draining")
@@ -155,7 +150,7 @@ fn Worker.drain(edit self, signals: SignalQueue) {
     now = @catch_up()
     @state.desk.drain(now)
     @act()
-    @stop_other_reminders([])
+    @stop_other_pagers(:reminder, [])
 
     patience_left = @last_progress + pager_patience - Clock.monotonic()
     if @state.desk.calls().is_empty() and (@state.desk.pages().is_empty() or patience_left <= 0s) {
@@ -201,7 +196,7 @@ fn Worker.act(edit self) {
   claim before dialer.start(_, _, _, _) { Store.save_if_changed called }
 
   @save()
-  @run_pagers()
+  @send_pages()
   @run_dialers()
   @log_news()
 }
@@ -228,17 +223,13 @@ fn Worker.wait(edit self, signals: SignalQueue, longest: Duration) -> Waking {
   }
 
   claim before SignalQueue.next(_, limit) {
-    any Clock.monotonic returned now {
-      limit <= (old @paging).until_next_retry(now)
-        and limit <= (old @reminding).until_next_retry(now)
-    }
+    any Clock.monotonic returned now { limit <= (old @attempts).until_next_retry(now) }
   }
 
   now = Clock.now()
   wake_at = @state.desk.next_event(now, now + longest, @options.agency)
   until_event = max(min(wake_at - now, longest), 0s)
-  tick = Clock.monotonic()
-  limit = min(until_event, min(@paging.until_next_retry(tick), @reminding.until_next_retry(tick)))
+  limit = min(until_event, @attempts.until_next_retry(Clock.monotonic()))
   (_, _, _, _, signal) = tasks.cancel_when_with(
     edit @jobs,
     () => tasks.race(
@@ -300,9 +291,8 @@ fn Worker.handle(edit self, take event: children.Event<Job>) {
       @state.desk.end_call(line, ending, Clock.now(), @options.agency.policy.country_code)
       @last_progress = Clock.monotonic()
     }
-    :exited(:page(page), result) => @end_page(page, result.status)
-    :exited(:reminder(reminder), result) => @end_reminder(reminder, result.status)
-    :error(_, output) | :output(:page(_) | :reminder(_), output) => @log.add(output)
+    :exited(:pager(dispatch), result) => @end_pager(dispatch, result.status)
+    :error(_, output) | :output(:pager(_), output) => @log.add(output)
     :writable(_) => {}
   }
 }
@@ -372,108 +362,99 @@ fn Worker.hear(edit self, line: Int, take output: List<u8>, has_ended: Bool) {
 
 // ## Staff
 
-fn Worker.run_pagers(edit self) {
+fn Worker.send_pages(edit self) {
   // Staff never get good news of a case while they're still owed its alarm.
-  claim before pager.start(_, page) { not (old @state.desk).is_ahead_of_alarm(page) }
-
-  // Every other page that's owed is put forward, and the pager is run for each that has a place.
-  claim any Attempts.start_some(_, owed, _) returned _ { owed == (old @state.desk).pages_to_send() }
-  claim after Attempts.start_some(_, _, _) returned started {
-    every page in started { pager.start(page: page) called }
+  claim before pager.start(_, dispatch) {
+    dispatch is :page(page) and not (old @state.desk).is_ahead_of_alarm(page)
   }
 
-  pages = @state.desk.pages_to_send()
-  @stop_other_pagers(pages)
-  for page in @paging.start_some(pages, Clock.monotonic()) {
-    text = wording.page_text(@state.desk, page, @options.agency.local)
-    add_pager(edit @jobs, :page(page), pager.start(@options.pager, page), text)
+  // Every other page that's owed is put forward.
+  claim any Attempts.start_some(_, owed, _, _) returned _ {
+    owed == (old @state.desk).pages_to_send().map(page => Dispatch.page(page))
   }
+
+  @run_pagers(:page, as_dispatches(@state.desk.pages_to_send()))
 }
 
-fn add_pager(edit jobs: Children<Job>, job: Job, take started: exec.StartResult, text: Str) {
-  if not jobs.add(job, started, pager.time_limit) { panic("a page isn't sent twice at once") }
-
-  // If the pager doesn't take its input, that shows in how it ends.
-  _ = jobs.send(job, text)
-  jobs.close(job)
-}
-
-fn Worker.stop_other_pagers(edit self, owed: [Page]) {
-  for page in @paging.withdraw_others(owed) { @jobs.stop(:page(page)) }
-}
-
-fn Worker.end_page(edit self, page: Page, status: exec.ExitStatus) {
-  // A page is only marked as sent if its own pager said so.
-  claim before Desk.mark_paged(_, marked, _) { marked == page and status is :exited(0) }
-
-  was_sent = status is :exited(0)
-
-  // A page that was withdrawn leaves no retry for later good news to wait out.
-  @paging.finish(page, was_sent or status is :canceled, Clock.monotonic())
-  if was_sent {
-    @log_sent_alert(page)
-    @state.desk.mark_paged(page, Clock.now())
-    @last_progress = Clock.monotonic()
-  } else if status is not :canceled {
-    @log.line("the pager failed, and will be run again: {status}")
-  }
-}
+fn as_dispatches(pages: [Page]) -> List<Dispatch> { pages.map(page => Dispatch.page(page)) }
 
 // It's the last thing in a turn, so that no page or call waits for it.
-fn Worker.run_reminders(edit self) {
-  // Each that's due is put forward, and the pager is run for each that has a place.
-  claim any Attempts.start_some(_, owed, _) returned _ { owed == (old @state.desk).reminders() }
-  claim after Attempts.start_some(_, _, _) returned started {
-    every reminder in started { pager.start(page: reminder) called }
+fn Worker.send_reminders(edit self) {
+  // Each that's due is put forward.
+  claim any Attempts.start_some(_, owed, _, _) returned _ {
+    owed == (old @state.desk).reminders().map(reminder => Dispatch.reminder(reminder))
   }
 
-  // It takes no other page's place, and stops no other page.
-  claim identical(@paging, old @paging)
-  claim before Children<Job>.stop(_, job) { job is :reminder(_) }
+  // It takes no page's place, and stops no page.
+  claim @attempts.has_same_pages(old @attempts)
+  claim before Children<Job>.stop(_, job) { job is :pager(:reminder(_)) }
 
-  due = @state.desk.reminders()
-  @stop_other_reminders(due)
-
-  // Like a page, it mustn't bring good news that a request for help has overtaken.
-  if not @listing.found_well.all(number => @state.desk.follow_ups.has_good_news(number)) {
-    @jobs.stop(:reminder(shared_reminder))
+  // Like a page, a reminder mustn't bring good news that a request for help has overtaken.
+  for dispatch, listing in @attempts.running {
+    if dispatch is :reminder(_) and @state.desk.has_overtaken(listing) {
+      @jobs.stop(:pager(dispatch))
+    }
   }
 
-  for reminder in @reminding.start_some(due, Clock.monotonic()) {
-    text = if reminder == shared_reminder {
-      numbers = @state.desk.follow_ups.overdue_others()
-      found_well = numbers.filter(number => @state.desk.follow_ups.has_good_news(number))
-      @listing = Listing { numbers, found_well }
-      wording.shared_reminder_text(@state.desk, @listing.numbers, @options.agency.local)
-    } else {
-      wording.help_reminder_text(@state.desk, reminder.number, @options.agency.local)
+  @run_pagers(:reminder, @state.desk.reminders().map(reminder => Dispatch.reminder(reminder)))
+}
+
+// `owed` has all of this kind that should go now.
+fn Worker.run_pagers(edit self, kind: Kind, owed: [Dispatch]) {
+  // The pager is run for each that has a place.
+  claim after Attempts.start_some(_, _, _, _) returned started {
+    every dispatch in started { pager.start(dispatch: dispatch) called }
+  }
+
+  @stop_other_pagers(kind, owed)
+  for dispatch in @attempts.start_some(owed, @state.desk, Clock.monotonic()) {
+    listing = @attempts.running[dispatch]
+    text = wording.dispatch_text(@state.desk, dispatch, listing, @options.agency.local)
+    job = Job.pager(dispatch)
+    if not @jobs.add(job, pager.start(@options.pager, dispatch), pager.time_limit) {
+      panic("nothing is sent twice at once")
     }
 
-    add_pager(edit @jobs, :reminder(reminder), pager.start(@options.pager, reminder), text)
+    // If the pager doesn't take its input, that shows in how it ends.
+    _ = @jobs.send(job, text)
+    @jobs.close(job)
   }
 }
 
-fn Worker.stop_other_reminders(edit self, due: [Page]) {
-  for reminder in @reminding.withdraw_others(due) { @jobs.stop(:reminder(reminder)) }
+fn Worker.stop_other_pagers(edit self, kind: Kind, owed: [Dispatch]) {
+  for dispatch in @attempts.withdraw_others(kind, owed) { @jobs.stop(:pager(dispatch)) }
 }
 
-fn Worker.end_reminder(edit self, reminder: Page, status: exec.ExitStatus) {
-  claim before Desk.mark_reminded(_, marked, _, _) { marked == reminder and status is :exited(0) }
-  claim identical(@paging, old @paging) and @last_progress == old @last_progress
-
-  was_sent = status is :exited(0)
-  @reminding.finish(reminder, was_sent, Clock.monotonic())
-  listed: List<Int> = if reminder == shared_reminder {
-    replace(edit @listing, Listing {}).numbers
-  } else {
-    [reminder.number]
+fn Worker.end_pager(edit self, dispatch: Dispatch, status: exec.ExitStatus) {
+  // A page or a reminder is only marked as sent if its own pager said so.
+  claim before Desk.mark_paged(_, page, _) { dispatch == :page(page) and status is :exited(0) }
+  claim before Desk.mark_reminded(_, reminder, _, _) {
+    dispatch == :reminder(reminder) and status is :exited(0)
   }
 
-  if was_sent {
-    @log.line(wording.reminded_text(listed))
-    @state.desk.mark_reminded(reminder, listed, Clock.now())
-  } else if status is not :canceled {
-    @log.line("the pager failed on a reminder, and will be run again: {status}")
+  // A reminder's end does nothing to a page, and doesn't prolong a drain.
+  claim if dispatch is :reminder(_) {
+    @attempts.has_same_pages(old @attempts) and @last_progress == old @last_progress
+  }
+
+  // A page that was withdrawn leaves no retry for later good news to wait out.
+  is_done = status is :exited(0) or (status is :canceled and dispatch is :page(_))
+  listing = @attempts.finish(dispatch, is_done, Clock.monotonic())
+  match (status, dispatch) {
+    (:exited(0), :page(page)) => {
+      @log_sent_alert(page)
+      @state.desk.mark_paged(page, Clock.now())
+      @last_progress = Clock.monotonic()
+    }
+    (:exited(0), :reminder(reminder)) => {
+      @log.line(wording.reminded_text(listing.numbers))
+      @state.desk.mark_reminded(reminder, listing, Clock.now())
+    }
+    (:canceled, _) => {}
+    else => {
+      what = if dispatch is :reminder(_) { " on a reminder" } else { "" }
+      @log.line("the pager failed{what}, and will be run again: {status}")
+    }
   }
 }
 
@@ -544,7 +525,10 @@ fn Worker.apply(edit self, message: Message, stamp: Moment) {
     }
     :incoming(call) => {
       // A page that has just been withdrawn mustn't pass for the one that this call brings.
-      if call.key is :well { @stop_other_pagers(@state.desk.pages()) }
+      if call.key is :well {
+        @stop_other_pagers(:page, as_dispatches(@state.desk.pages()))
+      }
+
       if not @state.desk.take_incoming(call, arrival, @options.agency) {
         @log.line("{wording.incoming_text(call)}, which fits no case")
       }

@@ -17,38 +17,54 @@ pub fn Desk.take_action(edit self, action: Action, arrival: Arrival) -> Bool {
   @follow_ups.record(action, arrival)
 }
 
-// The reminder of all that are overdue, apart from requests for help. No follow-up has its number.
-pub const shared_reminder = Page { number: 0, topic: :unresolved }
+// Each request for help has a reminder of its own, and all other follow-ups share one.
+pub type Reminder = help(number: Int) | shared
 
 // Returns the reminders that are due. Unlike pages they aren't queued, so they can't pile up.
-pub fn Desk.reminders(self) -> List<Page> {
+pub fn Desk.reminders(self) -> List<Reminder> {
   claim every number, follow_up in @follow_ups.all {
     if follow_up.is_overdue() {
       if follow_up.is_help {
-        result.has(Page { number, topic: :help })
+        result.has(:help(number))
       } else {
-        result.has(shared_reminder) == (@follow_ups.last_shared is none)
+        result.has(:shared) == (@follow_ups.last_shared is none)
       }
     }
   }
 
   claim every reminder in result {
-    reminder == shared_reminder
-      or (@follow_ups.all.get(reminder.number) is some(follow_up) and follow_up.is_overdue())
+    if reminder is :help(number) {
+      @follow_ups.all.get(number) is some(follow_up) and follow_up.is_overdue()
+    }
   }
 
-  var due = @follow_ups.overdue_help().map(number => Page { number, topic: :help })
+  var due = @follow_ups.overdue_help().map(number => Reminder.help(number))
   if @follow_ups.last_shared is none and not @follow_ups.overdue_others().is_empty() {
-    due.push(shared_reminder)
+    due.push(:shared)
   }
 
   due
 }
 
-// `listed` has the follow-ups that were in it when it was started.
-pub fn Desk.mark_reminded(edit self, reminder: Page, listed: [Int], now: Moment) {
+// The follow-ups that are in a reminder, and those of them that it says were found well.
+pub data Listing { numbers: List<Int> = [], found_well: List<Int> = [] }
+
+pub fn Desk.listing(self, reminder: Reminder) -> Listing {
+  if reminder is :help(number) { return Listing { numbers: [number] } }
+  numbers = @follow_ups.overdue_others()
+  found_well = numbers.filter(number => @follow_ups.has_good_news(number))
+  Listing { numbers, found_well }
+}
+
+// True if it has good news that a request for help has since overtaken.
+pub fn Desk.has_overtaken(self, listing: Listing) -> Bool {
+  not listing.found_well.all(number => @follow_ups.has_good_news(number))
+}
+
+// `listing` is what it had when it was started.
+pub fn Desk.mark_reminded(edit self, reminder: Reminder, listing: Listing, now: Moment) {
   // It goes in no history, and holds back no good news.
   claim identical(self, Desk { ..old self, follow_ups: @follow_ups })
 
-  @follow_ups.mark_reminded(listed, reminder.topic is :help, now)
+  @follow_ups.mark_reminded(listing.numbers, reminder is :help(_), now)
 }

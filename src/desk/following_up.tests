@@ -116,15 +116,10 @@ test "whatever order messages are read in, a follow-up stays and is reminded unt
       }
       :pager_works => {
         for reminder in desk.reminders() {
-          listed: List<Int> = if reminder == shared_reminder {
-            desk.follow_ups.overdue_others()
-          } else {
-            [reminder.number]
-          }
-
-          if reminder == shared_reminder { last_shared = now }
-          for number in listed { model[number].told = now }
-          desk.mark_reminded(reminder, listed, now)
+          listing = desk.listing(reminder)
+          if reminder is :shared { last_shared = now }
+          for number in listing.numbers { model[number].told = now }
+          desk.mark_reminded(reminder, listing, now)
         }
 
         for page in desk.pages() {
@@ -160,9 +155,9 @@ fn Desk.check_follow_ups(self, model: Map<Int, Times>, last_shared: Moment, now:
     }
 
     is_reminded = if times.is_help {
-      @reminders().has(Page { number, topic: :help })
+      @reminders().has(:help(number))
     } else {
-      @reminders().has(shared_reminder) and @follow_ups.overdue_others().has(number)
+      @reminders().has(:shared) and @listing(:shared).numbers.has(number)
     }
 
     // Staff are owed either the page or a reminder, or have heard of it within five minutes.
