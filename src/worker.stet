@@ -407,7 +407,10 @@ fn Worker.run_pagers(edit self, kind: Kind, owed: [Dispatch]) {
   }
 
   @stop_other_pagers(kind, owed)
-  for dispatch in @attempts.start_some(owed, @state.desk, Clock.monotonic()) {
+  starting = @attempts.start_some(owed, @state.desk, Clock.monotonic())
+  for count, dispatch in starting {
+    invariant every done in starting[..count] { pager.start(dispatch: done) called }
+
     listing = @attempts.running[dispatch]
     text = wording.dispatch_text(@state.desk, dispatch, listing, @options.agency.local)
     job = Job.pager(dispatch)

@@ -32,6 +32,13 @@ fn Desk.follow_clock(edit self, now: Moment, local: Zone) {
   spec date = local.to_local(now).date
   claim every _, member in @members { member.next_day <= date.day_number() + 1 }
 
+  // No day that had come due is lost.
+  claim every id, was in old @members {
+    @members.get(id) is some(member) and every day: DayNumber {
+      if was.has_come_due(day, now, local) { member.has_come_due(day, now, local) }
+    }
+  }
+
   @note_date(now, local)
   today = date_at(now, local)
   @bring_back_far_days(now, today)
