@@ -1,8 +1,7 @@
 // What the tests of the desk's parts share, and one test of them all together.
 import bytes
 import ./cases { Outcome }
-import ./requests { Absence, Away }
-import ./samples { ada, at, march, neighbor, read_late }
+import ./samples { ada, at, away, neighbor, read_late }
 
 fn utc(lines: Lines = 2) -> Agency { Agency { local: Zone.new_utc(), lines } }
 
@@ -18,10 +17,6 @@ fn Desk.outcomes(self) -> List<Outcome?> { @cases.map(case => case.outcome) }
 fn Desk.ask(edit self, request: Request, now: Moment) {
   expect @take_requests([request], now, utc()).is_empty()
   @review(now, utc())
-}
-
-fn away(from: Int, to: Int) -> Request {
-  :away(Away { id: "ada", dates: Absence { from: march(from), to: march(to) } })
 }
 
 fn Desk.fill_lines(edit self, now: Moment, lines: Lines = 2) -> Text {
@@ -135,7 +130,7 @@ test "however a day goes, everyone ends it confirmed, excused or with staff" (st
         if key is :well { seen.said_well.add(who.name) } else { seen.asked_for_help.add(who.name) }
       }
       :goes_away(who) => {
-        desk.ask(:away(Away { id: who.name, dates: Absence { from: march(1), to: march(1) } }), now)
+        desk.ask(away(who.name, 1, 1), now)
         seen.away.add(who.name)
       }
       :crash => {

@@ -6,30 +6,31 @@ import exec { Script, ScriptStep }
 import json
 import sim
 import tasks
+import time
 import server/scenarios {
   CommandResult, HostProcess, move_clock, start_command, wait, power_loss, read_file, write_file,
   count_files_containing, read_file_bytes, run_command, set_disk_fault,
 }
 import ./cases { Case }
-import ./samples
+import ./requests { Contact, Enrollment, Hours, Request, Routine }
+import ./samples { ada, all_day, always_away, away, crowd, neighbor, person, withdraw }
 import ./schedule { Span }
 
 with scenarios
 
 fn with_machine(scene: fn()) { scenarios.run(main, autostart: false, scene) }
 
-const ada = `{"type":"enroll","id":"ada","name":"Ada","phone":"100",`
-  + `"hours":{"from":"09:00","to":"10:00"},`
-  + `"contacts":[{"name":"Cy","phone":"101"},{"name":"Di","phone":"102"}]}`
-
 // ## Sending
 
 test "a file of requests is saved whole, or refused whole" {
+  line = `{"type":"enroll","id":"ada","name":"Ada","phone":"100",`
+    + `"hours":{"from":"09:00","to":"10:00"},`
+    + `"contacts":[{"name":"Cy","phone":"101"},{"name":"Di","phone":"102"}]}`
   with_machine(() => {
-    expect run_command("send desk", input: ada + "\n" + `{"type":"withdraw"}`)
+    expect run_command("send desk", input: line + "\n" + `{"type":"withdraw"}`)
       == CommandResult { exit_code: 2, stderr: "reassure: line 2: id: is needed\n" }
     expect count_files_containing("Ada") == 0
-    expect run_command("send desk", input: ada)
+    expect run_command("send desk", input: line)
       == CommandResult { stderr: "reassure: {no_worker}\n" }
     expect count_files_containing("Ada") == 1
   })
@@ -87,7 +88,12 @@ fn start_worker(options: Str = "") -> HostProcess {
   process
 }
 
-fn post(lines: Str) { expect run_command("send desk", input: lines).exit_code == 0 }
+fn send_requests(batch: [Request]) -> CommandResult {
+  run_command("send desk", input: batch.map(request => json.encode(request)).join("\n"))
+}
+
+fn post(batch: [Request]) { expect send_requests(batch).exit_code == 0 }
+fn enroll(people: [Enrollment]) { post(people.map(who => Request.enroll(who))) }
 
 fn numbers_rung() -> Text {
   Exec.calls
@@ -101,7 +107,7 @@ test "the worker tries the person, and then their contacts until one confirms" {
     when_rung("100", [:sleep(9s), :stdout("human\nkey 1\n"), :sleep(2s), :stdout("machine\n")])
     when_rung("101", [:sleep(9s), :stdout("human\nkey 1")])
     process = start_worker("--tries 2 --retry-after 5m")
-    post(ada)
+    enroll([ada()])
     wait(5m)
     expect numbers_rung() == "100"
     wait(5m)
@@ -114,9 +120,9 @@ test "the worker tries the person, and then their contacts until one confirms" {
 test "the worker calls each day when the hours begin on the agency's clock, except in an absence" {
   scenarios.run(main, autostart: false, settings: ["TZ=EST5"], () => {
     when_rung("100", [:sleep(5s), :stdout("human\nkey 1\n")])
-    post(ada)
+    enroll([ada()])
     process = start_worker()
-    post(`{"type":"away","id":"ada","dates":{"from":"2027-03-02","to":"2027-03-02"}}`)
+    post([away("ada", 2, 2)])
     for _ in 0..3 {
       move_clock(5h - 2m)
       wait(4m)
@@ -135,7 +141,7 @@ test "the worker calls each day when the hours begin on the agency's clock, exce
 
 test "calling in hangs up a call that's ringing, and ends the search" {
   with_machine(() => {
-    post(ada)
+    enroll([ada()])
     process = start_worker()
     expect run_command("incoming desk --key well --from 100") == CommandResult {}
     wait(1s)
@@ -149,7 +155,7 @@ test "a dialer that hangs or fails doesn't hold its line" {
   with_machine(() => {
     Exec.register("dial", Script { steps: [:sleep(24h)], ignores_signals: true }, ["--number=100"])
     Exec.register("dial", Script { code: 1 }, ["--number=101"])
-    post(ada)
+    enroll([ada()])
     process = start_worker("--tries 1 --lines 1")
     wait(3m)
     expect numbers_rung() == "100 101 102"
@@ -159,7 +165,7 @@ test "a dialer that hangs or fails doesn't hold its line" {
 
 test "after a crash, the search goes on from where it was" {
   with_machine(() => {
-    post(ada)
+    enroll([ada()])
     first = start_worker("--tries 1")
     wait(40s)
     first.signal(:kill)
@@ -196,14 +202,10 @@ fn pages() -> List<Text> {
 
 fn headlines() -> List<Text> { pages().map(text => copy text.cut(',').0) }
 
-fn neighbor(name: Str, phone: Str) -> Text {
-  ada.replace("ada", name).replace("Ada", name).replace("100", phone)
-}
-
 test "a case that nobody confirms goes to staff with its history" {
   with_machine(() => {
     when_rung("101", [:sleep(30s), :stdout("machine\nkey 1\n")])
-    post(ada)
+    enroll([ada()])
     _ = start_worker("--tries 1")
     wait(5m)
     expect pages() is [text] and text == """
@@ -221,7 +223,7 @@ test "a case that nobody confirms goes to staff with its history" {
 test "help reaches staff while the only line is busy" {
   with_machine(() => {
     when_rung("100", [:sleep(10s), :stdout("human\nkey 9\n"), :sleep(90s)])
-    post("{ada}\n{neighbor("Bo", "200")}")
+    enroll([ada(), neighbor("Bo", "200")])
     _ = start_worker("--lines 1")
     _ = run_command("incoming desk --key help --from 200")
     wait(1s)
@@ -237,7 +239,7 @@ test "help reaches staff while the only line is busy" {
 test "help reaches staff at once while other pages hang, and more of them wait" {
   with_machine(() => {
     Exec.register("page", Script { steps: [:read_to_end, :sleep(24h)] }, ["--topic=unresolved"])
-    post(List.filled_by(30, number => enrollment(number, "09:00", "10:00")).join("\n"))
+    enroll(crowd(30))
     process = start_worker("--lines 30 --tries 1")
     wait(35s)
     if each(false, true) { process.signal(:term) }
@@ -285,7 +287,7 @@ test "an idle worker wakes for a failed page's retry on time, even if the clock 
 test "a 1 on a call that began before a request for help doesn't tell staff that all is well" {
   with_machine(() => {
     when_rung("101", [:sleep(each(1s, 15s)), :stdout("human\nkey 1\n"), :sleep(20s)])
-    post(ada)
+    enroll([ada()])
     _ = start_worker("--tries 1")
     wait(40s)
     _ = run_command("incoming desk --key help --from 100")
@@ -299,7 +301,7 @@ test "good news that hasn't got through to staff doesn't follow a request for he
     each(Script { steps: [:read_to_end], code: 1 }, Script { steps: [:read_to_end, :sleep(20s)] })
   with_machine(() => {
     Exec.register_once("page", first_try, ["--topic=found_well"])
-    post(ada)
+    enroll([ada()])
     process = start_worker("--tries 1")
     wait(2m)
     _ = run_command("incoming desk --key well --from 101")
@@ -313,7 +315,7 @@ test "good news that hasn't got through to staff doesn't follow a request for he
 
 test "a request for help that fits no case is in the log, and so is its page" {
   with_machine(() => {
-    post(enrollment(1, "12:00", "13:00"))
+    enroll([person("1", "1", from: "12:00", to: "13:00")])
     process = start_worker()
     _ = run_command("incoming desk --key help --from 1")
     wait(5s)
@@ -345,7 +347,7 @@ fn call_in_well_during_alarm(topic: Str) -> HostProcess {
   first_try = each(Script { code: 1 }, Script { steps: [:read_to_end, :sleep(10s)] })
   Exec.register_once("page", first_try, ["--topic={topic}"])
   if topic == "help" { Exec.register_once("dial", answer_after(0s, 9)) }
-  post(a_with("1", "8"))
+  enroll([person("a", "1", ["8"])])
   process = start_brisk_worker()
   wait(1.5s)
   _ = run_command(well_from_a)
@@ -382,14 +384,14 @@ test "help doesn't wait for good news that's waiting, which then never goes" {
 test "good news waits for no reminder or other case's page, and no other page waits for it" {
   (hanging, other) = each(("found_well", "UNRESOLVED"), ("unresolved", "FOUND WELL"))
   with_machine(() => {
-    post(List.filled_by(5, number => enrollment(number, "09:00", "10:00")).join("\n"))
+    enroll(crowd(5))
     process = start_brisk_worker()
     Exec.register("page", Script { steps: [:read_to_end, :sleep(24h)] }, ["--topic={hanging}"])
     wait(2s)
-    post(List.filled_by(5, number => enrollment(number + 10, "09:00", "10:00")).join("\n"))
+    enroll(crowd(5, first: 10))
     for number in 0..5 { _ = run_command("incoming desk --key well --from {number}") }
     wait(100ms)
-    post(enrollment(20, "09:00", "10:00"))
+    enroll([person("20", "20")])
     wait(100ms)
     sent = topics_sent(process)[5..]
     expect sent == List.filled(if hanging == "found_well" { 6 } else { 5 }, copy other)
@@ -413,16 +415,9 @@ test "good news that was stopped by a request for help doesn't put off the next"
 
 // ## Three neighbors
 
-// Their hours last all day.
-fn all_day(id: Str, phone: Str, contact: Str? = none) -> Text {
-  contacts = contact.map(number => `{"name":"cN","phone":"N"}`.replace("N", number)) else ""
-  `{"type":"enroll","id":"ID","name":"ID","phone":"OWN",`.replace("ID", id).replace("OWN", phone)
-    + `"hours":{"from":"00:00","to":"23:59"},"contacts":[ALL]}`.replace("ALL", contacts)
-}
-
 // b and c share a phone.
 fn enroll_neighbors() {
-  post([all_day("a", "1", "8"), all_day("b", "2", "9"), all_day("c", "2")].join("\n"))
+  enroll([all_day("a", "1", ["8"]), all_day("b", "2", ["9"]), all_day("c", "2")])
 }
 
 fn outcomes() -> List<cases.Outcome?> { saved_cases().map(case => case.outcome) }
@@ -517,7 +512,7 @@ test "that page names whose phone it was even after a crash and a withdrawal, an
     _ = run_command("incoming desk --key help --from 1 --person b")
     wait(1s)
     first.signal(:kill)
-    post(`{"type":"withdraw","id":"a"}`)
+    post([withdraw("a")])
     _ = start_worker()
     for key in ["well", "help"] {
       wait(2s)
@@ -614,20 +609,16 @@ test "a clock that's set back doesn't make older good news pass for later news" 
   })
 }
 
-fn with_absence(request: Str) -> Text {
-  request.replace(`"hours"`, `"absences":[{"from":"2027-01-01","to":"2099-12-31"}],"hours"`)
-}
-
 test "someone whose absence is taken back is called once, unless their hours have ended" {
   is_in_hours = each(true, false)
   with_machine(() => {
-    home = enrollment(1, "09:00", "10:00")
+    home = person("1", "1")
     when_rung("1", [:sleep(5s), :stdout("human\nkey 1\n")])
-    post(with_absence(home))
+    enroll([always_away(home)])
     _ = start_worker()
     move_clock(if is_in_hours { 55m } else { 1h })
     for _ in 0..3 {
-      post(home)
+      enroll([copy home])
       wait(1s)
       expect numbers_rung() == if is_in_hours { "1" } else { "" }
       wait(3s)
@@ -641,9 +632,9 @@ test "someone whose absence is taken back is called once, unless their hours hav
 
 test "an absence that's taken back, and mistyped ids, count the same if no worker was running" {
   with_machine(() => {
-    a = all_day("a", "1", "8")
-    for lines in [[with_absence(a), all_day("b", "2", "9"), all_day("c", "2")].join("\n"), a] {
-      expect run_command("send desk", input: lines)
+    a = all_day("a", "1", ["8"])
+    for people in [[always_away(a), all_day("b", "2", ["9"]), all_day("c", "2")][..], [copy a]] {
+      expect send_requests(people.map(who => Request.enroll(who)))
         == CommandResult { stderr: "reassure: {no_worker}\n" }
       wait(1s)
     }
@@ -666,7 +657,7 @@ test "an absence that's taken back, and mistyped ids, count the same if no worke
 test "a country code is one to three digits, and doesn't begin with 0" {
   code = each("+1", "044", "1234", "uk", "0", "-1", "''", "' 1'", "٤")
   with_machine(() => {
-    expect run_command("send desk", input: all_day("a", "5550151", "+442079460000"))
+    expect send_requests([:enroll(all_day("a", "5550151", ["+442079460000"]))])
       == CommandResult { stderr: "reassure: {no_worker}\n" }
     result = run_command("run desk --dialer true --pager true --country-code {code}")
     expect result.exit_code == 2 and result.stdout == "" and result.stderr.contains("country-code")
@@ -678,14 +669,9 @@ test "a country code is one to three digits, and doesn't begin with 0" {
   })
 }
 
-fn with_contacts(id: Str, phone: Str, numbers: [Str]) -> Text {
-  contacts = numbers.map(number => `{"name":"c","phone":"N"}`.replace("N", number))
-  all_day(id, phone).replace("[]", "[{contacts.join(",")}]")
-}
-
 test "the dialer gets full forms, and staff see numbers as they were enrolled" {
   with_machine(() => {
-    post(with_contacts("a", "5550151", ["5550161", "+442079460000"]))
+    enroll([all_day("a", "5550151", ["5550161", "+442079460000"])])
     process = start_worker("--country-code 1 --tries 1")
     wait(2m)
     expect numbers_rung() == "+15550151 +15550161 +442079460000"
@@ -702,7 +688,7 @@ test "a number that's spelled two ways is rung on one line at a time, unless the
     ("", "5550151 +15550151", "5550151 +15550151"),
   )
   with_machine(() => {
-    post("{all_day("a", "5550151")}\n{all_day("b", "+15550151")}")
+    enroll([all_day("a", "5550151"), all_day("b", "+15550151")])
     _ = start_worker(option)
     wait(28s)
     expect numbers_rung() == at_first
@@ -718,7 +704,7 @@ fn call_in(options: Str) {
 
 test "a caller is matched whichever side has the country code, and is shown as they came in" {
   with_machine(() => {
-    post("{all_day("a", "5550151")}\n{all_day("b", "+15550152")}")
+    enroll([all_day("a", "5550151"), all_day("b", "+15550152")])
     _ = start_worker("--country-code 1")
     wait(1m)
     call_in("--key well --from +15550151")
@@ -733,7 +719,7 @@ test "a caller is matched whichever side has the country code, and is shown as t
 
 test "an id only confirms from a number with the full form of their own or a contact's" {
   with_machine(() => {
-    post(all_day("a", "5550151", "5550161"))
+    enroll([all_day("a", "5550151", ["5550161"])])
     _ = start_worker("--country-code 1")
     for from in ["+445550151", "15550151", "anonymous"] {
       call_in("--key well --person a --from {from}")
@@ -750,7 +736,7 @@ const from_phone_of_a = "may concern a (a), 5550151: the call came from their ph
 test "help from a number with the country code names the owner of the phone" {
   gives_id = each(false, true)
   with_machine(() => {
-    post("{all_day("a", "5550151")}\n{all_day("b", "5550152")}")
+    enroll([all_day("a", "5550151"), all_day("b", "5550152")])
     _ = start_worker("--country-code 1")
     call_in("--key help --from +15550151 {if gives_id { "--person b" } else { "" }}")
     if gives_id {
@@ -764,7 +750,7 @@ test "help from a number with the country code names the owner of the phone" {
 
 test "help that fits no case says whose phone it was, in status too, and after the code is dropped" {
   with_machine(() => {
-    post("{all_day("a", "5550151")}\n{all_day("b", "5550152", "+15550151")}")
+    enroll([all_day("a", "5550151"), all_day("b", "5550152", ["+15550151"])])
     first = start_worker("--country-code 1")
     call_in("--key help --from +15550151 --person nobody")
     first.signal(:kill)
@@ -779,7 +765,7 @@ test "help that fits no case says whose phone it was, in status too, and after t
 
 test "a leading 0 gives way to the country code" {
   with_machine(() => {
-    post(all_day("a", "02079460001"))
+    enroll([all_day("a", "02079460001")])
     _ = start_worker("--country-code 44")
     call_in("--key well --from +442079460001")
     expect numbers_rung() == "+442079460001" and outcomes() == [:confirmed]
@@ -788,7 +774,7 @@ test "a leading 0 gives way to the country code" {
 
 test "a new country code applies to an open case, and to a call that came while no worker ran" {
   with_machine(() => {
-    post(all_day("a", "5550151"))
+    enroll([all_day("a", "5550151")])
     first = start_worker()
     wait(1m)
     call_in("--key well --from +15550151")
@@ -804,7 +790,7 @@ test "a new country code applies to an open case, and to a call that came while 
 test "an open case is dialed and matched by the running worker's code, if it's changed or dropped" {
   (option, number) = each(("--country-code 44", "+445550151"), ("", "5550151"))
   with_machine(() => {
-    post(all_day("a", "5550151"))
+    enroll([all_day("a", "5550151")])
     start_worker("--country-code 1").signal(:kill)
     _ = start_worker("--retry-after 1ms {option}")
     call_in("--key well --from +15550151")
@@ -817,7 +803,7 @@ test "an open case is dialed and matched by the running worker's code, if it's c
 test "a contact who's listed both ways is called once, unless there's no code" {
   (option, rung) = each(("--country-code 1", "+15 +16 +17"), ("", "5 6 +16 7"))
   with_machine(() => {
-    post(with_contacts("a", "5", ["6", "+16", "7"]))
+    enroll([all_day("a", "5", ["6", "+16", "7"])])
     _ = start_worker("--tries 1 {option}")
     wait(3m)
     expect numbers_rung() == rung and headlines() == ["UNRESOLVED: a (a)"]
@@ -827,7 +813,7 @@ test "a contact who's listed both ways is called once, unless there's no code" {
 test "a contact can call back with the country code, even if they were rung before it was added" {
   is_restarted = each(false, true)
   with_machine(() => {
-    post(with_contacts("a", "5", ["6", "7"]))
+    enroll([all_day("a", "5", ["6", "7"])])
     first = start_worker("--tries 1 {if is_restarted { "" } else { "--country-code 1" }}")
     wait(40s)
     if is_restarted {
@@ -843,11 +829,6 @@ test "a contact can call back with the country code, even if they were rung befo
 
 // ## Numbers that change during a call
 
-// Enrolls a, whose hours are from 09:00 to 10:00.
-fn a_with(phone: Str, contact: Str) -> Text {
-  all_day("a", phone, contact).replace("00:00", "09:00").replace("23:59", "10:00")
-}
-
 fn answer_after(time: Duration, key: Int) -> Script {
   Script { steps: [:sleep(time), :stdout("human\nkey {key}\n")] }
 }
@@ -856,10 +837,10 @@ test "a 1 from a contact who was removed during the call confirms nobody, but a 
   key = each(1, 9)
   with_machine(() => {
     Exec.register("dial", answer_after(10s, key), ["--number=8"])
-    post(a_with("1", "8"))
+    enroll([person("a", "1", ["8"])])
     _ = start_worker("--tries 1")
     wait(35s)
-    post(a_with("1", "9"))
+    enroll([person("a", "1", ["9"])])
     wait(1m)
     if key == 1 {
       expect numbers_rung() == "1 8 9" and headlines() == ["UNRESOLVED: a (a)"]
@@ -877,10 +858,10 @@ test "a 1 at a number that has been corrected is only a try, even if both are no
   is_paused = each(false, true)
   with_machine(() => {
     Exec.register("dial", answer_after(10s, 1), ["--number=1"])
-    post(a_with("1", "8"))
+    enroll([person("a", "1", ["8"])])
     process = start_worker("--tries 2 --retry-after 1s")
     if is_paused { process.signal(:stop) }
-    post(a_with("2", "8"))
+    enroll([person("a", "2", ["8"])])
     wait(15s)
     if is_paused { process.signal(:cont) }
     wait(5s)
@@ -893,9 +874,9 @@ test "a 1 at a number that has been corrected is only a try, even if both are no
 test "a 1 still counts if the number was only spelled another way during the call" {
   with_machine(() => {
     Exec.register("dial", answer_after(10s, 1), ["--number=+15550151"])
-    post(a_with("5550151", "8"))
+    enroll([person("a", "5550151", ["8"])])
     _ = start_worker("--tries 1 --country-code 1")
-    post(a_with("+15550151", "8"))
+    enroll([person("a", "+15550151", ["8"])])
     wait(15s)
     expect outcomes() == [:confirmed]
   })
@@ -904,11 +885,11 @@ test "a 1 still counts if the number was only spelled another way during the cal
 test "a 1 from a removed number isn't paged as good news of a case that staff have" {
   with_machine(() => {
     Exec.register("dial", answer_after(10s, 1), ["--number=1"])
-    post(a_with("1", "8"))
+    enroll([person("a", "1", ["8"])])
     move_clock(59m + 56s)
     _ = start_worker("--search-time 1s")
     wait(5s)
-    post(a_with("2", "8"))
+    enroll([person("a", "2", ["8"])])
     wait(1m)
     expect headlines() == ["UNRESOLVED: a (a)"]
   })
@@ -925,7 +906,7 @@ fn set_clock(time: Str, day: Int = 1) {
 // a confirms on day 1, and the worker runs on into day 2.
 fn confirm_and_run_until(time: Str) -> HostProcess {
   Exec.register_once("dial", answer_after(0s, 1))
-  post(a_with("1", "8"))
+  enroll([person("a", "1", ["8"])])
   process = start_worker("--tries 1")
   set_clock(time, 2)
   process
@@ -965,14 +946,14 @@ test "a call that waits after the clock has gone back a day counts for that day'
 test "a waiting message shows that the clock has gone back, even if no worker saw the later day" {
   had_case = each(true, false)
   with_machine(() => {
-    post(a_with("1", "8"))
+    enroll([person("a", "1", ["8"])])
     if had_case {
       Exec.register_once("dial", answer_after(0s, 1))
       start_worker().signal(:kill)
     }
 
     set_clock("07:00", 2)
-    for _ in 0..2 { post(a_with("1", "8")) }
+    for _ in 0..2 { enroll([person("a", "1", ["8"])]) }
     set_clock("09:30")
     _ = start_worker("--tries 1")
     wait(5m)
@@ -984,7 +965,7 @@ test "a waiting message shows that the clock has gone back, even if no worker sa
 test "a message that was on its way at midnight isn't taken for a clock that has gone back" {
   with_machine(() => {
     when_rung("1", [:stdout("human\nkey 1\n")])
-    post(all_day("a", "1"))
+    enroll([all_day("a", "1")])
     _ = start_worker()
     set_clock("23:58")
     late = inbox.Message { at: Clock.now(), content: :requests([]) }
@@ -1013,7 +994,7 @@ test "someone whose hours have ended on the corrected day is due on it, if a lat
   with_machine(() => {
     for _ in 0..2 { Exec.register_once("dial", answer_after(0s, 1)) }
     when_rung("1", [])
-    post(a_with("1", "8"))
+    enroll([person("a", "1", ["8"])])
     _ = start_worker("--tries 1")
     set_clock("09:00", 2)
     set_clock(time)
@@ -1029,7 +1010,7 @@ test "someone whose hours have ended on the corrected day is due on it, if a lat
 test "a start at an earlier time of the same date makes nobody due again" {
   with_machine(() => {
     Exec.register_once("dial", answer_after(0s, 1))
-    post(a_with("1", "8"))
+    enroll([person("a", "1", ["8"])])
     start_worker("--tries 1").signal(:kill)
     set_clock("08:00")
     _ = start_worker("--tries 1")
@@ -1041,14 +1022,6 @@ test "a start at an earlier time of the same date makes nobody due again" {
 }
 
 // ## Calling on time
-
-// Enrolls someone with no contacts, whose id and name are their number.
-fn enrollment(number: Int, from: Str, to: Str) -> Text {
-  `{"type":"enroll","id":"N","name":"N","phone":"N","hours":{"from":"FROM","to":"TO"}}`
-    .replace("N", "{number}")
-    .replace("FROM", from)
-    .replace("TO", to)
-}
 
 fn saved_cases() -> List<Case> {
   saved = read_file_bytes("desk/state") else panic("the worker has saved")
@@ -1073,7 +1046,7 @@ fn check_retries_are_prompt(people: Int, apart: Duration, hours_end: Str, answer
     first = Script { steps: [:sleep(1s + apart * number), :stdout("no-answer\n")] }
     Exec.register_once("dial", first, ["--number={number}"])
     when_rung("{number}", [:sleep(20s), :stdout(answer)])
-    post(enrollment(number, "00:00", hours_end))
+    enroll([person("{number}", "{number}", from: "00:00", to: hours_end)])
   }
 
   _ = start_worker("--lines {people} --tries 2 --retry-after 2s")
@@ -1111,9 +1084,12 @@ test "two retries are on time however closely they come due" {
 }
 
 test "a contact is called as soon as a retry that's waiting for its number no longer fits" {
-  cutoff = each(`"09:00:40"}`, `"10:00"},"routines":[{"from":"09:00:40","to":"10:00"}]`)
+  first = each(
+    Enrollment { ..ada(), hours: samples.hours("09:00", "09:00:40") },
+    Enrollment { ..ada(), routines: [samples.routine("09:00:40", "10:00")] },
+  )
   with_machine(() => {
-    post("{ada.replace(`"10:00"}`, cutoff)}\n{neighbor("Bo", "100")}")
+    enroll([copy first, neighbor("Bo", "100")])
     _ = start_worker("--retry-after 5s")
     wait(38s)
     expect numbers_rung() == "100 100"
@@ -1124,7 +1100,7 @@ test "a contact is called as soon as a retry that's waiting for its number no lo
 
 test "a retry is on time if the clock is set forward to it" {
   with_machine(() => {
-    post(ada)
+    enroll([ada()])
     _ = start_worker()
     wait(40s)
     move_clock(10m)
@@ -1135,7 +1111,7 @@ test "a retry is on time if the clock is set forward to it" {
 
 test "a retry that came due while the worker was down is made, though the hours are nearly over" {
   with_machine(() => {
-    post(ada)
+    enroll([ada()])
     start_worker().signal(:kill)
     move_clock(55m)
     _ = start_worker()
@@ -1153,7 +1129,7 @@ test "whenever the worker crashes, and for however long, the retry is neither ea
 ) {
   with_machine(() => {
     Exec.register_once("dial", Script { steps: [:sleep(24h)] })
-    post(ada)
+    enroll([ada()])
     first = start_worker()
     wait(1s * uptime)
     first.signal(:kill)
@@ -1201,17 +1177,18 @@ fn Resident.routine_span(self) -> Span {
   Span { from, to: from + 1s * @routine }
 }
 
-fn Resident.enrollment(self, id: Int) -> Text {
-  `{"type":"enroll","id":"ID","name":"R","phone":"OWN","hours":HOURS,"routines":[ROUTINE],`
-      .replace("ID", "{id}")
-      .replace("OWN", "{@phone}")
-      .replace("HOURS", span_json(@hours_span()))
-      .replace("ROUTINE", span_json(@routine_span()))
-    + `"contacts":[{"name":"C","phone":"N"}]}`.replace("N", "{@contact}")
-}
+fn Resident.enrollment(self, id: Int) -> Enrollment {
+  routine = Routine {
+    from: time.time_of_day(@routine_span().from),
+    to: time.time_of_day(@routine_span().to),
+  }
 
-fn span_json(span: Span) -> Text {
-  zone.format(`{"from":"%H:%M:%S",`, span.from) + zone.format(`"to":"%H:%M:%S"}`, span.to)
+  hours = Hours {
+    from: time.time_of_day(@hours_span().from),
+    to: time.time_of_day(@hours_span().to),
+  }
+
+  Enrollment { ..person("{id}", "{@phone}", ["{@contact}"]), hours, routines: [routine] }
 }
 
 // A plain model of a search in which nobody answers, with 3 tries that are 2 seconds apart. Returns
@@ -1231,7 +1208,7 @@ test "no call starts early, or waits a second while a line and its number are fr
 ) {
   with_machine(() => {
     for place, ring in rings { when_rung("{place + 1}", [:sleep(1ms * ring)]) }
-    post(List.filled_by(residents.size, id => residents[id].enrollment(id)).join("\n"))
+    enroll(List.filled_by(residents.size, id => residents[id].enrollment(id)))
     _ = start_worker("--lines {lines} --retry-after 2s")
     while saved_cases().count(case => not case.is_open()) < residents.size {
       set_disk_fault(:slow(1ms * Sim.below(50)))
@@ -1272,12 +1249,12 @@ data Day { notice: Notice, shift: Shift, answers: Bool }
 type Week = List<Day> where 2 <= it.size <= 6
 
 // Runs from 09:00 until 09:00 the next day. Person 1's hours are from 12:00 to 13:00.
-fn Day.live(self, date: Str) {
+fn Day.live(self, day: Int) {
   match @notice {
     :nothing => {}
-    :enrolls => post(enrollment(1, "12:00", "13:00"))
-    :away_today => post(`{"type":"away","id":"1","dates":{"from":"D","to":"D"}}`.replace("D", date))
-    :withdraws => post(`{"type":"withdraw","id":"1"}`)
+    :enrolls => enroll([person("1", "1", from: "12:00", to: "13:00")])
+    :away_today => post([away("1", day, day)])
+    :withdraws => post([withdraw("1")])
   }
 
   if @shift is :never_starts { return move_clock(24h) }
@@ -1313,11 +1290,11 @@ test "each day that someone is due, they confirm or staff are told, through outa
 ) {
   days = week + [Day { notice: :nothing, shift: :works, answers: true }]
   with_machine(() => {
-    post(enrollment(1, "12:00", "13:00"))
+    enroll([person("1", "1", from: "12:00", to: "13:00")])
     var rings = List<Int>()
     for place, day in days {
       wait(1s)
-      day.live("{samples.march(place + 1)}")
+      day.live(place + 1)
       rings.push(numbers_rung().count("1") - rings.sum())
     }
 
@@ -1342,8 +1319,8 @@ test "each day that someone is due, they confirm or staff are told, through outa
 test "a drain lets calls finish, starts no more, and hands everyone else to staff" {
   with_machine(() => {
     when_rung("100", [:sleep(10s), :stdout("human\nkey 1\n")])
-    late = neighbor("Flo", "400").replace("09:00", "17:00").replace("10:00", "18:00")
-    post([copy ada, neighbor("Bo", "200"), neighbor("Eve", "300"), late].join("\n"))
+    late = Enrollment { ..neighbor("Flo", "400"), hours: samples.hours("17:00", "18:00") }
+    enroll([ada(), neighbor("Bo", "200"), neighbor("Eve", "300"), late])
     process = start_worker()
     process.signal(each(:term, :int, :hup))
     wait(2s)
@@ -1367,7 +1344,7 @@ test "a worker that always has a call due still drains at a signal" {
   with_machine(() => {
     for number in 0..4 {
       when_rung("{number}", [:sleep(7ms * number)])
-      post(enrollment(number, "09:00", "10:00"))
+      enroll([person("{number}", "{number}")])
     }
 
     set_disk_fault(:slow(10ms))
@@ -1381,7 +1358,7 @@ test "a worker that always has a call due still drains at a signal" {
 test "help that's asked for during a drain still reaches staff" {
   with_machine(() => {
     when_rung("100", [:sleep(10s), :stdout("human\nkey 9\n")])
-    post(ada)
+    enroll([ada()])
     process = start_worker()
     process.signal(:term)
     wait(1s)
@@ -1395,7 +1372,7 @@ test "help that's asked for during a drain still reaches staff" {
 test "a drain that can't reach staff says so, and the next run sends the pages" {
   with_machine(() => {
     Exec.register("page", Script { code: 1 }, ["--topic=unresolved"])
-    post(ada)
+    enroll([ada()])
     process = start_worker()
     process.signal(:term)
     expect process.wait_for_exit(90s) == 1
@@ -1413,8 +1390,7 @@ test "a drain that can't reach staff says so, and the next run sends the pages" 
 test "status shows each case, whether or not the worker is running" {
   with_machine(() => {
     expect run_command("status desk").exit_code == 1
-    trip = `{"type":"away","id":"ada","dates":{"from":"2027-03-01","to":"2027-03-01"}}`
-    post([copy ada, trip, neighbor("Bo", "200")].join("\n"))
+    post([:enroll(ada()), away("ada", 1, 1), :enroll(neighbor("Bo", "200"))])
     process = start_worker()
     expect run_command("status desk").stdout == """
       The worker is running.
@@ -1447,7 +1423,7 @@ fn entries() -> List<Text> { status_lines().filter(line => line.starts_with("[")
 
 test "status counts the follow-ups, and lists them first, with requests for help before the rest" {
   with_machine(() => {
-    post([with_absence(all_day("a", "1")), all_day("b", "2"), all_day("c", "3")].join("\n"))
+    enroll([always_away(all_day("a", "1")), all_day("b", "2"), all_day("c", "3")])
     expect run_command("status desk").stdout == """
       The worker is not running.
       Cases since yesterday: 0 with staff, 0 open, 0 confirmed, 0 excused
@@ -1473,10 +1449,10 @@ test "status counts the follow-ups, and lists them first, with requests for help
 
 test "an old follow-up is listed with the latest details, but isn't a case since yesterday" {
   with_machine(() => {
-    post(all_day("a", "1"))
+    enroll([all_day("a", "1")])
     process = start_worker("--tries 1")
     wait(1m)
-    post(with_absence(all_day("a", "1")))
+    enroll([always_away(all_day("a", "1"))])
     is_running = each(true, false)
     if not is_running { process.signal(:kill) }
     for _ in 0..2 {
@@ -1484,7 +1460,7 @@ test "an old follow-up is listed with the latest details, but isn't a case since
       wait(2s)
     }
 
-    post(with_absence(all_day("a", "5")))
+    enroll([always_away(all_day("a", "5"))])
     wait(1s)
     expect status_lines()[1].contains(": 0 with staff")
     expect entries()[0] == "[waiting] a (a), {if is_running { 5 } else { 1 }}, due 2027-03-01, #1"
@@ -1516,7 +1492,7 @@ test "a take or a close is refused, and saves nothing, without a name, a note or
     ("close desk 1 --by s1 --note 'a\nb'", "--note"),
   )
   with_machine(() => {
-    post("{all_day("a", "1")}\n{all_day("b", "2")}")
+    enroll([all_day("a", "1"), all_day("b", "2")])
     process = start_worker()
     _ = run_command("incoming desk --key help --from 1")
     wait(1s)
@@ -1531,7 +1507,7 @@ test "a take or a close is refused, and saves nothing, without a name, a note or
 
 test "takes and closes go in the history and the log, and change no outcome" {
   with_machine(() => {
-    post([all_day("a", "1"), all_day("b", "2"), all_day("c", "3")].join("\n"))
+    enroll([all_day("a", "1"), all_day("b", "2"), all_day("c", "3")])
     process = start_worker("--tries 1 --lines 3")
     wait(1m)
     for name in ["s1", "s2"] { staff("take desk 2 --by {name}") }
@@ -1574,11 +1550,11 @@ test "a close withdraws no page, and stays closed however long that page takes" 
   caller = each(1, 7)
   with_machine(() => {
     Exec.register("page", Script { code: 1 }, ["--topic=help"])
-    post(all_day("a", "1"))
+    enroll([all_day("a", "1")])
     first = start_worker()
     _ = run_command("incoming desk --key help --from {caller}")
     staff("close desk {if caller == 1 { 1 } else { 2 }} --by s1 --note well")
-    post(`{"type":"withdraw","id":"a"}`)
+    post([withdraw("a")])
     move_clock(72h)
     wait(15s)
     first.signal(:kill)
@@ -1606,7 +1582,7 @@ const older_state = """
   """
 
 fn restore_older_state() {
-  post("")
+  post([])
   write_file("desk/state", codec.from_base64(older_state) else panic("it's base64"))
   move_clock(samples.at("11:08:21") - 24h * 52 - samples.at("09:00"))
 }
@@ -1693,7 +1669,7 @@ test "a saved state with every kind of follow-up still opens, and so do its wait
 
 // a is with staff as #1.
 fn hand_a_to_staff() -> HostProcess {
-  post(a_with("1", "8"))
+  enroll([person("a", "1", ["8"])])
   start_brisk_worker()
 }
 
@@ -1763,12 +1739,12 @@ test "a running worker pages good news that follows help, though the clock was s
 test "a withdrawal doesn't undo a later enrollment, though the clock was set back between them" {
   with_machine(() => {
     set_clock("08:00")
-    post(a_with("1", "8"))
+    enroll([person("a", "1", ["8"])])
     start_worker().signal(:kill)
     set_clock("08:30")
-    post(`{"type":"withdraw","id":"a"}`)
+    post([withdraw("a")])
     set_clock("08:25")
-    post(a_with("1", "8"))
+    enroll([person("a", "1", ["8"])])
     set_clock("09:05")
     _ = start_worker()
     expect numbers_rung() == "1"
@@ -1823,7 +1799,7 @@ test "a close or good news that's read late doesn't undo help, whichever way the
 test "good news that's waiting doesn't follow a 9 that's pressed after the clock is set back" {
   with_machine(() => {
     Exec.register("dial", answer_after(10s, 9), ["--number=1"])
-    post(a_with("1", "8"))
+    enroll([person("a", "1", ["8"])])
     process = start_worker()
     process.signal(:stop)
     set_clock("09:30")
@@ -1839,7 +1815,7 @@ test "good news that's waiting doesn't follow a 9 that's pressed after the clock
 test "good news that was on its way as 9 was pressed isn't paged when it arrives" {
   with_machine(() => {
     Exec.register("dial", answer_after(10s, 9), ["--number=1"])
-    post(a_with("1", "8"))
+    enroll([person("a", "1", ["8"])])
     process = start_worker()
     call = IncomingCall { key: :well, from: "1" }
     well = inbox.Message { at: Clock.now(), content: :incoming(call) }
@@ -1901,12 +1877,12 @@ fn Upshot.send(edit self, errand: Errand) {
     }
     :closes => if run_command(close_1).exit_code == 0 { @standing = "closed" }
     :withdraws_b => {
-      post(`{"type":"withdraw","id":"2"}`)
+      post([withdraw("2")])
       @phone_of_b = ""
     }
     :enrolls_b(phone) => {
       @phone_of_b = "2{phone}"
-      post(enrollment(2, "12:00", "13:00").replace(`"phone":"2`, `"phone":"` + @phone_of_b))
+      enroll([person("2", @phone_of_b, from: "12:00", to: "13:00")])
     }
   }
 }
@@ -1937,12 +1913,12 @@ test "messages count in the order they were sent, whatever the clock said and wh
 test "messages wait for a worker, and until then there's nothing to show or to close" {
   with_machine(() => {
     saved = "reassure: {no_worker}\n"
-    expect run_command("send desk", input: a_with("1", "8")) == CommandResult { stderr: saved }
+    expect send_requests([:enroll(person("a", "1", ["8"]))]) == CommandResult { stderr: saved }
     for command in [well_from_a, help_from_a] {
       expect run_command(command) == CommandResult { exit_code: 3, stderr: saved }
     }
 
-    expect run_command("send desk", input: `{"type":"withdraw","id":"a"}` + "\n" + a_with("2", "9"))
+    expect send_requests([withdraw("a"), :enroll(person("a", "2", ["9"]))])
       == CommandResult { stderr: saved }
     refused = run_command("close desk 1 --by s1 --note 'at home and well'")
     expect refused.exit_code == 2 and refused.stdout == "" and refused.stderr.contains("follow-up")
@@ -1972,7 +1948,7 @@ fn start_brisk_worker() -> HostProcess {
 
 fn a_presses_9() {
   Exec.register_once("dial", Script { steps: [:stdout("human\nkey 9\n")] }, ["--number=1"])
-  post(all_day("a", "1"))
+  enroll([all_day("a", "1")])
 }
 
 // Returns the text of each reminder with this topic that the pager has been run with.
@@ -2037,7 +2013,7 @@ test "a new request for help reopens a follow-up, unless the take or close was s
   command = each("close desk 1 --by s1 --note well", "take desk 1 --by s1")
   (is_stopped, is_call_first) = each((false, false), (true, false), (true, true))
   with_machine(() => {
-    post(all_day("a", "1"))
+    enroll([all_day("a", "1")])
     process = start_brisk_worker()
     if is_stopped {
       process.signal(:term)
@@ -2067,7 +2043,7 @@ test "reminders hold back no good news, and go on after it and a withdrawal" {
     a_presses_9()
     process = start_brisk_worker()
     _ = run_command("incoming desk --key well --from 1")
-    post(`{"type":"withdraw","id":"a"}`)
+    post([withdraw("a")])
     wait(10.1s)
     expect topics_sent(process) == ["HELP NEEDED", "FOUND WELL"] and reminders("help").size == 5
     expect_reminder_after(1.5s)
@@ -2106,8 +2082,8 @@ test "a reminder for help names everyone whom its pages named" {
     }
 
     expect_reminder_after(2s, number: 2)
-    for person in ["a (a), 1", "c (c), 2"] {
-      expect reminders("help")[0].count("may concern {person}: the call came from their phone") == 1
+    for who in ["a (a), 1", "c (c), 2"] {
+      expect reminders("help")[0].count("may concern {who}: the call came from their phone") == 1
     }
   })
 }
@@ -2125,12 +2101,12 @@ test "those whom a request for help may concern have their latest details, even 
     each(("08:00", "", ""), ("09:10", "--person b", ": the call came from their phone"))
   with_machine(() => {
     set_clock(time)
-    post(a_with("1", "8") + "\n" + a_with("3", "7").replace(`"a"`, `"b"`))
+    enroll([person("a", "1", ["8"]), person("b", "3", ["7"])])
     _ = start_brisk_worker()
     _ = run_command("{help_from_a} {about}")
     wait(100ms)
-    for request in [a_with("2", "9"), `{"type":"withdraw","id":"a"}`] {
-      post(request)
+    for request in [Request.enroll(person("a", "2", ["9"])), withdraw("a")] {
+      post([copy request])
       for text in next_reminder_and_status() {
         expect text.contains("  may concern a (a), 2{why}\n    contacts: c9 9\n")
         expect text.contains(" 1 called in ") and not text.contains("a (a), 1")
@@ -2142,10 +2118,10 @@ test "those whom a request for help may concern have their latest details, even 
 test "an old follow-up keeps the last details that were enrolled, after a withdrawal and a crash" {
   with_machine(() => {
     Exec.register_once("dial", answer_after(0s, 9))
-    post(a_with("1", "8"))
+    enroll([person("a", "1", ["8"])])
     process = start_brisk_worker()
     set_clock("08:00", 3)
-    for request in [a_with("2", "9"), `{"type":"withdraw","id":"a"}`] { post(request) }
+    for request in [Request.enroll(person("a", "2", ["9"])), withdraw("a")] { post([copy request]) }
     for day in [3, 9] {
       if day == 9 {
         process.signal(:kill)
@@ -2180,7 +2156,7 @@ test "a reminder for help that fails is retried after 10 seconds, unless it has 
 
 test "reminders that hang delay no page, and no drain" {
   with_machine(() => {
-    post(List.filled_by(20, number => enrollment(number, "09:00", "10:00")).join("\n"))
+    enroll(crowd(20))
     for number in 0..20 { _ = run_command("incoming desk --key help --from {number}") }
     process = start_brisk_worker()
     wait(1s)
@@ -2190,7 +2166,7 @@ test "reminders that hang delay no page, and no drain" {
 
     Exec.register("page", Script { steps: [:read_to_end] })
     for from in [99, 5] { _ = run_command("incoming desk --key help --from {from}") }
-    post(all_day("a", "100"))
+    enroll([all_day("a", "100")])
     wait(100ms)
     expect topics_sent(process)[20..].sorted() == ["HELP NEEDED", "HELP NEEDED", "UNRESOLVED"]
 
@@ -2203,7 +2179,7 @@ test "a drain starts no reminder, however long it takes" {
   with_machine(() => {
     a_presses_9()
     when_rung("2", [:sleep(15s)])
-    post(all_day("b", "2"))
+    enroll([all_day("b", "2")])
     process = start_brisk_worker()
     process.signal(:term)
     expect process.wait_for_exit(16s) == 0 and not pages().any(text => text.starts_with("STILL"))
@@ -2231,7 +2207,7 @@ fn shared_lists() -> List<Text> {
 }
 
 fn enroll_three() {
-  post([all_day("a", "1"), all_day("b", "2"), all_day("c", "3")].join("\n"))
+  enroll([all_day("a", "1"), all_day("b", "2"), all_day("c", "3")])
 }
 
 test "unresolved cases share a reminder, which leaves out those that are taken or closed" {
@@ -2276,9 +2252,9 @@ test "a shared reminder that fails is retried once, without those since taken or
 
 test "a restart doesn't bring the next shared reminder forward" {
   with_machine(() => {
-    post(all_day("a", "1"))
+    enroll([all_day("a", "1")])
     first = start_brisk_worker()
-    post(all_day("b", "2"))
+    enroll([all_day("b", "2")])
     wait(1.7s)
     first.signal(:kill)
     _ = start_brisk_worker()
@@ -2312,7 +2288,7 @@ test "the shared reminder doesn't bring good news that a request for help has ov
 test "with a full disk, staff are told once, and the calls and the pages go on" {
   with_machine(() => {
     when_rung("101", [:sleep(5s), :stdout("human\nkey 9\n")])
-    post(ada)
+    enroll([ada()])
     process = start_worker("--tries 1")
     set_disk_fault(:full)
     wait(2m)
@@ -2328,7 +2304,7 @@ test "with a full disk, staff are told once, and the calls and the pages go on" 
 test "a message that can't be read is left for staff, and doesn't hold up the others" {
   with_machine(() => {
     write_file("desk/inbox/0.json", "\{")
-    post(ada)
+    enroll([ada()])
     _ = start_worker()
     wait(5m)
     expect headlines() == ["WORKER: can't read inbox/0.json"] and numbers_rung() == "100"
@@ -2340,7 +2316,7 @@ test "a message that can't be read is left for staff, and doesn't hold up the ot
 fn check_nobody_is_lost(faults: Str = "") {
   with_machine(() => {
     when_rung("100", [:sleep(2s), :stdout("machine\nkey 1\n")])
-    post(ada.replace(`,{"name":"Di","phone":"102"}`, ""))
+    enroll([Enrollment { ..ada(), contacts: [Contact { name: "Cy", phone: "101" }] }])
     (first, help) = simulate(replay: faults, () => {
       process = start_worker("--tries 1 --drain-time 2s")
       code = run_command("incoming desk --key help --from 999").exit_code

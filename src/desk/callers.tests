@@ -1,5 +1,5 @@
-import ../requests { Withdrawal }
-import ../samples { ada, at, neighbor }
+import ../requests
+import ../samples { ada, at, neighbor, withdraw }
 import ../wording
 
 test "calling in before the hours doesn't count, even if it's read after they've begun" {
@@ -71,7 +71,7 @@ test "a case that's only kept for its follow-up doesn't put a contact's call in 
     desk.end_call(1, :finished, at("09:00:59"))
   }
 
-  desk.ask(:withdraw(Withdrawal { id: "Bo" }), at("12:00"))
+  desk.ask(withdraw("Bo"), at("12:00"))
   desk.mark_paged(desk.pages()[0], at("12:00"))
   desk.ask(:enroll(neighbor("Eve", "300", "09:01")), at("08:00", 3))
   expect desk.fill_lines(at("09:00", 3)) == "1 Eve"

@@ -1,6 +1,6 @@
 import bytes
-import ../requests { Withdrawal }
-import ../samples { ada, at }
+import ../requests
+import ../samples { ada, at, withdraw }
 import ../wording
 
 type Update =
@@ -38,8 +38,7 @@ test "whoever a page, a reminder or status names, it gives the details that were
         latest[who.name] = edition_of(who, count + 3)
         desk.ask(:enroll(latest[who.name]), now)
       }
-      :withdraws(who) =>
-        _ = desk.take_requests([:withdraw(Withdrawal { id: who.name })], now, utc())
+      :withdraws(who) => _ = desk.take_requests([withdraw(who.name)], now, utc())
       :asks_for_help(from, about) => {
         person = about.map(who => copy who.name)
         call = IncomingCall { key: :help, from: latest[from.name].phone, person }

@@ -1,6 +1,5 @@
 import bytes
-import ../requests { Withdrawal }
-import ../samples { ada, at, neighbor, read_late }
+import ../samples { ada, at, neighbor, read_late, withdraw }
 import ../wording
 
 type Turn =
@@ -107,8 +106,7 @@ test "whatever order messages are read in, a follow-up stays and is reminded unt
         (errand, when) = unread.remove(Int(which) % unread.size)
         desk.read_message(errand, read_late(when, now), edit model)
       }
-      :withdraws(who) =>
-        _ = desk.take_requests([:withdraw(Withdrawal { id: who.name })], now, utc())
+      :withdraws(who) => _ = desk.take_requests([withdraw(who.name)], now, utc())
       :drains_and_restarts => {
         desk.drain(now)
         desk = bytes.try_decode<Desk>(bytes.encode(desk)) else panic("the state reads back")

@@ -1,5 +1,4 @@
-import ../requests { Withdrawal }
-import ../samples { ada, at, neighbor, read_late }
+import ../samples { ada, at, neighbor, read_late, withdraw }
 import ../wording
 
 fn Desk.owes_good_news(self) -> Bool { @pages().any(page => page.topic is :found_well) }
@@ -31,7 +30,7 @@ test "yesterday's good news doesn't follow help in the night, or a 9 on today's 
   var desk = desk_with([ada()], at("11:00"))
   expect desk.ring_in(:well, "100", at("11:01")) and desk.owes_good_news()
   if each(true, false) {
-    desk.ask(:withdraw(Withdrawal { id: "ada" }), at("12:00"))
+    desk.ask(withdraw("ada"), at("12:00"))
     expect not desk.receive(IncomingCall { key: :help, person: "ada" }, at("03:00", 2))
   } else {
     expect desk.fill_lines(at("09:00", 2)) == "1 Ada"
@@ -118,7 +117,7 @@ test "staff are owed a caller's good news, but never any that's older than a pag
         }
       }
       :enrolls_anew(who) => {
-        desk.ask(:withdraw(Withdrawal { id: who.name }), now)
+        desk.ask(withdraw(who.name), now)
         desk.ask(:enroll(people[Int(who)]), now)
       }
       :pages_get_through => for page in desk.pages() { desk.mark_paged(page, now) }

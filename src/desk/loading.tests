@@ -1,5 +1,4 @@
-import ../requests { Withdrawal }
-import ../samples { ada, at }
+import ../samples { ada, at, withdraw }
 
 test "a follow-up that has lost its case is seen to be damaged" {
   var desk = desk_with([ada()], at("11:00"))
@@ -13,7 +12,7 @@ test "someone's last details are recalled from an older state, and forgotten wit
   expect not desk.ring_in(:help, "100", at("08:00"))
   desk.mark_paged(desk.pages()[0], at("08:00"))
   desk.ask(:enroll(Enrollment { ..ada(), phone: "200" }), at("09:00"))
-  desk.ask(:withdraw(Withdrawal { id: "ada" }), at("09:00"))
+  desk.ask(withdraw("ada"), at("09:00"))
   desk.former.clear()
   desk.recall_former()
   desk.review(at("09:00", 5), utc())

@@ -1,9 +1,8 @@
-import ../requests { Withdrawal }
-import ../samples { ada, at, hours }
+import ../samples { ada, at, away, hours, withdraw }
 
 test "an absence excuses its days, even in the middle of a case" {
   var desk = desk_with([ada()])
-  desk.ask(away(1, 2), at("09:05"))
+  desk.ask(away("ada", 1, 2), at("09:05"))
   desk.review(at("09:00", 2), utc())
   expect desk.outcomes() == [:excused(:away), :excused(:away)]
   desk.review(at("09:00", 3), utc())
@@ -12,11 +11,12 @@ test "an absence excuses its days, even in the middle of a case" {
 
 test "withdrawing ends the open case, and there are no more" {
   var desk = desk_with([ada()])
-  withdrawal = Request.withdraw(Withdrawal { id: "ada" })
+  withdrawal = withdraw("ada")
   desk.ask(withdrawal, at("09:05"))
   desk.review(at("09:00", 2), utc())
   expect desk.outcomes() == [:excused(:withdrawn)]
-  expect desk.take_requests([withdrawal, away(1, 1)], at("09:00", 2), utc()) == ["ada", "ada"]
+  expect desk.take_requests([withdrawal, away("ada", 1, 1)], at("09:00", 2), utc())
+    == ["ada", "ada"]
 }
 
 test "enrolling again changes the open case's numbers, and tomorrow's hours" {
@@ -41,7 +41,7 @@ test "moving the hours to earlier in the day doesn't skip that day" {
 
 test "a second case has the hours that came with it, but longer hours alone don't bring one" {
   var desk = desk_with([ada()])
-  desk.ask(away(1, 1), at("09:05"))
+  desk.ask(away("ada", 1, 1), at("09:05"))
   was_too_late = each(false, true)
   if was_too_late { desk.ask(:enroll(ada()), at("10:00")) }
   desk.ask(:enroll(Enrollment { ..ada(), hours: hours("12:00", "13:00") }), at("10:05"))
@@ -51,7 +51,7 @@ test "a second case has the hours that came with it, but longer hours alone don'
 
 test "taking back an absence adds no case if it's only read once the next day's has opened" {
   var desk = desk_with([ada()])
-  desk.ask(away(1, 1), at("09:05"))
+  desk.ask(away("ada", 1, 1), at("09:05"))
   desk.review(at("09:00", 2), utc())
   _ = desk.take_requests([:enroll(ada())], at("09:10"), utc())
   desk.review(at("09:01", 2), utc())
@@ -69,14 +69,14 @@ test "however plans change, nobody who's home in their hours is left excused, or
     may_get_case =
       now < at("10:00") and (not is_enrolled or earlier.last() is some(some(:excused(_))))
     match change {
-      :leaves => if is_enrolled { desk.ask(away(1, 1), now) }
+      :leaves => if is_enrolled { desk.ask(away("ada", 1, 1), now) }
       :is_home => {
         desk.ask(:enroll(ada()), now)
         is_enrolled = true
         expect desk.outcomes() == if may_get_case { earlier + [none] } else { copy earlier }
       }
       :withdraws => {
-        if is_enrolled { desk.ask(:withdraw(Withdrawal { id: "ada" }), now) }
+        if is_enrolled { desk.ask(withdraw("ada"), now) }
         is_enrolled = false
       }
       :calls_in(key) => _ = desk.ring_in(key, "100", now)

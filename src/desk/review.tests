@@ -1,17 +1,16 @@
-import ../requests { Withdrawal }
-import ../samples { ada, at, march }
+import ../samples { ada, at, away, march, withdraw }
 
 test "days that passed with no worker go to staff, even if the person has since withdrawn" {
   var desk = desk_with([ada()], at("08:00"))
-  _ = desk.take_requests([:withdraw(Withdrawal { id: "ada" })], at("08:00", 5), utc())
+  _ = desk.take_requests([withdraw("ada")], at("08:00", 5), utc())
   desk.review(at("08:00", 5), utc())
   expect desk.outcomes() == [:with_staff(:missed(through: march(3))), :with_staff(:out_of_time)]
 }
 
 test "a withdrawal doesn't excuse a missed day whose case an earlier request opened" {
   var desk = desk_with([ada()], at("08:00"))
-  _ = desk.take_requests([away(2, 2)], at("08:00", 2), utc())
-  _ = desk.take_requests([:withdraw(Withdrawal { id: "ada" })], at("08:00", 3), utc())
+  _ = desk.take_requests([away("ada", 2, 2)], at("08:00", 2), utc())
+  _ = desk.take_requests([withdraw("ada")], at("08:00", 3), utc())
   desk.review(at("08:00", 3), utc())
   expect desk.outcomes() == [:with_staff(:out_of_time), :excused(:away)]
 }
@@ -29,7 +28,7 @@ test "a late call-in or absence settles a case that ran out while no worker ran"
   if calls_in {
     expect desk.ring_in(:well, "100", at("15:00"))
   } else {
-    desk.ask(away(1, 1), at("15:00"))
+    desk.ask(away("ada", 1, 1), at("15:00"))
   }
 
   desk.review(at("16:00"), utc())
@@ -38,7 +37,7 @@ test "a late call-in or absence settles a case that ran out while no worker ran"
 
 test "a case is kept until its page has been sent, however old it is" {
   var desk = desk_with([ada()], at("11:00"))
-  desk.ask(:withdraw(Withdrawal { id: "ada" }), at("11:00"))
+  desk.ask(withdraw("ada"), at("11:00"))
   desk.review(at("09:00", 9), utc())
   expect desk.pages() == [Page { number: 1, topic: :unresolved }]
   desk.mark_paged(desk.pages()[0], at("09:00", 9))
