@@ -80,11 +80,19 @@ fn when_rung(number: Str, steps: List<ScriptStep>) {
   Exec.register("dial", Script { steps }, ["--number={number}"])
 }
 
-fn start_worker(options: Str = "") -> HostProcess {
-  Exec.register("dial", Script { steps: [:sleep(30s), :stdout("no-answer\n")] })
-  Exec.register("page", Script { steps: [:read_to_end, :sleep(1s)] })
-  process = start_command("run desk --dialer dial --pager page {options}")
-  wait(1s)
+// `ring` and `page` are how long an unanswered call and a page take. `head_start` is how long the
+// worker has run when `start_worker` returns.
+table Pace | ring: Duration | page: Duration | head_start: Duration | options: Str {
+  usual    | 30s            | 1s             | 1s                   | ""
+  brisk    | 0s             | 10ms           | 500ms                | "--tries 1 --retry-after 1s --remind-after 2s --visit-time 5s"
+}
+
+fn start_worker(options: Str = "", pace: Pace = :usual) -> HostProcess {
+  if pace is :brisk { sim.set_max_delay(0ms) }
+  Exec.register("dial", Script { steps: [:sleep(pace.ring), :stdout("no-answer\n")] })
+  Exec.register("page", Script { steps: [:read_to_end, :sleep(pace.page)] })
+  process = start_command("run desk --dialer dial --pager page {pace.options} {options}")
+  wait(pace.head_start)
   process
 }
 
@@ -190,14 +198,24 @@ test "a worker won't start beside another, or on a state that it can't read" {
 
 // ## Paging
 
-// Returns the text of each page that the pager has been run with.
-fn pages() -> List<Text> {
+// Returns each text that the pager has been run with, or just those with this topic.
+fn pages(topic: Str? = none) -> List<Text> {
   var texts = List<Text>()
   for number, words in copy Exec.calls {
-    if words[0] == "page" { texts.push(Exec.stdin_of(number)) }
+    is_wanted = if topic is some(name) {
+      words == ["page", "--topic={name}"]
+    } else {
+      words[0] == "page"
+    }
+
+    if is_wanted { texts.push(Exec.stdin_of(number)) }
   }
 
   texts
+}
+
+fn reminders(topic: Str) -> List<Text> {
+  pages(topic).filter(text => text.starts_with("STILL WAITING"))
 }
 
 fn headlines() -> List<Text> { pages().map(text => copy text.cut(',').0) }
@@ -348,7 +366,7 @@ fn call_in_well_during_alarm(topic: Str) -> HostProcess {
   Exec.register_once("page", first_try, ["--topic={topic}"])
   if topic == "help" { Exec.register_once("dial", answer_after(0s, 9)) }
   enroll([person("a", "1", ["8"])])
-  process = start_brisk_worker()
+  process = start_worker(pace: :brisk)
   wait(1.5s)
   _ = run_command(well_from_a)
   process
@@ -385,7 +403,7 @@ test "good news waits for no reminder or other case's page, and no other page wa
   (hanging, other) = each(("found_well", "UNRESOLVED"), ("unresolved", "FOUND WELL"))
   with_machine(() => {
     enroll(crowd(5))
-    process = start_brisk_worker()
+    process = start_worker(pace: :brisk)
     Exec.register("page", Script { steps: [:read_to_end, :sleep(24h)] }, ["--topic={hanging}"])
     wait(2s)
     enroll(crowd(5, first: 10))
@@ -415,8 +433,8 @@ test "good news that was stopped by a request for help doesn't put off the next"
 
 // ## Three neighbors
 
-// b and c share a phone.
-fn enroll_neighbors() {
+// a has a contact at 8, and b has one at 9. b and c share the number 2.
+fn enroll_with_shared_phone() {
   enroll([all_day("a", "1", ["8"]), all_day("b", "2", ["9"]), all_day("c", "2")])
 }
 
@@ -434,7 +452,7 @@ test "a 1 on a call that's hung up or fails is only a try, and the history says 
   )
   with_machine(() => {
     Exec.register_once("dial", first_call, ["--number=1"])
-    enroll_neighbors()
+    enroll_with_shared_phone()
     _ = start_worker("--call-time 2s --tries 2 --retry-after 1s")
     wait(30s)
     expect calls_made(saved_cases()[0]).map(call => call.callee.phone) == ["1", "1", "8"]
@@ -449,7 +467,7 @@ test "a 1 only counts in a drain if its call ends by itself in time" {
   is_in_time = each(false, true)
   with_machine(() => {
     Exec.register("dial", press_1_and_wait(if is_in_time { 1.5s } else { 4s }), ["--number=1"])
-    enroll_neighbors()
+    enroll_with_shared_phone()
     process = start_worker("--drain-time 1s")
     process.signal(:term)
     expect process.wait_for_exit(10s) == 0
@@ -461,7 +479,7 @@ test "a 1 only counts in a drain if its call ends by itself in time" {
 
 test "an id confirms from that person's own number, or a contact's that hasn't been rung" {
   with_machine(() => {
-    enroll_neighbors()
+    enroll_with_shared_phone()
     _ = start_worker()
     _ = run_command("incoming desk --key well --person b --from {each(2, 9)}")
     wait(1s)
@@ -472,7 +490,7 @@ test "an id confirms from that person's own number, or a contact's that hasn't b
 test "an id from any other number, or none, confirms nobody and is logged" {
   from = each("--from 1", "--from 8", "--from 7", "")
   with_machine(() => {
-    enroll_neighbors()
+    enroll_with_shared_phone()
     process = start_worker()
     expect run_command("incoming desk --key well --person b {from}") == CommandResult {}
     wait(1s)
@@ -484,7 +502,7 @@ test "an id from any other number, or none, confirms nobody and is logged" {
 
 test "a page for help names both the person whose id was given and the one whose phone it was" {
   with_machine(() => {
-    enroll_neighbors()
+    enroll_with_shared_phone()
     _ = start_worker("--tries 1")
     _ = run_command("incoming desk --key help --from 1 --person b")
     wait(5s)
@@ -507,7 +525,7 @@ test "a page for help names both the person whose id was given and the one whose
 test "that page names whose phone it was even after a crash and a withdrawal, and later ones don't" {
   with_machine(() => {
     Exec.register_once("page", Script { steps: [:read_to_end], code: 1 })
-    enroll_neighbors()
+    enroll_with_shared_phone()
     first = start_worker()
     _ = run_command("incoming desk --key help --from 1 --person b")
     wait(1s)
@@ -535,7 +553,7 @@ test "help from a shared phone holds back older good news, but not a later call'
     each(Script { steps: [:read_to_end], code: 1 }, Script { steps: [:read_to_end, :sleep(20s)] })
   with_machine(() => {
     Exec.register_once("page", first_try, ["--topic=found_well"])
-    enroll_neighbors()
+    enroll_with_shared_phone()
     process = start_worker("--tries 1")
     wait(2m)
     _ = run_command("incoming desk --key well --from 2 --person b")
@@ -556,7 +574,7 @@ test "older good news that's being sent doesn't pass for a later call's that's r
     Exec.register_once("page", Script { steps: [:read_to_end, :sleep(20s)] }, [
       "--topic=found_well",
     ])
-    enroll_neighbors()
+    enroll_with_shared_phone()
     process = start_worker("--tries 1")
     wait(2m)
     _ = run_command("incoming desk --key well --from 2 --person b")
@@ -577,7 +595,7 @@ test "older good news that's being sent doesn't pass for a later call's that's r
 test "a request for help that's read late doesn't hold back the good news that came after it" {
   with_machine(() => {
     Exec.register_once("page", Script { steps: [:read_to_end], code: 1 }, ["--topic=found_well"])
-    enroll_neighbors()
+    enroll_with_shared_phone()
     process = start_worker("--tries 1")
     wait(2m)
     help = inbox.Message {
@@ -597,7 +615,7 @@ test "a request for help that's read late doesn't hold back the good news that c
 test "a clock that's set back doesn't make older good news pass for later news" {
   with_machine(() => {
     Exec.register_once("page", Script { steps: [:read_to_end], code: 1 }, ["--topic=found_well"])
-    enroll_neighbors()
+    enroll_with_shared_phone()
     process = start_worker("--tries 1")
     wait(2m)
     _ = run_command("incoming desk --key well --from 2 --person b")
@@ -1242,15 +1260,15 @@ test "no call starts early, or waits a second while a line and its number are fr
 // ## Generated weeks
 
 // What the office sends in the morning, while no worker is running.
-type Notice = nothing | enrolls | away_today | withdraws
+type OfficeNews = nothing | enrolls | away_today | withdraws
 
 type Shift = works | crashes_on_the_call | drains_on_the_call | never_starts
-data Day { notice: Notice, shift: Shift, answers: Bool }
+data Day { news: OfficeNews, shift: Shift, answers: Bool }
 type Week = List<Day> where 2 <= it.size <= 6
 
 // Runs from 09:00 until 09:00 the next day. Person 1's hours are from 12:00 to 13:00.
 fn Day.live(self, day: Int) {
-  match @notice {
+  match @news {
     :nothing => {}
     :enrolls => enroll([person("1", "1", from: "12:00", to: "13:00")])
     :away_today => post([away("1", day, day)])
@@ -1288,7 +1306,7 @@ fn staff_were_handed(date: Str) -> Bool {
 test "each day that someone is due, they confirm or staff are told, through outages and crashes" (
   week: Week,
 ) {
-  days = week + [Day { notice: :nothing, shift: :works, answers: true }]
+  days = week + [Day { news: :nothing, shift: :works, answers: true }]
   with_machine(() => {
     enroll([person("1", "1", from: "12:00", to: "13:00")])
     var rings = List<Int>()
@@ -1300,8 +1318,8 @@ test "each day that someone is due, they confirm or staff are told, through outa
 
     var is_enrolled = true
     for place, day in days {
-      if day.notice is :enrolls | :withdraws { is_enrolled = day.notice is :enrolls }
-      is_due = is_enrolled and day.notice is not :away_today
+      if day.news is :enrolls | :withdraws { is_enrolled = day.news is :enrolls }
+      is_due = is_enrolled and day.news is not :away_today
       is_with_staff = staff_were_handed("{samples.march(place + 1)}")
       if day.shift is not :never_starts {
         confirms = day.answers and day.shift is not :crashes_on_the_call
@@ -1568,9 +1586,9 @@ test "a close withdraws no page, and stays closed however long that page takes" 
   })
 }
 
-// The last build without follow-ups saved this. Staff were paged at 11:08:21 on 8 January 2027, for
-// help for a and about b. A page for help from the number 7 is still unsent.
-const older_state = """
+// This was saved in the layout that has no follow-ups. Staff were paged at 11:08:21 on 8 January
+// 2027, for help for a and about b. A page for help from the number 7 is still unsent.
+const state_without_follow_ups = """
   gruHUOGFfxDyf1iK/qS6swNkQWGDF2Fm1A3xh8sF3zDYXZlmLHbWiWL1gmEKuBUboHElBQBBYUFhQTFgYGAZW1EebBRX
   +YxkBkFigxdhZtQN8YfLBd8w2F2ZZix21oli9YJhCrgVG6BxJQUAQWJBYkEyYGBgGVtRHmwUV/mMZAZiQWEehzhX+Yxk
   BqIJIwlYNxdh6mV2awiBb4xOmK7LYOCHywXfMNhdmWYsdtaJYvWCYQq4FRugcSUFAEFhQWFBMWBgYITLBYlLssVi9YJh
@@ -1581,15 +1599,15 @@ const older_state = """
   Ox5CQVf5jGQGwaYSwHvuHqpUV/mMZAahA61CdmtTdx51cGb5jGQGA8KLm4O4FRdheaBBN+DAi5tgYA==
   """
 
-fn restore_older_state() {
+fn restore_state_without_follow_ups() {
   post([])
-  write_file("desk/state", codec.from_base64(older_state) else panic("it's base64"))
+  write_file("desk/state", codec.from_base64(state_without_follow_ups) else panic("it's base64"))
   move_clock(samples.at("11:08:21") - 24h * 52 - samples.at("09:00"))
 }
 
-test "what staff had before the upgrade starts as waiting" {
+test "in a state that was saved without follow-ups, what staff had starts as waiting" {
   with_machine(() => {
-    restore_older_state()
+    restore_state_without_follow_ups()
     expect status_lines()[1].contains(": 2 with staff")
     expect status_lines()[4] == "Follow-ups: 3 waiting, 0 taken, 0 closed"
 
@@ -1670,7 +1688,7 @@ test "a saved state with every kind of follow-up still opens, and so do its wait
 // a is with staff as #1.
 fn hand_a_to_staff() -> HostProcess {
   enroll([person("a", "1", ["8"])])
-  start_brisk_worker()
+  start_worker(pace: :brisk)
 }
 
 // The clock is set back by five minutes between the two, and a worker is started after them.
@@ -1685,7 +1703,7 @@ fn send_out_of_step(first: Str, second: Str, restart: Str) -> HostProcess {
   set_clock("09:25")
   _ = run_command(second)
   set_clock(restart)
-  start_brisk_worker()
+  start_worker(pace: :brisk)
 }
 
 const help_from_a = "incoming desk --key help --from 1"
@@ -1751,7 +1769,7 @@ test "a withdrawal doesn't undo a later enrollment, though the clock was set bac
   })
 }
 
-test "messages that the last build left waiting are read, and before any that's sent since" {
+test "a waiting message that's named by its time alone is read before any that's sent since" {
   with_machine(() => {
     hand_a_to_staff().signal(:kill)
     write_file(
@@ -1762,7 +1780,7 @@ test "messages that the last build left waiting are read, and before any that's 
     set_clock("09:25")
     _ = run_command(help_from_a)
     set_clock("09:35")
-    _ = start_brisk_worker()
+    _ = start_worker(pace: :brisk)
     expect entries()[0].starts_with("[waiting]")
     expect status_lines().has("  Mar 1 09:30:00 closed by s1: well")
   })
@@ -1788,7 +1806,7 @@ test "a close or good news that's read late doesn't undo help, whichever way the
     set_clock(each("09:25", "09:31"))
     _ = run_command(help_from_a)
     set_clock("09:35")
-    process = start_brisk_worker()
+    process = start_worker(pace: :brisk)
     write_file("desk/inbox/{name}", message)
     wait(5s)
     expect read_file("desk/inbox/{name}") is none and entries()[0].starts_with("[waiting]")
@@ -1934,31 +1952,9 @@ test "messages wait for a worker, and until then there's nothing to show or to c
 
 // ## Reminders
 
-const brisk = "--tries 1 --retry-after 1s --remind-after 2s --visit-time 5s"
-
-// Calls ring out at once, and pages take 10 ms. It returns half a second after the worker starts.
-fn start_brisk_worker() -> HostProcess {
-  sim.set_max_delay(0ms)
-  Exec.register("dial", Script { steps: [:stdout("no-answer\n")] })
-  Exec.register("page", Script { steps: [:read_to_end, :sleep(10ms)] })
-  process = start_command("run desk --dialer dial --pager page {brisk}")
-  wait(500ms)
-  process
-}
-
 fn a_presses_9() {
   Exec.register_once("dial", Script { steps: [:stdout("human\nkey 9\n")] }, ["--number=1"])
   enroll([all_day("a", "1")])
-}
-
-// Returns the text of each reminder with this topic that the pager has been run with.
-fn reminders(topic: Str) -> List<Text> {
-  var texts = List<Text>()
-  for number, words in copy Exec.calls {
-    if words == ["page", "--topic={topic}"] { texts.push(Exec.stdin_of(number)) }
-  }
-
-  texts.filter(text => text.starts_with("STILL WAITING"))
 }
 
 fn is_about_number(text: Str, number: Int) -> Bool { text.cut('\n').0.ends_with(", #{number}") }
@@ -1975,7 +1971,7 @@ fn expect_reminder_after(time: Duration, number: Int = 1) {
 test "a wait for a reminder or a visit has to be above zero" {
   option = each("--remind-after", "--visit-time")
   with_machine(() => {
-    result = run_command("run desk --dialer true --pager true {brisk} {option} 0s")
+    result = run_command("run desk --dialer true --pager true {Pace.brisk.options} {option} 0s")
     expect result.exit_code == 2 and result.stdout == "" and result.stderr.contains(option)
   })
 }
@@ -1984,7 +1980,7 @@ test "a request for help is reminded until it's closed, except while it's taken"
   has_case = each(true, false)
   with_machine(() => {
     if has_case { a_presses_9() } else { _ = run_command("incoming desk --key help --from 7") }
-    process = start_brisk_worker()
+    process = start_worker(pace: :brisk)
     expect pages() is [text] and text.starts_with("HELP NEEDED") and is_about_number(text, 1)
     expect entries() is [entry] and entry.starts_with("[waiting]")
     for time in [1.6s, 2s] { expect_reminder_after(time) }
@@ -2014,7 +2010,7 @@ test "a new request for help reopens a follow-up, unless the take or close was s
   (is_stopped, is_call_first) = each((false, false), (true, false), (true, true))
   with_machine(() => {
     enroll([all_day("a", "1")])
-    process = start_brisk_worker()
+    process = start_worker(pace: :brisk)
     if is_stopped {
       process.signal(:term)
       expect process.wait_for_exit(1s) == 0
@@ -2023,7 +2019,7 @@ test "a new request for help reopens a follow-up, unless the take or close was s
     if not is_call_first { staff(command) }
     _ = run_command("incoming desk --key help --from 1")
     if is_call_first { staff(command) }
-    if is_stopped { _ = start_brisk_worker() } else { wait(500ms) }
+    if is_stopped { _ = start_worker(pace: :brisk) } else { wait(500ms) }
     expect pages().last() is some(text) and text.starts_with("HELP") and is_about_number(text, 1)
     if is_call_first {
       wait(4s)
@@ -2041,7 +2037,7 @@ test "reminders hold back no good news, and go on after it and a withdrawal" {
   with_machine(() => {
     Exec.register_once("page", Script { steps: [:read_to_end], code: 1 }, ["--topic=found_well"])
     a_presses_9()
-    process = start_brisk_worker()
+    process = start_worker(pace: :brisk)
     _ = run_command("incoming desk --key well --from 1")
     post([withdraw("a")])
     wait(10.1s)
@@ -2054,10 +2050,10 @@ test "reminders hold back no good news, and go on after it and a withdrawal" {
 test "a follow-up is reminded once after days with no worker, and outlasts that day's case" {
   with_machine(() => {
     a_presses_9()
-    start_brisk_worker().signal(:kill)
+    start_worker(pace: :brisk).signal(:kill)
     move_clock(72h)
     when_rung("1", [:stdout("human\nkey 1\n")])
-    _ = start_brisk_worker()
+    _ = start_worker(pace: :brisk)
     expect reminders("help") is [text] and text.contains("9 was pressed")
     expect_reminder_after(1.6s)
     expect status_lines()[1].ends_with(": 0 with staff, 0 open, 1 confirmed, 0 excused")
@@ -2074,8 +2070,8 @@ test "a follow-up is reminded once after days with no worker, and outlasts that 
 
 test "a reminder for help names everyone whom its pages named" {
   with_machine(() => {
-    enroll_neighbors()
-    _ = start_brisk_worker()
+    enroll_with_shared_phone()
+    _ = start_worker(pace: :brisk)
     for from in [1, 2] {
       _ = run_command("incoming desk --key help --person b --from {from}")
       wait(100ms)
@@ -2102,7 +2098,7 @@ test "those whom a request for help may concern have their latest details, even 
   with_machine(() => {
     set_clock(time)
     enroll([person("a", "1", ["8"]), person("b", "3", ["7"])])
-    _ = start_brisk_worker()
+    _ = start_worker(pace: :brisk)
     _ = run_command("{help_from_a} {about}")
     wait(100ms)
     for request in [Request.enroll(person("a", "2", ["9"])), withdraw("a")] {
@@ -2119,14 +2115,14 @@ test "an old follow-up keeps the last details that were enrolled, after a withdr
   with_machine(() => {
     Exec.register_once("dial", answer_after(0s, 9))
     enroll([person("a", "1", ["8"])])
-    process = start_brisk_worker()
+    process = start_worker(pace: :brisk)
     set_clock("08:00", 3)
     for request in [Request.enroll(person("a", "2", ["9"])), withdraw("a")] { post([copy request]) }
     for day in [3, 9] {
       if day == 9 {
         process.signal(:kill)
         set_clock("08:00", 9)
-        _ = start_brisk_worker()
+        _ = start_worker(pace: :brisk)
       }
 
       for text in next_reminder_and_status() {
@@ -2141,7 +2137,7 @@ test "a reminder for help that fails is retried after 10 seconds, unless it has 
   is_closed = each(false, true)
   with_machine(() => {
     a_presses_9()
-    _ = start_brisk_worker()
+    _ = start_worker(pace: :brisk)
     Exec.register_once("page", Script { steps: [:read_to_end], code: 1 }, ["--topic=help"])
     expect_reminder_after(1.6s)
     if is_closed {
@@ -2158,7 +2154,7 @@ test "reminders that hang delay no page, and no drain" {
   with_machine(() => {
     enroll(crowd(20))
     for number in 0..20 { _ = run_command("incoming desk --key help --from {number}") }
-    process = start_brisk_worker()
+    process = start_worker(pace: :brisk)
     wait(1s)
     Exec.register("page", Script { steps: [:read_to_end, :sleep(24h)] })
     wait(1s)
@@ -2180,7 +2176,7 @@ test "a drain starts no reminder, however long it takes" {
     a_presses_9()
     when_rung("2", [:sleep(15s)])
     enroll([all_day("b", "2")])
-    process = start_brisk_worker()
+    process = start_worker(pace: :brisk)
     process.signal(:term)
     expect process.wait_for_exit(16s) == 0 and not pages().any(text => text.starts_with("STILL"))
   })
@@ -2189,7 +2185,7 @@ test "a drain starts no reminder, however long it takes" {
 test "a clock that's set back doesn't put off a reminder, or confuse a close with a later request" {
   with_machine(() => {
     a_presses_9()
-    _ = start_brisk_worker()
+    _ = start_worker(pace: :brisk)
     move_clock(-1h)
     wait(1.6s)
     expect_reminder_after(2s)
@@ -2213,7 +2209,7 @@ fn enroll_three() {
 test "unresolved cases share a reminder, which leaves out those that are taken or closed" {
   with_machine(() => {
     enroll_three()
-    process = start_brisk_worker()
+    process = start_worker(pace: :brisk)
     expect pages().size == 3
     wait(6.5s)
     expect shared_lists() is [_, "#1 #2 #3", "#1 #2 #3"]
@@ -2237,7 +2233,7 @@ test "unresolved cases share a reminder, which leaves out those that are taken o
 test "a shared reminder that fails is retried once, without those since taken or closed" {
   with_machine(() => {
     enroll_three()
-    _ = start_brisk_worker()
+    _ = start_worker(pace: :brisk)
     wait(2s)
     Exec.register_once("page", Script { steps: [:read_to_end], code: 1 }, ["--topic=unresolved"])
     wait(2s)
@@ -2253,11 +2249,11 @@ test "a shared reminder that fails is retried once, without those since taken or
 test "a restart doesn't bring the next shared reminder forward" {
   with_machine(() => {
     enroll([all_day("a", "1")])
-    first = start_brisk_worker()
+    first = start_worker(pace: :brisk)
     enroll([all_day("b", "2")])
     wait(1.7s)
     first.signal(:kill)
-    _ = start_brisk_worker()
+    _ = start_worker(pace: :brisk)
     wait(1.2s)
     expect shared_lists() == ["#1"]
     wait(200ms)
@@ -2267,8 +2263,8 @@ test "a restart doesn't bring the next shared reminder forward" {
 
 test "the shared reminder doesn't bring good news that a request for help has overtaken" {
   with_machine(() => {
-    enroll_neighbors()
-    process = start_brisk_worker()
+    enroll_with_shared_phone()
+    process = start_worker(pace: :brisk)
     _ = run_command("incoming desk --key well --from 2 --person b")
     wait(2s)
     Exec.register_once("page", Script { steps: [:read_to_end, :sleep(5s)] }, ["--topic=unresolved"])
@@ -2352,9 +2348,9 @@ test "whatever fails, a request for help is reminded until a close is saved, and
   set_time_limit(120s)
   with_machine(() => {
     _ = run_command("incoming desk --key help --from 7")
-    start_brisk_worker().signal(:kill)
+    start_worker(pace: :brisk).signal(:kill)
     code = simulate(() => {
-      process = start_command("run desk --dialer dial --pager page {brisk}")
+      process = start_command("run desk --dialer dial --pager page {Pace.brisk.options}")
       wait(2s)
       closing = run_command("close desk 1 --by s1 --note well").exit_code
       wait(1s)
@@ -2364,7 +2360,7 @@ test "whatever fails, a request for help is reminded until a close is saved, and
     })
 
     power_loss()
-    _ = start_brisk_worker()
+    _ = start_worker(pace: :brisk)
     earlier = reminders("help").size
     wait(3s)
     closes = status_lines().count(line => line.ends_with("closed by s1: well"))
