@@ -2,22 +2,13 @@
 # Takes the date back a day between two runs, for 2,000 people. Each is then rung once more, at the
 # last of the numbers that were sent for them while no worker ran.
 set -eu
+. "$(dirname "$0")/helpers.sh"
 
 people=2000
 
 # In the first of these zones it's about noon, and in the second about 01:00 on the next day.
-offset=$((($(date -u +%-H) + 12) % 24))
-noon=ZZZ$offset
-next_day=ZZZ$((offset - 13))
-
-wait_until() {
-  for _ in $(seq 600); do
-    if "$@"; then return; fi
-    sleep 0.1
-  done
-  echo "expected $*"
-  exit 1
-}
+noon=$TZ
+next_day=ZZZ$((hours_behind_utc - 13))
 
 has_confirmed() { TZ=$noon "$PROGRAM" status desk | grep -q " 0 open, $1 confirmed"; }
 has_read_inbox() { [ -z "$(ls desk/inbox)" ]; }

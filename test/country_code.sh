@@ -1,21 +1,9 @@
 #!/bin/sh
 # Enrolls 3,000 local numbers, with a phone system that only dials and reports full ones.
 set -eu
+. "$(dirname "$0")/helpers.sh"
 
 people=3000
-
-# A time zone in which it's about noon, so that the test never runs past midnight.
-TZ=ZZZ$(($(date -u +%-H) - 12))
-export TZ
-
-wait_for() {
-  for _ in $(seq 600); do
-    if grep -qF -- "$2" "$1"; then return; fi
-    sleep 0.1
-  done
-  echo "expected '$2' in $1"
-  exit 1
-}
 
 printf '#!/bin/sh\necho "$3" >> dialed\nexec sleep 100\n' > dialer
 printf '#!/bin/sh\nprintf "%%s\\n" "$(cat)" >> pages\n' > pager

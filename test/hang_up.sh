@@ -1,10 +1,7 @@
 #!/bin/sh
 # Checks that a real dialer which exits with 0 when it's told to hang up confirms nobody.
 set -eu
-
-# A time zone in which it's about noon, so that the test never runs past midnight.
-TZ=ZZZ$(($(date -u +%-H) - 12))
-export TZ
+. "$(dirname "$0")/helpers.sh"
 
 cat > dialer <<'END'
 #!/bin/sh
@@ -26,10 +23,8 @@ worker=$!
 trap 'kill -9 $worker 2> /dev/null || true' EXIT
 
 # The first call runs out of time, and the drain ends the second.
-for _ in $(seq 150); do
-  if [ "$(wc -l < rung)" -eq 2 ]; then break; fi
-  sleep 0.1
-done
+patience=15
+wait_for_count rung 2 number
 
 kill -TERM $worker
 wait $worker

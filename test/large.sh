@@ -1,21 +1,9 @@
 #!/bin/sh
 # Takes 3,000 people through a crash and a drain, and checks that each is accounted for.
 set -eu
+. "$(dirname "$0")/helpers.sh"
 
 people=3000
-
-# A time zone in which it's about noon, so that the test never runs past midnight.
-TZ=ZZZ$(($(date -u +%-H) - 12))
-export TZ
-
-wait_for() {
-  for _ in $(seq 600); do
-    if grep -qF -- "$2" "$1"; then return; fi
-    sleep 0.1
-  done
-  echo "expected '$2' in $1"
-  exit 1
-}
 
 cat > dialer <<'END'
 #!/bin/sh

@@ -1,15 +1,7 @@
 #!/bin/sh
 # Follows 100 requests for help with a real pager, which hangs on every reminder once it's told to.
 set -eu
-
-wait_for() {
-  for _ in $(seq 600); do
-    if grep -qF -- "$2" "$1"; then return; fi
-    sleep 0.1
-  done
-  echo "expected '$2' in $1"
-  exit 1
-}
+. "$(dirname "$0")/helpers.sh"
 
 # Runs a command, and fails if it takes a second.
 promptly() {

@@ -1,12 +1,9 @@
 #!/bin/sh
 # Times retries from the dialer's side, with calls that ring out within milliseconds of each other.
 set -eu
+. "$(dirname "$0")/helpers.sh"
 
 people=8
-
-# A time zone in which it's about noon, so that the test never runs past midnight.
-TZ=ZZZ$(($(date -u +%-H) - 12))
-export TZ
 
 # A retry keeps ringing, so that no call's end wakes the worker for the next.
 cat > dialer <<'END'
@@ -32,10 +29,8 @@ seq $people |
 worker=$!
 trap 'kill -9 $worker 2> /dev/null || true' EXIT
 
-for _ in $(seq 150); do
-  if [ "$(wc -l < gaps)" -eq $people ]; then break; fi
-  sleep 0.1
-done
+patience=15
+wait_for_count gaps $people .
 
 kill -TERM $worker
 wait $worker

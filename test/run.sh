@@ -1,21 +1,9 @@
 #!/bin/sh
 # Runs the demo through the built program, $PROGRAM, with real processes and signals.
 set -eu
+. "$(dirname "$0")/helpers.sh"
 
 demo=$(dirname "$0")/../demo
-
-# A time zone in which it's about noon, so that the test never runs past midnight.
-TZ=ZZZ$(($(date -u +%-H) - 12))
-export TZ
-
-wait_for() {
-  for _ in $(seq 600); do
-    if grep -qF -- "$2" "$1"; then return; fi
-    sleep 0.1
-  done
-  echo "expected '$2' in $1, but got: $(cat "$1")"
-  exit 1
-}
 
 # Ida's and Joe's phones ring for a minute, which could keep the others from a line.
 grep -v -e '"ida"' -e '"joe"' "$demo/people.jsonl" | "$PROGRAM" send desk
