@@ -32,8 +32,8 @@ There are no open questions about the spec. README.md explains the terms that ar
 ### Who is due
 - Someone who enrolls after their hours is first called the next day.
 - Someone gets a second case in a day if, before their hours end, they withdraw and enroll again, or
-  an enrollment takes back the absence that excused their latest case. The hours in the new enrollment
-  decide, and the first case keeps its outcome.
+  an enrollment takes back the absence that excused that day's latest case. The hours in the new
+  enrollment decide, and the first case keeps its outcome.
 - New numbers, contacts and absences apply to an open case. New hours and routines start with the
   next. If the hours move to a time that has passed, before that day's case, it's called at once.
 - Hours and routines can't cross midnight, and routines that leave no time on some weekday are refused.
@@ -73,8 +73,8 @@ There are no open questions about the spec. README.md explains the terms that ar
 - A call is never matched to a case that's only kept for its follow-up. A request for help after a
   closed case's own day is a new follow-up.
 - If a request for help gives an id, its page also names everyone else who was then enrolled at the
-  calling number, with their contacts, and says that the call came from their phone. If more requests
-  come for the same case before it's paged, those pages name them too.
+  calling number, with their contacts, and says that the call came from their phone. Their own
+  searches go on. If more requests come for the same case before it's paged, those pages name them too.
 - **Good news after help** (rule 9). A request for help holds back good news for everyone whom its page
   names, on all of their cases. It drops an unsent `found_well`, and stops a pager that's sending one or
   a shared reminder that mentions one. That reminder then says "no good news", though a history still
@@ -108,8 +108,8 @@ There are no open questions about the spec. README.md explains the terms that ar
 - Up to 16 pages for help are sent at once, and beside them 16 `found_well`, 4 of other kinds, 32
   reminders for help and the shared reminder. The longest overdue reminder goes first.
 - A case's second request for help is paged once its first has got through.
-- A `found_well` page that's waiting for its case's alarm counts among the pages not yet sent, and goes
-  as soon as that has got through. Reminders don't count among them.
+- A `found_well` page that's waiting for its case's other pages counts among the pages not yet sent,
+  and goes as soon as they have got through. Reminders don't count among them.
 - A drain pages staff that calls are stopping, and lists who was still to be called that day. A call
   that's in progress gets the whole `--drain-time`, even past its `--call-time`.
 - A drain gives up after a minute in which no page gets through. It prints the pages that are left,
