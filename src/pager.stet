@@ -156,6 +156,10 @@ fn Attempts.has_room_for(self, dispatch: Dispatch) -> Bool {
     result == (@running.count((other, _) => other is :reminder(:help(_))) < 32)
   }
 
+  claim if dispatch is :reminder(:shared) {
+    result == (@running.count((other, _) => other is :reminder(:shared)) < 1)
+  }
+
   pool = dispatch.pool()
   @running.count((other, _) => other.pool() == pool) < pool.places
 }
