@@ -148,6 +148,8 @@ pub fn Desk.hear(edit self, line: Int, signal: Signal, now: Moment) {
     }
   }
 
+  spec at_once = Arrival { sent_at: now, read_at: now, order: :in_turn }
+
   // A 9 holds back older good news on all the cases of those whom its page names.
   claim every was in old @cases {
     if signal is :help_key
@@ -155,7 +157,7 @@ pub fn Desk.hear(edit self, line: Int, signal: Signal, now: Moment) {
         and call.line == line
         and not call.signals.has(:help_key) {
       every id: Text {
-        if is_named(id, was) { @holds_back_news(id, Arrival(now)) }
+        if is_named(id, was) { @holds_back_news(id, at_once) }
       }
     }
   }
@@ -166,7 +168,7 @@ pub fn Desk.hear(edit self, line: Int, signal: Signal, now: Moment) {
         and was.call is some(call)
         and call.line == line
         and not call.signals.has(:help_key) {
-      @follow_ups.waits_for_help(was.number, Arrival(now))
+      @follow_ups.waits_for_help(was.number, at_once)
     }
   }
 
