@@ -107,11 +107,19 @@ pub fn Attempts.start_some(
     if @is_due(dispatch, now) { waiting.has(dispatch) }
   }
 
-  var started = List<Dispatch>()
+  // Thousands may be waiting for one pool, so it isn't counted again once it's full.
+  var started = List<Dispatch>(), full = List<Pool>()
   for place, dispatch in waiting {
     invariant every done in waiting[..place] { @running.has(done) or not @has_room_for(done) }
+    invariant every pool in full { @is_full(pool) }
 
-    if not @has_room_for(dispatch) or @running.has(dispatch) { continue }
+    if full.has(dispatch.pool()) { continue }
+    if not @has_room_for(dispatch) {
+      full.push(dispatch.pool())
+      continue
+    }
+
+    if @running.has(dispatch) { continue }
     @running[dispatch] = if dispatch is :reminder(reminder) {
       desk.listing(reminder)
     } else {
@@ -134,9 +142,12 @@ pub fn Attempts.withdraw_others(edit self, kind: Kind, owed: [Dispatch]) -> List
       and @retry_at.get(dispatch) == if is_withdrawn { none } else { (old @retry_at).get(dispatch) }
   }
 
-  wanted = Set.of(owed)
-  @retry_at.retain((dispatch, _) => dispatch.kind() != kind or wanted.has(dispatch))
-  @running.keys().filter(dispatch => dispatch.kind() == kind and not wanted.has(dispatch))
+  if not @retry_at.is_empty() {
+    wanted = Set.of(owed)
+    @retry_at.retain((dispatch, _) => dispatch.kind() != kind or wanted.has(dispatch))
+  }
+
+  @running.keys().filter(dispatch => dispatch.kind() == kind and not owed.has(dispatch))
 }
 
 fn Attempts.has_room_for(self, dispatch: Dispatch) -> Bool {
@@ -160,8 +171,11 @@ fn Attempts.has_room_for(self, dispatch: Dispatch) -> Bool {
     result == (@running.count((other, _) => other is :reminder(:shared)) < 1)
   }
 
-  pool = dispatch.pool()
-  @running.count((other, _) => other.pool() == pool) < pool.places
+  not @is_full(dispatch.pool())
+}
+
+fn Attempts.is_full(self, pool: Pool) -> Bool {
+  @running.count((other, _) => other.pool() == pool) >= pool.places
 }
 
 // `is_done` says that it got through, or is no longer wanted. Returns what it listed.
