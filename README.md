@@ -154,7 +154,7 @@ unless 9 was pressed too. A call that comes in only confirms you if your search 
 mean nobody else. It's only tested that the worker notices what the dialer prints and when it exits,
 and that a call which was hung up is reported that way.
 
-**If you ask for help, staff are told.** It's proved that each request that the worker reads leaves a
+**If you ask for help, staff are told.** It's proved that each request for help that's read leaves a
 page to be sent, which stays until a pager reports success. The worker starts that page before it next
 waits, however busy the lines are and whatever other kinds of page are being sent. It's only put off
 if 16 pages for help are being sent, or one for the same case is being sent or has just failed. If you
@@ -181,8 +181,8 @@ weekday a date is, and times that the clocks skip.
 **Old good news won't call off your help.** It's proved that a request for help withdraws the unsent
 good news about everyone whom its page is to name, unless a caller gave it after the request. None is
 paged for a call that was already going, or for a message that the worker finds to be older. Good news
-also never goes ahead of its case's page for help, or as unresolved. It's only tested that messages
-are put in the order they were sent, that a pager which is sending withdrawn news is stopped, and that
+also never goes ahead of its case's `help` or `unresolved` page. It's only tested that messages are
+put in the order they were sent, that a pager which is sending withdrawn news is stopped, and that
 reminders leave that news out.
 
 **You stay on the staff's list until one of them closes it.** It's proved that each case with staff
