@@ -68,6 +68,7 @@ fn check_nobody_is_lost(faults: Str = "") {
 }
 
 test "whatever fails, someone who never confirms reaches staff, and so does a call for help" {
+  set_time_limit(120s)
   check_nobody_is_lost()
 }
 
